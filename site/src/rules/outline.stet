@@ -1,0 +1,88 @@
+// The shape of a piece of glass, and how a path across it divides it in two.
+import shading { Vec2 }
+import ./edge { Edge, Point, backward, is_chain }
+
+// The edges run clockwise on the screen. They're all short, so that a crack can always end at a
+// corner that's already there. Adding one would round it, and so change the area.
+pub type Outline { pub readonly edges: List<Edge> }
+  claim is_ring(@edges)
+  claim enclosed(@edges) > 0
+
+fn is_ring(edges: [Edge]) -> Bool {
+  edges.size > 0 and is_chain(edges) and edges[edges.size - 1].to == edges[0].from
+}
+
+fn enclosed(edges: [Edge]) -> Int { edges.sum(edge => edge.sweep()) }
+
+// It's none unless the edges close, and run clockwise around some area.
+pub fn Outline.of(take edges: List<Edge>) -> Outline? {
+  claim (result is not none) == (is_ring(edges) and enclosed(edges) > 0)
+  claim if result is some(outline) { outline.edges == edges }
+
+  if is_ring(edges) and enclosed(edges) > 0 { Outline { edges } } else { none }
+}
+
+// Joins the corners in order, and divides any long side into short edges.
+pub fn Outline.through(corners: [Vec2]) -> Outline? {
+  var points = List<Point>()
+  for i, corner in corners {
+    next = corners[(i + 1) % corners.size]
+    count = ((next - corner).length() / edge.step_length).round().to_int_clamped(1, 10_000)
+    for k in 0..count {
+      points.push(Point.near(corner.mix(next, F32(k) / F32(count))))
+    }
+  }
+
+  Outline.of(List.filled_by(points.size, i => Edge {
+    from: points[i],
+    to: points[(i + 1) % points.size],
+  }))
+}
+
+// Areas are counted in halves of a square unit, which keeps them whole.
+pub const square_centimeter = 2 * 100 * edge.millimeter * edge.millimeter
+
+pub fn Outline.area(self) -> Int { enclosed(@edges) }
+
+pub fn Outline.corners(self) -> List<Vec2> { @edges.map(side => side.from.at()) }
+
+// A ray from a point inside crosses the outline an odd number of times.
+pub fn Outline.contains(self, point: Point) -> Bool {
+  crossings = @edges.count(side => {
+    is_falling = side.to.y > point.y
+    (side.from.y > point.y) != is_falling and (side.side_of(point) > 0) == is_falling
+  })
+
+  crossings % 2 == 1
+}
+
+// How far a place is outside the outline, in millimeters. It's negative inside.
+pub fn Outline.distance_to(self, place: Vec2) -> F32 {
+  var nearest = F32.max_value()
+  for side in @edges { nearest = min(nearest, side.distance_to(place)) }
+  if @contains(Point.near(place)) { -nearest } else { nearest }
+}
+
+// The two parts on either side of a path from one corner to another. It's none if the path is
+// broken, or if either part would have no area.
+pub fn Outline.split(self, path: [Edge]) -> (Outline, Outline)? {
+  claim if result is some((one, other)) { one.area() + other.area() == @area() }
+
+  (first, last) = (try path.first(), try path.last())
+  start = try @edges.find_where(side => side.from == first.from)
+  end = try @edges.find_where(side => side.from == last.to)
+  if start < end {
+    @split_between(start, end, path)
+  } else {
+    @split_between(end, start, backward(path))
+  }
+}
+
+fn Outline.split_between(self, start: Int, end: Int, path: [Edge]) -> (Outline, Outline)? {
+  require 0 <= start <= end <= @edges.size
+  claim if result is some((one, other)) { one.area() + other.area() == @area() }
+
+  one = try Outline.of(@edges[..start] + path + @edges[end..])
+  other = try Outline.of(@edges[start..end] + backward(path))
+  (one, other)
+}
