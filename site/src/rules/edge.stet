@@ -7,12 +7,19 @@ pub const millimeter = 100
 // An edge of the glass and a step of a crack are both about this long.
 pub const step_length: F32 = 1.5
 
-pub data Point { x: Int, y: Int }
+// Ten meters is far beyond the bench, and is small enough that no product here can overflow.
+const farthest = 10_000 * millimeter
+pub type Coordinate = Int where -farthest <= it <= farthest
+
+pub data Point { x: Coordinate, y: Coordinate }
 pub data Edge { from: Point, to: Point }
 
 pub fn Point.near(at: Vec2) -> Point {
   units = at * F32(millimeter)
-  Point { x: units.x.round().to_int_clamped(), y: units.y.round().to_int_clamped() }
+  Point {
+    x: units.x.round().to_int_clamped(-farthest, farthest),
+    y: units.y.round().to_int_clamped(-farthest, farthest),
+  }
 }
 
 pub fn Point.at(self) -> Vec2 { vec2(F32(@x), F32(@y)) / F32(millimeter) }

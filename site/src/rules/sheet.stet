@@ -1,0 +1,70 @@
+// One sheet of glass, and where every part of it has gone. Other modules can only change a Sheet
+// through these methods, so its rule holds whatever they do.
+import shading { vec2 }
+import ./edge { Edge }
+import ./glass { Glass }
+import ./outline { Outline }
+
+// These are in millimeters. The middle of a sheet is at (0, 0).
+pub const width = 210
+pub const height = 150
+pub const full_area = 2 * width * edge.millimeter * height * edge.millimeter
+
+pub type Place = bench | scrap | window
+
+// A piece's outline stays where it was in the sheet, wherever the piece itself is taken.
+pub data Piece { outline: Outline, place: Place }
+
+// The `seed` decides the streaks in the glass, and its grain.
+pub type Sheet {
+  pub readonly glass: Glass,
+  pub readonly seed: u32,
+  pub readonly pieces: List<Piece>,
+}
+  // Pieces and scraps always add up to the sheet's area.
+  claim @pieces.sum(piece => piece.outline.area()) == full_area
+
+pub fn Sheet.new(glass: Glass, seed: u32) -> Sheet {
+  corner = vec2(F32(width), F32(height)) / 2
+  corners = [corner * -1, corner * vec2(1, -1), corner, corner * vec2(-1, 1)]
+  outline = Outline.through(corners) else panic("a rectangle has an outline")
+  if outline.area() != full_area { panic("a rectangle's corners need no rounding") }
+  Sheet { glass, seed, pieces: [Piece { outline, place: :bench }] }
+}
+
+pub fn Sheet.area_in(self, place: Place) -> Int {
+  @pieces.sum(piece => if piece.place == place { piece.outline.area() } else { 0 })
+}
+
+// The three figures that the page shows leave nothing out.
+pub proof fn places_add_up(sheet: Sheet) {
+  claim sheet.area_in(:bench) + sheet.area_in(:scrap) + sheet.area_in(:window) == full_area
+}
+
+// Divides one piece along a path. One part keeps its number, and the other is added at the end.
+// Returns false if the path doesn't divide it.
+pub fn Sheet.split(edit self, number: Int, path: [Edge]) -> Bool {
+  require 0 <= number < @pieces.size
+  spec before = old @pieces
+  claim if not result { identical(self, old self) }
+  claim if result { @pieces.size == before.size + 1 }
+  claim if result {
+    @pieces[number].outline.area() + @pieces[before.size].outline.area()
+      == before[number].outline.area()
+  }
+
+  // No other piece is harmed.
+  claim every other in 0..before.size { other == number or @pieces[other] == before[other] }
+
+  (one, other) = @pieces[number].outline.split(path) else return false
+  place = @pieces[number].place
+  @pieces[number] = Piece { outline: one, place }
+  @pieces.push(Piece { outline: other, place })
+  true
+}
+
+pub fn Sheet.move(edit self, number: Int, place: Place) {
+  require 0 <= number < @pieces.size
+
+  @pieces[number].place = place
+}

@@ -1,0 +1,27 @@
+import ./edge { Point }
+import ./outline { square_centimeter }
+
+fn straight_down(x: F32) -> List<Edge> {
+  [Edge { from: Point.near(vec2(x, -75)), to: Point.near(vec2(x, 75)) }]
+}
+
+fn areas(sheet: Sheet) -> List<Int> {
+  Place.all.map(place => sheet.area_in(place) / square_centimeter)
+}
+
+test "a new sheet lies whole on the bench" { expect areas(Sheet(:ruby, 1)) == [315, 0, 0] }
+
+test "each part of a sheet is counted where it went" {
+  var sheet = Sheet(:ruby, 1)
+  expect sheet.split(0, straight_down(45))
+  expect sheet.split(0, straight_down(-75))
+  sheet.move(1, :scrap)
+  sheet.move(2, :window)
+  expect areas(sheet) == [45, 90, 180]
+}
+
+test "a path across one piece can't split another" {
+  var sheet = Sheet(:ruby, 1)
+  expect sheet.split(0, straight_down(45))
+  expect not sheet.split(1, straight_down(-75))
+}
