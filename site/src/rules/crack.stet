@@ -1,0 +1,138 @@
+// A crack, which opens where the score is pressed and runs both ways until it finds an edge.
+// Its steps say `uses nothing`, so no clock or dice can have a say in how the glass breaks.
+import shading { Vec2, direction, noise, vec2 }
+import ./edge { Edge, Point, backward, step_length }
+import ./glass { Glass }
+import ./outline { Outline }
+import ./pull { Pressure, Pulls }
+import ./score { Mark, Score }
+import ./trail { Trail }
+
+// A score that ends within this many steps of an edge counts as having reached it.
+const forgiven_steps = 5
+
+// A crack that has `stalled` needs another press. One that has `died` found no way out, as when it
+// meets itself or is wedged in a sliver, and leaves the glass whole.
+pub type Progress = running | stalled | through | died
+
+// How well a crack kept to its score, from best to worst.
+pub type Course = followed | outran_score | ran_away
+
+// One of the two ends. `pulls` is what it's weighing now.
+pub type Arm {
+  pub readonly trail: Trail,
+  pub readonly heading: Vec2,
+  pub readonly pulls: Pulls = Pulls { bend: 0, groove: 1, straight: 0, edge: 0 },
+  is_stuck: Bool = false,
+}
+
+pub type Crack {
+  pub readonly ahead: Arm,
+  pub readonly behind: Arm,
+  glass: Glass,
+  seed: u32,
+  pressure: Pressure = 1,
+  steps_left: Int = 0,
+}
+
+// Opens a crack at one mark of a score. It's none if that isn't on the glass.
+pub fn Crack.open(outline: Outline, glass: Glass, seed: u32, score: Score, mark: Int) -> Crack?
+    uses nothing {
+  marks = score.marks
+  along = marks[min(mark + 1, marks.size - 1)].at.at() - marks[max(mark - 1, 0)].at.at()
+  heading = try along.normalize()
+  marks_behind = marks[..=mark].reversed().map(passed => Mark { ..passed, bend: -passed.bend })
+  Crack {
+    ahead: Arm { trail: try Trail.of(outline, glass.allows, marks[mark..]), heading },
+    behind: Arm { trail: try Trail.of(outline, glass.allows, marks_behind), heading: heading * -1 },
+    glass,
+    seed,
+  }
+}
+
+// A harder press carries the crack farther before it stalls.
+pub fn Crack.press(edit self, pressure: Pressure) uses nothing {
+  @pressure = pressure
+  @steps_left = 14 + 16 * pressure
+}
+
+pub fn Crack.progress(self) -> Progress {
+  if @ahead.is_stuck or @behind.is_stuck { return :died }
+  if @ahead.has_landed() and @behind.has_landed() { return :through }
+  if @steps_left > 0 { :running } else { :stalled }
+}
+
+// Moves each end on by one step.
+pub fn Crack.step(edit self) uses nothing {
+  if @progress() != :running { return }
+  @steps_left -= 1
+  @ahead.step(@pressure, grain_at(@glass, @seed, @ahead.trail.tip()), @behind.trail.path())
+  @behind.step(@pressure, grain_at(@glass, @seed, @behind.trail.tip()), @ahead.trail.path())
+}
+
+// Presses again and again, until the crack has gone as far as it will.
+pub fn Crack.run_out(edit self, pressure: Pressure) {
+  while @progress() is :running | :stalled {
+    @press(pressure)
+    @step()
+  }
+}
+
+// From one end to the other.
+pub fn Crack.path(self) -> List<Edge> { backward(@behind.trail.path()) + @ahead.trail.path() }
+
+pub fn Crack.course(self) -> Course { Course.all[max(Int(@ahead.course()), Int(@behind.course()))] }
+
+// Every sheet has stresses frozen into it, which turn a loose crack one way or the other.
+fn grain_at(glass: Glass, seed: u32, tip: Point) -> F32 {
+  (noise(tip.at() / 14 + vec2(F32(seed % 997) * 7.3, 40)) * 2 - 1) * glass.grain
+}
+
+pub fn Arm.has_landed(self) -> Bool { @trail.landing is not none }
+
+pub fn Arm.course(self) -> Course {
+  if @trail.steps.size - @trail.ridden <= forgiven_steps { return :followed }
+  if @trail.ridden == @trail.marks.size - 1 { :outran_score } else { :ran_away }
+}
+
+fn Arm.step(edit self, pressure: Pressure, grain: F32, other: [Edge]) {
+  if @has_landed() { return }
+  (tip, is_riding) = (@trail.tip(), @trail.is_riding())
+  bend = if is_riding { @trail.marks[@trail.ridden].bend } else { 0 }
+  @pulls = Pulls(bend, @trail.allows, pressure, pull.edge_pull(@trail.outline, tip, @heading))
+
+  is_held = is_riding and (bend.abs() <= @trail.allows or @pulls.strain() <= 1)
+  aim = if is_held { @trail.marks[@trail.ridden + 1].at } else { @loose_aim(pressure, grain) }
+  if @meets_crack(aim, other) {
+    @is_stuck = true
+    return
+  }
+
+  has_moved = if is_held { @trail.ride() } else { @trail.stray(aim) }
+  @heading = (aim.at() - tip.at()).normalize() else @heading
+  if not has_moved { @land_near(aim, other) }
+}
+
+// Where the tip goes next with no groove to hold it.
+fn Arm.loose_aim(self, pressure: Pressure, grain: F32) -> Point {
+  turn = ((@pulls.edge + grain) / pull.momentum(pressure)).to_radians() * step_length / 10
+  Point.near(@trail.tip().at() + @heading.rotate(direction(turn)) * step_length)
+}
+
+fn Arm.land_near(edit self, aim: Point, other: [Edge]) {
+  var corners = @trail.outline.edges.map(side => side.from)
+  corners.retain(corner => (corner.at() - aim.at()).length() < 4 * step_length)
+  corners.sort_by(corner => Edge { from: @trail.tip(), to: aim }.distance_to(corner.at()))
+  for corner in corners {
+    if not @meets_crack(corner, other) and @trail.land(corner) { return }
+  }
+
+  @is_stuck = true
+}
+
+// The crack so far is a gap too. A step is only allowed to touch the one that it goes on from.
+fn Arm.meets_crack(self, aim: Point, other: [Edge]) -> Bool {
+  step = Edge { from: @trail.tip(), to: aim }
+  @trail.steps.any(earlier => earlier.to != step.from and step.touches(earlier))
+    or other.any(earlier => earlier.from != step.from and step.touches(earlier))
+}
