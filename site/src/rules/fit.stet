@@ -1,0 +1,54 @@
+// How a piece compares with its pattern. All distances are in millimeters.
+import shading { Vec2 }
+import ./outline { Outline }
+
+// The lead can take up this much extra glass.
+pub const most_proud: F32 = 4.5
+
+// A piece may lose the tip of a point, or be a little small all around, and still be used.
+const most_short: F32 = 12
+const most_short_on_average: F32 = 2.5
+
+pub type Verdict = too_big | fits | spoiled
+
+pub table Grade | words: Str {
+  clean         | "true to the line"
+  fair          | "a fair fit"
+  rough         | "rough, but the lead will hold it"
+}
+
+// `gaps` says how far outside the glass each corner of the pattern is, and is negative where the
+// glass covers it. `proud` is the farthest that the glass sticks out, which it does at `proudest`.
+pub data Fit { gaps: List<F32>, proud: F32, proudest: Vec2 }
+
+pub fn Fit.new(piece: Outline, template: Outline) -> Fit {
+  var proud: F32 = 0, proudest = Vec2.zero()
+  for corner in piece.corners() {
+    distance = template.distance_to(corner)
+    if distance > proud { (proud, proudest) = (distance, corner) }
+  }
+
+  Fit { gaps: template.corners().map(corner => piece.distance_to(corner)), proud, proudest }
+}
+
+// The widest gap that the piece would leave.
+pub fn Fit.short(self) -> F32 { max(@gaps.max() else 0, 0) }
+
+pub fn Fit.verdict(self) -> Verdict {
+  if @short() > most_short or @average(gap => max(gap, 0)) > most_short_on_average {
+    return :spoiled
+  }
+
+  if @proud > most_proud { :too_big } else { :fits }
+}
+
+pub fn Fit.grade(self) -> Grade {
+  error = @average(gap => gap.abs())
+  if error < 0.6 { :clean } else if error < 1.4 { :fair } else { :rough }
+}
+
+fn Fit.average(self, measure: fn(F32) -> F32) -> F32 {
+  var total: F32 = 0
+  for gap in @gaps { total += measure(gap) }
+  total / F32(@gaps.size)
+}
