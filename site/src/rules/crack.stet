@@ -83,6 +83,12 @@ pub fn Crack.path(self) -> List<Edge> { backward(@behind.trail.path()) + @ahead.
 
 pub fn Crack.course(self) -> Course { Course.all[max(Int(@ahead.course()), Int(@behind.course()))] }
 
+// The places where it ran away from the score.
+pub fn Crack.departures(self) -> List<Vec2> {
+  runaways = [@ahead, @behind].filter(arm => arm.course() == :ran_away)
+  runaways.map(arm => arm.trail.marks[arm.trail.ridden].at.at())
+}
+
 // Every sheet has stresses frozen into it, which turn a loose crack one way or the other.
 fn grain_at(glass: Glass, seed: u32, tip: Point) -> F32 {
   (noise(tip.at() / 14 + vec2(F32(seed % 997) * 7.3, 40)) * 2 - 1) * glass.grain

@@ -1,0 +1,219 @@
+// The light box, where one sheet lies over its pattern and is broken up.
+import shading { Vec2, vec2 }
+import ../rules/crack { Course, Crack }
+import ../rules/edge { Edge, Point }
+import ../rules/fit { Fit }
+import ../rules/glass { Glass }
+import ../rules/outline { Outline, square_centimeter }
+import ../rules/pull { Pressure }
+import ../rules/score { Score }
+import ../rules/sheet { Sheet }
+import ./shard { Shard }
+
+// Half of the light box's size. Like every length here, it's in millimeters.
+pub const half_size = vec2(132, 100)
+
+// A press opens a score that's within this distance.
+pub const thumb_reach: F32 = 18
+
+// An offcut slides this far from the piece that it broke off.
+const parting: F32 = 8
+
+const smallest_offcut = 10 * square_centimeter
+const most_pieces = 6
+
+// `number` is the piece's number in the sheet. It has slid by `offset` from where it was cut, and
+// the picture shows it at `shown`, which catches up.
+pub data Lying { number: Int, shard: Shard, offset: Vec2, shown: Vec2 }
+
+// `place` says which of the pieces on the bench the crack is in.
+pub data Breaking { place: Int, crack: Crack }
+
+// `lost_at` has the places where a crack ran away from its score.
+pub type Outcome = stalled | died | broke(course: Course, lost_at: List<Vec2>)
+
+// The first piece is the one that covers the pattern best. It never slides, and `fit` is about it.
+// `swept` has the pieces that have gone for scrap, until the workshop collects them.
+pub type Bench {
+  pub readonly sheet: Sheet,
+  pub readonly template: Outline,
+  pub readonly pieces: List<Lying>,
+  pub readonly fit: Fit,
+  pub readonly breaking: Breaking? = none,
+  swept: List<Lying> = [],
+}
+
+pub fn Bench.new(template: Outline, glass: Glass, seed: u32) -> Bench {
+  sheet = Sheet(glass, seed)
+  whole = sheet.pieces[0].outline
+  lying = Lying {
+    number: 0,
+    shard: Shard(whole, glass, seed, []),
+    offset: Vec2.zero(),
+    shown: Vec2.zero(),
+  }
+
+  Bench { sheet, template, pieces: [lying], fit: Fit(whole, template) }
+}
+
+// Leaves a score on every piece that it passes over. Returns false if it misses them all.
+pub fn Bench.score(edit self, score: Score) -> Bool {
+  var has_marked = false
+  for edit piece in @pieces {
+    stretches = score.moved_by(piece.offset * -1).on(piece.shard.outline)
+    has_marked = has_marked or not stretches.is_empty()
+    piece.shard.scores.append(stretches)
+  }
+
+  has_marked
+}
+
+// Opens the nearest score, or drives on a crack that's open already. Returns false if there's
+// neither.
+pub fn Bench.press(edit self, at: Vec2, pressure: Pressure) -> Bool {
+  if @breaking is none { @breaking = @crack_near(at) }
+  if edit @breaking is some(breaking) { breaking.crack.press(pressure) }
+  @breaking is not none
+}
+
+fn Bench.crack_near(self, at: Vec2) -> Breaking? {
+  var nearest: (Int, Int, Int)? = none, least = thumb_reach
+  for place, piece in @pieces {
+    for number, score in piece.shard.scores {
+      mark = score.nearest_to(at - piece.offset)
+      distance = (score.marks[mark].at.at() + piece.offset - at).length()
+      if distance <= least { (nearest, least) = (some((place, number, mark)), distance) }
+    }
+  }
+
+  (place, number, mark) = try nearest
+  shard = @pieces[place].shard
+  Breaking {
+    place,
+    crack: try Crack.open(shard.outline, shard.glass, shard.seed, shard.scores[number], mark),
+  }
+}
+
+pub fn Bench.is_cracking(self) -> Bool { @breaking?.crack.progress() == :running }
+
+// Moves a running crack on by one step, and says how it ended if it has.
+pub fn Bench.run_crack(edit self) -> Outcome? {
+  if not @is_cracking() { return none }
+  if edit @breaking is some(breaking) { breaking.crack.step() }
+  match try @breaking?.crack.progress() {
+    :running => none
+    :stalled => :stalled
+    :through | :died => @break_along(try @breaking.take())
+  }
+}
+
+fn Bench.break_along(edit self, breaking: Breaking) -> Outcome {
+  (crack, parent) = (breaking.crack, copy @pieces[breaking.place])
+  if crack.progress() == :died or not @sheet.split(parent.number, crack.path()) { return :died }
+
+  var parts = [parent.number, @sheet.pieces.size - 1].map(number => {
+    outline = @sheet.pieces[number].outline
+    Lying {
+      ..parent,
+      number,
+      shard: Shard(outline, @sheet.glass, @sheet.seed, parent.shard.scores),
+    }
+  })
+
+  parts.sort_by(part => (-@coverage(part.shard.outline), -part.shard.outline.area()))
+  @pieces[breaking.place] = parts[0]
+  @pieces.push(parts[1])
+  if breaking.place == 0 { @fit = Fit(parts[0].shard.outline, @template) }
+  @slide_last(away_from(crack.path(), parts[1].shard.outline) * parting, breaking.place)
+  @tidy()
+  :broke(crack.course(), crack.departures().map(place => place + parent.offset))
+}
+
+// How many points of a grid are both in the pattern and in the glass.
+fn Bench.coverage(self, outline: Outline) -> Int {
+  var count = 0
+  for x in -15..=15 {
+    for y in -10..=10 {
+      point = Point.near(vec2(F32(x), F32(y)) * 6)
+      if @template.contains(point) and outline.contains(point) { count += 1 }
+    }
+  }
+
+  count
+}
+
+// An outline runs clockwise, so its glass is on the right of each of its edges.
+fn away_from(path: [Edge], part: Outline) -> Vec2 {
+  right = (path[path.size - 1].to.at() - path[0].from.at()).normalize_or_zero().perpendicular()
+  if part.edges.has(path[0]) { right } else { right * -1 }
+}
+
+// Slides the newest piece, which pushes along any offcut that's in its way.
+fn Bench.slide_last(edit self, shift: Vec2, held: Int) {
+  var moved: List<Int> = [@pieces.size - 1], next = 0
+  while next < moved.size {
+    @pieces[moved[next]].offset += shift
+    for place in 1..@pieces.size {
+      is_free = place != held and not moved.has(place)
+      if is_free and @pieces[moved[next]].overlaps(@pieces[place]) { moved.push(place) }
+    }
+
+    next += 1
+  }
+}
+
+// Sweeps up each offcut that's too small to use, hangs over the box, or has no room to lie flat.
+fn Bench.tidy(edit self) {
+  for place in reverse 1..@pieces.size {
+    piece = @pieces[place]
+    overhang = (piece.shard.middle + piece.offset).abs() + piece.shard.size / 2 - half_size
+    is_useless = piece.shard.outline.area() < smallest_offcut or max(overhang.x, overhang.y) > 0
+    if is_useless or @pieces[..place].any(other => other.overlaps(piece)) { @sweep(place) }
+  }
+
+  while @pieces.size > most_pieces { @sweep(1) }
+}
+
+fn Bench.sweep(edit self, place: Int) {
+  piece = @pieces.remove(place)
+  @sheet.move(piece.number, :scrap)
+  @swept.push(piece)
+}
+
+pub fn Bench.collect_swept(edit self) -> List<Lying> { replace(edit @swept, []) }
+
+fn Lying.overlaps(self, other: Lying) -> Bool { @pokes_into(other) or other.pokes_into(self) }
+
+// Pieces that only share an edge don't count.
+fn Lying.pokes_into(self, other: Lying) -> Bool {
+  outline = other.shard.outline
+  @shard.outline.edges.any(side => {
+    place = side.from.at() + @offset - other.offset
+    beyond = (place - other.shard.middle).abs() - other.shard.size / 2
+    max(beyond.x, beyond.y) < 0
+      and outline.contains(Point.near(place))
+      and outline.distance_to(place) < -0.2
+  })
+}
+
+// Lets the pieces be seen to slide.
+pub fn Bench.settle(edit self, seconds: F32) {
+  for edit piece in @pieces {
+    piece.shown = piece.shown.mix(piece.offset, min(seconds * 5, 1))
+  }
+}
+
+// Sweeps everything into the scraps, apart from the first piece if it fits. That one is returned.
+pub fn Bench.clear(edit self) -> Shard? {
+  @breaking = none
+  kept = if @fit.verdict() == :fits and not @pieces.is_empty() {
+    some(@pieces.remove(0))
+  } else {
+    none
+  }
+
+  while not @pieces.is_empty() { @sweep(0) }
+  piece = try kept
+  @sheet.move(piece.number, :window)
+  piece.shard
+}

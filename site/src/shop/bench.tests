@@ -1,0 +1,99 @@
+import ../rules/score { traced }
+import ../rules/shapes { rectangle }
+import ../rules/sheet { Place }
+
+// The pattern is a band across the sheet, from x = -30 to x = 30.
+fn fresh() -> Bench { Bench(rectangle(-30, -73, 30, 73), :sky, 1) }
+
+fn Bench.finish_crack(edit self) -> Outcome? {
+  while @is_cracking() {
+    if @run_crack() is some(outcome) { return outcome }
+  }
+
+  none
+}
+
+fn Bench.cut_down(edit self, x: F32) {
+  expect @score(traced([vec2(x, -90), vec2(x, 90)]))
+  expect @press(vec2(x + 4, 0), 10)
+  expect @finish_crack() == :broke(:followed, [])
+}
+
+// Each is to the nearest five square centimeters.
+fn Bench.areas(self) -> List<Int> {
+  Place.all.map(place => (@sheet.area_in(place) / square_centimeter + 2) / 5 * 5)
+}
+
+test "a press opens a score beside it, and nothing farther off" {
+  var bench = fresh()
+  expect not bench.press(vec2(0, 0), 5)
+  expect not bench.score(traced([vec2(-120, -90), vec2(120, -90)]))
+  expect bench.score(traced([vec2(0, -90), vec2(0, 90)]))
+  expect not bench.press(vec2(20, 0), 5) and bench.press(vec2(16, 0), 5)
+}
+
+test "the part over the pattern stays, even if it's the smaller, and the other slides away" {
+  var bench = fresh()
+  bench.cut_down(30)
+  bench.cut_down(-30)
+  expect bench.pieces.map(piece => piece.offset.x.round()) == [0, 8, -8]
+  expect bench.pieces[0].shard.size.x.round() <= 62 and bench.fit.verdict() == :fits
+}
+
+test "a score across a gap breaks only the piece that's pressed, and waits on the other" {
+  var bench = fresh()
+  bench.cut_down(30)
+  expect bench.score(traced([vec2(-120, 50), vec2(125, 50)]))
+  offcut = copy bench.pieces[1]
+  expect bench.press(vec2(-20, 45), 10) and bench.finish_crack() == :broke(:followed, [])
+  expect bench.pieces.size == 3 and bench.pieces[1] == offcut and bench.pieces[0].shard.scores == []
+
+  expect bench.press(vec2(80, 45), 10) and bench.finish_crack() == :broke(:followed, [])
+  expect bench.pieces.size == 4
+}
+
+test "a stalled crack goes on at the next press, wherever that is" {
+  var bench = fresh()
+  expect bench.score(traced([vec2(0, -90), vec2(0, 90)]))
+  expect bench.press(vec2(3, 0), 1) and bench.finish_crack() == :stalled
+  expect bench.press(vec2(90, 0), 1) and bench.finish_crack() == :broke(:followed, [])
+}
+
+test "an offcut pushes the one beyond it, and a crumb is swept up" {
+  var bench = fresh()
+  bench.cut_down(60)
+  bench.cut_down(40)
+  bench.cut_down(-101)
+  expect bench.pieces.size == 3 and not bench.pieces[1].overlaps(bench.pieces[2])
+  expect bench.collect_swept().size == 1 and bench.areas() == [310, 5, 0]
+}
+
+test "clearing the bench keeps only a piece that fits" {
+  var bench = fresh()
+  bench.cut_down(30)
+  var unfinished = copy bench
+  expect unfinished.clear() is none and unfinished.areas() == [0, 315, 0]
+
+  bench.cut_down(-30)
+  expect bench.clear() is not none and bench.areas() == [0, 225, 90]
+}
+
+data Slash { from: [i8; 2], via: [i8; 2], to: [i8; 2], pressure: Pressure }
+
+test "however it's slashed, the pieces lie apart and are those that the sheet counts" (
+  slashes: [Slash; 5],
+) {
+  var bench = fresh()
+  for slash in slashes {
+    hand = [slash.from, slash.via, slash.to].map(place => vec2(F32(place[0]), F32(place[1]) * 0.7))
+    _ = bench.score(traced(hand))
+    while bench.press(hand[1], slash.pressure) and bench.finish_crack() == :stalled {}
+    expect bench.pieces.sum(piece => piece.shard.outline.area()) == bench.sheet.area_in(:bench)
+    for place, piece in bench.pieces {
+      expect not bench.pieces[..place].any(other => other.overlaps(piece))
+    }
+  }
+
+  swept = bench.collect_swept()
+  expect swept.sum(piece => piece.shard.outline.area()) == bench.sheet.area_in(:scrap)
+}

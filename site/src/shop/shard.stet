@@ -1,0 +1,72 @@
+// A piece of glass, with all that it takes to draw it wherever it ends up.
+import shading { Vec2 }
+import ../rules/edge { Edge, Point }
+import ../rules/glass { Glass }
+import ../rules/outline { Outline }
+import ../rules/pattern { bounds }
+import ../rules/score { Score }
+
+pub data Triangle { a: Point, b: Point, c: Point }
+
+// Its places are all those that it had in its sheet. A score that was never broken stays on it.
+pub data Shard {
+  outline: Outline,
+  glass: Glass,
+  seed: u32,
+  scores: List<Score>,
+  triangles: List<Triangle>,
+  middle: Vec2,
+  size: Vec2,
+}
+
+pub fn Shard.new(outline: Outline, glass: Glass, seed: u32, scores: [Score]) -> Shard {
+  (low, high) = bounds(outline.corners())
+  Shard {
+    outline,
+    glass,
+    seed,
+    scores: scores.flat_map(score => score.on(outline)),
+    triangles: triangles_of(outline),
+    middle: (low + high) / 2,
+    size: high - low,
+  }
+}
+
+// Goes around the outline, and clips off each corner whose triangle has no other corner in it.
+pub fn triangles_of(outline: Outline) -> List<Triangle> {
+  var corners = outline.edges.map(side => side.from), triangles = List<Triangle>()
+  var at = 0, misses = 0
+  while corners.size >= 3 and misses < corners.size {
+    count = corners.size
+    at %= count
+    ear = Triangle {
+      a: corners[(at + count - 1) % count],
+      b: corners[at],
+      c: corners[(at + 1) % count],
+    }
+
+    is_clipped =
+      ear.area() == 0 or (ear.area() > 0 and not corners.any(corner => ear.holds(corner)))
+    if is_clipped {
+      if ear.area() > 0 { triangles.push(ear) }
+      _ = corners.remove(at)
+    }
+
+    misses = if is_clipped { 0 } else { misses + 1 }
+    at += 1
+  }
+
+  triangles
+}
+
+// This is in the same units as an outline's area.
+fn Triangle.area(self) -> Int { Edge { from: @a, to: @b }.side_of(@c) }
+
+fn Triangle.holds(self, point: Point) -> Bool {
+  point != @a
+    and point != @b
+    and point != @c
+    and Edge { from: @c, to: @a }.side_of(point) >= 0
+    and Edge { from: @a, to: @b }.side_of(point) >= 0
+    and Edge { from: @b, to: @c }.side_of(point) >= 0
+}
