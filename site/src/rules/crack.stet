@@ -83,6 +83,9 @@ pub fn Crack.path(self) -> List<Edge> { backward(@behind.trail.path()) + @ahead.
 
 pub fn Crack.course(self) -> Course { Course.all[max(Int(@ahead.course()), Int(@behind.course()))] }
 
+// How near either end is to leaving the score, where 1 is the brink.
+pub fn Crack.strain(self) -> F32 { max(@ahead.pulls.strain(), @behind.pulls.strain()) }
+
 // The places where it ran away from the score.
 pub fn Crack.departures(self) -> List<Vec2> {
   runaways = [@ahead, @behind].filter(arm => arm.course() == :ran_away)

@@ -1,0 +1,28 @@
+// A window, and the pieces that have been set in it so far.
+import shading { Vec2 }
+import ../rules/edge { Point }
+import ../rules/pattern { Design, Pane }
+import ./shard { Shard }
+
+// `since` is the workshop's time when the piece left the bench.
+pub data Glazed { shard: Shard, since: F64 }
+
+// `glazed` has an entry for each pane.
+pub data Panel { title: Text, panes: List<Pane>, glazed: List<Glazed?> }
+
+pub fn Panel.new(design: Design) -> Panel {
+  panes = design.panes()
+  Panel { title: design.title, glazed: panes.map(_ => none), panes }
+}
+
+pub fn Panel.glazed_count(self) -> Int { @glazed.count(piece => piece is not none) }
+
+// The first empty pane from this one on, going around to the start if need be.
+pub fn Panel.empty_pane_from(self, first: Int) -> Int? {
+  order = List.filled_by(@panes.size, k => (first + k) % @panes.size)
+  order.first_where(pane => @glazed[pane] is none)
+}
+
+pub fn Panel.pane_at(self, place: Vec2) -> Int? {
+  @panes.find_where(pane => pane.outline.contains(Point.near(place)))
+}

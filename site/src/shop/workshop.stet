@@ -1,0 +1,185 @@
+// The whole workshop: the bench, the windows, the scrap bin, and the hand that works in it.
+import shading { Vec2 }
+import ../rules/crack { Course }
+import ../rules/designs
+import ../rules/fit { Grade }
+import ../rules/glass { Glass }
+import ./bench { Bench, Outcome }
+import ./hand { Gesture, Hand }
+import ./panel { Glazed, Panel }
+import ./shard { Shard }
+
+// A real crack is too quick to see. This one takes this many steps in a second.
+const crack_speed: F32 = 30
+
+// A piece that fits lies on the bench for this many seconds before it's taken to the window.
+const admiring: F64 = 1.4
+
+// The bin shows only its top layers.
+const most_scraps = 60
+
+// The last thing that happened.
+pub type News =
+  | fresh_sheet
+  | scored(is_sharp: Bool)
+  | wheel_lifted
+  | missed_glass
+  | missed_score
+  | must_finish_crack
+  | cracking
+  | ended(Outcome)
+  | glazed(Grade)
+
+// A scrap left the bench at the time `since`. It had slid to `from`, and was on its way to
+// `toward`.
+pub data Scrap { shard: Shard, number: Int, from: Vec2, toward: Vec2, since: F64 }
+
+// `pane` is the one that's being cut. `crack_phase` is how far the crack is into its latest step,
+// from 0 to 1. Times are in seconds.
+pub type Workshop {
+  pub readonly panels: List<Panel>,
+  pub readonly window: Int = 0,
+  pub readonly pane: Int = 0,
+  pub readonly bench: Bench,
+  pub readonly hand: Hand = Hand {},
+  pub readonly scraps: List<Scrap> = [],
+  pub readonly news: News = :fresh_sheet,
+  pub readonly news_time: F64 = 0,
+  pub readonly sheets_taken: Int = 1,
+  pub readonly sheet_time: F64 = -10,
+  pub readonly crack_phase: F32 = 0,
+  pub readonly time: F64 = 0,
+  fit_time: F64? = none,
+}
+
+pub fn Workshop.new() -> Workshop {
+  panels = designs.all().map(design => Panel(design))
+  first = panels[0].panes[0]
+  Workshop { bench: Bench(first.template, first.glass, 1), panels }
+}
+
+pub fn Workshop.panel(self) -> read Panel { @panels[@window] }
+
+// The bench is only bare once the window is full.
+pub fn Workshop.is_bench_bare(self) -> Bool { @bench.pieces.is_empty() }
+
+// ## The hand
+
+pub fn Workshop.move_hand(edit self, at: Vec2) { @hand.move_to(at) }
+
+pub fn Workshop.put_hand_down(edit self) { @hand.put_down() }
+
+pub fn Workshop.take_hand_away(edit self) { @hand.grip = :away }
+
+pub fn Workshop.lift_hand(edit self) {
+  gesture = @hand.lift() else return
+  if @is_bench_bare() or @fit_time is not none or @bench.is_cracking() { return }
+  @report(@act(gesture))
+}
+
+fn Workshop.act(edit self, gesture: Gesture) -> News {
+  match gesture {
+    :press(at, pressure) => if @bench.press(at, pressure) { :cracking } else { :missed_score }
+    :score(_, _) if @bench.breaking is not none => :must_finish_crack
+    :score(line, has_lifted) => {
+      if not @bench.score(line) { return :missed_glass }
+      allows = @bench.sheet.glass.allows
+      if has_lifted {
+        :wheel_lifted
+      } else {
+        :scored(line.marks.any(mark => mark.bend.abs() > allows))
+      }
+    }
+  }
+}
+
+fn Workshop.report(edit self, news: News) { (@news, @news_time) = (news, @time) }
+
+// ## Sheets
+
+pub fn Workshop.take_sheet(edit self, glass: Glass) {
+  @clear_bench()
+  @lay_out(@pane, glass)
+}
+
+pub fn Workshop.choose_pane(edit self, pane: Int) {
+  @clear_bench()
+  @lay_out(pane, @panel().panes[pane].glass)
+}
+
+pub fn Workshop.next_window(edit self) {
+  @clear_bench()
+  @window = (@window + 1) % @panels.size
+  @pane = 0
+  @go_on_from(0)
+}
+
+fn Workshop.go_on_from(edit self, first: Int) {
+  if @panel().empty_pane_from(first) is some(pane) { @lay_out(pane, @panel().panes[pane].glass) }
+}
+
+fn Workshop.lay_out(edit self, pane: Int, glass: Glass) {
+  @sheets_taken += 1
+  (@pane, @sheet_time) = (pane, @time)
+  @bench = Bench(@panel().panes[pane].template, glass, u32.wrap(@sheets_taken))
+  @report(:fresh_sheet)
+}
+
+// A piece that fits goes into the window, in place of any that was there, and the rest is scrap.
+fn Workshop.clear_bench(edit self) {
+  if @bench.clear() is some(shard) {
+    @panels[@window].glazed[@pane] = Glazed { shard, since: @time }
+  }
+
+  @fit_time = none
+  @collect_scraps()
+}
+
+fn Workshop.collect_scraps(edit self) {
+  for piece in @bench.collect_swept() {
+    number = (@scraps.last()?.number else 0) + 1
+    @scraps.push(Scrap {
+      shard: piece.shard,
+      number,
+      from: piece.shown,
+      toward: piece.offset,
+      since: @time,
+    })
+  }
+
+  if @scraps.size > most_scraps { @scraps.remove_range(0, @scraps.size - most_scraps) }
+}
+
+// ## Time
+
+pub fn Workshop.step(edit self, seconds: F32) {
+  @time += seconds
+  @hand.wait(seconds)
+  @bench.settle(seconds)
+  @run_crack(seconds)
+  if @fit_time is some(since) and @time - since >= admiring {
+    grade = @bench.fit.grade()
+    @clear_bench()
+    @go_on_from(@pane)
+    @report(:glazed(grade))
+  }
+}
+
+// The crack slows down where it's close to leaving the score, so that there's time to watch.
+fn Workshop.run_crack(edit self, seconds: F32) {
+  strain = @bench.breaking?.crack.strain() else return
+  pace = 1 - 0.65 * shading.smoothstep(0.6, 1, strain)
+  @crack_phase += seconds * crack_speed * pace
+  while @crack_phase >= 1 and @bench.is_cracking() {
+    @crack_phase -= 1
+    if @bench.run_crack() is some(outcome) { @finish_crack(outcome) }
+  }
+
+  @crack_phase = min(@crack_phase, 1)
+}
+
+fn Workshop.finish_crack(edit self, outcome: Outcome) {
+  @report(:ended(outcome))
+  @collect_scraps()
+  if @bench.fit.verdict() == :fits { @fit_time = @time }
+}

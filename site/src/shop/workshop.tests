@@ -1,0 +1,91 @@
+import shading { vec2 }
+import ../rules/pattern
+
+pub fn run_for(edit shop: Workshop, seconds: F32, rate: F32 = 20) {
+  for _ in 0..(seconds * rate).to_int_clamped() { shop.step(1 / rate) }
+}
+
+pub fn drag(edit shop: Workshop, places: [Vec2]) {
+  shop.move_hand(places[0])
+  shop.put_hand_down()
+  for place in places { shop.move_hand(place) }
+  shop.lift_hand()
+}
+
+pub fn press(edit shop: Workshop, at: Vec2, seconds: F32 = 0.7) {
+  shop.move_hand(at)
+  shop.put_hand_down()
+  run_for(edit shop, seconds)
+  shop.lift_hand()
+}
+
+// Cuts along a tangent to the pattern wherever the glass is proudest, which suits a convex pane.
+pub fn whittle(edit shop: Workshop) {
+  while shop.bench.fit.verdict() == :too_big {
+    proudest = shop.bench.fit.proudest
+    nearest =
+      shop.bench.template.corners().min_by(corner => (corner - proudest).length()) else return
+    along = (proudest - nearest).normalize_or_zero().perpendicular() * 250
+    drag(edit shop, [nearest - along, nearest + along])
+    press(edit shop, nearest, 1.5)
+    while shop.bench.is_cracking() { shop.step(0.05) }
+  }
+}
+
+test "a piece that fits goes into the window, and a sheet is laid out for the next pane" {
+  var shop = Workshop()
+  whittle(edit shop)
+  piece = copy shop.bench.pieces[0].shard
+  expect shop.panel().glazed_count() == 0
+
+  run_for(edit shop, 2)
+  expect shop.panel().glazed[0]?.shard == piece and shop.panel().glazed_count() == 1
+  expect (shop.pane, shop.bench.sheet.glass, shop.sheets_taken) == (1, :violet, 2)
+
+  // All the rest of the first sheet is in the bin.
+  expect shop.scraps.sum(scrap => scrap.shard.outline.area()) + piece.outline.area() == 630_000_000
+}
+
+test "a piece that fits isn't lost if she turns to something else at once" {
+  var shop = Workshop()
+  whittle(edit shop)
+  shop.next_window()
+  run_for(edit shop, 3)
+  expect shop.panels.map(panel => panel.glazed_count()) == [1, 0, 0]
+}
+
+test "a spoiled sheet stays on the bench until she takes another" {
+  var shop = Workshop()
+  drag(edit shop, [vec2(0, -90), vec2(0, 90)])
+  press(edit shop, vec2(4, 0))
+  run_for(edit shop, 10)
+  expect shop.bench.fit.verdict() == :spoiled and shop.bench.pieces.size == 2
+
+  shop.take_sheet(:opal)
+  expect (shop.pane, shop.bench.sheet.glass, shop.scraps.size) == (0, :opal, 2)
+  expect shop.panel().glazed_count() == 0
+}
+
+test "no new score is made while a crack is open" {
+  var shop = Workshop()
+  drag(edit shop, [vec2(-120, 0), vec2(120, 0)])
+  press(edit shop, vec2(0, 4), 0)
+  run_for(edit shop, 3)
+  expect shop.news == :ended(:stalled)
+
+  drag(edit shop, [vec2(0, -90), vec2(0, 90)])
+  expect shop.news == :must_finish_crack and shop.bench.pieces[0].shard.scores.size == 1
+}
+
+test "the break doesn't depend on the frame rate" {
+  sheets = [F32(7), 144].map(rate => {
+    var shop = Workshop()
+    drag(edit shop, [vec2(-120, 0), vec2(0, 0), vec2(30, 90)])
+    press(edit shop, vec2(-30, 4))
+    run_for(edit shop, 12, rate)
+    expect shop.news is :ended(:broke(:ran_away, [_]))
+    shop.bench.sheet
+  })
+
+  expect sheets[0] == sheets[1]
+}
