@@ -9,12 +9,14 @@ import ../rules/score { Score }
 pub data Triangle { a: Point, b: Point, c: Point }
 
 // Its places are all those that it had in its sheet. A score that was never broken stays on it.
+// `rim` has the outline's corners, without those along a straight side.
 pub data Shard {
   outline: Outline,
   glass: Glass,
   seed: u32,
   scores: List<Score>,
   triangles: List<Triangle>,
+  rim: List<Vec2>,
   middle: Vec2,
   size: Vec2,
 }
@@ -27,9 +29,19 @@ pub fn Shard.new(outline: Outline, glass: Glass, seed: u32, scores: [Score]) -> 
     seed,
     scores: scores.flat_map(score => score.on(outline)),
     triangles: triangles_of(outline),
+    rim: rim_of(outline),
     middle: (low + high) / 2,
     size: high - low,
   }
+}
+
+fn rim_of(outline: Outline) -> List<Vec2> {
+  var rim = List<Vec2>()
+  for i, side in outline.edges {
+    if side.side_of(outline.edges[(i + 1) % outline.edges.size].to) != 0 { rim.push(side.to.at()) }
+  }
+
+  rim
 }
 
 // Goes around the outline, and clips off each corner whose triangle has no other corner in it.

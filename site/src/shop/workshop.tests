@@ -1,5 +1,4 @@
 import shading { vec2 }
-import ../rules/pattern
 
 pub fn run_for(edit shop: Workshop, seconds: F32, rate: F32 = 20) {
   for _ in 0..(seconds * rate).to_int_clamped() { shop.step(1 / rate) }

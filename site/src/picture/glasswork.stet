@@ -1,0 +1,93 @@
+// Draws pieces of glass: their faces, their cut edges, and the scores on them.
+import gpu
+import graphics { RenderPass }
+import shading { Rgb, Vec2, rgb, saturate, vec2, white }
+import ../rules/score { Score }
+import ../shop/shard { Shard, Triangle }
+import ./ink { Ink, Pen }
+import ./layout { Placement }
+import ./stain { Stain }
+
+// A triangle of glass. Its corners are places in its sheet, so the streaks match across a crack.
+data Facet { a: Vec2, b: Vec2, c: Vec2, placement: Placement, stain: Stain, light: F32 }
+
+// Collects faces, to be drawn at once.
+pub type Faces { facets: List<Facet> = [] }
+
+pub fn Faces.new() -> Faces { Faces {} }
+
+pub fn Faces.add(edit self, shard: Shard, placement: Placement, light: F32 = 1) {
+  @fill(shard.triangles, Stain(shard.glass, shard.seed), placement, light)
+}
+
+pub fn Faces.fill(
+  edit self,
+  triangles: [Triangle],
+  stain: Stain,
+  placement: Placement,
+  light: F32,
+) {
+  for triangle in triangles {
+    @facets.push(Facet {
+      a: triangle.a.at(),
+      b: triangle.b.at(),
+      c: triangle.c.at(),
+      placement,
+      stain,
+      light,
+    })
+  }
+}
+
+pub fn Faces.draw(self, edit pass: RenderPass) {
+  if @facets.is_empty() { return }
+  (facets, camera) = (gpu.Buffer.of(@facets), pass.camera)
+  pass.draw(
+    :triangles,
+    3,
+    @facets.size,
+    :alpha,
+    (corner, number) => {
+      facet = facets.items()[number]
+      place = if corner == 0 { facet.a } else if corner == 1 { facet.b } else { facet.c }
+      (camera.project(facet.placement.to_screen(place)), place)
+    },
+    (_, place, number) => {
+      facet = facets.items()[number]
+      (facet.stain.light_at(place) * facet.light).opaque()
+    },
+  )
+}
+
+const toward_lamp = vec2(-0.6, -0.8)
+
+// A cut edge is dark, and glints where it faces the lamp.
+pub fn add_edges(edit ink: Ink, shard: Shard, light: F32 = 1) {
+  stain = Stain(shard.glass, shard.seed)
+  ink.around(shard.rim, Pen { color: (stain.color * 0.16 * light).opaque(), width: 0.8 })
+  for i, corner in shard.rim {
+    next = shard.rim[(i + 1) % shard.rim.size]
+    inward = (next - corner).normalize_or_zero().perpendicular()
+    glint = 0.12 + saturate(-inward.dot(toward_lamp)) * 0.55
+    color = (stain.streak.mix(white, 0.45) * 1.3 * light).with_alpha(glint)
+    ink.line(corner + inward * 0.7, next + inward * 0.7, Pen { color, width: 0.5 })
+  }
+}
+
+const frost = rgb(1.3, 1.3, 1.3)
+const warning = rgb(2.2, 1.5, 0.05)
+
+// A score is a frosted line, which is thick and yellow where it bends more than the glass allows.
+pub fn add_score(edit ink: Ink, score: Score, allows: Int) {
+  for i in 1..score.marks.size {
+    (from, to) = (score.marks[i - 1].at.at(), score.marks[i].at.at())
+    (color, width) = if score.marks[i].bend.abs() > allows {
+      (warning, F32(0.95))
+    } else {
+      (frost, F32(0.5))
+    }
+
+    ink.line(from, to, Pen { color: shading.black.with_alpha(0.5), width: width + 0.7 })
+    ink.line(from, to, Pen { color: color.opaque(), width })
+  }
+}

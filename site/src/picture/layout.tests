@@ -1,0 +1,19 @@
+test "a placement can be undone" {
+  placement = Placement(vec2(100, 50), 2).within(vec2(10, 0), F32(90).to_radians())
+  expect (placement.to_screen(vec2(5, 0)) - vec2(120, 60)).length() < 0.01
+  expect (placement.from_screen(vec2(120, 60)) - vec2(5, 0)).length() < 0.01
+}
+
+test "the light box is on the table and the window is beyond it, on any screen" {
+  size = each(vec2(1280, 800), vec2(2560, 1080), vec2(844, 390), vec2(390, 800), vec2(800, 800))
+  layout = Layout(size)
+  (low, high) =
+    (layout.bench.to_screen(bench.half_size * -1), layout.bench.to_screen(bench.half_size))
+  expect low.x > 0 and low.y > max(layout.table_top, 0)
+  expect high.x < min(layout.table_right, size.x) and high.y < size.y
+
+  (left, right) =
+    (layout.window.to_screen(vec2(-180, -240)), layout.window.to_screen(vec2(180, 220)))
+  expect left.y > 0 and right.x < size.x
+  expect left.x > layout.table_right or right.y < layout.table_top
+}

@@ -1,0 +1,68 @@
+// Runs the workshop: it passes on what the person does, steps it, and draws it on each frame.
+import browser
+import gpu
+import graphics
+import shading { Vec2, vec2 }
+import ./picture/layout { Layout }
+import ./picture/scene
+import ./shop/workshop { Workshop }
+
+const step_seconds = 1.0 / 60.0
+
+// Places are in pixels from the canvas's top left corner.
+pub type Input = move(Vec2) | down(Vec2) | up | leave
+
+pub var has_gpu: Bool? = none
+var inputs: List<Input> = []
+
+pub fn send(input: Input) { @inputs.push(input) }
+
+// A browser may take its GPU away, as after a long sleep, and then have none for a while.
+task find_gpu {
+  loop {
+    @has_gpu = await gpu.start()
+    if @has_gpu == true {
+      await gpu.lost()
+      @has_gpu = none
+    }
+
+    await sleep(2s)
+  }
+}
+
+// The workshop is kept on the CPU, so that losing the GPU loses no glass.
+pub fn play(canvas: HTMLCanvasElement) {
+  var shop = Workshop()
+  var last_frame = await Window.next_frame(), unspent = step_seconds / 4.0
+  loop {
+    now = await Window.next_frame()
+    (width, height) = Window.size()
+    layout = Layout(vec2(F32(max(width, 1)), F32(max(height, 1))))
+    for input in replace(edit @inputs, []) { apply(edit shop, input, layout) }
+
+    // Steps are all the same length. A hidden tab gets no frames, so the gap is limited.
+    unspent = min(unspent + (now - last_frame) / 1000.0, 15.25 * step_seconds)
+    last_frame = now
+    while unspent >= step_seconds {
+      shop.step(F32(step_seconds))
+      unspent -= step_seconds
+    }
+
+    if @has_gpu == true {
+      graphics.resize_to_display(canvas)
+      scene.draw(canvas, shop, layout)
+    }
+  }
+}
+
+fn apply(edit shop: Workshop, input: Input, layout: Layout) {
+  match input {
+    :move(pixel) => shop.move_hand(layout.bench.from_screen(pixel))
+    :down(pixel) => {
+      shop.move_hand(layout.bench.from_screen(pixel))
+      shop.put_hand_down()
+    }
+    :up => shop.lift_hand()
+    :leave => shop.take_hand_away()
+  }
+}
