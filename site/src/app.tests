@@ -10,7 +10,7 @@ fn open_workshop() -> BrowserTab {
   tab = open_blank_tab()
   tab.add_gpu()
   tab.resize(800, 600)
-  tab.set_frame_rate(10)
+  tab.set_frame_rate(5)
   tab.visit("/")
   tab.set_gpu_drawing(false)
   wait(300ms)
@@ -36,7 +36,7 @@ fn score(tab: BrowserTab, places: [(F64, F64)]) {
   tab.pointer_down()
   for (x, y) in places { point(tab, on_bench(x, y)) }
   tab.pointer_up()
-  wait(100ms)
+  wait(200ms)
 }
 
 fn press(tab: BrowserTab, x: F64, y: F64, time: Duration) {
@@ -71,4 +71,58 @@ test "a sheet is scored, and breaks with a gap that the light box shows through"
 
 test "without WebGPU, the page says so" {
   expect open_tab("/").is_visible("This page needs WebGPU.")
+}
+
+// The window's middle is at (664, 253), and a millimeter in it is 0.62 pixels.
+fn in_window(x: F64, y: F64) -> (F64, F64) { (664 + x * 0.618, 252.7 + y * 0.618) }
+
+fn cut(tab: BrowserTab, from: (F64, F64), to: (F64, F64)) {
+  score(tab, [from, to])
+  press(tab, (from.0 + to.0) / 2, (from.1 + to.1) / 2, 1200ms)
+  wait(5s)
+}
+
+fn is_amber(seen: TestColor) -> Bool { seen.r > 200 and seen.g > 150 and seen.b < 140 }
+
+// Looks along the floor, where the scraps are heaped.
+fn amber_in_heap(tab: BrowserTab) -> Int {
+  List.filled_by(12, k => color(tab, (665 + F64(k) * 10, 568))).count(seen => seen.r > seen.b + 70)
+}
+
+fn brightness(seen: TestColor) -> Int { seen.r + seen.g + seen.b }
+
+test "a piece that fits is set in the window, lights the floor, and leaves its scraps in the heap" {
+  set_time_limit(2m)
+  tab = open_workshop()
+  point(tab, in_window(0, 180))
+  tab.pointer_down()
+  tab.pointer_up()
+  wait(4s)
+  cut(tab, (-120, 41), (120, 41))
+  cut(tab, (-120, -39), (120, -39))
+  look(tab)
+  expect is_amber(color(tab, on_bench(0, 0))) and brightness(color(tab, in_window(0, 180))) < 200
+  floor_before = color(tab, (650, 455))
+
+  expect amber_in_heap(tab) == 0
+
+  look_away(tab)
+  cut(tab, (-53, -90), (-72, 90))
+  score(tab, [(53, -90), (72, 90)])
+  press(tab, 62, 0, 1200ms)
+
+  // The window and the heap are painted once, as the glass lands, so drawing has to be on by then.
+  wait(3200ms)
+  look(tab)
+  expect not is_amber(color(tab, in_window(0, 180)))
+  wait(1s)
+  expect is_amber(color(tab, in_window(0, 180)))
+    and brightness(color(tab, in_window(-70, 80))) < 250
+  expect color(tab, (650, 455)).r > floor_before.r + 60
+  expect amber_in_heap(tab) >= 3
+
+  // The window and the heap are painted again on a new GPU.
+  tab.lose_gpu(1s)
+  wait(2600ms)
+  expect is_amber(color(tab, in_window(0, 180)))
 }

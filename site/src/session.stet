@@ -4,7 +4,7 @@ import gpu
 import graphics
 import shading { Vec2, vec2 }
 import ./picture/layout { Layout }
-import ./picture/scene
+import ./picture/scene { Scene }
 import ./shop/workshop { Workshop }
 
 const step_seconds = 1.0 / 60.0
@@ -13,6 +13,7 @@ const step_seconds = 1.0 / 60.0
 pub type Input = move(Vec2) | down(Vec2) | up | leave
 
 pub var has_gpu: Bool? = none
+var is_gpu_new = false
 var inputs: List<Input> = []
 
 pub fn send(input: Input) { @inputs.push(input) }
@@ -22,6 +23,7 @@ task find_gpu {
   loop {
     @has_gpu = await gpu.start()
     if @has_gpu == true {
+      @is_gpu_new = true
       await gpu.lost()
       @has_gpu = none
     }
@@ -32,7 +34,7 @@ task find_gpu {
 
 // The workshop is kept on the CPU, so that losing the GPU loses no glass.
 pub fn play(canvas: HTMLCanvasElement) {
-  var shop = Workshop()
+  var shop = Workshop(), scene: Scene? = none
   var last_frame = await Window.next_frame(), unspent = step_seconds / 4.0
   loop {
     now = await Window.next_frame()
@@ -48,9 +50,12 @@ pub fn play(canvas: HTMLCanvasElement) {
       unspent -= step_seconds
     }
 
-    if @has_gpu == true {
+    // The scene's textures go with the GPU that they were on.
+    if @has_gpu != true or replace(edit @is_gpu_new, false) { scene = none }
+    if @has_gpu == true and scene is none { scene = Scene(shop) }
+    if edit scene is some(shown) {
       graphics.resize_to_display(canvas)
-      scene.draw(canvas, shop, layout)
+      shown.draw(canvas, shop, layout)
     }
   }
 }
@@ -60,7 +65,11 @@ fn apply(edit shop: Workshop, input: Input, layout: Layout) {
     :move(pixel) => shop.move_hand(layout.bench.from_screen(pixel))
     :down(pixel) => {
       shop.move_hand(layout.bench.from_screen(pixel))
-      shop.put_hand_down()
+      if shop.panel().pane_at(layout.window.from_screen(pixel)) is some(pane) {
+        shop.choose_pane(pane)
+      } else {
+        shop.put_hand_down()
+      }
     }
     :up => shop.lift_hand()
     :leave => shop.take_hand_away()

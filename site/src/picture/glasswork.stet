@@ -9,15 +9,23 @@ import ./layout { Placement }
 import ./stain { Stain }
 
 // A triangle of glass. Its corners are places in its sheet, so the streaks match across a crack.
-data Facet { a: Vec2, b: Vec2, c: Vec2, placement: Placement, stain: Stain, light: F32 }
+data Facet {
+  a: Vec2,
+  b: Vec2,
+  c: Vec2,
+  placement: Placement,
+  stain: Stain,
+  light: F32,
+  opacity: F32,
+}
 
 // Collects faces, to be drawn at once.
 pub type Faces { facets: List<Facet> = [] }
 
 pub fn Faces.new() -> Faces { Faces {} }
 
-pub fn Faces.add(edit self, shard: Shard, placement: Placement, light: F32 = 1) {
-  @fill(shard.triangles, Stain(shard.glass, shard.seed), placement, light)
+pub fn Faces.add(edit self, shard: Shard, placement: Placement, light: F32 = 1, opacity: F32 = 1) {
+  @fill(shard.triangles, Stain(shard.glass, shard.seed), placement, light, opacity)
 }
 
 pub fn Faces.fill(
@@ -25,7 +33,8 @@ pub fn Faces.fill(
   triangles: [Triangle],
   stain: Stain,
   placement: Placement,
-  light: F32,
+  light: F32 = 1,
+  opacity: F32 = 1,
 ) {
   for triangle in triangles {
     @facets.push(Facet {
@@ -35,6 +44,7 @@ pub fn Faces.fill(
       placement,
       stain,
       light,
+      opacity,
     })
   }
 }
@@ -54,7 +64,7 @@ pub fn Faces.draw(self, edit pass: RenderPass) {
     },
     (_, place, number) => {
       facet = facets.items()[number]
-      (facet.stain.light_at(place) * facet.light).opaque()
+      (facet.stain.light_at(place) * facet.light).with_alpha(facet.opacity)
     },
   )
 }
@@ -62,15 +72,20 @@ pub fn Faces.draw(self, edit pass: RenderPass) {
 const toward_lamp = vec2(-0.6, -0.8)
 
 // A cut edge is dark, and glints where it faces the lamp.
-pub fn add_edges(edit ink: Ink, shard: Shard, light: F32 = 1) {
+pub fn add_edges(edit ink: Ink, shard: Shard, light: F32 = 1, thickness: F32 = 1) {
   stain = Stain(shard.glass, shard.seed)
-  ink.around(shard.rim, Pen { color: (stain.color * 0.16 * light).opaque(), width: 0.8 })
+  ink.around(shard.rim, Pen {
+    color: (stain.color * 0.16 * light).opaque(),
+    width: 0.8 * thickness,
+  })
+
   for i, corner in shard.rim {
     next = shard.rim[(i + 1) % shard.rim.size]
     inward = (next - corner).normalize_or_zero().perpendicular()
     glint = 0.12 + saturate(-inward.dot(toward_lamp)) * 0.55
     color = (stain.streak.mix(white, 0.45) * 1.3 * light).with_alpha(glint)
-    ink.line(corner + inward * 0.7, next + inward * 0.7, Pen { color, width: 0.5 })
+    inset = inward * 0.7 * thickness
+    ink.line(corner + inset, next + inset, Pen { color, width: 0.5 * thickness })
   }
 }
 

@@ -30,6 +30,10 @@ pub fn Ink.dot(edit self, at: Vec2, pen: Pen) {
   @line(at, at + 0.001, Pen { ..pen, is_round: true })
 }
 
+pub fn Ink.along(edit self, places: [Vec2], pen: Pen) {
+  for i in 1..places.size { @line(places[i - 1], places[i], pen) }
+}
+
 pub fn Ink.around(edit self, corners: [Vec2], pen: Pen) {
   for i, corner in corners { @line(corner, corners[(i + 1) % corners.size], pen) }
 }

@@ -41,7 +41,7 @@ pub fn Layout.new(size: Vec2) -> Layout {
 fn wide(size: Vec2) -> Layout {
   (table_right, room_width) = (size.x * 0.66, size.x * 0.34)
   (header, footer) = if size.y > 560 { (F32(62), F32(128)) } else { (F32(4), F32(96)) }
-  scale = min(room_width / 430, size.y / 740)
+  scale = min(room_width / 440, size.y / 790)
   floor_top = size.y * 0.72
   window = Placement(vec2(table_right + room_width / 2, floor_top - 290 * scale), scale)
   Layout {

@@ -94,6 +94,10 @@ fn Bench.crack_near(self, at: Vec2) -> Breaking? {
   }
 }
 
+pub fn Bench.is_untouched(self) -> Bool {
+  @sheet.pieces.size == 1 and @pieces.any(piece => piece.shard.scores.is_empty())
+}
+
 pub fn Bench.is_cracking(self) -> Bool { @breaking?.crack.progress() == :running }
 
 // Moves a running crack on by one step, and says how it ended if it has.

@@ -126,12 +126,19 @@ fn Workshop.lay_out(edit self, pane: Int, glass: Glass) {
 }
 
 // A piece that fits goes into the window, in place of any that was there, and the rest is scrap.
+// A sheet that hasn't been touched goes back on the rack instead.
 fn Workshop.clear_bench(edit self) {
+  is_untouched = @bench.is_untouched()
   if @bench.clear() is some(shard) {
     @panels[@window].glazed[@pane] = Glazed { shard, since: @time }
   }
 
   @fit_time = none
+  if is_untouched {
+    _ = @bench.collect_swept()
+    @sheets_taken -= 1
+  }
+
   @collect_scraps()
 }
 

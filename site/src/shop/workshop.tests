@@ -88,3 +88,13 @@ test "the break doesn't depend on the frame rate" {
 
   expect sheets[0] == sheets[1]
 }
+
+test "a sheet that hasn't been touched isn't wasted, but a scored one is" {
+  var shop = Workshop()
+  shop.choose_pane(7)
+  expect (shop.bench.sheet.glass, shop.sheets_taken, shop.scraps.size) == (:amber, 1, 0)
+
+  drag(edit shop, [vec2(0, -90), vec2(0, 90)])
+  shop.take_sheet(:sky)
+  expect (shop.pane, shop.sheets_taken, shop.scraps.size) == (7, 2, 1)
+}

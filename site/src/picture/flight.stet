@@ -1,0 +1,60 @@
+// Where glass is shown on its way to the window or the heap, and as a new sheet slides in.
+import math { tau }
+import shading { Vec2, direction, mix, random, smoothstep, vec2 }
+import ../rules/pattern { Pane }
+import ../shop/panel { Glazed }
+import ../shop/workshop { Scrap, Workshop }
+import ./layout { Layout, Placement }
+
+// Every flight is over this many seconds after it begins.
+pub const seconds: F64 = 1.5
+
+// Scraps are shown this bright, away from the light box.
+pub const heap_light: F32 = 0.42
+
+pub fn sheet_placement(shop: Workshop, layout: Layout) -> Placement {
+  left = 1 - shading.saturate(F32(shop.time - shop.sheet_time) - 0.6)
+  off_screen = layout.bench.from_screen(Vec2.zero()).x - 130
+  layout.bench.within(vec2(off_screen * left.powi(3), 0), -0.25 * left.powi(3))
+}
+
+pub fn to_window(piece: Glazed, pane: Pane, time: F64, layout: Layout) -> Placement {
+  progress = smoothstep(0, F32(seconds), F32(time - piece.since))
+  between(layout.bench, layout.window.within(pane.center, pane.turn), piece.shard.middle, progress)
+}
+
+// A scrap first slides clear, so that the break can be seen.
+pub fn to_heap(scrap: Scrap, time: F64, layout: Layout) -> Placement {
+  slid = scrap.from.mix(scrap.toward, smoothstep(0, 0.4, F32(time - scrap.since)))
+  between(
+    layout.bench.within(slid),
+    on_heap(scrap, layout.heap),
+    scrap.shard.middle,
+    tossed(scrap, time),
+  )
+}
+
+// How far a scrap has gone from the bench to the heap, from 0 to 1.
+pub fn tossed(scrap: Scrap, time: F64) -> F32 {
+  smoothstep(0.45, F32(seconds), F32(time - scrap.since))
+}
+
+// Each scrap has its own place, and lies along the floor more than across it.
+pub fn on_heap(scrap: Scrap, heap: Placement) -> Placement {
+  seed = scrap.number * 3
+  spot = direction(random(seed) * tau) * random(seed + 1).sqrt() * vec2(190, 45)
+  upright: F32 = if scrap.shard.size.y > scrap.shard.size.x { 0.25 } else { 0 }
+  heap
+    .within(spot, (upright + (random(seed + 2) - 0.5) * 0.2) * tau)
+    .within(scrap.shard.middle * -1)
+}
+
+// The pivot moves along an arch, while the piece turns and shrinks about it.
+fn between(from: Placement, to: Placement, pivot: Vec2, progress: F32) -> Placement {
+  rise = vec2(0, -110) * (from.scale() * progress * (1 - progress))
+  Placement(
+    from.to_screen(pivot).mix(to.to_screen(pivot), progress) + rise,
+    mix(from.scale(), to.scale(), progress),
+    mix(from.axis.y.atan2(from.axis.x), to.axis.y.atan2(to.axis.x), progress),
+  ).within(pivot * -1)
+}
