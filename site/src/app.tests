@@ -126,3 +126,84 @@ test "a piece that fits is set in the window, lights the floor, and leaves its s
   wait(2600ms)
   expect is_amber(color(tab, in_window(0, 180)))
 }
+
+// A thin line may fall between pixels, so this tries a few around the place.
+fn shows_near(tab: BrowserTab, x: F64, y: F64, is_it: fn(TestColor) -> Bool) -> Bool {
+  (left, top) = on_bench(x, y)
+  [(0.0, 0.0), (1.0, 0.0), (-1.0, 0.0), (0.0, 1.0), (0.0, -1.0)].any(
+    ((right, down)) => is_it(color(tab, (left + right, top + down)))
+  )
+}
+
+// For a thing whose exact place depends on a dash, a band or a pulse.
+fn shows_along(
+  tab: BrowserTab,
+  from: (F64, F64),
+  to: (F64, F64),
+  is_it: fn(TestColor) -> Bool,
+) -> Bool {
+  List.filled_by(13, k => F64(k) / 12).any(share => {
+    is_it(color(tab, on_bench(from.0 + (to.0 - from.0) * share, from.1 + (to.1 - from.1) * share)))
+  })
+}
+
+fn is_dark(seen: TestColor) -> Bool { seen.r < 130 and seen.g < 90 and seen.b < 90 }
+
+fn is_yellow(seen: TestColor) -> Bool { seen.r > 220 and seen.g > 170 and seen.b < 130 }
+
+test "a stalled crack shows as far as it has run, with its stress and the pulls on its tip" {
+  set_time_limit(2m)
+  tab = open_workshop()
+  score(tab, [(-120, 63), (120, 63)])
+  press(tab, 0, 60, 0s)
+  wait(2s)
+
+  // She has begun to press again, and the ring around her thumb has filled by a third.
+  point(tab, on_bench(60, -40))
+  tab.pointer_down()
+  wait(200ms)
+  look(tab)
+  expect shows_near(tab, 30, 63, is_dark) and shows_near(tab, -30, 63, is_dark)
+  expect shows_near(tab, 85, 63, is_frost) and not shows_near(tab, 85, 63, is_dark)
+  expect shows_near(tab, 60, 63, is_yellow) and shows_near(tab, -60, 63, is_yellow)
+  expect shows_near(tab, 45, 68, seen => seen.b > 200 and seen.r < 170)
+  expect shows_along(tab, (45, 52), (45, 59), seen => not is_ruby(seen))
+  expect not shows_along(tab, (-22, 52), (-22, 59), seen => not is_ruby(seen))
+  expect shows_near(tab, 75, -40, seen => seen.g > 200) and shows_near(tab, 45, -40, is_dark)
+}
+
+test "the pattern shows what's still to cut, what's right and what's lost" {
+  set_time_limit(2m)
+  tab = open_workshop()
+  look(tab)
+  expect shows_along(tab, (-70.5, -50), (-70.5, -44), is_dark)
+    and shows_near(tab, 70.5, 31.5, is_dark)
+
+  look_away(tab)
+  cut(tab, (71, -90), (71, 90))
+  cut(tab, (-64, -90), (-64, 90))
+  look(tab)
+  expect shows_near(tab, 70.5, 31.5, seen => seen.g > 200 and seen.r < 170)
+  expect shows_near(tab, -70.5, -48, seen => seen.r > 200 and seen.g < 100)
+}
+
+test "a sharp bend is yellow as the cutter leaves it, and is ringed once the crack runs away" {
+  set_time_limit(2m)
+  tab = open_workshop()
+  point(tab, on_bench(-120, 20))
+  tab.pointer_down()
+  point(tab, on_bench(-80, 20))
+  point(tab, on_bench(-80, -20))
+  look(tab)
+  expect shows_near(tab, -95, 20, is_frost) and shows_along(tab, (-80, 20), (-85, 15), is_yellow)
+
+  // The cutter's dark handle lies across the glass.
+  expect is_dark(color(tab, on_bench(-57, 18)))
+
+  look_away(tab)
+  tab.pointer_up()
+  press(tab, -100, 22, 1200ms)
+  wait(5s)
+  look(tab)
+  expect shows_along(tab, (-90, 11), (-90, 17), is_yellow)
+}

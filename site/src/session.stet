@@ -5,6 +5,7 @@ import graphics
 import shading { Vec2, vec2 }
 import ./picture/layout { Layout }
 import ./picture/scene { Scene }
+import ./picture/table
 import ./shop/workshop { Workshop }
 
 const step_seconds = 1.0 / 60.0
@@ -62,7 +63,12 @@ pub fn play(canvas: HTMLCanvasElement) {
 
 fn apply(edit shop: Workshop, input: Input, layout: Layout) {
   match input {
-    :move(pixel) => shop.move_hand(layout.bench.from_screen(pixel))
+    :move(pixel) => {
+      shop.move_hand(layout.bench.from_screen(pixel))
+      if shop.hand.grip is :hovering and table.distance_off(layout, pixel) > 0 {
+        shop.take_hand_away()
+      }
+    }
     :down(pixel) => {
       shop.move_hand(layout.bench.from_screen(pixel))
       if shop.panel().pane_at(layout.window.from_screen(pixel)) is some(pane) {

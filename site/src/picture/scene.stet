@@ -12,6 +12,7 @@ import ./ink { Ink, Pen }
 import ./layout { Layout }
 import ./room
 import ./table
+import ./tabletop
 
 // The pictures that are kept between frames, with what each was painted from.
 pub type Scene { panel: Texture, panel_key: (Int, List<F64>), heap: Texture, heap_key: Int }
@@ -68,29 +69,20 @@ pub fn Scene.draw(edit self, canvas: HTMLCanvasElement, shop: Workshop, layout: 
     })
 
     heap.draw(edit pass, @heap, layout.heap)
-    draw_bench(edit pass, shop, layout, pixel_size)
+    draw_chosen_pane(edit pass, shop, layout, pixel_size)
+    tabletop.draw(edit pass, shop, layout, pixel_size)
     draw_flights(edit pass, shop, layout, pixel_size)
+    tabletop.draw_hand(edit pass, shop, layout, pixel_size)
   })
 }
 
-fn draw_bench(edit pass: RenderPass, shop: Workshop, layout: Layout, pixel_size: F32) {
-  var faces = Faces(), ink = Ink(layout.window)
-  if not shop.is_bench_bare() {
-    pulse = 0.75 + F32((shop.time * 3).sin()) * 0.25
-    pen = Pen { color: rgb(1, 0.75, 0.3).with_alpha(pulse), width: 2.4 }
-    ink.around(shop.panel().panes[shop.pane].outline.corners(), pen)
-  }
-
-  for piece in shop.bench.pieces {
-    ink.placement = flight.sheet_placement(shop, layout).within(piece.shown)
-    faces.add(piece.shard, ink.placement)
-    glasswork.add_edges(edit ink, piece.shard)
-    for score in piece.shard.scores {
-      glasswork.add_score(edit ink, score, piece.shard.glass.allows)
-    }
-  }
-
-  faces.draw(edit pass)
+// Outlines the pane that's being cut.
+fn draw_chosen_pane(edit pass: RenderPass, shop: Workshop, layout: Layout, pixel_size: F32) {
+  if shop.is_bench_bare() { return }
+  var ink = Ink(layout.window)
+  pulse = 0.75 + F32((shop.time * 3).sin()) * 0.25
+  pen = Pen { color: rgb(1, 0.75, 0.3).with_alpha(pulse), width: 2.4 }
+  ink.around(shop.panel().panes[shop.pane].outline.corners(), pen)
   ink.draw(edit pass, pixel_size)
 }
 

@@ -68,6 +68,18 @@ pub fn Bench.score(edit self, score: Score) -> Bool {
   has_marked
 }
 
+// The stretches of a score that have glass under them, left where they are on the bench.
+pub fn Bench.under(self, score: Score) -> List<Score> {
+  @pieces.flat_map(piece => {
+    stretches = score.moved_by(piece.offset * -1).on(piece.shard.outline)
+    stretches.map(stretch => stretch.moved_by(piece.offset))
+  })
+}
+
+pub fn Bench.has_glass_at(self, at: Vec2) -> Bool {
+  @pieces.any(piece => piece.shard.outline.contains(Point.near(at - piece.offset)))
+}
+
 // Opens the nearest score, or drives on a crack that's open already. Returns false if there's
 // neither.
 pub fn Bench.press(edit self, at: Vec2, pressure: Pressure) -> Bool {

@@ -1,4 +1,5 @@
 // The whole workshop: the bench, the windows, the scrap bin, and the hand that works in it.
+import math
 import shading { Vec2 }
 import ../rules/crack { Course }
 import ../rules/designs
@@ -62,6 +63,12 @@ pub fn Workshop.panel(self) -> read Panel { @panels[@window] }
 
 // The bench is only bare once the window is full.
 pub fn Workshop.is_bench_bare(self) -> Bool { @bench.pieces.is_empty() }
+
+// This swells from 0 to 1 and back, while a piece that fits is being admired.
+pub fn Workshop.triumph(self) -> F32 {
+  since = @fit_time else return 0
+  F32(((@time - since) / admiring * math.pi).sin())
+}
 
 // ## The hand
 
