@@ -123,6 +123,15 @@ pub fn Bench.run_crack(edit self) -> Outcome? {
   }
 }
 
+// Runs the crack as far as the last press will take it, all at once.
+pub fn Bench.finish_crack(edit self) -> Outcome? {
+  while @is_cracking() {
+    if @run_crack() is some(outcome) { return outcome }
+  }
+
+  none
+}
+
 fn Bench.break_along(edit self, breaking: Breaking) -> Outcome {
   (crack, parent) = (breaking.crack, copy @pieces[breaking.place])
   if crack.progress() == :died or not @sheet.split(parent.number, crack.path()) { return :died }

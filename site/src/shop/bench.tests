@@ -5,14 +5,6 @@ import ../rules/sheet { Place }
 // The pattern is a band across the sheet, from x = -30 to x = 30.
 fn fresh() -> Bench { Bench(rectangle(-30, -73, 30, 73), :sky, 1) }
 
-fn Bench.finish_crack(edit self) -> Outcome? {
-  while @is_cracking() {
-    if @run_crack() is some(outcome) { return outcome }
-  }
-
-  none
-}
-
 fn Bench.cut_down(edit self, x: F32) {
   expect @score(traced([vec2(x, -90), vec2(x, 90)]))
   expect @press(vec2(x + 4, 0), 10)
