@@ -13,7 +13,7 @@ pub const seconds: F64 = 1.5
 pub const heap_light: F32 = 0.42
 
 pub fn sheet_placement(shop: Workshop, layout: Layout) -> Placement {
-  left = 1 - shading.saturate(F32(shop.time - shop.sheet_time) - 0.6)
+  left = 1 - shading.saturate(F32(shop.time - shop.sheet_time - workshop.sheet_seconds) + 1)
   off_screen = layout.bench.from_screen(Vec2.zero()).x - 130
   layout.bench.within(vec2(off_screen * left.powi(3), 0), -0.25 * left.powi(3))
 }

@@ -1,4 +1,4 @@
-// The whole workshop: the bench, the windows, the scrap bin, and the hand that works in it.
+// The whole workshop: the bench, the windows, the heap of scraps, and the hand that works in it.
 import math
 import shading { Vec2 }
 import ../rules/crack { Course }
@@ -16,7 +16,10 @@ const crack_speed: F32 = 30
 // A piece that fits lies on the bench for this many seconds before it's taken to the window.
 const admiring: F64 = 1.4
 
-// The bin shows only its top layers.
+// A new sheet takes this many seconds to arrive.
+pub const sheet_seconds: F64 = 1.5
+
+// The heap shows only its top layers.
 const most_scraps = 60
 
 // The last thing that happened.
@@ -63,6 +66,11 @@ pub fn Workshop.panel(self) -> read Panel { @panels[@window] }
 
 // The bench is only bare once the window is full.
 pub fn Workshop.is_bench_bare(self) -> Bool { @bench.pieces.is_empty() }
+
+// Whether a crack is running, a piece is being admired, or a sheet is still sliding in.
+pub fn Workshop.is_busy(self) -> Bool {
+  @bench.is_cracking() or @fit_time is some(_) or @time - @sheet_time < sheet_seconds
+}
 
 // This swells from 0 to 1 and back, while a piece that fits is being admired.
 pub fn Workshop.triumph(self) -> F32 {

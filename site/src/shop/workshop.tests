@@ -41,7 +41,7 @@ test "a piece that fits goes into the window, and a sheet is laid out for the ne
   expect shop.panel().glazed[0]?.shard == piece and shop.panel().glazed_count() == 1
   expect (shop.pane, shop.bench.sheet.glass, shop.sheets_taken) == (1, :violet, 2)
 
-  // All the rest of the first sheet is in the bin.
+  // All the rest of the first sheet is in the heap.
   expect shop.scraps.sum(scrap => scrap.shard.outline.area()) + piece.outline.area() == 630_000_000
 }
 
