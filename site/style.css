@@ -1,3 +1,74 @@
-html, body { margin: 0; height: 100%; overflow: hidden; font: 16px/1.5 system-ui, sans-serif; color: white; background: black; }
-canvas { position: fixed; inset: 0; width: 100%; height: 100%; touch-action: none; }
-.no-gpu { position: fixed; inset: 40% 0 auto; text-align: center; }
+@import "stet/look";
+@palette { color: #e8b04a; gray: warm }
+
+:root { --font-heading: "Iowan Old Style", Palatino, Georgia, serif; --table: 66%; }
+html, body { margin: 0; height: 100%; overflow: hidden; background: #0c0908; }
+canvas { position: fixed; inset: 0; width: 100%; height: 100%; touch-action: none; cursor: crosshair; }
+
+/* These lie over the canvas, in the margins that picture/layout.stet leaves for them. */
+.masthead, .desk, .caption { position: fixed; box-sizing: border-box; color: #f3e7d0; pointer-events: none; user-select: none; }
+button { pointer-events: auto; }
+main p { margin: 0; }
+
+.masthead { top: 0; left: 0; width: var(--table); height: 62px; padding: 0 28px; display: flex; flex-wrap: wrap; align-content: center; align-items: baseline; justify-content: space-between; column-gap: 16px; }
+h1 { margin: 0; font: 500 1.55rem/1.2 var(--font-heading); letter-spacing: 0.01em; color: #f6d9a0; }
+.ledger { font-size: 0.82rem; color: #cdbb9c; font-variant-numeric: tabular-nums; }
+
+.desk { bottom: 0; left: 0; width: var(--table); padding: 0 28px 14px; display: grid; gap: 12px; }
+.words { text-align: center; text-shadow: 0 1px 3px black; }
+.headline { font: 1.2rem/1.3 var(--font-heading); }
+.tip { min-height: 1.4em; font-size: 0.88rem; line-height: 1.4; color: #cdbb9c; }
+
+/* picture/fracture.stet gives the arrows the same colors. */
+.key .groove { color: #ffd759; }
+.key .straight { color: white; }
+.key .edge { color: #6cf3ff; }
+
+.tray { display: flex; flex-wrap: wrap; align-items: center; justify-content: space-between; gap: 8px 16px; }
+.rack, .buttons { display: flex; align-items: center; gap: 6px; }
+.trade { min-width: 7.2em; }
+
+.swatch { width: 26px; height: 32px; border-radius: 3px; background: linear-gradient(125deg, #fff6 0 12%, #fff0 45%), var(--glass); box-shadow: 0 1px 4px black; transition: translate 0.15s; }
+.swatch:hover { translate: 0 -2px; }
+.swatch[aria-pressed="true"] { translate: 0 -4px; box-shadow: 0 0 0 2px #f6d9a0, 0 0 14px var(--glass); }
+.swatch-sky { --glass: #59b8f1; }
+.swatch-cobalt { --glass: #1c45ce; }
+.swatch-emerald { --glass: #109550; }
+.swatch-lime { --glass: #86c827; }
+.swatch-amber { --glass: #f9b627; }
+.swatch-flame { --glass: #f36116; }
+.swatch-ruby { --glass: #bf122c; }
+.swatch-violet { --glass: #792cb3; }
+.swatch-opal { --glass: #efdfbd; }
+
+.caption { left: var(--table); bottom: 14px; padding-left: 20px; display: flex; align-items: center; gap: 10px; text-shadow: 0 1px 3px black; }
+.caption b { display: block; font: 1.1rem/1.2 var(--font-heading); }
+.caption span { font-size: 0.82rem; color: #cdbb9c; }
+
+dialog h2 { outline: none; }
+dialog ol { display: grid; gap: 8px; }
+.no-gpu { position: fixed; inset: 40% 0 auto; text-align: center; color: #f3e7d0; }
+
+@media (max-width: 1080px), (max-height: 560px) {
+  .masthead, .desk { padding-inline: 14px; }
+  .desk { gap: 6px; padding-bottom: 8px; }
+  .headline { font-size: 1rem; }
+  .tip, .ledger { font-size: 0.78rem; }
+  .tray { justify-content: center; }
+  .swatch { width: 20px; height: 26px; }
+}
+
+@media (max-height: 560px) and (orientation: landscape) {
+  .masthead { display: none; }
+  .tray { gap: 4px 8px; }
+  .rack, .buttons { gap: 3px; }
+  .swatch { width: 15px; }
+}
+
+@media (orientation: portrait) {
+  :root { --table: 100%; }
+  .masthead { width: 46%; height: auto; padding: 10px 0 0 14px; }
+  h1 { font-size: 1.25rem; }
+  .caption { left: 0; bottom: auto; top: 17%; padding-left: 14px; }
+  .swatch { width: 30px; height: 32px; }
+}

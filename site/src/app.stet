@@ -1,12 +1,51 @@
-// The page: a canvas that the workshop is drawn on.
+// The page: a canvas that the workshop is drawn on, with words and buttons over it.
 import browser
+import icons { Icon }
 import shading { Vec2, vec2 }
+import widgets/shortcuts
+import widgets/tooltips
+import ./controls
+import ./help
 import ./session
 
 view Page() {
-  <main>
+  var listener = shortcuts.Listener()
+  var shows_help = false
+
+  <main
+    class="dark"
+    on.keydown={
+      if @listener.press(event, help.keys()) is some(command) { session.send(:command(command)) }
+    }
+  >
     <Canvas/>
+    <header class="masthead">
+      <h1>"The Glass Cutter's Score"</h1>
+      if session.status is some(status) { <controls.Ledger status={status}/> }
+    </header>
+    if session.status is some(status) {
+      <div class="desk">
+        <controls.Words status={status}/>
+        <div class="tray">
+          <controls.Rack chosen={status.glass}/>
+          <div class="buttons">
+            <controls.Buttons status={status}/>
+            <button
+              class="small icon"
+              aria-label="Help"
+              data-tip="Help"
+              on.click={@shows_help = true}
+            >
+              <Icon name={icons.circle_question_mark}/>
+            </button>
+          </div>
+        </div>
+      </div>
+      <controls.Caption status={status}/>
+    }
     if session.has_gpu == false { <p class="no-gpu" role="alert">"This page needs WebGPU."</p> }
+    if @shows_help { <help.Help on.close={@shows_help = false}/> }
+    <tooltips.Tooltips/>
   </main>
 }
 
@@ -27,14 +66,14 @@ view Canvas() {
     on.pointerup={
       if @holder != event.id { return }
       @holder = none
-      session.send(:up)
+      session.send(:command(:lift))
     }
     on.pointercancel={
       if @holder != event.id { return }
       @holder = none
-      session.send(:leave)
+      session.send(:command(:leave))
     }
-    on.pointerleave={if @holder is none { session.send(:leave) }}
+    on.pointerleave={if @holder is none { session.send(:command(:leave)) }}
   ></canvas>
 }
 

@@ -1,4 +1,4 @@
-import test_tabs { BrowserTab, TestColor, css, open_blank_tab, open_tab, wait }
+import test_tabs { BrowserTab, TestColor, becomes_true, css, open_blank_tab, open_tab, wait }
 
 with test_tabs
 
@@ -6,7 +6,7 @@ with test_tabs
 // The light box's middle is at (262, 267), and a millimeter on it is 1.81 pixels.
 fn on_bench(x: F64, y: F64) -> (F64, F64) { (262 + x * 1.812, 267 + y * 1.812) }
 
-fn open_workshop() -> BrowserTab {
+fn open_and_watch() -> BrowserTab {
   tab = open_blank_tab()
   tab.add_gpu()
   tab.resize(800, 600)
@@ -14,6 +14,13 @@ fn open_workshop() -> BrowserTab {
   tab.visit("/")
   tab.set_gpu_drawing(false)
   wait(300ms)
+  tab
+}
+
+fn open_workshop() -> BrowserTab {
+  tab = open_and_watch()
+  tab.click("Let me try")
+  wait(200ms)
   tab
 }
 
@@ -206,4 +213,91 @@ test "a sharp bend is yellow as the cutter leaves it, and is ringed once the cra
   wait(5s)
   look(tab)
   expect shows_along(tab, (-90, 11), (-90, 17), is_yellow)
+}
+
+test "left alone, the apprentice cuts the sheet" {
+  set_time_limit(2m)
+  tab = open_and_watch()
+  wait(9s)
+  look(tab)
+  expect is_ruby(color(tab, on_bench(0, 0))) and is_ruby(color(tab, on_bench(-107, 20)))
+  expect shows_along(tab, (-55, 15), (-55, 40), is_paper)
+}
+
+fn words(tab: BrowserTab) -> List<Text> { tab.texts(css(".words p")) }
+
+fn ledger(tab: BrowserTab) -> Text { tab.texts(css(".ledger")).join("") }
+
+test "the words follow a piece from its first score into the window" {
+  set_time_limit(2m)
+  tab = open_workshop()
+  expect ledger(tab) == "Sheet 1: 315 on the bench + 0 in scraps = 315 cm²"
+  expect tab.texts(css(".caption p")) == ["Tulip 10 of 23 panes"]
+
+  // A strip of 6 by 150 mm is too small to keep.
+  score(tab, [(99, -90), (99, 90)])
+  expect words(tab) == ["Now press beside the score.", "Hold longer to press harder."]
+  press(tab, 95, 0, 0s)
+  wait(400ms)
+  expect words(tab)
+    == ["The crack is running.", "It weighs the groove against going straight and a near edge."]
+  wait(2s)
+  expect words(tab)[0] == "The crack has stopped short."
+  press(tab, 95, 0, 0s)
+  wait(2s)
+  expect words(tab) == ["A clean break.", "The glass still stands 91 mm proud of the pattern."]
+  expect ledger(tab) == "Sheet 1: 306 on the bench + 9 in scraps = 315 cm²"
+
+  cut(tab, (0, -90), (0, 90))
+  expect words(tab)[1].starts_with("The piece is too small") and tab.is_disabled("Hint")
+  tab.click("New sheet")
+  wait(2s)
+  expect ledger(tab) == "Sheet 2: 315 on the bench + 0 in scraps = 315 cm²"
+
+  tab.press("w")
+  expect becomes_true(1m, () => words(tab)[0] == "Into the window it goes: true to the line.")
+  expect tab.texts(css(".caption p")) == ["Tulip 11 of 23 panes"]
+}
+
+test "she can choose another glass and another window, and be shown where to score" {
+  set_time_limit(2m)
+  tab = open_workshop()
+  tab.click("Next window")
+  tab.click("Cobalt antique")
+  wait(2s)
+  expect tab.texts(css(".caption p")) == ["Sunrise 11 of 27 panes"]
+  expect tab.attribute("Cobalt antique", "aria-pressed") == "true"
+
+  tab.click("Next window")
+  tab.click("Next window")
+  tab.click("Cobalt antique")
+  tab.click("Hint")
+  wait(2s)
+  look(tab)
+  expect words(tab)[0] == "Score along the beads, from edge to edge."
+  expect color(tab, on_bench(0, 0)).b > 180 and color(tab, on_bench(0, 0)).r < 80
+  expect shows_along(tab, (-70, -70), (-70, -60), seen => seen.g > 230)
+}
+
+test "a touch on the glass takes the cutter from the apprentice, and a second finger is ignored" {
+  set_time_limit(2m)
+  tab = open_and_watch()
+  (top, bottom) = (on_bench(88, -90), on_bench(88, 90))
+  tab.finger_down(css("canvas"), top.0, top.1)
+  tab.finger_down(css("canvas"), 100, 300, finger: 2)
+  tab.finger_move(css("canvas"), 150, 200, finger: 2)
+  tab.finger_up(finger: 2)
+  tab.finger_move(css("canvas"), bottom.0, bottom.1)
+  tab.finger_up()
+  wait(200ms)
+  expect tab.is_visible("Watch") and words(tab)[0] == "Now press beside the score."
+}
+
+test "the help opens and closes" {
+  tab = open_tab("/")
+  wait(100ms)
+  tab.click("Help")
+  expect tab.is_visible("How to cut glass") and tab.has_text(css("dialog"), "Take a new sheet")
+  tab.click("Back to the bench")
+  expect not tab.is_visible("How to cut glass")
 }

@@ -3,16 +3,19 @@ import browser
 import gpu
 import graphics
 import shading { Vec2, vec2 }
+import ./advice { Status }
 import ./picture/layout { Layout }
 import ./picture/scene { Scene }
 import ./picture/table
+import ./shop/studio { Command, Studio }
 import ./shop/workshop { Workshop }
 
 const step_seconds = 1.0 / 60.0
 
 // Places are in pixels from the canvas's top left corner.
-pub type Input = move(Vec2) | down(Vec2) | up | leave
+pub type Input = move(Vec2) | down(Vec2) | command(Command)
 
+pub var status: Status? = none
 pub var has_gpu: Bool? = none
 var is_gpu_new = false
 var inputs: List<Input> = []
@@ -35,49 +38,49 @@ task find_gpu {
 
 // The workshop is kept on the CPU, so that losing the GPU loses no glass.
 pub fn play(canvas: HTMLCanvasElement) {
-  var shop = Workshop(), scene: Scene? = none
+  var studio = Studio(), scene: Scene? = none
   var last_frame = await Window.next_frame(), unspent = step_seconds / 4.0
   loop {
     now = await Window.next_frame()
     (width, height) = Window.size()
     layout = Layout(vec2(F32(max(width, 1)), F32(max(height, 1))))
-    for input in replace(edit @inputs, []) { apply(edit shop, input, layout) }
+    for input in replace(edit @inputs, []) { studio.obey(command_for(input, studio.shop, layout)) }
 
     // Steps are all the same length. A hidden tab gets no frames, so the gap is limited.
     unspent = min(unspent + (now - last_frame) / 1000.0, 15.25 * step_seconds)
     last_frame = now
     while unspent >= step_seconds {
-      shop.step(F32(step_seconds))
+      studio.step(F32(step_seconds))
       unspent -= step_seconds
     }
 
+    latest = Status(studio)
+    if @status != latest { @status = latest }
+
     // The scene's textures go with the GPU that they were on.
     if @has_gpu != true or replace(edit @is_gpu_new, false) { scene = none }
-    if @has_gpu == true and scene is none { scene = Scene(shop) }
+    if @has_gpu == true and scene is none { scene = Scene(studio.shop) }
     if edit scene is some(shown) {
       graphics.resize_to_display(canvas)
-      shown.draw(canvas, shop, layout)
+      shown.draw(canvas, studio.shop, studio.hint, layout)
     }
   }
 }
 
-fn apply(edit shop: Workshop, input: Input, layout: Layout) {
+fn command_for(input: Input, shop: Workshop, layout: Layout) -> Command {
   match input {
-    :move(pixel) => {
-      shop.move_hand(layout.bench.from_screen(pixel))
-      if shop.hand.grip is :hovering and table.distance_off(layout, pixel) > 0 {
-        shop.take_hand_away()
-      }
-    }
+    :command(command) => command
     :down(pixel) => {
-      shop.move_hand(layout.bench.from_screen(pixel))
-      if shop.panel().pane_at(layout.window.from_screen(pixel)) is some(pane) {
-        shop.choose_pane(pane)
+      pane = shop.panel().pane_at(layout.window.from_screen(pixel))
+      if pane is some(number) {
+        :choose_pane(number)
       } else {
-        shop.put_hand_down()
+        :put_down(layout.bench.from_screen(pixel))
       }
     }
-    :up => shop.lift_hand()
-    :leave => shop.take_hand_away()
+    :move(pixel) => {
+      has_left = table.distance_off(layout, pixel) > 0 and shop.hand.grip is :hovering | :away
+      if has_left { :leave } else { :move(layout.bench.from_screen(pixel)) }
+    }
   }
 }

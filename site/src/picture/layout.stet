@@ -56,16 +56,16 @@ fn wide(size: Vec2) -> Layout {
 }
 
 fn tall(size: Vec2) -> Layout {
-  table_top = size.y * 0.34
-  scale = min(table_top / 560, size.x / 800)
+  table_top = size.y * 0.38
+  scale = min(table_top / 640, size.x / 820)
   Layout {
     size,
     table_top,
     table_right: size.x + 100,
-    floor_top: table_top * 0.78,
-    bench: bench_between(vec2(2, table_top + 12), vec2(size.x - 2, size.y - 196)),
-    window: Placement(vec2(size.x * 0.72, 268 * scale), scale),
-    heap: Placement(vec2(size.x * 0.22, table_top * 0.88), scale * 0.5),
+    floor_top: table_top - 116 * scale,
+    bench: bench_between(vec2(2, table_top + 12), vec2(size.x - 2, size.y - 166)),
+    window: Placement(vec2(size.x * 0.73, table_top - 370 * scale), scale),
+    heap: Placement(vec2(size.x * 0.22, table_top - 58 * scale), scale * 0.5),
   }
 }
 

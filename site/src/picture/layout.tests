@@ -14,6 +14,6 @@ test "the light box is on the table and the window is beyond it, on any screen" 
 
   (left, right) =
     (layout.window.to_screen(vec2(-180, -240)), layout.window.to_screen(vec2(180, 220)))
-  expect left.y > 0 and right.x < size.x
+  expect left.y > 0 and right.x < size.x and right.y < layout.floor_top
   expect left.x > layout.table_right or right.y < layout.table_top
 }

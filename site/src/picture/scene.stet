@@ -2,6 +2,7 @@
 import browser
 import graphics { Frame, RenderPass, Texture }
 import shading { Camera2d, Vec2, black, mix, rgb, smoothstep, transparent }
+import ../shop/studio { Hint }
 import ../shop/workshop { Workshop }
 import ./daylight { Daylight }
 import ./flight
@@ -48,7 +49,13 @@ fn Scene.refresh(edit self, shop: Workshop) {
   }
 }
 
-pub fn Scene.draw(edit self, canvas: HTMLCanvasElement, shop: Workshop, layout: Layout) {
+pub fn Scene.draw(
+  edit self,
+  canvas: HTMLCanvasElement,
+  shop: Workshop,
+  hint: Hint,
+  layout: Layout,
+) {
   @refresh(shop)
   var frame = Frame.new(canvas)
   (day, pixel_size) = (Daylight(shop.time), layout.size.y / F32(frame.height))
@@ -70,7 +77,7 @@ pub fn Scene.draw(edit self, canvas: HTMLCanvasElement, shop: Workshop, layout: 
 
     heap.draw(edit pass, @heap, layout.heap)
     draw_chosen_pane(edit pass, shop, layout, pixel_size)
-    tabletop.draw(edit pass, shop, layout, pixel_size)
+    tabletop.draw(edit pass, shop, hint, layout, pixel_size)
     draw_flights(edit pass, shop, layout, pixel_size)
     tabletop.draw_hand(edit pass, shop, layout, pixel_size)
   })

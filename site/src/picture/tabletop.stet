@@ -4,6 +4,7 @@ import shading { Vec2, black, rgb, saturate, white }
 import ../rules/fit
 import ../rules/pull { hardest }
 import ../shop/bench { Bench }
+import ../shop/studio { Hint }
 import ../shop/workshop { Workshop }
 import ./flight
 import ./fracture { Stress }
@@ -12,7 +13,7 @@ import ./ink { Ink, Pen }
 import ./layout { Layout, Placement }
 import ./tools
 
-pub fn draw(edit pass: RenderPass, shop: Workshop, layout: Layout, pixel_size: F32) {
+pub fn draw(edit pass: RenderPass, shop: Workshop, hint: Hint, layout: Layout, pixel_size: F32) {
   var faces = Faces(), ink = Ink(layout.bench)
   for place, piece in shop.bench.pieces {
     ink.placement = flight.sheet_placement(shop, layout).within(piece.shown)
@@ -30,6 +31,7 @@ pub fn draw(edit pass: RenderPass, shop: Workshop, layout: Layout, pixel_size: F
   }
 
   add_notes(edit ink, shop)
+  if hint is :offered(cut) { add_hint(edit ink, cut.places, shop.time) }
   add_scores_and_crack(edit ink, shop, layout.bench)
 
   faces.draw(edit pass)
@@ -61,6 +63,15 @@ fn add_pattern(edit ink: Ink, bench: Bench, opacity: F32) {
     } else if i % 3 == 0 {
       ink.line(from, to, Pen { color: white.with_alpha(0.6 * opacity), width: 0.6 })
     }
+  }
+}
+
+// A row of beads, with a swell that runs along it.
+fn add_hint(edit ink: Ink, places: [Vec2], time: F64) {
+  for i in 0..places.size by 3 {
+    width = 1.9 + F32((F64(i) / 6 - time * 5).sin()) * 0.4
+    ink.dot(places[i], Pen { color: black.with_alpha(0.7), width: width + 0.9 })
+    ink.dot(places[i], Pen { color: rgb(0.6, 1, 1).opaque(), width })
   }
 }
 

@@ -77,7 +77,13 @@ fn add_thumb(edit ink: Ink, at: Vec2, pressure: Pressure) {
   ink.dot(at, Pen { color: black.with_alpha(0.35), width: 8 + share * 3, blur: 1.5 })
   ink.ring(at, 15, Pen { color: black.with_alpha(0.75), width: 3 })
   ink.ring(
-    at, 15, Pen { color: rgb(0.7, 1, 0.6).mix(rgb(1, 0.6, 0.05), share).opaque(), width: 1.8, is_round: true },
+    at,
+    15,
+    Pen {
+      color: rgb(0.7, 1, 0.6).mix(rgb(1, 0.6, 0.05), share).opaque(),
+      width: 1.8,
+      is_round: true,
+    },
     share,
   )
 }

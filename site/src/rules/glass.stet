@@ -16,3 +16,6 @@ pub table Glass | title: Str       | allows: Bend | grain: F32 {
   violet        | "Violet wispy"   | 13           | 7
   opal          | "Ivory opal"     | 10           | 11
 }
+
+// The radius in millimeters of the tightest circle that it allows.
+pub fn Glass.safe_radius(self) -> Int { 573.ceil_div(@allows) }

@@ -3,12 +3,13 @@
 import shading { vec2 }
 import ./edge { Edge }
 import ./glass { Glass }
-import ./outline { Outline }
+import ./outline { Outline, square_centimeter }
 
 // These are in millimeters. The middle of a sheet is at (0, 0).
 pub const width = 210
 pub const height = 150
 pub const full_area = 2 * width * edge.millimeter * height * edge.millimeter
+pub const square_centimeters = width * height / 100
 
 pub type Place = bench | scrap | window
 
@@ -36,8 +37,28 @@ pub fn Sheet.area_in(self, place: Place) -> Int {
   @pieces.sum(piece => if piece.place == place { piece.outline.area() } else { 0 })
 }
 
-// The three figures that the page shows leave nothing out.
-pub proof fn places_add_up(sheet: Sheet) {
+// Areas in whole square centimeters, as the page shows them.
+pub data Tally { bench: Int, scrap: Int, window: Int }
+
+// Rounding each figure by itself could lose a centimeter, so this rounds their running totals.
+pub fn Sheet.tally(self) -> Tally {
+  claim result.bench + result.scrap + result.window == square_centimeters
+  claim (result.bench * square_centimeter - @area_in(:bench)).abs() < square_centimeter
+  claim (result.scrap * square_centimeter - @area_in(:scrap)).abs() < square_centimeter
+  claim (result.window * square_centimeter - @area_in(:window)).abs() < square_centimeter
+
+  (bench, scrap, window) = (@area_in(:bench), @area_in(:scrap), @area_in(:window))
+  proof places_add_up(self)
+  Tally {
+    bench: rounded(bench),
+    scrap: rounded(bench + scrap) - rounded(bench),
+    window: rounded(bench + scrap + window) - rounded(bench + scrap),
+  }
+}
+
+fn rounded(area: Int) -> Int { (area + square_centimeter / 2).floor_div(square_centimeter) }
+
+proof fn places_add_up(sheet: Sheet) {
   claim sheet.area_in(:bench) + sheet.area_in(:scrap) + sheet.area_in(:window) == full_area
 }
 

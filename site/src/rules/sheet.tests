@@ -1,12 +1,12 @@
 import ./edge { Point }
-import ./outline { square_centimeter }
 
 fn straight_down(x: F32) -> List<Edge> {
   [Edge { from: Point.near(vec2(x, -75)), to: Point.near(vec2(x, 75)) }]
 }
 
 fn areas(sheet: Sheet) -> List<Int> {
-  Place.all.map(place => sheet.area_in(place) / square_centimeter)
+  tally = sheet.tally()
+  [tally.bench, tally.scrap, tally.window]
 }
 
 test "a new sheet lies whole on the bench" { expect areas(Sheet(:ruby, 1)) == [315, 0, 0] }

@@ -10,9 +10,19 @@ pub data Glazed { shard: Shard, since: F64 }
 // `glazed` has an entry for each pane.
 pub data Panel { title: Text, panes: List<Pane>, glazed: List<Glazed?> }
 
+// The teacher has begun each window, with pieces that are exactly right.
 pub fn Panel.new(design: Design) -> Panel {
   panes = design.panes()
-  Panel { title: design.title, glazed: panes.map(_ => none), panes }
+  glazed = List.filled_by(panes.size, number => {
+    (pane, is_begun) = (panes[number], number >= panes.size * 3 / 5)
+    if is_begun {
+      some(Glazed { shard: Shard(pane.template, pane.glass, u32(1000 + number), []), since: -10 })
+    } else {
+      none
+    }
+  })
+
+  Panel { title: design.title, glazed, panes }
 }
 
 pub fn Panel.glazed_count(self) -> Int { @glazed.count(piece => piece is not none) }

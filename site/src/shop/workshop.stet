@@ -69,7 +69,7 @@ pub fn Workshop.is_bench_bare(self) -> Bool { @bench.pieces.is_empty() }
 
 // Whether a crack is running, a piece is being admired, or a sheet is still sliding in.
 pub fn Workshop.is_busy(self) -> Bool {
-  @bench.is_cracking() or @fit_time is some(_) or @time - @sheet_time < sheet_seconds
+  @bench.is_cracking() or @fit_time is not none or @time - @sheet_time < sheet_seconds
 }
 
 // This swells from 0 to 1 and back, while a piece that fits is being admired.

@@ -35,10 +35,10 @@ test "a piece that fits goes into the window, and a sheet is laid out for the ne
   var shop = Workshop()
   whittle(edit shop)
   piece = copy shop.bench.pieces[0].shard
-  expect shop.panel().glazed_count() == 0
+  expect shop.panel().glazed_count() == 10
 
   run_for(edit shop, 2)
-  expect shop.panel().glazed[0]?.shard == piece and shop.panel().glazed_count() == 1
+  expect shop.panel().glazed[0]?.shard == piece and shop.panel().glazed_count() == 11
   expect (shop.pane, shop.bench.sheet.glass, shop.sheets_taken) == (1, :violet, 2)
 
   // All the rest of the first sheet is in the heap.
@@ -50,7 +50,7 @@ test "a piece that fits isn't lost if she turns to something else at once" {
   whittle(edit shop)
   shop.next_window()
   run_for(edit shop, 3)
-  expect shop.panels.map(panel => panel.glazed_count()) == [1, 0, 0]
+  expect shop.panels.map(panel => panel.glazed_count()) == [11, 11, 10]
 }
 
 test "a spoiled sheet stays on the bench until she takes another" {
@@ -62,7 +62,7 @@ test "a spoiled sheet stays on the bench until she takes another" {
 
   shop.take_sheet(:opal)
   expect (shop.pane, shop.bench.sheet.glass, shop.scraps.size) == (0, :opal, 2)
-  expect shop.panel().glazed_count() == 0
+  expect shop.panel().glazed_count() == 10
 }
 
 test "no new score is made while a crack is open" {

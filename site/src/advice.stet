@@ -1,0 +1,131 @@
+// What the page says about the state of the workshop.
+import ./rules/glass { Glass }
+import ./rules/sheet { Tally }
+import ./shop/apprentice { Apprentice }
+import ./shop/studio { Studio }
+import ./shop/workshop { Workshop }
+
+pub data Advice { headline: Text, tip: Text = "" }
+
+pub data Status {
+  advice: Advice,
+  is_watching: Bool,
+  is_cracking: Bool,
+  is_spoiled: Bool,
+  is_bench_bare: Bool,
+  can_hint: Bool,
+  glass: Glass,
+  tally: Tally,
+  sheets_taken: Int,
+  window_title: Text,
+  glazed_count: Int,
+  pane_count: Int,
+}
+
+pub fn Status.new(studio: Studio) -> Status {
+  shop = studio.shop
+  Status {
+    advice: advice_for(studio),
+    is_watching: studio.apprentice is not none,
+    is_cracking: shop.bench.is_cracking(),
+    is_spoiled: is_spoiled(shop),
+    is_bench_bare: shop.is_bench_bare(),
+    can_hint: studio.can_hint(),
+    glass: shop.bench.sheet.glass,
+    tally: shop.bench.sheet.tally(),
+    sheets_taken: shop.sheets_taken,
+    window_title: shop.panel().title,
+    glazed_count: shop.panel().glazed_count(),
+    pane_count: shop.panel().panes.size,
+  }
+}
+
+fn is_spoiled(shop: Workshop) -> Bool {
+  not shop.is_bench_bare() and shop.bench.fit.verdict() == :spoiled
+}
+
+fn say(headline: Str, tip: Str = "") -> Advice { Advice { headline, tip } }
+
+fn advice_for(studio: Studio) -> Advice {
+  if studio.apprentice is some(her) {
+    return say(narration(her, studio.shop), "Touch the glass to take the cutter yourself.")
+  }
+
+  match studio.hint {
+    :offered(_) if studio.shop.news is :scored(_) and studio.shop.news_time > studio.hint_time =>
+      news_of(studio.shop)
+    :offered(cut) => say(
+      "Score along the beads, from edge to edge.",
+      if cut.pressure < 4 {
+        "It's a tight curve, so break it with light taps."
+      } else {
+        "Then press firmly beside it."
+      },
+    )
+    :no_way => say("The apprentice sees no safe cut here.", "Try a new sheet, or a kinder glass.")
+    :unasked => news_of(studio.shop)
+  }
+}
+
+fn narration(her: Apprentice, shop: Workshop) -> Text {
+  is_fresh = shop.time - shop.news_time < 3.5
+  if shop.is_bench_bare() or (is_fresh and shop.news is :glazed(_) | :ended(:broke(:ran_away, _))) {
+    return news_of(shop).headline
+  }
+
+  if is_spoiled(shop) { return "That sheet is spoiled, so she'll take another." }
+  if her.is_rash { return "She's trying a deep inward curve in one go." }
+  match her.cut {
+    some(:bite) => "She takes only a shallow bite out of the hollow."
+    some(:hollow) => "Just a thin crescent is left, and its near edge will help the crack to turn."
+    some(:nibble) => "She nibbles off what stands proud."
+    else => "The apprentice scores from edge to edge, and presses on the line."
+  }
+}
+
+fn news_of(shop: Workshop) -> Advice {
+  if shop.is_bench_bare() {
+    return say(
+      "The window is finished, flaws and all.",
+      "Go on to the next one, or touch a pane to cut it again.",
+    )
+  }
+
+  match shop.news {
+    :fresh_sheet => say(
+      "Drag along one side of the pattern, from edge to edge of the glass.",
+      "Then press beside your score to break it.",
+    )
+    :scored(false) => say("Now press beside the score.", "Hold longer to press harder.")
+    :scored(true) => say(
+      "Where it's yellow, the score bends more than this glass allows.",
+      "Light taps may coax the crack around, and so may a near edge on the inside.",
+    )
+    :wheel_lifted => say("The wheel can't double back, so it lifted.", "Take one side at a time.")
+    :missed_glass => say("That left no score.", "Drag right across the glass.")
+    :missed_score =>
+      say("There's no score near there to press.", "Drag across the glass to make one.")
+    :must_finish_crack =>
+      say("There's a crack open in the glass.", "Press again to finish it first.")
+    :cracking => say("The crack is running.")
+    :ended(:stalled) => say("The crack has stopped short.", "Press again to drive it on.")
+    :ended(:died) => say("The crack found no way out, and the glass held.", "Try another line.")
+    :ended(:broke(:followed, _)) => say("A clean break.", verdict_on(shop))
+    :ended(:broke(:outran_score, _)) =>
+      say("The score ended before the edge, so the crack chose its own way.", verdict_on(shop))
+    :ended(:broke(:ran_away, _)) =>
+      say("The bend was too much, and the crack ran away.", verdict_on(shop))
+    :glazed(grade) =>
+      say("Into the window it goes: {grade.words}.", "Here's a sheet for the next pane.")
+  }
+}
+
+fn verdict_on(shop: Workshop) -> Text {
+  fit = shop.bench.fit
+  match fit.verdict() {
+    :fits => "The piece fits."
+    :spoiled =>
+      "The piece is too small for its pattern now. Take a new sheet, or play with this one."
+    :too_big => "The glass still stands {fit.proud.to_fixed(0)} mm proud of the pattern."
+  }
+}

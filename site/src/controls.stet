@@ -1,0 +1,88 @@
+// The words and the buttons that lie over the picture.
+import icons { Icon }
+import ./advice { Status }
+import ./rules/glass { Glass }
+import ./rules/sheet
+import ./session
+
+pub view Ledger(status: Status) {
+  tally = status.tally
+  in_window = if tally.window > 0 { " + {tally.window} in the window" } else { "" }
+
+  <p class="ledger">
+    "Sheet {status.sheets_taken}: {tally.bench} on the bench + {tally.scrap} in scraps{in_window} = {sheet.square_centimeters} cm²"
+  </p>
+}
+
+pub view Words(status: Status) {
+  <div class="words">
+    <p class="headline" role="status">{status.advice.headline}</p>
+    if status.is_cracking {
+      <p class="tip key">
+        "It weighs "
+        <b class="groove">"the groove"</b>
+        " against "
+        <b class="straight">"going straight"</b>
+        " and " <b class="edge">"a near edge"</b> "."
+      </p>
+    } else {
+      <p class="tip">{status.advice.tip}</p>
+    }
+  </div>
+}
+
+pub view Rack(chosen: Glass) {
+  <div class="rack" role="group" aria-label="Glass">
+    for glass in Glass.all {
+      <button
+        class="plain swatch swatch-{glass.name}"
+        aria-label={glass.title}
+        aria-pressed={glass == chosen}
+        data-tip="{glass.title}: safe on curves down to a radius of {glass.safe_radius()} mm"
+        on.click={session.send(:command(:choose_glass(glass)))}
+      ></button>
+    }
+  </div>
+}
+
+pub view Buttons(status: Status) {
+  <button class="small" disabled={not status.can_hint} on.click={session.send(:command(:hint))}>
+    <Icon name={icons.lightbulb}/>"Hint"
+  </button>
+  <button
+    class="small"
+    class.primary={status.is_spoiled and not status.is_watching}
+    on.click={session.send(:command(:new_sheet))}
+  >
+    <Icon name={icons.layers}/>"New sheet"
+  </button>
+  <button
+    class="small trade"
+    class.primary={status.is_watching}
+    on.click={session.send(:command(:trade_places))}
+  >
+    if status.is_watching {
+      <Icon name={icons.hand}/>"Let me try"
+    } else {
+      <Icon name={icons.eye}/>"Watch"
+    }
+  </button>
+}
+
+pub view Caption(status: Status) {
+  <div class="caption">
+    <p>
+      <b>{status.window_title}</b> " "
+      <span>"{status.glazed_count} of {status.pane_count} panes"</span>
+    </p>
+    <button
+      class="small icon"
+      class.primary={status.is_bench_bare}
+      aria-label="Next window"
+      data-tip="Next window"
+      on.click={session.send(:command(:next_window))}
+    >
+      <Icon name={icons.chevron_right}/>
+    </button>
+  </div>
+}

@@ -1,0 +1,72 @@
+// Who has the cutter. The apprentice works until the visitor touches anything, and takes over
+// again when she's asked to.
+import shading { Vec2 }
+import ../rules/glass { Glass }
+import ./apprentice { Apprentice }
+import ./plan { Plan }
+import ./workshop { Workshop }
+
+// Places are in millimeters on the bench.
+pub type Command =
+  | move(Vec2)
+  | put_down(Vec2)
+  | lift
+  | leave
+  | choose_pane(Int)
+  | choose_glass(Glass)
+  | new_sheet
+  | next_window
+  | hint
+  | trade_places
+
+pub type Hint = unasked | offered(Plan) | no_way
+
+pub type Studio {
+  pub readonly shop: Workshop,
+  pub readonly apprentice: Apprentice?,
+  pub readonly hint: Hint = :unasked,
+  pub readonly hint_time: F64 = 0,
+}
+
+pub fn Studio.new() -> Studio { Studio { shop: Workshop(), apprentice: Apprentice() } }
+
+pub fn Studio.obey(edit self, command: Command) {
+  is_watching = @apprentice is not none
+  if is_watching and command is :move(_) | :lift | :leave { return }
+  if is_watching { @shop.take_hand_away() }
+  @apprentice = none
+  if command is not :move(_) | :put_down(_) | :lift | :leave { @hint = :unasked }
+
+  match command {
+    :move(at) => @shop.move_hand(at)
+    :put_down(at) => {
+      @shop.move_hand(at)
+      @shop.put_hand_down()
+    }
+    :lift => @shop.lift_hand()
+    :leave => @shop.take_hand_away()
+    :choose_pane(pane) => @shop.choose_pane(pane)
+    :choose_glass(glass) => @shop.take_sheet(glass)
+    :new_sheet => @shop.take_sheet(@shop.bench.sheet.glass)
+    :next_window => @shop.next_window()
+    :hint => if @can_hint() {
+      @hint_time = @shop.time
+      @hint = plan.best(@shop.bench).map(cut => Hint.offered(cut)) else :no_way
+    }
+    :trade_places => if not is_watching {
+      @shop.take_hand_away()
+      @apprentice = Apprentice()
+    }
+  }
+}
+
+pub fn Studio.can_hint(self) -> Bool {
+  bench = @shop.bench
+  not @shop.is_bench_bare() and bench.breaking is none and bench.fit.verdict() == :too_big
+}
+
+pub fn Studio.step(edit self, seconds: F32) {
+  if not @can_hint() { @hint = :unasked }
+  if edit @apprentice is some(her) { her.step(edit @shop, seconds) }
+  @shop.step(seconds)
+}

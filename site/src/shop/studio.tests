@@ -1,0 +1,73 @@
+import shading { vec2 }
+
+fn pass(edit studio: Studio, seconds: Int) {
+  for _ in 0..seconds * 20 { studio.step(0.05) }
+}
+
+test "moving the pointer leaves the apprentice alone, but a touch drops the score that she's making" {
+  var studio = Studio()
+  while studio.shop.hand.grip is not :scoring(_) { studio.step(0.05) }
+  studio.obey(:move(vec2(0, 0)))
+  expect studio.apprentice is not none and studio.shop.hand.grip is :scoring(_)
+
+  studio.obey(:put_down(vec2(0, 0)))
+  studio.obey(:lift)
+  pass(edit studio, 10)
+  expect studio.apprentice is none and studio.shop.bench.is_untouched()
+
+  studio.obey(:trade_places)
+  pass(edit studio, 10)
+  expect studio.shop.bench.sheet.pieces.size > 1
+}
+
+test "a hint stays while it's traced, and goes when the crack opens" {
+  var studio = Studio()
+  studio.obey(:hint)
+  :offered(cut) = copy studio.hint else panic("no hint")
+  studio.obey(:put_down(cut.places[0]))
+  for place in cut.places { studio.obey(:move(place)) }
+  studio.obey(:lift)
+  pass(edit studio, 1)
+  expect studio.hint is :offered(_)
+
+  studio.obey(:put_down(cut.thumb))
+  studio.obey(:lift)
+  pass(edit studio, 1)
+  expect studio.hint is :unasked and studio.shop.bench.breaking is not none
+}
+
+type Deed =
+  | slash(from: [i8; 2], to: [i8; 2])
+  | tap([i8; 2])
+  | pane(u8)
+  | glass(Glass)
+  | window
+  | hint
+  | trade
+  | wait
+
+test "whatever the visitor and the apprentice do, the glass on the bench is what the sheet counts" (
+  deeds: [Deed; 12],
+) {
+  set_time_limit(2m)
+  var studio = Studio()
+  for deed in deeds {
+    commands: List<Command> = match deed {
+      :slash(from, to) => [:put_down(place_of(from)), :move(place_of(to)), :lift]
+      :tap(at) => [:put_down(place_of(at)), :lift]
+      :pane(number) => [:choose_pane(Int(number) % studio.shop.panel().panes.size)]
+      :glass(glass) => [:choose_glass(glass)]
+      :window => [:next_window]
+      :hint => [:hint]
+      :trade => [:trade_places]
+      :wait => []
+    }
+
+    for command in commands { studio.obey(command) }
+    pass(edit studio, 3)
+    bench = studio.shop.bench
+    expect bench.pieces.sum(piece => piece.shard.outline.area()) == bench.sheet.area_in(:bench)
+  }
+}
+
+fn place_of(at: [i8; 2]) -> Vec2 { vec2(F32(at[0]), F32(at[1])) }
