@@ -89,7 +89,8 @@ fn cut(tab: BrowserTab, from: (F64, F64), to: (F64, F64)) {
   wait(5s)
 }
 
-fn is_amber(seen: TestColor) -> Bool { seen.r > 200 and seen.g > 150 and seen.b < 140 }
+// Clouds dim the window as time passes, so this goes by hue more than by brightness.
+fn is_amber(seen: TestColor) -> Bool { seen.r > seen.b + 110 and seen.r > seen.g > seen.b + 70 }
 
 // Looks along the floor, where the scraps are heaped.
 fn amber_in_heap(tab: BrowserTab) -> Int {
@@ -118,19 +119,26 @@ test "a piece that fits is set in the window, lights the floor, and leaves its s
   score(tab, [(53, -90), (72, 90)])
   press(tab, 62, 0, 1200ms)
 
-  // The window and the heap are painted once, as the glass lands, so drawing has to be on by then.
-  wait(3200ms)
+  // Halfway through its flight, the piece has crossed the light box.
+  expect becomes_true(6s, () => tab.is_visible("11 of 23 panes"))
+  wait(400ms)
   look(tab)
-  expect not is_amber(color(tab, in_window(0, 180)))
-  wait(1s)
+  expect not is_amber(color(tab, in_window(0, 180))) and is_amber(color(tab, on_bench(100, 0)))
+  expect is_paper(color(tab, on_bench(0, 0)))
+
+  look_away(tab)
+  wait(2s)
+  look(tab)
   expect is_amber(color(tab, in_window(0, 180)))
     and brightness(color(tab, in_window(-70, 80))) < 250
   expect color(tab, (650, 455)).r > floor_before.r + 60
   expect amber_in_heap(tab) >= 3
 
-  // The window and the heap are painted again on a new GPU.
+  // The window and the heap are still there on a new GPU.
+  look_away(tab)
   tab.lose_gpu(1s)
-  wait(2600ms)
+  wait(3s)
+  look(tab)
   expect is_amber(color(tab, in_window(0, 180)))
 }
 

@@ -57,7 +57,7 @@ pub fn play(canvas: HTMLCanvasElement) {
     latest = Status(studio)
     if @status != latest { @status = latest }
 
-    // The scene's textures go with the GPU that they were on.
+    // The scene's buffers go with the GPU that they were on.
     if @has_gpu != true or replace(edit @is_gpu_new, false) { scene = none }
     if @has_gpu == true and scene is none { scene = Scene(studio.shop) }
     if edit scene is some(shown) {

@@ -10,7 +10,7 @@ import ./layout { Layout, Placement }
 pub const seconds: F64 = 1.5
 
 // Scraps are shown this bright, away from the light box.
-pub const heap_light: F32 = 0.42
+pub const heap_light: F32 = 0.3
 
 pub fn sheet_placement(shop: Workshop, layout: Layout) -> Placement {
   left = 1 - shading.saturate(F32(shop.time - shop.sheet_time - workshop.sheet_seconds) + 1)

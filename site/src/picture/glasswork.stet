@@ -1,7 +1,5 @@
 // Draws pieces of glass: their faces, their cut edges, and the scores on them.
-import gpu
-import graphics { RenderPass }
-import shading { Rgb, Vec2, rgb, saturate, vec2, white }
+import shading { Rgba, Rgb, Vec2, rgb, saturate, vec2, white }
 import ../rules/score { Score }
 import ../shop/shard { Shard, Triangle }
 import ./ink { Ink, Pen }
@@ -9,7 +7,7 @@ import ./layout { Placement }
 import ./stain { Stain }
 
 // A triangle of glass. Its corners are places in its sheet, so the streaks match across a crack.
-data Facet {
+pub data Facet {
   a: Vec2,
   b: Vec2,
   c: Vec2,
@@ -20,7 +18,7 @@ data Facet {
 }
 
 // Collects faces, to be drawn at once.
-pub type Faces { facets: List<Facet> = [] }
+pub type Faces { pub readonly facets: List<Facet> = [] }
 
 pub fn Faces.new() -> Faces { Faces {} }
 
@@ -49,24 +47,8 @@ pub fn Faces.fill(
   }
 }
 
-pub fn Faces.draw(self, edit pass: RenderPass) {
-  if @facets.is_empty() { return }
-  (facets, camera) = (gpu.Buffer.of(@facets), pass.camera)
-  pass.draw(
-    :triangles,
-    3,
-    @facets.size,
-    :alpha,
-    (corner, number) => {
-      facet = facets.items()[number]
-      place = if corner == 0 { facet.a } else if corner == 1 { facet.b } else { facet.c }
-      (camera.project(facet.placement.to_screen(place)), place)
-    },
-    (_, place, number) => {
-      facet = facets.items()[number]
-      (facet.stain.light_at(place) * facet.light).with_alpha(facet.opacity)
-    },
-  )
+pub fn Facet.color_at(self, place: Vec2) -> Rgba {
+  (@stain.light_at(place) * @light).with_alpha(@opacity)
 }
 
 const toward_lamp = vec2(-0.6, -0.8)

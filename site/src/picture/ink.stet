@@ -1,6 +1,4 @@
 // Lines, dots and rings, from which every thin thing in the picture is made.
-import gpu
-import graphics { RenderPass }
 import math { tau }
 import shading { Quad, Rgba, Vec2, direction, saturate, smoothstep }
 import ./layout { Placement }
@@ -10,10 +8,10 @@ import ./layout { Placement }
 pub data Pen { color: Rgba, width: F32, blur: F32 = 0, is_round: Bool = false }
 
 // This is in pixels.
-data Line { from: Vec2, to: Vec2, pen: Pen }
+pub data Line { from: Vec2, to: Vec2, pen: Pen }
 
 // Collects lines, to be drawn at once. Each is given in the millimeters of `placement`.
-pub type Ink { pub placement: Placement, lines: List<Line> = [] }
+pub type Ink { pub placement: Placement, pub readonly lines: List<Line> = [] }
 
 pub fn Ink.new(placement: Placement) -> Ink { Ink { placement } }
 
@@ -46,18 +44,11 @@ pub fn Ink.ring(edit self, center: Vec2, radius: F32, pen: Pen, share: F32 = 1) 
   }
 }
 
-// `pixel_size` is the size of one of the picture's own pixels, in its camera's units.
-pub fn Ink.draw(self, edit pass: RenderPass, pixel_size: F32) {
-  if @lines.is_empty() { return }
-  pass.draw_quads(
-    gpu.Buffer.of(@lines),
-    :alpha,
-    line => Quad.stroke(line.from, line.to, line.pen.width / 2 + line.pen.blur + pixel_size),
-    (pixel, line) => line.color_at(pixel.position_2d(), pixel_size),
-  )
+pub fn Line.quad(self, pixel_size: F32) -> Quad {
+  Quad.stroke(@from, @to, @pen.width / 2 + @pen.blur + pixel_size)
 }
 
-fn Line.color_at(self, place: Vec2, pixel_size: F32) -> Rgba? {
+pub fn Line.color_at(self, place: Vec2, pixel_size: F32) -> Rgba? {
   (span, offset) = (@to - @from, place - @from)
   along = offset.dot(span) / max(span.length_squared(), 1e-9)
   if not @pen.is_round and (along < 0 or along >= 1) { return none }

@@ -23,7 +23,7 @@ pub fn color_at(layout: Layout, day: Daylight, panel: Texture, glow: Rgb, pixel:
   wall =
     masonry(at, outside) * (dusk + day.color * exp(-outside / 26) * 0.1 + glow * 1.5) + glow * 0.5
   if outside > 0 { return wall }
-  light = panel.sample(glazing.uv_of(at), max(pixel_size.log2() + 0.6, 0)).rgb() * day.behind(at)
+  light = glazing.light_through(panel, at, 0) * day.behind(at)
   wall.mix(film(light) + glow * 0.2, smoothstep(0, -pixel_size * 1.5, outside))
 }
 
@@ -78,8 +78,7 @@ fn flagstones(layout: Layout, day: Daylight, panel: Texture, at: Vec2) -> Rgb {
   out = at.y - floor_level(layout)
   height = out / reach
   source = vec2(at.x - day.slant * height, floor_level(layout) - height)
-  sunlight = panel.sample(glazing.uv_of(source * vec2(1 / (0.8 + out / 900), 1)), 2.6 + out / 140)
-      .rgb()
+  sunlight = glazing.light_through(panel, source * vec2(1 / (0.8 + out / 900), 1), 3 + out / 40)
     * day.color * day.dapple(source)
   slabs = blocks(vec2(at.x / (130 + out * 0.5), (out + 40).ln() * 2.6))
     * (0.8 + noise(at / vec2(14, 5) + 300) * 0.3)
@@ -98,13 +97,13 @@ pub fn glow_at(layout: Layout, day: Daylight, panel: Texture, pixel: Vec2) -> Rg
   for k in 0..glow_samples {
     share = (F32(k) + 0.5) / F32(glow_samples)
     nearby = at + direction(F32(k) * golden_angle) * (share * 60)
-    sum += panel.sample(glazing.uv_of(nearby), 5).rgb() * 0.1
+    sum += glazing.light_through(panel, nearby, 16) * 0.1
 
     // A beam has only fallen this far if it began at least that high above the floor.
     fallen = share * 520
     source = at - vec2(day.slant, 1 + reach) * fallen
     is_aloft = smoothstep(0, 30, floor_level(layout) - source.y - fallen)
-    sum += panel.sample(glazing.uv_of(source), 4).rgb() * (is_aloft * 0.5)
+    sum += glazing.light_through(panel, source, 9) * (is_aloft * 0.5)
   }
 
   across = at.x - at.y * day.slant / (1 + reach)

@@ -10,6 +10,7 @@ import ./flight
 import ./fracture { Stress }
 import ./glasswork { Faces }
 import ./ink { Ink, Pen }
+import ./layer { Layer }
 import ./layout { Layout, Placement }
 import ./tools
 
@@ -34,15 +35,16 @@ pub fn draw(edit pass: RenderPass, shop: Workshop, hint: Hint, layout: Layout, p
   if hint is :offered(cut) { add_hint(edit ink, cut.places, shop.time) }
   add_scores_and_crack(edit ink, shop, layout.bench)
 
-  faces.draw(edit pass)
+  layer = Layer(faces, ink)
+  layer.draw_faces(edit pass)
   fracture.draw_stresses(edit pass, stresses(shop, layout.bench), layout.bench.scale())
-  ink.draw(edit pass, pixel_size)
+  layer.draw_lines(edit pass, pixel_size)
 }
 
 pub fn draw_hand(edit pass: RenderPass, shop: Workshop, layout: Layout, pixel_size: F32) {
   var ink = Ink(layout.bench)
   tools.add_hand(edit ink, shop.hand, shop.bench, shop.time)
-  ink.draw(edit pass, pixel_size)
+  Layer(Faces(), ink).draw_lines(edit pass, pixel_size)
 }
 
 // An edge within this many millimeters of the pattern counts as being on it.
