@@ -48,7 +48,7 @@ fn say(headline: Str, tip: Str = "") -> Advice { Advice { headline, tip } }
 
 fn advice_for(studio: Studio) -> Advice {
   if studio.apprentice is some(her) {
-    return say(narration(her, studio.shop), "Touch the glass to take the cutter yourself.")
+    return say(narration(her, studio.shop), "Touch the bench to take the cutter yourself.")
   }
 
   match studio.hint {
@@ -74,8 +74,9 @@ fn narration(her: Apprentice, shop: Workshop) -> Text {
   }
 
   if is_spoiled(shop) { return "That sheet is spoiled, so she'll take another." }
-  if her.is_rash { return "She's trying a deep inward curve in one go." }
   match her.cut {
+    some(:hollow) if her.is_rash => "She's trying a deep inward curve in one go."
+    some(_) if her.is_rash => "She's asking a lot of this glass."
     some(:bite) => "She takes only a shallow bite out of the hollow."
     some(:hollow) => "Just a thin crescent is left, and its near edge will help the crack to turn."
     some(:nibble) => "She nibbles off what stands proud."

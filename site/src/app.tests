@@ -263,7 +263,7 @@ test "the words follow a piece from its first score into the window" {
   expect ledger(tab) == "Sheet 2: 315 on the bench + 0 in scraps = 315 cm²"
 
   tab.press("w")
-  expect becomes_true(1m, () => words(tab)[0] == "Into the window it goes: true to the line.")
+  expect becomes_true(1m, () => words(tab)[0] == "Into the window it goes: a fair fit.")
   expect tab.texts(css(".caption p")) == ["Tulip 11 of 23 panes"]
 }
 

@@ -63,11 +63,12 @@ fn corner_near(region: Outline, place: Vec2) -> Point? {
   if (corner - place).length() < 3 * step_length { Point.near(corner) } else { none }
 }
 
-// Turns the pane to whichever angle leaves the most glass around it.
+// Turns the pane as little as will leave a good margin of glass around it.
 fn laid_on_sheet(outline: Outline, glass: Glass) -> Pane {
   corners = outline.corners()
   angles = List.filled_by(24, k => F32(k - 12) / 48 * tau)
-  turn = angles.min_by(angle => crowding(turned(corners, -angle))) else panic("there are angles")
+  turn = angles.min_by(angle => (max(crowding(turned(corners, -angle)), 0.7), angle.abs()))
+    else panic("there are angles")
   lying = turned(corners, -turn)
   (low, high) = bounds(lying)
   middle = (low + high) / 2

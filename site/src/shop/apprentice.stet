@@ -27,7 +27,7 @@ type Chore =
   | watching(thumb: Vec2, Pressure)
 
 // `cut` is the kind that she's making or last made. `lessons` has the windows and panes at which
-// she has already tried a hollow in one go.
+// she has already asked too much, which she does only once at each.
 pub type Apprentice {
   pub readonly cut: Kind? = none,
   pub readonly is_rash: Bool = false,
@@ -93,12 +93,13 @@ fn Apprentice.think(edit self, edit shop: Workshop, ideas: [Idea]) -> Chore {
   }
 
   cut = idea.plan(shop.bench) else return :thinking(ideas[1..])
-  is_safe = cut.is_safe(shop.bench)
-  is_rash = not is_safe and cut.kind == :hollow and not @lessons.has((shop.window, shop.pane))
-  if not is_safe and not is_rash { return :thinking(ideas[1..]) }
+  prospect = cut.try_out(shop.bench)
+  is_tempting = prospect == :strays or (prospect == :harmful and cut.kind == :hollow)
+  is_rash = is_tempting and not @lessons.has((shop.window, shop.pane))
+  if prospect != :good and not is_rash { return :thinking(ideas[1..]) }
   if is_rash { _ = @lessons.add((shop.window, shop.pane)) }
   (@cut, @is_rash) = (cut.kind, is_rash)
-  :reaching(if is_rash { Plan { ..cut, pressure: 9 } } else { cut })
+  :reaching(if prospect == :harmful { Plan { ..cut, pressure: 9 } } else { cut })
 }
 
 // Moves the hand toward a place, and returns true once it's there.

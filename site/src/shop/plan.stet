@@ -6,7 +6,7 @@ import ../rules/edge { Point, step_length }
 import ../rules/outline { Outline, square_centimeter }
 import ../rules/pull { Pressure }
 import ../rules/score { angle_between }
-import ./bench { Bench }
+import ./bench { Bench, Outcome }
 
 // A `hollow` is a deep inward curve in one go, and a `bite` goes only part of the way into it.
 pub type Kind = side | hollow | bite | nibble
@@ -29,7 +29,7 @@ pub fn ideas(bench: Bench) -> List<Idea> {
 
 pub fn best(bench: Bench) -> Plan? {
   for idea in ideas(bench) {
-    if idea.plan(bench) is some(plan) and plan.is_safe(bench) { return plan }
+    if idea.plan(bench) is some(plan) and plan.try_out(bench) == :good { return plan }
   }
 
   none
@@ -125,21 +125,21 @@ fn run_on(line: [Vec2], glass: Outline) -> List<Vec2> {
 
 // No hand is perfectly steady.
 fn tremor(place: Vec2, seed: u32) -> Vec2 {
-  at = place / 45 + F32(seed % 500) * 3 + 10
-  (vec2(noise(at), noise(at + 37)) - 0.5) * 2
+  at = place / 55 + F32(seed % 500) * 3 + 10
+  (vec2(noise(at), noise(at + 37)) - 0.5) * 3.4
 }
 
-// Whether it takes some glass off, and leaves the pattern covered.
-pub fn Plan.is_safe(self, bench: Bench) -> Bool {
-  var trial = copy bench
-  _ = trial.score(score.traced(@places))
-  while trial.press(@thumb, @pressure) {
-    if trial.finish_crack() != :stalled { break }
-  }
+// A cut that `strays` runs away from its score, but only into the waste.
+pub type Prospect = good | strays | useless | harmful
 
+pub fn Plan.try_out(self, bench: Bench) -> Prospect {
+  var trial = copy bench, outcome: Outcome? = :stalled
+  _ = trial.score(score.traced(@places))
+  while outcome == :stalled and trial.press(@thumb, @pressure) { outcome = trial.finish_crack() }
+
+  (before, after) = (bench.fit, trial.fit)
+  if after.verdict() == :spoiled or after.short() > max(before.short() + 0.5, 5) { return :harmful }
   removed = bench.pieces[0].shard.outline.area() - trial.pieces[0].shard.outline.area()
-  is_progress = removed > square_centimeter / 2 or trial.fit.proud < bench.fit.proud - 0.5
-  is_progress
-    and trial.fit.verdict() != :spoiled
-    and trial.fit.short() <= max(bench.fit.short() + 0.5, 4)
+  if removed < square_centimeter / 2 and after.proud > before.proud - 0.5 { return :useless }
+  if outcome is some(:broke(:ran_away, _)) { :strays } else { :good }
 }

@@ -27,6 +27,6 @@ test "the tulip's deep hollow can't be taken in one go, so it's taken in bites" 
   pane = designs.all()[0].panes()[1]
   var bench = Bench(pane.template, pane.glass, 2)
   boldest = ideas(bench)[0].plan(bench) else panic("no plan")
-  expect boldest.kind == :hollow and not boldest.is_safe(bench)
+  expect boldest.kind == :hollow and boldest.try_out(bench) == :harmful
   expect cut_out(edit bench).count(kind => kind == :bite) >= 2
 }
