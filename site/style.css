@@ -31,7 +31,7 @@ h1 { margin: 0; font: 500 1.55rem/1.2 var(--font-heading); letter-spacing: 0.01e
 .swatch { width: 26px; height: 32px; border-radius: 3px; background: linear-gradient(125deg, #fff6 0 12%, #fff0 45%), var(--glass); box-shadow: 0 1px 4px black; transition: translate 0.15s; }
 .swatch:hover { translate: 0 -2px; }
 .swatch[aria-pressed="true"] { translate: 0 -4px; box-shadow: 0 0 0 2px #f6d9a0, 0 0 14px var(--glass); }
-.swatch-sky { --glass: #59b8f1; }
+.swatch-sky { --glass: #45a6ea; }
 .swatch-cobalt { --glass: #1c45ce; }
 .swatch-emerald { --glass: #109550; }
 .swatch-lime { --glass: #86c827; }
@@ -41,7 +41,7 @@ h1 { margin: 0; font: 500 1.55rem/1.2 var(--font-heading); letter-spacing: 0.01e
 .swatch-violet { --glass: #792cb3; }
 .swatch-opal { --glass: #efdfbd; }
 
-.caption { left: var(--table); bottom: 14px; padding-left: 20px; display: flex; align-items: center; gap: 10px; text-shadow: 0 1px 3px black; }
+.caption { left: calc(var(--table) + 12px); bottom: 12px; padding: 6px 8px 6px 12px; border-radius: 10px; background: #0c0908b0; display: flex; align-items: center; gap: 10px; text-shadow: 0 1px 3px black; }
 .caption b { display: block; font: 1.1rem/1.2 var(--font-heading); }
 .caption span { font-size: 0.82rem; color: #cdbb9c; }
 
@@ -69,6 +69,6 @@ dialog ol { display: grid; gap: 8px; }
   :root { --table: 100%; }
   .masthead { width: 46%; height: auto; padding: 10px 0 0 14px; }
   h1 { font-size: 1.25rem; }
-  .caption { left: 0; bottom: auto; top: 17%; padding-left: 14px; }
+  .caption { left: 4px; bottom: auto; top: 17%; }
   .swatch { width: 30px; height: 32px; }
 }

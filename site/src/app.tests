@@ -309,3 +309,37 @@ test "the help opens and closes" {
   tab.click("Back to the bench")
   expect not tab.is_visible("How to cut glass")
 }
+
+test "a flawed piece is set as it is, with daylight in its gap" {
+  set_time_limit(2m)
+  tab = open_workshop()
+  point(tab, in_window(0, 180))
+  tab.pointer_down()
+  tab.pointer_up()
+  wait(2s)
+  cut(tab, (-120, 41), (120, 41))
+  cut(tab, (-53, -90), (-72, 90))
+  cut(tab, (53, -90), (72, 90))
+
+  // The last cut slants 10 mm into the top left corner.
+  cut(tab, (-120, -25), (120, -45))
+  wait(2s)
+  look(tab)
+  expect words(tab)[0] == "Into the window it goes: rough, but the lead will hold it."
+  expect color(tab, in_window(-50, 144)).b > 170 and is_amber(color(tab, in_window(50, 152)))
+}
+
+test "when the window is full, the light box goes off and the window's colors fall on it" {
+  set_time_limit(4m)
+  tab = open_and_watch()
+  tab.set_frame_rate(4)
+  wait(5m)
+  expect becomes_true(3m, () => tab.is_visible("23 of 23 panes"))
+  wait(4s)
+  look(tab)
+  expect words(tab)[0] == "The window is finished, flaws and all."
+  expect ledger(tab).contains(": 0 on the bench + ")
+    and ledger(tab).ends_with(" in the window = 315 cm²")
+  expect is_ruby(color(tab, in_window(-40, -30))) and is_amber(color(tab, in_window(0, -110)))
+  expect is_ruby(color(tab, on_bench(-12, -20))) and is_dark(color(tab, on_bench(-120, -90)))
+}

@@ -84,7 +84,7 @@ pub fn add_score(edit ink: Ink, score: Score, allows: Int) {
       (frost, F32(0.5))
     }
 
-    ink.line(from, to, Pen { color: shading.black.with_alpha(0.5), width: width + 0.7 })
+    ink.line(from, to, Pen { color: shading.black.with_alpha(0.7), width: width + 0.9 })
     ink.line(from, to, Pen { color: color.opaque(), width })
   }
 }

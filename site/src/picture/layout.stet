@@ -65,7 +65,7 @@ fn tall(size: Vec2) -> Layout {
     floor_top: table_top - 116 * scale,
     bench: bench_between(vec2(2, table_top + 12), vec2(size.x - 2, size.y - 166)),
     window: Placement(vec2(size.x * 0.73, table_top - 370 * scale), scale),
-    heap: Placement(vec2(size.x * 0.22, table_top - 58 * scale), scale * 0.5),
+    heap: Placement(vec2(size.x * 0.22, table_top - 66 * scale), scale * 0.42),
   }
 }
 

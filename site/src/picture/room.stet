@@ -18,11 +18,13 @@ const reach: F32 = 0.36
 pub fn color_at(layout: Layout, day: Daylight, panel: Texture, glow: Rgb, pixel: Vec2) -> Rgb {
   at = layout.window.from_screen(pixel)
   (outside, pixel_size) = (distance_outside(at), 1 / layout.window.scale())
-  if at.y > floor_level(layout) { return flagstones(layout, day, panel, at) + glow * 0.5 }
+  if at.y > floor_level(layout) {
+    return flagstones(layout, day, panel, at) + glow * (0.5 + motes(at, day.breeze))
+  }
 
   wall =
     masonry(at, outside) * (dusk + day.color * exp(-outside / 26) * 0.1 + glow * 1.5) + glow * 0.5
-  if outside > 0 { return wall }
+  if outside > 0 { return wall + glow * motes(at, day.breeze) }
   light = glazing.light_through(panel, at, 0) * day.behind(at)
   wall.mix(film(light) + glow * 0.2, smoothstep(0, -pixel_size * 1.5, outside))
 }
@@ -83,6 +85,23 @@ fn flagstones(layout: Layout, day: Daylight, panel: Texture, at: Vec2) -> Rgb {
   slabs = blocks(vec2(at.x / (130 + out * 0.5), (out + 40).ln() * 2.6))
     * (0.8 + noise(at / vec2(14, 5) + 300) * 0.3)
   stone * slabs * (dusk * (0.4 + smoothstep(0, 50, out) * 0.7) + sunlight * 1.5)
+}
+
+// Specks of dust drift through the beams. Each cell of a moving grid has one.
+fn motes(at: Vec2, time: F32) -> F32 {
+  place = (at + vec2(time * 2, time * -1.2)) / 26 + 300
+  cell = place.map(floor)
+  phase = random((cell.x + cell.y * 977).to_int_clamped(0, 1_000_000)) * 60
+  center = cell + 0.5 + vec2((time * 0.31 + phase).sin(), (time * 0.23 + phase * 1.7).cos()) * 0.4
+  smoothstep(0.06, 0.015, (place - center).length())
+    * smoothstep(0.2, 1, (time * 0.8 + phase).sin()) * 7
+}
+
+// With the light box off, the window can be seen lying in color along the table.
+pub fn light_on_table(layout: Layout, day: Daylight, panel: Texture, pixel: Vec2) -> Rgb {
+  at = layout.bench.from_screen(pixel)
+  source = vec2(at.y + at.x * (day.slant + 0.12) * -0.5, at.x * 0.86) * 2.15 - vec2(0, 10)
+  dusk * 0.9 + glazing.light_through(panel, source, 2) * day.color * day.dapple(source) * 1.3
 }
 
 const glow_samples = 28

@@ -1,7 +1,7 @@
 // Puts the picture together, from back to front.
 import browser
 import graphics { Frame, RenderPass, Texture }
-import shading { Camera2d, Vec2, black, mix, rgb, smoothstep, transparent }
+import shading { Camera2d, Vec2, black, mix, rgb, smoothstep, transparent, white }
 import ../shop/studio { Hint }
 import ../shop/workshop { Workshop }
 import ./daylight { Daylight }
@@ -41,6 +41,7 @@ pub fn Scene.draw(
   @heap.refresh(shop.scraps[..landed_count(shop)])
   var frame = Frame.new(canvas)
   (day, pixel_size) = (Daylight(shop.time), layout.size.y / F32(frame.height))
+  lamp = smoothstep(0, 1, shop.lamp)
   camera = Camera2d { top_left: Vec2.zero(), size: layout.size }
   panel = @glazing.render(edit frame, layout.window.scale() / pixel_size)
   glow = frame.render_to_texture(320, 200, transparent, (edit pass) => {
@@ -53,7 +54,11 @@ pub fn Scene.draw(
     pass.fill(pixel => {
       (at, air) = (pixel.position_2d(), glow.sample(pixel.uv).rgb())
       off_table = table.distance_off(layout, at)
-      if off_table < 0 { return table.color_at(layout, at) + air * 0.25 }
+      if off_table < 0 {
+        light = room.light_on_table(layout, day, panel, at).mix(white, lamp)
+        return table.color_at(layout, at) * light + air * 0.25
+      }
+
       room.color_at(layout, day, panel, air, at)
         * mix(0.2, 1, smoothstep(0, 22 * layout.window.scale(), off_table))
     })

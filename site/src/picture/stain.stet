@@ -7,7 +7,7 @@ import ../rules/glass { Glass }
 pub data Stain { color: Rgb, streak: Rgb, ripple: F32, bubbles: F32, origin: Vec2 = Vec2.zero() }
 
 table recipe(glass: Glass) -> Stain {
-  :sky     => Stain { color: rgb(0.1, 0.48, 0.88), streak: rgb(0.3, 0.7, 0.95), ripple: 0.3, bubbles: 0.05 }
+  :sky     => Stain { color: rgb(0.06, 0.38, 0.82), streak: rgb(0.18, 0.56, 0.9), ripple: 0.3, bubbles: 0.05 }
   :cobalt  => Stain { color: rgb(0.012, 0.06, 0.62), streak: rgb(0.04, 0.2, 0.85), ripple: 0.2, bubbles: 0.3 }
   :emerald => Stain { color: rgb(0.005, 0.3, 0.08), streak: rgb(0.02, 0.48, 0.22), ripple: 1, bubbles: 0 }
   :lime    => Stain { color: rgb(0.24, 0.58, 0.02), streak: rgb(0.5, 0.74, 0.06), ripple: 0.25, bubbles: 0.8 }
@@ -15,7 +15,7 @@ table recipe(glass: Glass) -> Stain {
   :flame   => Stain { color: rgb(0.9, 0.12, 0.008), streak: rgb(1, 0.42, 0.03), ripple: 0.2, bubbles: 0.1 }
   :ruby    => Stain { color: rgb(0.52, 0.006, 0.025), streak: rgb(0.85, 0.035, 0.06), ripple: 0.25, bubbles: 0.2 }
   :violet  => Stain { color: rgb(0.19, 0.025, 0.45), streak: rgb(0.5, 0.18, 0.72), ripple: 0.2, bubbles: 0.1 }
-  :opal    => Stain { color: rgb(0.8, 0.64, 0.38), streak: rgb(1, 0.94, 0.78), ripple: 0.1, bubbles: 0 }
+  :opal    => Stain { color: rgb(0.6, 0.42, 0.2), streak: rgb(0.82, 0.7, 0.5), ripple: 0.1, bubbles: 0 }
 }
 
 pub fn Stain.new(glass: Glass, seed: u32) -> Stain {

@@ -39,7 +39,8 @@ pub type News =
 pub data Scrap { shard: Shard, number: Int, from: Vec2, toward: Vec2, since: F64 }
 
 // `pane` is the one that's being cut. `crack_phase` is how far the crack is into its latest step,
-// from 0 to 1. Times are in seconds.
+// from 0 to 1. `lamp` is how bright the light box is, which is switched off when it's bare.
+// Times are in seconds.
 pub type Workshop {
   pub readonly panels: List<Panel>,
   pub readonly window: Int = 0,
@@ -52,6 +53,7 @@ pub type Workshop {
   pub readonly sheets_taken: Int = 1,
   pub readonly sheet_time: F64 = -10,
   pub readonly crack_phase: F32 = 0,
+  pub readonly lamp: F32 = 1,
   pub readonly time: F64 = 0,
   fit_time: F64? = none,
 }
@@ -176,6 +178,7 @@ fn Workshop.collect_scraps(edit self) {
 
 pub fn Workshop.step(edit self, seconds: F32) {
   @time += seconds
+  @lamp = shading.saturate(@lamp + (if @is_bench_bare() { -seconds / 3 } else { seconds * 2 }))
   @hand.wait(seconds)
   @bench.settle(seconds)
   @run_crack(seconds)
