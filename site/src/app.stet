@@ -30,6 +30,7 @@ view Page() {
           <controls.Rack chosen={status.glass}/>
           <div class="buttons">
             <controls.Buttons status={status}/>
+            <controls.SoundButton/>
             <button
               class="small icon"
               aria-label="Help"

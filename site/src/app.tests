@@ -343,3 +343,25 @@ test "when the window is full, the light box goes off and the window's colors fa
   expect is_ruby(color(tab, in_window(-40, -30))) and is_amber(color(tab, in_window(0, -110)))
   expect is_ruby(color(tab, on_bench(-12, -20))) and is_dark(color(tab, on_bench(-120, -90)))
 }
+
+// A test can't listen, so this only shows that making each sound works in a real browser.
+test "a pane can be cut with the sound on" {
+  set_time_limit(2m)
+  tab = open_and_watch()
+  expect tab.attribute("Sound", "aria-pressed") == "false"
+  tab.click("Sound")
+  expect tab.attribute("Sound", "aria-pressed") == "true"
+  expect becomes_true(1m, () => tab.is_visible("11 of 23 panes"))
+}
+
+test "the buttons are all on the screen, and clear of each other" {
+  tab = open_tab("/")
+  (width, height) = each((360, 640), (390, 800), (844, 390), (800, 600), (1280, 800))
+  tab.resize(width, height)
+  wait(100ms)
+  boxes = tab.bounding_boxes(css("button"))
+  for i, box in boxes {
+    expect box.x >= 0 and box.x + box.width <= F64(width) and box.y + box.height <= F64(height)
+    expect not boxes[..i].any(other => other.overlaps(box))
+  }
+}

@@ -4,6 +4,7 @@ import ./advice { Status }
 import ./rules/glass { Glass }
 import ./rules/sheet
 import ./session
+import ./sound
 
 pub view Ledger(status: Status) {
   tally = status.tally
@@ -66,6 +67,12 @@ pub view Buttons(status: Status) {
     } else {
       <Icon name={icons.eye}/>"Watch"
     }
+  </button>
+}
+
+pub view SoundButton() {
+  <button class="small icon" aria-label="Sound" aria-pressed={sound.is_on} data-tip="Sound" on.click={sound.toggle()}>
+    <Icon name={if sound.is_on { icons.volume_2 } else { icons.volume_x }}/>
   </button>
 }
 

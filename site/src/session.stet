@@ -9,6 +9,7 @@ import ./picture/scene { Scene }
 import ./picture/table
 import ./shop/studio { Command, Studio }
 import ./shop/workshop { Workshop }
+import ./sound
 
 const step_seconds = 1.0 / 60.0
 
@@ -44,6 +45,7 @@ pub fn play(canvas: HTMLCanvasElement) {
     now = await Window.next_frame()
     (width, height) = Window.size()
     layout = Layout(vec2(F32(max(width, 1)), F32(max(height, 1))))
+    (hand_before, news_time_before) = (copy studio.shop.hand.at, copy studio.shop.news_time)
     for input in replace(edit @inputs, []) { studio.obey(command_for(input, studio.shop, layout)) }
 
     // Steps are all the same length. A hidden tab gets no frames, so the gap is limited.
@@ -54,6 +56,7 @@ pub fn play(canvas: HTMLCanvasElement) {
       unspent -= step_seconds
     }
 
+    make_sounds(studio.shop, hand_before, news_time_before)
     latest = Status(studio)
     if @status != latest { @status = latest }
 
@@ -65,6 +68,14 @@ pub fn play(canvas: HTMLCanvasElement) {
       shown.draw(canvas, studio.shop, studio.hint, layout)
     }
   }
+}
+
+fn make_sounds(shop: Workshop, hand_before: Vec2, news_time_before: F64) {
+  if not sound.is_on { return }
+  if shop.news_time != news_time_before { sound.announce(shop.news) }
+  is_scoring = shop.hand.grip is :scoring(stroke) and not stroke.has_lifted and shop.bench.has_glass_at(stroke.wheel)
+  speed = F64((shop.hand.at - hand_before).length())
+  sound.set_hiss(if is_scoring { min(speed, 1) } else if shop.bench.is_cracking() { 0.15 } else { 0 })
 }
 
 fn command_for(input: Input, shop: Workshop, layout: Layout) -> Command {
