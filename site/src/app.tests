@@ -342,6 +342,11 @@ test "when the window is full, the light box goes off and the window's colors fa
     and ledger(tab).ends_with(" in the window = 315 cm²")
   expect is_ruby(color(tab, in_window(-40, -30))) and is_amber(color(tab, in_window(0, -110)))
   expect is_ruby(color(tab, on_bench(-12, -20))) and is_dark(color(tab, on_bench(-120, -90)))
+
+  look_away(tab)
+  for _ in 0..3 { tab.click("Next window") }
+  wait(1s)
+  expect tab.is_visible("23 of 23 panes") and tab.count(css(".ledger")) == 0
 }
 
 // A test can't listen, so this only shows that making each sound works in a real browser.

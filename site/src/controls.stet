@@ -8,6 +8,10 @@ import ./sound
 
 pub view Ledger(status: Status) {
   tally = status.tally
+
+  // On turning to a window that was already full, there's no sheet to account for.
+  if status.is_bench_bare and tally.window == 0 { return }
+
   in_window = if tally.window > 0 { " + {tally.window} in the window" } else { "" }
 
   <p class="ledger">
@@ -71,7 +75,13 @@ pub view Buttons(status: Status) {
 }
 
 pub view SoundButton() {
-  <button class="small icon" aria-label="Sound" aria-pressed={sound.is_on} data-tip="Sound" on.click={sound.toggle()}>
+  <button
+    class="small icon"
+    aria-label="Sound"
+    aria-pressed={sound.is_on}
+    data-tip="Sound"
+    on.click={sound.toggle()}
+  >
     <Icon name={if sound.is_on { icons.volume_2 } else { icons.volume_x }}/>
   </button>
 }

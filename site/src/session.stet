@@ -73,9 +73,13 @@ pub fn play(canvas: HTMLCanvasElement) {
 fn make_sounds(shop: Workshop, hand_before: Vec2, news_time_before: F64) {
   if not sound.is_on { return }
   if shop.news_time != news_time_before { sound.announce(shop.news) }
-  is_scoring = shop.hand.grip is :scoring(stroke) and not stroke.has_lifted and shop.bench.has_glass_at(stroke.wheel)
+  is_scoring = shop.hand.grip is :scoring(stroke)
+    and not stroke.has_lifted
+    and shop.bench.has_glass_at(stroke.wheel)
   speed = F64((shop.hand.at - hand_before).length())
-  sound.set_hiss(if is_scoring { min(speed, 1) } else if shop.bench.is_cracking() { 0.15 } else { 0 })
+  sound.set_hiss(
+    if is_scoring { min(speed, 1) } else if shop.bench.is_cracking() { 0.15 } else { 0 }
+  )
 }
 
 fn command_for(input: Input, shop: Workshop, layout: Layout) -> Command {

@@ -61,7 +61,8 @@ fn notes_for(news: News) -> List<Note> {
     :cracking => clink(3100, 0.06)
     :ended(:broke(:followed, _)) => clink(1760, 0.5)
     :ended(:broke(_, _)) => clink(930, 0.2) + clink(1010, 0.25)
-    :glazed(_) => clink(1047, 1.6, delay: 1.2) + clink(1319, 1.6, delay: 1.35) + clink(1568, 2.2, delay: 1.5)
+    :glazed(_) =>
+      clink(1047, 1.6, delay: 1.2) + clink(1319, 1.6, delay: 1.35) + clink(1568, 2.2, delay: 1.5)
     else => []
   }
 }

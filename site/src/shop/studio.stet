@@ -45,7 +45,7 @@ pub fn Studio.obey(edit self, command: Command) {
     }
     :lift => @shop.lift_hand()
     :leave => @shop.take_hand_away()
-    :choose_pane(pane) => @shop.choose_pane(pane)
+    :choose_pane(pane) => if pane != @shop.pane or @shop.is_bench_bare() { @shop.choose_pane(pane) }
     :choose_glass(glass) => @shop.take_sheet(glass)
     :new_sheet => @shop.take_sheet(@shop.bench.sheet.glass)
     :next_window => @shop.next_window()

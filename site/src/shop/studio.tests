@@ -71,3 +71,10 @@ test "whatever the visitor and the apprentice do, the glass on the bench is what
 }
 
 fn place_of(at: [i8; 2]) -> Vec2 { vec2(F32(at[0]), F32(at[1])) }
+
+test "touching the pane that's being cut doesn't throw away the work on it" {
+  var studio = Studio()
+  while studio.shop.bench.sheet.pieces.size < 2 { studio.step(0.05) }
+  studio.obey(:choose_pane(0))
+  expect studio.shop.bench.sheet.pieces.size == 2 and studio.shop.sheets_taken == 1
+}
