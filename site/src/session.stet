@@ -60,26 +60,24 @@ pub fn play(canvas: HTMLCanvasElement) {
     latest = Status(studio)
     if @status != latest { @status = latest }
 
-    // The scene's buffers go with the GPU that they were on.
-    if @has_gpu != true or replace(edit @is_gpu_new, false) { scene = none }
-    if @has_gpu == true and scene is none { scene = Scene(studio.shop) }
-    if edit scene is some(shown) {
-      graphics.resize_to_display(canvas)
-      shown.draw(canvas, studio.shop, studio.hint, layout)
-    }
+    draw(edit scene, canvas, studio, layout)
   }
+}
+
+// The scene's buffers go with the GPU that they were on, so a new GPU needs a new scene.
+fn draw(edit scene: Scene?, canvas: HTMLCanvasElement, studio: Studio, layout: Layout) {
+  if @has_gpu != true { return }
+  if replace(edit @is_gpu_new, false) { scene = Scene(studio.shop) }
+  graphics.resize_to_display(canvas)
+  if edit scene is some(shown) { shown.draw(canvas, studio.shop, studio.hint, layout) }
 }
 
 fn make_sounds(shop: Workshop, hand_before: Vec2, news_time_before: F64) {
   if not sound.is_on { return }
   if shop.news_time != news_time_before { sound.announce(shop.news) }
-  is_scoring = shop.hand.grip is :scoring(stroke)
-    and not stroke.has_lifted
-    and shop.bench.has_glass_at(stroke.wheel)
-  speed = F64((shop.hand.at - hand_before).length())
-  sound.set_hiss(
-    if is_scoring { min(speed, 1) } else if shop.bench.is_cracking() { 0.15 } else { 0 }
-  )
+  speed = min(F64((shop.hand.at - hand_before).length()), 1)
+  creak = if shop.bench.is_cracking() { 0.15 } else { 0.0 }
+  sound.set_hiss(if shop.bench.is_scored_by(shop.hand) { speed } else { creak })
 }
 
 fn command_for(input: Input, shop: Workshop, layout: Layout) -> Command {

@@ -1,7 +1,7 @@
 // Puts the picture together, from back to front.
 import browser
 import graphics { Frame, RenderPass, Texture }
-import shading { Camera2d, Vec2, black, mix, rgb, smoothstep, transparent, white }
+import shading { Camera2d, Rgb, Vec2, black, mix, rgb, smoothstep, transparent, white }
 import ../shop/studio { Hint }
 import ../shop/workshop { Workshop }
 import ./daylight { Daylight }
@@ -51,24 +51,34 @@ pub fn Scene.draw(
 
   frame.render_to_screen(black, (edit pass) => {
     pass.camera = camera
-    pass.fill(pixel => {
-      (at, air) = (pixel.position_2d(), glow.sample(pixel.uv).rgb())
-      off_table = table.distance_off(layout, at)
-      if off_table < 0 {
-        light = room.light_on_table(layout, day, panel, at).mix(white, lamp)
-        return table.color_at(layout, at) * light + air * 0.25
-      }
-
-      room.color_at(layout, day, panel, air, at)
-        * mix(0.2, 1, smoothstep(0, 22 * layout.window.scale(), off_table))
-    })
-
+    pass.fill(
+      pixel => backdrop(layout, day, panel, glow.sample(pixel.uv).rgb(), lamp, pixel.position_2d())
+    )
     @heap.draw(edit pass, layout.heap, pixel_size)
     draw_chosen_pane(edit pass, shop, layout, pixel_size)
     tabletop.draw(edit pass, shop, hint, layout, pixel_size)
     draw_flights(edit pass, shop, layout, pixel_size)
     tabletop.draw_hand(edit pass, shop, layout, pixel_size)
   })
+}
+
+// The table, or the room beyond it, which is in shadow near the table's edge.
+fn backdrop(
+  layout: Layout,
+  day: Daylight,
+  panel: Texture,
+  glow: Rgb,
+  lamp: F32,
+  pixel: Vec2,
+) -> Rgb {
+  off_table = table.distance_off(layout, pixel)
+  if off_table < 0 {
+    light = room.light_on_table(layout, day, panel, pixel).mix(white, lamp)
+    return table.color_at(layout, pixel) * light + glow * 0.25
+  }
+
+  shade = mix(0.2, 1, smoothstep(0, 22 * layout.window.scale(), off_table))
+  room.color_at(layout, day, panel, glow, pixel) * shade
 }
 
 // Outlines the pane that's being cut.

@@ -22,9 +22,7 @@ pub fn add_hand(edit ink: Ink, hand: Hand, bench: Bench, time: F64) {
         glasswork.add_score(edit ink, stretch, bench.sheet.glass.allows)
       }
 
-      if not stroke.has_lifted and bench.has_glass_at(stroke.wheel) {
-        add_dust(edit ink, stroke.wheel, time)
-      }
+      if bench.is_scored_by(hand) { add_dust(edit ink, stroke.wheel, time) }
 
       add_cutter(edit ink, if stroke.has_lifted { hand.at } else { stroke.wheel }, lift: 0)
     }

@@ -166,3 +166,25 @@ test "of a thousand wandering scores, none gives a crack that dies" {
 
   expect opened_count > 700 and died_count == 0
 }
+
+// This measures the bend again, from the circle through three points of the score, so that it
+// doesn't rest on the figures that the crack itself went by.
+test "where a crack leaves its score, the score really is tighter than the glass allows" (
+  hand: Wander,
+  glass: Glass,
+  pressure: Pressure,
+) {
+  var crack = opened(wide_sheet(), glass, hand.places()) else return
+  crack.run_out(pressure)
+  whole = traced(hand.places()).marks.map(mark => mark.at)
+  for trail in [crack.ahead.trail, crack.behind.trail] {
+    kept = trail.steps.count(step => whole.has(step.to))
+    if kept == trail.steps.size or kept >= trail.marks.size - 1 { continue }
+    i = whole.find(trail.marks[trail.ridden].at) else panic("not on the score")
+    span = min(4, min(i, whole.size - 1 - i))
+    (a, b, c) = (whole[i - span].at(), whole[i].at(), whole[i + span].at())
+    radius =
+      (b - a).length() * (c - b).length() * (c - a).length() / (2 * (b - a).cross(c - b).abs())
+    expect radius < F32(glass.safe_radius())
+  }
+}

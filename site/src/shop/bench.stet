@@ -8,6 +8,7 @@ import ../rules/outline { Outline, square_centimeter }
 import ../rules/pull { Pressure }
 import ../rules/score { Score }
 import ../rules/sheet { Sheet }
+import ./hand { Hand }
 import ./shard { Shard }
 
 // Half of the light box's size. Like every length here, it's in millimeters.
@@ -78,6 +79,11 @@ pub fn Bench.under(self, score: Score) -> List<Score> {
 
 pub fn Bench.has_glass_at(self, at: Vec2) -> Bool {
   @pieces.any(piece => piece.shard.outline.contains(Point.near(at - piece.offset)))
+}
+
+pub fn Bench.is_scored_by(self, hand: Hand) -> Bool {
+  :scoring(stroke) = hand.grip else return false
+  not stroke.has_lifted and @has_glass_at(stroke.wheel)
 }
 
 // Opens the nearest score, or drives on a crack that's open already. Returns false if there's
