@@ -70,11 +70,6 @@ proof fn line_meets_at(a: Edge, b: Edge, along_a: Int, along_b: Int, whole: Int)
   require between(a.from.y, a.to.y, along_a, whole) == between(b.from.y, b.to.y, along_b, whole)
   claim a.line_meets(b)
 
-  spec (width, height) = (a.to.x - a.from.x, a.to.y - a.from.y)
-  spec x = between(b.from.x, b.to.x, along_b, whole) - a.from.x * whole
-  spec y = between(b.from.y, b.to.y, along_b, whole) - a.from.y * whole
-  prove x == width * along_a and y == height * along_a
-  prove between(a.side_of(b.from), a.side_of(b.to), along_b, whole) == width * y - height * x
   zero_between(a.side_of(b.from), a.side_of(b.to), along_b, whole)
 }
 
@@ -113,11 +108,7 @@ pub fn backward(path: [Edge]) -> List<Edge> {
   claim result.sum(edge => edge.sweep()) == -path.sum(edge => edge.sweep())
 
   var turned = List<Edge>()
-  for i in reverse 0..path.size {
-    invariant turned.sum(edge => edge.sweep()) == -path[i..].sum(edge => edge.sweep())
-
-    turned.push(path[i].reversed())
-  }
+  for i in reverse 0..path.size { turned.push(path[i].reversed()) }
 
   turned
 }
