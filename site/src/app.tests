@@ -66,7 +66,7 @@ test "a sheet is scored, and breaks with a gap that the light box shows through"
   look(tab)
   expect is_ruby(color(tab, on_bench(92, -40))) and is_ruby(color(tab, on_bench(-102, 72)))
   expect is_paper(color(tab, on_bench(110, -40))) and is_paper(color(tab, on_bench(-102, 80)))
-  expect is_frost(color(tab, on_bench(88, -40)))
+  expect is_frost(color(tab, on_bench(88, -40))) and shows_near(tab, 105, -40, is_dark)
   expect color(tab, (4, 300)).r < 90
 
   look_away(tab)
@@ -327,6 +327,9 @@ test "a flawed piece is set as it is, with daylight in its gap" {
   look(tab)
   expect words(tab)[0] == "Into the window it goes: rough, but the lead will hold it."
   expect color(tab, in_window(-50, 144)).b > 170 and is_amber(color(tab, in_window(50, 152)))
+
+  // The lead runs along the edge as it broke, between the daylight and the glass.
+  expect is_dark(color(tab, in_window(-50, 148.5))) and is_amber(color(tab, in_window(-50, 156)))
 }
 
 test "when the window is full, the light box goes off and the window's colors fall on it" {
