@@ -11,7 +11,7 @@ pub data Daylight { sun: Vec2, color: Rgb, slant: F32, breeze: F32 }
 pub fn Daylight.new(time: F64) -> Daylight {
   hour = F32((time / day_seconds * tau).sin())
   breeze = F32(time.floor_mod(3600))
-  clearness = mix(0.6, 1, smoothstep(0.2, 0.45, noise(vec2(breeze / 11 + 1.5, 3))))
+  clearness = mix(0.8, 1.1, smoothstep(0.2, 0.45, noise(vec2(breeze / 11 + 1.5, 3))))
   Daylight {
     sun: vec2(45 + hour * 105, -150 + hour * hour * 110),
     color: rgb(1, 0.97, 0.92).mix(rgb(1.12, 0.84, 0.6), hour * hour) * clearness,
