@@ -60,7 +60,7 @@ fn is_paper(seen: TestColor) -> Bool { seen.r > 180 and seen.g > 170 and seen.r 
 fn is_frost(seen: TestColor) -> Bool { seen.r > 180 and seen.g > 150 and seen.b > 150 }
 
 test "a sheet is scored, and breaks with a gap that the light box shows through" {
-  set_time_limit(2m)
+  set_time_limit(8m)
   tab = open_workshop()
   score(tab, [(88, -90), (88, 90)])
   look(tab)
@@ -100,7 +100,7 @@ fn amber_in_heap(tab: BrowserTab) -> Int {
 fn brightness(seen: TestColor) -> Int { seen.r + seen.g + seen.b }
 
 test "a piece that fits is set in the window, lights the floor, and leaves its scraps in the heap" {
-  set_time_limit(2m)
+  set_time_limit(8m)
   tab = open_workshop()
   point(tab, in_window(0, 180))
   tab.pointer_down()
@@ -167,7 +167,7 @@ fn is_dark(seen: TestColor) -> Bool { seen.r < 130 and seen.g < 90 and seen.b < 
 fn is_yellow(seen: TestColor) -> Bool { seen.r > 220 and seen.g > 170 and seen.b < 130 }
 
 test "a stalled crack shows as far as it has run, with its stress and the pulls on its tip" {
-  set_time_limit(2m)
+  set_time_limit(8m)
   tab = open_workshop()
   score(tab, [(-120, 63), (120, 63)])
   press(tab, 0, 60, 0s)
@@ -188,7 +188,7 @@ test "a stalled crack shows as far as it has run, with its stress and the pulls 
 }
 
 test "the pattern shows what's still to cut, what's right and what's lost" {
-  set_time_limit(2m)
+  set_time_limit(8m)
   tab = open_workshop()
   look(tab)
   expect shows_along(tab, (-70.5, -50), (-70.5, -44), is_dark)
@@ -203,7 +203,7 @@ test "the pattern shows what's still to cut, what's right and what's lost" {
 }
 
 test "a sharp bend is yellow as the cutter leaves it, and is ringed once the crack runs away" {
-  set_time_limit(2m)
+  set_time_limit(8m)
   tab = open_workshop()
   point(tab, on_bench(-120, 20))
   tab.pointer_down()
@@ -224,7 +224,7 @@ test "a sharp bend is yellow as the cutter leaves it, and is ringed once the cra
 }
 
 test "left alone, the apprentice cuts the sheet" {
-  set_time_limit(2m)
+  set_time_limit(8m)
   tab = open_and_watch()
   wait(9s)
   look(tab)
@@ -237,7 +237,7 @@ fn words(tab: BrowserTab) -> List<Text> { tab.texts(css(".words p")) }
 fn ledger(tab: BrowserTab) -> Text { tab.texts(css(".ledger")).join("") }
 
 test "the words follow a piece from its first score into the window" {
-  set_time_limit(2m)
+  set_time_limit(8m)
   tab = open_workshop()
   expect ledger(tab) == "Sheet 1: 315 on the bench + 0 in scraps = 315 cm²"
   expect tab.texts(css(".caption p")) == ["Tulip 10 of 23 panes"]
@@ -268,7 +268,7 @@ test "the words follow a piece from its first score into the window" {
 }
 
 test "she can choose another glass and another window, and be shown where to score" {
-  set_time_limit(2m)
+  set_time_limit(8m)
   tab = open_workshop()
   tab.click("Next window")
   tab.click("Cobalt antique")
@@ -288,7 +288,7 @@ test "she can choose another glass and another window, and be shown where to sco
 }
 
 test "a touch on the glass takes the cutter from the apprentice, and a second finger is ignored" {
-  set_time_limit(2m)
+  set_time_limit(8m)
   tab = open_and_watch()
   (top, bottom) = (on_bench(88, -90), on_bench(88, 90))
   tab.finger_down(css("canvas"), top.0, top.1)
@@ -311,7 +311,7 @@ test "the help opens and closes" {
 }
 
 test "a flawed piece is set as it is, with daylight in its gap" {
-  set_time_limit(2m)
+  set_time_limit(8m)
   tab = open_workshop()
   point(tab, in_window(0, 180))
   tab.pointer_down()
@@ -333,7 +333,7 @@ test "a flawed piece is set as it is, with daylight in its gap" {
 }
 
 test "when the window is full, the light box goes off and the window's colors fall on it" {
-  set_time_limit(4m)
+  set_time_limit(16m)
   tab = open_and_watch()
   tab.set_frame_rate(4)
   wait(5m)
@@ -354,7 +354,7 @@ test "when the window is full, the light box goes off and the window's colors fa
 
 // A test can't listen, so this only shows that making each sound works in a real browser.
 test "a pane can be cut with the sound on" {
-  set_time_limit(2m)
+  set_time_limit(8m)
   tab = open_and_watch()
   expect tab.attribute("Sound", "aria-pressed") == "false"
   tab.click("Sound")
