@@ -34,11 +34,18 @@ pub fn Fit.new(piece: Outline, template: Outline) -> Fit {
 // The widest gap that the piece would leave.
 pub fn Fit.short(self) -> F32 { max(@gaps.max() else 0, 0) }
 
+// Glass to spare at one place doesn't make up for a gap at another.
+fn Fit.average_short(self) -> F32 { @average(gap => max(gap, 0)) }
+
 pub fn Fit.verdict(self) -> Verdict {
-  if @short() > most_short or @average(gap => max(gap, 0)) > most_short_on_average {
-    return :spoiled
+  // The figures are written out here, as README.md gives them, so that a slip in a constant shows.
+  spec is_too_small = (any gap in @gaps { gap > 12 }) or @average_short() > 2.5
+  claim if every gap in @gaps { not gap.is_nan() } {
+    (result == :spoiled) == is_too_small
+      and (result == :too_big) == (not is_too_small and @proud > 4.5)
   }
 
+  if @short() > most_short or @average_short() > most_short_on_average { return :spoiled }
   if @proud > most_proud { :too_big } else { :fits }
 }
 

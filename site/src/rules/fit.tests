@@ -1,5 +1,5 @@
 import shading { vec2 }
-import ./shapes { polygon, rectangle }
+import ./shapes { arc, polygon, rectangle }
 
 fn against_square(piece: Outline) -> Fit { Fit(piece, rectangle(0, 0, 60, 60)) }
 
@@ -29,4 +29,42 @@ test "a piece that's small all around is spoiled" { expect grown_by(-3).verdict(
 
 test "glass to spare on one side doesn't make up for a gap on another" {
   expect against_square(rectangle(20, -30, 120, 90)).verdict() == :spoiled
+}
+
+// ## The limits, each to a hundredth of a millimeter
+
+// The square, with the middle of its right side pushed out by this much.
+fn with_nub(height: F32) -> Fit {
+  corners = [vec2(60, 27), vec2(60 + height, 30), vec2(60, 33)]
+  against_square(polygon([vec2(0, 0), vec2(60, 0)] + corners + [vec2(60, 60), vec2(0, 60)]))
+}
+
+test "a piece may stand 4.5 mm proud, and no more" {
+  expect (with_nub(4.5).verdict(), with_nub(4.51).verdict()) == (:fits, :too_big)
+}
+
+// The pattern is a house, whose gable is cut off this far below its tip.
+fn without_tip(loss: F32) -> Fit {
+  walls = [vec2(60, 30), vec2(60, 90), vec2(0, 90), vec2(0, 30)]
+  piece = polygon([vec2(30 - loss, loss), vec2(30 + loss, loss)] + walls)
+  Fit(piece, polygon([vec2(30, 0)] + walls))
+}
+
+test "a piece may fall short by 12 mm at one place, and no more" {
+  expect (without_tip(12).verdict(), without_tip(12.01).verdict()) == (:fits, :spoiled)
+}
+
+// A round piece falls short of a round pattern by the same amount everywhere.
+fn disc(radius: F32) -> Outline { polygon(arc(vec2(0, 0), radius, 0, 358.2)) }
+
+test "a piece may fall short by 2.5 mm on average, and no more" {
+  expect Fit(disc(37.51), disc(40)).verdict() == :fits
+  expect Fit(disc(37.49), disc(40)).verdict() == :spoiled
+}
+
+fn with_gaps(gaps: [F32]) -> Verdict { Fit { gaps, proud: 0, proudest: Vec2.zero() }.verdict() }
+
+test "the average is over the whole pattern, and counts spare glass as no gap" {
+  expect with_gaps([10, 0, -4, -4]) == :fits
+  expect with_gaps([10, 0.01, -4, -4]) == :spoiled
 }
