@@ -1,5 +1,9 @@
 // Who has the cutter. The apprentice works until the visitor touches anything, and takes over
 // again when she's asked to.
+//
+// The page makes and changes the workshop only through a Studio, whose three ways in all say
+// `uses nothing`. That covers everything that they call, from turning a drag into a score to
+// dividing a piece, so no clock or dice can have a say in how the glass breaks.
 import shading { Vec2 }
 import ../rules/glass { Glass }
 import ./apprentice { Apprentice }
@@ -28,9 +32,9 @@ pub type Studio {
   pub readonly hint_time: F64 = 0,
 }
 
-pub fn Studio.new() -> Studio { Studio { shop: Workshop(), apprentice: Apprentice() } }
+pub fn Studio.new() -> Studio uses nothing { Studio { shop: Workshop(), apprentice: Apprentice() } }
 
-pub fn Studio.obey(edit self, command: Command) {
+pub fn Studio.obey(edit self, command: Command) uses nothing {
   is_watching = @apprentice is not none
   if is_watching and command is :move(_) | :lift | :leave { return }
   if is_watching { @shop.take_hand_away() }
@@ -65,7 +69,7 @@ pub fn Studio.can_hint(self) -> Bool {
   not @shop.is_bench_bare() and bench.breaking is none and bench.fit.verdict() == :too_big
 }
 
-pub fn Studio.step(edit self, seconds: F32) {
+pub fn Studio.step(edit self, seconds: F32) uses nothing {
   if not @can_hint() { @hint = :unasked }
   if edit @apprentice is some(her) { her.step(edit @shop, seconds) }
   @shop.step(seconds)

@@ -1,4 +1,5 @@
 import shading { vec2 }
+import ../rules/sheet { Sheet }
 
 pub fn run_for(edit shop: Workshop, seconds: F32, rate: F32 = 20) {
   for _ in 0..(seconds * rate).to_int_clamped() { shop.step(1 / rate) }
@@ -97,4 +98,33 @@ test "a sheet that hasn't been touched isn't wasted, but a scored one is" {
   drag(edit shop, [vec2(0, -90), vec2(0, 90)])
   shop.take_sheet(:sky)
   expect (shop.pane, shop.sheets_taken, shop.scraps.size) == (7, 2, 1)
+}
+
+data Cut { from: [i8; 2], via: [i8; 2], to: [i8; 2] }
+
+// Makes each cut with light taps, and waits for `pause` seconds after it.
+fn sheet_after(cuts: [Cut], rate: F32, pause: F32) -> Sheet {
+  var shop = Workshop()
+  for cut in cuts {
+    hand = [cut.from, cut.via, cut.to].map(place => vec2(F32(place[0]), F32(place[1]) * 0.7))
+    drag(edit shop, hand)
+    loop {
+      press(edit shop, hand[1], 0)
+      while shop.bench.is_cracking() { shop.step(1 / rate) }
+      if shop.bench.breaking is none { break }
+    }
+
+    if shop.bench.fit.verdict() == :fits { break }
+    run_for(edit shop, pause, rate)
+  }
+
+  shop.bench.sheet
+}
+
+// The quick hand scores offcuts that are still seen to be sliding.
+test "the same drags and taps break a sheet the same way, in a hurry or at leisure" (
+  cuts: [Cut; 4],
+) {
+  set_time_limit(2m)
+  expect sheet_after(cuts, 144, pause: 0) == sheet_after(cuts, 7, pause: 3)
 }
