@@ -39,11 +39,26 @@ pub fn Edge.touches(self, other: Edge) -> Bool {
   @shares_box_with(other) and @line_meets(other) and other.line_meets(self)
 }
 
-fn Edge.shares_box_with(self, other: Edge) -> Bool {
+// An edge also stands for the box that it's a diagonal of.
+pub fn Edge.shares_box_with(self, other: Edge) -> Bool {
   min(@from.x, @to.x) <= max(other.from.x, other.to.x)
     and min(other.from.x, other.to.x) <= max(@from.x, @to.x)
     and min(@from.y, @to.y) <= max(other.from.y, other.to.y)
     and min(other.from.y, other.to.y) <= max(@from.y, @to.y)
+}
+
+// The smallest box around both.
+pub fn Edge.box_with(self, other: Edge) -> Edge {
+  Edge {
+    from: Point {
+      x: min(min(@from.x, @to.x), min(other.from.x, other.to.x)),
+      y: min(min(@from.y, @to.y), min(other.from.y, other.to.y)),
+    },
+    to: Point {
+      x: max(max(@from.x, @to.x), max(other.from.x, other.to.x)),
+      y: max(max(@from.y, @to.y), max(other.from.y, other.to.y)),
+    },
+  }
 }
 
 fn Edge.line_meets(self, other: Edge) -> Bool {

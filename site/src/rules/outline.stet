@@ -1,25 +1,26 @@
 // The shape of a piece of glass, and how a path across it divides it in two.
 import shading { Vec2 }
-import ./edge { Edge, Point, backward, is_chain }
+import ./edge { Edge, Point, backward }
+import ./ring
 
 // The edges run clockwise on the screen. They're all short, so that a crack can always end at a
 // corner that's already there. Adding one would round it, and so change the area.
 pub type Outline { pub readonly edges: List<Edge> }
-  claim is_ring(@edges)
+  claim ring.is_closed(@edges) and ring.is_simple(@edges)
   claim enclosed(@edges) > 0
 
-fn is_ring(edges: [Edge]) -> Bool {
-  edges.size > 0 and is_chain(edges) and edges[edges.size - 1].to == edges[0].from
+fn is_possible(edges: [Edge]) -> Bool {
+  ring.is_closed(edges) and enclosed(edges) > 0 and ring.is_simple(edges)
 }
 
 fn enclosed(edges: [Edge]) -> Int { edges.sum(edge => edge.sweep()) }
 
-// It's none unless the edges close, and run clockwise around some area.
+// It's none unless the edges close, keep clear of each other, and run clockwise around some area.
 pub fn Outline.of(take edges: List<Edge>) -> Outline? {
-  claim (result is not none) == (is_ring(edges) and enclosed(edges) > 0)
+  claim (result is not none) == is_possible(edges)
   claim if result is some(outline) { outline.edges == edges }
 
-  if is_ring(edges) and enclosed(edges) > 0 { Outline { edges } } else { none }
+  if is_possible(edges) { Outline { edges } } else { none }
 }
 
 // Joins the corners in order, and divides any long side into short edges.
@@ -64,7 +65,7 @@ pub fn Outline.distance_to(self, place: Vec2) -> F32 {
 }
 
 // The two parts on either side of a path from one corner to another. It's none if the path is
-// broken, or if either part would have no area.
+// broken, leaves the glass or meets itself, since then one of the parts has no possible outline.
 pub fn Outline.split(self, path: [Edge]) -> (Outline, Outline)? {
   claim if result is some((one, other)) { one.area() + other.area() == @area() }
 

@@ -1,4 +1,5 @@
 import shading { vec2 }
+import ./shapes { horseshoe, rectangle }
 
 fn square() -> Outline {
   Outline.through([vec2(0, 0), vec2(30, 0), vec2(30, 30), vec2(0, 30)]) else panic("no square")
@@ -38,4 +39,35 @@ test "a path that stops short, or only runs along an edge, divides nothing" {
   expect square().split(path_through([vec2(15, 0), vec2(15, 20)])) is none
   expect square().split(path_through([vec2(3, 0), vec2(15, 0)])) is none
   expect square().split([]) is none
+}
+
+test "an outline can't cross itself, touch itself or double back" {
+  expect Outline.through([vec2(0, 0), vec2(60, 0), vec2(20, 30), vec2(40, 30)]) is none
+  expect Outline.through([vec2(0, 0), vec2(60, 0), vec2(60, 30), vec2(30, 0), vec2(0, 30)]) is none
+  expect Outline.through([vec2(0, 0), vec2(60, 0), vec2(30, 0), vec2(30, 30)]) is none
+}
+
+fn divides(outline: Outline, places: [Vec2]) -> Bool {
+  path = path_through(places)
+  expect (outline.split(path) is none) == (outline.split(backward(path)) is none)
+  outline.split(path) is not none
+}
+
+fn whole_sheet() -> Outline { rectangle(-105, -75, 105, 75) }
+
+test "a path that leaves the glass, or so much as touches its edge, divides nothing" {
+  expect not divides(whole_sheet(), [vec2(0, -75), vec2(150, 0), vec2(0, 75)])
+  expect not divides(whole_sheet(), [vec2(0, -75), vec2(105, 0), vec2(0, 75)])
+  expect divides(whole_sheet(), [vec2(0, -75), vec2(104.99, 0), vec2(0, 75)])
+}
+
+test "a path that crosses itself divides nothing" {
+  loops = [vec2(0, -75), vec2(0, 20), vec2(40, 0), vec2(-40, 0), vec2(0, 75)]
+  expect not divides(whole_sheet(), loops)
+}
+
+test "a path across a gap divides nothing" {
+  expect not divides(horseshoe(), [vec2(-10, -50), vec2(0, -40), vec2(10, -50)])
+  expect not divides(horseshoe(), [vec2(-50, -50), vec2(0, 0), vec2(50, -50)])
+  expect divides(horseshoe(), [vec2(-50, -50), vec2(-20, 40), vec2(20, 40), vec2(50, -50)])
 }
