@@ -34,6 +34,15 @@ pub fn Edge.side_of(self, point: Point) -> Int {
   (@to.x - @from.x) * (point.y - @from.y) - (@to.y - @from.y) * (point.x - @from.x)
 }
 
+// Whether the edge crosses a ray that goes right from the point: 1 if it's going down, and -1 if
+// up. The ray starts a hair to the right of the point and a finer hair below, so it meets no
+// corner, and a point on an edge that two pieces share belongs to just one.
+pub fn Edge.crossing(self, point: Point) -> Int {
+  if @from.y <= point.y < @to.y and @side_of(point) > 0 { return 1 }
+  if @to.y <= point.y < @from.y and @side_of(point) < 0 { return -1 }
+  0
+}
+
 // Whether the two have any point in common, even if it's only an end.
 pub fn Edge.touches(self, other: Edge) -> Bool {
   @shares_box_with(other) and @line_meets(other) and other.line_meets(self)

@@ -6,11 +6,14 @@ import ./ring
 // The edges run clockwise on the screen. They're all short, so that a crack can always end at a
 // corner that's already there. Adding one would round it, and so change the area.
 pub type Outline { pub readonly edges: List<Edge> }
-  claim ring.is_closed(@edges) and ring.is_simple(@edges)
+  claim ring.is_closed(@edges) and ring.is_simple(@edges) and ring.is_clockwise(@edges)
   claim enclosed(@edges) > 0
 
 fn is_possible(edges: [Edge]) -> Bool {
-  ring.is_closed(edges) and enclosed(edges) > 0 and ring.is_simple(edges)
+  ring.is_closed(edges)
+    and enclosed(edges) > 0
+    and ring.is_simple(edges)
+    and ring.is_clockwise(edges)
 }
 
 fn enclosed(edges: [Edge]) -> Int { edges.sum(edge => edge.sweep()) }
@@ -47,14 +50,12 @@ pub fn Outline.area(self) -> Int { enclosed(@edges) }
 
 pub fn Outline.corners(self) -> List<Vec2> { @edges.map(side => side.from.at()) }
 
-// A ray from a point inside crosses the outline an odd number of times.
 pub fn Outline.contains(self, point: Point) -> Bool {
-  crossings = @edges.count(side => {
-    is_falling = side.to.y > point.y
-    (side.from.y > point.y) != is_falling and (side.side_of(point) > 0) == is_falling
-  })
+  // No part of a piece is inside out or lies over another part, so all of its area is real glass.
+  claim Int(result) == ring.winding(@edges, point)
 
-  crossings % 2 == 1
+  proof ring.winds_once_at_most(@edges, point)
+  ring.winding(@edges, point) > 0
 }
 
 // How far a place is outside the outline, in millimeters. It's negative inside.

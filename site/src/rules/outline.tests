@@ -71,3 +71,19 @@ test "a path across a gap divides nothing" {
   expect not divides(horseshoe(), [vec2(-50, -50), vec2(0, 0), vec2(50, -50)])
   expect divides(horseshoe(), [vec2(-50, -50), vec2(-20, 40), vec2(20, 40), vec2(50, -50)])
 }
+
+test "a point on an edge belongs to the glass on its right or below it" {
+  expect square().contains(Point { x: 0, y: 0 }) and square().contains(Point { x: 2999, y: 2999 })
+  expect not square().contains(Point { x: 3000, y: 0 })
+    and not square().contains(Point { x: 0, y: 3000 })
+}
+
+// Any corner may come first, whether it's sharp, flat or hollow, and whichever way it faces.
+test "a real shape is never refused" (steps: u8) {
+  turn = shading.direction((F32(steps) * 7.5).to_radians())
+  corners = [vec2(0, 0), vec2(9, 0), vec2(3, 3), vec2(9, 9), vec2(0, 9)]
+  edges = shapes.polygon(corners.map(corner => corner.rotate(turn))).edges
+  for first in 0..edges.size {
+    expect Outline.of(edges[first..] + edges[..first]) is not none
+  }
+}

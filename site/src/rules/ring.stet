@@ -1,5 +1,7 @@
 // Rings of edges, and which of them could be the edge of a real piece of glass.
-import ./edge { Edge, is_chain }
+import ./edge { Edge, Point, is_chain }
+
+part proofs/ring
 
 // Edges are passed over in runs of this many, wherever the box around a run is out of reach.
 const run_size = 16
@@ -68,4 +70,52 @@ fn doubles_back(side: Edge, next: Edge) -> Bool {
   along = (side.to.x - side.from.x) * (next.to.x - next.from.x)
     + (side.to.y - side.from.y) * (next.to.y - next.from.y)
   side.side_of(next.to) == 0 and along <= 0
+}
+
+// How many times a ring goes clockwise around a point.
+pub fn winding(edges: [Edge], point: Point) -> Int {
+  claim result == edges.sum(side => side.crossing(point))
+
+  // Few edges are level with the point, and a page is much quicker if it adds up only those.
+  var turns = 0
+  for side in edges {
+    if (side.from.y > point.y) != (side.to.y > point.y) { turns += side.crossing(point) }
+  }
+
+  turns
+}
+
+// Whether the ring has its inside on the right, going by its first corner.
+pub fn is_clockwise(edges: [Edge]) -> Bool { edges.size > 0 and winding_on_left(edges, 0) == 0 }
+
+// How many times the ring goes around the place that's just to the left of where an edge begins.
+fn winding_on_left(edges: [Edge], i: Int) -> Int {
+  winding(edges, edges[i].from) - Int(opens_to_ray(edges[before(edges, i)], edges[i]))
+}
+
+// Whether the ray from the corner between two edges sets off on their right.
+fn opens_to_ray(side: Edge, next: Edge) -> Bool {
+  if side.side_of(next.to) > 0 {
+    has_ray_on_right(side) and has_ray_on_right(next)
+  } else {
+    has_ray_on_right(side) or has_ray_on_right(next)
+  }
+}
+
+fn has_ray_on_right(side: Edge) -> Bool {
+  side.to.y < side.from.y or (side.to.y == side.from.y and side.to.x > side.from.x)
+}
+
+// A ring that keeps clear of itself has a true inside: it goes around each point once or not at
+// all. This is Jordan's curve theorem, for polygons.
+pub proof fn winds_once_at_most(edges: [Edge], point: Point) {
+  require is_closed(edges) and is_simple(edges) and is_clockwise(edges)
+  claim 0 <= winding(edges, point) <= 1
+
+  if edges.any(side => side.crossing(point) != 0) {
+    first = first_hit(edges, point)
+    none_is_sooner(edges, point)
+    left_is_outside(edges, first)
+    winding_beside(edges, first, point)
+  }
 }
