@@ -130,6 +130,9 @@ pub fn backward(path: [Edge]) -> List<Edge> {
   claim result.size == path.size
   claim every i in 0..path.size { result[i] == path[path.size - 1 - i].reversed() }
   claim result.sum(edge => edge.sweep()) == -path.sum(edge => edge.sweep())
+  claim every point: Point {
+    result.sum(edge => edge.crossing(point)) == -path.sum(edge => edge.crossing(point))
+  }
 
   var turned = List<Edge>()
   for i in reverse 0..path.size { turned.push(path[i].reversed()) }

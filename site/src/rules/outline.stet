@@ -65,10 +65,17 @@ pub fn Outline.distance_to(self, place: Vec2) -> F32 {
   if @contains(Point.near(place)) { -nearest } else { nearest }
 }
 
+// Each point of the glass goes to just one of the parts, and they have no other.
+pub spec fn Outline.is_shared_by(self, one: Outline, other: Outline) -> Bool {
+  one.area() + other.area() == @area() and every point: Point {
+    Int(one.contains(point)) + Int(other.contains(point)) == Int(@contains(point))
+  }
+}
+
 // The two parts on either side of a path from one corner to another. It's none if the path is
 // broken, leaves the glass or meets itself, since then one of the parts has no possible outline.
 pub fn Outline.split(self, path: [Edge]) -> (Outline, Outline)? {
-  claim if result is some((one, other)) { one.area() + other.area() == @area() }
+  claim if result is some((one, other)) { @is_shared_by(one, other) }
 
   (first, last) = (try path.first(), try path.last())
   start = try @edges.find_where(side => side.from == first.from)
@@ -82,9 +89,32 @@ pub fn Outline.split(self, path: [Edge]) -> (Outline, Outline)? {
 
 fn Outline.split_between(self, start: Int, end: Int, path: [Edge]) -> (Outline, Outline)? {
   require 0 <= start <= end <= @edges.size
-  claim if result is some((one, other)) { one.area() + other.area() == @area() }
+  claim if result is some((one, other)) { @is_shared_by(one, other) }
 
   one = try Outline.of(@edges[..start] + path + @edges[end..])
   other = try Outline.of(@edges[start..end] + backward(path))
+  prove one.area() + other.area() == @area()
+  prove every point: Point {
+    Int(one.contains(point)) + Int(other.contains(point)) == Int(@contains(point))
+  } by {
+    windings_add_up(@edges, start, end, path, backward(path), point)
+  }
+
   (one, other)
+}
+
+// The parts go along the path in opposite directions, so it cancels out.
+proof fn windings_add_up(
+  edges: [Edge],
+  start: Int,
+  end: Int,
+  path: [Edge],
+  back: [Edge],
+  point: Point,
+) {
+  require 0 <= start <= end <= edges.size
+  require back.sum(side => side.crossing(point)) == -path.sum(side => side.crossing(point))
+  claim (edges[..start] + path + edges[end..]).sum(side => side.crossing(point))
+      + (edges[start..end] + back).sum(side => side.crossing(point))
+    == edges.sum(side => side.crossing(point))
 }

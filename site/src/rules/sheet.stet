@@ -1,7 +1,7 @@
 // One sheet of glass, and where every part of it has gone. Other modules can only change a Sheet
 // through these methods, so its rule holds whatever they do.
 import shading { vec2 }
-import ./edge { Edge }
+import ./edge { Edge, Point }
 import ./glass { Glass }
 import ./outline { Outline, square_centimeter }
 
@@ -25,12 +25,26 @@ pub type Sheet {
   // Pieces and scraps always add up to the sheet's area.
   claim @pieces.sum(piece => piece.outline.area()) == full_area
 
-pub fn Sheet.new(glass: Glass, seed: u32) -> Sheet {
+  // Each point of the sheet is in exactly one piece, and no piece reaches beyond the sheet.
+  claim every point: Point {
+    @pieces.count(piece => piece.outline.contains(point)) == Int(whole.contains(point))
+  }
+
+// This is worked out when the page is built.
+const whole = rectangle()
+
+fn rectangle() -> Outline {
   corner = vec2(F32(width), F32(height)) / 2
   corners = [corner * -1, corner * vec2(1, -1), corner, corner * vec2(-1, 1)]
-  outline = Outline.through(corners) else panic("a rectangle has an outline")
-  if outline.area() != full_area { panic("a rectangle's corners need no rounding") }
-  Sheet { glass, seed, pieces: [Piece { outline, place: :bench }] }
+  Outline.through(corners) else panic("a rectangle has an outline")
+}
+
+pub fn Sheet.new(glass: Glass, seed: u32) -> Sheet {
+  claim result.glass == glass and result.seed == seed
+  claim result.pieces.size == 1 and result.pieces[0].place == :bench
+
+  if whole.area() != full_area { panic("a rectangle's corners need no rounding") }
+  Sheet { glass, seed, pieces: [Piece { outline: whole, place: :bench }] }
 }
 
 pub fn Sheet.area_in(self, place: Place) -> Int {
@@ -70,8 +84,7 @@ pub fn Sheet.split(edit self, number: Int, path: [Edge]) -> Bool {
   claim if not result { identical(self, old self) }
   claim if result { @pieces.size == before.size + 1 }
   claim if result {
-    @pieces[number].outline.area() + @pieces[before.size].outline.area()
-      == before[number].outline.area()
+    before[number].outline.is_shared_by(@pieces[number].outline, @pieces[before.size].outline)
   }
 
   // No other piece is harmed.
