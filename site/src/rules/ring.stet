@@ -119,3 +119,13 @@ pub proof fn winds_once_at_most(edges: [Edge], point: Point) {
     winding_beside(edges, first, point)
   }
 }
+
+// A step that touches no edge ends on the same side of the ring as it began.
+pub proof fn winding_is_kept(edges: [Edge], step: Edge) {
+  require is_closed(edges) and every side in edges { not step.touches(side) }
+  claim winding(edges, step.to) == winding(edges, step.from)
+
+  prove every side in edges { jump(step, step.to, side) == 0 } by { no_jump_along(step, side) }
+
+  jumps_add_up(edges, step, step.to)
+}

@@ -4,6 +4,7 @@
 import ./edge { Edge, Point, is_chain }
 import ./glass { Bend }
 import ./outline { Outline }
+import ./ring
 import ./score { Mark }
 
 // A landing spans no more than this, across or down.
@@ -27,6 +28,7 @@ pub type Trail {
   claim every step in @steps {
     every side in @outline.edges { not step.touches(side) }
   }
+  claim every step in @steps { @outline.contains(step.to) }
   claim if @landing is some(last) {
     last.from == tip_of(@marks, @steps) and lands_cleanly(last, @outline)
   }
@@ -64,6 +66,7 @@ pub fn Trail.ride(edit self) -> Bool {
   if @landing is not none or not @is_riding() { return false }
   step = next_step(@marks, @ridden)
   if is_blocked(step, @outline) { return false }
+  proof ring.winding_is_kept(@outline.edges, step)
   @steps.push(step)
   @ridden += 1
   true
@@ -74,6 +77,7 @@ pub fn Trail.stray(edit self, to: Point) -> Bool {
   step = Edge { from: @tip(), to }
   if @landing is not none or not may_leave(@marks, @ridden, @allows) { return false }
   if is_blocked(step, @outline) { return false }
+  proof ring.winding_is_kept(@outline.edges, step)
   @steps.push(step)
   true
 }
