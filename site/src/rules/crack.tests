@@ -85,8 +85,8 @@ test "a crack stops at a gap, though its score goes on beyond it" {
 
 test "a crack that meets itself dies" {
   // The wheel can't draw this loop, but a loose crack could wander into one.
-  marks = arc(vec2(0, 0), 45, 0, 370).map(place => Mark { at: Point.near(place), bend: 13 })
-  var crack = Crack.open(wide_sheet(), :sky, 1, Score { marks }, 100) else panic("no crack")
+  score = Score.along(arc(vec2(0, 0), 45, 0, 370))
+  var crack = Crack.open(wide_sheet(), :sky, 1, score, 100) else panic("no crack")
   crack.run_out(5)
   expect crack.progress() == :died
 }

@@ -22,8 +22,31 @@ const fewest_marks = 4
 
 pub data Mark { at: Point, bend: Bend }
 
-// An unbroken stretch of score, with a mark at each step.
-pub data Score { marks: List<Mark> }
+// An unbroken stretch of score, with a mark at each step. `track` is the whole line that the wheel
+// drew, and the stretch begins at its place number `first`. It has since been moved by `shift`.
+pub type Score {
+  pub readonly marks: List<Mark>,
+  pub readonly track: List<Vec2>,
+  pub readonly first: Size = 0,
+  pub readonly shift: Vec2 = Vec2.zero(),
+}
+  // However a score is moved or cut short, each mark has the bend of the line that was drawn.
+  claim @first + @marks.size <= @track.size
+  claim every i, mark in @marks {
+    mark.at == Point.near(@track[@first + i] + @shift) and mark.bend == bend_at(@track, @first + i)
+  }
+
+// The places should be a step apart.
+pub fn Score.along(take track: List<Vec2>) -> Score {
+  claim identical(result.track, track) and result.marks.size == track.size
+
+  marks = List.filled_by(track.size, i => Mark {
+    at: Point.near(track[i] + Vec2.zero()),
+    bend: bend_at(track, i),
+  })
+
+  Score { marks, track }
+}
 
 // One pass of the cutter. `swing` has the least and the greatest heading that it has had.
 pub type Stroke {
@@ -63,12 +86,7 @@ fn Stroke.roll_within(edit self, distance: F32) {
 pub fn Stroke.score(self) -> Score {
   var track = copy @track
   for _ in 0..smoothing_passes { track = smoothed(track) }
-  Score {
-    marks: List.filled_by(track.size, i => Mark {
-      at: Point.near(track[i]),
-      bend: bend_at(track, i),
-    }),
-  }
+  Score.along(track)
 }
 
 fn smoothed(track: [Vec2]) -> List<Vec2> {
@@ -78,7 +96,8 @@ fn smoothed(track: [Vec2]) -> List<Vec2> {
   })
 }
 
-fn bend_at(track: [Vec2], i: Int) -> Bend {
+// How sharply a line turns at one of its places.
+pub fn bend_at(track: [Vec2], i: Int) -> Bend {
   span = min(bend_span, min(i, track.size - 1 - i))
   if span == 0 { return 0 }
   turn = angle_between(track[i] - track[i - span], track[i + span] - track[i]).to_degrees()
@@ -89,23 +108,53 @@ fn bend_at(track: [Vec2], i: Int) -> Bend {
 // How far to turn from one direction to another, in radians. It's positive to the right.
 pub fn angle_between(from: Vec2, to: Vec2) -> F32 { from.cross(to).atan2(from.dot(to)) }
 
-pub fn Score.moved_by(self, shift: Vec2) -> Score {
-  Score { marks: @marks.map(mark => Mark { ..mark, at: Point.near(mark.at.at() + shift) }) }
+pub fn Score.moved_by(self, way: Vec2) -> Score {
+  claim identical(result.track, @track) and identical(result.shift, @shift + way)
+  claim result.first == @first and result.marks.size == @marks.size
+
+  shift = @shift + way
+  marks = List.filled_by(@marks.size, i => Mark {
+    ..@marks[i],
+    at: Point.near(@track[@first + i] + shift),
+  })
+
+  Score { ..self, marks, shift }
 }
 
 // The stretches of the score that lie on one piece of glass.
 pub fn Score.on(self, outline: Outline) -> List<Score> {
-  var stretches = List<Score>(), marks = List<Mark>()
-  for mark in @marks {
-    if outline.contains(mark.at) and outline.distance_to(mark.at.at()) < -edge_margin {
-      marks.push(mark)
-    } else if not marks.is_empty() {
-      stretches.push(Score { marks: replace(edit marks, []) })
+  claim every stretch in result { stretch.is_stretch_of(self, outline) }
+
+  var stretches = List<Score>(), start = 0
+  for end in 0..=@marks.size {
+    invariant every stretch in stretches { stretch.is_stretch_of(self, outline) }
+    invariant 0 <= start <= end and (start == 0 or not @marks[start - 1].lies_on(outline))
+    invariant every i in start..end { @marks[i].lies_on(outline) }
+
+    if end < @marks.size and @marks[end].lies_on(outline) { continue }
+    if end - start >= fewest_marks {
+      stretches.push(Score { ..self, marks: @marks[start..end], first: @first + start })
     }
+
+    start = end + 1
   }
 
-  stretches.push(Score { marks })
-  stretches.filter(stretch => stretch.marks.size >= fewest_marks)
+  stretches
+}
+
+// A stretch is all on the glass, and ends only where the score did or where it left the glass.
+pub spec fn Score.is_stretch_of(self, score: Score, outline: Outline) -> Bool {
+  (start, end) = (@first - score.first, @first - score.first + @marks.size)
+  identical(@track, score.track)
+    and identical(@shift, score.shift)
+    and 0 <= start < end <= score.marks.size
+    and (every mark in @marks { mark.lies_on(outline) })
+    and (start == 0 or not score.marks[start - 1].lies_on(outline))
+    and (end == score.marks.size or not score.marks[end].lies_on(outline))
+}
+
+fn Mark.lies_on(self, outline: Outline) -> Bool {
+  outline.contains(@at) and outline.distance_to(@at.at()) < -edge_margin
 }
 
 // The number of the mark that's nearest to a place.
@@ -120,7 +169,7 @@ pub fn Score.nearest_to(self, place: Vec2) -> Int {
 
 // The score that a hand leaves as it passes through these places.
 pub fn traced(places: [Vec2]) -> Score {
-  var stroke = Stroke(places.first() else return Score { marks: [] })
+  var stroke = Stroke(places.first() else return Score.along([]))
   for place in places { stroke.pull_to(place) }
   stroke.finish()
   stroke.score()
