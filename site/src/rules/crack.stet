@@ -1,11 +1,11 @@
 // A crack, which opens where the score is pressed and runs both ways until it finds an edge.
 // Its steps say `uses nothing`, so no clock or dice can have a say in how the glass breaks.
 import shading { Vec2, direction, noise, vec2 }
-import ./edge { Edge, Point, backward, step_length }
+import ./edge { Edge, Point, backward, is_chain, step_length }
 import ./glass { Glass }
 import ./outline { Outline }
 import ./pull { Pressure, Pulls }
-import ./score { Mark, Score }
+import ./score { Mark, Score, bend_at }
 import ./trail { Trail }
 
 // A score that ends within this many steps of an edge counts as having reached it.
@@ -26,18 +26,55 @@ pub type Arm {
   is_stuck: Bool = false,
 }
 
+// It opened at mark number `mark` of `score`.
 pub type Crack {
   pub readonly ahead: Arm,
   pub readonly behind: Arm,
-  glass: Glass,
-  seed: u32,
+  pub readonly glass: Glass,
+  pub readonly seed: u32,
+  pub readonly score: Score,
+  pub readonly mark: Size,
   pressure: Pressure = 1,
   steps_left: Int = 0,
+}
+  // Both ends are in one piece, and are given its glass's allowance and the score that was pressed.
+  claim @behind.trail.outline == @ahead.trail.outline
+  claim @ahead.trail.allows == @glass.allows and @behind.trail.allows == @glass.allows
+  claim @mark < @score.marks.size and @ahead.trail.marks == @score.marks[@mark..]
+  claim @behind.trail.marks.size == @mark + 1 and every i, passed in @behind.trail.marks {
+    passed.at == @score.marks[@mark - i].at and passed.bend == -@score.marks[@mark - i].bend
+  }
+
+// The rule about leaving the score, in terms of only the line that was drawn and the kind of glass.
+pub proof fn keeps_to_score(crack: Crack, is_ahead: Bool) {
+  spec trail = if is_ahead { crack.ahead.trail } else { crack.behind.trail }
+  spec way = if is_ahead { 1 } else { -1 }
+  spec (score, last) = (crack.score, crack.mark + way * trail.ridden)
+  spec has_ended = last == if is_ahead { score.marks.size - 1 } else { 0 }
+  claim every i in 0..trail.ridden {
+    trail.steps[i].to == score.marks[crack.mark + way * (i + 1)].at
+  }
+
+  claim if not has_ended and bend_at(score.track, score.first + last).abs() <= crack.glass.allows {
+    next = Edge { from: score.marks[last].at, to: score.marks[last + way].at }
+    trail.steps.size == trail.ridden
+      and (trail.landing is none or any side in trail.outline.edges { next.touches(side) })
+  }
+}
+
+// Whether it's in this piece, of this sheet.
+pub spec fn Crack.is_in(self, outline: Outline, glass: Glass, seed: u32) -> Bool {
+  @ahead.trail.outline == outline and @glass == glass and @seed == seed
 }
 
 // Opens a crack at one mark of a score. It's none if that isn't on the glass.
 pub fn Crack.open(outline: Outline, glass: Glass, seed: u32, score: Score, mark: Int) -> Crack?
     uses nothing {
+  require 0 <= mark < score.marks.size
+  claim if result is some(crack) {
+    crack.is_in(outline, glass, seed) and identical(crack.score, score) and crack.mark == mark
+  }
+
   marks = score.marks
   along = marks[min(mark + 1, marks.size - 1)].at.at() - marks[max(mark - 1, 0)].at.at()
   heading = try along.normalize()
@@ -47,6 +84,8 @@ pub fn Crack.open(outline: Outline, glass: Glass, seed: u32, score: Score, mark:
     behind: Arm { trail: try Trail.of(outline, glass.allows, marks_behind), heading: heading * -1 },
     glass,
     seed,
+    score,
+    mark,
   }
 }
 
@@ -64,6 +103,8 @@ pub fn Crack.progress(self) -> Progress {
 
 // Moves each end on by one step.
 pub fn Crack.step(edit self) uses nothing {
+  claim @ahead.trail.outline == old @ahead.trail.outline
+
   if @progress() != :running { return }
   @steps_left -= 1
   @ahead.step(@pressure, grain_at(@glass, @seed, @ahead.trail.tip()), @behind.trail.path())
@@ -79,7 +120,11 @@ pub fn Crack.run_out(edit self, pressure: Pressure) {
 }
 
 // From one end to the other.
-pub fn Crack.path(self) -> List<Edge> { backward(@behind.trail.path()) + @ahead.trail.path() }
+pub fn Crack.path(self) -> List<Edge> {
+  claim is_chain(result)
+
+  backward(@behind.trail.path()) + @ahead.trail.path()
+}
 
 pub fn Crack.course(self) -> Course { Course.all[max(Int(@ahead.course()), Int(@behind.course()))] }
 
