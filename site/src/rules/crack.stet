@@ -25,6 +25,10 @@ pub type Arm {
   pub readonly pulls: Pulls = Pulls { bend: 0, groove: 1, straight: 0, edge: 0 },
   is_stuck: Bool = false,
 }
+  // The crack so far is a gap too. A step touches no earlier one but that which it goes on from.
+  claim every i, step in @trail.gone() {
+    every earlier in @trail.gone()[..i] { earlier.to == step.from or not step.touches(earlier) }
+  }
 
 // It opened at mark number `mark` of `score`.
 pub type Crack {
@@ -44,6 +48,24 @@ pub type Crack {
   claim @behind.trail.marks.size == @mark + 1 and every i, passed in @behind.trail.marks {
     passed.at == @score.marks[@mark - i].at and passed.bend == -@score.marks[@mark - i].bend
   }
+
+  // The two ends meet only where they began.
+  claim @ahead.keeps_off(@behind.trail.gone())
+
+spec fn Arm.keeps_off(self, other: [Edge]) -> Bool {
+  every step in @trail.gone() {
+    every side in other { side.from == step.from or not step.touches(side) }
+  }
+}
+
+proof fn keeping_off_is_mutual(one: Arm, other: Arm) {
+  require one.keeps_off(other.trail.gone())
+  claim other.keeps_off(one.trail.gone())
+
+  prove every step in other.trail.gone() {
+    every side in one.trail.gone() { step.touches(side) == side.touches(step) }
+  }
+}
 
 // The rule about leaving the score, in terms of only the line that was drawn and the kind of glass.
 pub proof fn keeps_to_score(crack: Crack, is_ahead: Bool) {
@@ -108,7 +130,9 @@ pub fn Crack.step(edit self) uses nothing {
   if @progress() != :running { return }
   @steps_left -= 1
   @ahead.step(@pressure, grain_at(@glass, @seed, @ahead.trail.tip()), @behind.trail.path())
+  proof keeping_off_is_mutual(@ahead, @behind)
   @behind.step(@pressure, grain_at(@glass, @seed, @behind.trail.tip()), @ahead.trail.path())
+  proof keeping_off_is_mutual(@behind, @ahead)
 }
 
 // Presses again and again, until the crack has gone as far as it will.
@@ -150,6 +174,8 @@ pub fn Arm.course(self) -> Course {
 }
 
 fn Arm.step(edit self, pressure: Pressure, grain: F32, other: [Edge]) {
+  claim if old @keeps_off(other) { @keeps_off(other) }
+
   if @has_landed() { return }
   (tip, is_riding) = (@trail.tip(), @trail.is_riding())
   bend = if is_riding { @trail.marks[@trail.ridden].bend } else { 0 }
@@ -174,6 +200,8 @@ fn Arm.loose_aim(self, pressure: Pressure, grain: F32) -> Point {
 }
 
 fn Arm.land_near(edit self, aim: Point, other: [Edge]) {
+  claim if old @keeps_off(other) { @keeps_off(other) }
+
   var corners = @trail.outline.edges.map(side => side.from)
   corners.retain(corner => (corner.at() - aim.at()).length() < 4 * step_length)
   corners.sort_by(corner => Edge { from: @trail.tip(), to: aim }.distance_to(corner.at()))
@@ -184,7 +212,6 @@ fn Arm.land_near(edit self, aim: Point, other: [Edge]) {
   @is_stuck = true
 }
 
-// The crack so far is a gap too. A step is only allowed to touch the one that it goes on from.
 fn Arm.meets_crack(self, aim: Point, other: [Edge]) -> Bool {
   step = Edge { from: @trail.tip(), to: aim }
   @trail.steps.any(earlier => earlier.to != step.from and step.touches(earlier))

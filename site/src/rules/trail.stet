@@ -62,6 +62,7 @@ pub fn Trail.ride(edit self) -> Bool {
       and @is_riding()
       and not is_blocked(next_step(@marks, @ridden), @outline))
   claim @ridden == old @ridden + (if result { 1 } else { 0 })
+  claim if result { @extends(old self, @marks[@ridden].at) } else { identical(self, old self) }
 
   if @landing is not none or not @is_riding() { return false }
   step = next_step(@marks, @ridden)
@@ -74,6 +75,8 @@ pub fn Trail.ride(edit self) -> Bool {
 
 // Takes a step across bare glass. Returns false if the score holds it, or an edge is in the way.
 pub fn Trail.stray(edit self, to: Point) -> Bool {
+  claim if result { @extends(old self, to) } else { identical(self, old self) }
+
   step = Edge { from: @tip(), to }
   if @landing is not none or not may_leave(@marks, @ridden, @allows) { return false }
   if is_blocked(step, @outline) { return false }
@@ -84,6 +87,8 @@ pub fn Trail.stray(edit self, to: Point) -> Bool {
 
 // Ends at a corner of the outline. Returns false if that's too far, or something is in the way.
 pub fn Trail.land(edit self, corner: Point) -> Bool {
+  claim if result { @extends(old self, corner) } else { identical(self, old self) }
+
   last = Edge { from: @tip(), to: corner }
   is_free = may_leave(@marks, @ridden, @allows) or is_blocked(next_step(@marks, @ridden), @outline)
   if @landing is not none or not is_free or not lands_cleanly(last, @outline) { return false }
@@ -93,9 +98,18 @@ pub fn Trail.land(edit self, corner: Point) -> Bool {
 
 // All of its steps, with the landing.
 pub fn Trail.path(self) -> List<Edge> {
-  claim is_chain(result)
+  claim is_chain(result) and result == @gone()
 
   if @landing is some(last) { @steps + [last] } else { @steps }
+}
+
+// The same, for claims.
+pub spec fn Trail.gone(self) -> [Edge] {
+  if @landing is some(last) { @steps + [last] } else { @steps }
+}
+
+pub spec fn Trail.extends(self, before: Trail, to: Point) -> Bool {
+  @gone() == before.gone() + [Edge { from: before.tip(), to }]
 }
 
 fn tip_of(marks: [Mark], steps: [Edge]) -> Point {
