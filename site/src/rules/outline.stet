@@ -72,10 +72,20 @@ pub spec fn Outline.is_shared_by(self, one: Outline, other: Outline) -> Bool {
   }
 }
 
+// A part has no edge but those of the piece that it came from, and those of the path.
+pub spec fn Outline.is_cut_from(self, piece: Outline, path: [Edge]) -> Bool {
+  every side in @edges {
+    piece.edges.has(side) or path.has(side) or path.has(side.reversed())
+  }
+}
+
 // The two parts on either side of a path from one corner to another. It's none if the path is
 // broken, leaves the glass or meets itself, since then one of the parts has no possible outline.
 pub fn Outline.split(self, path: [Edge]) -> (Outline, Outline)? {
   claim if result is some((one, other)) { @is_shared_by(one, other) }
+  claim if result is some((one, other)) {
+    one.is_cut_from(self, path) and other.is_cut_from(self, path)
+  }
 
   (first, last) = (try path.first(), try path.last())
   start = try @edges.find_where(side => side.from == first.from)
@@ -90,6 +100,9 @@ pub fn Outline.split(self, path: [Edge]) -> (Outline, Outline)? {
 fn Outline.split_between(self, start: Int, end: Int, path: [Edge]) -> (Outline, Outline)? {
   require 0 <= start <= end <= @edges.size
   claim if result is some((one, other)) { @is_shared_by(one, other) }
+  claim if result is some((one, other)) {
+    one.is_cut_from(self, path) and other.is_cut_from(self, path)
+  }
 
   one = try Outline.of(@edges[..start] + path + @edges[end..])
   other = try Outline.of(@edges[start..end] + backward(path))

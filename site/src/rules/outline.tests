@@ -66,6 +66,13 @@ test "a path that crosses itself divides nothing" {
   expect not divides(whole_sheet(), loops)
 }
 
+test "a path across one piece can't split another" {
+  (left, right) =
+    whole_sheet().split(path_through([vec2(45, -75), vec2(45, 75)])) else panic("no split")
+  expect divides(left, [vec2(-75, -75), vec2(-75, 75)])
+  expect not divides(right, [vec2(-75, -75), vec2(-75, 75)])
+}
+
 test "a path across a gap divides nothing" {
   expect not divides(horseshoe(), [vec2(-10, -50), vec2(0, -40), vec2(10, -50)])
   expect not divides(horseshoe(), [vec2(-50, -50), vec2(0, 0), vec2(50, -50)])

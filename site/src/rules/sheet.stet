@@ -1,7 +1,8 @@
 // One sheet of glass, and where every part of it has gone. Other modules can only change a Sheet
 // through these methods, so its rule holds whatever they do.
 import shading { vec2 }
-import ./edge { Edge, Point }
+import ./crack { Crack }
+import ./edge { Point }
 import ./glass { Glass }
 import ./outline { Outline, square_centimeter }
 
@@ -76,10 +77,11 @@ proof fn places_add_up(sheet: Sheet) {
   claim sheet.area_in(:bench) + sheet.area_in(:scrap) + sheet.area_in(:window) == full_area
 }
 
-// Divides one piece along a path. One part keeps its number, and the other is added at the end.
-// Returns false if the path doesn't divide it.
-pub fn Sheet.split(edit self, number: Int, path: [Edge]) -> Bool {
+// Divides one piece along a crack that ran in it. One part keeps its number, and the other is added
+// at the end. Returns false if the crack doesn't divide it.
+pub fn Sheet.split(edit self, number: Int, crack: Crack) -> Bool {
   require 0 <= number < @pieces.size
+  proved require crack.is_in(@pieces[number].outline, @glass, @seed)
   spec before = old @pieces
   claim if not result { identical(self, old self) }
   claim if result { @pieces.size == before.size + 1 }
@@ -87,10 +89,17 @@ pub fn Sheet.split(edit self, number: Int, path: [Edge]) -> Bool {
     before[number].outline.is_shared_by(@pieces[number].outline, @pieces[before.size].outline)
   }
 
+  claim if result {
+    every part in [@pieces[number], @pieces[before.size]] {
+      part.place == before[number].place
+        and part.outline.is_cut_from(before[number].outline, crack.path())
+    }
+  }
+
   // No other piece is harmed.
   claim every other in 0..before.size { other == number or @pieces[other] == before[other] }
 
-  (one, other) = @pieces[number].outline.split(path) else return false
+  (one, other) = @pieces[number].outline.split(crack.path()) else return false
   place = @pieces[number].place
   @pieces[number] = Piece { outline: one, place }
   @pieces.push(Piece { outline: other, place })
@@ -99,6 +108,7 @@ pub fn Sheet.split(edit self, number: Int, path: [Edge]) -> Bool {
 
 pub fn Sheet.move(edit self, number: Int, place: Place) {
   require 0 <= number < @pieces.size
+  claim @pieces == (old @pieces).with_item_at(number, Piece { ..old @pieces[number], place })
 
   @pieces[number].place = place
 }

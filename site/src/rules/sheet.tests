@@ -1,7 +1,16 @@
-import ./edge { Point }
+import ./score { traced }
 
-fn straight_down(x: F32) -> List<Edge> {
-  [Edge { from: Point.near(vec2(x, -75)), to: Point.near(vec2(x, 75)) }]
+// A crack that has opened in the first piece, and has yet to be pressed.
+fn straight_down(sheet: Sheet, x: F32) -> Crack {
+  outline = sheet.pieces[0].outline
+  [score] = traced([vec2(x, -90), vec2(x, 90)]).on(outline) else panic("not one score")
+  Crack.open(outline, sheet.glass, sheet.seed, score, 50) else panic("no crack")
+}
+
+fn cut_down(edit sheet: Sheet, x: F32) -> Bool {
+  var crack = straight_down(sheet, x)
+  crack.run_out(5)
+  sheet.split(0, crack)
 }
 
 fn areas(sheet: Sheet) -> List<Int> {
@@ -19,15 +28,16 @@ test "a new sheet is a rectangle of 210 by 150 mm" {
 
 test "each part of a sheet is counted where it went" {
   var sheet = Sheet(:ruby, 1)
-  expect sheet.split(0, straight_down(45))
-  expect sheet.split(0, straight_down(-75))
+  expect cut_down(edit sheet, 45)
+  expect cut_down(edit sheet, -75)
   sheet.move(1, :scrap)
   sheet.move(2, :window)
   expect areas(sheet) == [45, 90, 180]
 }
 
-test "a path across one piece can't split another" {
-  var sheet = Sheet(:ruby, 1)
-  expect sheet.split(0, straight_down(45))
-  expect not sheet.split(1, straight_down(-75))
+test "a crack that hasn't come through divides nothing" {
+  var sheet = Sheet(:ruby, 1), crack = straight_down(sheet, 45)
+  crack.press(1)
+  for _ in 0..100 { crack.step() }
+  expect crack.progress() == :stalled and not sheet.split(0, crack)
 }

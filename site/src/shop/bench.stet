@@ -7,7 +7,7 @@ import ../rules/glass { Glass }
 import ../rules/outline { Outline, square_centimeter }
 import ../rules/pull { Pressure }
 import ../rules/score { Score }
-import ../rules/sheet { Sheet }
+import ../rules/sheet { Piece, Place, Sheet }
 import ./hand { Hand }
 import ./shard { Shard }
 
@@ -42,6 +42,32 @@ pub type Bench {
   pub readonly fit: Fit,
   pub readonly breaking: Breaking? = none,
   swept: List<Lying> = [],
+}
+  // The pieces here are just those that the sheet counts as on the bench, edge for edge.
+  claim are_counted(@pieces, @sheet, :bench)
+  claim every number, piece in @sheet.pieces {
+    piece.place != :bench or any lying in @pieces { lying.number == number }
+  }
+  claim are_counted(@swept, @sheet, :scrap)
+
+  claim if @breaking is some(breaking) { breaking.is_among(@pieces) }
+
+// Each is a different piece of the sheet, which has it in this place.
+spec fn are_counted(pieces: [Lying], sheet: Sheet, place: Place) -> Bool {
+  every i, piece in pieces {
+    0 <= piece.number < sheet.pieces.size
+      and sheet.pieces[piece.number] == Piece { outline: piece.shard.outline, place }
+      and piece.shard.glass == sheet.glass
+      and piece.shard.seed == sheet.seed
+      and every j in 0..i { pieces[j].number != piece.number }
+  }
+}
+
+// The crack is in the piece that it's said to be in.
+spec fn Breaking.is_among(self, pieces: [Lying]) -> Bool {
+  if not 0 <= @place < pieces.size { return false }
+  shard = pieces[@place].shard
+  @crack.is_in(shard.outline, shard.glass, shard.seed)
 }
 
 pub fn Bench.new(template: Outline, glass: Glass, seed: u32) -> Bench {
@@ -95,6 +121,8 @@ pub fn Bench.press(edit self, at: Vec2, pressure: Pressure) -> Bool {
 }
 
 fn Bench.crack_near(self, at: Vec2) -> Breaking? {
+  claim if result is some(breaking) { breaking.is_among(@pieces) }
+
   var nearest: (Int, Int, Int)? = none, least = thumb_reach
   for place, piece in @pieces {
     for number, score in piece.shard.scores {
@@ -139,8 +167,10 @@ pub fn Bench.finish_crack(edit self) -> Outcome? {
 }
 
 fn Bench.break_along(edit self, breaking: Breaking) -> Outcome {
+  proved require @breaking is none and breaking.is_among(@pieces)
+
   (crack, parent) = (breaking.crack, copy @pieces[breaking.place])
-  if crack.progress() == :died or not @sheet.split(parent.number, crack.path()) { return :died }
+  if crack.progress() == :died or not @sheet.split(parent.number, crack) { return :died }
 
   var parts = [parent.number, @sheet.pieces.size - 1].map(number => {
     outline = @sheet.pieces[number].outline
@@ -151,7 +181,7 @@ fn Bench.break_along(edit self, breaking: Breaking) -> Outcome {
     }
   })
 
-  parts.sort_by(part => (-@coverage(part.shard.outline), -part.shard.outline.area()))
+  parts.sort_by(part => (-coverage(@template, part.shard.outline), -part.shard.outline.area()))
   @pieces[breaking.place] = parts[0]
   @pieces.push(parts[1])
   if breaking.place == 0 { @fit = Fit(parts[0].shard.outline, @template) }
@@ -161,12 +191,12 @@ fn Bench.break_along(edit self, breaking: Breaking) -> Outcome {
 }
 
 // How many points of a grid are both in the pattern and in the glass.
-fn Bench.coverage(self, outline: Outline) -> Int {
+fn coverage(template: Outline, outline: Outline) -> Int {
   var count = 0
   for x in -15..=15 {
     for y in -10..=10 {
       point = Point.near(vec2(F32(x), F32(y)) * 6)
-      if @template.contains(point) and outline.contains(point) { count += 1 }
+      if template.contains(point) and outline.contains(point) { count += 1 }
     }
   }
 
@@ -195,6 +225,8 @@ fn Bench.slide_last(edit self, shift: Vec2, held: Int) {
 
 // Sweeps up each offcut that's too small to use, hangs over the box, or has no room to lie flat.
 fn Bench.tidy(edit self) {
+  proved require @breaking is none
+
   for place in reverse 1..@pieces.size {
     piece = @pieces[place]
     overhang = (piece.shard.middle + piece.offset).abs() + piece.shard.size / 2 - half_size
@@ -206,6 +238,8 @@ fn Bench.tidy(edit self) {
 }
 
 fn Bench.sweep(edit self, place: Int) {
+  proved require @breaking is none
+
   piece = @pieces.remove(place)
   @sheet.move(piece.number, :scrap)
   @swept.push(piece)
@@ -237,14 +271,13 @@ pub fn Bench.settle(edit self, seconds: F32) {
 // Sweeps everything into the scraps, apart from the first piece if it fits. That one is returned.
 pub fn Bench.clear(edit self) -> Shard? {
   @breaking = none
-  kept = if @fit.verdict() == :fits and not @pieces.is_empty() {
-    some(@pieces.remove(0))
-  } else {
-    none
+  var kept: Shard? = none
+  if @fit.verdict() == :fits and not @pieces.is_empty() {
+    piece = @pieces.remove(0)
+    @sheet.move(piece.number, :window)
+    kept = piece.shard
   }
 
   while not @pieces.is_empty() { @sweep(0) }
-  piece = try kept
-  @sheet.move(piece.number, :window)
-  piece.shard
+  kept
 }

@@ -10,18 +10,20 @@ pub data Triangle { a: Point, b: Point, c: Point }
 
 // Its places are all those that it had in its sheet. A score that was never broken stays on it.
 // `rim` has the outline's corners, without those along a straight side.
-pub data Shard {
-  outline: Outline,
-  glass: Glass,
-  seed: u32,
-  scores: List<Score>,
-  triangles: List<Triangle>,
-  rim: List<Vec2>,
-  middle: Vec2,
-  size: Vec2,
+pub type Shard {
+  pub readonly outline: Outline,
+  pub readonly glass: Glass,
+  pub readonly seed: u32,
+  pub scores: List<Score>,
+  pub readonly triangles: List<Triangle>,
+  pub readonly rim: List<Vec2>,
+  pub readonly middle: Vec2,
+  pub readonly size: Vec2,
 }
 
 pub fn Shard.new(outline: Outline, glass: Glass, seed: u32, scores: [Score]) -> Shard {
+  claim result.outline == outline and result.glass == glass and result.seed == seed
+
   (low, high) = bounds(outline.corners())
   Shard {
     outline,
