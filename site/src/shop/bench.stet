@@ -63,11 +63,12 @@ spec fn are_counted(pieces: [Lying], sheet: Sheet, place: Place) -> Bool {
   }
 }
 
-// The crack is in the piece that it's said to be in.
+// The crack is in the piece that it's said to be in, and opened from a score on that piece.
 spec fn Breaking.is_among(self, pieces: [Lying]) -> Bool {
   if not 0 <= @place < pieces.size { return false }
   shard = pieces[@place].shard
   @crack.is_in(shard.outline, shard.glass, shard.seed)
+    and any score in shard.scores { identical(score, @crack.score) }
 }
 
 pub fn Bench.new(template: Outline, glass: Glass, seed: u32) -> Bench {
@@ -85,6 +86,9 @@ pub fn Bench.new(template: Outline, glass: Glass, seed: u32) -> Bench {
 
 // Leaves a score on every piece that it passes over. Returns false if it misses them all.
 pub fn Bench.score(edit self, score: Score) -> Bool {
+  claim @pieces.size == old @pieces.size
+  claim every i, piece in @pieces { piece.is_scored_from(old @pieces[i], score) }
+
   var has_marked = false
   for edit piece in @pieces {
     stretches = score.moved_by(piece.offset * -1).on(piece.shard.outline)
@@ -93,6 +97,16 @@ pub fn Bench.score(edit self, score: Score) -> Bool {
   }
 
   has_marked
+}
+
+// A piece keeps the scores that it had, and gains only stretches of the new one.
+spec fn Lying.is_scored_from(self, before: Lying, score: Score) -> Bool {
+  (scores, count) = (@shard.scores, before.shard.scores.size)
+  count <= scores.size
+    and identical(scores[..count], before.shard.scores)
+    and every stretch in scores[count..] {
+      identical(stretch.track, score.track) and identical(stretch.shift, score.shift + @offset * -1)
+    }
 }
 
 // The stretches of a score that have glass under them, left where they are on the bench.

@@ -23,6 +23,9 @@ pub type Shard {
 
 pub fn Shard.new(outline: Outline, glass: Glass, seed: u32, scores: [Score]) -> Shard {
   claim result.outline == outline and result.glass == glass and result.seed == seed
+  claim every stretch in result.scores {
+    any score in scores { stretch.is_stretch_of(score, outline) }
+  }
 
   (low, high) = bounds(outline.corners())
   Shard {
