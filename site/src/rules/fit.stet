@@ -22,6 +22,8 @@ pub table Grade | words: Str {
 pub data Fit { gaps: List<F32>, proud: F32, proudest: Vec2 }
 
 pub fn Fit.new(piece: Outline, template: Outline) -> Fit {
+  claim result.is_of(piece, template)
+
   var proud: F32 = 0, proudest = Vec2.zero()
   for corner in piece.corners() {
     distance = template.distance_to(corner)
@@ -29,6 +31,14 @@ pub fn Fit.new(piece: Outline, template: Outline) -> Fit {
   }
 
   Fit { gaps: template.corners().map(corner => piece.distance_to(corner)), proud, proudest }
+}
+
+// Whether every corner of this piece and this pattern has been measured against the other.
+pub spec fn Fit.is_of(self, piece: Outline, template: Outline) -> Bool {
+  @gaps.size == template.edges.size
+    and (every i, side in template.edges { identical(@gaps[i], piece.distance_to(side.from.at())) })
+    and (every side in piece.edges { not template.distance_to(side.from.at()) > @proud })
+    and (@proud == 0 or any side in piece.edges { template.distance_to(side.from.at()) == @proud })
 }
 
 // The widest gap that the piece would leave.

@@ -50,6 +50,7 @@ pub type Bench {
   }
   claim are_counted(@swept, @sheet, :scrap)
 
+  claim @pieces.is_empty() or @fit.is_of(@pieces[0].shard.outline, @template)
   claim if @breaking is some(breaking) { breaking.is_among(@pieces) }
 
 // Each is a different piece of the sheet, which has it in this place.
@@ -72,6 +73,8 @@ spec fn Breaking.is_among(self, pieces: [Lying]) -> Bool {
 }
 
 pub fn Bench.new(template: Outline, glass: Glass, seed: u32) -> Bench {
+  claim result.template == template and result.sheet.glass == glass and result.sheet.seed == seed
+
   sheet = Sheet(glass, seed)
   whole = sheet.pieces[0].outline
   lying = Lying {
@@ -252,7 +255,7 @@ fn Bench.tidy(edit self) {
 }
 
 fn Bench.sweep(edit self, place: Int) {
-  proved require @breaking is none
+  proved require @breaking is none and place > 0
 
   piece = @pieces.remove(place)
   @sheet.move(piece.number, :scrap)
@@ -284,6 +287,13 @@ pub fn Bench.settle(edit self, seconds: F32) {
 
 // Sweeps everything into the scraps, apart from the first piece if it fits. That one is returned.
 pub fn Bench.clear(edit self) -> Shard? {
+  spec before = old @pieces
+  claim @pieces.is_empty()
+  claim (result is not none) == (not before.is_empty() and @fit.verdict() == :fits)
+  claim if result is some(shard) {
+    identical(shard, before[0].shard) and @sheet.pieces[before[0].number].place == :window
+  }
+
   @breaking = none
   var kept: Shard? = none
   if @fit.verdict() == :fits and not @pieces.is_empty() {
@@ -292,6 +302,11 @@ pub fn Bench.clear(edit self) -> Shard? {
     kept = piece.shard
   }
 
-  while not @pieces.is_empty() { @sweep(0) }
+  while not @pieces.is_empty() {
+    piece = @pieces.remove(0)
+    @sheet.move(piece.number, :scrap)
+    @swept.push(piece)
+  }
+
   kept
 }

@@ -1,6 +1,6 @@
 import ../rules/score { traced }
 import ../rules/shapes { rectangle }
-import ../rules/sheet { Place }
+import ./shard { is_drawn_whole }
 
 // The pattern is a band across the sheet, from x = -30 to x = 30.
 fn fresh() -> Bench { Bench(rectangle(-30, -73, 30, 73), :sky, 1) }
@@ -70,6 +70,11 @@ test "clearing the bench keeps only a piece that fits" {
   expect bench.clear() is not none and bench.areas() == [0, 225, 90]
 }
 
+fn same_outlines(pieces: [Lying], sheet: Sheet, place: Place) -> Bool {
+  counted = sheet.pieces.filter(piece => piece.place == place).map(piece => piece.outline)
+  pieces.sorted_by(piece => piece.number).map(piece => piece.shard.outline) == counted
+}
+
 data Slash { from: [i8; 2], via: [i8; 2], to: [i8; 2], pressure: Pressure }
 
 test "however it's slashed, the pieces lie apart and are those that the sheet counts" (
@@ -81,11 +86,15 @@ test "however it's slashed, the pieces lie apart and are those that the sheet co
     _ = bench.score(traced(hand))
     while bench.press(hand[1], slash.pressure) and bench.finish_crack() == :stalled {}
     expect bench.pieces.sum(piece => piece.shard.outline.area()) == bench.sheet.area_in(:bench)
+    expect same_outlines(bench.pieces, bench.sheet, :bench)
     for place, piece in bench.pieces {
+      expect is_drawn_whole(piece.shard)
       expect not bench.pieces[..place].any(other => other.overlaps(piece))
     }
   }
 
   swept = bench.collect_swept()
   expect swept.sum(piece => piece.shard.outline.area()) == bench.sheet.area_in(:scrap)
+  expect same_outlines(swept, bench.sheet, :scrap)
+    and swept.all(piece => is_drawn_whole(piece.shard))
 }

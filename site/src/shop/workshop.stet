@@ -57,6 +57,8 @@ pub type Workshop {
   pub readonly time: F64 = 0,
   fit_time: F64? = none,
 }
+  // A piece is compared with the pattern of the very pane that it would go into.
+  claim @bench.pieces.is_empty() or @bench.template == @panels[@window].panes[@pane].template
 
 pub fn Workshop.new() -> Workshop {
   panels = designs.all().map(design => Panel(design))
@@ -137,14 +139,21 @@ fn Workshop.go_on_from(edit self, first: Int) {
 
 fn Workshop.lay_out(edit self, pane: Int, glass: Glass) {
   @sheets_taken += 1
-  (@pane, @sheet_time) = (pane, @time)
-  @bench = Bench(@panel().panes[pane].template, glass, u32.wrap(@sheets_taken))
+  bench = Bench(@panel().panes[pane].template, glass, u32.wrap(@sheets_taken))
+  (@pane, @bench, @sheet_time) = (pane, bench, @time)
   @report(:fresh_sheet)
 }
 
 // A piece that fits goes into the window, in place of any that was there, and the rest is scrap.
 // A sheet that hasn't been touched goes back on the rack instead.
 fn Workshop.clear_bench(edit self) {
+  claim @bench.pieces.is_empty()
+  claim if old (not @bench.pieces.is_empty() and @bench.fit.verdict() == :fits) {
+    identical(@panels[@window].glazed[@pane]?.shard, some(old @bench.pieces[0].shard))
+  } else {
+    identical(@panels, old @panels)
+  }
+
   is_untouched = @bench.is_untouched()
   if @bench.clear() is some(shard) {
     @panels[@window].glazed[@pane] = Glazed { shard, since: @time }

@@ -35,7 +35,7 @@ pub fn whittle(edit shop: Workshop) {
 test "a piece that fits goes into the window, and a sheet is laid out for the next pane" {
   var shop = Workshop()
   whittle(edit shop)
-  piece = copy shop.bench.pieces[0].shard
+  (piece, cut) = (copy shop.bench.pieces[0].shard, copy shop.bench.sheet)
   expect shop.panel().glazed_count() == 10
 
   run_for(edit shop, 2)
@@ -44,6 +44,9 @@ test "a piece that fits goes into the window, and a sheet is laid out for the ne
 
   // All the rest of the first sheet is in the heap.
   expect shop.scraps.sum(scrap => scrap.shard.outline.area()) + piece.outline.area() == 630_000_000
+  wasted = cut.pieces.filter(part => part.outline != piece.outline)
+  expect shop.scraps.size == wasted.size
+  expect wasted.all(part => shop.scraps.any(scrap => scrap.shard.outline == part.outline))
 }
 
 test "a piece that fits isn't lost if she turns to something else at once" {
