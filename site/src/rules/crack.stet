@@ -25,6 +25,13 @@ pub type Arm {
   pub readonly pulls: Pulls = Pulls { bend: 0, groove: 1, straight: 0, edge: 0 },
   is_stuck: Bool = false,
 }
+  // A deep curve can't be taken in one go. More than 20 mm from the edge, a crack follows no bend
+  // that's over one and a half times what the glass allows, however lightly it's pressed.
+  claim @trail.allows >= 10
+  claim every mark in @trail.marks[..@trail.ridden] {
+    2 * mark.bend.abs() <= 3 * @trail.allows or pull.is_near_edge(@trail.outline, mark.at)
+  }
+
   // The crack so far is a gap too. A step touches no earlier one but that which it goes on from.
   claim every i, step in @trail.gone() {
     every earlier in @trail.gone()[..i] { earlier.to == step.from or not step.touches(earlier) }
@@ -180,6 +187,12 @@ fn Arm.step(edit self, pressure: Pressure, grain: F32, other: [Edge]) {
   (tip, is_riding) = (@trail.tip(), @trail.is_riding())
   bend = if is_riding { @trail.marks[@trail.ridden].bend } else { 0 }
   @pulls = Pulls(bend, @trail.allows, pressure, pull.edge_pull(@trail.outline, tip, @heading))
+
+  prove if not pull.is_near_edge(@trail.outline, tip) and 2 * bend.abs() > 3 * @trail.allows {
+    @pulls.strain() > 1
+  } by {
+    pull.sharp_bend_is_lost(bend, @trail.allows, pressure, @pulls.edge)
+  }
 
   is_held = is_riding and (bend.abs() <= @trail.allows or @pulls.strain() <= 1)
   aim = if is_held { @trail.marks[@trail.ridden + 1].at } else { @loose_aim(pressure, grain) }

@@ -69,6 +69,33 @@ test "the same curve comes out in shallow bites" {
   expect piece.distance_to(vec2(0, -48)).abs() < 1
 }
 
+test "in every glass, a half round that runs away in one go comes out in bites of 3 mm" {
+  glass = Glass.all[each(0..9)]
+  radius = F32(glass.safe_radius()) * 0.6
+  for pressure in 1..=10 {
+    expect broken(wide_sheet(), glass, bite(radius, radius * 0.9), pressure).course() == :ran_away
+  }
+
+  var piece = wide_sheet()
+  count = (radius * 0.9 / 3).ceil().to_int_clamped()
+  for k in 1..=count {
+    depth = radius * 0.9 * F32(k) / F32(count)
+    crack =
+      broken(piece, glass, bite((radius * radius * 0.99 + depth * depth) / (2 * depth), depth), 2)
+    expect crack.course() == :followed
+    (one, other) = piece.split(crack.path()) else panic("no split")
+    piece = if one.area() > other.area() { one } else { other }
+  }
+
+  expect piece.distance_to(vec2(0, radius * 0.9 - 70)).abs() < 1
+}
+
+test "an edge helps only on the inside of a bend" {
+  ring = polygon(arc(vec2(0, 0), 38, 0, 180) + arc(vec2(0, 0), 25, 180, 0))
+  expect broken(ring, :ruby, arc(vec2(0, 0), 29, -10, 165), 2).course() == :followed
+  expect broken(ring, :ruby, arc(vec2(0, 0), 35, -10, 165), 2).course() == :ran_away
+}
+
 test "a crack that outruns its score heads for the nearer edge" {
   way = each(F32(-1), 1)
   crack = broken(wide_sheet(), :ruby, [vec2(-110, 58 * way), vec2(-40, 58 * way)], 5)

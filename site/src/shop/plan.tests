@@ -1,13 +1,22 @@
 import ../rules/designs
 import ../rules/fit { Verdict }
 
+fn follow(edit bench: Bench, plan: Plan) -> Outcome? {
+  _ = bench.score(score.traced(plan.places))
+  var outcome: Outcome? = :stalled
+  while outcome == :stalled and bench.press(plan.thumb, plan.pressure) {
+    outcome = bench.finish_crack()
+  }
+
+  outcome
+}
+
 // Follows the plans until there are no more, and returns the kind of each cut.
 fn cut_out(edit bench: Bench) -> List<Kind> {
   var kinds = List<Kind>()
   while bench.fit.verdict() == :too_big {
     plan = best(bench) else break
-    _ = bench.score(score.traced(plan.places))
-    while bench.press(plan.thumb, plan.pressure) and bench.finish_crack() == :stalled {}
+    _ = follow(edit bench, plan)
     kinds.push(plan.kind)
   }
 
@@ -29,4 +38,57 @@ test "the tulip's deep hollow can't be taken in one go, so it's taken in bites" 
   boldest = ideas(bench)[0].plan(bench) else panic("no plan")
   expect boldest.kind == :hollow and boldest.try_out(bench) == :harmful
   expect cut_out(edit bench).count(kind => kind == :bite) >= 2
+}
+
+// ## Deep hollows
+
+// Each is the number of a window, and of a pane in it.
+const hollow_panes = [(0, 1), (0, 15), (2, 0), (2, 3), (2, 11), (2, 17)]
+
+fn bench_for(number: (Int, Int), seed: u32) -> Bench {
+  pane = designs.all()[number.0].panes()[number.1]
+  Bench(pane.template, pane.glass, seed)
+}
+
+test "the tests below leave out no pane that has a deep hollow" {
+  var found = List<(Int, Int)>()
+  for window, design in designs.all() {
+    for number, pane in design.panes() {
+      has_hollow = ideas(Bench(pane.template, pane.glass, 1)).any(idea => idea.kind == :hollow)
+      if has_hollow { found.push((window, number)) }
+    }
+  }
+
+  expect found == hollow_panes
+}
+
+test "every deep hollow spoils its sheet in one go, at every pressure, and comes out in bites" {
+  var bench = bench_for(hollow_panes[each(0..6)], each(1, 2, 3, 500))
+  boldest = ideas(bench)[0].plan(bench) else panic("no plan")
+  expect boldest.kind == :hollow
+  for pressure in 1..=10 {
+    var rash = copy bench
+    expect follow(edit rash, Plan { ..boldest, pressure }) is some(:broke(:ran_away, _))
+    expect rash.fit.verdict() == :spoiled
+  }
+
+  cuts = cut_out(edit bench)
+  expect bench.fit.verdict() == :fits
+  expect cuts[0] == :bite and cuts[1] is :bite | :hollow
+}
+
+// Moonrise's cobalt hollow bends by 17 degrees a centimeter, in glass that allows 15.
+test "with no tremor at all, only the gentlest hollow holds in one go, and only to the lightest tap" {
+  var held = List<((Int, Int), Pressure)>()
+  for number in hollow_panes {
+    bench = bench_for(number, 1)
+    (line, glass) = (ideas(bench)[0].line, bench.pieces[0].shard.outline)
+    places = run_on(run_on(line, glass).reversed(), glass)
+    for pressure in 1..=10 {
+      cut = Plan { kind: :hollow, places, thumb: line[line.size / 2], pressure }
+      if cut.try_out(bench) != :harmful { held.push((number, pressure)) }
+    }
+  }
+
+  expect held == [((2, 3), 1)]
 }
