@@ -45,7 +45,7 @@ pub type Crack {
   pub readonly seed: u32,
   pub readonly score: Score,
   pub readonly mark: Size,
-  pressure: Pressure = 1,
+  pub readonly pressure: Pressure = 1,
   steps_left: Int = 0,
 }
   // Both ends are in one piece, and are given its glass's allowance and the score that was pressed.

@@ -179,7 +179,7 @@ test "another sheet has another grain" {
     != broken(wide_sheet(), :opal, stub, 5, 2).path()
 }
 
-test "of a thousand wandering scores, none gives a crack that dies" {
+test "of a thousand wandering scores, none gives a crack that dies or fails to divide the glass" {
   var opened_count = 0, died_count = 0
   for k in 0..1000 {
     roll = List.filled_by(7, i => (shading.random(k * 7 + i) * 255).to_int_clamped(0, 255))
@@ -189,6 +189,7 @@ test "of a thousand wandering scores, none gives a crack that dies" {
     crack.run_out(1 + k % 10)
     opened_count += 1
     if crack.progress() == :died { died_count += 1 }
+    expect horseshoe().split(crack.path()) is not none
   }
 
   expect opened_count > 700 and died_count == 0

@@ -35,6 +35,14 @@ test "every mark on a circle has its bend, wherever it is and whichever way it f
   }
 }
 
+test "a kink is spread over 6 mm on each side" {
+  track = List.filled_by(
+    21,
+    k => direction(if k < 10 { 0 } else { F32(12).to_radians() }) * F32(k - 10) * 1.5,
+  )
+  expect Score.along(track).marks[6..15].map(mark => mark.bend) == [0, 5, 10, 15, 20, 15, 10, 5, 0]
+}
+
 test "a score keeps close to where the hand went" (radius: Radius) {
   r = F32(radius + 22)
   for mark in traced(arc(vec2(0, 0), r, 0, 90)).marks {
@@ -58,6 +66,12 @@ test "a score is only left on the glass, so a gap divides it" {
   [left, right] = traced([vec2(-70, 0), vec2(70, 0)]).on(horseshoe()) else panic("not two")
   expect left.marks.all(mark => -5000 < mark.at.x < -1000) and left.marks.size >= 25
   expect right.marks.all(mark => 1000 < mark.at.x < 5000) and right.marks.size >= 25
+}
+
+test "it takes four marks on the glass to leave a score" {
+  line = traced([vec2(-5, 0), vec2(20, 0)])
+  expect line.on(rectangle(0, -9, 6.5, 9)).map(stretch => stretch.marks.size) == [4]
+  expect line.on(rectangle(0, -9, 5, 9)).is_empty()
 }
 
 test "a stretch that's moved and cut short keeps its bends" {

@@ -132,6 +132,8 @@ pub fn Bench.is_scored_by(self, hand: Hand) -> Bool {
 // Opens the nearest score, or drives on a crack that's open already. Returns false if there's
 // neither.
 pub fn Bench.press(edit self, at: Vec2, pressure: Pressure) -> Bool {
+  claim result == (@breaking?.crack.pressure == pressure)
+
   if @breaking is none { @breaking = @crack_near(at) }
   if edit @breaking is some(breaking) { breaking.crack.press(pressure) }
   @breaking is not none

@@ -24,6 +24,30 @@ test "a press opens a score beside it, and nothing farther off" {
   expect not bench.press(vec2(20, 0), 5) and bench.press(vec2(16, 0), 5)
 }
 
+// Where on the bench a press opens the glass, to the nearest millimeter.
+fn Bench.opens_at(self, thumb: Vec2) -> Vec2? {
+  breaking = try @crack_near(thumb)
+  (breaking.crack.ahead.trail.tip().at() + @pieces[breaking.place].offset).map(shading.round)
+}
+
+test "a press opens the nearest place on the nearest score, even on a piece that has slid" {
+  var bench = fresh()
+  bench.cut_down(30)
+  for x in [F32(0), 10, -10] { expect bench.score(traced([vec2(x, -90), vec2(x, 90)])) }
+  expect bench.score(traced([vec2(33, 40), vec2(125, 40)]))
+  expect bench.opens_at(vec2(4, 30)) == vec2(0, 30)
+    and bench.opens_at(vec2(6, -21)) == vec2(10, -21)
+  expect bench.opens_at(vec2(81, 50)) == vec2(81, 40)
+}
+
+test "a score that a crack runs across stays on both parts" {
+  var bench = fresh()
+  expect bench.score(traced([vec2(-120, 50), vec2(120, 50)]))
+  bench.cut_down(30)
+  expect bench.opens_at(vec2(-60, 45)) == vec2(-60, 50)
+    and bench.opens_at(vec2(68, 45)) == vec2(68, 50)
+}
+
 test "the part over the pattern stays, even if it's the smaller, and the other slides away" {
   var bench = fresh()
   bench.cut_down(30)

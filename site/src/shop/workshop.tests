@@ -69,6 +69,14 @@ test "a spoiled sheet stays on the bench until she takes another" {
   expect shop.panel().glazed_count() == 10
 }
 
+test "the crack gets the pressure that her thumb had built up" {
+  var shop = Workshop()
+  pressure = each(1, 2, 9, 10)
+  drag(edit shop, [vec2(-120, 0), vec2(120, 0)])
+  press(edit shop, vec2(0, 4), F32(pressure) * 0.13 - 0.04)
+  expect shop.bench.breaking?.crack.pressure == pressure
+}
+
 test "no new score is made while a crack is open" {
   var shop = Workshop()
   drag(edit shop, [vec2(-120, 0), vec2(120, 0)])
