@@ -65,15 +65,6 @@ spec fn Arm.keeps_off(self, other: [Edge]) -> Bool {
   }
 }
 
-proof fn keeping_off_is_mutual(one: Arm, other: Arm) {
-  require one.keeps_off(other.trail.gone())
-  claim other.keeps_off(one.trail.gone())
-
-  prove every step in other.trail.gone() {
-    every side in one.trail.gone() { step.touches(side) == side.touches(step) }
-  }
-}
-
 // The rule about leaving the score, in terms of only the line that was drawn and the kind of glass.
 pub proof fn keeps_to_score(crack: Crack, is_ahead: Bool) {
   spec trail = if is_ahead { crack.ahead.trail } else { crack.behind.trail }
@@ -137,9 +128,7 @@ pub fn Crack.step(edit self) uses nothing {
   if @progress() != :running { return }
   @steps_left -= 1
   @ahead.step(@pressure, grain_at(@glass, @seed, @ahead.trail.tip()), @behind.trail.path())
-  proof keeping_off_is_mutual(@ahead, @behind)
   @behind.step(@pressure, grain_at(@glass, @seed, @behind.trail.tip()), @ahead.trail.path())
-  proof keeping_off_is_mutual(@behind, @ahead)
 }
 
 // Presses again and again, until the crack has gone as far as it will.

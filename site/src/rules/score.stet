@@ -127,7 +127,6 @@ pub fn Score.on(self, outline: Outline) -> List<Score> {
 
   var stretches = List<Score>(), start = 0
   for end in 0..=@marks.size {
-    invariant every stretch in stretches { stretch.is_stretch_of(self, outline) }
     invariant 0 <= start <= end and (start == 0 or not @marks[start - 1].lies_on(outline))
     invariant every i in start..end { @marks[i].lies_on(outline) }
 

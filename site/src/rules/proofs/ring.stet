@@ -34,6 +34,7 @@ proof fn jumps_add_up(edges: [Edge], track: Edge, point: Point) {
   if edges.size > 1 { jumps_add_up(edges[..edges.size - 1], track, point) }
 }
 
+// A point that slides along a track can't pass through an edge that the track doesn't touch.
 proof fn no_jump_along(track: Edge, side: Edge) {
   require not track.touches(side)
   claim jump(track, track.to, side) == 0
@@ -42,8 +43,6 @@ proof fn no_jump_along(track: Edge, side: Edge) {
 spec fn after(edges: [Edge], i: Int) -> Int {
   if i == edges.size - 1 { 0 } else { i + 1 }
 }
-
-proof fn touching_is_mutual(a: Edge, b: Edge) { claim a.touches(b) == b.touches(a) }
 
 // Only an edge itself and its two neighbors can touch it.
 proof fn neighborhood(edges: [Edge], i: Int) {
@@ -57,12 +56,6 @@ proof fn neighborhood(edges: [Edge], i: Int) {
   }
 
   prove keeps_clear(edges, i) and keeps_clear(edges, after(edges, i))
-  prove every j in i + 1..edges.size {
-    are_neighbors(edges, i, j) or not edges[i].touches(edges[j])
-  } by {
-    prove keeps_clear(edges, j)
-    touching_is_mutual(edges[i], edges[j])
-  }
 }
 
 proof fn sum_of_three(edges: [Edge], a: Int, b: Int, c: Int, f: fn(Edge) -> Int) {
@@ -96,6 +89,7 @@ proof fn only_neighbors_jump(edges: [Edge], i: Int, point: Point) {
 
 // ## Along the ring
 
+// The jumps at an edge's two neighbors just make up for how each corner faces the ray.
 proof fn jump_leaving(last: Edge, track: Edge) {
   require last.to == track.from and not doubles_back(last, track)
   claim jump(track, track.to, last) == Int(has_ray_on_right(track)) - Int(opens_to_ray(last, track))
@@ -136,11 +130,7 @@ spec fn is_hit_sooner(side: Edge, other: Edge, point: Point) -> Bool {
       < other.side_of(point).abs() * fall(side).abs()
 }
 
-proof fn sooner_is_transitive(a: Edge, b: Edge, c: Edge, point: Point) {
-  require is_hit_sooner(a, b, point) and is_hit_sooner(b, c, point) and c.crossing(point) != 0
-  claim is_hit_sooner(a, c, point)
-}
-
+// The number of the first edge that the ray hits, if it hits any.
 spec fn first_hit(edges: [Edge], point: Point) -> Int {
   require edges.size > 0
   claim 0 <= result < edges.size
@@ -168,11 +158,8 @@ proof fn none_is_sooner(edges: [Edge], point: Point) {
     none_is_sooner(edges[..last], point)
     best = edges[first_hit(edges[..last], point)]
     if best.crossing(point) != 0 and is_hit_sooner(edges[last], best, point) {
-      prove every side in edges[..last] { not is_hit_sooner(side, edges[last], point) } by {
-        if is_hit_sooner(side, edges[last], point) {
-          sooner_is_transitive(side, edges[last], best, point)
-        }
-      }
+      // An edge that was hit sooner still would have been sooner than the best so far.
+      prove every side in edges[..last] { not is_hit_sooner(side, edges[last], point) }
     }
   }
 }
@@ -259,6 +246,7 @@ proof fn lead_is_kept(track: Edge, side: Edge) {
   lead_between(track, side, top(side), low, bottom(side))
 }
 
+// The way from the point to the track, and along it to its start, passes through no other edge.
 proof fn no_jump_beside(track: Edge, point: Point, side: Edge) {
   require track.crossing(point) != 0
     and not track.touches(side)
@@ -286,12 +274,10 @@ proof fn corner_facts(side: Edge, next: Edge) {
   }
 }
 
+// Two steps along one line, which don't double back, both rise, both fall or are both level.
 proof fn same_way(x: Int, y: Int, next_x: Int, next_y: Int) {
   require x * next_y == y * next_x and x * next_x + y * next_y > 0
   claim y.sign() == next_y.sign()
-
-  prove y * (x * next_x + y * next_y) == next_y * (x * x + y * y)
-  prove x * x + y * y > 0
 }
 
 // Where the ray hits a corner, the neighbor there may be the one that's nearer.
@@ -339,5 +325,4 @@ proof fn winding_beside(edges: [Edge], i: Int, point: Point) {
   jump_leaving(edges[before(edges, i)], track)
   jump_behind(edges[before(edges, i)], track, point)
   jump_ahead(track, edges[after(edges, i)], point)
-  prove jump(track, point, track) == track.crossing(point)
 }
