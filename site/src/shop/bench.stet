@@ -108,7 +108,7 @@ spec fn Lying.is_scored_from(self, before: Lying, score: Score) -> Bool {
   count <= scores.size
     and identical(scores[..count], before.shard.scores)
     and every stretch in scores[count..] {
-      identical(stretch.track, score.track) and identical(stretch.shift, score.shift + @offset * -1)
+      stretch.is_stretch_of(score.moved_by(@offset * -1), @shard.outline)
     }
 }
 
