@@ -13,33 +13,42 @@ A sheet of colored glass lies on a light box, over the pattern for one pane of a
 - **Take bites.** An edge close on the inside of a bend helps the crack to turn, so a hollow that runs away in one go comes out as thin crescents.
 - **Choose** any pane by touching it, and any of nine kinds of glass. **Hint** shows a cut that will hold. Offcuts can be scored and broken too.
 
-A piece is accepted if it stands no more than 4.5 mm proud of its pattern, and falls short by no more than 12 mm anywhere and 2.5 mm on average. The teacher has already set two fifths of each window. Nothing is saved, so a reload starts afresh.
+The teacher has already set two fifths of each window. Nothing is saved, so a reload starts afresh.
 
 ## The rules that it keeps
 Outlines and cracks are kept in whole hundredths of a millimeter, so areas and crossings are exact.
 
 **Pieces and scraps always add up to the sheet's area.**
-- *Proved:* the pieces of a sheet add up to exactly its area, and each has some. A break shares out one piece's area between two, and changes no other piece. The figures for the bench, the scraps and the window add up to 315 cm², and each is within 1 cm² of the truth. That a new sheet has the right area is checked each time that one is made.
-- *Only tested:* that a finished crack does divide its piece, that pieces don't overlap, and that the glass on the bench and in the heap is what the sheet counts.
+- *Proved:* the pieces of a sheet add up to exactly its area, and each has some. Each point of the sheet is in exactly one piece, and no piece reaches beyond the sheet. A break shares out one piece between two, and changes no other. The pieces on the bench are just those that the sheet counts there, edge for edge, and each that's swept off is one that it counts as scrap. The figures for the bench, the scraps and the window add up to 315 cm², and each is within 1 cm² of the truth.
+- *Checked on every break:* that both parts have an outline that's closed, runs clockwise and never touches itself. If not, the glass stays whole. It's proved that the check misses no pair of edges, and that an outline which passes has a true inside. A new sheet's area is checked each time that one is made.
+- *Only tested:* that a finished crack does divide its piece, that a new sheet is a rectangle, that pieces lie apart once they've slid, that the heap gets each scrap, and that a piece is drawn whole.
 
 **A crack never crosses a gap.**
-- *Proved:* each end of a crack is unbroken, and touches no edge of its piece until its last step. That step goes at most 3 mm across or down, and stops on the outline. The test for touching misses no point that two edges share.
-- *Only tested:* the test that a crack begins inside its piece, that it's given the right piece, and that it doesn't cross itself. One that would meet itself dies and leaves the glass whole, which none does in a test of a thousand wandering scores.
+- *Proved:* a piece is divided only along a crack that ran in that very piece. The crack is unbroken, and doesn't cross itself. Each end stays inside the piece, and touches no edge until its last step. That step goes at most 3 mm across or down, and stops on the outline. The test for touching misses no point that two edges share.
+- *Only tested:* that a crack gets anywhere. One that would meet itself dies and leaves the glass whole, which none does in a test of a thousand wandering scores.
 
 **A crack leaves the score only where the bend exceeds what that glass allows.**
-- *Proved:* it follows the score point for point, until it comes to a greater bend than it was told to allow, or the score ends, or an edge is in the way.
-- *Only tested:* measuring the bend, telling the crack what its glass allows, and what it does at a sharper bend, where the pressure and the nearest edge decide whether it holds.
+- *Proved:* it follows a score on its own piece point for point, until the line that the wheel drew bends more than the glass on the bench allows, or the score ends, or an edge is in the way. Moving a score or cutting it short never changes its bends. It's cut short only where it leaves the piece or fades out at its edge.
+- *Only tested:* that the wheel follows the hand, the formula that turns three places on its line into a bend, how near an edge a score fades, that a score isn't lost when it's made or its piece breaks, and that a press opens the nearest one.
+
+**Deep inward curves have to be taken in several shallow bites.** How deep that is depends on the glass.
+- *Proved:* more than 20 mm from every corner of its piece's outline, a crack never follows a bend that's over one and a half times what its glass allows, however lightly it's pressed. Those corners are about 1.5 mm apart.
+- *Only tested:* what happens at a lesser bend or a nearer edge, and so that bites work. Six panes have a deep hollow. In its own glass and the apprentice's hand, each spoils the sheet in one go at every pressure, and comes out in bites. With no tremor at all, the gentlest of them, Moonrise's cobalt one, does hold in one go at the lightest tap. A kinder glass than a pane's own may hold its hollow too.
+
+**A piece is accepted if it stands no more than 4.5 mm proud of its pattern, and falls short by no more than 12 mm at any place and 2.5 mm on average.** That's measured at each corner of the two outlines.
+- *Proved:* the verdict goes by those three figures, so long as each distance is a number. They're about the piece that's over the pattern now, and the pattern is that of the pane being cut. When the bench is cleared, that piece goes into that pane as it is if it fits, and otherwise no window changes.
+- *Only tested:* working out a distance and an average. Each limit is tried on both sides, to a hundredth of a millimeter.
 
 **The same score and pressure on the same sheet always give the same break,** when it's pressed in the same place.
-- *Checked by the compiler:* opening, pressing and stepping a crack can use no clock, no random numbers and nothing else from outside.
-- *Only tested:* that the frame rate makes no difference. Steering uses floats, and no two browsers have been compared.
+- *Checked by the compiler:* nothing in the workshop can use a clock, random numbers or anything else from outside. That covers turning a drag into a score, choosing what a press opens, running the crack and dividing the piece. It gets only the visitor's commands, and how much time has passed.
+- *Only tested:* that the frame rate, and the time between cuts, make no difference. Steering uses floats, and no two browsers have been compared.
 
-Nothing else is proved. Tests cut every pane of every window from its own glass, and check the comparison with the pattern. Others open the page, look in its picture for the glass, the score, the crack, the pattern, the window and the heap, and read its words. They run the sounds but can't hear them, and they draw on a software GPU, so the frame rate on a real one hasn't been measured.
+Nothing else that a visitor would notice is proved, and no proof rules out a panic. Tests cut every pane of every window from its own glass. Others open the page, look in its picture for the glass, the score, the crack, the pattern, the window and the heap, and read its words. They run the sounds but can't hear them, and they draw on a software GPU, so the frame rate on a real one hasn't been measured.
 
 ## The code
 It's all in site/src, where session.stet runs the loop and app.stet is the page.
-- rules/ has the geometry and the crack. The proofs are in edge, outline, sheet and trail, and pull.stet has what a crack weighs.
-- shop/ has the bench, the windows and the apprentice. She plans a cut by trying it on a copy of the bench.
+- rules/ has the geometry and the crack. Each rule is a claim below its type, so start with Sheet, Crack, Trail and Score. pull.stet has what a crack weighs, and proofs/ring.stet shows why an outline has a true inside.
+- shop/ has the bench, the windows and the apprentice. The claims on Bench tie those rules to the glass that's in view. The apprentice plans a cut by trying it on a copy of the bench.
 - picture/ draws it. Start with scene.stet.
 
 The page uses Stet's look, icons, dialog, tooltips and shortcuts. It leaves out toasts, because advice has to stay in view until it's acted on, so it has a line of its own.
