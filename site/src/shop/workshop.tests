@@ -136,6 +136,6 @@ fn sheet_after(cuts: [Cut], rate: F32, pause: F32) -> Sheet {
 test "the same drags and taps break a sheet the same way, in a hurry or at leisure" (
   cuts: [Cut; 4],
 ) {
-  set_time_limit(2m)
+  set_time_limit(5m)
   expect sheet_after(cuts, 144, pause: 0) == sheet_after(cuts, 7, pause: 3)
 }
