@@ -92,3 +92,14 @@ test "with no tremor at all, only the gentlest hollow holds in one go, and only 
 
   expect held == [((2, 3), 1)]
 }
+
+test "a crack keeps to a straight score that skims the bottom of a hollow" {
+  var bench = bench_for((0, 1), 1)
+  for _ in 0..3 { _ = follow(edit bench, best(bench) else panic("no plan")) }
+  (bottom, along) = (vec2(-32.512, 0.248), vec2(0.91275, 0.40851))
+  expect -0.3 < bench.pieces[0].shard.outline.distance_to(bottom) < 0
+
+  places: List<Vec2> = [bottom - along * 280, bottom + along * 280]
+  skim = Plan { kind: :side, places, thumb: bottom - along * 20, pressure: 10 }
+  expect follow(edit bench, skim) == :broke(:followed, [])
+}
