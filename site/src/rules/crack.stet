@@ -70,7 +70,7 @@ pub proof fn keeps_to_score(crack: Crack, is_ahead: Bool) {
   spec trail = if is_ahead { crack.ahead.trail } else { crack.behind.trail }
   spec way = if is_ahead { 1 } else { -1 }
   spec (score, last) = (crack.score, crack.mark + way * trail.ridden)
-  spec has_ended = last == if is_ahead { score.marks.size - 1 } else { 0 }
+  spec has_ended = score.first + last == if is_ahead { score.track.size - 1 } else { 0 }
   claim every i in 0..trail.ridden {
     trail.steps[i].to == score.marks[crack.mark + way * (i + 1)].at
   }

@@ -110,6 +110,27 @@ test "a crack stops at a gap, though its score goes on beyond it" {
   expect crack.path().all(step => step.from.at().x <= -10 and step.to.at().x <= -10)
 }
 
+test "a straight score breaks straight, however closely it passes an edge" (
+  corner: u16,
+  heading: u8,
+  hundredths: i8,
+  glass: Glass,
+  pressure: Pressure,
+) {
+  along = direction(F32(heading) / 40)
+  corners = horseshoe().corners()
+  for near in [vec2(-10, 20), corners[Int(corner) % corners.size]] {
+    middle = near + along.perpendicular() * (F32(hundredths) / 100)
+    var crack =
+      opened(horseshoe(), glass, [middle - along * 150, middle + along * 150]) else continue
+    crack.run_out(pressure)
+    expect crack.progress() == :through and horseshoe().split(crack.path()) is not none
+    for step in crack.ahead.trail.steps + crack.behind.trail.steps {
+      expect (step.to.at() - middle).cross(along).abs() < 0.02
+    }
+  }
+}
+
 test "a crack that meets itself dies" {
   // The wheel can't draw this loop, but a loose crack could wander into one.
   score = Score.along(arc(vec2(0, 0), 45, 0, 370))
