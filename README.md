@@ -28,7 +28,7 @@ Outlines and cracks are kept in whole hundredths of a millimeter, so areas and c
 - *Only tested:* that a crack gets anywhere. One that would meet itself dies and leaves the glass whole, which none does in a test of a thousand wandering scores.
 
 **A crack leaves the score only where the bend exceeds what that glass allows.**
-- *Proved:* it follows a score on its own piece point for point, until the line that the wheel drew bends more than the glass on the bench allows, or the score ends, or an edge is in the way. Moving a score or cutting it short never changes its bends. It's cut short only where it leaves the piece or fades out at its edge.
+- *Proved:* it follows a score on its own piece point for point, until the line that the wheel drew bends more than the glass on the bench allows, or that line ends, or an edge is in the way. Moving a score or cutting it short never changes its bends. What can be seen and pressed of it is cut short only where it leaves the piece or fades out at its edge.
 - *Only tested:* that the wheel follows the hand, the formula that turns three places on its line into a bend, how near an edge a score fades, that a score isn't lost when it's made or its piece breaks, and that a press opens the nearest one.
 
 **Deep inward curves have to be taken in several shallow bites.** How deep that is depends on the glass.

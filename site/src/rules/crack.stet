@@ -37,7 +37,8 @@ pub type Arm {
     every earlier in @trail.gone()[..i] { earlier.to == step.from or not step.touches(earlier) }
   }
 
-// It opened at mark number `mark` of `score`.
+// It opened at mark number `mark` of `score`, which is the whole line that the wheel drew. So the
+// groove holds it right up to an edge, and past one that it only skims.
 pub type Crack {
   pub readonly ahead: Arm,
   pub readonly behind: Arm,
@@ -51,6 +52,7 @@ pub type Crack {
   // Both ends are in one piece, and are given its glass's allowance and the score that was pressed.
   claim @behind.trail.outline == @ahead.trail.outline
   claim @ahead.trail.allows == @glass.allows and @behind.trail.allows == @glass.allows
+  claim @score.marks.size == @score.track.size
   claim @mark < @score.marks.size and @ahead.trail.marks == @score.marks[@mark..]
   claim @behind.trail.marks.size == @mark + 1 and every i, passed in @behind.trail.marks {
     passed.at == @score.marks[@mark - i].at and passed.bend == -@score.marks[@mark - i].bend
@@ -70,12 +72,12 @@ pub proof fn keeps_to_score(crack: Crack, is_ahead: Bool) {
   spec trail = if is_ahead { crack.ahead.trail } else { crack.behind.trail }
   spec way = if is_ahead { 1 } else { -1 }
   spec (score, last) = (crack.score, crack.mark + way * trail.ridden)
-  spec has_ended = score.first + last == if is_ahead { score.track.size - 1 } else { 0 }
+  spec has_ended = last == if is_ahead { score.track.size - 1 } else { 0 }
   claim every i in 0..trail.ridden {
     trail.steps[i].to == score.marks[crack.mark + way * (i + 1)].at
   }
 
-  claim if not has_ended and bend_at(score.track, score.first + last).abs() <= crack.glass.allows {
+  claim if not has_ended and bend_at(score.track, last).abs() <= crack.glass.allows {
     next = Edge { from: score.marks[last].at, to: score.marks[last + way].at }
     trail.steps.size == trail.ridden
       and (trail.landing is none or any side in trail.outline.edges { next.touches(side) })
@@ -87,14 +89,17 @@ pub spec fn Crack.is_in(self, outline: Outline, glass: Glass, seed: u32) -> Bool
   @ahead.trail.outline == outline and @glass == glass and @seed == seed
 }
 
-// Opens a crack at one mark of a score. It's none if that isn't on the glass.
-pub fn Crack.open(outline: Outline, glass: Glass, seed: u32, score: Score, mark: Int) -> Crack?
+// Opens a crack at one mark of a stretch of score. It's none if that isn't on the glass.
+pub fn Crack.open(outline: Outline, glass: Glass, seed: u32, stretch: Score, pressed: Int) -> Crack?
     uses nothing {
-  require 0 <= mark < score.marks.size
+  require 0 <= pressed < stretch.marks.size
   claim if result is some(crack) {
-    crack.is_in(outline, glass, seed) and identical(crack.score, score) and crack.mark == mark
+    crack.is_in(outline, glass, seed)
+      and crack.score.is_whole_of(stretch)
+      and crack.mark == stretch.first + pressed
   }
 
+  (score, mark) = (stretch.whole(), stretch.first + pressed)
   marks = score.marks
   along = marks[min(mark + 1, marks.size - 1)].at.at() - marks[max(mark - 1, 0)].at.at()
   heading = try along.normalize()

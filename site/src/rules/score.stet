@@ -16,7 +16,7 @@ const smoothing_passes = 10
 // A bend is measured over this many steps on each side.
 const bend_span = 4
 
-// A score fades out this near an edge, in millimeters.
+// A score can't be seen or pressed this near an edge, in millimeters. It still holds a crack.
 const edge_margin: F32 = 0.3
 const fewest_marks = 4
 
@@ -40,12 +40,7 @@ pub type Score {
 pub fn Score.along(take track: List<Vec2>) -> Score {
   claim identical(result.track, track) and result.marks.size == track.size
 
-  marks = List.filled_by(track.size, i => Mark {
-    at: Point.near(track[i] + Vec2.zero()),
-    bend: bend_at(track, i),
-  })
-
-  Score { marks, track }
+  Score { marks: [], track }.whole()
 }
 
 // One pass of the cutter. `swing` has the least and the greatest heading that it has had.
@@ -119,6 +114,24 @@ pub fn Score.moved_by(self, way: Vec2) -> Score {
   })
 
   Score { ..self, marks, shift }
+}
+
+// All of the line that this is a stretch of, where it lies now.
+pub fn Score.whole(self) -> Score {
+  claim result.is_whole_of(self)
+
+  marks = List.filled_by(@track.size, i => Mark {
+    at: Point.near(@track[i] + @shift),
+    bend: bend_at(@track, i),
+  })
+
+  Score { ..self, marks, first: 0 }
+}
+
+pub spec fn Score.is_whole_of(self, stretch: Score) -> Bool {
+  identical(@track, stretch.track)
+    and identical(@shift, stretch.shift)
+    and @marks.size == @track.size
 }
 
 // The stretches of the score that lie on one piece of glass.

@@ -68,8 +68,9 @@ spec fn are_counted(pieces: [Lying], sheet: Sheet, place: Place) -> Bool {
 spec fn Breaking.is_among(self, pieces: [Lying]) -> Bool {
   if not 0 <= @place < pieces.size { return false }
   shard = pieces[@place].shard
-  @crack.is_in(shard.outline, shard.glass, shard.seed)
-    and any score in shard.scores { identical(score, @crack.score) }
+  @crack.is_in(shard.outline, shard.glass, shard.seed) and any stretch in shard.scores {
+    @crack.score.is_whole_of(stretch) and 0 <= @crack.mark - stretch.first < stretch.marks.size
+  }
 }
 
 pub fn Bench.new(template: Outline, glass: Glass, seed: u32) -> Bench {
