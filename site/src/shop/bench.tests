@@ -68,6 +68,13 @@ test "a score across a gap breaks only the piece that's pressed, and waits on th
   expect bench.pieces.size == 4
 }
 
+test "a press on an offcut doesn't break the piece across the gap" {
+  var bench = fresh()
+  bench.cut_down(30)
+  expect bench.score(traced([vec2(25, -90), vec2(25, 90)]))
+  expect bench.has_glass_at(vec2(41, 0)) and not bench.press(vec2(41, 0), 10)
+}
+
 test "a stalled crack goes on at the next press, wherever that is" {
   var bench = fresh()
   expect bench.score(traced([vec2(0, -90), vec2(0, 90)]))
