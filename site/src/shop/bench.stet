@@ -121,9 +121,9 @@ pub fn Bench.under(self, score: Score) -> List<Score> {
   })
 }
 
-pub fn Bench.has_glass_at(self, at: Vec2) -> Bool {
-  @pieces.any(piece => piece.shard.outline.contains(Point.near(at - piece.offset)))
-}
+pub fn Bench.has_glass_at(self, at: Vec2) -> Bool { @pieces.any(piece => piece.covers(at)) }
+
+fn Lying.covers(self, at: Vec2) -> Bool { @shard.outline.contains(Point.near(at - @offset)) }
 
 pub fn Bench.is_scored_by(self, hand: Hand) -> Bool {
   :scoring(stroke) = hand.grip else return false
@@ -134,6 +134,11 @@ pub fn Bench.is_scored_by(self, hand: Hand) -> Bool {
 // neither.
 pub fn Bench.press(edit self, at: Vec2, pressure: Pressure) -> Bool {
   claim result == (@breaking?.crack.pressure == pressure)
+
+  // A press doesn't cross a gap either. If it's on glass, any crack that it opens is in that piece.
+  claim if old @breaking is none and @breaking is some(opened) and @has_glass_at(at) {
+    @pieces[opened.place].covers(at)
+  }
 
   if @breaking is none { @breaking = @crack_near(at) }
   if edit @breaking is some(breaking) { breaking.crack.press(pressure) }
