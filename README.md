@@ -24,7 +24,7 @@ Outlines and cracks are kept in whole hundredths of a millimeter, so areas and c
 - *Only tested:* that a finished crack does divide its piece, that a new sheet is a rectangle, that pieces lie apart once they've slid, that the heap gets each scrap, and that a piece is drawn whole.
 
 **A crack never crosses a gap.**
-- *Proved:* a piece is divided only along a crack that ran in that very piece. The crack is unbroken, and doesn't cross itself. Each end stays inside the piece, and touches no edge until its last step. That step goes at most 3 mm across or down, and stops on the outline. The test for touching misses no point that two edges share.
+- *Proved:* a press on one piece opens no crack in another, and a piece is divided only along a crack that ran in that very piece. The crack is unbroken, and doesn't cross itself. Each end stays inside the piece, and touches no edge until its last step. That step goes at most 3 mm across or down, and stops on the outline. The test for touching misses no point that two edges share.
 - *Only tested:* that a crack gets anywhere. One that would meet itself dies and leaves the glass whole, which none does in a test of a thousand wandering scores.
 
 **A crack leaves the score only where the bend exceeds what that glass allows.**

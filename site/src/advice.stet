@@ -104,8 +104,10 @@ fn news_of(shop: Workshop) -> Advice {
     )
     :wheel_lifted => say("The wheel can't double back, so it lifted.", "Take one side at a time.")
     :missed_glass => say("That left no score.", "Drag right across the glass.")
-    :missed_score =>
-      say("There's no score near there to press.", "Drag across the glass to make one.")
+    :missed_score => say(
+      "There's no score near there to press.",
+      "Press on the same piece as a score, or drag to make one.",
+    )
     :must_finish_crack =>
       say("There's a crack open in the glass.", "Press again to finish it first.")
     :cracking => say("The crack is running.")

@@ -131,7 +131,7 @@ pub fn Bench.is_scored_by(self, hand: Hand) -> Bool {
 }
 
 // Opens the nearest score, or drives on a crack that's open already. Returns false if there's
-// neither.
+// neither. A thumb that has just missed the glass may open any piece, since some are very thin.
 pub fn Bench.press(edit self, at: Vec2, pressure: Pressure) -> Bool {
   claim result == (@breaking?.crack.pressure == pressure)
 
@@ -147,9 +147,12 @@ pub fn Bench.press(edit self, at: Vec2, pressure: Pressure) -> Bool {
 
 fn Bench.crack_near(self, at: Vec2) -> Breaking? {
   claim if result is some(breaking) { breaking.is_among(@pieces) }
+  claim if result is some(breaking) and @has_glass_at(at) { @pieces[breaking.place].covers(at) }
 
+  is_on_glass = @has_glass_at(at)
   var nearest: (Int, Int, Int)? = none, least = thumb_reach
   for place, piece in @pieces {
+    if is_on_glass and not piece.covers(at) { continue }
     for number, score in piece.shard.scores {
       mark = score.nearest_to(at - piece.offset)
       distance = (score.marks[mark].at.at() + piece.offset - at).length()
