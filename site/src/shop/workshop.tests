@@ -77,6 +77,12 @@ test "the crack gets the pressure that her thumb had built up" {
   expect shop.bench.breaking?.crack.pressure == pressure
 }
 
+test "a straight score isn't called too sharp because her hand turned after leaving the glass" {
+  var shop = Workshop()
+  drag(edit shop, [vec2(80, -90), vec2(80, 95), vec2(120, 95)])
+  expect shop.news == :scored(is_sharp: false)
+}
+
 test "no new score is made while a crack is open" {
   var shop = Workshop()
   drag(edit shop, [vec2(-120, 0), vec2(120, 0)])
