@@ -119,11 +119,27 @@ test "a sheet that hasn't been touched isn't wasted, but a scored one is" {
 
 data Cut { from: [i8; 2], via: [i8; 2], to: [i8; 2] }
 
+fn Cut.places(self) -> List<Vec2> {
+  [@from, @via, @to].map(place => vec2(F32(place[0]), F32(place[1]) * 0.7))
+}
+
+test "she's warned just when the score that's left on the glass is too sharp for it" (
+  cut: Cut,
+  glass: Glass,
+) {
+  var shop = Workshop()
+  shop.take_sheet(glass)
+  drag(edit shop, cut.places())
+  :scored(is_sharp) = shop.news else return
+  marks = shop.bench.pieces[0].shard.scores.flat_map(stretch => stretch.marks)
+  expect is_sharp == marks.any(mark => mark.bend.abs() > glass.allows)
+}
+
 // Makes each cut with light taps, and waits for `pause` seconds after it.
 fn sheet_after(cuts: [Cut], rate: F32, pause: F32) -> Sheet {
   var shop = Workshop()
   for cut in cuts {
-    hand = [cut.from, cut.via, cut.to].map(place => vec2(F32(place[0]), F32(place[1]) * 0.7))
+    hand = cut.places()
     drag(edit shop, hand)
     loop {
       press(edit shop, hand[1], 0)
