@@ -2,7 +2,7 @@
 import math { tau }
 import shading { Vec2, direction }
 import ./edge { Point, step_length }
-import ./glass { Bend }
+import ./glass { Bend, Glass }
 import ./outline { Outline }
 
 // The wheel trails this many millimeters behind the hand, as a caster does, which evens out tremor.
@@ -167,6 +167,10 @@ pub spec fn Score.is_stretch_of(self, score: Score, outline: Outline) -> Bool {
 
 fn Mark.lies_on(self, outline: Outline) -> Bool {
   outline.contains(@at) and outline.distance_to(@at.at()) < -edge_margin
+}
+
+pub fn Score.is_too_sharp_for(self, glass: Glass) -> Bool {
+  @marks.any(mark => mark.bend.abs() > glass.allows)
 }
 
 // The number of the mark that's nearest to a place.

@@ -101,13 +101,12 @@ pub fn Idea.plan(self, bench: Bench) -> Plan? {
   glass = bench.pieces[0].shard.outline
   line = run_on(run_on(@line, glass).reversed(), glass)
   places = line.map(place => place + tremor(place, bench.sheet.seed))
-  marks = (try score.traced(places).on(glass).max_by(stretch => stretch.marks.size)).marks
-  is_sharp = marks.any(mark => mark.bend.abs() > bench.sheet.glass.allows)
+  longest = try score.traced(places).on(glass).max_by(stretch => stretch.marks.size)
   Plan {
     kind: @kind,
     places,
-    thumb: marks[marks.size / 2].at.at(),
-    pressure: if is_sharp { 2 } else { 7 },
+    thumb: longest.marks[longest.marks.size / 2].at.at(),
+    pressure: if longest.is_too_sharp_for(bench.sheet.glass) { 2 } else { 7 },
   }
 }
 

@@ -102,12 +102,8 @@ fn Workshop.act(edit self, gesture: Gesture) -> News {
     :score(_, _) if @bench.breaking is not none => :must_finish_crack
     :score(line, has_lifted) => {
       if not @bench.score(line) { return :missed_glass }
-      allows = @bench.sheet.glass.allows
-      if has_lifted {
-        :wheel_lifted
-      } else {
-        :scored(line.marks.any(mark => mark.bend.abs() > allows))
-      }
+      if has_lifted { return :wheel_lifted }
+      :scored(@bench.under(line).any(stretch => stretch.is_too_sharp_for(@bench.sheet.glass)))
     }
   }
 }
