@@ -223,6 +223,23 @@ test "a sharp bend is yellow as the cutter leaves it, and is ringed once the cra
   expect shows_along(tab, (-90, 11), (-90, 17), is_yellow)
 }
 
+test "the wheel shows no score while a crack is open, and she's told why" {
+  set_time_limit(8m)
+  tab = open_workshop()
+  score(tab, [(-120, 63), (120, 63)])
+  press(tab, -100, 60, 1200ms)
+  point(tab, on_bench(88, -90))
+  tab.pointer_down()
+  point(tab, on_bench(88, 0))
+  look(tab)
+  expect is_ruby(color(tab, on_bench(88, -40)))
+
+  look_away(tab)
+  tab.pointer_up()
+  wait(200ms)
+  expect words(tab)[0] == "There's a crack open in the glass."
+}
+
 test "left alone, the apprentice cuts the sheet" {
   set_time_limit(8m)
   tab = open_and_watch()
