@@ -77,7 +77,7 @@ fn make_sounds(shop: Workshop, hand_before: Vec2, news_time_before: F64) {
   if shop.news_time != news_time_before { sound.announce(shop.news) }
   speed = min(F64((shop.hand.at - hand_before).length()), 1)
   creak = if shop.bench.is_cracking() { 0.15 } else { 0.0 }
-  sound.set_hiss(if shop.bench.is_scored_by(shop.hand) { speed } else { creak })
+  sound.set_hiss(if shop.is_wheel_cutting() { speed } else { creak })
 }
 
 fn command_for(input: Input, shop: Workshop, layout: Layout) -> Command {

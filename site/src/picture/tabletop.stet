@@ -43,7 +43,7 @@ pub fn draw(edit pass: RenderPass, shop: Workshop, hint: Hint, layout: Layout, p
 
 pub fn draw_hand(edit pass: RenderPass, shop: Workshop, layout: Layout, pixel_size: F32) {
   var ink = Ink(layout.bench)
-  tools.add_hand(edit ink, shop.hand, shop.bench, shop.time)
+  tools.add_hand(edit ink, shop)
   Layer(Faces(), ink).draw_lines(edit pass, pixel_size)
 }
 

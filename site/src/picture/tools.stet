@@ -1,8 +1,7 @@
 // Draws what the hand is doing: the cutter and its fresh score, or the thumb and its pressure.
 import shading { Rgb, Vec2, black, direction, fract, gray, random, rgb, vec2, white }
 import ../rules/pull { Pressure, hardest }
-import ../shop/bench { Bench }
-import ../shop/hand { Hand }
+import ../shop/workshop { Workshop }
 import ./glasswork
 import ./ink { Ink, Pen }
 
@@ -12,17 +11,18 @@ const rosewood = rgb(0.09, 0.02, 0.012)
 // The cutter's handle leans this way from its wheel.
 const lean = vec2(0.55, 0.835)
 
-pub fn add_hand(edit ink: Ink, hand: Hand, bench: Bench, time: F64) {
+pub fn add_hand(edit ink: Ink, shop: Workshop) {
+  hand = shop.hand
   match hand.grip {
     :away => {}
     :hovering => add_cutter(edit ink, hand.at, lift: 4)
     :pressing(from, _) => add_thumb(edit ink, from, hand.pressure() else 1)
     :scoring(stroke) => {
-      for stretch in bench.under(stroke.score()) {
-        glasswork.add_score(edit ink, stretch, bench.sheet.glass.allows)
+      for stretch in shop.fresh_score() {
+        glasswork.add_score(edit ink, stretch, shop.bench.sheet.glass.allows)
       }
 
-      if bench.is_scored_by(hand) { add_dust(edit ink, stroke.wheel, time) }
+      if shop.is_wheel_cutting() { add_dust(edit ink, stroke.wheel, shop.time) }
 
       add_cutter(edit ink, if stroke.has_lifted { hand.at } else { stroke.wheel }, lift: 0)
     }

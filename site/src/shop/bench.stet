@@ -8,7 +8,6 @@ import ../rules/outline { Outline, square_centimeter }
 import ../rules/pull { Pressure }
 import ../rules/score { Score }
 import ../rules/sheet { Piece, Place, Sheet }
-import ./hand { Hand }
 import ./shard { Shard }
 
 // Half of the light box's size. Like every length here, it's in millimeters.
@@ -124,11 +123,6 @@ pub fn Bench.under(self, score: Score) -> List<Score> {
 pub fn Bench.has_glass_at(self, at: Vec2) -> Bool { @pieces.any(piece => piece.covers(at)) }
 
 fn Lying.covers(self, at: Vec2) -> Bool { @shard.outline.contains(Point.near(at - @offset)) }
-
-pub fn Bench.is_scored_by(self, hand: Hand) -> Bool {
-  :scoring(stroke) = hand.grip else return false
-  not stroke.has_lifted and @has_glass_at(stroke.wheel)
-}
 
 // Opens the nearest score, or drives on a crack that's open already. Returns false if there's
 // neither. A thumb that has just missed the glass may open any piece, since some are very thin.

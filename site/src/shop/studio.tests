@@ -78,3 +78,20 @@ test "touching the pane that's being cut doesn't throw away the work on it" {
   studio.obey(:choose_pane(0))
   expect studio.shop.bench.sheet.pieces.size == 2 and studio.shop.sheets_taken == 1
 }
+
+fn score_count(shop: Workshop) -> Int { shop.bench.pieces.sum(piece => piece.shard.scores.size) }
+
+// In this time the apprentice runs cracks, stalls them, admires a piece and takes new sheets.
+test "whenever the visitor takes over, the score that she sees and hears is the one that's left" {
+  var studio = Studio()
+  for _ in 0..60 {
+    pass(edit studio, 1)
+    var visit = copy studio
+    visit.obey(:put_down(vec2(-125, 0)))
+    visit.obey(:move(vec2(0, 0)))
+    (shown, is_heard) = (visit.shop.fresh_score().size, visit.shop.is_wheel_cutting())
+    visit.obey(:lift)
+    left = score_count(visit.shop) - score_count(studio.shop)
+    expect shown == left and (left > 0 or not is_heard)
+  }
+}

@@ -5,6 +5,7 @@ import ../rules/crack { Course }
 import ../rules/designs
 import ../rules/fit { Grade }
 import ../rules/glass { Glass }
+import ../rules/score { Score }
 import ./bench { Bench, Outcome }
 import ./hand { Gesture, Hand }
 import ./panel { Glazed, Panel }
@@ -89,6 +90,17 @@ pub fn Workshop.move_hand(edit self, at: Vec2) { @hand.move_to(at) }
 pub fn Workshop.put_hand_down(edit self) { @hand.put_down() }
 
 pub fn Workshop.take_hand_away(edit self) { @hand.grip = :away }
+
+// The stretches of score that the hand would leave if it were lifted now.
+pub fn Workshop.fresh_score(self) -> List<Score> {
+  :scoring(stroke) = @hand.grip else return []
+  @bench.under(stroke.score())
+}
+
+pub fn Workshop.is_wheel_cutting(self) -> Bool {
+  :scoring(stroke) = @hand.grip else return false
+  not stroke.has_lifted and @bench.has_glass_at(stroke.wheel)
+}
 
 pub fn Workshop.lift_hand(edit self) {
   gesture = @hand.lift() else return

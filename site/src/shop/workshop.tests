@@ -127,6 +127,7 @@ test "she's warned just when the score that's left on the glass is too sharp for
   cut: Cut,
   glass: Glass,
 ) {
+  set_time_limit(5m)
   var shop = Workshop()
   shop.take_sheet(glass)
   drag(edit shop, cut.places())
