@@ -89,7 +89,9 @@ test "whenever the visitor takes over, the score that she sees and hears is the 
     var visit = copy studio
     visit.obey(:put_down(vec2(-125, 0)))
     visit.obey(:move(vec2(0, 0)))
-    (shown, is_heard) = (visit.shop.fresh_score().size, visit.shop.is_wheel_cutting())
+    is_heard = visit.shop.is_wheel_cutting()
+    visit.obey(:move(vec2(140, 0)))
+    shown = visit.shop.fresh_score().size
     visit.obey(:lift)
     left = score_count(visit.shop) - score_count(studio.shop)
     expect shown == left and (left > 0 or not is_heard)

@@ -91,27 +91,32 @@ pub fn Workshop.put_hand_down(edit self) { @hand.put_down() }
 
 pub fn Workshop.take_hand_away(edit self) { @hand.grip = :away }
 
-// The stretches of score that the hand would leave if it were lifted now.
+// A piece that fits takes no more cuts.
+fn Workshop.has_work(self) -> Bool { not @is_bench_bare() and @fit_time is none }
+
+fn Workshop.can_score(self) -> Bool { @has_work() and @bench.breaking is none }
+
+// The stretches of score behind the wheel, which stay on the glass if the hand is lifted now.
 pub fn Workshop.fresh_score(self) -> List<Score> {
   :scoring(stroke) = @hand.grip else return []
-  @bench.under(stroke.score())
+  if @can_score() { @bench.under(stroke.score()) } else { [] }
 }
 
 pub fn Workshop.is_wheel_cutting(self) -> Bool {
   :scoring(stroke) = @hand.grip else return false
-  not stroke.has_lifted and @bench.has_glass_at(stroke.wheel)
+  @can_score() and not stroke.has_lifted and @bench.has_glass_at(stroke.wheel)
 }
 
 pub fn Workshop.lift_hand(edit self) {
   gesture = @hand.lift() else return
-  if @is_bench_bare() or @fit_time is not none or @bench.is_cracking() { return }
+  if not @has_work() or (gesture is :press(_, _) and @bench.is_cracking()) { return }
   @report(@act(gesture))
 }
 
 fn Workshop.act(edit self, gesture: Gesture) -> News {
   match gesture {
     :press(at, pressure) => if @bench.press(at, pressure) { :cracking } else { :missed_score }
-    :score(_, _) if @bench.breaking is not none => :must_finish_crack
+    :score(_, _) if not @can_score() => :must_finish_crack
     :score(line, has_lifted) => {
       if not @bench.score(line) { return :missed_glass }
       if has_lifted { return :wheel_lifted }
