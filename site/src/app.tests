@@ -1,4 +1,6 @@
 import test_tabs { BrowserTab, TestColor, becomes_true, css, open_blank_tab, open_tab, wait }
+import ./shop/plan
+import ./shop/workshop { Workshop }
 
 with test_tabs
 
@@ -302,6 +304,17 @@ test "she can choose another glass and another window, and be shown where to sco
   expect words(tab)[0] == "Score along the beads, from edge to edge."
   expect color(tab, on_bench(0, 0)).b > 180 and color(tab, on_bench(0, 0)).r < 80
   expect shows_along(tab, (-70, -70), (-70, -60), seen => seen.g > 230)
+}
+
+test "a hint rings the place to press" {
+  set_time_limit(8m)
+  thumb = plan.best(Workshop().bench)?.thumb else panic("no plan")
+  tab = open_workshop()
+  tab.click("Hint")
+  look(tab)
+  for (right, down) in [(6.0, 0.0), (-6.0, 0.0), (0.0, 6.0), (0.0, -6.0)] {
+    expect shows_near(tab, F64(thumb.x) + right, F64(thumb.y) + down, seen => seen.g > 230)
+  }
 }
 
 test "a touch on the glass takes the cutter from the apprentice, and a second finger is ignored" {
