@@ -1,0 +1,38 @@
+import ./shop/plan { Plan }
+
+fn score_along(edit studio: Studio, cut: Plan) {
+  studio.obey(:put_down(cut.places[0]))
+  for place in cut.places { studio.obey(:move(place)) }
+  studio.obey(:lift)
+}
+
+// She goes by the words on the page, and unless they send her to the ring, she presses near the end
+// where her hand already is.
+fn press_as_told(edit studio: Studio, cut: Plan) {
+  tip = advice_for(studio).tip
+  thumb = if tip.contains("in the ring") { cut.thumb } else { cut.places[cut.places.size - 9] }
+  loop {
+    studio.obey(:put_down(thumb))
+    if tip.contains("firmly") { studio.step(1) }
+    studio.obey(:lift)
+    while studio.shop.bench.is_cracking() { studio.step(0.05) }
+    if studio.shop.bench.breaking is none { return }
+  }
+}
+
+test "doing what each hint says gives only clean breaks, until the piece fits" {
+  set_time_limit(2m)
+  var studio = Studio()
+  for _ in 0..each(0, 1, 2) { studio.obey(:next_window) }
+  for pane in 0..studio.shop.panel().panes.size {
+    studio.obey(:choose_pane(pane))
+    while studio.shop.bench.fit.verdict() != :fits {
+      studio.obey(:hint)
+      :offered(cut) = copy studio.hint else panic("no hint")
+      studio.step(0.05)
+      score_along(edit studio, cut)
+      press_as_told(edit studio, cut)
+      expect advice_for(studio).headline == "A clean break."
+    }
+  }
+}
