@@ -52,16 +52,17 @@ fn advice_for(studio: Studio) -> Advice {
   }
 
   match studio.hint {
-    :offered(_) if studio.shop.news is :scored(_) and studio.shop.news_time > studio.hint_time =>
-      news_of(studio.shop)
-    :offered(cut) => say(
-      "Score along the beads, from edge to edge.",
-      if cut.pressure < 4 {
-        "It's a tight curve, so break it with light taps."
-      } else {
-        "Then press firmly beside it."
-      },
-    )
+    :offered(cut) => {
+      is_traced = studio.shop.news is :scored(_) and studio.shop.news_time > studio.hint_time
+      say(
+        if is_traced { "Now break it." } else { "Score along the beads, from edge to edge." },
+        if cut.pressure < 4 {
+          "It's a tight curve, so give it only quick taps, in the ring."
+        } else {
+          "It's a gentle line, so press it firmly, in the ring."
+        },
+      )
+    }
     :no_way => say("The apprentice sees no safe cut here.", "Try a new sheet, or a kinder glass.")
     :unasked => news_of(studio.shop)
   }

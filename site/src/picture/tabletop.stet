@@ -4,6 +4,7 @@ import shading { Vec2, black, rgb, saturate, white }
 import ../rules/fit
 import ../rules/pull { hardest }
 import ../shop/bench { Bench }
+import ../shop/plan { Plan }
 import ../shop/studio { Hint }
 import ../shop/workshop { Workshop }
 import ./flight
@@ -32,7 +33,7 @@ pub fn draw(edit pass: RenderPass, shop: Workshop, hint: Hint, layout: Layout, p
   }
 
   add_notes(edit ink, shop)
-  if hint is :offered(cut) { add_hint(edit ink, cut.places, shop.time) }
+  if hint is :offered(cut) { add_hint(edit ink, cut, shop.time) }
   add_scores_and_crack(edit ink, shop, layout.bench)
 
   layer = Layer(faces, ink)
@@ -68,13 +69,17 @@ fn add_pattern(edit ink: Ink, bench: Bench, opacity: F32) {
   }
 }
 
-// A row of beads, with a swell that runs along it.
-fn add_hint(edit ink: Ink, places: [Vec2], time: F64) {
-  for i in 0..places.size by 3 {
+const bead = rgb(0.6, 1, 1)
+
+// A row of beads, with a swell that runs along it, and a ring where it's to be pressed.
+fn add_hint(edit ink: Ink, cut: Plan, time: F64) {
+  for i in 0..cut.places.size by 3 {
     width = 1.9 + F32((F64(i) / 6 - time * 5).sin()) * 0.4
-    ink.dot(places[i], Pen { color: black.with_alpha(0.7), width: width + 0.9 })
-    ink.dot(places[i], Pen { color: rgb(0.6, 1, 1).opaque(), width })
+    ink.dot(cut.places[i], Pen { color: black.with_alpha(0.7), width: width + 0.9 })
+    ink.dot(cut.places[i], Pen { color: bead.opaque(), width })
   }
+
+  add_ring(edit ink, cut.thumb, 6, bead.opaque())
 }
 
 // A last nub is easy to miss, so it's ringed once no more than this many millimeters stand proud.
