@@ -77,8 +77,7 @@ test "every deep hollow spoils its sheet in one go, at every pressure, and comes
   expect cuts[0] == :bite and cuts[1] is :bite | :hollow
 }
 
-// Moonrise's cobalt hollow bends by 17 degrees a centimeter, in glass that allows 15.
-test "with no tremor at all, only the gentlest hollow holds in one go, and only to the lightest tap" {
+test "even with no tremor at all, no deep hollow holds in one go" {
   var held = List<((Int, Int), Pressure)>()
   for number in hollow_panes {
     bench = bench_for(number, 1)
@@ -90,7 +89,7 @@ test "with no tremor at all, only the gentlest hollow holds in one go, and only 
     }
   }
 
-  expect held == [((2, 3), 1)]
+  expect held == []
 }
 
 test "a crack keeps to a straight score that skims the bottom of a hollow" {
