@@ -33,7 +33,7 @@ Outlines and cracks are kept in whole hundredths of a millimeter, so areas and c
 
 **Deep inward curves have to be taken in several shallow bites.** How deep that is depends on the glass.
 - *Proved:* more than 20 mm from every corner of its piece's outline, a crack never follows a bend that's over one and a half times what its glass allows, however lightly it's pressed. Those corners are about 1.5 mm apart.
-- *Only tested:* what happens at a lesser bend or a nearer edge, and so that bites work. Six panes have a deep hollow. In its own glass and the apprentice's hand, each spoils the sheet in one go at every pressure, and comes out in bites. With no tremor at all, the gentlest of them, Moonrise's cobalt one, does hold in one go at the lightest tap. A kinder glass than a pane's own may hold its hollow too.
+- *Only tested:* what happens at a lesser bend or a nearer edge, and so that bites work. Six panes have a deep hollow. In its own glass, with or without a tremor, each spoils the sheet at every pressure if it's scored in one go, and comes out in bites. A kinder glass than a pane's own may hold its hollow.
 
 **A piece is accepted if it stands no more than 4.5 mm proud of its pattern, and falls short by no more than 12 mm at any place and 2.5 mm on average.** That's measured at each corner of the two outlines.
 - *Proved:* the verdict goes by those three figures, so long as each distance is a number. They're about the piece that's being kept, as it is now, and the pattern of the pane that's being cut. When the bench is cleared, that piece goes into that pane as it is if it fits, and otherwise no window changes.

@@ -109,7 +109,7 @@ fn moon() -> Design {
     from(50, -122).to(172, -116, turn: 25),
   ]
   spots = [
-    spot(-30, -120, :opal), spot(20, -120, :cobalt), spot(-90, 5, :opal), spot(-80, -80, :cobalt),
+    spot(-30, -120, :opal), spot(20, -120, :cobalt), spot(-90, 5, :opal), spot(-80, -80, :violet),
     spot(-40, 100, :emerald), spot(0, 180, :amber), spot(110, -160, :cobalt),
     spot(20, -200, :violet), spot(50, 80, :lime), spot(-110, 180, :cobalt), spot(-150, 0, :sky),
     spot(20, -40, :violet), spot(-80, -180, :cobalt), spot(60, 25, :flame),
