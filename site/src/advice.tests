@@ -10,7 +10,8 @@ fn score_along(edit studio: Studio, cut: Plan) {
 // where her hand already is.
 fn press_as_told(edit studio: Studio, cut: Plan) {
   tip = advice_for(studio).tip
-  thumb = if tip.contains("in the ring") { cut.thumb } else { cut.places[cut.places.size - 9] }
+  end = studio.shop.bench.pieces[0].shard.scores.last()?.marks.last() else panic("no score")
+  thumb = if tip.contains("in the ring") { cut.thumb } else { end.at.at() }
   loop {
     studio.obey(:put_down(thumb))
     if tip.contains("firmly") { studio.step(1) }
