@@ -117,6 +117,14 @@ test "a sheet that hasn't been touched isn't wasted, but a scored one is" {
   expect (shop.pane, shop.sheets_taken, shop.scraps.size) == (7, 2, 1)
 }
 
+test "a sheet that's still out of sight can't be scored" {
+  var shop = Workshop()
+  shop.take_sheet(:sky)
+  run_for(edit shop, 0.4)
+  drag(edit shop, [vec2(0, -90), vec2(0, 90)])
+  expect shop.bench.is_untouched() and shop.news == :missed_glass
+}
+
 data Cut { from: [i8; 2], via: [i8; 2], to: [i8; 2] }
 
 fn Cut.places(self) -> List<Vec2> {
