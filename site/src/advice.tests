@@ -27,6 +27,7 @@ test "doing what each hint says gives only clean breaks, until the piece fits" {
   for _ in 0..each(0, 1, 2) { studio.obey(:next_window) }
   for pane in 0..studio.shop.panel().panes.size {
     studio.obey(:choose_pane(pane))
+    while studio.shop.is_busy() { studio.step(0.05) }
     while studio.shop.bench.fit.verdict() != :fits {
       studio.obey(:hint)
       :offered(cut) = copy studio.hint else panic("no hint")

@@ -17,8 +17,9 @@ const crack_speed: F32 = 30
 // A piece that fits lies on the bench for this many seconds before it's taken to the window.
 const admiring: F64 = 1.4
 
-// A new sheet takes this many seconds to arrive.
+// A new sheet takes this many seconds to arrive. It can be scored once it has all but stopped.
 pub const sheet_seconds: F64 = 1.5
+const seconds_until_scorable = sheet_seconds - 0.2
 
 // The heap shows only its top layers.
 const most_scraps = 60
@@ -94,7 +95,9 @@ pub fn Workshop.take_hand_away(edit self) { @hand.grip = :away }
 // A piece that fits takes no more cuts.
 fn Workshop.has_work(self) -> Bool { not @is_bench_bare() and @fit_time is none }
 
-fn Workshop.can_score(self) -> Bool { @has_work() and @bench.breaking is none }
+fn Workshop.can_score(self) -> Bool {
+  @has_work() and @bench.breaking is none and @time - @sheet_time >= seconds_until_scorable
+}
 
 // The stretches of score behind the wheel, which stay on the glass if the hand is lifted now.
 pub fn Workshop.fresh_score(self) -> List<Score> {
@@ -116,9 +119,9 @@ pub fn Workshop.lift_hand(edit self) {
 fn Workshop.act(edit self, gesture: Gesture) -> News {
   match gesture {
     :press(at, pressure) => if @bench.press(at, pressure) { :cracking } else { :missed_score }
-    :score(_, _) if not @can_score() => :must_finish_crack
+    :score(_, _) if @bench.breaking is not none => :must_finish_crack
     :score(line, has_lifted) => {
-      if not @bench.score(line) { return :missed_glass }
+      if not @can_score() or not @bench.score(line) { return :missed_glass }
       if has_lifted { return :wheel_lifted }
       :scored(@bench.under(line).any(stretch => stretch.is_too_sharp_for(@bench.sheet.glass)))
     }

@@ -112,6 +112,7 @@ test "a sheet that hasn't been touched isn't wasted, but a scored one is" {
   shop.choose_pane(7)
   expect (shop.bench.sheet.glass, shop.sheets_taken, shop.scraps.size) == (:amber, 1, 0)
 
+  run_for(edit shop, 2)
   drag(edit shop, [vec2(0, -90), vec2(0, 90)])
   shop.take_sheet(:sky)
   expect (shop.pane, shop.sheets_taken, shop.scraps.size) == (7, 2, 1)
@@ -138,6 +139,7 @@ test "she's warned just when the score that's left on the glass is too sharp for
   set_time_limit(5m)
   var shop = Workshop()
   shop.take_sheet(glass)
+  run_for(edit shop, 2)
   drag(edit shop, cut.places())
   :scored(is_sharp) = shop.news else return
   marks = shop.bench.pieces[0].shard.scores.flat_map(stretch => stretch.marks)
