@@ -331,6 +331,29 @@ test "a touch on the glass takes the cutter from the apprentice, and a second fi
   expect tab.is_visible("Watch") and words(tab)[0] == "Now press beside the score."
 }
 
+test "a sheet can be scored and broken, and another pane chosen, with only a keyboard" {
+  set_time_limit(8m)
+  tab = open_and_watch()
+  for _ in 0..44 { tab.press("right") }
+  look(tab)
+  expect shows_along(tab, (88, -46), (88, -40), is_frost)
+
+  look_away(tab)
+  tab.press("s")
+  wait(200ms)
+  expect words(tab)[0] == "Now press beside the score."
+  tab.press("1")
+  wait(2s)
+  expect words(tab)[0] == "The crack has stopped short."
+  tab.press("0")
+  wait(2s)
+  expect words(tab)[0] == "A clean break."
+
+  tab.press("p")
+  wait(200ms)
+  expect tab.attribute("Violet wispy", "aria-pressed") == "true"
+}
+
 test "the help opens and closes" {
   tab = open_tab("/")
   wait(100ms)
