@@ -11,7 +11,8 @@ A sheet of colored glass lies on a light box, over the pattern for one pane of a
 - **Score** by dragging, from edge to edge. The score is yellow where it bends more than the glass allows. The wheel lifts rather than double back.
 - **Press** by holding beside a score and letting go. A hard press runs far. A light tap takes bends better, but the crack stalls and needs another.
 - **Take bites.** An edge close on the inside of a bend helps the crack to turn, so a hollow that runs away in one go comes out as thin crescents.
-- **Choose** any pane by touching it, and any of nine kinds of glass. **Hint** shows a cut that will hold. Offcuts can be scored and broken too.
+- **Choose** any pane by touching it, and any of nine kinds of glass. **Hint** shows a cut that has been tried and held, and rings the place to press it. Offcuts can be scored and broken too.
+- **Use only a keyboard,** if you like. Keys slide, turn and bend a ruler, score along it, and press at its middle. The help lists them.
 
 The teacher has already set two fifths of each window. Nothing is saved, so a reload starts afresh.
 

@@ -15,7 +15,9 @@ view Page() {
   <main
     class="dark"
     on.keydown={
-      if @listener.press(event, help.keys()) is some(command) { session.send(:command(command)) }
+      if help.command_for(edit @listener, event) is some(command) {
+        session.send(:command(command))
+      }
     }
   >
     <Canvas/>

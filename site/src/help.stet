@@ -1,9 +1,33 @@
 // How to cut glass, and the keys.
+import shading { vec2 }
 import widgets/dialog
 import widgets/shortcuts
+import ./rules/pull { hardest }
+import ./shop/ruler { Nudge }
 import ./shop/studio { Command }
 
-pub fn keys() -> List<shortcuts.Command<Command>> {
+// Only the ruler's movements repeat while a key is held.
+pub fn command_for(edit listener: shortcuts.Listener, key: KeyEvent) -> Command? {
+  command = try listener.press(key, all_keys())
+  if key.repeat and command is not :by_ruler(:nudge(_)) { none } else { command }
+}
+
+fn all_keys() -> List<shortcuts.Command<Command>> {
+  presses = List.filled_by(hardest, k => shortcuts.Command {
+    id: Command.by_ruler(:press(k + 1)),
+    label: "Press",
+    keys: "{(k + 1) % 10}",
+  })
+
+  listed_keys() + presses
+}
+
+fn nudging(keys: shortcuts.Keys, label: Str, nudge: Nudge) -> shortcuts.Command<Command> {
+  shortcuts.Command { id: Command.by_ruler(:nudge(nudge)), label, keys }
+}
+
+// The help has a sentence about the digits, in place of ten more rows.
+fn listed_keys() -> List<shortcuts.Command<Command>> {
   [
     shortcuts.Command { id: Command.hint, label: "Show a hint", keys: "h" },
     shortcuts.Command { id: Command.new_sheet, label: "Take a new sheet", keys: "n" },
@@ -13,6 +37,16 @@ pub fn keys() -> List<shortcuts.Command<Command>> {
       keys: "w",
     },
     shortcuts.Command { id: Command.next_window, label: "Go to the next window", keys: "x" },
+    shortcuts.Command { id: Command.next_pane, label: "Go to the next pane", keys: "p" },
+    nudging("left", "Slide the ruler left", :slide(vec2(-2, 0))),
+    nudging("right", "Slide it right", :slide(vec2(2, 0))),
+    nudging("up", "Slide it up", :slide(vec2(0, -2))),
+    nudging("down", "Slide it down", :slide(vec2(0, 2))),
+    nudging("q", "Turn it counterclockwise", :turn(-2)),
+    nudging("e", "Turn it clockwise", :turn(2)),
+    nudging("a", "Bend it one way", :bow(1)),
+    nudging("d", "Bend it the other way", :bow(-1)),
+    shortcuts.Command { id: Command.by_ruler(:score), label: "Score along it", keys: "s" },
   ]
 }
 
@@ -41,7 +75,10 @@ pub view Help(on.close) {
         "A piece that's near enough goes into the window. Touch any pane to cut it next, in any glass. Sheets are free."
       </li>
     </ol>
-    <shortcuts.Sheet commands={keys()}/>
+    <p>
+      "With a keyboard, you score along a bendy ruler. A digit presses at its middle, from 1 for the lightest tap to 9 and then 0 for the hardest."
+    </p>
+    <shortcuts.Sheet commands={listed_keys()}/>
     <footer><button class="primary" on.click={on.close()}>"Back to the bench"</button></footer>
   </dialog.Dialog>
 }

@@ -69,7 +69,7 @@ fn draw(edit scene: Scene?, canvas: HTMLCanvasElement, studio: Studio, layout: L
   if @has_gpu != true { return }
   if replace(edit @is_gpu_new, false) { scene = Scene(studio.shop) }
   graphics.resize_to_display(canvas)
-  if edit scene is some(shown) { shown.draw(canvas, studio.shop, studio.hint, layout) }
+  if edit scene is some(shown) { shown.draw(canvas, studio, layout) }
 }
 
 fn make_sounds(shop: Workshop, hand_before: Vec2, news_time_before: F64) {

@@ -2,7 +2,7 @@
 import browser
 import graphics { Frame, RenderPass, Texture }
 import shading { Camera2d, Rgb, Vec2, black, mix, rgb, smoothstep, transparent, white }
-import ../shop/studio { Hint }
+import ../shop/studio { Studio }
 import ../shop/workshop { Workshop }
 import ./daylight { Daylight }
 import ./flight
@@ -30,13 +30,8 @@ fn landed_count(shop: Workshop) -> Int {
   shop.scraps.count(scrap => scrap.since <= landed_by(shop))
 }
 
-pub fn Scene.draw(
-  edit self,
-  canvas: HTMLCanvasElement,
-  shop: Workshop,
-  hint: Hint,
-  layout: Layout,
-) {
+pub fn Scene.draw(edit self, canvas: HTMLCanvasElement, studio: Studio, layout: Layout) {
+  shop = studio.shop
   @glazing.refresh(shop.panel(), shop.window, landed_by(shop))
   @heap.refresh(shop.scraps[..landed_count(shop)])
   var frame = Frame.new(canvas)
@@ -56,7 +51,7 @@ pub fn Scene.draw(
     )
     @heap.draw(edit pass, layout.heap, pixel_size)
     draw_chosen_pane(edit pass, shop, layout, pixel_size)
-    tabletop.draw(edit pass, shop, hint, layout, pixel_size)
+    tabletop.draw(edit pass, studio, layout, pixel_size)
     draw_flights(edit pass, shop, layout, pixel_size)
     tabletop.draw_hand(edit pass, shop, layout, pixel_size)
   })

@@ -5,7 +5,7 @@ import ../rules/fit
 import ../rules/pull { hardest }
 import ../shop/bench { Bench }
 import ../shop/plan { Plan }
-import ../shop/studio { Hint }
+import ../shop/studio { Studio }
 import ../shop/workshop { Workshop }
 import ./flight
 import ./fracture { Stress }
@@ -15,7 +15,8 @@ import ./layer { Layer }
 import ./layout { Layout, Placement }
 import ./tools
 
-pub fn draw(edit pass: RenderPass, shop: Workshop, hint: Hint, layout: Layout, pixel_size: F32) {
+pub fn draw(edit pass: RenderPass, studio: Studio, layout: Layout, pixel_size: F32) {
+  shop = studio.shop
   var faces = Faces(), ink = Ink(layout.bench)
   for place, piece in shop.bench.pieces {
     ink.placement = flight.sheet_placement(shop, layout).within(piece.shown)
@@ -33,7 +34,8 @@ pub fn draw(edit pass: RenderPass, shop: Workshop, hint: Hint, layout: Layout, p
   }
 
   add_notes(edit ink, shop)
-  if hint is :offered(cut) { add_hint(edit ink, cut, shop.time) }
+  if studio.hint is :offered(cut) { add_hint(edit ink, cut, shop.time) }
+  if studio.shows_ruler and not shop.is_bench_bare() { tools.add_ruler(edit ink, studio.ruler) }
   add_scores_and_crack(edit ink, shop, layout.bench)
 
   layer = Layer(faces, ink)

@@ -1,6 +1,7 @@
-// Draws what the hand is doing: the cutter and its fresh score, or the thumb and its pressure.
+// Draws what she works with: the cutter and its fresh score, her thumb, and the ruler.
 import shading { Rgb, Vec2, black, direction, fract, gray, random, rgb, vec2, white }
 import ../rules/pull { Pressure, hardest }
+import ../shop/ruler { Ruler }
 import ../shop/workshop { Workshop }
 import ./glasswork
 import ./ink { Ink, Pen }
@@ -84,4 +85,13 @@ fn add_thumb(edit ink: Ink, at: Vec2, pressure: Pressure) {
     },
     share,
   )
+}
+
+// It's dashed, so that it isn't taken for a score.
+pub fn add_ruler(edit ink: Ink, ruler: Ruler) {
+  (places, dash) = (ruler.places(), Pen { color: white.opaque(), width: 0.9 })
+  ink.along(places, Pen { color: rosewood.with_alpha(0.55), width: 3.4 })
+  for i in 1..places.size by 2 { ink.line(places[i - 1], places[i], dash) }
+  ink.dot(ruler.middle, Pen { color: rosewood.opaque(), width: 6 })
+  ink.dot(ruler.middle, Pen { color: brass.opaque(), width: 4.4 })
 }

@@ -6,8 +6,11 @@
 // dividing a piece, so no clock or dice can have a say in how the glass breaks.
 import shading { Vec2 }
 import ../rules/glass { Glass }
+import ../rules/pull { Pressure }
+import ../rules/score { Score }
 import ./apprentice { Apprentice }
 import ./plan { Plan }
+import ./ruler { Nudge, Ruler }
 import ./workshop { Workshop }
 
 // Places are in millimeters on the bench.
@@ -16,12 +19,17 @@ pub type Command =
   | put_down(Vec2)
   | lift
   | leave
+  | by_ruler(Move)
   | choose_pane(Int)
+  | next_pane
   | choose_glass(Glass)
   | new_sheet
   | next_window
   | hint
   | trade_places
+
+// What the keys do in place of a pointer. A press is at the ruler's middle.
+pub type Move = nudge(Nudge) | score | press(Pressure)
 
 pub type Hint = unasked | offered(Plan) | no_way
 
@@ -30,6 +38,8 @@ pub type Studio {
   pub readonly apprentice: Apprentice?,
   pub readonly hint: Hint = :unasked,
   pub readonly hint_time: F64 = 0,
+  pub readonly ruler: Ruler = Ruler {},
+  pub readonly shows_ruler: Bool = false,
 }
 
 pub fn Studio.new() -> Studio uses nothing { Studio { shop: Workshop(), apprentice: Apprentice() } }
@@ -39,7 +49,8 @@ pub fn Studio.obey(edit self, command: Command) uses nothing {
   if is_watching and command is :move(_) | :lift | :leave { return }
   if is_watching { @shop.take_hand_away() }
   @apprentice = none
-  if command is not :move(_) | :put_down(_) | :lift | :leave { @hint = :unasked }
+  if command is not :move(_) | :put_down(_) | :lift | :leave | :by_ruler(_) { @hint = :unasked }
+  if command is :put_down(_) | :trade_places { @shows_ruler = false }
 
   match command {
     :move(at) => @shop.move_hand(at)
@@ -49,7 +60,9 @@ pub fn Studio.obey(edit self, command: Command) uses nothing {
     }
     :lift => @shop.lift_hand()
     :leave => @shop.take_hand_away()
+    :by_ruler(move) => @use_ruler(move)
     :choose_pane(pane) => if pane != @shop.pane or @shop.is_bench_bare() { @shop.choose_pane(pane) }
+    :next_pane => @shop.choose_pane((@shop.pane + 1) % @shop.panel().panes.size)
     :choose_glass(glass) => @shop.take_sheet(glass)
     :new_sheet => @shop.take_sheet(@shop.bench.sheet.glass)
     :next_window => @shop.next_window()
@@ -61,6 +74,15 @@ pub fn Studio.obey(edit self, command: Command) uses nothing {
       @shop.take_hand_away()
       @apprentice = Apprentice()
     }
+  }
+}
+
+fn Studio.use_ruler(edit self, move: Move) {
+  @shows_ruler = true
+  match move {
+    :nudge(nudge) => @ruler.nudge(nudge)
+    :score => @shop.perform(:score(Score.along(@ruler.places()), false))
+    :press(pressure) => @shop.perform(:press(@ruler.middle, pressure))
   }
 }
 

@@ -97,3 +97,36 @@ test "whenever the visitor takes over, the score that she sees and hears is the 
     expect shown == left and (left > 0 or not is_heard)
   }
 }
+
+test "a pane can be cut along the ruler, in steps of 2 mm and 2 degrees" {
+  var studio = Studio()
+  for _ in 0..20 {
+    bench = copy studio.shop.bench
+    if bench.fit.verdict() != :too_big { break }
+
+    // The ruler is laid on a tangent to the pattern, wherever the glass is proudest.
+    nearest = bench.template.corners().min_by(corner => (corner - bench.fit.proudest).length())
+      else panic("no corners")
+    along = (bench.fit.proudest - nearest).perpendicular()
+    heading = (along.y.atan2(along.x).to_degrees() / 2).round().to_int_clamped(-90, 90) * 2
+    moves: List<Move> = [
+      :nudge(:slide((nearest / 2).map(shading.round) * 2 - studio.ruler.middle)),
+      :nudge(:turn(heading - studio.ruler.heading)),
+      :score,
+      :press(10),
+    ]
+    for move in moves { studio.obey(:by_ruler(move)) }
+    while studio.shop.bench.is_cracking() { studio.step(0.05) }
+  }
+
+  expect studio.shop.bench.fit.verdict() == :fits
+}
+
+test "a hint stays while the ruler is moved, and a touch puts the ruler away" {
+  var studio = Studio()
+  studio.obey(:hint)
+  studio.obey(:by_ruler(:nudge(:bow(1))))
+  expect studio.hint is :offered(_) and studio.shows_ruler
+  studio.obey(:put_down(vec2(0, 0)))
+  expect not studio.shows_ruler
+}

@@ -111,7 +111,10 @@ pub fn Workshop.is_wheel_cutting(self) -> Bool {
 }
 
 pub fn Workshop.lift_hand(edit self) {
-  gesture = @hand.lift() else return
+  if @hand.lift() is some(gesture) { @perform(gesture) }
+}
+
+pub fn Workshop.perform(edit self, gesture: Gesture) {
   if not @has_work() or (gesture is :press(_, _) and @bench.is_cracking()) { return }
   @report(@act(gesture))
 }
