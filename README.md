@@ -37,7 +37,7 @@ Outlines and cracks are kept in whole hundredths of a millimeter, so areas and c
 - *Only tested:* what happens at a lesser bend or a nearer edge, and so that bites work. Six panes have a deep hollow. In its own glass, with or without a tremor, each spoils the sheet at every pressure if it's scored in one go, and comes out in bites. A kinder glass than a pane's own may hold its hollow.
 
 **A piece is accepted if it stands no more than 4.5 mm proud of its pattern, and falls short by no more than 12 mm at any place and 2.5 mm on average.** That's measured at each corner of the two outlines.
-- *Proved:* the verdict goes by those three figures, so long as each distance is a number. They're about the piece that's being kept, as it is now, and the pattern of the pane that's being cut. When the bench is cleared, that piece goes into that pane as it is if it fits, and otherwise no window changes.
+- *Proved:* the verdict goes by those three figures, so long as each distance is a number. They're about the piece that's being kept, as it is now, and the pattern of the pane that's being cut. When the bench is cleared, that piece goes into that pane as it is if it fits. Otherwise that pane doesn't change, and no other pane ever does.
 - *Only tested:* choosing which part of a break to keep, and working out a distance and an average. Each limit is tried on both sides, to a hundredth of a millimeter.
 
 **The same score and pressure on the same sheet always give the same break,** when it's pressed in the same place.

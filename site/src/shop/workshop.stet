@@ -173,6 +173,14 @@ fn Workshop.clear_bench(edit self) {
     identical(@panels, old @panels)
   }
 
+  // No piece that's set in another pane is lost or changed.
+  claim @panels.size == old @panels.size
+  claim every window, panel in old @panels {
+    @panels[window].glazed.size == panel.glazed.size and every pane, piece in panel.glazed {
+      (window, pane) == (@window, @pane) or identical(@panels[window].glazed[pane], piece)
+    }
+  }
+
   is_untouched = @bench.is_untouched()
   if @bench.clear() is some(shard) {
     @panels[@window].glazed[@pane] = Glazed { shard, since: @time }
