@@ -6,6 +6,13 @@ A sheet of colored glass lies on a light box, over the pattern for one pane of a
     stet test    # runs the tests, some of them in Chromium
     stet prove   # proves the claims
 
+## Questions for the owner
+1. **Should every deep hollow force bites?** A crack can't follow one in one go. But one wider arc, which gives up the horns, clears each of the six to within the limits for accepting a piece. And sky glass holds all four of Moonrise's hollows as they're drawn. Closing both would take tighter hollows and stricter limits, which would also refuse more of a beginner's pieces.
+2. **Should the windows outlast a reload?** Nothing is saved now, so she loses every pane that she has cut.
+3. **Should the page ask before it discards her work?** Choosing another pane or window, or any glass, even the same one, scraps a half-cut sheet. A pane that's cut again loses its old piece, even if it's the apprentice who finishes the new one.
+4. **Is where she presses part of "the same score and pressure"?** It's taken to be, since a crack that comes to a tight bend from the other side runs away in another direction. The alternative is to open every score at its middle.
+5. **Should two strokes along one line count as one score?** They don't now, so a crack goes its own way where the stroke that was pressed ends.
+
 ## What you can do
 - **Watch.** An apprentice cuts until you touch the bench. She tries her first deep inward curve in one go, spoils the sheet, and then takes it in bites. Left alone, she finishes all three windows.
 - **Score** by dragging, from edge to edge. The score is yellow where it bends more than the glass allows. The wheel lifts rather than double back.
@@ -34,7 +41,7 @@ Outlines and cracks are kept in whole hundredths of a millimeter, so areas and c
 
 **Deep inward curves have to be taken in several shallow bites.** How deep that is depends on the glass.
 - *Proved:* more than 20 mm from every corner of its piece's outline, a crack never follows a bend that's over one and a half times what its glass allows, however lightly it's pressed. Those corners are about 1.5 mm apart.
-- *Only tested:* what happens at a lesser bend or a nearer edge, and so that bites work. Six panes have a deep hollow. In its own glass, with or without a tremor, each spoils the sheet at every pressure if it's scored in one go, and comes out in bites. A kinder glass than a pane's own may hold its hollow.
+- *Only tested:* what happens at a lesser bend or a nearer edge, and so that bites work. Six panes have a deep hollow. In its own glass, with or without a tremor, each spoils the sheet at every pressure if it's scored in one go, and comes out in bites. There are two ways around that, which are in the first question above.
 
 **A piece is accepted if it stands no more than 4.5 mm proud of its pattern, and falls short by no more than 12 mm at any place and 2.5 mm on average.** That's measured at each corner of the two outlines.
 - *Proved:* the verdict goes by those three figures, so long as each distance is a number. They're about the piece that's being kept, as it is now, and the pattern of the pane that's being cut. When the bench is cleared, that piece goes into that pane as it is if it fits. Otherwise that pane doesn't change, and no other pane ever does.
@@ -44,7 +51,7 @@ Outlines and cracks are kept in whole hundredths of a millimeter, so areas and c
 - *Checked by the compiler:* nothing in the workshop can use a clock, random numbers or anything else from outside. That covers turning a drag into a score, choosing what a press opens, running the crack and dividing the piece. It gets only the visitor's commands, and how much time has passed.
 - *Only tested:* that the frame rate, and the time between cuts, make no difference. Steering uses floats, and no two browsers have been compared.
 
-Nothing else that a visitor would notice is proved, and no proof rules out a panic. Tests cut every pane of every window from its own glass. Others open the page, look in its picture for the glass, the score, the crack, the pattern, the window and the heap, and read its words. They run the sounds but can't hear them, and they draw on a software GPU, so the frame rate on a real one hasn't been measured.
+Nothing else that a visitor would notice is proved, and no proof rules out a panic. Tests cut every pane of every window from its own glass, by doing just what the hints say. A tight hint has little to spare, so a longer tap or a less exact hand can lose it, and on a rare sheet Hint finds no safe cut. Others open the page, look in its picture for the glass, the score, the crack, the pattern, the window and the heap, and read its words. They run the sounds but can't hear them, and they draw on a software GPU, so the frame rate on a real one hasn't been measured.
 
 ## The code
 It's all in site/src, where session.stet runs the loop and app.stet is the page.

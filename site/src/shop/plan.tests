@@ -92,6 +92,28 @@ test "even with no tremor at all, no deep hollow holds in one go" {
   expect held == []
 }
 
+// README.md asks the owner whether this should be so.
+test "one gentler arc, which gives up the horns, clears each deep hollow and doesn't spoil the sheet" {
+  var bench = bench_for(hollow_panes[each(0..6)], 1)
+  hollow = ideas(bench)[0].line
+  (start, bottom, end) = (hollow[0], hollow[hollow.size / 2], hollow[hollow.size - 1])
+  (along, inward) =
+    ((end - start).normalize_or_zero(), (bottom * 2 - start - end).normalize_or_zero())
+  radius = F32(bench.sheet.glass.safe_radius()) - 2
+  center = bottom - inward * (radius + 3.5)
+  ends = [F32(-80), 80].map(angle => {
+    center + (along * angle.to_radians().sin() + inward * angle.to_radians().cos()) * radius
+  })
+
+  glass = copy bench.pieces[0].shard.outline
+  line = curve.arc(ends[0], ends[1], F32(-160).to_radians())
+  places = run_on(run_on(line, glass).reversed(), glass)
+  expect follow(edit bench, Plan { kind: :hollow, places, thumb: bottom, pressure: 1 })
+    == :broke(:followed, [])
+  expect hollow.all(place => bench.pieces[0].shard.outline.distance_to(place) > -4.5)
+  expect bench.fit.verdict() == :too_big
+}
+
 test "a crack keeps to a straight score that skims the bottom of a hollow" {
   var bench = bench_for((0, 1), 1)
   for _ in 0..3 { _ = follow(edit bench, best(bench) else panic("no plan")) }
