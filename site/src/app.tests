@@ -306,6 +306,72 @@ test "she can choose another glass and another window, and be shown where to sco
   expect shows_along(tab, (-70, -70), (-70, -60), seen => seen.g > 230)
 }
 
+fn is_asking(tab: BrowserTab) -> Bool { tab.is_visible("Scrap this sheet?") }
+
+fn click_and_wait(tab: BrowserTab, label: Str) {
+  tab.click(label)
+  wait(400ms)
+}
+
+test "another glass scraps a half-cut sheet only if she says yes" {
+  set_time_limit(8m)
+  tab = open_workshop()
+  cut(tab, (80, -90), (80, 90))
+  before = (ledger(tab), words(tab))
+  expect before.0 == "Sheet 1: 315 on the bench + 0 in scraps = 315 cm²"
+
+  click_and_wait(tab, "Ruby flashed")
+  expect not is_asking(tab) and (ledger(tab), words(tab)) == before
+
+  click_and_wait(tab, "Sky cathedral")
+  expect is_asking(tab)
+  click_and_wait(tab, "Keep cutting")
+  expect not is_asking(tab) and (ledger(tab), words(tab)) == before
+  expect tab.attribute("Ruby flashed", "aria-pressed") == "true"
+
+  click_and_wait(tab, "Sky cathedral")
+  click_and_wait(tab, "Scrap it")
+  expect not is_asking(tab) and ledger(tab).starts_with("Sheet 2:")
+  expect tab.attribute("Sky cathedral", "aria-pressed") == "true"
+}
+
+test "another pane or window asks first, by pointer or by key, but New sheet doesn't" {
+  set_time_limit(8m)
+  tab = open_workshop()
+  cut(tab, (80, -90), (80, 90))
+  pane = in_window(0, 180)
+  for way in ["mouse", "finger", "Next window", "p", "x"] {
+    match way {
+      "mouse" => {
+        point(tab, pane)
+        tab.pointer_down()
+        wait(400ms)
+        tab.pointer_up()
+      }
+      "finger" => {
+        tab.finger_down(css("canvas"), pane.0, pane.1)
+        wait(400ms)
+        tab.finger_up()
+      }
+      "Next window" => tab.click(way)
+      else => tab.press(way)
+    }
+
+    wait(400ms)
+    expect (way, is_asking(tab)) == (way, true)
+    tab.press("escape")
+    wait(400ms)
+    expect not is_asking(tab) and ledger(tab).starts_with("Sheet 1:")
+  }
+
+  // The question came up under a pointer that was still down, and the bench still hears it.
+  score(tab, [(-90, -90), (-90, 90)])
+  expect words(tab)[0] == "Now press beside the score."
+
+  click_and_wait(tab, "New sheet")
+  expect not is_asking(tab) and ledger(tab).starts_with("Sheet 2:")
+}
+
 test "a hint rings the place to press" {
   set_time_limit(8m)
   thumb = plan.best(Workshop().bench)?.thumb else panic("no plan")

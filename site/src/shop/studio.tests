@@ -130,3 +130,29 @@ test "a hint stays while the ruler is moved, and a touch puts the ruler away" {
   studio.obey(:put_down(vec2(0, 0)))
   expect not studio.shows_ruler
 }
+
+// ## Keeping a half-cut sheet
+
+// The visitor has broken the first sheet from top to bottom, this far across.
+fn broken_at(x: F32) -> Studio {
+  var studio = Studio()
+  for command in [Command.put_down(vec2(x, -90)), :move(vec2(x, 90)), :lift] {
+    studio.obey(command)
+  }
+
+  studio.obey(:put_down(vec2(x - 4, 0)))
+  pass(edit studio, 1)
+  studio.obey(:lift)
+  pass(edit studio, 4)
+  expect studio.shop.bench.pieces.size == 2
+  studio
+}
+
+test "touching the swatch of the sheet on the bench does nothing" {
+  var hinted = broken_at(80)
+  hinted.obey(:hint)
+  before = each(hinted, broken_at(0), Studio())
+  var after = copy before
+  after.obey(:choose_glass(:ruby))
+  expect after.shop.sheets_taken == 1 and after == before
+}
