@@ -166,6 +166,11 @@ pub fn Bench.is_untouched(self) -> Bool {
   @sheet.pieces.size == 1 and @pieces.any(piece => piece.shard.scores.is_empty())
 }
 
+// Whether the sheet has been broken, and its piece is neither spoiled nor accepted.
+pub fn Bench.is_half_cut(self) -> Bool {
+  @sheet.pieces.size > 1 and not @pieces.is_empty() and @fit.verdict() == :too_big
+}
+
 pub fn Bench.is_cracking(self) -> Bool { @breaking?.crack.progress() == :running }
 
 // Moves a running crack on by one step, and says how it ended if it has.

@@ -45,6 +45,11 @@ pub type Studio {
 pub fn Studio.new() -> Studio uses nothing { Studio { shop: Workshop(), apprentice: Apprentice() } }
 
 pub fn Studio.obey(edit self, command: Command) uses nothing {
+  // Her half-cut sheet stays on the bench, whatever she touches, unless she says that it's to go.
+  claim if old (@apprentice is none and @shop.bench.is_half_cut()) and command is not :new_sheet {
+    @shop.bench.sheet == old @shop.bench.sheet
+  }
+
   is_watching = @apprentice is not none
   if is_watching and command is :move(_) | :lift | :leave { return }
   if is_watching { @shop.take_hand_away() }
