@@ -9,16 +9,16 @@ A sheet of colored glass lies on a light box, over the pattern for one pane of a
 ## Questions for the owner
 1. **Should every deep hollow force bites?** A crack can't follow one in one go. But one wider arc, which gives up the horns, clears each of the six to within the limits for accepting a piece. And sky glass holds all four of Moonrise's hollows as they're drawn. Closing both would take tighter hollows and stricter limits, which would also refuse more of a beginner's pieces.
 2. **Should the windows outlast a reload?** Nothing is saved now, so she loses every pane that she has cut.
-3. **Should the page ask before it discards her work?** Choosing another pane or window, or any glass, even the same one, scraps a half-cut sheet. A pane that's cut again loses its old piece, even if it's the apprentice who finishes the new one.
-4. **Is where she presses part of "the same score and pressure"?** It's taken to be, since a crack that comes to a tight bend from the other side runs away in another direction. The alternative is to open every score at its middle.
-5. **Should two strokes along one line count as one score?** They don't now, so a crack goes its own way where the stroke that was pressed ends.
+3. **Is where she presses part of "the same score and pressure"?** It's taken to be, since a crack that comes to a tight bend from the other side runs away in another direction. The alternative is to open every score at its middle.
+4. **Should two strokes along one line count as one score?** They don't now, so a crack goes its own way where the stroke that was pressed ends.
 
 ## What you can do
 - **Watch.** An apprentice cuts until you touch the bench. She tries her first deep inward curve in one go, spoils the sheet, and then takes it in bites. Left alone, she finishes all three windows.
 - **Score** by dragging, from edge to edge. The score is yellow where it bends more than the glass allows. The wheel lifts rather than double back.
 - **Press** by holding beside a score and letting go. A hard press runs far. A light tap takes bends better, but the crack stalls and needs another.
 - **Take bites.** An edge close on the inside of a bend helps the crack to turn, so a hollow that runs away in one go comes out as thin crescents.
-- **Choose** any pane by touching it, and any of nine kinds of glass. **Hint** shows a cut that has been tried and held, and rings the place to press it. Offcuts can be scored and broken too.
+- **Choose** any pane by touching it, and any of nine kinds of glass. A pane that's cut again takes the new piece.
+- **Hint** shows a cut that has been tried and held, and rings the place to press it. Offcuts can be scored and broken too.
 - **Use only a keyboard,** if you like. Keys slide, turn and bend a ruler, score along it, and press at its middle. The help lists them.
 
 The teacher has already set two fifths of each window. Nothing is saved, so a reload starts afresh.
@@ -50,6 +50,10 @@ Outlines and cracks are kept in whole hundredths of a millimeter, so areas and c
 **The same score and pressure on the same sheet always give the same break,** when it's pressed in the same place.
 - *Checked by the compiler:* nothing in the workshop can use a clock, random numbers or anything else from outside. That covers turning a drag into a score, choosing what a press opens, running the crack and dividing the piece. It gets only the visitor's commands, and how much time has passed.
 - *Only tested:* that the frame rate, and the time between cuts, make no difference. Steering uses floats, and no two browsers have been compared.
+
+**A half-cut sheet is scrapped only when she says so.** That's one that has been broken, and whose piece is neither spoiled nor accepted. Choosing another glass, pane or window asks first, unless she's only watching. New sheet never asks, and the swatch of the sheet on the bench does nothing.
+- *Proved:* while she has the cutter, no button or key but New sheet, or a yes, changes such a sheet for another. While the question is open, the workshop stands still, and only a yes changes it.
+- *Only tested:* that she's asked at just those times, that a yes makes her choice, and that the sheet's own swatch does nothing. A stroke that the question interrupts is dropped.
 
 Nothing else that a visitor would notice is proved, and no proof rules out a panic. Tests cut every pane of every window from its own glass, by doing just what the hints say. A tight hint has little to spare, so a longer tap or a less exact hand can lose it, and on a rare sheet Hint finds no safe cut. Others open the page, look in its picture for the glass, the score, the crack, the pattern, the window and the heap, and read its words. They run the sounds but can't hear them, and they draw on a software GPU, so the frame rate on a real one hasn't been measured.
 

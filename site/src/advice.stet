@@ -10,6 +10,7 @@ pub data Advice { headline: Text, tip: Text = "" }
 pub data Status {
   advice: Advice,
   is_watching: Bool,
+  is_asking: Bool,
   is_cracking: Bool,
   is_spoiled: Bool,
   is_bench_bare: Bool,
@@ -27,6 +28,7 @@ pub fn Status.new(studio: Studio) -> Status {
   Status {
     advice: advice_for(studio),
     is_watching: studio.apprentice is not none,
+    is_asking: studio.asking is not none,
     is_cracking: shop.bench.is_cracking(),
     is_spoiled: is_spoiled(shop),
     is_bench_bare: shop.is_bench_bare(),

@@ -415,7 +415,12 @@ test "a sheet can be scored and broken, and another pane chosen, with only a key
   wait(2s)
   expect words(tab)[0] == "A clean break."
 
+  // The question begins on the answer that loses nothing.
   tab.press("p")
+  wait(400ms)
+  expect tab.is_focused("Keep cutting")
+  tab.press("tab")
+  tab.press("enter")
   wait(200ms)
   expect tab.attribute("Violet wispy", "aria-pressed") == "true"
 }

@@ -1,5 +1,6 @@
 // The words and the buttons that lie over the picture.
 import icons { Icon }
+import widgets/dialog
 import ./advice { Status }
 import ./rules/glass { Glass }
 import ./rules/sheet
@@ -72,6 +73,19 @@ pub view Buttons(status: Status) {
       <Icon name={icons.eye}/>"Watch"
     }
   </button>
+}
+
+pub view Question() {
+  fn answer(is_yes: Bool) { session.send(:command(:answer(is_yes))) }
+
+  <dialog.AlertDialog aria-label="Scrap this sheet?" on.close={answer(false)}>
+    <h2>"Scrap this sheet?"</h2>
+    <p>"You've begun to cut a piece from it. If you go on, all of it goes on the heap."</p>
+    <footer>
+      <button autofocus on.click={answer(false)}>"Keep cutting"</button>
+      <button class="danger" on.click={answer(true)}>"Scrap it"</button>
+    </footer>
+  </dialog.AlertDialog>
 }
 
 pub view SoundButton() {

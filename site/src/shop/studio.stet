@@ -27,12 +27,14 @@ pub type Command =
   | next_window
   | hint
   | trade_places
+  | answer(is_yes: Bool)
 
 // What the keys do in place of a pointer. A press is at the ruler's middle.
 pub type Move = nudge(Nudge) | score | press(Pressure)
 
 pub type Hint = unasked | offered(Plan) | no_way
 
+// `asking` is a choice that would scrap her half-cut sheet. Everything waits until she answers.
 pub type Studio {
   pub readonly shop: Workshop,
   pub readonly apprentice: Apprentice?,
@@ -40,16 +42,50 @@ pub type Studio {
   pub readonly hint_time: F64 = 0,
   pub readonly ruler: Ruler = Ruler {},
   pub readonly shows_ruler: Bool = false,
+  pub readonly asking: Command? = none,
 }
 
 pub fn Studio.new() -> Studio uses nothing { Studio { shop: Workshop(), apprentice: Apprentice() } }
 
 pub fn Studio.obey(edit self, command: Command) uses nothing {
   // Her half-cut sheet stays on the bench, whatever she touches, unless she says that it's to go.
-  claim if old (@apprentice is none and @shop.bench.is_half_cut()) and command is not :new_sheet {
+  claim if old @has_work_to_lose() and command is not :new_sheet | :answer(true) {
     @shop.bench.sheet == old @shop.bench.sheet
   }
 
+  // While she's being asked, nothing but a yes changes anything.
+  claim if old @asking is not none and command is not :answer(true) {
+    identical(self, Studio { ..old self, asking: @asking })
+  }
+
+  if @asking is some(choice) {
+    :answer(is_yes) = command else return
+    chosen = copy choice
+    @asking = none
+    if is_yes { @carry_out(chosen) }
+  } else if @has_work_to_lose() and @is_another_choice(command) {
+    // She can't lift her hand while she's being asked.
+    @shop.take_hand_away()
+    @asking = command
+  } else {
+    @carry_out(command)
+  }
+}
+
+fn Studio.has_work_to_lose(self) -> Bool { @apprentice is none and @shop.bench.is_half_cut() }
+
+// Whether it chooses a glass, a pane or a window other than the one that's on the bench.
+fn Studio.is_another_choice(self, command: Command) -> Bool {
+  match command {
+    :choose_glass(glass) => @shop.is_bench_bare() or glass != @shop.bench.sheet.glass
+    :choose_pane(pane) => @shop.is_bench_bare() or pane != @shop.pane
+    :next_pane | :next_window => true
+    else => false
+  }
+}
+
+fn Studio.carry_out(edit self, command: Command) {
+  if command is :choose_glass(_) | :answer(_) and not @is_another_choice(command) { return }
   is_watching = @apprentice is not none
   if is_watching and command is :move(_) | :lift | :leave { return }
   if is_watching { @shop.take_hand_away() }
@@ -66,7 +102,7 @@ pub fn Studio.obey(edit self, command: Command) uses nothing {
     :lift => @shop.lift_hand()
     :leave => @shop.take_hand_away()
     :by_ruler(move) => @use_ruler(move)
-    :choose_pane(pane) => if pane != @shop.pane or @shop.is_bench_bare() { @shop.choose_pane(pane) }
+    :choose_pane(pane) => if @is_another_choice(command) { @shop.choose_pane(pane) }
     :next_pane => @shop.choose_pane((@shop.pane + 1) % @shop.panel().panes.size)
     :choose_glass(glass) => @shop.take_sheet(glass)
     :new_sheet => @shop.take_sheet(@shop.bench.sheet.glass)
@@ -79,6 +115,7 @@ pub fn Studio.obey(edit self, command: Command) uses nothing {
       @shop.take_hand_away()
       @apprentice = Apprentice()
     }
+    :answer(_) => {}
   }
 }
 
@@ -97,6 +134,9 @@ pub fn Studio.can_hint(self) -> Bool {
 }
 
 pub fn Studio.step(edit self, seconds: F32) uses nothing {
+  claim if old @asking is not none { identical(self, old self) }
+
+  if @asking is not none { return }
   if not @can_hint() { @hint = :unasked }
   if edit @apprentice is some(her) { her.step(edit @shop, seconds) }
   @shop.step(seconds)

@@ -48,6 +48,7 @@ type Deed =
 
 test "whatever the visitor and the apprentice do, the glass on the bench is what the sheet counts" (
   deeds: [Deed; 12],
+  is_willing: Bool,
 ) {
   set_time_limit(2m)
   var studio = Studio()
@@ -64,6 +65,9 @@ test "whatever the visitor and the apprentice do, the glass on the bench is what
     }
 
     for command in commands { studio.obey(command) }
+
+    // An open question would hold up all the deeds that follow.
+    if studio.asking is not none { studio.obey(:answer(is_willing)) }
     pass(edit studio, 3)
     bench = studio.shop.bench
     expect bench.pieces.sum(piece => piece.shard.outline.area()) == bench.sheet.area_in(:bench)
@@ -155,4 +159,61 @@ test "touching the swatch of the sheet on the bench does nothing" {
   var after = copy before
   after.obey(:choose_glass(:ruby))
   expect after.shop.sheets_taken == 1 and after == before
+}
+
+fn other_choices() -> List<Command> {
+  [:choose_glass(:sky), :choose_pane(7), :next_pane, :next_window]
+}
+
+test "another choice waits for her answer, and a no leaves everything as it was" {
+  var before = broken_at(80)
+  for command in [Command.hint, :by_ruler(:score), :by_ruler(:press(10)), :leave] {
+    before.obey(command)
+  }
+
+  var studio = copy before
+  studio.obey(each(other_choices()))
+  expect studio.asking is not none
+
+  pass(edit studio, 5)
+  for command in [Command.new_sheet, :trade_places, :next_window] { studio.obey(command) }
+  studio.obey(:answer(false))
+  expect studio == before and studio.hint is :offered(_) and studio.shop.bench.is_cracking()
+}
+
+test "a yes makes the choice that she was asked about, just once" {
+  chosen = other_choices().map(choice => {
+    var studio = broken_at(80)
+    for command in [choice, :answer(true), :answer(true)] { studio.obey(command) }
+    shop = studio.shop
+    expect studio.asking is none and shop.sheets_taken == 2 and shop.scraps.size == 2
+    (shop.window, shop.pane, shop.bench.sheet.glass)
+  })
+
+  expect chosen == [(0, 0, :sky), (0, 7, :amber), (0, 1, :violet), (1, 0, :flame)]
+}
+
+test "nothing asks on a sheet that's unbroken, spoiled or accepted, or while she's watching" {
+  var scored = Studio(), accepted = Studio(), watched = broken_at(80)
+  scored.obey(:by_ruler(:score))
+  while accepted.shop.bench.fit.verdict() != :fits { accepted.step(0.05) }
+  accepted.obey(:put_down(vec2(0, 0)))
+  watched.obey(:trade_places)
+  for before in [scored, broken_at(0), accepted, watched] {
+    for choice in other_choices() {
+      var studio = copy before
+      studio.obey(choice)
+      expect studio.asking is none and studio.shop.sheets_taken == 2
+    }
+  }
+}
+
+test "a stroke that a question interrupts leaves no score" {
+  var studio = broken_at(80)
+  for command in [Command.put_down(vec2(-90, -90)), :move(vec2(-90, 0)), :next_pane, :lift] {
+    studio.obey(command)
+  }
+
+  for command in [Command.answer(false), :move(vec2(0, 90)), :lift] { studio.obey(command) }
+  expect score_count(studio.shop) == 0
 }
