@@ -1,3 +1,4 @@
+import shading { Vec2 }
 import ./shop/plan { Plan }
 
 fn score_along(edit studio: Studio, cut: Plan) {
@@ -37,4 +38,29 @@ test "doing what each hint says gives only clean breaks, until the piece fits" {
       expect advice_for(studio).headline == "A clean break."
     }
   }
+}
+
+// She holds each press for this many of the page's steps, which are a sixtieth of a second each.
+fn tap_until_parted(edit studio: Studio, thumb: Vec2, steps: Int) {
+  loop {
+    studio.obey(:put_down(thumb))
+    for _ in 0..steps { studio.step(1.0 / 60) }
+    studio.obey(:lift)
+    while studio.shop.bench.is_cracking() { studio.step(0.05) }
+    if studio.shop.bench.breaking is none { return }
+  }
+}
+
+test "the first hint on the tulip's violet pane, as sheet 2, holds for a tap of 0.3 s" {
+  var studio = Studio()
+  studio.obey(:by_ruler(:score))
+  studio.obey(:choose_pane(1))
+  while studio.shop.is_busy() { studio.step(0.05) }
+  studio.obey(:hint)
+  :offered(cut) = copy studio.hint else panic("no hint")
+  expect studio.shop.sheets_taken == 2 and advice_for(studio).tip.contains("quick taps")
+
+  score_along(edit studio, cut)
+  tap_until_parted(edit studio, cut.thumb, 18)
+  expect advice_for(studio).headline == "A clean break." and not is_spoiled(studio.shop)
 }
