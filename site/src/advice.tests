@@ -1,5 +1,6 @@
-import shading { Vec2 }
-import ./shop/plan { Plan }
+import random
+import shading { Vec2, direction }
+import ./shop/plan { Plan, hollow_panes }
 
 fn score_along(edit studio: Studio, cut: Plan) {
   studio.obey(:put_down(cut.places[0]))
@@ -40,27 +41,63 @@ test "doing what each hint says gives only clean breaks, until the piece fits" {
   }
 }
 
-// She holds each press for this many of the page's steps, which are a sixtieth of a second each.
-fn tap_until_parted(edit studio: Studio, thumb: Vec2, steps: Int) {
-  loop {
-    studio.obey(:put_down(thumb))
-    for _ in 0..steps { studio.step(1.0 / 60) }
+// ## Slow taps
+
+fn on_sheet(place: (Int, Int), sheet: Int) -> Studio {
+  var studio = Studio()
+  for _ in 1..sheet {
+    studio.obey(:by_ruler(:score))
+    studio.obey(:new_sheet)
+    studio.step(2)
+  }
+
+  for _ in 0..place.0 { studio.obey(:next_window) }
+  studio.obey(:choose_pane(place.1))
+  studio.step(2)
+  expect (studio.shop.window, studio.shop.pane) == place and studio.shop.sheets_taken == sheet
+  studio
+}
+
+// She gives these quick taps in turn, this far from the middle of the ring. Each is counted in the
+// page's steps, which are a sixtieth of a second.
+fn follow_hint(edit studio: Studio, taps: [Int], aside: Vec2 = Vec2.zero()) {
+  studio.obey(:hint)
+  :offered(cut) = copy studio.hint else panic("no hint")
+  is_quick = advice_for(studio).tip.contains("quick taps")
+  score_along(edit studio, cut)
+  var count = 0
+  while count == 0 or studio.shop.bench.breaking is not none {
+    studio.obey(:put_down(cut.thumb + aside))
+    for _ in 0..(if is_quick { taps[count % taps.size] } else { 60 }) { studio.step(1.0 / 60) }
     studio.obey(:lift)
     while studio.shop.bench.is_cracking() { studio.step(0.05) }
-    if studio.shop.bench.breaking is none { return }
+    count += 1
   }
+
+  expect advice_for(studio).headline == "A clean break." and not is_spoiled(studio.shop)
 }
 
 test "the first hint on the tulip's violet pane, as sheet 2, holds for a tap of 0.3 s" {
-  var studio = Studio()
-  studio.obey(:by_ruler(:score))
-  studio.obey(:choose_pane(1))
-  while studio.shop.is_busy() { studio.step(0.05) }
-  studio.obey(:hint)
-  :offered(cut) = copy studio.hint else panic("no hint")
-  expect studio.shop.sheets_taken == 2 and advice_for(studio).tip.contains("quick taps")
+  var studio = on_sheet((0, 1), 2)
+  follow_hint(edit studio, [18])
+}
 
-  score_along(edit studio, cut)
-  tap_until_parted(edit studio, cut.thumb, 18)
-  expect advice_for(studio).headline == "A clean break." and not is_spoiled(studio.shop)
+test "the hints cut every deep hollow on sheets 1 to 10, with taps of 0.1, 0.3 or 0.5 s" {
+  set_time_limit(10m)
+  var studio = on_sheet(each(hollow_panes), each(1..11))
+  tap = each(6, 18, 30)
+  while studio.shop.bench.fit.verdict() != :fits { follow_hint(edit studio, [tap]) }
+}
+
+test "the hints cut every pane with taps of any length up to half a second, anywhere in the ring" {
+  set_time_limit(10m)
+  window = each(0, 1, 2)
+  var dice = random.new(window)
+  for pane in 0..Studio().shop.panels[window].panes.size {
+    var studio = on_sheet((window, pane), 1 + dice.below(30))
+    while studio.shop.bench.fit.verdict() != :fits {
+      taps = List.filled_by(4, _ => dice.below(31))
+      follow_hint(edit studio, taps, direction(F32(dice.float() * 7.0)) * F32(dice.float() * 6.0))
+    }
+  }
 }

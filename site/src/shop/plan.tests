@@ -43,7 +43,7 @@ test "the tulip's deep hollow can't be taken in one go, so it's taken in bites" 
 // ## Deep hollows
 
 // Each is the number of a window, and of a pane in it.
-const hollow_panes = [(0, 1), (0, 15), (2, 0), (2, 3), (2, 11), (2, 17)]
+pub const hollow_panes = [(0, 1), (0, 15), (2, 0), (2, 3), (2, 11), (2, 17)]
 
 fn bench_for(number: (Int, Int), seed: u32) -> Bench {
   pane = designs.all()[number.0].panes()[number.1]
