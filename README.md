@@ -18,7 +18,7 @@ A sheet of colored glass lies on a light box, over the pattern for one pane of a
 - **Press** by holding beside a score and letting go. A hard press runs far. A light tap takes bends better, but the crack stalls and needs another.
 - **Take bites.** An edge close on the inside of a bend helps the crack to turn, so a hollow that runs away in one go comes out as thin crescents.
 - **Choose** any pane by touching it, and any of nine kinds of glass. A pane that's cut again takes the new piece.
-- **Hint** shows a cut that has been tried and held, and rings the place to press it. Offcuts can be scored and broken too.
+- **Hint** shows a cut that has been tried and held, and rings the place to press it. If it asks for quick taps, it holds for any of up to half a second. Offcuts can be scored and broken too.
 - **Use only a keyboard,** if you like. Keys slide, turn and bend a ruler, score along it, and press at its middle. The help lists them.
 
 The teacher has already set two fifths of each window. Nothing is saved, so a reload starts afresh.
@@ -55,7 +55,7 @@ Outlines and cracks are kept in whole hundredths of a millimeter, so areas and c
 - *Proved:* while she has the cutter, no button or key but New sheet, or a yes, changes such a sheet for another. While the question is open, the workshop stands still, and only a yes changes it.
 - *Only tested:* that she's asked at just those times, that a yes makes her choice, and that the sheet's own swatch does nothing. A stroke that the question interrupts is dropped.
 
-Nothing else that a visitor would notice is proved, and no proof rules out a panic. Tests cut every pane of every window from its own glass, by doing just what the hints say. A tight hint has little to spare, so a longer tap or a less exact hand can lose it, and on a rare sheet Hint finds no safe cut. Others open the page, look in its picture for the glass, the score, the crack, the pattern, the window and the heap, and read its words. They run the sounds but can't hear them, and they draw on a software GPU, so the frame rate on a real one hasn't been measured.
+Nothing else that a visitor would notice is proved, and no proof rules out a panic. Tests cut every pane of every window from its own glass, by doing just what the hints say. A less exact hand can still lose a tight hint, and on a rare sheet Hint finds no safe cut. Others open the page, look in its picture for the glass, the score, the crack, the pattern, the window and the heap, and read its words. They run the sounds but can't hear them, and they draw on a software GPU, so the frame rate on a real one hasn't been measured.
 
 ## The code
 It's all in site/src, where session.stet runs the loop and app.stet is the page.

@@ -58,7 +58,7 @@ fn advice_for(studio: Studio) -> Advice {
       is_traced = studio.shop.news is :scored(_) and studio.shop.news_time > studio.hint_time
       say(
         if is_traced { "Now break it." } else { "Score along the beads, from edge to edge." },
-        if cut.pressure < 4 {
+        if cut.wants_taps() {
           "It's a tight curve, so give it only quick taps, in the ring."
         } else {
           "It's a gentle line, so press it firmly, in the ring."

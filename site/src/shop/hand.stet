@@ -29,7 +29,11 @@ pub fn Hand.wait(edit self, seconds: F32) {
 // How hard it's pressing, if it is.
 pub fn Hand.pressure(self) -> Pressure? {
   :pressing(_, held) = @grip else return none
-  (1 + held / seconds_per_pressure).to_int_clamped(1, hardest)
+  pressure_after(held)
+}
+
+pub fn pressure_after(seconds: F32) -> Pressure {
+  (1 + seconds / seconds_per_pressure).to_int_clamped(1, hardest)
 }
 
 pub fn Hand.lift(edit self) -> Gesture? {

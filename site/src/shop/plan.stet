@@ -7,6 +7,10 @@ import ../rules/outline { Outline, square_centimeter }
 import ../rules/pull { Pressure }
 import ../rules/score { angle_between }
 import ./bench { Bench, Outcome }
+import ./hand
+
+// A quick tap lasts up to half a second, and the page may take some frames more to see it end.
+const hardest_tap = hand.pressure_after(0.6)
 
 // A `hollow` is a deep inward curve in one go, and a `bite` goes only part of the way into it.
 pub type Kind = side | hollow | bite | nibble
@@ -27,12 +31,27 @@ pub fn ideas(bench: Bench) -> List<Idea> {
   sides.flat_map(side => if side.turn < -20 { bites(side) } else { slices(side) }) + nibbles(bench)
 }
 
+// The cut that a hint shows.
 pub fn best(bench: Bench) -> Plan? {
   for idea in ideas(bench) {
-    if idea.plan(bench) is some(plan) and plan.try_out(bench) == :good { return plan }
+    if idea.plan(bench) is some(plan) and plan.is_safe(bench) { return plan }
   }
 
   none
+}
+
+pub fn Plan.wants_taps(self) -> Bool { @pressure <= hardest_tap }
+
+// No visitor can time a tap, so a cut that wants them is tried with each that she might give.
+fn Plan.is_safe(self, bench: Bench) -> Bool {
+  if not @wants_taps() { return @try_out(bench) == :good }
+  var tapped = copy self
+  for pressure in reverse 1..=hardest_tap {
+    tapped.pressure = pressure
+    if tapped.try_out(bench) != :good { return false }
+  }
+
+  true
 }
 
 fn sides_of(bench: Bench) -> List<Side> {
