@@ -172,3 +172,66 @@ test "the same drags and taps break a sheet the same way, in a hurry or at leisu
   set_time_limit(5m)
   expect sheet_after(cuts, 144, pause: 0) == sheet_after(cuts, 7, pause: 3)
 }
+
+// ## Scores of several strokes
+
+fn scored(glass: Glass, strokes: [List<Vec2>]) -> Workshop {
+  var shop = Workshop()
+  shop.take_sheet(glass)
+  run_for(edit shop, 2)
+  for stroke in strokes { drag(edit shop, stroke) }
+  shop
+}
+
+// Presses until the whole sheet parts, and returns the places that the crack went through.
+fn part(edit shop: Workshop, thumb: Vec2, seconds: F32 = 1.5) -> List<Vec2> {
+  whole = copy shop.bench.pieces[0].shard.outline
+  while shop.news is :scored(_) | :ended(:stalled) {
+    press(edit shop, thumb, seconds)
+    while shop.bench.is_cracking() { shop.step(0.05) }
+  }
+
+  sides = shop.bench.pieces[0].shard.outline.edges.filter(side => not whole.edges.has(side))
+  sides.map(side => side.from.at())
+}
+
+// The strokes may be drawn in either order, and each of them either way.
+fn in_every_way(one: List<Vec2>, other: List<Vec2>) -> List<List<List<Vec2>>> {
+  var ways = List<List<List<Vec2>>>()
+  for first in [one, one.reversed()] {
+    for second in [other, other.reversed()] { ways.append([[first, second], [second, first]]) }
+  }
+
+  ways
+}
+
+fn upright(x: F32, from: F32, to: F32) -> List<Vec2> { [vec2(x, from), vec2(x, to)] }
+
+// A crack ends at a corner of the sheet's outline, and the nearest to x = 80 is at 79.5.
+test "two strokes along one line are one score, however they're drawn and whichever is pressed" {
+  var shop = scored(:ruby, each(in_every_way(upright(80, -90, -10), upright(80, -20, 90))))
+  crack = part(edit shop, vec2(76, each(-50, 50)), each(0, 1.5))
+  expect shop.news == :ended(:broke(:followed, []))
+  expect crack.all(place => (place.x - 80).abs() <= 0.5)
+}
+
+test "a small step sideways between two strokes is forgiven, even in opal" {
+  var shop = scored(:opal, each(in_every_way(upright(80, -90, -10), upright(81.5, -20, 90))))
+  expect shop.news == :scored(is_sharp: false)
+  crack = part(edit shop, vec2(76, each(-50, 50)))
+  expect shop.news == :ended(:broke(:followed, []))
+  expect crack.all(place => 79.5 <= place.x <= 82)
+}
+
+test "strokes that are 5 mm apart don't join" {
+  var shop = scored(:opal, each(in_every_way(upright(80, -90, -10), upright(85, -20, 90))))
+  _ = part(edit shop, vec2(76, -50))
+  expect shop.news == :ended(:broke(:outran_score, []))
+}
+
+test "a crack keeps to its own score through a crossing" {
+  var shop = scored(:ruby, [upright(80, -90, 90), [vec2(-120, 60), vec2(120, 60)]])
+  crack = part(edit shop, vec2(76, -50))
+  expect shop.news == :ended(:broke(:followed, []))
+  expect crack.all(place => (place.x - 80).abs() <= 0.5)
+}
