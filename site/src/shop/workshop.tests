@@ -1,4 +1,4 @@
-import shading { vec2 }
+import shading { direction, vec2 }
 import ../rules/sheet { Sheet }
 
 pub fn run_for(edit shop: Workshop, seconds: F32, rate: F32 = 20) {
@@ -186,9 +186,10 @@ fn scored(glass: Glass, strokes: [List<Vec2>]) -> Workshop {
 // Presses until the whole sheet parts, and returns the places that the crack went through.
 fn part(edit shop: Workshop, thumb: Vec2, seconds: F32 = 1.5) -> List<Vec2> {
   whole = copy shop.bench.pieces[0].shard.outline
-  while shop.news is :scored(_) | :ended(:stalled) {
+  loop {
     press(edit shop, thumb, seconds)
     while shop.bench.is_cracking() { shop.step(0.05) }
+    if shop.bench.breaking is none { break }
   }
 
   sides = shop.bench.pieces[0].shard.outline.edges.filter(side => not whole.edges.has(side))
@@ -234,4 +235,52 @@ test "a crack keeps to its own score through a crossing" {
   crack = part(edit shop, vec2(76, -50))
   expect shop.news == :ended(:broke(:followed, []))
   expect crack.all(place => (place.x - 80).abs() <= 0.5)
+}
+
+type Hundredths = Int where -100 <= it <= 100
+
+// One stroke of a longer line. It's `aside` of the line by up to a millimeter, and begins up to
+// 12 mm before the end of the one before it.
+data Dash { length: u8, overlap: u8, aside: Hundredths, is_backward: Bool, turn_to_draw: u8 }
+
+// The line passes through the middle of the sheet, and curves by up to 5 degrees a centimeter.
+data Line { heading: u8, bow: Hundredths }
+
+fn Line.at(self, along: F32, aside: F32) -> Vec2 {
+  turn = (F32(@bow) / 200 * along).to_radians()
+  chord = if turn == 0 { along } else { along * (turn / 2).sin() / (turn / 2) }
+  direction(F32(@heading) + turn / 2) * chord
+    + direction(F32(@heading) + turn).perpendicular() * aside
+}
+
+// The dashes are used in turn, until the line has crossed the sheet.
+fn Line.strokes(self, dashes: [Dash]) -> List<List<Vec2>> {
+  var strokes = List<(u8, List<Vec2>)>(), end: F32 = -150
+  while end < 150 {
+    dash = dashes[strokes.size % dashes.size]
+    start = end - 3 - F32(dash.overlap % 10)
+    end += F32(15 + dash.length % 80)
+    places = List.filled_by((end - start).to_int_clamped() + 1, k => {
+      @at(start + F32(k), F32(dash.aside) * 0.009)
+    })
+
+    strokes.push((dash.turn_to_draw, if dash.is_backward { places.reversed() } else { places }))
+  }
+
+  strokes.sorted_by(stroke => stroke.0).map(stroke => stroke.1)
+}
+
+test "a gentle line breaks cleanly along its length, in any glass and however many strokes drew it" (
+  line: Line,
+  dashes: [Dash; 5],
+  glass: Glass,
+  pressed: Hundredths,
+) {
+  set_time_limit(5m)
+  var shop = scored(glass, line.strokes(dashes))
+  crack = part(edit shop, line.at(F32(pressed) * 0.6, 3))
+  expect shop.news == :ended(:broke(:followed, []))
+
+  places = List.filled_by(601, k => line.at(F32(k - 300) / 2, 0))
+  expect crack.all(place => places.any(drawn => (drawn - place).length() < 2))
 }
