@@ -10,11 +10,10 @@ A sheet of colored glass lies on a light box, over the pattern for one pane of a
 1. **Should every deep hollow force bites?** A crack can't follow one in one go. But one wider arc, which gives up the horns, clears each of the six to within the limits for accepting a piece. And sky glass holds all four of Moonrise's hollows as they're drawn. Closing both would take tighter hollows and stricter limits, which would also refuse more of a beginner's pieces.
 2. **Should the windows outlast a reload?** Nothing is saved now, so she loses every pane that she has cut.
 3. **Is where she presses part of "the same score and pressure"?** It's taken to be, since a crack that comes to a tight bend from the other side runs away in another direction. The alternative is to open every score at its middle.
-4. **Should two strokes along one line count as one score?** They don't now, so a crack goes its own way where the stroke that was pressed ends.
 
 ## What you can do
 - **Watch.** An apprentice cuts until you touch the bench. She tries her first deep inward curve in one go, spoils the sheet, and then takes it in bites. Left alone, she finishes all three windows.
-- **Score** by dragging, from edge to edge. The score is yellow where it bends more than the glass allows. The wheel lifts rather than double back.
+- **Score** by dragging, from edge to edge, in one stroke or several. The score is yellow where it bends more than the glass allows. The wheel lifts rather than double back.
 - **Press** by holding beside a score and letting go. A hard press runs far. A light tap takes bends better, but the crack stalls and needs another.
 - **Take bites.** An edge close on the inside of a bend helps the crack to turn, so a hollow that runs away in one go comes out as thin crescents.
 - **Choose** any pane by touching it, and any of nine kinds of glass. A pane that's cut again takes the new piece.
@@ -35,9 +34,13 @@ Outlines and cracks are kept in whole hundredths of a millimeter, so areas and c
 - *Proved:* a press on one piece opens no crack in another, and a piece is divided only along a crack that ran in that very piece. The crack is unbroken, and doesn't cross itself. Each end stays inside the piece, and touches no edge until its last step. That step goes at most 3 mm across or down, and stops on the outline. The test for touching misses no point that two edges share.
 - *Only tested:* that a crack gets anywhere. One that would meet itself dies and leaves the glass whole, which none does in a test of a thousand wandering scores.
 
-**A crack leaves the score only where the bend exceeds what that glass allows.**
-- *Proved:* it follows a score on its own piece point for point, until the line that the wheel drew bends more than the glass on the bench allows, or that line ends, or an edge is in the way. Moving a score or cutting it short never changes its bends. What can be seen and pressed of it is cut short only where it leaves the piece or fades out at its edge.
-- *Only tested:* that the wheel follows the hand, the formula that turns three places on its line into a bend, how near an edge a score fades, that a score isn't lost when it's made or its piece breaks, and that a press opens the nearest one.
+**A crack leaves a score, however many strokes drew it, only where it bends more than that glass allows, or truly ends.**
+
+Where a score ends on the glass, and another on the same piece begins or passes within 2 mm of that end and runs onward within 15 degrees of its heading, they count as one. It doesn't matter which was drawn first, in which direction, or which is pressed. If several would do, the one that turns least is taken, and then the older. Scores that only cross stay separate, and nothing joins across a gap.
+
+A turn at a join is a bend like any other, and turns yellow once the stroke is lifted, if it's too sharp. A step sideways is forgiven: the crack eases over it in the 36 mm on each side, which adds under a degree a centimeter. Steps that add up to a curve are a bend. A stroke that overshoots a join and ends astray is left at the join, if the other leads farther.
+- *Proved:* a crack is given the line through the score that's opened, on its own piece. It follows that point for point, until the line bends more than the glass on the bench allows, or ends, or an edge is in the way. Of the scores that were found to carry on from an end, the one that turns least is taken, and then the older. Strokes are followed until one ends with none of those, or they come around in a ring. Moving a score or cutting it short never changes its bends. What can be seen and pressed of it is cut short only where it leaves the piece or fades out at its edge.
+- *Only tested:* which scores carry on from an end, making one line of them, and showing its yellow. So are that the wheel follows the hand, the formula for a bend, how near an edge a score fades, that a score isn't lost when it's made or its piece breaks, and that a press opens the nearest one. A curve that's drawn in two strokes may bend 2 degrees a centimeter more at the join than it would in one.
 
 **Deep inward curves have to be taken in several shallow bites.** How deep that is depends on the glass.
 - *Proved:* more than 20 mm from every corner of its piece's outline, a crack never follows a bend that's over one and a half times what its glass allows, however lightly it's pressed. Those corners are about 1.5 mm apart.
@@ -59,7 +62,7 @@ Nothing else that a visitor would notice is proved, and no proof rules out a pan
 
 ## The code
 It's all in site/src, where session.stet runs the loop and app.stet is the page.
-- rules/ has the geometry and the crack. Each rule is a claim below its type, so start with Sheet, Crack, Trail and Score. pull.stet has what a crack weighs, and proofs/ring.stet shows why an outline has a true inside.
+- rules/ has the geometry and the crack. Each rule is a claim below its type, so start with Sheet, Crack, Trail and Score. pull.stet has what a crack weighs, join.stet makes one score of several strokes, and proofs/ring.stet shows why an outline has a true inside.
 - shop/ has the bench, the windows and the apprentice. The claims on Bench tie those rules to the glass that's in view. The apprentice plans a cut by trying it on a copy of the bench.
 - picture/ draws it. Start with scene.stet.
 

@@ -225,6 +225,24 @@ test "a sharp bend is yellow as the cutter leaves it, and is ringed once the cra
   expect shows_along(tab, (-90, 11), (-90, 17), is_yellow)
 }
 
+test "two strokes break as one, and a sharp turn between two is yellow" {
+  set_time_limit(8m)
+  tab = open_workshop()
+  score(tab, [(80, -90), (80, -10)])
+  score(tab, [(80, -20), (80, 90)])
+  score(tab, [(-90, -90), (-90, 0)])
+  score(tab, [(-90, -2), (-70, 90)])
+  look(tab)
+  expect words(tab)[0] == "Where it's yellow, the score bends more than this glass allows."
+  expect shows_near(tab, -90, -1, is_yellow) and not shows_near(tab, -90, -20, is_yellow)
+  expect not shows_along(tab, (80, -25), (80, -5), is_yellow)
+
+  look_away(tab)
+  press(tab, 76, -50, 1200ms)
+  wait(5s)
+  expect words(tab)[0] == "A clean break."
+}
+
 test "the wheel shows no score while a crack is open, and she's told why" {
   set_time_limit(8m)
   tab = open_workshop()

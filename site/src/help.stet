@@ -56,7 +56,7 @@ pub view Help(on.close) {
     <ol>
       <li>
         <b>"Score. "</b>
-        "Drag along one side of the dashed pattern, and carry on to both edges of the glass."
+        "Drag along one side of the dashed pattern, and carry on to both edges of the glass. Strokes that carry on from one another count as one score."
       </li>
       <li>
         <b>"Press. "</b>

@@ -1,5 +1,6 @@
 // Draws pieces of glass: their faces, their cut edges, and the scores on them.
 import shading { Rgba, Rgb, Vec2, rgb, saturate, vec2, white }
+import ../rules/edge { Edge }
 import ../rules/score { Score }
 import ../shop/shard { Shard, Triangle }
 import ./ink { Ink, Pen }
@@ -74,17 +75,22 @@ pub fn add_edges(edit ink: Ink, shard: Shard, light: F32 = 1, thickness: F32 = 1
 const frost = rgb(1.3, 1.3, 1.3)
 const warning = rgb(2.2, 1.5, 0.05)
 
-// A score is a frosted line, which is thick and yellow where it bends more than the glass allows.
+pub fn add_scores(edit ink: Ink, shard: Shard) {
+  for score in shard.scores { add_score(edit ink, score, shard.glass.allows) }
+  for step in shard.sharp_joins { add_groove(edit ink, step, is_sharp: true) }
+}
+
 pub fn add_score(edit ink: Ink, score: Score, allows: Int) {
   for i in 1..score.marks.size {
-    (from, to) = (score.marks[i - 1].at.at(), score.marks[i].at.at())
-    (color, width) = if score.marks[i].bend.abs() > allows {
-      (warning, F32(0.95))
-    } else {
-      (frost, F32(0.5))
-    }
-
-    ink.line(from, to, Pen { color: shading.black.with_alpha(0.7), width: width + 0.9 })
-    ink.line(from, to, Pen { color: color.opaque(), width })
+    step = Edge { from: score.marks[i - 1].at, to: score.marks[i].at }
+    add_groove(edit ink, step, is_sharp: score.marks[i].bend.abs() > allows)
   }
+}
+
+// A score is a frosted line, which is thick and yellow where it bends more than the glass allows.
+fn add_groove(edit ink: Ink, step: Edge, is_sharp: Bool) {
+  (from, to) = (step.from.at(), step.to.at())
+  (color, width) = if is_sharp { (warning, F32(0.95)) } else { (frost, F32(0.5)) }
+  ink.line(from, to, Pen { color: shading.black.with_alpha(0.7), width: width + 0.9 })
+  ink.line(from, to, Pen { color: color.opaque(), width })
 }

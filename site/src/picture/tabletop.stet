@@ -111,9 +111,7 @@ fn add_ring(edit ink: Ink, center: Vec2, radius: F32, color: shading.Rgba) {
 fn add_scores_and_crack(edit ink: Ink, shop: Workshop, box: Placement) {
   for piece in shop.bench.pieces {
     ink.placement = box.within(piece.shown)
-    for score in piece.shard.scores {
-      glasswork.add_score(edit ink, score, piece.shard.glass.allows)
-    }
+    glasswork.add_scores(edit ink, piece.shard)
   }
 
   breaking = shop.bench.breaking else return

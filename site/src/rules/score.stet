@@ -13,6 +13,9 @@ const widest_swing: F32 = 0.495 * tau
 
 const smoothing_passes = 10
 
+// A score takes about this many steps from each end to curve as the hand did.
+const straight_span = 7
+
 // A bend is measured over this many steps on each side.
 const bend_span = 4
 
@@ -60,8 +63,14 @@ pub fn Stroke.pull_to(edit self, hand: Vec2) {
   @roll_within(trail + step_length)
 }
 
-// Lets the wheel catch up with the hand.
-pub fn Stroke.finish(edit self) { @roll_within(step_length) }
+// Lets the wheel catch up with the hand. Its last step is longer, so that the score ends where the
+// hand did, and meets the same others whichever way it was drawn.
+pub fn Stroke.finish(edit self) {
+  @roll_within(step_length)
+  if @has_lifted or @track.size == 1 { return }
+  @wheel += direction(@heading) * max((@hand - @wheel).dot(direction(@heading)), 0)
+  @track[@track.size - 1] = @wheel
+}
 
 fn Stroke.roll_within(edit self, distance: F32) {
   while not @has_lifted and (@hand - @wheel).length() >= distance {
@@ -84,7 +93,7 @@ pub fn Stroke.score(self) -> Score {
   Score.along(track)
 }
 
-fn smoothed(track: [Vec2]) -> List<Vec2> {
+pub fn smoothed(track: [Vec2]) -> List<Vec2> {
   List.filled_by(track.size, i => {
     is_end = i == 0 or i == track.size - 1
     if is_end { track[i] } else { (track[i - 1] + track[i] * 2 + track[i + 1]) / 4 }
@@ -178,6 +187,48 @@ pub fn Score.nearest_to(self, place: Vec2) -> Int {
   var nearest = 0
   for i, mark in @marks {
     if (mark.at.at() - place).length() < (@marks[nearest].at.at() - place).length() { nearest = i }
+  }
+
+  nearest
+}
+
+// Where a place on its track lies now.
+pub fn Score.place(self, i: Int) -> Vec2 { @track[i] + @shift }
+
+// Whether a place on its track is among its marks, which are on the glass.
+pub fn Score.has_place(self, i: Int) -> Bool { @first <= i < @first + @marks.size }
+
+// The number of the track's last place if `way` is positive, and otherwise of its first.
+pub fn Score.end_toward(self, way: Int) -> Int {
+  if way > 0 { @track.size - 1 } else { 0 }
+}
+
+// The wheel runs straight for a little where it's put down and lifted, so two strokes along one
+// curve would meet at a kink. This is its track with the curve carried on to both ends.
+pub fn Score.with_curved_ends(self) -> List<Vec2> {
+  var places = @track.map(place => place + @shift)
+  last = @track.size - 1
+  if last < straight_span { return places }
+  for (end, way) in [(0, 1), (last, -1)] {
+    curvature = (F32(bend_at(@track, end + way * min(straight_span, last / 2))) / 10).to_radians()
+    right = (@track[end + way] - @track[end]).normalize_or_zero().perpendicular() * F32(way)
+    for k in 0..straight_span {
+      left = F32(straight_span - k) * step_length
+      places[end + way * k] += right
+        * (curvature * left * left * left / (6 * F32(straight_span) * step_length))
+    }
+  }
+
+  places
+}
+
+// The nearest point between its marks, after the number of the place where that step begins.
+pub fn Score.nearest_step(self, to: Vec2) -> (Int, Vec2) {
+  var nearest = (Int(@first), @place(@first))
+  for i in @first..@first + @marks.size - 1 {
+    (from, span) = (@place(i), @place(i + 1) - @place(i))
+    point = from + span * shading.saturate((to - from).dot(span) / max(span.length_squared(), 1e-6))
+    if (point - to).length_squared() < (nearest.1 - to).length_squared() { nearest = (i, point) }
   }
 
   nearest

@@ -6,7 +6,7 @@ fn middle_bend(score: Score) -> Int { score.marks[score.marks.size / 2].bend }
 test "a straight score has no bend, and reaches to where the hand stopped" {
   marks = traced([vec2(0, 0), vec2(30, 40)]).marks
   expect marks.all(mark => mark.bend == 0)
-  expect (marks[marks.size - 1].at.at() - vec2(30, 40)).length() < step_length
+  expect (marks[marks.size - 1].at.at() - vec2(30, 40)).length() < 0.01
 }
 
 // A circle turns through 573 degrees for each centimeter, divided by its radius in millimeters.

@@ -63,12 +63,12 @@ spec fn are_counted(pieces: [Lying], sheet: Sheet, place: Place) -> Bool {
   }
 }
 
-// The crack is in the piece that it's said to be in, and opened from a score on that piece.
+// The crack is in the piece that it's said to be in, and follows scores on that piece.
 spec fn Breaking.is_among(self, pieces: [Lying]) -> Bool {
   if not 0 <= @place < pieces.size { return false }
   shard = pieces[@place].shard
-  @crack.is_in(shard.outline, shard.glass, shard.seed) and any stretch in shard.scores {
-    @crack.score.is_whole_of(stretch) and 0 <= @crack.mark - stretch.first < stretch.marks.size
+  @crack.is_in(shard.outline, shard.glass, shard.seed) and any number, stretch in shard.scores {
+    any mark in 0..stretch.marks.size { shard.is_opened_by(@crack, number, mark) }
   }
 }
 
@@ -87,16 +87,18 @@ pub fn Bench.new(template: Outline, glass: Glass, seed: u32) -> Bench {
   Bench { sheet, template, pieces: [lying], fit: Fit(whole, template) }
 }
 
-// Leaves a score on every piece that it passes over. Returns false if it misses them all.
+// Leaves a score on every piece that it passes over. Returns false if it misses them all, or
+// if a crack is open, since that already has the line that it's to follow.
 pub fn Bench.score(edit self, score: Score) -> Bool {
   claim @pieces.size == old @pieces.size
   claim every i, piece in @pieces { piece.is_scored_from(old @pieces[i], score) }
 
+  if @breaking is not none { return false }
   var has_marked = false
   for edit piece in @pieces {
     stretches = score.moved_by(piece.offset * -1).on(piece.shard.outline)
     has_marked = has_marked or not stretches.is_empty()
-    piece.shard.scores.append(stretches)
+    piece.shard.add_scores(stretches)
   }
 
   has_marked
@@ -119,6 +121,8 @@ pub fn Bench.under(self, score: Score) -> List<Score> {
     stretches.map(stretch => stretch.moved_by(piece.offset))
   })
 }
+
+pub fn Bench.sharp_joins(self) -> List<Edge> { @pieces.flat_map(piece => piece.shard.sharp_joins) }
 
 pub fn Bench.has_glass_at(self, at: Vec2) -> Bool { @pieces.any(piece => piece.covers(at)) }
 
@@ -155,11 +159,7 @@ fn Bench.crack_near(self, at: Vec2) -> Breaking? {
   }
 
   (place, number, mark) = try nearest
-  shard = @pieces[place].shard
-  Breaking {
-    place,
-    crack: try Crack.open(shard.outline, shard.glass, shard.seed, shard.scores[number], mark),
-  }
+  Breaking { place, crack: try @pieces[place].shard.crack_at(number, mark) }
 }
 
 pub fn Bench.is_untouched(self) -> Bool {

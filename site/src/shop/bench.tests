@@ -68,6 +68,25 @@ test "a score across a gap breaks only the piece that's pressed, and waits on th
   expect bench.pieces.size == 4
 }
 
+test "scores that meet at a gap don't join across it" {
+  var bench = fresh()
+  bench.cut_down(30)
+  expect bench.score(traced([vec2(-120, 50), vec2(29, 50)]))
+  expect bench.score(traced([vec2(38.5, 50), vec2(125, 72)]))
+  offcut = copy bench.pieces[1]
+  expect bench.sharp_joins().is_empty()
+  expect bench.press(vec2(-20, 45), 10) and bench.finish_crack() == :broke(:followed, [])
+  expect bench.pieces[1] == offcut
+}
+
+test "strokes still count as one on a piece that has broken off and slid" {
+  var bench = fresh()
+  expect bench.score(traced([vec2(70, -90), vec2(70, 0)]))
+  bench.cut_down(30)
+  expect bench.score(traced([vec2(78, 90), vec2(78, -5)]))
+  expect bench.press(vec2(82, 40), 10) and bench.finish_crack() == :broke(:followed, [])
+}
+
 test "a press on an offcut doesn't break the piece across the gap" {
   var bench = fresh()
   bench.cut_down(30)

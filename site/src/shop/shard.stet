@@ -1,7 +1,9 @@
 // A piece of glass, with all that it takes to draw it wherever it ends up.
 import shading { Vec2 }
+import ../rules/crack { Crack }
 import ../rules/edge { Edge, Point }
 import ../rules/glass { Glass }
+import ../rules/join { Network }
 import ../rules/outline { Outline }
 import ../rules/pattern { bounds }
 import ../rules/score { Score }
@@ -9,12 +11,14 @@ import ../rules/score { Score }
 pub data Triangle { a: Point, b: Point, c: Point }
 
 // Its places are all those that it had in its sheet. A score that was never broken stays on it.
+// `sharp_joins` has the steps at which scores that count as one bend more than the glass allows.
 // `rim` has the outline's corners, without those along a straight side.
 pub type Shard {
   pub readonly outline: Outline,
   pub readonly glass: Glass,
   pub readonly seed: u32,
-  pub scores: List<Score>,
+  pub readonly scores: List<Score>,
+  pub readonly sharp_joins: List<Edge>,
   pub readonly triangles: List<Triangle>,
   pub readonly rim: List<Vec2>,
   pub readonly middle: Vec2,
@@ -28,15 +32,62 @@ pub fn Shard.new(outline: Outline, glass: Glass, seed: u32, scores: [Score]) -> 
   }
 
   (low, high) = bounds(outline.corners())
+  stretches = scores.flat_map(score => score.on(outline))
   Shard {
     outline,
     glass,
     seed,
-    scores: scores.flat_map(score => score.on(outline)),
+    sharp_joins: sharp_joins_of(stretches, outline, glass),
+    scores: stretches,
     triangles: triangles_of(outline),
     rim: rim_of(outline),
     middle: (low + high) / 2,
     size: high - low,
+  }
+}
+
+pub fn Shard.add_scores(edit self, take stretches: List<Score>) {
+  claim identical(@scores, old @scores + stretches)
+
+  @scores.append(stretches)
+  @sharp_joins = sharp_joins_of(@scores, @outline, @glass)
+}
+
+fn sharp_joins_of(scores: [Score], outline: Outline, glass: Glass) -> List<Edge> {
+  network = Network(scores, outline)
+  var steps = Set<Edge>()
+  for number, stretch in scores {
+    marks = network.line_through(number, stretch.marks.size / 2)?.marks else continue
+    for i in 1..marks.size {
+      if marks[i].bend.abs() <= glass.allows or not outline.contains(marks[i].at) { continue }
+      _ = steps.add(Edge { from: marks[i - 1].at, to: marks[i].at })
+    }
+  }
+
+  steps.keys()
+}
+
+// Opens a crack at one mark of one score, to follow that and any others that count as one with it.
+pub fn Shard.crack_at(self, number: Int, mark: Int) -> Crack? {
+  claim if result is some(crack) {
+    crack.is_in(@outline, @glass, @seed) and @is_opened_by(crack, number, mark)
+  }
+
+  line = Network(@scores, @outline).line_through(number, mark)
+    else return Crack.open(@outline, @glass, @seed, @scores[number], mark)
+
+  pressed = @scores[number].marks[mark].at.at()
+  stretch = try line.on(@outline)
+    .min_by(part => (part.marks[part.nearest_to(pressed)].at.at() - pressed).length())
+  Crack.open(@outline, @glass, @seed, stretch, stretch.nearest_to(pressed))
+}
+
+// The crack has the whole of that line to follow, and just the one score only if none joins it.
+pub spec fn Shard.is_opened_by(self, crack: Crack, number: Int, mark: Int) -> Bool {
+  if not (0 <= number < @scores.size and 0 <= mark < @scores[number].marks.size) { return false }
+  match Network(@scores, @outline).line_through(number, mark) {
+    some(line) => crack.score.is_whole_of(line)
+    none => crack.score.is_whole_of(@scores[number]) and crack.mark == @scores[number].first + mark
   }
 }
 

@@ -124,9 +124,11 @@ fn Workshop.act(edit self, gesture: Gesture) -> News {
     :press(at, pressure) => if @bench.press(at, pressure) { :cracking } else { :missed_score }
     :score(_, _) if @bench.breaking is not none => :must_finish_crack
     :score(line, has_lifted) => {
+      joins_before = @bench.sharp_joins()
       if not @can_score() or not @bench.score(line) { return :missed_glass }
       if has_lifted { return :wheel_lifted }
-      :scored(@bench.under(line).any(stretch => stretch.is_too_sharp_for(@bench.sheet.glass)))
+      is_sharp = @bench.under(line).any(stretch => stretch.is_too_sharp_for(@bench.sheet.glass))
+      :scored(is_sharp or @bench.sharp_joins().any(step => not joins_before.has(step)))
     }
   }
 }

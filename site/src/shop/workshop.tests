@@ -224,6 +224,16 @@ test "a small step sideways between two strokes is forgiven, even in opal" {
   expect crack.all(place => 79.5 <= place.x <= 82)
 }
 
+test "strokes that stop 2 mm apart join whichever way they're drawn, and those that stop farther don't" {
+  for (gap, course) in [(F32(1.95), Course.followed), (2.05, :outran_score)] {
+    for strokes in in_every_way(upright(80, -90, 1.4), upright(80, 1.4 + gap, 90)) {
+      var shop = scored(:ruby, strokes)
+      _ = part(edit shop, vec2(76, -50))
+      expect shop.news == :ended(:broke(course, []))
+    }
+  }
+}
+
 test "strokes that are 5 mm apart don't join" {
   var shop = scored(:opal, each(in_every_way(upright(80, -90, -10), upright(85, -20, 90))))
   _ = part(edit shop, vec2(76, -50))
@@ -283,4 +293,41 @@ test "a gentle line breaks cleanly along its length, in any glass and however ma
 
   places = List.filled_by(601, k => line.at(F32(k - 300) / 2, 0))
   expect crack.all(place => places.any(drawn => (drawn - place).length() < 2))
+}
+
+test "a turn at a join is too sharp like any other bend, and the crack may run away there" {
+  for (across, is_sharp) in [(F32(7), false), (F32(20), true)] {
+    ways = in_every_way(upright(60, -90, 0), [vec2(60, 0), vec2(60 + across, 90)])
+    for strokes in ways {
+      var shop = scored(:ruby, strokes)
+      expect shop.news == :scored(is_sharp) and is_sharp == not shop.bench.sharp_joins().is_empty()
+      _ = part(edit shop, vec2(56, -50))
+      :ended(:broke(course, _)) = shop.news else panic("no break")
+      expect course == if is_sharp { :ran_away } else { :followed }
+    }
+  }
+}
+
+// A leg of a zigzag. It's up to 15 degrees off the heading of the one before, and 2 mm aside.
+data Tack { length: u8, turn: Hundredths, aside: Hundredths }
+
+test "a crack runs away from a chain of strokes only where she was shown yellow" (
+  tacks: [Tack; 6],
+  glass: Glass,
+  tenths: u8,
+) {
+  set_time_limit(5m)
+  var strokes: List<List<Vec2>> = [[vec2(-120, 0), vec2(-60, 0)]], heading: F32 = 0
+  for tack in tacks {
+    heading += (F32(tack.turn) * 0.15).to_radians()
+    along = direction(heading)
+    start = strokes[strokes.size - 1][1] - along + along.perpendicular() * (F32(tack.aside) / 50)
+    strokes.push([start, start + along * F32(7 + tack.length % 30)])
+  }
+
+  var shop = scored(glass, strokes)
+  yellow = shop.bench.sharp_joins()
+  _ = part(edit shop, vec2(-80, 3), F32(tenths % 13) / 10)
+  :ended(:broke(_, lost_at)) = shop.news else panic("no break")
+  expect lost_at.all(place => yellow.any(step => step.distance_to(place) < 0.1))
 }

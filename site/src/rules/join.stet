@@ -1,0 +1,221 @@
+// Strokes that carry on from one another count as one score. This finds where they join, and makes
+// the one line that a crack then follows.
+import shading { Vec2 }
+import ./edge { Edge, Point, step_length }
+import ./outline { Outline }
+import ./score { Score, angle_between, smoothed }
+
+// A score joins one that's within this many millimeters of its end, and degrees of its heading.
+const reach: F32 = 2
+const widest_turn = 15
+
+// A step sideways is eased out over this many places on each side, so that even the widest bends
+// the line by less than a degree a centimeter.
+const easing_span = 24
+
+// This evens out the spacing of the places at a join, and leaves a turn there a sharp one.
+const smoothing_passes = 2
+
+// Part of the score with this `number`, from one place on its track to another. `way` is 1 if
+// that's the way that it was drawn, and otherwise -1.
+data Leg { number: Int, way: Int, from: Int, to: Int }
+
+fn Leg.steps(self) -> Int { (@to - @from) * @way }
+
+fn Leg.reversed(self) -> Leg { Leg { ..self, way: -@way, from: @to, to: @from } }
+
+fn Leg.heading_at(self, track: [Vec2], i: Int) -> Vec2 {
+  (track[min(i + 1, track.size - 1)] - track[max(i - 1, 0)]).normalize_or_zero() * F32(@way)
+}
+
+// `ending` is all of a score that ends on the glass. The line turns by this many tenths of a
+// degree, and goes on along `onward`.
+data Join { ending: Leg, turn: Int, onward: Leg }
+
+// The scores on one piece of glass, oldest first, and where they join.
+pub type Network { scores: List<Score>, joins: List<Join> }
+
+// No end that's on the glass is overlooked.
+pub fn Network.new(scores: [Score], outline: Outline) -> Network {
+  claim every number in 0..scores.size { has_joins_of(result.joins, scores, outline, number) }
+
+  var joins = List<Join>()
+  for number in 0..scores.size {
+    invariant every done in 0..number { has_joins_of(joins, scores, outline, done) }
+
+    whole = whole_of(scores, number)
+    if join_for(whole, scores, outline) is some(join) { joins.push(join) }
+    if join_for(whole.reversed(), scores, outline) is some(join) { joins.push(join) }
+  }
+
+  Network { scores, joins }
+}
+
+spec fn has_joins_of(joins: [Join], scores: [Score], outline: Outline, number: Int) -> Bool {
+  whole = whole_of(scores, number)
+  (if join_for(whole, scores, outline) is some(join) { joins.has(join) })
+    and (if join_for(whole.reversed(), scores, outline) is some(join) { joins.has(join) })
+}
+
+fn whole_of(scores: [Score], number: Int) -> Leg {
+  Leg { number, way: 1, from: 0, to: scores[number].track.size - 1 }
+}
+
+// If several scores would do, it takes the one that turns least, and then the older.
+fn join_for(ending: Leg, scores: [Score], outline: Outline) -> Join? {
+  claim if result is some(join) {
+    join_onto(ending, join.onward.number, scores, outline) == join
+  }
+
+  claim every number in 0..scores.size {
+    if join_onto(ending, number, scores, outline) is some(other) {
+      result is some(join)
+        and (join.turn < other.turn or (join.turn == other.turn and join.onward.number <= number))
+    }
+  }
+
+  var best: Join? = none
+  for number in 0..scores.size {
+    join = join_onto(ending, number, scores, outline) else continue
+    if best is some(kept) and kept.turn <= join.turn { continue }
+    best = join
+  }
+
+  best
+}
+
+fn join_onto(ending: Leg, number: Int, scores: [Score], outline: Outline) -> Join? {
+  claim if result is some(join) {
+    join.ending == ending
+      and join.onward.number == number
+      and number != ending.number
+      and join.turn <= 150
+  }
+
+  (ended, next) = (scores[ending.number], scores[number])
+  if number == ending.number or not ended.has_place(ending.to) { return none }
+  (tip, heading) = (ended.place(ending.to), ending.heading_at(ended.track, ending.to))
+  (step, nearest) = next.nearest_step(tip)
+  if not is_within_reach(nearest, tip) { return none }
+
+  along = next.place(step + 1) - next.place(step)
+  way = if along.dot(heading) > 0 { 1 } else { -1 }
+  turn = (angle_between(heading, along * F32(way)).to_degrees().abs() * 10).round()
+    .to_int_clamped(0, 1800)
+  if turn > widest_turn * 10 { return none }
+
+  // A piece may have a gap of its own.
+  hop = Edge { from: Point.near(tip), to: Point.near(nearest) }
+  if outline.edges.any(side => hop.touches(side)) { return none }
+
+  var onward = Leg { number, way, from: step + max(-way, 0), to: next.end_toward(way) }
+  while (next.place(onward.from) - tip).dot(heading) < step_length / 2 {
+    if onward.steps() == 0 { return none }
+    onward.from += way
+  }
+
+  Join { ending, turn, onward }
+}
+
+// This goes by whole hundredths, so that the last digits of a float decide nothing.
+fn is_within_reach(one: Vec2, other: Vec2) -> Bool {
+  ((one - other).length() * 100).round() <= reach * 100
+}
+
+// The line that runs through one mark of one score. It's none if no other score joins that one.
+pub fn Network.line_through(self, number: Int, mark: Int) -> Score? {
+  stretch = @scores[number]
+  from = @anchor(number, stretch.first + mark)
+  behind = @legs_from(Leg { number, way: -1, from, to: stretch.end_toward(-1) })
+  ahead = @legs_from(Leg { number, way: 1, from, to: stretch.end_toward(1) })
+  if behind.size == 1 and ahead.size == 1 { return none }
+
+  middle = Leg { ..ahead[0], from: behind[0].to }
+  Score.along(@spliced(behind[1..].reversed().map(leg => leg.reversed()) + [middle] + ahead[1..]))
+}
+
+// Where two strokes overlap, it doesn't matter which is pressed. So the line is followed from their
+// join, and not from a loose end beside it.
+fn Network.anchor(self, number: Int, pressed: Int) -> Int {
+  place = @scores[number].place(pressed)
+  beside = @joins.first_where(join => {
+    join.onward.number == number
+      and is_within_reach(@scores[join.ending.number].nearest_step(place).1, place)
+  })
+
+  beside?.onward.from else pressed
+}
+
+// Follows one score after another, until one truly ends or they've come around in a ring.
+fn Network.legs_from(self, first: Leg) -> List<Leg> {
+  claim result.size > 0 and result[0].number == first.number
+  claim every join in @joins {
+    last = result[result.size - 1]
+    if join.ending.number == last.number and join.ending.way == last.way {
+      @way_on(last) is some((_, next)) and any leg in result { leg.number == next.number }
+    }
+  }
+
+  var legs: List<Leg> = [first]
+  loop {
+    last = legs.size - 1
+    (leave_at, next) = @way_on(legs[last]) else return legs
+    if legs.any(leg => leg.number == next.number) { return legs }
+    legs[last].to = leave_at
+    legs.push(next)
+  }
+}
+
+// The place to leave a leg, and the leg that comes next.
+fn Network.way_on(self, leg: Leg) -> (Int, Leg)? {
+  at_end =
+    @joins.first_where(join => join.ending.number == leg.number and join.ending.way == leg.way)
+  if at_end is some(join) { return (leg.to, join.onward) }
+  if not @scores[leg.number].has_place(leg.to) { return none }
+
+  // A stroke may overshoot a join, and end astray. Then the join is taken from its other side, so
+  // long as that leads farther.
+  forks = @joins.filter(join => {
+    (onward, overshoot) = (join.onward, Leg { ..leg, from: join.onward.from }.steps())
+    onward.number == leg.number
+      and onward.way != leg.way
+      and overshoot <= min(leg.steps(), join.ending.steps())
+  })
+
+  fork = try forks.min_by(join => join.turn)
+  (fork.onward.from, fork.ending.reversed())
+}
+
+// Makes one line of several legs, which keeps within reach of them. Its bends are then measured
+// like any other line's, so steps that add up to a curve are a bend too.
+fn Network.spliced(self, legs: [Leg]) -> List<Vec2> {
+  var places = List<Vec2>(), sidesteps = List<(Int, Vec2)>(), heading = Vec2.zero()
+  for leg in legs {
+    track = @scores[leg.number].with_curved_ends()
+    if places.last() is some(last) {
+      across = (heading + leg.heading_at(track, leg.from)).normalize_or_zero().perpendicular()
+      sidesteps.push((places.size, across * (track[leg.from] - last).dot(across)))
+    }
+
+    for k in 0..=leg.steps() { places.push(track[leg.from + k * leg.way]) }
+    heading = leg.heading_at(track, leg.to)
+  }
+
+  var line = eased(places, sidesteps)
+  for _ in 0..smoothing_passes { line = smoothed(line) }
+  line
+}
+
+// Each step sideways comes just before the place with its number. The line is drawn halfway over
+// from both sides.
+fn eased(places: [Vec2], sidesteps: [(Int, Vec2)]) -> List<Vec2> {
+  var shifts = List.filled(places.size, Vec2.zero())
+  for (after, sidestep) in sidesteps {
+    for i in max(after - easing_span, 0)..min(after + easing_span, places.size) {
+      share = 1 - (F32(i - after) + 0.5).abs() / F32(easing_span)
+      shifts[i] += sidestep * share * share * (if i < after { 0.5 } else { -0.5 })
+    }
+  }
+
+  List.filled_by(places.size, i => places[i] + shifts[i] * (reach / max(shifts[i].length(), reach)))
+}
