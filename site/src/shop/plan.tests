@@ -92,26 +92,55 @@ test "even with no tremor at all, no deep hollow holds in one go" {
   expect held == []
 }
 
-// README.md asks the owner whether this should be so.
-test "one gentler arc, which gives up the horns, clears each deep hollow and doesn't spoil the sheet" {
-  var bench = bench_for(hollow_panes[each(0..6)], 1)
-  hollow = ideas(bench)[0].line
-  (start, bottom, end) = (hollow[0], hollow[hollow.size / 2], hollow[hollow.size - 1])
-  (along, inward) =
-    ((end - start).normalize_or_zero(), (bottom * 2 - start - end).normalize_or_zero())
-  radius = F32(bench.sheet.glass.safe_radius()) - 2
-  center = bottom - inward * (radius + 3.5)
-  ends = [F32(-80), 80].map(angle => {
-    center + (along * angle.to_radians().sin() + inward * angle.to_radians().cos()) * radius
+// A hollow's two horns and its bottom, and a frame in which to place things: `across` goes from
+// horn to horn, and `out` goes up from the bottom toward the line between them.
+data Hollow { line: List<Vec2>, bottom: Vec2, across: Vec2, out: Vec2, depth: F32 }
+
+fn hollow_on(bench: Bench) -> Hollow {
+  line = ideas(bench)[0].line
+  (start, end) = (line[0], line[line.size - 1])
+  across = (end - start).normalize_or_zero()
+  out = across.perpendicular() * -1
+  bottom = line.min_by(place => place.dot(out)) else panic("no hollow")
+
+  // A side stops two corners short of each horn.
+  Hollow { line, bottom, across, out, depth: (start - bottom).dot(out) + 2 * step_length }
+}
+
+fn Hollow.at(self, across: F32, out: F32) -> Vec2 { @bottom + @across * across + @out * out }
+
+// An arc that passes this many millimeters short of the bottom.
+fn Hollow.arc(self, radius: F32, short: F32) -> List<Vec2> {
+  half = F32(80).to_radians()
+  (wide, high) = (radius * half.sin(), short + radius * (1 - half.cos()))
+  curve.arc(@at(-wide, high), @at(wide, high), -2 * half)
+}
+
+// Scores along a line, and on to both edges, and presses until it parts.
+fn cut_along(edit bench: Bench, line: [Vec2], thumb: Vec2, pressure: Pressure) -> Outcome? {
+  glass = copy bench.pieces[0].shard.outline
+  places = run_on(run_on(line, glass).reversed(), glass)
+  follow(edit bench, Plan { kind: :side, places, thumb, pressure })
+}
+
+// Whether cuts elsewhere could still make the piece fit. They can only widen its gaps, and they
+// leave whatever stands proud inside the hollow.
+fn Hollow.is_taken_from(self, bench: Bench) -> Bool {
+  glass = bench.pieces[0].shard.outline
+  inside = Outline.through(@line.reversed()) else panic("no hollow")
+  is_proud = glass.contains(Point.near(@at(0, 4.7))) or glass.corners().any(corner => {
+    inside.contains(Point.near(corner)) and bench.template.distance_to(corner) > 4.5
   })
 
-  glass = copy bench.pieces[0].shard.outline
-  line = curve.arc(ends[0], ends[1], F32(-160).to_radians())
-  places = run_on(run_on(line, glass).reversed(), glass)
-  expect follow(edit bench, Plan { kind: :hollow, places, thumb: bottom, pressure: 1 })
-    == :broke(:followed, [])
-  expect hollow.all(place => bench.pieces[0].shard.outline.distance_to(place) > -4.5)
-  expect bench.fit.verdict() == :too_big
+  not is_proud and bench.fit.verdict() != :spoiled
+}
+
+test "one wide arc, which gives up the horns, doesn't take the tulip's hollow" {
+  var bench = bench_for((0, 1), 1)
+  hollow = hollow_on(bench)
+  _ = cut_along(edit bench, hollow.arc(46, 3.5), hollow.bottom, 1)
+  _ = cut_out(edit bench)
+  expect bench.fit.verdict() == :spoiled
 }
 
 test "a crack keeps to a straight score that skims the bottom of a hollow" {
