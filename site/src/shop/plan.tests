@@ -1,5 +1,8 @@
+import shading { direction }
 import ../rules/designs
-import ../rules/fit { Verdict }
+import ../rules/fit { Fit, Verdict }
+import ../rules/glass { Glass }
+import ../rules/shapes { rectangle }
 
 fn follow(edit bench: Bench, plan: Plan) -> Outcome? {
   _ = bench.score(score.traced(plan.places))
@@ -141,6 +144,128 @@ test "one wide arc, which gives up the horns, doesn't take the tulip's hollow" {
   _ = cut_along(edit bench, hollow.arc(46, 3.5), hollow.bottom, 1)
   _ = cut_out(edit bench)
   expect bench.fit.verdict() == :spoiled
+}
+
+// The sheet is whole, or has been cut straight across the horns, so that a near edge helps the
+// most.
+fn sheet_for(number: (Int, Int), is_trimmed: Bool) -> Bench {
+  var bench = bench_for(number, 1)
+  hollow = hollow_on(bench)
+  if is_trimmed {
+    line = curve.arc(hollow.at(-10, hollow.depth), hollow.at(10, hollow.depth), 0)
+    expect cut_along(edit bench, line, line[7], 10) == :broke(:followed, [])
+  }
+
+  bench
+}
+
+test "no single arc takes a deep hollow, at any pressure" {
+  set_time_limit(10m)
+  sheet = sheet_for(each(hollow_panes), each(false, true))
+  (hollow, short) = (hollow_on(sheet), each(F32(0), 1.5, 3, 4.5))
+  for radius in 20..=70 by 2 {
+    for pressure in 1..=10 {
+      var bench = copy sheet
+      expect cut_along(edit bench, hollow.arc(F32(radius), short), hollow.bottom, pressure)
+        is some(:broke(_, _))
+      expect (radius, pressure, hollow.is_taken_from(bench)) == (radius, pressure, false)
+    }
+  }
+}
+
+// No press is lighter than this one, and the sheet's edge is as near as it could be without a break
+// having been in the hollow. A bend is rounded, which gives half a degree more.
+fn Hollow.tightest_arm(self, glass: Glass, short: F32, degrees: F32, way: F32) -> List<Vec2> {
+  var places = List<Vec2>(), at = vec2(0, short), heading = degrees
+  while at.y < @depth + 5 {
+    at += direction(heading.to_radians()) * vec2(way, 1) * 0.5
+    places.push(@at(at.x, at.y))
+    to_edge = max(@depth - 1 - at.y, 0)
+    edge_pull =
+      pull.edge_pull(rectangle(-300, -300, 300, 0), Point.near(vec2(0, -to_edge)), vec2(1, 0))
+    heading += (F32(glass.allows) + 0.5 + edge_pull) / pull.momentum(1) / 20
+  }
+
+  places + [@at(at.x, 150)]
+}
+
+fn Hollow.verdict_if_cut(self, bench: Bench, crack: [Vec2]) -> Verdict {
+  around = [@at(250, 150), @at(250, -250), @at(-250, -250), @at(-250, 150)]
+  piece = Outline.through(crack + around) else panic("no piece")
+  Fit(piece, bench.template).verdict()
+}
+
+// This covers every score and press at once. A crack that takes the hollow has to cross its middle
+// within 4.5 mm of the bottom, and can't turn more tightly from there than these do.
+test "even the tightest curve that any crack could follow leaves too little of a deep hollow's horns" {
+  set_time_limit(5m)
+  bench = bench_for(each(hollow_panes), 1)
+  (hollow, glass) = (hollow_on(bench), bench.sheet.glass)
+  for short in [F32(-4), -2, 0, 2, 4.5] {
+    for tilt in -40..=40 by 5 {
+      left = hollow.tightest_arm(glass, short, F32(-tilt), -1)
+      crack = left.reversed() + hollow.tightest_arm(glass, short, F32(tilt), 1)
+      expect (short, tilt, hollow.verdict_if_cut(bench, crack)) == (short, tilt, Verdict.spoiled)
+    }
+  }
+
+  (start, end) = (hollow.line[0], hollow.line[hollow.line.size - 1])
+  exact = [start + hollow.out * 100] + hollow.line + [end + hollow.out * 100]
+  expect hollow.verdict_if_cut(bench, exact) == :too_big
+}
+
+// Traces the hollow in straight strokes of 6 mm, which begin this many places apart. If they turn
+// by only a `share` of what the hollow does, steps sideways make up the rest.
+fn Hollow.trace_in_strokes(self, edit bench: Bench, spacing: Int, share: F32) {
+  glass = copy bench.pieces[0].shard.outline
+  places = run_on(run_on(@line, glass).reversed(), glass).reversed()
+  for i in 0..places.size - 4 by spacing {
+    chord = places[i + 4] - places[i]
+    along = @across.rotate(direction(angle_between(@across, chord) * share))
+    _ = bench.score(score.traced([places[i], places[i] + along * chord.length()]))
+  }
+}
+
+test "short strokes don't take a deep hollow in one go, whether they turn or step around it" {
+  set_time_limit(10m)
+  var sheet = sheet_for(each(hollow_panes), each(false, true))
+  hollow = hollow_on(sheet)
+  (spacing, share) = each((4, F32(1)), (2, F32(1)), (2, F32(0.7)), (1, F32(0.5)))
+  hollow.trace_in_strokes(edit sheet, spacing, share)
+  for thumb in [hollow.line[5], hollow.line[hollow.line.size / 3], hollow.bottom] {
+    for pressure in 1..=10 {
+      var bench = copy sheet
+      while bench.press(thumb, pressure) and bench.finish_crack() == :stalled {}
+      expect bench.sheet.pieces.size > sheet.sheet.pieces.size and not hollow.is_taken_from(bench)
+    }
+  }
+}
+
+// The wheel wags from side to side as it goes. That's smoothed away, and leaves short steps.
+fn wagging(line: [Vec2], across: Vec2) -> List<Vec2> {
+  var stroke = score.Stroke(line[0]), places: List<Vec2> = [line[0]], side: F32 = 1
+  for i in 1..line.size {
+    along = line[i] - line[i - 1]
+    room = min(F32(84).to_radians() - angle_between(across, along).abs(), 0.9)
+    while (line[i] - stroke.wheel).dot(along) > 0 and not stroke.has_lifted {
+      side = -side
+      places.push(
+        stroke.wheel + along.normalize_or_zero().rotate(direction(max(room, 0) * side)) * 5.6
+      )
+      stroke.pull_to(places[places.size - 1])
+    }
+  }
+
+  places
+}
+
+test "a wagging hand doesn't take a deep hollow in one go" {
+  var bench = sheet_for(each(hollow_panes), each(false, true))
+  (hollow, glass) = (hollow_on(bench), copy bench.pieces[0].shard.outline)
+  places = wagging(run_on(run_on(hollow.line, glass).reversed(), glass).reversed(), hollow.across)
+  expect follow(edit bench, Plan { kind: :hollow, places, thumb: hollow.bottom, pressure: 1 })
+    is some(:broke(:ran_away, _))
+  expect not hollow.is_taken_from(bench)
 }
 
 test "a crack keeps to a straight score that skims the bottom of a hollow" {
