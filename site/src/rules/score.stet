@@ -105,7 +105,11 @@ pub fn bend_at(track: [Vec2], i: Int) -> Bend {
   span = min(bend_span, min(i, track.size - 1 - i))
   if span == 0 { return 0 }
   turn = angle_between(track[i] - track[i - span], track[i + span] - track[i]).to_degrees()
-  centimeters = F32(span) * step_length / 10
+
+  // Smoothing or a join can leave steps of any length, and short ones would hide a tight curve.
+  var length: F32 = 0
+  for k in i - span..i + span { length += (track[k + 1] - track[k]).length() }
+  centimeters = max(length / 2, 1e-3) / 10
   (turn / centimeters).round().to_int_clamped(-360, 360)
 }
 

@@ -35,6 +35,12 @@ test "every mark on a circle has its bend, wherever it is and whichever way it f
   }
 }
 
+test "a circle has the same bend, however far apart its places are" {
+  spacing = each(F32(0.3), 0.9, 1.5, 2.4)
+  track = List.filled_by(20, k => direction(F32(k) * spacing / 19.1) * 19.1)
+  expect middle_bend(Score.along(track)) == 30
+}
+
 test "a kink is spread over 6 mm on each side" {
   track = List.filled_by(
     21,
