@@ -6,11 +6,6 @@ A sheet of colored glass lies on a light box, over the pattern for one pane of a
     stet test    # runs the tests, some of them in Chromium
     stet prove   # proves the claims
 
-## Questions for the owner
-1. **Should every deep hollow force bites?** A crack can't follow one in one go. But one wider arc, which gives up the horns, clears each of the six to within the limits for accepting a piece. And sky glass holds all four of Moonrise's hollows as they're drawn. Closing both would take tighter hollows and stricter limits, which would also refuse more of a beginner's pieces.
-2. **Should the windows outlast a reload?** Nothing is saved now, so she loses every pane that she has cut.
-3. **Is where she presses part of "the same score and pressure"?** It's taken to be, since a crack that comes to a tight bend from the other side runs away in another direction. The alternative is to open every score at its middle.
-
 ## What you can do
 - **Watch.** An apprentice cuts until you touch the bench. She tries her first deep inward curve in one go, spoils the sheet, and then takes it in bites. Left alone, she finishes all three windows.
 - **Score** by dragging, from edge to edge, in one stroke or several. The score is yellow where it bends more than the glass allows. The wheel lifts rather than double back.
@@ -20,7 +15,9 @@ A sheet of colored glass lies on a light box, over the pattern for one pane of a
 - **Hint** shows a cut that has been tried and held, and rings the place to press it. If it asks for quick taps, it holds for any of up to half a second. Offcuts can be scored and broken too.
 - **Use only a keyboard,** if you like. Keys slide, turn and bend a ruler, score along it, and press at its middle. The help lists them.
 
-The teacher has already set two fifths of each window. Nothing is saved, so a reload starts afresh.
+The teacher has already set two fifths of each window.
+
+**A limit:** nothing is saved, so a reload loses every pane that you've cut.
 
 ## The rules that it keeps
 Outlines and cracks are kept in whole hundredths of a millimeter, so areas and crossings are exact.
@@ -42,15 +39,15 @@ A turn at a join is a bend like any other, and turns yellow once the stroke is l
 - *Proved:* a crack is given the line through the score that's opened, on its own piece. It follows that point for point, until the line bends more than the glass on the bench allows, or ends, or an edge is in the way. Of the scores that were found to carry on from an end, the one that turns least is taken, and then the older. Strokes are followed until one ends with none of those, or they come around in a ring. Moving a score or cutting it short never changes its bends. What can be seen and pressed of it is cut short only where it leaves the piece or fades out at its edge.
 - *Only tested:* which scores carry on from an end, making one line of them, and showing its yellow. So are that the wheel follows the hand, the formula for a bend, how near an edge a score fades, that a score isn't lost when it's made or its piece breaks, and that a press opens the nearest one. A curve that's drawn in two strokes may bend 2 degrees a centimeter more at the join than it would in one.
 
-**Deep inward curves have to be taken in several shallow bites.** How deep that is depends on the glass.
+**In a pane's own glass, a deep hollow takes several bites.** No piece is accepted unless at least two breaks took glass from inside it, whatever the scores, the presses and the order of the cuts. A deep hollow turns inward by over 100 degrees, and more sharply than any glass allows. The Tulip has one in each violet pane, and Moonrise has one in the hill, around its lit doorway. Every other hollow of over 70 degrees holds as it's drawn. A kinder glass may hold a deep one in one go.
 - *Proved:* more than 20 mm from every corner of its piece's outline, a crack never follows a bend that's over one and a half times what its glass allows, however lightly it's pressed. Those corners are about 1.5 mm apart.
-- *Only tested:* what happens at a lesser bend or a nearer edge, and so that bites work. Six panes have a deep hollow. In its own glass, with or without a tremor, each spoils the sheet at every pressure if it's scored in one go, and comes out in bites. There are two ways around that, which are in the first question above.
+- *Only tested:* the rule itself, and that bites work. One test lays the tightest curve that a crack could follow through each deep hollow, from a range of places and headings, and finds the piece spoiled. Others try single arcs, short strokes and a wagging hand, on a whole sheet and on one that's cut across the horns.
 
-**A piece is accepted if it stands no more than 4.5 mm proud of its pattern, and falls short by no more than 12 mm at any place and 2.5 mm on average.** That's measured at each corner of the two outlines.
-- *Proved:* the verdict goes by those three figures, so long as each distance is a number. They're about the piece that's being kept, as it is now, and the pattern of the pane that's being cut. When the bench is cleared, that piece goes into that pane as it is if it fits. Otherwise that pane doesn't change, and no other pane ever does.
-- *Only tested:* choosing which part of a break to keep, and working out a distance and an average. Each limit is tried on both sides, to a hundredth of a millimeter.
+**A piece is accepted if it stands no more than 4.5 mm proud of its pattern, and falls short by no more than 12 mm at any place and 2.5 mm on average. In a deep hollow and at its horns, it may fall short by only 4.5 mm.** If that's why a piece is refused, the page says so. The verdict goes by shape alone, whatever the glass, and is measured at each corner of the two outlines.
+- *Proved:* the verdict goes by those four figures, so long as each distance is a number. They're about the piece that's being kept, as it is now, and the pattern of the pane that's being cut. When the bench is cleared, that piece goes into that pane as it is if it fits. Otherwise that pane doesn't change, and no other pane ever does.
+- *Only tested:* choosing which part of a break to keep, finding a deep hollow's corners, and working out a distance and an average. Each limit is tried on both sides, to a hundredth of a millimeter.
 
-**The same score and pressure on the same sheet always give the same break,** when it's pressed in the same place.
+**The same score and pressure on the same sheet always give the same break.** Where she presses is part of "the same pressure".
 - *Checked by the compiler:* nothing in the workshop can use a clock, random numbers or anything else from outside. That covers turning a drag into a score, choosing what a press opens, running the crack and dividing the piece. It gets only the visitor's commands, and how much time has passed.
 - *Only tested:* that the frame rate, and the time between cuts, make no difference. Steering uses floats, and no two browsers have been compared.
 

@@ -1,4 +1,5 @@
 // What the page says about the state of the workshop.
+import ./rules/fit { most_short_in_hollow }
 import ./rules/glass { Glass }
 import ./rules/sheet { Tally }
 import ./shop/apprentice { Apprentice }
@@ -130,6 +131,7 @@ fn verdict_on(shop: Workshop) -> Text {
   fit = shop.bench.fit
   match fit.verdict() {
     :fits => "The piece fits."
+    :spoiled if not fit.is_too_small() => "It's over {most_short_in_hollow} mm short in the deep hollow or at a horn. Take a new sheet, and go in by bites."
     :spoiled =>
       "The piece is too small for its pattern now. Take a new sheet, or play with this one."
     :too_big => "The glass still stands {fit.proud.to_fixed(0)} mm proud of the pattern."

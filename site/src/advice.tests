@@ -1,5 +1,5 @@
 import random
-import shading { Vec2, direction }
+import shading { Vec2, direction, vec2 }
 import ./shop/plan { Plan, hollow_panes }
 
 fn score_along(edit studio: Studio, cut: Plan) {
@@ -58,22 +58,26 @@ fn on_sheet(place: (Int, Int), sheet: Int) -> Studio {
   studio
 }
 
-// She gives these quick taps in turn, this far from the middle of the ring. Each is counted in the
-// page's steps, which are a sixtieth of a second.
+// She holds her thumb down for each of these times in turn. They're counted in the page's steps,
+// which are a sixtieth of a second.
+fn tap_until_parted(edit studio: Studio, taps: [Int], thumb: Vec2) {
+  var count = 0
+  while count == 0 or studio.shop.bench.breaking is not none {
+    studio.obey(:put_down(thumb))
+    for _ in 0..taps[count % taps.size] { studio.step(1.0 / 60) }
+    studio.obey(:lift)
+    while studio.shop.bench.is_cracking() { studio.step(0.05) }
+    count += 1
+  }
+}
+
+// If it asks for quick taps, she gives these. She presses this far from the middle of the ring.
 fn follow_hint(edit studio: Studio, taps: [Int], aside: Vec2 = Vec2.zero()) {
   studio.obey(:hint)
   :offered(cut) = copy studio.hint else panic("no hint")
   is_quick = advice_for(studio).tip.contains("quick taps")
   score_along(edit studio, cut)
-  var count = 0
-  while count == 0 or studio.shop.bench.breaking is not none {
-    studio.obey(:put_down(cut.thumb + aside))
-    for _ in 0..(if is_quick { taps[count % taps.size] } else { 60 }) { studio.step(1.0 / 60) }
-    studio.obey(:lift)
-    while studio.shop.bench.is_cracking() { studio.step(0.05) }
-    count += 1
-  }
-
+  tap_until_parted(edit studio, if is_quick { taps } else { [60] }, cut.thumb + aside)
   expect advice_for(studio).headline == "A clean break." and not is_spoiled(studio.shop)
 }
 
@@ -100,4 +104,26 @@ test "the hints cut every pane with taps of any length up to half a second, anyw
       follow_hint(edit studio, taps, direction(F32(dice.float() * 7.0)) * F32(dice.float() * 6.0))
     }
   }
+}
+
+// ## Deep hollows
+
+test "she's told when it's only a deep hollow's limit that spoils her piece" {
+  tips = [F32(5), 20].map(loss => {
+    var studio = on_sheet((2, 4), 1)
+
+    // She cuts straight along the shore, but inside the line.
+    pane = copy studio.shop.panel().panes[4]
+    places =
+      [F32(-190), 130].map(x => (vec2(x, 130 - loss) - pane.center).rotate(direction(-pane.turn)))
+    score_along(edit studio, Plan { kind: :side, places, thumb: Vec2.zero(), pressure: 10 })
+    tap_until_parted(edit studio, [60], places[0].mix(places[1], 0.5))
+    expect is_spoiled(studio.shop)
+    advice_for(studio).tip
+  })
+
+  expect tips == [
+    "It's over 4.5 mm short in the deep hollow or at a horn. Take a new sheet, and go in by bites.",
+    "The piece is too small for its pattern now. Take a new sheet, or play with this one.",
+  ]
 }

@@ -68,7 +68,7 @@ pub view Help(on.close) {
       </li>
       <li>
         <b>"Take bites. "</b>
-        "Cut a deep inward curve as several shallow arcs. A near edge on the inside helps the crack to turn."
+        "Cut a deep inward curve as several shallow arcs. A near edge on the inside helps the crack to turn. Keep its horns, since little may be missing there."
       </li>
       <li>
         <b>"Glaze. "</b>

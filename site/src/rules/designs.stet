@@ -3,6 +3,8 @@ import ./curve { Curve, from }
 import ./glass { Glass }
 import ./pattern { Design, Spot }
 
+// A deep hollow is a U, with a radius of 20 mm and a depth of 32. A wider or a shallower one could
+// be had in one break, and a tighter one would take very thin bites.
 pub fn all() -> List<Design> { [tulip(), sunrise(), moon()] }
 
 fn spot(x: F32, y: F32, glass: Glass) -> Spot { Spot { x, y, glass } }
@@ -25,7 +27,7 @@ fn tulip() -> Design {
     from(-140, 22).to(-40, 141, turn: -55),
     from(-180, -74).to(-78, -68, turn: 30),
     from(-58, -2).to(-92, 38),
-    from(-180, 80).to(-180, 128, turn: 165),
+    from(-180, 81.5).to(-164.5, 84.3).to(-164.5, 123.7, turn: 160).to(-180, 126.5),
     from(-102, 103).to(-116, 152, turn: -15),
     from(-60, 140).to(-70, 221, turn: 20),
   ])
@@ -81,42 +83,43 @@ fn moon() -> Design {
     from(-180, 130).to(180, 130),
     from(-180, 60).to(50, 130, turn: 55),
     from(-24, 78).to(180, 50, turn: 50),
-    from(-84, 54).to(-104, 130, turn: -25),
+    from(-96, 52).to(-116, 130, turn: -25),
     from(80, 40).to(104, 130, turn: 25),
     from(-24, 130).to(-62, 220, turn: -25),
     from(24, 130).to(62, 220, turn: 25),
+    from(-86.5, 130).to(-83.7, 114.5).to(-44.3, 114.5, turn: 160).to(-41.5, 130),
   ]
   crescent = [
-    from(112, -201).to(32, -160).to(32, -80, turn: -265).to(180, -70, turn: -25),
-    from(32, -160).to(32, -80, turn: -160),
-    from(32, -160).to(32, -80, turn: 95),
-    from(-14, -174).to(-30, -238, turn: 20),
-    from(-58, -128).to(-156, -151, turn: -25),
+    from(112, -201).to(20, -175).to(20, -65, turn: -227).to(180, -70, turn: -25),
+    from(20, -175).to(20, -65, turn: -133),
+    from(20, -175).to(20, -65, turn: 133),
+    from(-18, -178).to(-30, -238, turn: 20),
+    from(-63, -128).to(-156, -151, turn: -25),
   ]
   cloud = [
     from(-180, -10)
-      .to(-116, -14, turn: 140)
-      .to(-52, -22, turn: 150)
-      .to(4, 4, turn: 130)
+      .to(-116, -20, turn: 85)
+      .to(-48, -24, turn: 90)
+      .to(4, 4, turn: 78)
       .to(180, -12, turn: -20),
     from(-180, 22).to(4, 4, turn: -25),
-    from(-116, -14).to(-110, 30),
-    from(-52, -22).to(-58, 22),
-    from(-116, -14).to(-126, -148, turn: 20),
-    from(-52, -22).to(-32, -73, turn: -20),
-    from(80, 41).to(82, -68, turn: 25),
+    from(-116, -20).to(-110, 30),
+    from(-48, -24).to(-58, 22),
+    from(-116, -20).to(-126, -148, turn: 20),
+    from(-48, -24).to(-28, -66, turn: -20),
+    from(80, 41).to(82, -58, turn: 25),
     from(-24, 78).to(-22, 13),
-    from(50, -122).to(172, -116, turn: 25),
+    from(55, -122).to(172, -116, turn: 25),
   ]
   spots = [
     spot(-30, -120, :opal), spot(20, -120, :cobalt), spot(-90, 5, :opal), spot(-80, -80, :violet),
-    spot(-40, 100, :emerald), spot(0, 180, :amber), spot(110, -160, :cobalt),
+    spot(-20, 100, :emerald), spot(0, 180, :amber), spot(110, -160, :cobalt),
     spot(20, -200, :violet), spot(50, 80, :lime), spot(-110, 180, :cobalt), spot(-150, 0, :sky),
     spot(20, -40, :violet), spot(-80, -180, :cobalt), spot(60, 25, :flame),
     spot(140, 90, :emerald), spot(-25, -10, :sky), spot(130, -30, :ruby),
     spot(-150, -80, :violet), spot(-140, 90, :lime), spot(-100, 40, :flame),
     spot(110, 180, :cobalt),
-    spot(130, 20, :amber), spot(150, -90, :violet),
+    spot(130, 20, :amber), spot(150, -90, :violet), spot(-64, 120, :amber),
   ]
   Design { title: "Moonrise", leads: land[..] + crescent + cloud, spots }
 }

@@ -1,6 +1,7 @@
 // How a piece compares with its pattern. All distances are in millimeters.
 import shading { Vec2 }
 import ./outline { Outline }
+import ./side { deep_corners }
 
 // The lead can take up this much extra glass.
 pub const most_proud: F32 = 4.5
@@ -8,6 +9,9 @@ pub const most_proud: F32 = 4.5
 // A piece may lose the tip of a point, or be a little small all around, and still be used.
 const most_short: F32 = 12
 const most_short_on_average: F32 = 2.5
+
+// One wide curve could clear a deep hollow if it gave up the horns, so there it may lose less.
+pub const most_short_in_hollow: F32 = 4.5
 
 pub type Verdict = too_big | fits | spoiled
 
@@ -19,7 +23,8 @@ pub table Grade | words: Str {
 
 // `gaps` says how far outside the glass each corner of the pattern is, and is negative where the
 // glass covers it. `proud` is the farthest that the glass sticks out, which it does at `proudest`.
-pub data Fit { gaps: List<F32>, proud: F32, proudest: Vec2 }
+// `hollow_gaps` has the gaps at just those corners that are in a deep hollow or at its horns.
+pub data Fit { gaps: List<F32>, proud: F32, proudest: Vec2, hollow_gaps: List<F32> }
 
 pub fn Fit.new(piece: Outline, template: Outline) -> Fit {
   claim result.is_of(piece, template)
@@ -30,13 +35,19 @@ pub fn Fit.new(piece: Outline, template: Outline) -> Fit {
     if distance > proud { (proud, proudest) = (distance, corner) }
   }
 
-  Fit { gaps: template.corners().map(corner => piece.distance_to(corner)), proud, proudest }
+  Fit {
+    gaps: template.corners().map(corner => piece.distance_to(corner)),
+    proud,
+    proudest,
+    hollow_gaps: deep_corners(template).map(corner => piece.distance_to(corner)),
+  }
 }
 
 // Whether every corner of this piece and this pattern has been measured against the other.
 pub spec fn Fit.is_of(self, piece: Outline, template: Outline) -> Bool {
   @gaps.size == template.edges.size
     and (every i, side in template.edges { identical(@gaps[i], piece.distance_to(side.from.at())) })
+    and identical(@hollow_gaps, deep_corners(template).map(corner => piece.distance_to(corner)))
     and (every side in piece.edges { not template.distance_to(side.from.at()) > @proud })
     and (@proud == 0 or any side in piece.edges { template.distance_to(side.from.at()) == @proud })
 }
@@ -49,15 +60,23 @@ fn Fit.average_short(self) -> F32 { @average(gap => max(gap, 0)) }
 
 pub fn Fit.verdict(self) -> Verdict {
   // The figures are written out here, as README.md gives them, so that a slip in a constant shows.
-  spec is_too_small = (any gap in @gaps { gap > 12 }) or @average_short() > 2.5
+  spec is_spoiled = (any gap in @gaps { gap > 12 })
+    or @average_short() > 2.5
+    or (any gap in @hollow_gaps { gap > 4.5 })
   claim if every gap in @gaps { not gap.is_nan() } {
-    (result == :spoiled) == is_too_small
-      and (result == :too_big) == (not is_too_small and @proud > 4.5)
+    (result == :spoiled) == is_spoiled and (result == :too_big) == (not is_spoiled and @proud > 4.5)
   }
 
-  if @short() > most_short or @average_short() > most_short_on_average { return :spoiled }
+  if @is_too_small() or @is_hollow_too_wide() { return :spoiled }
   if @proud > most_proud { :too_big } else { :fits }
 }
+
+// This is by the limits that hold everywhere.
+pub fn Fit.is_too_small(self) -> Bool {
+  @short() > most_short or @average_short() > most_short_on_average
+}
+
+fn Fit.is_hollow_too_wide(self) -> Bool { @hollow_gaps.any(gap => gap > most_short_in_hollow) }
 
 pub fn Fit.grade(self) -> Grade {
   error = @average(gap => gap.abs())

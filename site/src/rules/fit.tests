@@ -62,9 +62,39 @@ test "a piece may fall short by 2.5 mm on average, and no more" {
   expect Fit(disc(37.49), disc(40)).verdict() == :spoiled
 }
 
-fn with_gaps(gaps: [F32]) -> Verdict { Fit { gaps, proud: 0, proudest: Vec2.zero() }.verdict() }
+fn with_gaps(gaps: [F32]) -> Verdict {
+  Fit { gaps, proud: 0, proudest: Vec2.zero(), hollow_gaps: [] }.verdict()
+}
 
 test "the average is over the whole pattern, and counts spare glass as no gap" {
   expect with_gaps([10, 0, -4, -4]) == :fits
   expect with_gaps([10, 0.01, -4, -4]) == :spoiled
+}
+
+// ## In a deep hollow
+
+// A block with a U in its top, whose round end has this radius and is centered at (0, 16). Its top
+// is at this height, and its right side is this far across.
+fn notched(radius: F32, top: F32 = 0, right: F32 = 90) -> Outline {
+  hollow = [vec2(-radius, top)]
+    + List.filled_by(
+      41,
+      k => vec2(0, 16) + shading.direction((180 - F32(k) * 4.5).to_radians()) * radius,
+    )
+    + [vec2(radius, top)]
+  polygon([vec2(-90, top)] + hollow + [vec2(right, top), vec2(right, 140), vec2(-90, 140)])
+}
+
+test "in a deep hollow or at its horns, a piece may fall short by 4.5 mm, and no more" {
+  expect Fit(notched(24.48), notched(20)).verdict() == :fits
+  expect Fit(notched(24.52), notched(20)).verdict() == :spoiled
+  expect Fit(notched(20, top: 4.5), notched(20)).verdict() == :fits
+  expect Fit(notched(20, top: 4.51), notched(20)).verdict() == :spoiled
+}
+
+test "the rest of that pattern, and a gentle hollow, have the usual limits" {
+  expect Fit(notched(20, right: 82), notched(20)).verdict() == :fits
+  expect Fit(notched(46), notched(40)).verdict() == :fits
+  expect (Fit(notched(15.6), notched(20)).verdict(), Fit(notched(15.4), notched(20)).verdict())
+    == (:fits, :too_big)
 }

@@ -5,7 +5,8 @@ import ../rules/curve
 import ../rules/edge { Point, step_length }
 import ../rules/outline { Outline, square_centimeter }
 import ../rules/pull { Pressure }
-import ../rules/score { angle_between }
+import ../rules/score
+import ../rules/side { Side, sides_of }
 import ./bench { Bench, Outcome }
 import ./hand
 
@@ -18,15 +19,12 @@ pub type Kind = side | hollow | bite | nibble
 // The hand passes through `places`, and then presses at `thumb`.
 pub data Plan { kind: Kind, places: List<Vec2>, thumb: Vec2, pressure: Pressure }
 
-// A stretch of the pattern between two corners. `turn` is in degrees, and is negative in a hollow.
-data Side { places: List<Vec2>, turn: F32, is_cut: Bool }
-
 // A line to score along, before it's carried on to the edges of the glass.
 pub data Idea { kind: Kind, line: List<Vec2> }
 
 // The boldest come first. Hollows are cut while there's still plenty of glass to hold their horns.
 pub fn ideas(bench: Bench) -> List<Idea> {
-  var sides = sides_of(bench).filter(side => not side.is_cut)
+  var sides = sides_of(bench.template).filter(side => not is_cut(side, bench))
   sides.sort_by(side => (side.turn > -60, -side.places.size))
   sides.flat_map(side => if side.turn < -20 { bites(side) } else { slices(side) }) + nibbles(bench)
 }
@@ -54,40 +52,45 @@ fn Plan.is_safe(self, bench: Bench) -> Bool {
   true
 }
 
-fn sides_of(bench: Bench) -> List<Side> {
-  corners = bench.template.corners()
-  count = corners.size
-  is_sharp = List.filled_by(count, i => turn_at(corners, i, 2).abs() > 14)
-  first = is_sharp.find(true) else 0
-  var sides = List<Side>(), side = Side { places: [], turn: 0, is_cut: true }
-  for k in 1..=count {
-    i = (first + k) % count
-    if is_sharp[i] {
-      sides.push(replace(edit side, Side { places: [], turn: 0, is_cut: true }))
-    } else {
-      side.places.push(corners[i])
-      side.turn += turn_at(corners, i, 1)
-      side.is_cut = side.is_cut and bench.fit.gaps[i] > -2.5
-    }
+fn is_cut(side: Side, bench: Bench) -> Bool {
+  gaps = bench.fit.gaps
+  List.filled_by(side.places.size, k => gaps[(side.first + k) % gaps.size]).all(gap => gap > -2.5)
+}
+
+// The whole hollow, and then shallower and shallower lines between its two horns.
+fn bites(side: Side) -> List<Idea> {
+  if not side.is_deep_hollow() {
+    return [Idea { kind: :side, line: side.places }] + arcs(side.places, side.turn, 8)
   }
 
-  sides.filter(found => found.places.size >= 4)
+  // Its horns have to be kept, and a side stops two steps short of them.
+  (places, last) = (side.places, side.places.size - 1)
+  line = [places[0] * 3 - places[1] * 2] + places + [places[last] * 3 - places[last - 1] * 2]
+
+  // It's deeper than any arc, so the last bites are between the deepest arc and the hollow itself.
+  round = curve.arc(line[0], line[line.size - 1], side.turn.to_radians())
+  deep = List.filled_by(8, k => Idea { kind: :bite, line: blend(places, round, F32(k + 1) / 8) })
+  [Idea { kind: :hollow, line: places }] + deep + arcs(line, side.turn, 12)
 }
 
-fn turn_at(ring: [Vec2], i: Int, span: Int) -> F32 {
-  (before, after) = (ring[(i + ring.size - span) % ring.size], ring[(i + span) % ring.size])
-  angle_between(ring[i] - before, after - ring[i]).to_degrees()
-}
-
-// The whole hollow, and then shallower and shallower arcs between its two horns.
-fn bites(side: Side) -> List<Idea> {
-  (start, end) = (side.places[0], side.places[side.places.size - 1])
-  whole = Idea { kind: if side.turn < -100 { :hollow } else { :side }, line: side.places }
-  shallower = List.filled_by(8, k => {
-    Idea { kind: :bite, line: curve.arc(start, end, (side.turn * F32(7 - k) / 8).to_radians()) }
+fn arcs(line: [Vec2], turn: F32, count: Int) -> List<Idea> {
+  List.filled_by(count, k => Idea {
+    kind: :bite,
+    line: curve.arc(
+      line[0],
+      line[line.size - 1],
+      (turn * F32(count - 1 - k) / F32(count)).to_radians(),
+    ),
   })
+}
 
-  [whole] + shallower
+// A line that's this `share` of the way from one to the other.
+fn blend(one: [Vec2], other: [Vec2], share: F32) -> List<Vec2> {
+  List.filled_by(one.size, i => {
+    along = F32(i * (other.size - 1)) / F32(one.size - 1)
+    step = along.to_int_clamped(0, other.size - 2)
+    one[i].mix(other[step].mix(other[step + 1], along - F32(step)), share)
+  })
 }
 
 // The whole of an outward curve, and then shorter and shorter parts of it.
@@ -119,7 +122,13 @@ fn nibbles(bench: Bench) -> List<Idea> {
 pub fn Idea.plan(self, bench: Bench) -> Plan? {
   glass = bench.pieces[0].shard.outline
   line = run_on(run_on(@line, glass).reversed(), glass)
-  places = line.map(place => place + tremor(place, bench.sheet.seed))
+  is_careful = @kind is :hollow | :bite
+  places = if is_careful {
+    line
+  } else {
+    line.map(place => place + tremor(place, bench.sheet.seed))
+  }
+
   longest = try score.traced(places).on(glass).max_by(stretch => stretch.marks.size)
   Plan {
     kind: @kind,
@@ -141,7 +150,7 @@ fn run_on(line: [Vec2], glass: Outline) -> List<Vec2> {
   places
 }
 
-// No hand is perfectly steady.
+// A hand wanders a little. A bite has no bend to spare for that.
 fn tremor(place: Vec2, seed: u32) -> Vec2 {
   at = place / 55 + F32(seed % 500) * 3 + 10
   (vec2(noise(at), noise(at + 37)) - 0.5) * 3.4

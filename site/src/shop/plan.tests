@@ -2,7 +2,10 @@ import shading { direction }
 import ../rules/designs
 import ../rules/fit { Fit, Verdict }
 import ../rules/glass { Glass }
+import ../rules/score { angle_between }
 import ../rules/shapes { rectangle }
+import ../rules/side { deep_corners }
+import ./panel { Panel }
 
 fn follow(edit bench: Bench, plan: Plan) -> Outcome? {
   _ = bench.score(score.traced(plan.places))
@@ -46,7 +49,7 @@ test "the tulip's deep hollow can't be taken in one go, so it's taken in bites" 
 // ## Deep hollows
 
 // Each is the number of a window, and of a pane in it.
-pub const hollow_panes = [(0, 1), (0, 15), (2, 0), (2, 3), (2, 11), (2, 17)]
+pub const hollow_panes = [(0, 1), (0, 15), (2, 4)]
 
 fn bench_for(number: (Int, Int), seed: u32) -> Bench {
   pane = designs.all()[number.0].panes()[number.1]
@@ -65,8 +68,33 @@ test "the tests below leave out no pane that has a deep hollow" {
   expect found == hollow_panes
 }
 
+// Any that's between the two would be too tight to hold, and yet too wide to force bites.
+test "every other hollow that turns by over 70 degrees holds as it's drawn, at the hardest press" {
+  var count = 0
+  for pane in designs.all().flat_map(design => design.panes()) {
+    for side in sides_of(pane.template) {
+      if side.turn > -70 or side.is_deep_hollow() { continue }
+      var bench = Bench(pane.template, pane.glass, 1)
+      expect cut_along(edit bench, side.places, side.places[side.places.size / 2], 10)
+        == :broke(:followed, [])
+      count += 1
+    }
+  }
+
+  expect count >= 4
+}
+
+test "the tulip and the moonrise each leave her a deep hollow to cut" {
+  panel = Panel(designs.all()[each(0, 2)])
+  expect List
+    .filled_by(panel.panes.size, k => k)
+    .any(
+      pane => panel.glazed[pane] is none and not deep_corners(panel.panes[pane].template).is_empty()
+    )
+}
+
 test "every deep hollow spoils its sheet in one go, at every pressure, and comes out in bites" {
-  var bench = bench_for(hollow_panes[each(0..6)], each(1, 2, 3, 500))
+  var bench = bench_for(each(hollow_panes), each(1, 2, 3, 500))
   boldest = ideas(bench)[0].plan(bench) else panic("no plan")
   expect boldest.kind == :hollow
   for pressure in 1..=10 {
@@ -270,8 +298,11 @@ test "a wagging hand doesn't take a deep hollow in one go" {
 
 test "a crack keeps to a straight score that skims the bottom of a hollow" {
   var bench = bench_for((0, 1), 1)
+  hollow = hollow_on(bench)
   for _ in 0..3 { _ = follow(edit bench, best(bench) else panic("no plan")) }
-  (bottom, along) = (vec2(-32.512, 0.248), vec2(0.91275, 0.40851))
+  edge = bench.pieces[0].shard.outline.corners().min_by(corner => (corner - hollow.bottom).length())
+    else panic("no corners")
+  (bottom, along) = (edge - hollow.out * 0.15, hollow.across)
   expect -0.3 < bench.pieces[0].shard.outline.distance_to(bottom) < 0
 
   places: List<Vec2> = [bottom - along * 280, bottom + along * 280]
