@@ -46,6 +46,12 @@ test "the tulip's deep hollow can't be taken in one go, so it's taken in bites" 
   expect cut_out(edit bench).count(kind => kind == :bite) >= 2
 }
 
+test "the hints don't give up on the sun, when its two corners are left equally proud" {
+  var bench = bench_for((1, 1), 7)
+  _ = cut_out(edit bench)
+  expect bench.fit.verdict() == :fits
+}
+
 // ## Deep hollows
 
 // Each is the number of a window, and of a pane in it.
