@@ -167,6 +167,10 @@ pub fn Plan.try_out(self, bench: Bench) -> Prospect {
   (before, after) = (bench.fit, trial.fit)
   if after.verdict() == :spoiled or after.short() > max(before.short() + 0.5, 5) { return :harmful }
   removed = bench.pieces[0].shard.outline.area() - trial.pieces[0].shard.outline.area()
-  if removed < square_centimeter / 2 and after.proud > before.proud - 0.5 { return :useless }
+
+  // It's worth taking off the proudest nub, even if another stands just as proud.
+  is_nub_gone = trial.pieces[0].shard.outline.distance_to(before.proudest) > 0.5
+  is_less_proud = is_nub_gone or after.proud <= before.proud - 0.5
+  if removed < square_centimeter / 2 and not is_less_proud { return :useless }
   if outcome is some(:broke(:ran_away, _)) { :strays } else { :good }
 }
