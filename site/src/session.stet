@@ -56,7 +56,7 @@ pub fn play(canvas: HTMLCanvasElement) {
       unspent -= step_seconds
     }
 
-    make_sounds(studio.shop, hand_before, news_time_before)
+    if studio.asking is none { make_sounds(studio.shop, hand_before, news_time_before) }
     latest = Status(studio)
     if @status != latest { @status = latest }
 
