@@ -1,5 +1,5 @@
 import ../rules/score { traced }
-import ../rules/shapes { rectangle }
+import ../rules/shapes { arc, rectangle }
 import ./shard { is_drawn_whole }
 
 // The pattern is a band across the sheet, from x = -30 to x = 30.
@@ -147,4 +147,43 @@ test "however it's slashed, the pieces lie apart and are those that the sheet co
   expect swept.sum(piece => piece.shard.outline.area()) == bench.sheet.area_in(:scrap)
   expect same_outlines(swept, bench.sheet, :scrap)
     and swept.all(piece => is_drawn_whole(piece.shard))
+}
+
+test "a crack that follows a ring of strokes meets itself, and the glass holds" {
+  var bench = fresh()
+  for start in [F32(0), 120, 240] {
+    expect bench.score(traced(arc(vec2(0, 0), 60, start, start + 130)))
+  }
+
+  while bench.press(vec2(30, 50), 10) and bench.finish_crack() == :stalled {}
+  expect bench.sheet.pieces.size == 1 and bench.breaking is none
+}
+
+// A short stroke in a sketchy band, which runs into a corner of the sheet.
+data Scratch { along: i8, aside: i8, slant: i8, length: u8 }
+
+fn Scratch.places(self) -> List<Vec2> {
+  start = vec2(F32(@along) * 0.8, F32(@along) * 0.55 + F32(@aside) / 40)
+  way = vec2(0.8, 0.55 + F32(@slant) / 500) * F32(6 + @length / 4)
+  if @length % 2 == 0 { [start, start + way] } else { [start + way, start] }
+}
+
+test "however sketchy the strokes, a press on one opens it, and it runs away only at yellow" (
+  scratches: [Scratch; 12],
+  pressed: u8,
+  pressure: Pressure,
+) {
+  set_time_limit(5m)
+  var bench = Bench(rectangle(-30, -73, 30, 73), :opal, 1)
+  for scratch in scratches { _ = bench.score(traced(scratch.places())) }
+  marks = bench.pieces[0].shard.scores.flat_map(score => score.marks)
+  thumb = marks.get(Int(pressed) * marks.size / 256)?.at.at() else return
+  yellow = bench.sharp_joins()
+  opened = bench.opens_at(thumb) else panic("nothing opens")
+  expect (opened - thumb).length() < 5
+
+  var outcome: Outcome? = :stalled
+  while outcome == :stalled and bench.press(thumb, pressure) { outcome = bench.finish_crack() }
+  some(:broke(_, lost_at)) = outcome else panic("no break")
+  expect lost_at.all(place => yellow.any(step => step.distance_to(place) < 2))
 }
