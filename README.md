@@ -9,10 +9,10 @@ A sheet of colored glass lies on a light box, over the pattern for one pane of a
 ## What you can do
 - **Watch.** An apprentice cuts until you touch the bench. She tries her first deep inward curve in one go, spoils the sheet, and then takes it in bites. Left alone, she finishes all three windows.
 - **Score** by dragging, from edge to edge, in one stroke or several. The score is yellow where it bends more than the glass allows. The wheel lifts rather than double back.
-- **Press** by holding beside a score and letting go. A hard press runs far. A light tap takes bends better, but the crack stalls and needs another.
+- **Press** by holding beside a score and letting go. A hard press runs far. A light tap takes bends better, but the crack stalls and needs another. Offcuts can be scored and broken too.
 - **Take bites.** An edge close on the inside of a bend helps the crack to turn, so a hollow that runs away in one go comes out as thin crescents.
 - **Choose** any pane by touching it, and any of nine kinds of glass. A pane that's cut again takes the new piece.
-- **Hint** shows a cut that has been tried and held, and rings the place to press it. If it asks for quick taps, it holds for any of up to half a second. Offcuts can be scored and broken too.
+- **Hint** shows a cut that has been tried and held, and rings the place to press it. If it asks for quick taps, it holds for any of up to half a second.
 - **Use only a keyboard,** if you like. Keys slide, turn and bend a ruler, score along it, and press at its middle. The help lists them.
 
 The teacher has already set two fifths of each window.
@@ -35,7 +35,7 @@ Outlines and cracks are kept in whole hundredths of a millimeter, so areas and c
 
 Where a score ends on the glass, and another on the same piece begins or passes within 2 mm of that end and runs onward within 15 degrees of its heading, they count as one. It doesn't matter which was drawn first, in which direction, or which is pressed. If several would do, the one that turns least is taken, and then the older. Scores that only cross stay separate, and nothing joins across a gap.
 
-A turn at a join is a bend like any other, and turns yellow once the stroke is lifted, if it's too sharp. A step sideways is forgiven: the crack eases over it in the 36 mm on each side, which adds under a degree a centimeter. Steps that add up to a curve are a bend. A stroke that overshoots a join and ends astray is left at the join, if the other leads farther.
+A turn at a join is a bend like any other, and turns yellow once the stroke is lifted, if it's too sharp. A step sideways is forgiven: the crack eases over it in the 36 mm on each side, which adds under a degree a centimeter. Steps that add up to a curve are a bend, or they'd be a way around taking bites. A stroke that overshoots a join and ends astray is left at the join, if the other leads farther.
 - *Proved:* a crack is given the line through the score that's opened, on its own piece. It follows that point for point, until the line bends more than the glass on the bench allows, or ends, or an edge is in the way. Of the scores that were found to carry on from an end, the one that turns least is taken, and then the older. Strokes are followed until one ends with none of those, or they come around in a ring. Moving a score or cutting it short never changes its bends. What can be seen and pressed of it is cut short only where it leaves the piece or fades out at its edge.
 - *Only tested:* which scores carry on from an end, making one line of them, and showing its yellow. So are that the wheel follows the hand, the formula for a bend, how near an edge a score fades, that a score isn't lost when it's made or its piece breaks, and that a press opens the nearest one. A curve that's drawn in two strokes may bend 2 degrees a centimeter more at the join than it would in one.
 
@@ -55,11 +55,11 @@ A turn at a join is a bend like any other, and turns yellow once the stroke is l
 - *Proved:* while she has the cutter, no button or key but New sheet, or a yes, changes such a sheet for another. While the question is open, the workshop stands still, and only a yes changes it.
 - *Only tested:* that she's asked at just those times, that a yes makes her choice, and that the sheet's own swatch does nothing. A stroke that the question interrupts is dropped.
 
-Nothing else that a visitor would notice is proved, and no proof rules out a panic. Tests cut every pane of every window from its own glass, by doing just what the hints say. A less exact hand can still lose a tight hint, and on a rare sheet Hint finds no safe cut. Others open the page, look in its picture for the glass, the score, the crack, the pattern, the window and the heap, and read its words. They run the sounds but can't hear them, and they draw on a software GPU, so the frame rate on a real one hasn't been measured.
+Nothing else that a visitor would notice is proved, and no proof rules out a panic. Tests cut every pane of every window from its own glass, by doing just what the hints say, with taps of up to half a second anywhere in the ring. A less exact hand can still lose a tight hint, and after cuts of her own Hint may find no safe one. Other tests open the page, look in its picture for the glass, the score, the crack, the pattern, the window and the heap, and read its words. They run the sounds but can't hear them, and they draw on a software GPU, so the frame rate on a real one hasn't been measured.
 
 ## The code
 It's all in site/src, where session.stet runs the loop and app.stet is the page.
-- rules/ has the geometry and the crack. Each rule is a claim below its type, so start with Sheet, Crack, Trail and Score. pull.stet has what a crack weighs, join.stet makes one score of several strokes, and proofs/ring.stet shows why an outline has a true inside.
+- rules/ has the geometry and the crack. Each rule is a claim below its type, so start with Sheet, Crack, Trail and Score. pull.stet has what a crack weighs, join.stet makes one score of several strokes, side.stet finds the deep hollows, and proofs/ring.stet shows why an outline has a true inside.
 - shop/ has the bench, the windows and the apprentice. The claims on Bench tie those rules to the glass that's in view. The apprentice plans a cut by trying it on a copy of the bench.
 - picture/ draws it. Start with scene.stet.
 
