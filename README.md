@@ -7,12 +7,14 @@ A sheet of colored glass lies on a light box, over the pattern for one pane of a
     stet prove   # proves the claims
 
 ## What you can do
-- **Watch.** An apprentice cuts until you touch the bench. She tries her first deep inward curve in one go, spoils the sheet, and then takes it in bites. Left alone, she finishes all three windows.
+- **Watch.** An apprentice cuts until you touch the bench. She tries her first deep inward curve in one go, spoils the sheet, and then takes it in bites. Left alone, she finishes all three windows. She cuts to the pattern where it lies, and takes only whole sheets.
 - **Score** by dragging, from edge to edge, in one stroke or several. The score is yellow where it bends more than the glass allows. The wheel lifts rather than double back.
 - **Press** by holding beside a score and letting go. A hard press runs far. A light tap takes bends better, but the crack stalls and needs another. Offcuts can be scored and broken too.
 - **Take bites.** An edge close on the inside of a bend helps the crack to turn, so a hollow that runs away in one go comes out as thin crescents.
 - **Choose** any pane by touching it, and any of nine kinds of glass. A pane that's cut again takes the new piece.
-- **Hint** shows a cut that has been tried and held, and rings the place to press it. If it asks for quick taps, it holds for any of up to half a second.
+- **Lay out the pattern** with Move pattern, or the key m. A drag slides it, a handle turns it, and the ruler's keys do both. Stripes show where it lacks glass.
+- **Cut from offcuts,** by touching one on the shelf.
+- **Hint** shows a cut that has been tried and held, and rings the place to press it. If it asks for quick taps, it holds for any of up to half a second. On a spoiled piece, it moves the pattern to a place where one piece on the bench covers it wholly, or says that it found none. It may miss a place with under 5 mm to spare.
 - **Use only a keyboard,** if you like. Keys slide, turn and bend a ruler, score along it, and press at its middle. The help lists them.
 
 The teacher has already set two fifths of each window.
@@ -27,6 +29,16 @@ Outlines and cracks are kept in whole hundredths of a millimeter, so areas and c
 - *Checked on every break:* that both parts have an outline that's closed, runs clockwise and never touches itself. If not, the glass stays whole. It's proved that the check misses no pair of edges, and that an outline which passes has a true inside. A new sheet's area is checked each time that one is made.
 - *Only tested:* that a finished crack does divide its piece, that a new sheet is a rectangle, that pieces lie apart once they've slid, that the heap gets each scrap, and that a piece is drawn whole.
 
+**No glass is lost or used twice: each part of every sheet is in just one place, whether bench, shelf, heap or window.**
+
+A piece of 30 cm² or more that leaves the bench, other than for the window, goes on the shelf with its scores. Smaller ones go on the heap, and an untouched whole sheet goes back on the rack. The shelf holds eight, for all windows. A ninth sends the smallest of the nine to the heap, or the longest shelved of equals. A piece that's replaced in a window becomes its own sheet's scrap, whatever its size.
+
+Touching an offcut takes it off the shelf, then clears the bench, and lays it there alone, where it was in its sheet, for the current pane. It keeps its sheet's number, and breaks just as if it had never left, so a crack that was open in it still is. With the window full and the bench bare, she's told to choose a pane first. The account is of the whole sheet that the bench's glass came from, and counts its pieces in every window.
+
+**Moving the pattern changes no glass and no score, and a piece in a window is exactly the piece that was accepted.**
+
+The pattern starts in the middle, unturned, whenever glass is laid on the bench. It's never flipped or resized, and its middle stays over the light box. She can't begin to lay it out while a crack is open, or once the piece fits. Meanwhile nothing is scored or pressed, so the keys that score, press or bend the ruler do nothing. Escape cancels, and any other command ends it first. The piece that covers most of the pattern then becomes the one that she's cutting, where it lies, and it alone is judged. In the window, it lies on its pane as it lay on the pattern.
+
 **A crack never crosses a gap.**
 - *Proved:* a press on one piece opens no crack in another, and a piece is divided only along a crack that ran in that very piece. The crack is unbroken, and doesn't cross itself. Each end stays inside the piece, and touches no edge until its last step. That step goes at most 3 mm across or down, and stops on the outline. The test for touching misses no point that two edges share.
 - *Only tested:* that a crack gets anywhere. One that would meet itself dies and leaves the glass whole, which none does in a test of a thousand wandering scores.
@@ -39,7 +51,7 @@ A turn at a join is a bend like any other, and turns yellow once the stroke is l
 - *Proved:* a crack is given the line through the score that's opened, on its own piece. It follows that point for point, until the line bends more than the glass on the bench allows, or ends, or an edge is in the way. Of the scores that were found to carry on from an end, the one that turns least is taken, and then the older. Strokes are followed until one ends with none of those, or they come around in a ring. Moving a score or cutting it short never changes its bends. What can be seen and pressed of it is cut short only where it leaves the piece or fades out at its edge.
 - *Only tested:* which scores carry on from an end, making one line of them, and showing its yellow. So are that the wheel follows the hand, the formula for a bend, how near an edge a score fades, that a score isn't lost when it's made or its piece breaks, and that a press opens the nearest one. A curve that's drawn in two strokes may bend 2 degrees a centimeter more at the join than it would in one.
 
-**In a pane's own glass, a deep hollow takes several bites.** No piece is accepted unless at least two breaks took glass from inside it, whatever the scores, the presses and the order of the cuts. A deep hollow turns inward by over 100 degrees, and more sharply than any glass allows. The Tulip has one in each violet pane, and Moonrise has one in the hill, around its lit doorway. Every other hollow of over 70 degrees holds as it's drawn. A kinder glass may hold a deep one in one go.
+**Wherever the pattern lies, a deep hollow in a pane's own glass takes several bites.** No piece is accepted unless at least two breaks took glass from inside it, whatever the scores, the presses and the order of the cuts. Breaks from before the pattern was laid there count. A deep hollow turns inward by over 100 degrees, and more sharply than any glass allows. The Tulip has one in each violet pane, and Moonrise has one in the hill, around its lit doorway. Every other hollow of over 70 degrees holds as it's drawn. A kinder glass may hold a deep one in one go.
 - *Proved:* more than 20 mm from every corner of its piece's outline, a crack never follows a bend that's over one and a half times what its glass allows, however lightly it's pressed. Those corners are about 1.5 mm apart.
 - *Only tested:* the rule itself, and that bites work. One test lays the tightest curve that a crack could follow through each deep hollow, from a range of places and headings, and finds the piece spoiled. Others try single arcs, short strokes and a wagging hand, on a whole sheet and on one that's cut across the horns.
 
@@ -51,7 +63,7 @@ A turn at a join is a bend like any other, and turns yellow once the stroke is l
 - *Checked by the compiler:* nothing in the workshop can use a clock, random numbers or anything else from outside. That covers turning a drag into a score, choosing what a press opens, running the crack and dividing the piece. It gets only the visitor's commands, and how much time has passed.
 - *Only tested:* that the frame rate, and the time between cuts, make no difference. Steering uses floats, and no two browsers have been compared.
 
-**A half-cut sheet is scrapped only when she says so.** That's one that has been broken, and whose piece is neither spoiled nor accepted. Choosing another glass, pane or window asks first, unless she's only watching. New sheet never asks, and the swatch of the sheet on the bench does nothing.
+**Half-cut glass leaves the bench only when she says so.** That's glass that has been broken since it was laid there, and whose piece is neither spoiled nor accepted. Choosing an offcut, or another glass, pane or window, asks first, unless she's only watching. The question says where the glass will go. New sheet never asks, and the swatch of the sheet on the bench does nothing.
 - *Proved:* while she has the cutter, no button or key but New sheet, or a yes, changes such a sheet for another. While the question is open, the workshop stands still, and only a yes changes it.
 - *Only tested:* that she's asked at just those times, that a yes makes her choice, and that the sheet's own swatch does nothing. A stroke that the question interrupts is dropped.
 
