@@ -20,7 +20,8 @@ pub fn sheet_placement(shop: Workshop, layout: Layout) -> Placement {
 
 pub fn to_window(piece: Glazed, pane: Pane, time: F64, layout: Layout) -> Placement {
   progress = smoothstep(0, F32(seconds), F32(time - piece.since))
-  between(layout.bench, layout.window.within(pane.center, pane.turn), piece.shard.middle, progress)
+  set = layout.window.within(pane.center, pane.turn).of_sheet(piece.pose)
+  between(layout.bench.within(piece.from), set, piece.shard.middle, progress)
 }
 
 // A scrap first slides clear, so that the break can be seen.

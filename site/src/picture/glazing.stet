@@ -32,8 +32,8 @@ pub fn Glazing.new(panel: Panel, window: Int, until: F64) -> Glazing {
     if panel.glazed[i] is some(piece) and piece.since <= until {
       // Daylight shows wherever the piece falls short of its pane.
       backing.fill(triangles, plain(white), placement)
-      glass.add(piece.shard, placement)
-      lead.placement = placement
+      lead.placement = placement.of_sheet(piece.pose)
+      glass.add(piece.shard, lead.placement)
       add_lead(edit lead, piece.shard)
     } else {
       backing.fill(triangles, plain(dark_paper + Stain(pane.glass, 0).color * 0.034), placement)

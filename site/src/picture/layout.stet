@@ -1,6 +1,7 @@
 // Where things are on the screen, in CSS pixels. The table is seen from above, and the room beyond
 // it from the side. style.css leaves the same margins for the words and the buttons.
 import shading { Vec2, direction, vec2 }
+import ../rules/pose { Pose }
 import ../shop/bench
 
 // Takes millimeters to pixels. `axis` is where one millimeter to the right goes.
@@ -21,6 +22,14 @@ pub fn Placement.from_screen(self, pixel: Vec2) -> Vec2 {
 // The placement of something that has been turned and then moved within this one.
 pub fn Placement.within(self, shift: Vec2, turn: F32 = 0) -> Placement {
   Placement { origin: @to_screen(shift), axis: @axis.rotate(direction(turn)) }
+}
+
+// The placement of a pattern that lies on this one.
+pub fn Placement.of_pattern(self, pose: Pose) -> Placement { @within(pose.middle, pose.radians()) }
+
+// The placement of the sheet that this pattern lay on.
+pub fn Placement.of_sheet(self, pose: Pose) -> Placement {
+  @within(Vec2.zero(), -pose.radians()).within(pose.middle * -1)
 }
 
 // The table covers all that's below `table_top` and to the left of `table_right`.

@@ -17,3 +17,11 @@ test "the light box is on the table and the window is beyond it, on any screen" 
   expect left.y > 0 and right.x < size.x and right.y < layout.floor_top
   expect left.x > layout.table_right or right.y < layout.table_top
 }
+
+test "a piece lies on its pane as it lay on the pattern" {
+  pose = Pose { middle: vec2(76, 10), degrees: 90 }
+  (pane, on_pattern, on_sheet) = (Placement(vec2(100, 50), 2, 0.3), vec2(40, 5), vec2(71, 50))
+  expect (pose.place(on_pattern) - on_sheet).length() < 0.01
+  expect (pane.of_sheet(pose).to_screen(on_sheet) - pane.to_screen(on_pattern)).length() < 0.01
+  expect (pane.of_pattern(pose).to_screen(on_pattern) - pane.to_screen(on_sheet)).length() < 0.01
+}

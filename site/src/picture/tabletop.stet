@@ -28,11 +28,12 @@ pub fn draw(edit pass: RenderPass, studio: Studio, layout: Layout, pixel_size: F
     glasswork.add_edges(edit ink, piece.shard)
   }
 
-  ink.placement = layout.bench
   if not shop.is_bench_bare() {
+    ink.placement = layout.bench.of_pattern(shop.bench.pose)
     add_pattern(edit ink, shop.bench, saturate(F32(shop.time - shop.sheet_time) - 0.8))
   }
 
+  ink.placement = layout.bench
   add_notes(edit ink, shop)
   if studio.hint is :offered(cut) { add_hint(edit ink, cut, shop.time) }
   if studio.shows_ruler and not shop.is_bench_bare() { tools.add_ruler(edit ink, studio.ruler) }
@@ -99,7 +100,7 @@ fn add_notes(edit ink: Ink, shop: Workshop) {
 
   fitting = shop.bench.fit
   if not shop.is_bench_bare() and fitting.verdict() == :too_big and fitting.proud < nub {
-    add_ring(edit ink, fitting.proudest, 4 + pulse * 0.6, white.opaque())
+    add_ring(edit ink, fitting.proudest + shop.bench.pieces[0].shown, 4 + pulse * 0.6, white.opaque())
   }
 }
 

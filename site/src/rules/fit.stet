@@ -1,6 +1,7 @@
 // How a piece compares with its pattern. All distances are in millimeters.
 import shading { Vec2 }
 import ./outline { Outline }
+import ./pose { Pose }
 import ./side { deep_corners }
 
 // The lead can take up this much extra glass.
@@ -26,30 +27,40 @@ pub table Grade | words: Str {
 // `hollow_gaps` has the gaps at just those corners that are in a deep hollow or at its horns.
 pub data Fit { gaps: List<F32>, proud: F32, proudest: Vec2, hollow_gaps: List<F32> }
 
-pub fn Fit.new(piece: Outline, template: Outline) -> Fit {
-  claim result.is_of(piece, template)
+// `pose` is where the pattern lies on the piece's sheet.
+pub fn Fit.new(piece: Outline, template: Outline, pose: Pose = Pose {}) -> Fit {
+  claim result.is_of(piece, template, pose)
 
   var proud: F32 = 0, proudest = Vec2.zero()
   for corner in piece.corners() {
-    distance = template.distance_to(corner)
+    distance = template.distance_to(pose.on_pattern(corner))
     if distance > proud { (proud, proudest) = (distance, corner) }
   }
 
   Fit {
-    gaps: template.corners().map(corner => piece.distance_to(corner)),
+    gaps: template.corners().map(corner => piece.distance_to(pose.place(corner))),
     proud,
     proudest,
-    hollow_gaps: deep_corners(template).map(corner => piece.distance_to(corner)),
+    hollow_gaps: deep_corners(template).map(corner => piece.distance_to(pose.place(corner))),
   }
 }
 
 // Whether every corner of this piece and this pattern has been measured against the other.
-pub spec fn Fit.is_of(self, piece: Outline, template: Outline) -> Bool {
+pub spec fn Fit.is_of(self, piece: Outline, template: Outline, pose: Pose) -> Bool {
   @gaps.size == template.edges.size
-    and (every i, side in template.edges { identical(@gaps[i], piece.distance_to(side.from.at())) })
-    and identical(@hollow_gaps, deep_corners(template).map(corner => piece.distance_to(corner)))
-    and (every side in piece.edges { not template.distance_to(side.from.at()) > @proud })
-    and (@proud == 0 or any side in piece.edges { template.distance_to(side.from.at()) == @proud })
+    and (every i, side in template.edges {
+      identical(@gaps[i], piece.distance_to(pose.place(side.from.at())))
+    })
+    and identical(
+      @hollow_gaps,
+      deep_corners(template).map(corner => piece.distance_to(pose.place(corner))),
+    )
+    and (every side in piece.edges {
+      not template.distance_to(pose.on_pattern(side.from.at())) > @proud
+    })
+    and (@proud == 0 or any side in piece.edges {
+      template.distance_to(pose.on_pattern(side.from.at())) == @proud
+    })
 }
 
 // The widest gap that the piece would leave.

@@ -5,7 +5,9 @@ import ../rules/edge { Edge, Point }
 import ../rules/fit { Fit }
 import ../rules/glass { Glass }
 import ../rules/outline { Outline, square_centimeter }
+import ../rules/pose { Pose }
 import ../rules/pull { Pressure }
+import ../rules/rows
 import ../rules/score { Score }
 import ../rules/sheet { Piece, Place, Sheet }
 import ./shard { Shard }
@@ -32,11 +34,13 @@ pub data Breaking { place: Int, crack: Crack }
 // `lost_at` has the places where a crack ran away from its score.
 pub type Outcome = stalled | died | broke(course: Course, lost_at: List<Vec2>)
 
-// The first piece is the one that covers the pattern best. It never slides, and `fit` is about it.
+// `pose` is where the pattern lies on the light box. The first piece is the one that's being cut to
+// it. That one slides no farther, and `fit` is about it.
 // `swept` has the pieces that have gone for scrap, until the workshop collects them.
 pub type Bench {
   pub readonly sheet: Sheet,
   pub readonly template: Outline,
+  pub readonly pose: Pose = Pose {},
   pub readonly pieces: List<Lying>,
   pub readonly fit: Fit,
   pub readonly breaking: Breaking? = none,
@@ -49,8 +53,22 @@ pub type Bench {
   }
   claim are_counted(@swept, @sheet, :scrap)
 
-  claim @pieces.is_empty() or @fit.is_of(@pieces[0].shard.outline, @template)
+  claim is_over_box(@pose)
+  claim @pieces.is_empty()
+    or @fit.is_of(@pieces[0].shard.outline, @template, @pieces[0].pattern_at(@pose))
   claim if @breaking is some(breaking) { breaking.is_among(@pieces) }
+
+pub spec fn is_over_box(pose: Pose) -> Bool {
+  not (pose.middle.x.abs() > 132 or pose.middle.y.abs() > 100)
+}
+
+// The nearest place to this one that's over the light box.
+pub fn over_box(place: Vec2) -> Vec2 {
+  vec2(place.x.clamp(-half_size.x, half_size.x), place.y.clamp(-half_size.y, half_size.y))
+}
+
+// Where on this piece's sheet the pattern lies, given where it lies on the light box.
+pub fn Lying.pattern_at(self, pose: Pose) -> Pose { pose.moved_by(@offset * -1) }
 
 // Each is a different piece of the sheet, which has it in this place.
 spec fn are_counted(pieces: [Lying], sheet: Sheet, place: Place) -> Bool {
@@ -84,7 +102,51 @@ pub fn Bench.new(template: Outline, glass: Glass, seed: u32) -> Bench {
     shown: Vec2.zero(),
   }
 
-  Bench { sheet, template, pieces: [lying], fit: Fit(whole, template) }
+  Bench { sheet, template, pieces: [lying], fit: lying.fit_to(template, Pose {}) }
+}
+
+fn Lying.fit_to(self, template: Outline, pose: Pose) -> Fit {
+  Fit(@shard.outline, template, @pattern_at(pose))
+}
+
+pub fn Bench.can_move_pattern(self) -> Bool {
+  not @pieces.is_empty() and @breaking is none and @fit.verdict() != :fits
+}
+
+// The piece that covers most of the pattern becomes the one that's being cut.
+pub fn Bench.move_pattern(edit self, pose: Pose) {
+  // No glass and no score changes, and no piece moves.
+  claim identical(@sheet, old @sheet) and @pieces.size == old @pieces.size
+  claim every piece in old @pieces {
+    any kept in @pieces { identical(kept, piece) }
+  }
+
+  if not @can_move_pattern() { return }
+  laid = Pose { ..pose, middle: over_box(pose.middle) }
+  @pieces.swap(0, @best_for(laid))
+  (@pose, @fit) = (laid, @pieces[0].fit_to(@template, laid))
+}
+
+// Which piece would cover most of the pattern. Of equals, it's the first.
+pub fn Bench.best_for(self, pose: Pose) -> Int {
+  require not @pieces.is_empty()
+  claim 0 <= result < @pieces.size
+  claim every piece in @pieces {
+    piece.cover_of(@template, pose) <= @pieces[result].cover_of(@template, pose)
+  }
+
+  var best = 0, most = @pieces[0].cover_of(@template, pose)
+  for place in 1..@pieces.size {
+    cover = @pieces[place].cover_of(@template, pose)
+    if cover > most { (best, most) = (place, cover) }
+  }
+
+  best
+}
+
+fn Lying.cover_of(self, template: Outline, pose: Pose) -> Int {
+  pattern = @pattern_at(pose).places(template.corners())
+  rows.overlap(rows.spans_inside(pattern), rows.spans_inside(@shard.rim))
 }
 
 // Leaves a score on every piece that it passes over. Returns false if it misses them all, or
@@ -208,22 +270,27 @@ fn Bench.break_along(edit self, breaking: Breaking) -> Outcome {
     }
   })
 
-  parts.sort_by(part => (-coverage(@template, part.shard.outline), -part.shard.outline.area()))
+  pose = @pieces[0].pattern_at(@pose)
+  parts.sort_by(
+    part => (-coverage(@template, pose, part.shard.outline), -part.shard.outline.area())
+  )
   @pieces[breaking.place] = parts[0]
   @pieces.push(parts[1])
-  if breaking.place == 0 { @fit = Fit(parts[0].shard.outline, @template) }
+  if breaking.place == 0 { @fit = parts[0].fit_to(@template, @pose) }
   @slide_last(away_from(crack.path(), parts[1].shard.outline) * parting, breaking.place)
   @tidy()
   :broke(crack.course(), crack.departures().map(place => place + parent.offset))
 }
 
 // How many points of a grid are both in the pattern and in the glass.
-fn coverage(template: Outline, outline: Outline) -> Int {
+fn coverage(template: Outline, pose: Pose, outline: Outline) -> Int {
   var count = 0
   for x in -15..=15 {
     for y in -10..=10 {
-      point = Point.near(vec2(F32(x), F32(y)) * 6)
-      if template.contains(point) and outline.contains(point) { count += 1 }
+      place = vec2(F32(x), F32(y)) * 6
+      if template.contains(Point.near(place)) and outline.contains(Point.near(pose.place(place))) {
+        count += 1
+      }
     }
   }
 
@@ -296,20 +363,20 @@ pub fn Bench.settle(edit self, seconds: F32) {
 }
 
 // Sweeps everything into the scraps, apart from the first piece if it fits. That one is returned.
-pub fn Bench.clear(edit self) -> Shard? {
+pub fn Bench.clear(edit self) -> Lying? {
   spec before = old @pieces
   claim @pieces.is_empty()
   claim (result is not none) == (not before.is_empty() and @fit.verdict() == :fits)
-  claim if result is some(shard) {
-    identical(shard, before[0].shard) and @sheet.pieces[before[0].number].place == :window
+  claim if result is some(piece) {
+    identical(piece, before[0]) and @sheet.pieces[piece.number].place == :window
   }
 
   @breaking = none
-  var kept: Shard? = none
+  var kept: Lying? = none
   if @fit.verdict() == :fits and not @pieces.is_empty() {
     piece = @pieces.remove(0)
     @sheet.move(piece.number, :window)
-    kept = piece.shard
+    kept = piece
   }
 
   while not @pieces.is_empty() {

@@ -1,3 +1,4 @@
+import ../rules/fit { Verdict }
 import ../rules/score { traced }
 import ../rules/shapes { arc, rectangle }
 import ./shard { is_drawn_whole }
@@ -186,4 +187,47 @@ test "however sketchy the strokes, a press on one opens it, and it runs away onl
   while outcome == :stalled and bench.press(thumb, pressure) { outcome = bench.finish_crack() }
   some(:broke(_, lost_at)) = outcome else panic("no break")
   expect lost_at.all(place => yellow.any(step => step.distance_to(place) < 2))
+}
+
+// ## Moving the pattern
+
+test "the piece that covers most of the pattern is the one that's judged, where it lies" {
+  var bench = fresh()
+  bench.cut_down(30)
+  before = copy bench
+
+  // The gap is from x = 30 to x = 38.
+  for (x, offset, verdict) in [
+    (F32(34.2), F32(8), Verdict.spoiled),
+    (33.8, 0, :spoiled),
+    (-70, 0, :too_big),
+    (75, 8, :too_big),
+  ] {
+    bench.move_pattern(Pose { middle: vec2(x, 0) })
+    expect (bench.pieces[0].offset.x.round(), bench.fit.verdict()) == (offset, verdict)
+    expect bench.sheet == before.sheet and before.pieces.all(piece => bench.pieces.has(piece))
+  }
+
+  // The offcut reaches to x = 113, and now holds still while its waste slides away.
+  bench.move_pattern(Pose { middle: vec2(83, 0), degrees: 180 })
+  bench.cut_down(53)
+  expect bench.pieces[0].offset.x.round() == 8 and bench.fit.verdict() == :fits
+}
+
+test "the pattern's middle stays over the light box, and with no glass under it she keeps her piece" {
+  var bench = Bench(rectangle(-5, -5, 5, 5), :sky, 1)
+  bench.cut_down(30)
+  bench.move_pattern(Pose { middle: vec2(75, 0) })
+  bench.move_pattern(Pose { middle: vec2(-500, 500) })
+  expect bench.pose.middle == vec2(-132, 100) and bench.pieces[0].offset.x.round() == 8
+}
+
+test "the pattern stays put while a crack is open, and once the piece fits" {
+  var cracked = fresh(), finished = fresh()
+  expect cracked.score(traced([vec2(0, -90), vec2(0, 90)])) and cracked.press(vec2(3, 0), 1)
+  finished.cut_down(30)
+  finished.cut_down(-30)
+  var bench = each(cracked, finished)
+  bench.move_pattern(Pose { middle: vec2(-70, 0) })
+  expect bench.pose == Pose {}
 }

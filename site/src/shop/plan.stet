@@ -16,10 +16,11 @@ const hardest_tap = hand.pressure_after(0.6)
 // A `hollow` is a deep inward curve in one go, and a `bite` goes only part of the way into it.
 pub type Kind = side | hollow | bite | nibble
 
-// The hand passes through `places`, and then presses at `thumb`.
+// The hand passes through `places`, and then presses at `thumb`. They're on the light box.
 pub data Plan { kind: Kind, places: List<Vec2>, thumb: Vec2, pressure: Pressure }
 
-// A line to score along, before it's carried on to the edges of the glass.
+// A line to score along, before it's carried on to the edges of the glass. Its places are on the
+// pattern, wherever that lies.
 pub data Idea { kind: Kind, line: List<Vec2> }
 
 // The boldest come first. Hollows are cut while there's still plenty of glass to hold their horns.
@@ -109,7 +110,7 @@ fn slices(side: Side) -> List<Idea> {
 
 // Straight cuts across whatever sticks out the most.
 fn nibbles(bench: Bench) -> List<Idea> {
-  proudest = bench.fit.proudest
+  proudest = bench.pieces[0].pattern_at(bench.pose).on_pattern(bench.fit.proudest)
   nearest = bench.template.corners().min_by(corner => (corner - proudest).length()) else return []
   outward = (proudest - nearest).normalize_or_zero()
   [F32(0.5), 2, 3.5].map(margin => {
@@ -120,8 +121,9 @@ fn nibbles(bench: Bench) -> List<Idea> {
 
 // It's none if the line misses the glass that's over the pattern.
 pub fn Idea.plan(self, bench: Bench) -> Plan? {
-  glass = bench.pieces[0].shard.outline
-  line = run_on(run_on(@line, glass).reversed(), glass)
+  piece = bench.pieces[0]
+  glass = piece.shard.outline
+  line = run_on(run_on(piece.pattern_at(bench.pose).places(@line), glass).reversed(), glass)
   is_careful = @kind is :hollow | :bite
   places = if is_careful {
     line
@@ -132,8 +134,8 @@ pub fn Idea.plan(self, bench: Bench) -> Plan? {
   longest = try score.traced(places).on(glass).max_by(stretch => stretch.marks.size)
   Plan {
     kind: @kind,
-    places,
-    thumb: longest.marks[longest.marks.size / 2].at.at(),
+    places: places.map(place => place + piece.offset),
+    thumb: longest.marks[longest.marks.size / 2].at.at() + piece.offset,
     pressure: if longest.is_too_sharp_for(bench.sheet.glass) { 2 } else { 7 },
   }
 }

@@ -2,6 +2,7 @@ import shading { direction }
 import ../rules/designs
 import ../rules/fit { Fit, Verdict }
 import ../rules/glass { Glass }
+import ../rules/pose { Pose }
 import ../rules/score { angle_between }
 import ../rules/shapes { rectangle }
 import ../rules/side { deep_corners }
@@ -50,6 +51,14 @@ test "the hints don't give up on the sun, when its two corners are left equally 
   var bench = bench_for((1, 1), 7)
   _ = cut_out(edit bench)
   expect bench.fit.verdict() == :fits
+}
+
+test "the plans follow a pattern that's slid and turned, on an offcut that has slid too" {
+  var bench = bench_for((0, 2), 1)
+  _ = cut_along(edit bench, [vec2(45, -1), vec2(45, 1)], vec2(41, 0), 10)
+  bench.move_pattern(Pose { middle: vec2(84, each(-20, 0)), degrees: each(90, 262) })
+  cuts = cut_out(edit bench)
+  expect bench.fit.verdict() == :fits and bench.pieces[0].offset.x.round() == 8 and cuts.size <= 8
 }
 
 // ## Deep hollows

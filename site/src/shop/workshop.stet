@@ -5,6 +5,7 @@ import ../rules/crack { Course }
 import ../rules/designs
 import ../rules/fit { Grade }
 import ../rules/glass { Glass }
+import ../rules/pose { Pose }
 import ../rules/score { Score }
 import ./bench { Bench, Outcome }
 import ./hand { Gesture, Hand }
@@ -34,6 +35,7 @@ pub type News =
   | must_finish_crack
   | cracking
   | ended(Outcome)
+  | pattern_moved
   | glazed(Grade)
 
 // A scrap left the bench at the time `since`. It had slid to `from`, and was on its way to
@@ -135,6 +137,19 @@ fn Workshop.act(edit self, gesture: Gesture) -> News {
 
 fn Workshop.report(edit self, news: News) { (@news, @news_time) = (news, @time) }
 
+// ## The pattern
+
+pub fn Workshop.move_pattern(edit self, pose: Pose) {
+  if not @bench.can_move_pattern() { return }
+  @bench.move_pattern(pose)
+  @report(:pattern_moved)
+  @admire_if_it_fits()
+}
+
+fn Workshop.admire_if_it_fits(edit self) {
+  if @bench.fit.verdict() == :fits { @fit_time = @time }
+}
+
 // ## Sheets
 
 pub fn Workshop.take_sheet(edit self, glass: Glass) {
@@ -171,6 +186,10 @@ fn Workshop.clear_bench(edit self) {
   claim @bench.pieces.is_empty()
   claim if old (not @bench.pieces.is_empty() and @bench.fit.verdict() == :fits) {
     identical(@panels[@window].glazed[@pane]?.shard, some(old @bench.pieces[0].shard))
+      and identical(
+        @panels[@window].glazed[@pane]?.pose,
+        some(old @bench.pieces[0].pattern_at(@bench.pose)),
+      )
   } else {
     identical(@panels, old @panels)
   }
@@ -184,8 +203,13 @@ fn Workshop.clear_bench(edit self) {
   }
 
   is_untouched = @bench.is_untouched()
-  if @bench.clear() is some(shard) {
-    @panels[@window].glazed[@pane] = Glazed { shard, since: @time }
+  if @bench.clear() is some(piece) {
+    @panels[@window].glazed[@pane] = Glazed {
+      shard: piece.shard,
+      pose: piece.pattern_at(@bench.pose),
+      from: piece.shown,
+      since: @time,
+    }
   }
 
   @fit_time = none
@@ -244,5 +268,5 @@ fn Workshop.run_crack(edit self, seconds: F32) {
 fn Workshop.finish_crack(edit self, outcome: Outcome) {
   @report(:ended(outcome))
   @collect_scraps()
-  if @bench.fit.verdict() == :fits { @fit_time = @time }
+  @admire_if_it_fits()
 }

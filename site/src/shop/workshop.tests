@@ -23,8 +23,8 @@ pub fn press(edit shop: Workshop, at: Vec2, seconds: F32 = 0.7) {
 pub fn whittle(edit shop: Workshop) {
   while shop.bench.fit.verdict() == :too_big {
     proudest = shop.bench.fit.proudest
-    nearest =
-      shop.bench.template.corners().min_by(corner => (corner - proudest).length()) else return
+    corners = shop.bench.pose.places(shop.bench.template.corners())
+    nearest = corners.min_by(corner => (corner - proudest).length()) else return
     along = (proudest - nearest).normalize_or_zero().perpendicular() * 250
     drag(edit shop, [nearest - along, nearest + along])
     press(edit shop, nearest, 1.5)
@@ -330,4 +330,17 @@ test "a crack runs away from a chain of strokes only where she was shown yellow"
   _ = part(edit shop, vec2(-80, 3), F32(tenths % 13) / 10)
   :ended(:broke(_, lost_at)) = shop.news else panic("no break")
   expect lost_at.all(place => yellow.any(step => step.distance_to(place) < 0.1))
+}
+
+// ## Moving the pattern
+
+test "a piece that fits the pattern where it's moved to is accepted, and set as it lay" {
+  var shop = Workshop()
+  shop.move_pattern(Pose { middle: vec2(-20, 5), degrees: 180 })
+  whittle(edit shop)
+  piece = copy shop.bench.pieces[0].shard
+  run_for(edit shop, 2)
+  expect shop.panel().glazed[0]?.shard == piece
+  expect shop.panel().glazed[0]?.pose == Pose { middle: vec2(-20, 5), degrees: 180 }
+  expect shop.pane == 1 and shop.bench.pose == Pose {}
 }
