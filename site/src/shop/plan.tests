@@ -216,14 +216,79 @@ test "no single arc takes a deep hollow, at any pressure" {
   }
 }
 
+// The pattern lies with its hollow upward, and its horns this far beyond the top of a whole sheet.
+fn laid_at_edge(number: (Int, Int), beyond: F32) -> Bench {
+  var bench = bench_for(number, 1)
+  degrees = angle_between(hollow_on(bench).out, vec2(0, -1)).to_degrees().round().to_int_clamped()
+  heights = Pose { degrees }.places(deep_corners(bench.template)).map(place => place.y)
+  bench.move_pattern(Pose { degrees, middle: vec2(0, -75 - beyond - (heights.min() else 0)) })
+  bench
+}
+
+// Whether the pattern could be moved so that this glass clears its hollow and keeps both horns. The
+// bottom of the hollow is tried 4.5 mm inside each place on the edge, which suits the horns best.
+fn Hollow.could_lie_on(self, bench: Bench, glass: Outline) -> Bool {
+  deep = deep_corners(bench.template)
+  bottom = bench.pose.place(@bottom)
+  for corner in glass.corners().filter(place => (place - bottom).length() < 16) {
+    for tilt in -30..=30 by 5 {
+      turned = Pose { degrees: bench.pose.degrees + tilt }
+      pose = turned.moved_by(corner - turned.place(@at(0, 4.5)))
+      if glass.contains(Point.near(pose.place(@at(0, 8)))) { continue }
+      horns = pose.places([deep[0], deep[deep.size - 1]])
+      if horns.all(horn => glass.distance_to(horn) <= 4.5) { return true }
+    }
+  }
+
+  false
+}
+
+test "with its horns at the sheet's edge, no single arc takes a deep hollow, however it's then moved" {
+  set_time_limit(10m)
+  sheet = laid_at_edge(each(hollow_panes), each(F32(0), 2.5, 4.49))
+  hollow = hollow_on(sheet)
+  expect sheet.fit.verdict() == :too_big
+  for radius in 16..=70 by 3 {
+    arc = sheet.pose.places(hollow.arc(F32(radius), F32(radius % 2) * 4.5))
+    var parts = Set<List<edge.Edge>>()
+    for pressure in 1..=10 {
+      var bench = copy sheet
+      expect cut_along(edit bench, arc, arc[arc.size / 2], pressure) is some(:broke(_, _))
+      for part in bench.sheet.pieces {
+        if not parts.add(part.outline.edges) { continue }
+        expect (radius, pressure, hollow.could_lie_on(bench, part.outline))
+          == (radius, pressure, false)
+      }
+    }
+  }
+}
+
+test "with its horns at the sheet's edge, a deep hollow comes out in bites" {
+  var bench = laid_at_edge(each(hollow_panes), each(F32(0), 2, 4))
+  hollow = hollow_on(bench)
+  cuts = cut_out(edit bench)
+  expect bench.fit.verdict() == :fits and cuts.count(kind => kind is :bite | :hollow) >= 2
+  expect hollow.could_lie_on(bench, bench.pieces[0].shard.outline)
+}
+
+test "a deep hollow keeps its own limit, however the pattern is turned" {
+  var bench = bench_for(each(hollow_panes), 1)
+  count = bench.fit.hollow_gaps.size
+  for degrees in 0..360 by 7 {
+    bench.move_pattern(Pose { degrees, middle: vec2(3.33, -1.77) })
+    expect count > 40 and bench.fit.hollow_gaps.size == count
+  }
+}
+
 // No press is lighter than this one, and the sheet's edge is as near as it could be without a break
-// having been in the hollow. A bend is rounded, which gives half a degree more.
+// having been in the hollow, with the horns 4.5 mm beyond it. A bend is rounded, which gives half a
+// degree more.
 fn Hollow.tightest_arm(self, glass: Glass, short: F32, degrees: F32, way: F32) -> List<Vec2> {
   var places = List<Vec2>(), at = vec2(0, short), heading = degrees
   while at.y < @depth + 5 {
     at += direction(heading.to_radians()) * vec2(way, 1) * 0.5
     places.push(@at(at.x, at.y))
-    to_edge = max(@depth - 1 - at.y, 0)
+    to_edge = max(@depth - 4.7 - at.y, 0)
     edge_pull =
       pull.edge_pull(rectangle(-300, -300, 300, 0), Point.near(vec2(0, -to_edge)), vec2(1, 0))
     heading += (F32(glass.allows) + 0.5 + edge_pull) / pull.momentum(1) / 20
