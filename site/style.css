@@ -4,6 +4,7 @@
 :root { --font-heading: "Iowan Old Style", Palatino, Georgia, serif; --table: 66%; }
 html, body { margin: 0; height: 100%; overflow: hidden; background: #0c0908; }
 canvas { position: fixed; inset: 0; width: 100%; height: 100%; touch-action: none; cursor: crosshair; }
+canvas.laying { cursor: move; }
 
 /* These lie over the canvas, in the margins that picture/layout.stet leaves for them. */
 .masthead, .desk, .caption { position: fixed; box-sizing: border-box; color: #f3e7d0; pointer-events: none; user-select: none; }
@@ -49,13 +50,20 @@ dialog h2 { outline: none; }
 dialog ol { display: grid; gap: 8px; }
 .no-gpu { position: fixed; inset: 40% 0 auto; text-align: center; color: #f3e7d0; }
 
-@media (max-width: 1080px), (max-height: 560px) {
+@media (max-width: 1240px), (max-height: 560px) {
   .masthead, .desk { padding-inline: 14px; }
   .desk { gap: 6px; padding-bottom: 8px; }
   .headline { font-size: 1rem; }
   .tip, .ledger { font-size: 0.78rem; }
   .tray { justify-content: center; }
   .swatch { width: 20px; height: 26px; }
+}
+
+/* The buttons have to stay on one row, or they'd push the words over the light box. */
+@media (max-width: 520px), (max-width: 760px) and (orientation: landscape), (max-height: 560px) {
+  .buttons { gap: 4px; }
+  .buttons button:not(.icon) svg, .spare { display: none; }
+  .trade { min-width: 6em; }
 }
 
 @media (max-height: 560px) and (orientation: landscape) {

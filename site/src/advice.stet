@@ -12,10 +12,12 @@ pub data Status {
   advice: Advice,
   is_watching: Bool,
   is_asking: Bool,
+  is_laying_out: Bool,
   is_cracking: Bool,
   is_spoiled: Bool,
   is_bench_bare: Bool,
   can_hint: Bool,
+  can_move_pattern: Bool,
   glass: Glass,
   tally: Tally,
   sheets_taken: Int,
@@ -30,10 +32,12 @@ pub fn Status.new(studio: Studio) -> Status {
     advice: advice_for(studio),
     is_watching: studio.apprentice is not none,
     is_asking: studio.asking is not none,
+    is_laying_out: studio.laying is not none,
     is_cracking: shop.bench.is_cracking(),
     is_spoiled: is_spoiled(shop),
     is_bench_bare: shop.is_bench_bare(),
     can_hint: studio.can_hint(),
+    can_move_pattern: shop.bench.can_move_pattern(),
     glass: shop.bench.sheet.glass,
     tally: shop.bench.sheet.tally(),
     sheets_taken: shop.sheets_taken,
@@ -52,6 +56,13 @@ fn say(headline: Str, tip: Str = "") -> Advice { Advice { headline, tip } }
 fn advice_for(studio: Studio) -> Advice {
   if studio.apprentice is some(her) {
     return say(narration(her, studio.shop), "Touch the bench to take the cutter yourself.")
+  }
+
+  if studio.laying is not none {
+    return say(
+      "Drag the pattern, or turn it by its handle.",
+      "Stripes show where it lacks glass. Press Move pattern again to finish.",
+    )
   }
 
   match studio.hint {
@@ -134,7 +145,7 @@ fn verdict_on(shop: Workshop) -> Text {
     :fits => "The piece fits."
     :spoiled if not fit.is_too_small() => "It's over {most_short_in_hollow} mm short in the deep hollow or at a horn. Take a new sheet, and go in by bites."
     :spoiled =>
-      "The piece is too small for its pattern now. Take a new sheet, or play with this one."
+      "The piece is too small for its pattern now. Move the pattern, or take a new sheet."
     :too_big => "The glass still stands {fit.proud.to_fixed(0)} mm proud of the pattern."
   }
 }

@@ -124,6 +124,6 @@ test "she's told when it's only a deep hollow's limit that spoils her piece" {
 
   expect tips == [
     "It's over 4.5 mm short in the deep hollow or at a horn. Take a new sheet, and go in by bites.",
-    "The piece is too small for its pattern now. Take a new sheet, or play with this one.",
+    "The piece is too small for its pattern now. Move the pattern, or take a new sheet.",
   ]
 }

@@ -58,6 +58,7 @@ view Canvas() {
   var holder: Int? = none
 
   <canvas
+    class.laying={session.status?.is_laying_out == true}
     role="img"
     aria-label="A sheet of colored glass on a light box, beside a sunlit window. Drag to score the glass, and press beside the score to break it."
     on.mount={await session.play(element)}

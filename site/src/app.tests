@@ -515,3 +515,85 @@ test "the buttons are all on the screen, and clear of each other" {
     expect not boxes[..i].any(other => other.overlaps(box))
   }
 }
+
+// ## Laying out
+
+fn break_at(tab: BrowserTab, x: F64) {
+  score(tab, [(x, -90), (x, 90)])
+  press(tab, x - 4, 0, 1200ms)
+  wait(5s)
+}
+
+// The stripes are black and white, unlike the paper or any glass.
+fn is_striped(tab: BrowserTab, x: F64, y: F64) -> Bool {
+  shows_along(tab, (x, y - 3), (x, y + 3), seen => brightness(seen) < 60)
+    and shows_along(tab, (x, y - 3), (x, y + 3), seen => brightness(seen) > 740)
+}
+
+// The first pattern is a petal, whose side runs straight down for a little way from its tip.
+fn has_tip_at(tab: BrowserTab, x: F64) -> Bool { shows_along(tab, (x, -44), (x, -38), is_dark) }
+
+test "laying out shows where the pattern lacks glass, and saves a spoiled piece unless she cancels" {
+  set_time_limit(8m)
+  tab = open_workshop()
+  break_at(tab, 45)
+  spoiled = words(tab)
+  expect spoiled[1].starts_with("The piece is too small")
+
+  // The pattern reaches across the gap, and onto the ruby strip beyond it.
+  click_and_wait(tab, "Move pattern")
+  look(tab)
+  expect tab.attribute("Move pattern", "aria-pressed") == "true"
+  expect is_striped(tab, 49, 30) and is_striped(tab, 58, 30) and not is_striped(tab, 35, 30)
+
+  look_away(tab)
+  point(tab, on_bench(0, 20))
+  tab.pointer_down()
+  point(tab, on_bench(-30, 20))
+  look(tab)
+  expect is_paper(color(tab, on_bench(49, 30))) and is_ruby(color(tab, on_bench(58, 30)))
+
+  look_away(tab)
+  tab.pointer_up()
+  tab.press("escape")
+  look(tab)
+  expect words(tab) == spoiled and tab.attribute("Move pattern", "aria-pressed") == "false"
+  expect has_tip_at(tab, -70.5) and not has_tip_at(tab, -100.5)
+
+  look_away(tab)
+  tab.press("m")
+  for _ in 0..15 { tab.press("left") }
+  tab.press("m")
+  look(tab)
+  expect words(tab)[0] == "The pattern is laid out." and words(tab)[1].contains("mm proud")
+  expect ledger(tab) == "Sheet 1: 315 on the bench + 0 in scraps = 315 cm²"
+  expect has_tip_at(tab, -100.5) and not has_tip_at(tab, -70.5)
+}
+
+test "the handle turns the pattern, even from beyond the table's edge" {
+  set_time_limit(8m)
+  tab = open_workshop()
+  click_and_wait(tab, "Move pattern")
+  score(tab, [(0, -50), (200, 40), (200, 0)])
+  click_and_wait(tab, "Move pattern")
+  look(tab)
+
+  // The petal's tip was at (-70.5, -52.5).
+  expect shows_along(tab, (44, -70.5), (50, -70.5), is_dark) and not has_tip_at(tab, -70.5)
+}
+
+test "neither Move pattern nor m does anything until a stalled crack is finished" {
+  set_time_limit(8m)
+  tab = open_workshop()
+  score(tab, [(-120, 63), (120, 63)])
+  press(tab, 0, 60, 0s)
+  wait(2s)
+  tab.press("m")
+  wait(400ms)
+  expect tab.is_disabled("Move pattern") and words(tab)[0] == "The crack has stopped short."
+
+  press(tab, 0, 60, 1200ms)
+  wait(3s)
+  click_and_wait(tab, "Move pattern")
+  expect words(tab)[0] == "Drag the pattern, or turn it by its handle."
+}

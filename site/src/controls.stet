@@ -57,7 +57,17 @@ pub view Buttons(status: Status) {
   </button>
   <button
     class="small"
-    class.primary={status.is_spoiled and not status.is_watching}
+    class.primary={status.is_laying_out}
+    aria-label="Move pattern"
+    aria-pressed={status.is_laying_out}
+    disabled={not status.can_move_pattern}
+    on.click={session.send(:command(:move_pattern))}
+  >
+    <Icon name={icons.move}/><span>"Move" <span class="spare">" pattern"</span></span>
+  </button>
+  <button
+    class="small"
+    class.primary={status.is_spoiled and not status.is_watching and not status.is_laying_out}
     on.click={session.send(:command(:new_sheet))}
   >
     <Icon name={icons.layers}/>"New sheet"

@@ -30,6 +30,8 @@ fn nudging(keys: shortcuts.Keys, label: Str, nudge: Nudge) -> shortcuts.Command<
 fn listed_keys() -> List<shortcuts.Command<Command>> {
   [
     shortcuts.Command { id: Command.hint, label: "Show a hint", keys: "h" },
+    shortcuts.Command { id: Command.move_pattern, label: "Move the pattern, or finish moving it", keys: "m" },
+    shortcuts.Command { id: Command.cancel, label: "Put it back where it was", keys: "escape" },
     shortcuts.Command { id: Command.new_sheet, label: "Take a new sheet", keys: "n" },
     shortcuts.Command {
       id: Command.trade_places,
@@ -71,12 +73,16 @@ pub view Help(on.close) {
         "Cut a deep inward curve as several shallow arcs. A near edge on the inside helps the crack to turn. Keep its horns, since little may be missing there."
       </li>
       <li>
+        <b>"Lay out. "</b>
+        "Move pattern lets you drag the pattern, and turn it by its handle. Stripes show where it lacks glass. Press it again to finish, or Escape to cancel. You then cut the piece that covers most of the pattern, so a spoiled one may be saved. The pattern stays put while a crack is open."
+      </li>
+      <li>
         <b>"Glaze. "</b>
         "A piece that's near enough goes into the window. Touch any pane to cut it next, in any glass. Sheets are free."
       </li>
     </ol>
     <p>
-      "With a keyboard, you score along a bendy ruler. A digit presses at its middle, from 1 for the lightest tap to 9 and then 0 for the hardest."
+      "With a keyboard, you score along a bendy ruler. A digit presses at its middle, from 1 for the lightest tap to 9 and then 0 for the hardest. While you lay out, the keys that slide and turn the ruler move the pattern."
     </p>
     <shortcuts.Sheet commands={listed_keys()}/>
     <footer><button class="primary" on.click={on.close()}>"Back to the bench"</button></footer>

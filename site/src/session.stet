@@ -46,7 +46,7 @@ pub fn play(canvas: HTMLCanvasElement) {
     (width, height) = Window.size()
     layout = Layout(vec2(F32(max(width, 1)), F32(max(height, 1))))
     (hand_before, news_time_before) = (copy studio.shop.hand.at, copy studio.shop.news_time)
-    for input in replace(edit @inputs, []) { studio.obey(command_for(input, studio.shop, layout)) }
+    for input in replace(edit @inputs, []) { studio.obey(command_for(input, studio, layout)) }
 
     // Steps are all the same length. A hidden tab gets no frames, so the gap is limited.
     unspent = min(unspent + (now - last_frame) / 1000.0, 15.25 * step_seconds)
@@ -80,11 +80,11 @@ fn make_sounds(shop: Workshop, hand_before: Vec2, news_time_before: F64) {
   sound.set_hiss(if shop.is_wheel_cutting() { speed } else { creak })
 }
 
-fn command_for(input: Input, shop: Workshop, layout: Layout) -> Command {
+fn command_for(input: Input, studio: Studio, layout: Layout) -> Command {
   match input {
     :command(command) => command
     :down(pixel) => {
-      pane = shop.panel().pane_at(layout.window.from_screen(pixel))
+      pane = studio.shop.panel().pane_at(layout.window.from_screen(pixel))
       if pane is some(number) {
         :choose_pane(number)
       } else {
@@ -92,7 +92,7 @@ fn command_for(input: Input, shop: Workshop, layout: Layout) -> Command {
       }
     }
     :move(pixel) => {
-      has_left = table.distance_off(layout, pixel) > 0 and shop.hand.grip is :hovering | :away
+      has_left = table.distance_off(layout, pixel) > 0 and not studio.is_dragging()
       if has_left { :leave } else { :move(layout.bench.from_screen(pixel)) }
     }
   }

@@ -1,9 +1,12 @@
 // Draws all that's on the light box: the glass, the pattern under it, the crack and the hand.
 import graphics { RenderPass }
-import shading { Vec2, black, rgb, saturate, white }
+import shading { Vec2, black, rgb, saturate, vec2, white }
 import ../rules/fit
+import ../rules/pose { Pose }
 import ../rules/pull { hardest }
+import ../rules/rows
 import ../shop/bench { Bench }
+import ../shop/laying { Laying }
 import ../shop/plan { Plan }
 import ../shop/studio { Studio }
 import ../shop/workshop { Workshop }
@@ -18,9 +21,14 @@ import ./tools
 pub fn draw(edit pass: RenderPass, studio: Studio, layout: Layout, pixel_size: F32) {
   shop = studio.shop
   var faces = Faces(), ink = Ink(layout.bench)
+
+  // While she lays out, only the piece that she'd be cutting hides the pattern's stripes.
+  var striped = Faces()
+  best = studio.laying.map(laying => shop.bench.best_for(laying.pose))
   for place, piece in shop.bench.pieces {
     ink.placement = flight.sheet_placement(shop, layout).within(piece.shown)
-    faces.add(
+    edit among = if (best else place) == place { faces } else { striped }
+    among.add(
       piece.shard,
       ink.placement,
       light: if place == 0 { 1 + shop.triumph() * 0.7 } else { 1 },
@@ -28,13 +36,17 @@ pub fn draw(edit pass: RenderPass, studio: Studio, layout: Layout, pixel_size: F
     glasswork.add_edges(edit ink, piece.shard)
   }
 
-  if not shop.is_bench_bare() {
+  if studio.laying is some(laying) {
+    Layer(striped, stripes(shop.bench, layout.bench.of_pattern(laying.pose))).draw(edit pass, pixel_size)
+    ink.placement = layout.bench
+    add_loose_pattern(edit ink, shop.bench, laying)
+  } else if not shop.is_bench_bare() {
     ink.placement = layout.bench.of_pattern(shop.bench.pose)
     add_pattern(edit ink, shop.bench, saturate(F32(shop.time - shop.sheet_time) - 0.8))
   }
 
   ink.placement = layout.bench
-  add_notes(edit ink, shop)
+  if studio.laying is none { add_notes(edit ink, shop) }
   if studio.hint is :offered(cut) { add_hint(edit ink, cut, shop.time) }
   if studio.shows_ruler and not shop.is_bench_bare() { tools.add_ruler(edit ink, studio.ruler) }
   add_scores_and_crack(edit ink, shop, layout.bench)
@@ -70,6 +82,29 @@ fn add_pattern(edit ink: Ink, bench: Bench, opacity: F32) {
       ink.line(from, to, Pen { color: white.with_alpha(0.6 * opacity), width: 0.6 })
     }
   }
+}
+
+// A stripe is this many rows wide.
+const stripe_rows = 4
+
+// They're black and white, so that they stand out on the paper and on any glass.
+fn stripes(bench: Bench, pattern: Placement) -> Ink {
+  slant = Pose { degrees: 45 }
+  var ink = Ink(pattern.of_sheet(slant))
+  for span in rows.spans_inside(slant.places(bench.template.corners())) {
+    color = if span.row.floor_mod(2 * stripe_rows) < stripe_rows { black } else { white }
+    pen = Pen { color: color.opaque(), width: 2 * rows.row_height }
+    ink.line(vec2(span.left, span.y()), vec2(span.right, span.y()), pen)
+  }
+
+  ink
+}
+
+fn add_loose_pattern(edit ink: Ink, bench: Bench, laying: Laying) {
+  corners = laying.pose.places(bench.template.corners())
+  ink.around(corners, Pen { color: black.opaque(), width: 2, is_round: true })
+  ink.around(corners, Pen { color: bead.opaque(), width: 0.9, is_round: true })
+  tools.add_handle(edit ink, laying.pose.middle, laying.handle())
 }
 
 const bead = rgb(0.6, 1, 1)

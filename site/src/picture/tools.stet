@@ -95,3 +95,17 @@ pub fn add_ruler(edit ink: Ink, ruler: Ruler) {
   ink.dot(ruler.middle, Pen { color: rosewood.opaque(), width: 6 })
   ink.dot(ruler.middle, Pen { color: brass.opaque(), width: 4.4 })
 }
+
+// The knob that turns the pattern, on a rod from its middle. The arc on it shows that it turns.
+pub fn add_handle(edit ink: Ink, middle: Vec2, knob: Vec2) {
+  ink.line(middle, knob, Pen { color: rosewood.opaque(), width: 2.2 })
+  ink.line(middle, knob, Pen { color: brass.opaque(), width: 1.1 })
+  for (place, width) in [(middle, F32(3)), (knob, F32(12))] {
+    ink.dot(place, Pen { color: rosewood.opaque(), width: width + 1.6 })
+    ink.dot(place, Pen { color: brass.opaque(), width })
+  }
+
+  arrow = Pen { color: white.opaque(), width: 0.9, is_round: true }
+  ink.ring(knob, 3.2, arrow, share: 0.75)
+  ink.along([knob + vec2(-4.6, 1.6), knob + vec2(-3.2, -0.2), knob + vec2(-1.4, 1.2)], arrow)
+}

@@ -233,6 +233,13 @@ pub fn Bench.is_half_cut(self) -> Bool {
   @sheet.pieces.size > 1 and not @pieces.is_empty() and @fit.verdict() == :too_big
 }
 
+// The same, once the pattern has been moved there.
+pub spec fn Bench.is_half_cut_at(self, pose: Pose) -> Bool {
+  var moved = self
+  moved.move_pattern(pose)
+  moved.is_half_cut()
+}
+
 pub fn Bench.is_cracking(self) -> Bool { @breaking?.crack.progress() == :running }
 
 // Moves a running crack on by one step, and says how it ended if it has.

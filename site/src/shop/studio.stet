@@ -9,6 +9,7 @@ import ../rules/glass { Glass }
 import ../rules/pull { Pressure }
 import ../rules/score { Score }
 import ./apprentice { Apprentice }
+import ./laying { Laying }
 import ./plan { Plan }
 import ./ruler { Nudge, Ruler }
 import ./workshop { Workshop }
@@ -25,6 +26,8 @@ pub type Command =
   | choose_glass(Glass)
   | new_sheet
   | next_window
+  | move_pattern
+  | cancel
   | hint
   | trade_places
   | answer(is_yes: Bool)
@@ -42,21 +45,59 @@ pub type Studio {
   pub readonly hint_time: F64 = 0,
   pub readonly ruler: Ruler = Ruler {},
   pub readonly shows_ruler: Bool = false,
+  pub readonly laying: Laying? = none,
   pub readonly asking: Command? = none,
 }
+  claim @laying is none or @asking is none
 
 pub fn Studio.new() -> Studio uses nothing { Studio { shop: Workshop(), apprentice: Apprentice() } }
 
 pub fn Studio.obey(edit self, command: Command) uses nothing {
-  // Her half-cut sheet stays on the bench, whatever she touches, unless she says that it's to go.
+  // Her half-cut sheet stays on the bench, whatever she touches, unless she says that it's to go or
+  // has just laid the pattern where the piece is spoiled or accepted.
   claim if old @has_work_to_lose() and command is not :new_sheet | :answer(true) {
     @shop.bench.sheet == old @shop.bench.sheet
+      or (old @laying is some(laying) and not (old @shop.bench).is_half_cut_at(laying.pose))
   }
 
   // While she's being asked, nothing but a yes changes anything.
   claim if old @asking is not none and command is not :answer(true) {
     identical(self, Studio { ..old self, asking: @asking })
   }
+
+  // While she lays out, nothing is scored or pressed, and Escape leaves all as it was.
+  claim if old @laying is not none and (command.is_by_hand() or command is :cancel) {
+    identical(@shop, old @shop)
+  }
+
+  if edit @laying is some(laying) and command.is_by_hand() {
+    guide(edit laying, command)
+  } else if @laying.take() is some(laying) {
+    if command is not :cancel { @shop.move_pattern(laying.pose) }
+    if command is not :move_pattern { @weigh(command) }
+  } else {
+    @weigh(command)
+  }
+}
+
+// Whether it comes from the pointer, or from the keys that stand in for one.
+fn Command.is_by_hand(self) -> Bool {
+  self is :move(_) | :put_down(_) | :lift | :leave | :by_ruler(_)
+}
+
+fn guide(edit laying: Laying, command: Command) {
+  match command {
+    :put_down(at) => laying.grab(at)
+    :move(at) => laying.drag_to(at)
+    :lift | :leave => laying.let_go()
+    :by_ruler(:nudge(nudge)) => laying.nudge(nudge)
+    else => {}
+  }
+}
+
+// Asks first if the command would lose her work, and otherwise carries it out.
+fn Studio.weigh(edit self, command: Command) {
+  proved require @laying is none
 
   if @asking is some(choice) {
     :answer(is_yes) = command else return
@@ -85,13 +126,17 @@ fn Studio.is_another_choice(self, command: Command) -> Bool {
 }
 
 fn Studio.carry_out(edit self, command: Command) {
-  if command is :choose_glass(_) | :answer(_) and not @is_another_choice(command) { return }
+  if command is :choose_glass(_) | :answer(_) | :cancel and not @is_another_choice(command) {
+    return
+  }
+
+  if command is :move_pattern and not @shop.bench.can_move_pattern() { return }
   is_watching = @apprentice is not none
   if is_watching and command is :move(_) | :lift | :leave { return }
   if is_watching { @shop.take_hand_away() }
   @apprentice = none
-  if command is not :move(_) | :put_down(_) | :lift | :leave | :by_ruler(_) { @hint = :unasked }
-  if command is :put_down(_) | :trade_places { @shows_ruler = false }
+  if not command.is_by_hand() { @hint = :unasked }
+  if command is :put_down(_) | :move_pattern | :trade_places { @shows_ruler = false }
 
   match command {
     :move(at) => @shop.move_hand(at)
@@ -107,6 +152,10 @@ fn Studio.carry_out(edit self, command: Command) {
     :choose_glass(glass) => @shop.take_sheet(glass)
     :new_sheet => @shop.take_sheet(@shop.bench.sheet.glass)
     :next_window => @shop.next_window()
+    :move_pattern => {
+      @shop.take_hand_away()
+      @laying = Laying(@shop.bench.pose)
+    }
     :hint => if @can_hint() {
       @hint_time = @shop.time
       @hint = plan.best(@shop.bench).map(cut => Hint.offered(cut)) else :no_way
@@ -115,7 +164,7 @@ fn Studio.carry_out(edit self, command: Command) {
       @shop.take_hand_away()
       @apprentice = Apprentice()
     }
-    :answer(_) => {}
+    :answer(_) | :cancel => {}
   }
 }
 
@@ -126,6 +175,11 @@ fn Studio.use_ruler(edit self, move: Move) {
     :score => @shop.perform(:score(Score.along(@ruler.places()), false))
     :press(pressure) => @shop.perform(:press(@ruler.middle, pressure))
   }
+}
+
+// Whether a drag has hold of the cutter or the pattern.
+pub fn Studio.is_dragging(self) -> Bool {
+  @shop.hand.grip is not :hovering | :away or @laying?.is_held() == true
 }
 
 pub fn Studio.can_hint(self) -> Bool {

@@ -1,4 +1,5 @@
 import shading { vec2 }
+import ../rules/pose { Pose }
 
 fn pass(edit studio: Studio, seconds: Int) {
   for _ in 0..seconds * 20 { studio.step(0.05) }
@@ -216,4 +217,123 @@ test "a stroke that a question interrupts leaves no score" {
 
   for command in [Command.answer(false), :move(vec2(0, 90)), :lift] { studio.obey(command) }
   expect score_count(studio.shop) == 0
+}
+
+// ## Laying out
+
+pub fn obey_all(edit studio: Studio, commands: [Command]) {
+  for command in commands { studio.obey(command) }
+}
+
+// She drags the pattern by its middle, and is still laying it out.
+pub fn slide_pattern_to(edit studio: Studio, x: F32, y: F32) {
+  if studio.laying is none { studio.obey(:move_pattern) }
+  middle = studio.laying?.pose.middle else panic("she can't lay out")
+  obey_all(edit studio, [:put_down(middle), :move(vec2(x, y)), :lift])
+}
+
+test "Escape puts the pattern back, and finishing can save a spoiled piece" {
+  var studio = broken_at(45)
+  before = copy studio.shop.bench
+  slide_pattern_to(edit studio, -30, 0)
+  studio.obey(:cancel)
+  expect studio.laying is none and studio.shop.bench == before and before.fit.verdict() == :spoiled
+
+  slide_pattern_to(edit studio, -30, 0)
+  studio.obey(:move_pattern)
+  bench = studio.shop.bench
+  expect studio.laying is none and bench.pose.middle == vec2(-30, 0)
+  expect bench.fit.verdict() == :too_big
+    and (bench.sheet, bench.pieces) == (before.sheet, before.pieces)
+}
+
+test "while she lays out, the ruler's keys move the pattern, and nothing is scored or pressed" {
+  var studio = Studio()
+  obey_all(edit studio, [:by_ruler(:score), :move_pattern])
+  (shop, ruler) = (copy studio.shop, copy studio.ruler)
+  moves: List<Move> = [
+    :nudge(:slide(vec2(0, 2))), :nudge(:turn(-2)), :nudge(:bow(1)), :score, :press(10),
+  ]
+  for move in moves { studio.obey(:by_ruler(move)) }
+  obey_all(edit studio, [
+    :put_down(vec2(3, 30)), :lift, :put_down(vec2(80, -90)), :move(vec2(80, -70)), :lift,
+  ])
+  expect studio.shop == shop and studio.ruler == ruler and not studio.shows_ruler
+  expect studio.laying?.pose == Pose { middle: vec2(0, 22), degrees: 358 }
+}
+
+test "a stroke that laying out interrupts leaves no score, and nor does a drag that outlasts it" {
+  var studio = Studio()
+  obey_all(edit studio, [:put_down(vec2(0, -90)), :move(vec2(0, 0)), :move_pattern, :lift])
+  obey_all(edit studio, [
+    :put_down(vec2(0, 0)), :move(vec2(9, 0)), :move_pattern, :move(vec2(90, 0)), :lift,
+  ])
+  expect studio.shop.bench.is_untouched() and studio.shop.bench.pose.middle == vec2(9, 0)
+}
+
+test "any other command ends laying out first, and then does just what it would have" {
+  var studio = broken_at(45)
+  slide_pattern_to(edit studio, -30, 0)
+  var ended = copy studio
+  ended.obey(:move_pattern)
+  command = each(
+    other_choices()
+      + [Command.hint, :new_sheet, :trade_places, :choose_glass(:ruby), :choose_pane(0)]
+  )
+  studio.obey(command)
+  ended.obey(command)
+  expect studio == ended and (studio.asking is not none) == other_choices().has(command)
+}
+
+test "she can't begin while a crack is open or once the piece fits, and Escape alone does nothing" {
+  var stalled = Studio(), accepted = Studio()
+  obey_all(edit stalled, [:by_ruler(:score), :by_ruler(:press(1))])
+  pass(edit stalled, 3)
+  while accepted.shop.bench.fit.verdict() != :fits { accepted.step(0.05) }
+  for (before, command) in [
+    (stalled, Command.move_pattern),
+    (accepted, Command.move_pattern),
+    (Studio(), Command.cancel),
+  ] {
+    var after = copy before
+    after.obey(command)
+    expect after == before
+  }
+
+  stalled.obey(:by_ruler(:press(10)))
+  pass(edit stalled, 3)
+  stalled.obey(:move_pattern)
+  expect stalled.laying is not none
+}
+
+test "a piece that already fits is accepted when the pattern is laid on it" {
+  var studio = Studio()
+  studio.obey(:choose_pane(7))
+  pass(edit studio, 2)
+
+  // She cuts the pane's shape 20 mm to the right of its pattern.
+  for (from, to) in [
+    (vec2(-120, 41), vec2(130, 41)), (vec2(-120, -39), vec2(130, -39)),
+    (vec2(73, -90), vec2(92, 90)), (vec2(-33, -90), vec2(-52, 90)),
+  ] {
+    obey_all(edit studio, [:put_down(from), :move(to), :lift, :put_down(from.mix(to, 0.5))])
+    pass(edit studio, 2)
+    studio.obey(:lift)
+    pass(edit studio, 4)
+  }
+
+  expect studio.shop.bench.fit.verdict() == :spoiled
+  slide_pattern_to(edit studio, 20, 0)
+  studio.obey(:move_pattern)
+  pass(edit studio, 2)
+  expect studio.shop.panel().glazed[7]?.pose.middle == vec2(20, 0)
+}
+
+test "the apprentice cuts to the pattern where it lies" {
+  var studio = broken_at(45)
+  slide_pattern_to(edit studio, -30, 0)
+  studio.obey(:trade_places)
+  pass(edit studio, 60)
+  piece = studio.shop.panel().glazed[0] else panic("she hasn't cut it")
+  expect piece.shard.seed == 1 and piece.pose.middle == vec2(-30, 0)
 }
