@@ -78,6 +78,10 @@ fn advice_for(studio: Studio) -> Advice {
       )
     }
     :no_way => say("The apprentice sees no safe cut here.", "Try a new sheet, or a kinder glass.")
+    :no_room => say(
+      "The apprentice found no place for the pattern on this glass.",
+      "Take a new sheet, or choose a smaller pane.",
+    )
     :unasked => news_of(studio.shop)
   }
 }
@@ -144,8 +148,7 @@ fn verdict_on(shop: Workshop) -> Text {
   match fit.verdict() {
     :fits => "The piece fits."
     :spoiled if not fit.is_too_small() => "It's over {most_short_in_hollow} mm short in the deep hollow or at a horn. Take a new sheet, and go in by bites."
-    :spoiled =>
-      "The piece is too small for its pattern now. Move the pattern, or take a new sheet."
+    :spoiled => "The piece is too small for its pattern now. Move the pattern, or take a new sheet."
     :too_big => "The glass still stands {fit.proud.to_fixed(0)} mm proud of the pattern."
   }
 }

@@ -1,6 +1,7 @@
 import random
 import shading { Vec2, direction, vec2 }
 import ./shop/plan { Plan, hollow_panes }
+import ./shop/studio { break_along, break_at, slide_pattern_to }
 
 fn score_along(edit studio: Studio, cut: Plan) {
   studio.obey(:put_down(cut.places[0]))
@@ -126,4 +127,80 @@ test "she's told when it's only a deep hollow's limit that spoils her piece" {
     "It's over 4.5 mm short in the deep hollow or at a horn. Take a new sheet, and go in by bites.",
     "The piece is too small for its pattern now. Move the pattern, or take a new sheet.",
   ]
+}
+
+// ## Laying out
+
+fn follow_hints(edit studio: Studio) {
+  while studio.shop.bench.fit.verdict() != :fits { follow_hint(edit studio, [18]) }
+}
+
+test "on a spoiled piece, Hint moves the pattern onto good glass, and further hints finish it" {
+  var studio = Studio()
+  break_at(edit studio, 45)
+  studio.obey(:hint)
+  bench = copy studio.shop.bench
+  expect advice_for(studio).headline == "The pattern is laid out."
+  expect bench.pose.places(bench.template.corners()).all(at => -105 < at.x < 45 and at.y.abs() < 75)
+  follow_hints(edit studio)
+}
+
+test "Hint finds room on an offcut that has slid" {
+  var studio = on_sheet((0, 2), 1)
+  break_at(edit studio, 45)
+  for x in [F32(-65), -28, 9] { break_at(edit studio, x) }
+  studio.obey(:hint)
+  expect studio.shop.bench.pieces[0].shard.middle.x == 75 and studio.shop.bench.pose.middle.x > 75
+  follow_hints(edit studio)
+}
+
+test "on a sheet in quarters, Hint says that it found no place, and leaves the pattern alone" {
+  var studio = Studio()
+  break_at(edit studio, 0)
+  break_along(edit studio, vec2(-130, 0), vec2(130, 0), vec2(-50, 4))
+  tap_until_parted(edit studio, [60], vec2(50, 4))
+  before = copy studio.shop.bench
+  studio.obey(:hint)
+  expect before.sheet.pieces.size == 4 and studio.shop.bench == before
+  studio.step(1)
+  expect advice_for(studio).headline
+    == "The apprentice found no place for the pattern on this glass."
+}
+
+test "the hints cut every pane wherever Hint lays it, on a sheet that has lost a corner" {
+  set_time_limit(10m)
+  window = each(0, 1, 2)
+  var dice = random.new(window), count = 0
+  for pane in 0..Studio().shop.panels[window].panes.size {
+    var studio = on_sheet((window, pane), 1)
+    (from, to) = (vec2(F32(dice.below(70)), -90), vec2(F32(dice.below(70) + 50), 90))
+    break_along(edit studio, from, to, from.mix(to, 0.5))
+    slide_pattern_to(edit studio, -130, 100)
+    studio.obey(:hint)
+    if studio.hint == :no_room { continue }
+    follow_hints(edit studio)
+    count += 1
+  }
+
+  expect count >= 20
+}
+
+test "the hints cut every pane wherever she lays it wholly on the sheet" {
+  set_time_limit(10m)
+  window = each(0, 1, 2)
+  var dice = random.new(window)
+  for pane in 0..Studio().shop.panels[window].panes.size {
+    var studio = on_sheet((window, pane), 1)
+    studio.obey(:move_pattern)
+    corners = studio.shop.bench.template.corners()
+    loop {
+      studio.obey(:by_ruler(:nudge(:turn(dice.below(360)))))
+      slide_pattern_to(edit studio, F32(dice.below(141) - 70), F32(dice.below(101) - 50))
+      places = studio.laying?.pose.places(corners) else panic("not laying out")
+      if places.all(at => at.x.abs() < 105 and at.y.abs() < 75) { break }
+    }
+
+    studio.obey(:move_pattern)
+    follow_hints(edit studio)
+  }
 }

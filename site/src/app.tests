@@ -294,7 +294,10 @@ test "the words follow a piece from its first score into the window" {
   expect ledger(tab) == "Sheet 1: 306 on the bench + 9 in scraps = 315 cm²"
 
   cut(tab, (0, -90), (0, 90))
-  expect words(tab)[1].starts_with("The piece is too small") and tab.is_disabled("Hint")
+  expect words(tab)[1].starts_with("The piece is too small") 
+  tab.click("Hint")
+  wait(400ms)
+  expect words(tab)[0] == "The apprentice found no place for the pattern on this glass."
   tab.click("New sheet")
   wait(2s)
   expect ledger(tab) == "Sheet 2: 315 on the bench + 0 in scraps = 315 cm²"

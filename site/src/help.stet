@@ -74,7 +74,7 @@ pub view Help(on.close) {
       </li>
       <li>
         <b>"Lay out. "</b>
-        "Move pattern lets you drag the pattern, and turn it by its handle. Stripes show where it lacks glass. Press it again to finish, or Escape to cancel. You then cut the piece that covers most of the pattern, so a spoiled one may be saved. The pattern stays put while a crack is open."
+        "Move pattern lets you drag the pattern, and turn it by its handle. Stripes show where it lacks glass. Press it again to finish, or Escape to cancel. You then cut the piece that covers most of the pattern, so a spoiled one may be saved, and Hint looks for such a place. The pattern stays put while a crack is open."
       </li>
       <li>
         <b>"Glaze. "</b>

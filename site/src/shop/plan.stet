@@ -3,7 +3,9 @@
 import shading { Vec2, noise, vec2 }
 import ../rules/curve
 import ../rules/edge { Point, step_length }
+import ../rules/nesting
 import ../rules/outline { Outline, square_centimeter }
+import ../rules/pose { Pose }
 import ../rules/pull { Pressure }
 import ../rules/score
 import ../rules/side { Side, sides_of }
@@ -34,6 +36,15 @@ pub fn ideas(bench: Bench) -> List<Idea> {
 pub fn best(bench: Bench) -> Plan? {
   for idea in ideas(bench) {
     if idea.plan(bench) is some(plan) and plan.is_safe(bench) { return plan }
+  }
+
+  none
+}
+
+// A place on the light box where one piece would cover the pattern wholly.
+pub fn room_for_pattern(bench: Bench) -> Pose? {
+  for piece in bench.pieces {
+    if nesting.room_on(piece.shard.outline, bench.template) is some(pose) { return pose.moved_by(piece.offset) }
   }
 
   none

@@ -35,7 +35,7 @@ pub type Command =
 // What the keys do in place of a pointer. A press is at the ruler's middle.
 pub type Move = nudge(Nudge) | score | press(Pressure)
 
-pub type Hint = unasked | offered(Plan) | no_way
+pub type Hint = unasked | offered(Plan) | no_way | no_room
 
 // `asking` is a choice that would scrap her half-cut sheet. Everything waits until she answers.
 pub type Studio {
@@ -156,15 +156,23 @@ fn Studio.carry_out(edit self, command: Command) {
       @shop.take_hand_away()
       @laying = Laying(@shop.bench.pose)
     }
-    :hint => if @can_hint() {
-      @hint_time = @shop.time
-      @hint = plan.best(@shop.bench).map(cut => Hint.offered(cut)) else :no_way
-    }
+    :hint => if @can_hint() { @give_hint() }
     :trade_places => if not is_watching {
       @shop.take_hand_away()
       @apprentice = Apprentice()
     }
     :answer(_) | :cancel => {}
+  }
+}
+
+fn Studio.give_hint(edit self) {
+  @hint_time = @shop.time
+  if @shop.bench.fit.verdict() == :too_big {
+    @hint = plan.best(@shop.bench).map(cut => Hint.offered(cut)) else :no_way
+  } else if plan.room_for_pattern(@shop.bench) is some(pose) {
+    @shop.move_pattern(pose)
+  } else {
+    @hint = :no_room
   }
 }
 
@@ -182,10 +190,7 @@ pub fn Studio.is_dragging(self) -> Bool {
   @shop.hand.grip is not :hovering | :away or @laying?.is_held() == true
 }
 
-pub fn Studio.can_hint(self) -> Bool {
-  bench = @shop.bench
-  not @shop.is_bench_bare() and bench.breaking is none and bench.fit.verdict() == :too_big
-}
+pub fn Studio.can_hint(self) -> Bool { @shop.bench.can_move_pattern() }
 
 pub fn Studio.step(edit self, seconds: F32) uses nothing {
   claim if old @asking is not none { identical(self, old self) }

@@ -138,17 +138,22 @@ test "a hint stays while the ruler is moved, and a touch puts the ruler away" {
 
 // ## Keeping a half-cut sheet
 
-// The visitor has broken the first sheet from top to bottom, this far across.
-fn broken_at(x: F32) -> Studio {
-  var studio = Studio()
-  for command in [Command.put_down(vec2(x, -90)), :move(vec2(x, 90)), :lift] {
-    studio.obey(command)
-  }
-
-  studio.obey(:put_down(vec2(x - 4, 0)))
+// She scores a straight line, and presses hard.
+pub fn break_along(edit studio: Studio, from: Vec2, to: Vec2, thumb: Vec2) {
+  obey_all(edit studio, [:put_down(from), :move(to), :lift, :put_down(thumb)])
   pass(edit studio, 1)
   studio.obey(:lift)
   pass(edit studio, 4)
+}
+
+pub fn break_at(edit studio: Studio, x: F32) {
+  break_along(edit studio, vec2(x, -90), vec2(x, 90), vec2(x - 4, 0))
+}
+
+// The visitor has broken the first sheet from top to bottom, this far across.
+fn broken_at(x: F32) -> Studio {
+  var studio = Studio()
+  break_at(edit studio, x)
   expect studio.shop.bench.pieces.size == 2
   studio
 }
@@ -316,10 +321,7 @@ test "a piece that already fits is accepted when the pattern is laid on it" {
     (vec2(-120, 41), vec2(130, 41)), (vec2(-120, -39), vec2(130, -39)),
     (vec2(73, -90), vec2(92, 90)), (vec2(-33, -90), vec2(-52, 90)),
   ] {
-    obey_all(edit studio, [:put_down(from), :move(to), :lift, :put_down(from.mix(to, 0.5))])
-    pass(edit studio, 2)
-    studio.obey(:lift)
-    pass(edit studio, 4)
+    break_along(edit studio, from, to, from.mix(to, 0.5))
   }
 
   expect studio.shop.bench.fit.verdict() == :spoiled
