@@ -3,7 +3,7 @@ import ./rules/fit { most_short_in_hollow }
 import ./rules/glass { Glass }
 import ./rules/sheet { Tally }
 import ./shop/apprentice { Apprentice }
-import ./shop/studio { Studio }
+import ./shop/studio { Fate, Studio }
 import ./shop/workshop { Workshop }
 
 pub data Advice { headline: Text, tip: Text = "" }
@@ -11,7 +11,7 @@ pub data Advice { headline: Text, tip: Text = "" }
 pub data Status {
   advice: Advice,
   is_watching: Bool,
-  is_asking: Bool,
+  question: Text?,
   is_laying_out: Bool,
   is_cracking: Bool,
   is_spoiled: Bool,
@@ -20,7 +20,7 @@ pub data Status {
   can_move_pattern: Bool,
   glass: Glass,
   tally: Tally,
-  sheets_taken: Int,
+  sheet_number: u32,
   window_title: Text,
   glazed_count: Int,
   pane_count: Int,
@@ -31,7 +31,7 @@ pub fn Status.new(studio: Studio) -> Status {
   Status {
     advice: advice_for(studio),
     is_watching: studio.apprentice is not none,
-    is_asking: studio.asking is not none,
+    question: studio.asking.map(asked => warning_of(asked.fate)),
     is_laying_out: studio.laying is not none,
     is_cracking: shop.bench.is_cracking(),
     is_spoiled: is_spoiled(shop),
@@ -40,7 +40,7 @@ pub fn Status.new(studio: Studio) -> Status {
     can_move_pattern: shop.bench.can_move_pattern(),
     glass: shop.bench.sheet.glass,
     tally: shop.bench.sheet.tally(),
-    sheets_taken: shop.sheets_taken,
+    sheet_number: shop.bench.sheet.seed,
     window_title: shop.panel().title,
     glazed_count: shop.panel().glazed_count(),
     pane_count: shop.panel().panes.size,
@@ -49,6 +49,24 @@ pub fn Status.new(studio: Studio) -> Status {
 
 fn is_spoiled(shop: Workshop) -> Bool {
   not shop.is_bench_bare() and shop.bench.fit.verdict() == :spoiled
+}
+
+fn warning_of(fate: Fate) -> Text {
+  outcome = match (fate.shelved, fate.scrapped) {
+    (_, 0) => "all that's on the bench goes on the shelf"
+    (0, _) => "all that's on the bench goes on the heap"
+    (shelved, scrapped) =>
+      "{shelved.with_noun("piece goes", "pieces go")} on the shelf, and {scrapped} on the heap"
+  }
+
+  pushed_off = fate.pushed_off.with_noun("offcut goes", "offcuts go")
+  room = if fate.pushed_off > 0 {
+    " To make room, {pushed_off} from the shelf to the heap."
+  } else {
+    ""
+  }
+
+  "You've begun to cut a piece from it. If you go on, {outcome}.{room}"
 }
 
 fn say(headline: Str, tip: Str = "") -> Advice { Advice { headline, tip } }

@@ -204,3 +204,27 @@ test "the hints cut every pane wherever she lays it wholly on the sheet" {
     follow_hints(edit studio)
   }
 }
+
+// ## The shelf
+
+test "the question says where the glass will go" {
+  var studio = Studio(), warnings = List<Text>()
+  sheets: List<List<F32>> = [[84], [84, -87], [84], [84], [84], [80]]
+  for cuts in sheets {
+    for x in cuts { break_at(edit studio, x) }
+    studio.obey(:choose_glass(:sky))
+    warnings.push(Status(studio).question else "")
+    studio.obey(:answer(true))
+    studio.obey(:choose_glass(:ruby))
+    studio.step(2)
+  }
+
+  start = "You've begun to cut a piece from it. If you go on, "
+  expect warnings[0] == start + "all that's on the bench goes on the shelf."
+  expect warnings[1] == start + "2 pieces go on the shelf, and 1 on the heap."
+  expect warnings[5]
+    == start
+      + "all that's on the bench goes on the shelf. To make room, 2 offcuts go from the shelf to the heap."
+  expect warning_of(Fate { shelved: 0, scrapped: 2, pushed_off: 0 })
+    == start + "all that's on the bench goes on the heap."
+}

@@ -45,7 +45,7 @@ view Page() {
         </div>
       </div>
       <controls.Caption status={status}/>
-      if status.is_asking { <controls.Question/> }
+      if status.question is some(warning) { <controls.Question warning={warning}/> }
     }
     if session.has_gpu == false { <p class="no-gpu" role="alert">"This page needs WebGPU."</p> }
     if @shows_help { <help.Help on.close={@shows_help = false}/> }

@@ -116,7 +116,9 @@ test "a piece that fits is set in the window, lights the floor, and leaves its s
 
   expect amber_in_heap(tab) == 0
 
+  // The two long strips are split into parts that are too small for the shelf.
   look_away(tab)
+  for y in [71.0, 60.0, -71.0, -59.0] { cut(tab, (-120, y), (120, y)) }
   cut(tab, (-53, -90), (-72, 90))
   score(tab, [(53, -90), (72, 90)])
   press(tab, 62, 0, 1200ms)
@@ -294,7 +296,7 @@ test "the words follow a piece from its first score into the window" {
   expect ledger(tab) == "Sheet 1: 306 on the bench + 9 in scraps = 315 cm²"
 
   cut(tab, (0, -90), (0, 90))
-  expect words(tab)[1].starts_with("The piece is too small") 
+  expect words(tab)[1].starts_with("The piece is too small")
   tab.click("Hint")
   wait(400ms)
   expect words(tab)[0] == "The apprentice found no place for the pattern on this glass."
@@ -327,14 +329,14 @@ test "she can choose another glass and another window, and be shown where to sco
   expect shows_along(tab, (-70, -70), (-70, -60), seen => seen.g > 230)
 }
 
-fn is_asking(tab: BrowserTab) -> Bool { tab.is_visible("Scrap this sheet?") }
+fn is_asking(tab: BrowserTab) -> Bool { tab.is_visible("Put this glass away?") }
 
 fn click_and_wait(tab: BrowserTab, label: Str) {
   tab.click(label)
   wait(400ms)
 }
 
-test "another glass scraps a half-cut sheet only if she says yes" {
+test "another glass clears away a half-cut sheet only if she says yes" {
   set_time_limit(8m)
   tab = open_workshop()
   cut(tab, (80, -90), (80, 90))
@@ -346,12 +348,13 @@ test "another glass scraps a half-cut sheet only if she says yes" {
 
   click_and_wait(tab, "Sky cathedral")
   expect is_asking(tab)
+    and tab.has_text(css("dialog"), "all that's on the bench goes on the shelf.")
   click_and_wait(tab, "Keep cutting")
   expect not is_asking(tab) and (ledger(tab), words(tab)) == before
   expect tab.attribute("Ruby flashed", "aria-pressed") == "true"
 
   click_and_wait(tab, "Sky cathedral")
-  click_and_wait(tab, "Scrap it")
+  click_and_wait(tab, "Put it away")
   expect not is_asking(tab) and ledger(tab).starts_with("Sheet 2:")
   expect tab.attribute("Sky cathedral", "aria-pressed") == "true"
 }

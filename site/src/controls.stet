@@ -13,10 +13,11 @@ pub view Ledger(status: Status) {
   // On turning to a window that was already full, there's no sheet to account for.
   if status.is_bench_bare and tally.window == 0 { return }
 
+  on_shelf = if tally.shelf > 0 { " + {tally.shelf} on the shelf" } else { "" }
   in_window = if tally.window > 0 { " + {tally.window} in the window" } else { "" }
 
   <p class="ledger">
-    "Sheet {status.sheets_taken}: {tally.bench} on the bench + {tally.scrap} in scraps{in_window} = {sheet.square_centimeters} cm²"
+    "Sheet {status.sheet_number}: {tally.bench} on the bench{on_shelf} + {tally.scrap} in scraps{in_window} = {sheet.square_centimeters} cm²"
   </p>
 }
 
@@ -85,15 +86,15 @@ pub view Buttons(status: Status) {
   </button>
 }
 
-pub view Question() {
+pub view Question(warning: Str) {
   fn answer(is_yes: Bool) { session.send(:command(:answer(is_yes))) }
 
-  <dialog.AlertDialog aria-label="Scrap this sheet?" on.close={answer(false)}>
-    <h2>"Scrap this sheet?"</h2>
-    <p>"You've begun to cut a piece from it. If you go on, all of it goes on the heap."</p>
+  <dialog.AlertDialog aria-label="Put this glass away?" on.close={answer(false)}>
+    <h2>"Put this glass away?"</h2>
+    <p>{warning}</p>
     <footer>
       <button autofocus on.click={answer(false)}>"Keep cutting"</button>
-      <button class="danger" on.click={answer(true)}>"Scrap it"</button>
+      <button class="danger" on.click={answer(true)}>"Put it away"</button>
     </footer>
   </dialog.AlertDialog>
 }

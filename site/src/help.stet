@@ -30,7 +30,11 @@ fn nudging(keys: shortcuts.Keys, label: Str, nudge: Nudge) -> shortcuts.Command<
 fn listed_keys() -> List<shortcuts.Command<Command>> {
   [
     shortcuts.Command { id: Command.hint, label: "Show a hint", keys: "h" },
-    shortcuts.Command { id: Command.move_pattern, label: "Move the pattern, or finish moving it", keys: "m" },
+    shortcuts.Command {
+      id: Command.move_pattern,
+      label: "Move the pattern, or finish moving it",
+      keys: "m",
+    },
     shortcuts.Command { id: Command.cancel, label: "Put it back where it was", keys: "escape" },
     shortcuts.Command { id: Command.new_sheet, label: "Take a new sheet", keys: "n" },
     shortcuts.Command {

@@ -2,7 +2,9 @@
 import math { tau }
 import shading { Vec2, direction, mix, random, smoothstep, vec2 }
 import ../rules/pattern { Pane }
+import ../rules/pose { Pose }
 import ../shop/panel { Glazed }
+import ../shop/shard { Shard }
 import ../shop/workshop { Scrap, Workshop }
 import ./layout { Layout, Placement }
 
@@ -20,24 +22,36 @@ pub fn sheet_placement(shop: Workshop, layout: Layout) -> Placement {
 
 pub fn to_window(piece: Glazed, pane: Pane, time: F64, layout: Layout) -> Placement {
   progress = smoothstep(0, F32(seconds), F32(time - piece.since))
-  set = layout.window.within(pane.center, pane.turn).of_sheet(piece.pose)
+  set = in_pane(pane, piece.pose, layout)
   between(layout.bench.within(piece.from), set, piece.shard.middle, progress)
 }
 
-// A scrap first slides clear, so that the break can be seen.
-pub fn to_heap(scrap: Scrap, time: F64, layout: Layout) -> Placement {
-  slid = scrap.from.mix(scrap.toward, smoothstep(0, 0.4, F32(time - scrap.since)))
-  between(
-    layout.bench.within(slid),
-    on_heap(scrap, layout.heap),
-    scrap.shard.middle,
-    tossed(scrap, time),
-  )
+fn in_pane(pane: Pane, pose: Pose, layout: Layout) -> Placement {
+  layout.window.within(pane.center, pane.turn).of_sheet(pose)
 }
 
-// How far a scrap has gone from the bench to the heap, from 0 to 1.
-pub fn tossed(scrap: Scrap, time: F64) -> F32 {
-  smoothstep(0.45, F32(seconds), F32(time - scrap.since))
+pub fn to_heap(scrap: Scrap, shop: Workshop, layout: Layout) -> Placement {
+  start = match scrap.origin {
+    :bench(from, toward) => slid_clear(from, toward, shop.time - scrap.since, layout)
+    :shelf(slot) => on_shelf(scrap.shard, slot, layout)
+    :window(window, pane, pose) => in_pane(shop.panels[window].panes[pane], pose, layout)
+  }
+
+  between(start, on_heap(scrap, layout.heap), scrap.shard.middle, tossed(shop.time - scrap.since))
+}
+
+// A piece first slides clear, so that the break can be seen.
+fn slid_clear(from: Vec2, toward: Vec2, age: F64, layout: Layout) -> Placement {
+  layout.bench.within(from.mix(toward, smoothstep(0, 0.4, F32(age))))
+}
+
+// How far a piece has gone on its way to the heap or the shelf, from 0 to 1.
+pub fn tossed(age: F64) -> F32 { smoothstep(0.45, F32(seconds), F32(age)) }
+
+// An offcut is shown as large as its slot allows.
+pub fn on_shelf(shard: Shard, slot: Int, layout: Layout) -> Placement {
+  room = (layout.shelf.slot_size - 7) / shard.size
+  Placement(layout.shelf.middle_of(slot), max(min(room.x, room.y), 0.01)).within(shard.middle * -1)
 }
 
 // Each scrap has its own place, and lies along the floor more than across it.

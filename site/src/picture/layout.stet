@@ -3,6 +3,7 @@
 import shading { Vec2, direction, vec2 }
 import ../rules/pose { Pose }
 import ../shop/bench
+import ../shop/shelf
 
 // Takes millimeters to pixels. `axis` is where one millimeter to the right goes.
 pub data Placement { origin: Vec2, axis: Vec2 }
@@ -41,6 +42,22 @@ pub data Layout {
   bench: Placement,
   window: Placement,
   heap: Placement,
+  shelf: Row,
+}
+
+// The shelf's slots stand side by side, and this is the first.
+pub data Row { top_left: Vec2, slot_size: Vec2 }
+
+pub fn Row.middle_of(self, slot: Int) -> Vec2 {
+  @top_left + @slot_size * vec2(F32(slot) + 0.5, 0.5)
+}
+
+fn row_between(left: F32, right: F32, top: F32, height: F32) -> Row {
+  width = min((right - left) / F32(shelf.capacity), height * 1.3)
+  Row {
+    top_left: vec2((left + right - width * F32(shelf.capacity)) / 2, top),
+    slot_size: vec2(width, height),
+  }
 }
 
 pub fn Layout.new(size: Vec2) -> Layout {
@@ -61,20 +78,24 @@ fn wide(size: Vec2) -> Layout {
     bench: bench_between(vec2(12, header), vec2(table_right - 16, size.y - footer)),
     window,
     heap: Placement(vec2(size.x - 130 * scale, size.y - 52 * scale), scale * 0.42),
+    shelf: row_between(table_right + 6, size.x - 6, floor_top - 50 * scale, max(56 * scale, 32)),
   }
 }
 
 fn tall(size: Vec2) -> Layout {
-  table_top = size.y * 0.38
+  // The shelf runs along the back of the table, and takes half of its height from the room.
+  shelf_height = (size.y * 0.056).clamp(36, 60)
+  table_top = size.y * 0.38 - shelf_height / 2
   scale = min(table_top / 640, size.x / 820)
   Layout {
     size,
     table_top,
     table_right: size.x + 100,
     floor_top: table_top - 116 * scale,
-    bench: bench_between(vec2(2, table_top + 12), vec2(size.x - 2, size.y - 166)),
+    bench: bench_between(vec2(2, table_top + shelf_height + 12), vec2(size.x - 2, size.y - 166)),
     window: Placement(vec2(size.x * 0.73, table_top - 370 * scale), scale),
     heap: Placement(vec2(size.x * 0.22, table_top - 66 * scale), scale * 0.42),
+    shelf: row_between(6, size.x - 6, table_top + 4, shelf_height),
   }
 }
 

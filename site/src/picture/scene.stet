@@ -89,11 +89,11 @@ fn draw_chosen_pane(edit pass: RenderPass, shop: Workshop, layout: Layout, pixel
 fn draw_flights(edit pass: RenderPass, shop: Workshop, layout: Layout, pixel_size: F32) {
   var faces = Faces(), ink = Ink(layout.bench)
   for scrap in shop.scraps[landed_count(shop)..] {
-    ink.placement = flight.to_heap(scrap, shop.time, layout)
+    ink.placement = flight.to_heap(scrap, shop, layout)
     faces.add(
       scrap.shard,
       ink.placement,
-      mix(1, flight.heap_light, flight.tossed(scrap, shop.time)),
+      mix(1, flight.heap_light, flight.tossed(shop.time - scrap.since)),
     )
     glasswork.add_edges(edit ink, scrap.shard)
   }

@@ -37,7 +37,8 @@ pub fn draw(edit pass: RenderPass, studio: Studio, layout: Layout, pixel_size: F
   }
 
   if studio.laying is some(laying) {
-    Layer(striped, stripes(shop.bench, layout.bench.of_pattern(laying.pose))).draw(edit pass, pixel_size)
+    Layer(striped, stripes(shop.bench, layout.bench.of_pattern(laying.pose)))
+      .draw(edit pass, pixel_size)
     ink.placement = layout.bench
     add_loose_pattern(edit ink, shop.bench, laying)
   } else if not shop.is_bench_bare() {
@@ -135,7 +136,12 @@ fn add_notes(edit ink: Ink, shop: Workshop) {
 
   fitting = shop.bench.fit
   if not shop.is_bench_bare() and fitting.verdict() == :too_big and fitting.proud < nub {
-    add_ring(edit ink, fitting.proudest + shop.bench.pieces[0].shown, 4 + pulse * 0.6, white.opaque())
+    add_ring(
+      edit ink,
+      fitting.proudest + shop.bench.pieces[0].shown,
+      4 + pulse * 0.6,
+      white.opaque(),
+    )
   }
 }
 

@@ -12,12 +12,15 @@ pub const height = 150
 pub const full_area = 2 * width * edge.millimeter * height * edge.millimeter
 pub const square_centimeters = width * height / 100
 
-pub type Place = bench | scrap | window
+pub type Place = bench | shelf | scrap | window
 
 // A piece's outline stays where it was in the sheet, wherever the piece itself is taken.
 pub data Piece { outline: Outline, place: Place }
 
-// The `seed` decides the streaks in the glass, and its grain.
+// Names one piece of one sheet, by the sheet's seed and the piece's number in it.
+pub data Part { sheet: u32, number: Int }
+
+// The `seed` is the sheet's number. It decides the streaks in the glass, and its grain.
 pub type Sheet {
   pub readonly glass: Glass,
   pub readonly seed: u32,
@@ -53,28 +56,35 @@ pub fn Sheet.area_in(self, place: Place) -> Int {
 }
 
 // Areas in whole square centimeters, as the page shows them.
-pub data Tally { bench: Int, scrap: Int, window: Int }
+pub data Tally { bench: Int, shelf: Int, scrap: Int, window: Int }
 
 // Rounding each figure by itself could lose a centimeter, so this rounds their running totals.
 pub fn Sheet.tally(self) -> Tally {
-  claim result.bench + result.scrap + result.window == square_centimeters
+  claim result.bench + result.shelf + result.scrap + result.window == square_centimeters
   claim (result.bench * square_centimeter - @area_in(:bench)).abs() < square_centimeter
+  claim (result.shelf * square_centimeter - @area_in(:shelf)).abs() < square_centimeter
   claim (result.scrap * square_centimeter - @area_in(:scrap)).abs() < square_centimeter
   claim (result.window * square_centimeter - @area_in(:window)).abs() < square_centimeter
 
-  (bench, scrap, window) = (@area_in(:bench), @area_in(:scrap), @area_in(:window))
+  (bench, shelf) = (@area_in(:bench), @area_in(:shelf))
+  (scrap, window) = (@area_in(:scrap), @area_in(:window))
   proof places_add_up(self)
   Tally {
     bench: rounded(bench),
-    scrap: rounded(bench + scrap) - rounded(bench),
-    window: rounded(bench + scrap + window) - rounded(bench + scrap),
+    shelf: rounded(bench + shelf) - rounded(bench),
+    scrap: rounded(bench + shelf + scrap) - rounded(bench + shelf),
+    window: rounded(bench + shelf + scrap + window) - rounded(bench + shelf + scrap),
   }
 }
 
 fn rounded(area: Int) -> Int { (area + square_centimeter / 2).floor_div(square_centimeter) }
 
 proof fn places_add_up(sheet: Sheet) {
-  claim sheet.area_in(:bench) + sheet.area_in(:scrap) + sheet.area_in(:window) == full_area
+  claim sheet.area_in(:bench)
+      + sheet.area_in(:shelf)
+      + sheet.area_in(:scrap)
+      + sheet.area_in(:window)
+    == full_area
 }
 
 // Divides one piece along a crack that ran in it. One part keeps its number, and the other is added

@@ -15,10 +15,10 @@ fn cut_down(edit sheet: Sheet, x: F32) -> Bool {
 
 fn areas(sheet: Sheet) -> List<Int> {
   tally = sheet.tally()
-  [tally.bench, tally.scrap, tally.window]
+  [tally.bench, tally.shelf, tally.scrap, tally.window]
 }
 
-test "a new sheet lies whole on the bench" { expect areas(Sheet(:ruby, 1)) == [315, 0, 0] }
+test "a new sheet lies whole on the bench" { expect areas(Sheet(:ruby, 1)) == [315, 0, 0, 0] }
 
 test "a new sheet is a rectangle of 210 by 150 mm" {
   edges = Sheet(:ruby, 1).pieces[0].outline.edges
@@ -32,7 +32,9 @@ test "each part of a sheet is counted where it went" {
   expect cut_down(edit sheet, -75)
   sheet.move(1, :scrap)
   sheet.move(2, :window)
-  expect areas(sheet) == [45, 90, 180]
+  expect areas(sheet) == [45, 0, 90, 180]
+  sheet.move(0, :shelf)
+  expect areas(sheet) == [0, 45, 90, 180]
 }
 
 test "a crack that hasn't come through divides nothing" {

@@ -9,7 +9,7 @@ import ../rules/pose { Pose }
 import ../rules/pull { Pressure }
 import ../rules/rows
 import ../rules/score { Score }
-import ../rules/sheet { Piece, Place, Sheet }
+import ../rules/sheet { Part, Piece, Place, Sheet }
 import ./shard { Shard }
 
 // Half of the light box's size. Like every length here, it's in millimeters.
@@ -28,6 +28,8 @@ const most_pieces = 6
 // the picture shows it at `shown`, which catches up.
 pub data Lying { number: Int, shard: Shard, offset: Vec2, shown: Vec2 }
 
+pub fn Lying.part(self) -> Part { Part { sheet: @shard.seed, number: @number } }
+
 // `place` says which of the pieces on the bench the crack is in.
 pub data Breaking { place: Int, crack: Crack }
 
@@ -36,7 +38,8 @@ pub type Outcome = stalled | died | broke(course: Course, lost_at: List<Vec2>)
 
 // `pose` is where the pattern lies on the light box. The first piece is the one that's being cut to
 // it. That one slides no farther, and `fit` is about it.
-// `swept` has the pieces that have gone for scrap, until the workshop collects them.
+// `swept` has the pieces that have been swept off. They count as scrap, until the workshop collects
+// them and picks out those for the shelf.
 pub type Bench {
   pub readonly sheet: Sheet,
   pub readonly template: Outline,
@@ -347,6 +350,13 @@ fn Bench.sweep(edit self, place: Int) {
 }
 
 pub fn Bench.collect_swept(edit self) -> List<Lying> { replace(edit @swept, []) }
+
+// Changes where the sheet counts a piece that has left the bench, and been collected.
+pub fn Bench.reassign(edit self, number: Int, place: Place) {
+  require @swept.is_empty() and @sheet.pieces[number].place != :bench and place != :bench
+
+  @sheet.move(number, place)
+}
 
 fn Lying.overlaps(self, other: Lying) -> Bool { @pokes_into(other) or other.pokes_into(self) }
 

@@ -14,7 +14,9 @@ fn Bench.cut_down(edit self, x: F32) {
 
 // Each is to the nearest five square centimeters.
 fn Bench.areas(self) -> List<Int> {
-  Place.all.map(place => (@sheet.area_in(place) / square_centimeter + 2) / 5 * 5)
+  [Place.bench, :scrap, :window].map(
+    place => (@sheet.area_in(place) / square_centimeter + 2) / 5 * 5
+  )
 }
 
 test "a press opens a score beside it, and nothing farther off" {

@@ -3,11 +3,18 @@ import shading { Vec2 }
 import ../rules/edge { Point }
 import ../rules/pattern { Design, Pane }
 import ../rules/pose { Pose }
+import ../rules/sheet { Part }
 import ./shard { Shard }
 
 // `pose` is where the pattern lay on the piece's sheet. The piece left the bench at the workshop's
-// time `since`, and had slid to `from` by then.
-pub data Glazed { shard: Shard, pose: Pose = Pose {}, from: Vec2 = Vec2.zero(), since: F64 }
+// time `since`, and had slid to `from` by then. The teacher's pieces are no `part` of any sheet.
+pub data Glazed {
+  shard: Shard,
+  part: Part? = none,
+  pose: Pose = Pose {},
+  from: Vec2 = Vec2.zero(),
+  since: F64,
+}
 
 // `glazed` has an entry for each pane.
 pub data Panel { title: Text, panes: List<Pane>, glazed: List<Glazed?> }

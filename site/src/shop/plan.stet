@@ -44,7 +44,9 @@ pub fn best(bench: Bench) -> Plan? {
 // A place on the light box where one piece would cover the pattern wholly.
 pub fn room_for_pattern(bench: Bench) -> Pose? {
   for piece in bench.pieces {
-    if nesting.room_on(piece.shard.outline, bench.template) is some(pose) { return pose.moved_by(piece.offset) }
+    if nesting.room_on(piece.shard.outline, bench.template) is some(pose) {
+      return pose.moved_by(piece.offset)
+    }
   }
 
   none

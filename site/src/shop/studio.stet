@@ -37,7 +37,14 @@ pub type Move = nudge(Nudge) | score | press(Pressure)
 
 pub type Hint = unasked | offered(Plan) | no_way | no_room
 
-// `asking` is a choice that would scrap her half-cut sheet. Everything waits until she answers.
+// How many of the pieces on the bench would go on the shelf and on the heap, and how many offcuts
+// would be pushed off the shelf.
+pub data Fate { shelved: Int, scrapped: Int, pushed_off: Int }
+
+// A choice that would take her half-cut glass off the bench.
+pub data Question { choice: Command, fate: Fate }
+
+// While it's `asking`, everything waits until she answers.
 pub type Studio {
   pub readonly shop: Workshop,
   pub readonly apprentice: Apprentice?,
@@ -46,7 +53,7 @@ pub type Studio {
   pub readonly ruler: Ruler = Ruler {},
   pub readonly shows_ruler: Bool = false,
   pub readonly laying: Laying? = none,
-  pub readonly asking: Command? = none,
+  pub readonly asking: Question? = none,
 }
   claim @laying is none or @asking is none
 
@@ -99,17 +106,29 @@ fn guide(edit laying: Laying, command: Command) {
 fn Studio.weigh(edit self, command: Command) {
   proved require @laying is none
 
-  if @asking is some(choice) {
+  if @asking is some(question) {
     :answer(is_yes) = command else return
-    chosen = copy choice
+    chosen = copy question.choice
     @asking = none
     if is_yes { @carry_out(chosen) }
   } else if @has_work_to_lose() and @is_another_choice(command) {
     // She can't lift her hand while she's being asked.
     @shop.take_hand_away()
-    @asking = command
+    @asking = Question { choice: command, fate: @fate_after(command) }
   } else {
     @carry_out(command)
+  }
+}
+
+// The choice is tried on a copy, so that the question says what will really happen.
+fn Studio.fate_after(self, choice: Command) -> Fate {
+  var trial = copy self
+  trial.carry_out(choice)
+  shelved = @shop.bench.pieces.count(piece => trial.shop.slot_of(piece.part()) is not none)
+  Fate {
+    shelved,
+    scrapped: @shop.bench.pieces.size - shelved,
+    pushed_off: @shop.shelf.count(offcut => trial.shop.slot_of(offcut.part()) is none),
   }
 }
 

@@ -192,7 +192,7 @@ test "a yes makes the choice that she was asked about, just once" {
     var studio = broken_at(80)
     for command in [choice, :answer(true), :answer(true)] { studio.obey(command) }
     shop = studio.shop
-    expect studio.asking is none and shop.sheets_taken == 2 and shop.scraps.size == 2
+    expect studio.asking is none and shop.sheets_taken == 2 and shop.shelf.size == 2
     (shop.window, shop.pane, shop.bench.sheet.glass)
   })
 

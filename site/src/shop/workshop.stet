@@ -1,4 +1,4 @@
-// The whole workshop: the bench, the windows, the heap of scraps, and the hand that works in it.
+// The whole workshop: the bench, the windows, the shelf, the heap of scraps, and the hand.
 import math
 import shading { Vec2 }
 import ../rules/crack { Course }
@@ -7,10 +7,12 @@ import ../rules/fit { Grade }
 import ../rules/glass { Glass }
 import ../rules/pose { Pose }
 import ../rules/score { Score }
-import ./bench { Bench, Outcome }
+import ../rules/sheet { Part }
+import ./bench { Bench, Lying, Outcome }
 import ./hand { Gesture, Hand }
 import ./panel { Glazed, Panel }
 import ./shard { Shard }
+import ./shelf { Offcut, Sheets }
 
 // A real crack is too quick to see. This one takes this many steps in a second.
 const crack_speed: F32 = 30
@@ -38,19 +40,25 @@ pub type News =
   | pattern_moved
   | glazed(Grade)
 
-// A scrap left the bench at the time `since`. It had slid to `from`, and was on its way to
-// `toward`.
-pub data Scrap { shard: Shard, number: Int, from: Vec2, toward: Vec2, since: F64 }
+// Where a scrap came from. On the bench, it had slid to `from`, and was on its way to `toward`.
+pub type Origin =
+  | bench(from: Vec2, toward: Vec2)
+  | shelf(slot: Int)
+  | window(window: Int, pane: Int, pose: Pose)
+
+// A scrap set off for the heap at the time `since`.
+pub data Scrap { shard: Shard, number: Int, origin: Origin, since: F64 }
 
 // `pane` is the one that's being cut. `crack_phase` is how far the crack is into its latest step,
 // from 0 to 1. `lamp` is how bright the light box is, which is switched off when it's bare.
-// Times are in seconds.
+// The `shelf` is in the order that its offcuts came. Times are in seconds.
 pub type Workshop {
   pub readonly panels: List<Panel>,
   pub readonly window: Int = 0,
   pub readonly pane: Int = 0,
   pub readonly bench: Bench,
   pub readonly hand: Hand = Hand {},
+  pub readonly shelf: List<Offcut> = [],
   pub readonly scraps: List<Scrap> = [],
   pub readonly news: News = :fresh_sheet,
   pub readonly news_time: F64 = 0,
@@ -60,6 +68,7 @@ pub type Workshop {
   pub readonly lamp: F32 = 1,
   pub readonly time: F64 = 0,
   fit_time: F64? = none,
+  sheets: Sheets = Map(),
 }
   // A piece is compared with the pattern of the very pane that it would go into.
   claim @bench.pieces.is_empty() or @bench.template == @panels[@window].panes[@pane].template
@@ -175,13 +184,14 @@ fn Workshop.go_on_from(edit self, first: Int) {
 
 fn Workshop.lay_out(edit self, pane: Int, glass: Glass) {
   @sheets_taken += 1
-  bench = Bench(@panel().panes[pane].template, glass, u32.wrap(@sheets_taken))
+  bench = Bench(@panel().panes[pane].template, glass, u32(@sheets_taken))
+  shelf.put_away(edit @sheets, @bench.sheet)
   (@pane, @bench, @sheet_time) = (pane, bench, @time)
   @report(:fresh_sheet)
 }
 
-// A piece that fits goes into the window, in place of any that was there, and the rest is scrap.
-// A sheet that hasn't been touched goes back on the rack instead.
+// A piece that fits goes into the window, in place of any that was there, and the rest goes on the
+// shelf or the heap. A sheet that hasn't been touched goes back on the rack instead.
 fn Workshop.clear_bench(edit self) {
   claim @bench.pieces.is_empty()
   claim if old (not @bench.pieces.is_empty() and @bench.fit.verdict() == :fits) {
@@ -203,9 +213,11 @@ fn Workshop.clear_bench(edit self) {
   }
 
   is_untouched = @bench.is_untouched()
+  if not @is_bench_bare() and @bench.fit.verdict() == :fits { @empty_pane() }
   if @bench.clear() is some(piece) {
     @panels[@window].glazed[@pane] = Glazed {
       shard: piece.shard,
+      part: piece.part(),
       pose: piece.pattern_at(@bench.pose),
       from: piece.shown,
       since: @time,
@@ -218,22 +230,47 @@ fn Workshop.clear_bench(edit self) {
     @sheets_taken -= 1
   }
 
-  @collect_scraps()
+  @collect_swept()
+  @make_room()
 }
 
-fn Workshop.collect_scraps(edit self) {
-  for piece in @bench.collect_swept() {
-    number = (@scraps.last()?.number else 0) + 1
-    @scraps.push(Scrap {
-      shard: piece.shard,
-      number,
-      from: piece.shown,
-      toward: piece.offset,
-      since: @time,
-    })
-  }
+// A piece that's replaced becomes its own sheet's scrap, whatever its size.
+fn Workshop.empty_pane(edit self) {
+  piece = @panels[@window].glazed[@pane].take() else return
+  if piece.part is some(part) { shelf.reassign(edit @bench, edit @sheets, part, :scrap) }
+  @toss(piece.shard, :window(@window, @pane, piece.pose))
+}
 
+fn Workshop.collect_swept(edit self) {
+  for piece in @bench.collect_swept() {
+    if shelf.is_worth_keeping(piece) {
+      @bench.reassign(piece.number, :shelf)
+      @shelf.push(Offcut { piece, since: @time })
+    } else {
+      @toss(piece.shard, :bench(piece.shown, piece.offset))
+    }
+  }
+}
+
+fn Workshop.make_room(edit self) {
+  while @shelf.size > shelf.capacity {
+    slot = shelf.first_to_go(@shelf)
+    Offcut { piece, since } = @shelf.remove(slot)
+    shelf.reassign(edit @bench, edit @sheets, piece.part(), :scrap)
+    @toss(
+      piece.shard,
+      if since == @time { :bench(piece.shown, piece.offset) } else { :shelf(slot) },
+    )
+  }
+}
+
+fn Workshop.toss(edit self, shard: Shard, origin: Origin) {
+  @scraps.push(Scrap { shard, number: (@scraps.last()?.number else 0) + 1, origin, since: @time })
   if @scraps.size > most_scraps { @scraps.remove_range(0, @scraps.size - most_scraps) }
+}
+
+pub fn Workshop.slot_of(self, part: Part) -> Int? {
+  @shelf.find_where(offcut => offcut.part() == part)
 }
 
 // ## Time
@@ -267,6 +304,7 @@ fn Workshop.run_crack(edit self, seconds: F32) {
 
 fn Workshop.finish_crack(edit self, outcome: Outcome) {
   @report(:ended(outcome))
-  @collect_scraps()
+  @collect_swept()
+  @make_room()
   @admire_if_it_fits()
 }

@@ -1,4 +1,5 @@
 import shading { direction, vec2 }
+import ../rules/shapes
 import ../rules/sheet { Sheet }
 
 pub fn run_for(edit shop: Workshop, seconds: F32, rate: F32 = 20) {
@@ -42,11 +43,19 @@ test "a piece that fits goes into the window, and a sheet is laid out for the ne
   expect shop.panel().glazed[0]?.shard == piece and shop.panel().glazed_count() == 11
   expect (shop.pane, shop.bench.sheet.glass, shop.sheets_taken) == (1, :violet, 2)
 
-  // All the rest of the first sheet is in the heap.
-  expect shop.scraps.sum(scrap => scrap.shard.outline.area()) + piece.outline.area() == 630_000_000
-  wasted = cut.pieces.filter(part => part.outline != piece.outline)
-  expect shop.scraps.size == wasted.size
-  expect wasted.all(part => shop.scraps.any(scrap => scrap.shard.outline == part.outline))
+  // All the rest of the first sheet is on the shelf or in the heap, by its size.
+  (kept, heaped) = (
+    shop.shelf.map(offcut => offcut.piece.shard.outline),
+    shop.scraps.map(scrap => scrap.shard.outline),
+  )
+  expect (kept + heaped).sum(part => part.area()) + piece.outline.area() == 630_000_000
+  wasted = cut.pieces.map(part => part.outline).filter(part => part != piece.outline)
+  expect kept.size + heaped.size == wasted.size and kept.size > 0 and heaped.size > 0
+  expect wasted.all(part => if part.area() >= 60_000_000 {
+    kept.has(part)
+  } else {
+    heaped.has(part)
+  })
 }
 
 test "a piece that fits isn't lost if she turns to something else at once" {
@@ -65,7 +74,7 @@ test "a spoiled sheet stays on the bench until she takes another" {
   expect shop.bench.fit.verdict() == :spoiled and shop.bench.pieces.size == 2
 
   shop.take_sheet(:opal)
-  expect (shop.pane, shop.bench.sheet.glass, shop.scraps.size) == (0, :opal, 2)
+  expect (shop.pane, shop.bench.sheet.glass, shop.shelf.size, shop.scraps.size) == (0, :opal, 2, 0)
   expect shop.panel().glazed_count() == 10
 }
 
@@ -107,15 +116,16 @@ test "the break doesn't depend on the frame rate" {
   expect sheets[0] == sheets[1]
 }
 
-test "a sheet that hasn't been touched isn't wasted, but a scored one is" {
+test "a sheet that hasn't been touched goes back, but a scored one is shelved" {
   var shop = Workshop()
   shop.choose_pane(7)
-  expect (shop.bench.sheet.glass, shop.sheets_taken, shop.scraps.size) == (:amber, 1, 0)
+  expect (shop.bench.sheet.glass, shop.sheets_taken, shop.shelf.size, shop.scraps.size)
+    == (:amber, 1, 0, 0)
 
   run_for(edit shop, 2)
   drag(edit shop, [vec2(0, -90), vec2(0, 90)])
   shop.take_sheet(:sky)
-  expect (shop.pane, shop.sheets_taken, shop.scraps.size) == (7, 2, 1)
+  expect (shop.pane, shop.sheets_taken, shop.shelf.size, shop.scraps.size) == (7, 2, 1, 0)
 }
 
 test "a sheet that's still out of sight can't be scored" {
@@ -343,4 +353,81 @@ test "a piece that fits the pattern where it's moved to is accepted, and set as 
   expect shop.panel().glazed[0]?.shard == piece
   expect shop.panel().glazed[0]?.pose == Pose { middle: vec2(-20, 5), degrees: 180 }
   expect shop.pane == 1 and shop.bench.pose == Pose {}
+}
+
+// ## The shelf
+
+fn break_down(edit shop: Workshop, places: [F32]) {
+  for x in places {
+    drag(edit shop, upright(x, -90, 90))
+    press(edit shop, vec2(x - 1, 0), 1.5)
+    run_for(edit shop, 3)
+  }
+}
+
+// Breaks the sheet at these places, and takes another.
+fn use_up(edit shop: Workshop, places: [F32]) {
+  break_down(edit shop, places)
+  shop.take_sheet(:ruby)
+  run_for(edit shop, 2)
+}
+
+// Each is a sheet's number, and an area in square centimeters.
+fn label(shard: Shard) -> (u32, F64) { (shard.seed, F64(shard.outline.area()) / 2e6) }
+
+pub fn shelved(shop: Workshop) -> List<(u32, F64)> {
+  shop.shelf.map(offcut => label(offcut.piece.shard))
+}
+
+fn heaped(shop: Workshop) -> List<(u32, F64)> { shop.scraps.map(scrap => label(scrap.shard)) }
+
+// The shelf has 256.5 and 31.5 cm² from sheet 1, and two halves from each of the next three.
+fn with_full_shelf() -> Workshop {
+  var shop = Workshop()
+  use_up(edit shop, [84, -87])
+  expect shelved(shop) == [(1, 256.5), (1, 31.5)] and heaped(shop) == [(1, 27.0)]
+  for _ in 0..3 { use_up(edit shop, [0]) }
+  expect shop.shelf.size == 8 and shop.scraps.size == 1
+  shop
+}
+
+test "a ninth offcut sends the smallest to the heap, or the longest shelved of equals" {
+  var shop = with_full_shelf()
+  drag(edit shop, upright(0, -90, 90))
+  use_up(edit shop, [])
+  expect heaped(shop) == [(1, 27.0), (1, 31.5)]
+    and shop.sheets.get(1)?.tally().scrap is some(58 | 59)
+
+  // The smallest may be the newcomer.
+  use_up(edit shop, [60])
+  expect heaped(shop)[2..] == [(6, 67.5), (2, 157.5)]
+  expect shelved(shop).map(offcut => offcut.0) == [1, 2, 3, 3, 4, 4, 5, 6]
+}
+
+test "a piece of just 30 cm² is worth keeping, and any less isn't" {
+  worth = [F32(50), 49.99].map(height => {
+    shard = Shard(shapes.rectangle(0, 0, 60, height), :ruby, 1, [])
+    shelf.is_worth_keeping(Lying { number: 0, shard, offset: Vec2.zero(), shown: Vec2.zero() })
+  })
+
+  expect worth == [true, false]
+}
+
+test "a large piece that's swept off a crowded light box goes on the shelf, and is in the account" {
+  var shop = Workshop()
+  break_down(edit shop, [81, 60, 39, -81, -60, -39])
+  tally = shop.bench.sheet.tally()
+  expect shelved(shop) == [(1, 36.0)] and (tally.bench, tally.shelf, tally.scrap) == (279, 36, 0)
+}
+
+test "a piece that's replaced in the window becomes its own sheet's scrap, however large" {
+  var shop = Workshop()
+  for _ in 0..2 {
+    whittle(edit shop)
+    shop.choose_pane(0)
+    run_for(edit shop, 2)
+  }
+
+  expect shop.panel().glazed[0]?.shard.seed == 2 and shop.sheets.get(1)?.tally().window == 0
+  expect shop.scraps.count(scrap => scrap.origin is :window(0, 0, _) and scrap.shard.seed == 1) == 1
 }
