@@ -122,7 +122,7 @@ fn narration(her: Apprentice, shop: Workshop) -> Text {
 }
 
 fn news_of(shop: Workshop) -> Advice {
-  if shop.is_bench_bare() {
+  if shop.is_bench_bare() and shop.news != :must_choose_pane {
     return say(
       "The window is finished, flaws and all.",
       "Go on to the next one, or touch a pane to cut it again.",
@@ -134,6 +134,17 @@ fn news_of(shop: Workshop) -> Advice {
       "Drag along one side of the pattern, from edge to edge of the glass.",
       "Then press beside your score to break it.",
     )
+    :must_choose_pane => say(
+      "Choose a pane first.",
+      "The window is full, so touch the pane that you'd like to cut again.",
+    )
+    :offcut_laid if shop.bench.breaking is not none =>
+      say("There's a crack open in this offcut.", "Press again to finish it first.")
+    :offcut_laid if is_spoiled(shop) => say(
+      "Here's your offcut, but it doesn't cover the pattern.",
+      "Move the pattern onto it, or ask for a hint.",
+    )
+    :offcut_laid => say("Here's your offcut.", verdict_on(shop))
     :scored(false) => say("Now press beside the score.", "Hold longer to press harder.")
     :scored(true) => say(
       "Where it's yellow, the score bends more than this glass allows.",

@@ -1,4 +1,5 @@
-// Where glass is shown on its way to the window or the heap, and as a new sheet slides in.
+// Where glass is shown on its way to the window, the shelf or the heap, and as it comes to the
+// bench.
 import math { tau }
 import shading { Vec2, direction, mix, random, smoothstep, vec2 }
 import ../rules/pattern { Pane }
@@ -15,6 +16,20 @@ pub const seconds: F64 = 1.5
 pub const heap_light: F32 = 0.3
 
 pub fn sheet_placement(shop: Workshop, layout: Layout) -> Placement {
+  if shop.from_slot is some(slot) and shop.bench.pieces.first() is some(piece) {
+    progress = smoothstep(0, 1.1, F32(shop.time - shop.sheet_time))
+    if progress < 1 {
+      return between(
+        on_shelf(piece.shard, slot, layout),
+        layout.bench,
+        piece.shard.middle,
+        progress,
+      )
+    }
+
+    return layout.bench
+  }
+
   left = 1 - shading.saturate(F32(shop.time - shop.sheet_time - workshop.sheet_seconds) + 1)
   off_screen = layout.bench.from_screen(Vec2.zero()).x - 130
   layout.bench.within(vec2(off_screen * left.powi(3), 0), -0.25 * left.powi(3))

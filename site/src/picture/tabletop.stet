@@ -19,14 +19,14 @@ import ./layout { Layout, Placement }
 import ./tools
 
 pub fn draw(edit pass: RenderPass, studio: Studio, layout: Layout, pixel_size: F32) {
-  shop = studio.shop
+  (shop, box) = (studio.shop, flight.sheet_placement(studio.shop, layout))
   var faces = Faces(), ink = Ink(layout.bench)
 
   // While she lays out, only the piece that she'd be cutting hides the pattern's stripes.
   var striped = Faces()
   best = studio.laying.map(laying => shop.bench.best_for(laying.pose))
   for place, piece in shop.bench.pieces {
-    ink.placement = flight.sheet_placement(shop, layout).within(piece.shown)
+    ink.placement = box.within(piece.shown)
     edit among = if (best else place) == place { faces } else { striped }
     among.add(
       piece.shard,
@@ -50,11 +50,11 @@ pub fn draw(edit pass: RenderPass, studio: Studio, layout: Layout, pixel_size: F
   if studio.laying is none { add_notes(edit ink, shop) }
   if studio.hint is :offered(cut) { add_hint(edit ink, cut, shop.time) }
   if studio.shows_ruler and not shop.is_bench_bare() { tools.add_ruler(edit ink, studio.ruler) }
-  add_scores_and_crack(edit ink, shop, layout.bench)
+  add_scores_and_crack(edit ink, shop, box)
 
   layer = Layer(faces, ink)
   layer.draw_faces(edit pass)
-  fracture.draw_stresses(edit pass, stresses(shop, layout.bench), layout.bench.scale())
+  fracture.draw_stresses(edit pass, stresses(shop, box), box.scale())
   layer.draw_lines(edit pass, pixel_size)
 }
 

@@ -25,8 +25,9 @@ const smallest_offcut = 10 * square_centimeter
 const most_pieces = 6
 
 // `number` is the piece's number in the sheet. It has slid by `offset` from where it was cut, and
-// the picture shows it at `shown`, which catches up.
-pub data Lying { number: Int, shard: Shard, offset: Vec2, shown: Vec2 }
+// the picture shows it at `shown`, which catches up. A piece that's swept off takes with it any
+// `crack` that was open in it.
+pub data Lying { number: Int, shard: Shard, offset: Vec2, shown: Vec2, crack: Crack? = none }
 
 pub fn Lying.part(self) -> Part { Part { sheet: @shard.seed, number: @number } }
 
@@ -47,6 +48,7 @@ pub type Bench {
   pub readonly pieces: List<Lying>,
   pub readonly fit: Fit,
   pub readonly breaking: Breaking? = none,
+  has_been_broken: Bool = false,
   swept: List<Lying> = [],
 }
   // The pieces here are just those that the sheet counts as on the bench, edge for edge.
@@ -86,11 +88,7 @@ spec fn are_counted(pieces: [Lying], sheet: Sheet, place: Place) -> Bool {
 
 // The crack is in the piece that it's said to be in, and follows scores on that piece.
 spec fn Breaking.is_among(self, pieces: [Lying]) -> Bool {
-  if not 0 <= @place < pieces.size { return false }
-  shard = pieces[@place].shard
-  @crack.is_in(shard.outline, shard.glass, shard.seed) and any number, stretch in shard.scores {
-    any mark in 0..stretch.marks.size { shard.is_opened_by(@crack, number, mark) }
-  }
+  0 <= @place < pieces.size and pieces[@place].shard.could_have(@crack)
 }
 
 pub fn Bench.new(template: Outline, glass: Glass, seed: u32) -> Bench {
@@ -106,6 +104,25 @@ pub fn Bench.new(template: Outline, glass: Glass, seed: u32) -> Bench {
   }
 
   Bench { sheet, template, pieces: [lying], fit: lying.fit_to(template, Pose {}) }
+}
+
+// Lays an offcut alone, where it was in its sheet.
+pub fn Bench.of_offcut(template: Outline, take sheet: Sheet, offcut: Lying) -> Bench {
+  lying = Lying {
+    number: offcut.number,
+    shard: offcut.shard,
+    offset: Vec2.zero(),
+    shown: Vec2.zero(),
+  }
+
+  sheet.move(lying.number, :bench)
+  Bench {
+    sheet,
+    template,
+    pieces: [lying],
+    fit: lying.fit_to(template, Pose {}),
+    breaking: offcut.crack.map(crack => Breaking { place: 0, crack }),
+  }
 }
 
 fn Lying.fit_to(self, template: Outline, pose: Pose) -> Fit {
@@ -231,9 +248,10 @@ pub fn Bench.is_untouched(self) -> Bool {
   @sheet.pieces.size == 1 and @pieces.any(piece => piece.shard.scores.is_empty())
 }
 
-// Whether the sheet has been broken, and its piece is neither spoiled nor accepted.
+// Whether the glass has been broken since it was laid here, and its piece is neither spoiled nor
+// accepted.
 pub fn Bench.is_half_cut(self) -> Bool {
-  @sheet.pieces.size > 1 and not @pieces.is_empty() and @fit.verdict() == :too_big
+  @has_been_broken and not @pieces.is_empty() and @fit.verdict() == :too_big
 }
 
 // The same, once the pattern has been moved there.
@@ -271,6 +289,7 @@ fn Bench.break_along(edit self, breaking: Breaking) -> Outcome {
   (crack, parent) = (breaking.crack, copy @pieces[breaking.place])
   if crack.progress() == :died or not @sheet.split(parent.number, crack) { return :died }
 
+  @has_been_broken = true
   var parts = [parent.number, @sheet.pieces.size - 1].map(number => {
     outline = @sheet.pieces[number].outline
     Lying {
@@ -385,10 +404,12 @@ pub fn Bench.clear(edit self) -> Lying? {
   claim @pieces.is_empty()
   claim (result is not none) == (not before.is_empty() and @fit.verdict() == :fits)
   claim if result is some(piece) {
-    identical(piece, before[0]) and @sheet.pieces[piece.number].place == :window
+    identical(piece, Lying { ..before[0], crack: piece.crack })
+      and @sheet.pieces[piece.number].place == :window
   }
 
-  @breaking = none
+  breaking = @breaking.take()
+  if breaking is some(open) { @pieces[open.place].crack = open.crack }
   var kept: Lying? = none
   if @fit.verdict() == :fits and not @pieces.is_empty() {
     piece = @pieces.remove(0)

@@ -82,6 +82,13 @@ pub fn Shard.crack_at(self, number: Int, mark: Int) -> Crack? {
   Crack.open(@outline, @glass, @seed, stretch, stretch.nearest_to(pressed))
 }
 
+// The crack is in this piece, and follows scores on it.
+pub spec fn Shard.could_have(self, crack: Crack) -> Bool {
+  crack.is_in(@outline, @glass, @seed) and any number, stretch in @scores {
+    any mark in 0..stretch.marks.size { @is_opened_by(crack, number, mark) }
+  }
+}
+
 // The crack has the whole of that line to follow, and just the one score only if none joins it.
 pub spec fn Shard.is_opened_by(self, crack: Crack, number: Int, mark: Int) -> Bool {
   if not (0 <= number < @scores.size and 0 <= mark < @scores[number].marks.size) { return false }

@@ -8,6 +8,7 @@ import shading { Vec2 }
 import ../rules/glass { Glass }
 import ../rules/pull { Pressure }
 import ../rules/score { Score }
+import ../rules/sheet { Part }
 import ./apprentice { Apprentice }
 import ./laying { Laying }
 import ./plan { Plan }
@@ -24,6 +25,7 @@ pub type Command =
   | choose_pane(Int)
   | next_pane
   | choose_glass(Glass)
+  | choose_offcut(Part)
   | new_sheet
   | next_window
   | move_pattern
@@ -128,17 +130,21 @@ fn Studio.fate_after(self, choice: Command) -> Fate {
   Fate {
     shelved,
     scrapped: @shop.bench.pieces.size - shelved,
-    pushed_off: @shop.shelf.count(offcut => trial.shop.slot_of(offcut.part()) is none),
+    pushed_off: @shop.shelf.count(offcut => {
+      choice != :choose_offcut(offcut.part()) and trial.shop.slot_of(offcut.part()) is none
+    }),
   }
 }
 
 fn Studio.has_work_to_lose(self) -> Bool { @apprentice is none and @shop.bench.is_half_cut() }
 
-// Whether it chooses a glass, a pane or a window other than the one that's on the bench.
+// Whether it chooses an offcut, or a glass, a pane or a window other than the one that's on the
+// bench.
 fn Studio.is_another_choice(self, command: Command) -> Bool {
   match command {
     :choose_glass(glass) => @shop.is_bench_bare() or glass != @shop.bench.sheet.glass
     :choose_pane(pane) => @shop.is_bench_bare() or pane != @shop.pane
+    :choose_offcut(part) => @shop.slot_of(part) is not none
     :next_pane | :next_window => true
     else => false
   }
@@ -169,6 +175,7 @@ fn Studio.carry_out(edit self, command: Command) {
     :choose_pane(pane) => if @is_another_choice(command) { @shop.choose_pane(pane) }
     :next_pane => @shop.choose_pane((@shop.pane + 1) % @shop.panel().panes.size)
     :choose_glass(glass) => @shop.take_sheet(glass)
+    :choose_offcut(part) => @shop.take_offcut(part)
     :new_sheet => @shop.take_sheet(@shop.bench.sheet.glass)
     :next_window => @shop.next_window()
     :move_pattern => {

@@ -1,5 +1,9 @@
 import shading { vec2 }
+import ../rules/edge { Point }
 import ../rules/pose { Pose }
+import ../rules/sheet { Place }
+import ./shard { Shard }
+import ./workshop { shelved }
 
 fn pass(edit studio: Studio, seconds: Int) {
   for _ in 0..seconds * 20 { studio.step(0.05) }
@@ -338,4 +342,239 @@ test "the apprentice cuts to the pattern where it lies" {
   pass(edit studio, 60)
   piece = studio.shop.panel().glazed[0] else panic("she hasn't cut it")
   expect piece.shard.seed == 1 and piece.pose.middle == vec2(-30, 0)
+}
+
+// ## Offcuts
+
+// She touches the offcut that has this sheet's number and this area.
+pub fn touch(edit studio: Studio, sheet: u32, area: F64) {
+  slot = shelved(studio.shop).find((sheet, area)) else panic("no such offcut")
+  studio.obey(:choose_offcut(studio.shop.shelf[slot].part()))
+  pass(edit studio, 2)
+}
+
+fn new_sheet(edit studio: Studio) {
+  studio.obey(:new_sheet)
+  pass(edit studio, 2)
+}
+
+fn press_until_parted(edit studio: Studio, thumb: Vec2) {
+  loop {
+    obey_all(edit studio, [:put_down(thumb), :lift])
+    while studio.shop.bench.is_cracking() { studio.step(0.05) }
+    if studio.shop.bench.breaking is none { return }
+  }
+}
+
+test "an offcut lies alone where it was in its sheet, and breaks as if it had never left" {
+  var stayed = broken_at(45), returned = broken_at(45)
+  slide_pattern_to(edit returned, 20, 20)
+  new_sheet(edit returned)
+  touch(edit returned, 1, 90)
+  bench = copy returned.shop.bench
+  [strip] = bench.pieces else panic("not alone")
+  expect returned.asking is none and bench.pose == Pose {} and strip.offset == Vec2.zero()
+  expect (strip.shard.middle, strip.shard.size) == (vec2(75, 0), vec2(60, 150))
+
+  obey_all(edit returned, [:put_down(vec2(75, -90)), :move(vec2(75, 0)), :lift])
+  press_until_parted(edit returned, vec2(71, -40))
+  obey_all(edit stayed, [:put_down(vec2(83, -90)), :move(vec2(83, 0)), :lift])
+  press_until_parted(edit stayed, vec2(79, -40))
+  parts = [stayed, returned].map(studio => studio.shop.bench.sheet.pieces.map(part => part.outline))
+  expect parts[0].size == 3 and parts[0] == parts[1]
+
+  new_sheet(edit returned)
+  expect returned.shop.bench.sheet.seed == 2
+}
+
+test "an offcut keeps its scores, and a crack that was open in it" {
+  var stayed = broken_at(45)
+  obey_all(edit stayed, [:put_down(vec2(-120, 60)), :move(vec2(130, 60)), :lift])
+  obey_all(edit stayed, [:put_down(vec2(0, -90)), :move(vec2(0, 0)), :move(vec2(-40, 40)), :lift])
+  obey_all(edit stayed, [:put_down(vec2(-4, -10)), :lift])
+  stayed.step(each(0.2, 5))
+  var returned = copy stayed
+  new_sheet(edit returned)
+  touch(edit returned, 1, 225)
+  for studio in [stayed, returned] { expect studio.shop.bench.breaking is not none }
+  expect returned.shop.bench.pieces[0].shard == stayed.shop.bench.pieces[0].shard
+
+  pass(edit stayed, 5)
+  pass(edit returned, 5)
+  press_until_parted(edit stayed, vec2(-4, -10))
+  press_until_parted(edit returned, vec2(-4, -10))
+  expect returned.shop.bench.pieces[0].shard == stayed.shop.bench.pieces[0].shard
+  expect returned.shop.bench.sheet.pieces.size == 3
+}
+
+test "she gets the smallest offcut, even if the shelf is full and the bench has two larger pieces" {
+  var studio = broken_at(84)
+  break_at(edit studio, -87)
+  for _ in 0..4 {
+    new_sheet(edit studio)
+    break_at(edit studio, 0)
+  }
+
+  expect studio.shop.shelf.size == 8 and studio.shop.bench.pieces.size == 2
+  touch(edit studio, 1, 31.5)
+  expect studio.shop.bench.pieces.map(piece => piece.shard.size) == [vec2(21, 150)]
+  expect shelved(studio.shop).map(offcut => offcut.0) == [1, 2, 3, 3, 4, 4, 5, 5]
+}
+
+test "an offcut asks first only if the glass has been broken since it was laid, and a no changes nothing" {
+  var studio = broken_at(84)
+  new_sheet(edit studio)
+  break_at(edit studio, 84)
+  slide_pattern_to(edit studio, -10, 4)
+  studio.obey(:move_pattern)
+  before = copy studio
+  touch(edit studio, 1, 283.5)
+  expect studio.asking?.fate == Fate { shelved: 2, scrapped: 0, pushed_off: 0 }
+  studio.obey(:answer(false))
+  expect studio == before
+
+  touch(edit studio, 1, 283.5)
+  studio.obey(:answer(true))
+  expect studio.shop.bench.fit.verdict() == :too_big and studio.shop.bench.sheet.seed == 1
+  for choice in other_choices() + [Command.choose_offcut(studio.shop.shelf[0].part())] {
+    var trial = copy studio
+    trial.obey(choice)
+    expect trial.asking is none and trial.shop.bench != studio.shop.bench
+  }
+
+  pass(edit studio, 2)
+  break_at(edit studio, -84)
+  touch(edit studio, 1, 31.5)
+  expect studio.asking is not none
+}
+
+test "an offcut of any glass is for the current pane, in any window" {
+  var studio = broken_at(84)
+  obey_all(edit studio, [:new_sheet, :next_window, :choose_pane(3)])
+  touch(edit studio, 1, 283.5)
+  shop = studio.shop
+  expect (shop.window, shop.pane, shop.bench.sheet.glass, shop.sheets_taken) == (1, 3, :ruby, 1)
+  expect shop.bench.template == shop.panel().panes[3].template
+}
+
+test "an offcut that fits as it's laid is accepted" {
+  var studio = Studio()
+
+  // She cuts the shape of another pane, which spoils this one.
+  for (from, to) in [
+    (vec2(-120, 41), vec2(130, 41)), (vec2(-120, -39), vec2(130, -39)),
+    (vec2(53, -90), vec2(72, 90)), (vec2(-53, -90), vec2(-72, 90)),
+  ] {
+    break_along(edit studio, from, to, from.mix(to, 0.5))
+  }
+
+  studio.obey(:choose_pane(7))
+  piece = studio.shop.shelf.first_where(offcut => offcut.piece.shard.outline.contains(Point {
+    x: 0,
+    y: 0,
+  })) else panic("not shelved")
+
+  studio.obey(:choose_offcut(piece.part()))
+  pass(edit studio, 2)
+  expect studio.shop.panel().glazed[7]?.shard.seed == 1
+}
+
+test "the apprentice takes a whole sheet in place of an offcut that doesn't cover the pattern" {
+  var studio = broken_at(45)
+  new_sheet(edit studio)
+  touch(edit studio, 1, 225)
+  studio.obey(:trade_places)
+  pass(edit studio, 2)
+  expect studio.shop.bench.is_untouched() and studio.shop.shelf.size == 2
+}
+
+// ## Losing no glass
+
+type Errand =
+  | slash(from: [i8; 2], to: [i8; 2], is_hard: Bool)
+  | lay_out([i8; 2], degrees: u8)
+  | offcut(u8)
+  | new_sheet
+  | pane(Bool)
+  | window
+  | glaze
+
+fn run(edit studio: Studio, errand: Errand) {
+  match errand {
+    :slash(from, to, is_hard) => {
+      (middle, way) = (place_of(from) / 2, (place_of(to) + 0.5).normalize_or_zero() * 250)
+      obey_all(edit studio, [
+        :put_down(middle - way),
+        :move(middle + way),
+        :lift,
+        :put_down(middle),
+      ])
+      if is_hard { studio.step(1.5) }
+      studio.obey(:lift)
+    }
+    :lay_out(to, degrees) => obey_all(edit studio, [
+      :move_pattern,
+      :by_ruler(:nudge(:slide(place_of(to) / 2))),
+      :by_ruler(:nudge(:turn(degrees))),
+      :move_pattern,
+    ])
+    :offcut(slot) => if studio.shop.shelf.get(Int(slot) % max(studio.shop.shelf.size, 1))
+        is some(offcut) {
+      studio.obey(:choose_offcut(offcut.part()))
+    }
+    :new_sheet => studio.obey(:new_sheet)
+    :pane(is_teachers) => studio.obey(:choose_pane(if is_teachers { 22 } else { 2 }))
+    :window => studio.obey(:next_window)
+    :glaze => {
+      studio.obey(:trade_places)
+      for _ in 0..300 {
+        if studio.shop.bench.fit.verdict() == :fits { break }
+        studio.step(0.2)
+      }
+
+      studio.obey(:trade_places)
+    }
+  }
+
+  studio.obey(:answer(true))
+}
+
+// This goes by the pieces themselves, and not by any sheet's account of them.
+test "whatever she does, each part of every sheet is in just one place" (errands: [Errand; 16]) {
+  set_time_limit(10m)
+  var studio = Studio(), heap = Map<Int, Shard>()
+  for errand in errands {
+    run(edit studio, errand)
+    for _ in 0..12 { studio.step(0.25) }
+    shop = studio.shop
+    expect shop.shelf.size <= 8 and shop.shelf.all(offcut => offcut.area() >= 60_000_000)
+
+    // The heap shows only its top layers, so this remembers all that has gone on it.
+    for scrap in shop.scraps { heap[scrap.number] = scrap.shard }
+    glazed = shop.panels.flat_map(panel => panel.glazed.filter_map(piece => piece?.shard))
+    places = [
+      shop.bench.pieces.map(piece => piece.shard),
+      shop.shelf.map(offcut => offcut.piece.shard),
+      heap.values(),
+      glazed,
+    ]
+    for sheet in 1..=shop.sheets_taken {
+      outlines = places.map(
+        shards => shards.filter(shard => shard.seed == sheet).map(shard => shard.outline)
+      )
+      (areas, all) = (
+        outlines.map(some_of => some_of.sum(outline => outline.area())),
+        outlines.flat_map(some_of => some_of),
+      )
+      expect areas.sum() == 630_000_000
+      for k in 0..12 {
+        point = Point { x: k * 1700 - 9300, y: k * 5 % 12 * 1200 - 6600 }
+        expect all.count(outline => outline.contains(point)) == 1
+      }
+
+      if sheet == shop.bench.sheet.seed {
+        expect areas == Place.all.map(place => shop.bench.sheet.area_in(place))
+      }
+    }
+  }
 }

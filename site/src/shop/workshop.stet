@@ -20,7 +20,8 @@ const crack_speed: F32 = 30
 // A piece that fits lies on the bench for this many seconds before it's taken to the window.
 const admiring: F64 = 1.4
 
-// A new sheet takes this many seconds to arrive. It can be scored once it has all but stopped.
+// A sheet or an offcut takes this many seconds to arrive. It can be scored once it has all but
+// stopped.
 pub const sheet_seconds: F64 = 1.5
 const seconds_until_scorable = sheet_seconds - 0.2
 
@@ -30,6 +31,8 @@ const most_scraps = 60
 // The last thing that happened.
 pub type News =
   | fresh_sheet
+  | offcut_laid
+  | must_choose_pane
   | scored(is_sharp: Bool)
   | wheel_lifted
   | missed_glass
@@ -51,7 +54,8 @@ pub data Scrap { shard: Shard, number: Int, origin: Origin, since: F64 }
 
 // `pane` is the one that's being cut. `crack_phase` is how far the crack is into its latest step,
 // from 0 to 1. `lamp` is how bright the light box is, which is switched off when it's bare.
-// The `shelf` is in the order that its offcuts came. Times are in seconds.
+// The `shelf` is in the order that its offcuts came. If the glass on the bench is one of them, it
+// came `from_slot`. Times are in seconds.
 pub type Workshop {
   pub readonly panels: List<Panel>,
   pub readonly window: Int = 0,
@@ -64,6 +68,7 @@ pub type Workshop {
   pub readonly news_time: F64 = 0,
   pub readonly sheets_taken: Int = 1,
   pub readonly sheet_time: F64 = -10,
+  pub readonly from_slot: Int? = none,
   pub readonly crack_phase: F32 = 0,
   pub readonly lamp: F32 = 1,
   pub readonly time: F64 = 0,
@@ -106,8 +111,10 @@ pub fn Workshop.take_hand_away(edit self) { @hand.grip = :away }
 // A piece that fits takes no more cuts.
 fn Workshop.has_work(self) -> Bool { not @is_bench_bare() and @fit_time is none }
 
+fn Workshop.has_glass_arrived(self) -> Bool { @time - @sheet_time >= seconds_until_scorable }
+
 fn Workshop.can_score(self) -> Bool {
-  @has_work() and @bench.breaking is none and @time - @sheet_time >= seconds_until_scorable
+  @has_work() and @bench.breaking is none and @has_glass_arrived()
 }
 
 // The stretches of score behind the wheel, which stay on the glass if the hand is lifted now.
@@ -132,7 +139,11 @@ pub fn Workshop.perform(edit self, gesture: Gesture) {
 
 fn Workshop.act(edit self, gesture: Gesture) -> News {
   match gesture {
-    :press(at, pressure) => if @bench.press(at, pressure) { :cracking } else { :missed_score }
+    :press(at, pressure) => if @has_glass_arrived() and @bench.press(at, pressure) {
+      :cracking
+    } else {
+      :missed_score
+    }
     :score(_, _) if @bench.breaking is not none => :must_finish_crack
     :score(line, has_lifted) => {
       joins_before = @bench.sharp_joins()
@@ -156,7 +167,7 @@ pub fn Workshop.move_pattern(edit self, pose: Pose) {
 }
 
 fn Workshop.admire_if_it_fits(edit self) {
-  if @bench.fit.verdict() == :fits { @fit_time = @time }
+  if @bench.fit.verdict() == :fits and not @bench.is_cracking() { @fit_time = @time }
 }
 
 // ## Sheets
@@ -178,6 +189,26 @@ pub fn Workshop.next_window(edit self) {
   @go_on_from(0)
 }
 
+// The offcut leaves the shelf before any has to make room, so she gets it even if it's the
+// smallest.
+pub fn Workshop.take_offcut(edit self, part: Part) {
+  slot = @slot_of(part) else return
+  if @is_bench_bare() { return @report(:must_choose_pane) }
+  @sweep_bench()
+  @lay_offcut(slot)
+  @make_room()
+  @report(:offcut_laid)
+  @admire_if_it_fits()
+}
+
+fn Workshop.lay_offcut(edit self, slot: Int) {
+  offcut = @shelf.remove(slot)
+  shelf.put_away(edit @sheets, @bench.sheet)
+  sheet = @sheets.swap_remove(offcut.part().sheet) else panic("a sheet is kept while any of it is")
+  @bench = Bench.of_offcut(@panel().panes[@pane].template, sheet, offcut.piece)
+  (@sheet_time, @from_slot) = (@time, slot)
+}
+
 fn Workshop.go_on_from(edit self, first: Int) {
   if @panel().empty_pane_from(first) is some(pane) { @lay_out(pane, @panel().panes[pane].glass) }
 }
@@ -186,13 +217,18 @@ fn Workshop.lay_out(edit self, pane: Int, glass: Glass) {
   @sheets_taken += 1
   bench = Bench(@panel().panes[pane].template, glass, u32(@sheets_taken))
   shelf.put_away(edit @sheets, @bench.sheet)
-  (@pane, @bench, @sheet_time) = (pane, bench, @time)
+  (@pane, @bench, @sheet_time, @from_slot) = (pane, bench, @time, none)
   @report(:fresh_sheet)
+}
+
+fn Workshop.clear_bench(edit self) {
+  @sweep_bench()
+  @make_room()
 }
 
 // A piece that fits goes into the window, in place of any that was there, and the rest goes on the
 // shelf or the heap. A sheet that hasn't been touched goes back on the rack instead.
-fn Workshop.clear_bench(edit self) {
+fn Workshop.sweep_bench(edit self) {
   claim @bench.pieces.is_empty()
   claim if old (not @bench.pieces.is_empty() and @bench.fit.verdict() == :fits) {
     identical(@panels[@window].glazed[@pane]?.shard, some(old @bench.pieces[0].shard))
@@ -231,7 +267,6 @@ fn Workshop.clear_bench(edit self) {
   }
 
   @collect_swept()
-  @make_room()
 }
 
 // A piece that's replaced becomes its own sheet's scrap, whatever its size.
@@ -280,7 +315,7 @@ pub fn Workshop.step(edit self, seconds: F32) {
   @lamp = shading.saturate(@lamp + (if @is_bench_bare() { -seconds / 3 } else { seconds * 2 }))
   @hand.wait(seconds)
   @bench.settle(seconds)
-  @run_crack(seconds)
+  if @has_glass_arrived() { @run_crack(seconds) }
   if @fit_time is some(since) and @time - since >= admiring {
     grade = @bench.fit.grade()
     @clear_bench()
