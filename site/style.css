@@ -7,7 +7,7 @@ canvas { position: fixed; inset: 0; width: 100%; height: 100%; touch-action: non
 canvas.laying { cursor: move; }
 
 /* These lie over the canvas, in the margins that picture/layout.stet leaves for them. */
-.masthead, .desk, .caption { position: fixed; box-sizing: border-box; color: #f3e7d0; pointer-events: none; user-select: none; }
+.masthead, .desk, .shelf, .caption { position: fixed; box-sizing: border-box; color: #f3e7d0; pointer-events: none; user-select: none; }
 button { pointer-events: auto; }
 main p { margin: 0; }
 
@@ -41,6 +41,11 @@ h1 { margin: 0; font: 500 1.55rem/1.2 var(--font-heading); letter-spacing: 0.01e
 .swatch-ruby { --glass: #bf122c; }
 .swatch-violet { --glass: #792cb3; }
 .swatch-opal { --glass: #efdfbd; }
+
+.shelf { display: flex; outline: none; }
+.offcut { position: relative; flex: none; padding: 0; border-radius: 2px; }
+.offcut:hover { box-shadow: inset 0 0 0 2px #f6d9a0; }
+.offcut span { position: absolute; inset: auto 1px 1px; background: #0c0908b0; text-align: center; font-size: 9px; line-height: 10px; color: #f3e7d0; }
 
 .caption { left: calc(var(--table) + 12px); bottom: 12px; padding: 6px 8px 6px 12px; border-radius: 10px; background: #0c0908b0; display: flex; align-items: center; gap: 10px; text-shadow: 0 1px 3px black; }
 .caption b { display: block; font: 1.1rem/1.2 var(--font-heading); }
@@ -77,6 +82,6 @@ dialog ol { display: grid; gap: 8px; }
   :root { --table: 100%; }
   .masthead { width: 46%; height: auto; padding: 10px 0 0 14px; }
   h1 { font-size: 1.25rem; }
-  .caption { left: 4px; bottom: auto; top: 17%; }
+  .caption { left: 4px; bottom: auto; top: max(17%, 128px); }
   .swatch { width: 30px; height: 32px; }
 }

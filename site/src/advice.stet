@@ -1,12 +1,16 @@
 // What the page says about the state of the workshop.
 import ./rules/fit { most_short_in_hollow }
 import ./rules/glass { Glass }
-import ./rules/sheet { Tally }
+import ./rules/outline { square_centimeter }
+import ./rules/sheet { Part, Tally }
 import ./shop/apprentice { Apprentice }
 import ./shop/studio { Fate, Studio }
 import ./shop/workshop { Workshop }
 
 pub data Advice { headline: Text, tip: Text = "" }
+
+// An offcut on the shelf. Its area is to the nearest square centimeter.
+pub data Shelved { key part: Part, glass: Glass, area: Int }
 
 pub data Status {
   advice: Advice,
@@ -20,6 +24,7 @@ pub data Status {
   can_move_pattern: Bool,
   glass: Glass,
   tally: Tally,
+  shelf: List<Shelved>,
   sheet_number: u32,
   window_title: Text,
   glazed_count: Int,
@@ -40,6 +45,11 @@ pub fn Status.new(studio: Studio) -> Status {
     can_move_pattern: shop.bench.can_move_pattern(),
     glass: shop.bench.sheet.glass,
     tally: shop.bench.sheet.tally(),
+    shelf: shop.shelf.map(offcut => Shelved {
+      part: offcut.part(),
+      glass: offcut.piece.shard.glass,
+      area: (offcut.area() + square_centimeter / 2) / square_centimeter,
+    }),
     sheet_number: shop.bench.sheet.seed,
     window_title: shop.panel().title,
     glazed_count: shop.panel().glazed_count(),

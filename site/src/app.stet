@@ -44,6 +44,7 @@ view Page() {
           </div>
         </div>
       </div>
+      if session.shelf_row is some(row) { <controls.Shelf offcuts={status.shelf} row={row}/> }
       <controls.Caption status={status}/>
       if status.question is some(warning) { <controls.Question warning={warning}/> }
     }

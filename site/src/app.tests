@@ -511,10 +511,21 @@ test "a pane can be cut with the sound on" {
 }
 
 test "the buttons are all on the screen, and clear of each other" {
+  set_time_limit(8m)
   tab = open_tab("/")
+  tab.set_frame_rate(5)
+
+  // She fills the shelf with sheets that have one score each.
+  for _ in 0..8 {
+    tab.press("s")
+    tab.press("n")
+    wait(1600ms)
+  }
+
   (width, height) = each((360, 640), (390, 800), (844, 390), (800, 600), (1280, 800))
   tab.resize(width, height)
-  wait(100ms)
+  wait(400ms)
+  expect offcuts(tab).size == 8
   boxes = tab.bounding_boxes(css("button"))
   for i, box in boxes {
     expect box.x >= 0 and box.x + box.width <= F64(width) and box.y + box.height <= F64(height)
@@ -602,4 +613,97 @@ test "neither Move pattern nor m does anything until a stalled crack is finished
   wait(3s)
   click_and_wait(tab, "Move pattern")
   expect words(tab)[0] == "Drag the pattern, or turn it by its handle."
+}
+
+// ## The shelf
+
+fn offcuts(tab: BrowserTab) -> List<Text> { tab.texts(css(".shelf button")) }
+
+// The color this far across and down from the middle of an offcut, in pixels. Its label is below
+// it.
+fn on_offcut(tab: BrowserTab, label: Str, right: F64, down: F64) -> TestColor {
+  box = tab.bounding_box(label)
+  color(tab, (box.x + box.width / 2 + right, box.y + box.height / 2 - 5 + down))
+}
+
+const strip = "Ruby flashed offcut of 90 cm², from sheet 1"
+
+test "offcuts show on the shelf in their own shape and glass, and a touch lays one on the bench" {
+  set_time_limit(8m)
+  tab = open_workshop()
+  break_at(tab, 45)
+  click_and_wait(tab, "Sky cathedral")
+  wait(2s)
+  score(tab, [(-120, 0), (120, 0)])
+  expect offcuts(tab) == ["225", "90"]
+    and ledger(tab) == "Sheet 2: 315 on the bench + 0 in scraps = 315 cm²"
+
+  click_and_wait(tab, strip)
+  wait(2s)
+  look(tab)
+  expect not is_asking(tab) and offcuts(tab) == ["225", "315"]
+  expect ledger(tab) == "Sheet 1: 90 on the bench + 225 on the shelf + 0 in scraps = 315 cm²"
+  expect words(tab)[0] == "Here's your offcut, but it doesn't cover the pattern."
+  expect [(48.0, -60.0), (102.0, 60.0)].all(((x, y)) => is_ruby(color(tab, on_bench(x, y))))
+  expect [(42.0, -60.0), (108.0, 60.0)].all(((x, y)) => is_paper(color(tab, on_bench(x, y))))
+
+  // On a phone, the square piece and the wide one each fill as much of a slot as they can.
+  tab.resize(390, 800)
+  wait(400ms)
+  (square, wide) = (
+    "Ruby flashed offcut of 225 cm², from sheet 1",
+    "Sky cathedral offcut of 315 cm², from sheet 2",
+  )
+  expect is_ruby(on_offcut(tab, square, -14, -14)) and not is_ruby(on_offcut(tab, square, -19, -14))
+  expect on_offcut(tab, wide, -19, -10).b > 190 and on_offcut(tab, wide, -19, -17).b < 150
+  expect on_offcut(tab, wide, -8, 0).r > on_offcut(tab, wide, -8, -6).r + 30
+}
+
+test "an offcut can be chosen by keyboard, and asks first if the glass is half-cut" {
+  set_time_limit(8m)
+  tab = open_workshop()
+  break_at(tab, 45)
+  click_and_wait(tab, "New sheet")
+  wait(2s)
+  break_at(tab, 81)
+  before = (ledger(tab), offcuts(tab))
+  tab.focus("Help")
+  for key in ["tab", "tab"] { tab.press(key) }
+  expect tab.is_focused(strip)
+  tab.press("enter")
+  wait(400ms)
+  click_and_wait(tab, "Keep cutting")
+  expect not is_asking(tab) and (ledger(tab), offcuts(tab)) == before
+
+  tab.press("enter")
+  wait(400ms)
+  click_and_wait(tab, "Put it away")
+  expect ledger(tab).starts_with("Sheet 1: 90 on the bench")
+    and offcuts(tab) == ["225", "279", "36"]
+
+  // The keys still work, though the button that had the focus has gone.
+  tab.press("n")
+  wait(400ms)
+  expect ledger(tab).starts_with("Sheet 3:")
+}
+
+test "a piece that's cut with the pattern moved and turned fills its pane" {
+  set_time_limit(8m)
+  tab = open_workshop()
+  point(tab, in_window(0, -220))
+  tab.pointer_down()
+  tab.pointer_up()
+  wait(2s)
+  break_at(tab, 45)
+  tab.press("m")
+  for key in List.filled(45, "e") + List.filled(42, "right") { tab.press(key) }
+  tab.press("w")
+  expect becomes_true(2m, () => tab.is_visible("11 of 23 panes"))
+  wait(2s)
+  look(tab)
+  expect offcuts(tab).has("225")
+  expect [(-32.0, -229.0), (32.0, -229.0), (0.0, -210.0)].all(
+    ((x, y)) => is_amber(color(tab, in_window(x, y)))
+  )
+  expect not is_amber(color(tab, in_window(-12, -190)))
 }

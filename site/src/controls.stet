@@ -1,7 +1,8 @@
 // The words and the buttons that lie over the picture.
 import icons { Icon }
 import widgets/dialog
-import ./advice { Status }
+import ./advice { Shelved, Status }
+import ./picture/layout { Row }
 import ./rules/glass { Glass }
 import ./rules/sheet
 import ./session
@@ -48,6 +49,31 @@ pub view Rack(chosen: Glass) {
         data-tip="{glass.title}: safe on curves down to a radius of {glass.safe_radius()} mm"
         on.click={session.send(:command(:choose_glass(glass)))}
       ></button>
+    }
+  </div>
+}
+
+// The picture shows the offcuts, and these lie over them.
+pub view Shelf(offcuts: [Shelved], row: Row) {
+  <div
+    class="shelf"
+    role="group"
+    aria-label="Shelf"
+    tabindex="-1"
+    style.left="{row.top_left.x}px"
+    style.top="{row.top_left.y}px"
+  >
+    for offcut in offcuts {
+      <button
+        class="plain offcut"
+        aria-label="{offcut.glass.title} offcut of {offcut.area} cm², from sheet {offcut.part.sheet}"
+        data-tip="{offcut.glass.title}, from sheet {offcut.part.sheet}"
+        style.width="{row.slot_size.x}px"
+        style.height="{row.slot_size.y}px"
+        on.click={session.send(:command(:choose_offcut(offcut.part)))}
+      >
+        <span>"{offcut.area}"</span>
+      </button>
     }
   </div>
 }

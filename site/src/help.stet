@@ -84,6 +84,10 @@ pub view Help(on.close) {
         <b>"Glaze. "</b>
         "A piece that's near enough goes into the window. Touch any pane to cut it next, in any glass. Sheets are free."
       </li>
+      <li>
+        <b>"Use your offcuts. "</b>
+        "A piece of 30 cm² or more that leaves the bench goes on the shelf with its scores, and smaller ones go on the heap. The shelf holds eight, and a ninth sends the smallest to the heap. Touch one, or Tab to it, to cut the current pane from it. The account at the top is of the whole sheet that it came from."
+      </li>
     </ol>
     <p>
       "With a keyboard, you score along a bendy ruler. A digit presses at its middle, from 1 for the lightest tap to 9 and then 0 for the hardest. While you lay out, the keys that slide and turn the ruler move the pattern."

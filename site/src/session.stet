@@ -4,7 +4,7 @@ import gpu
 import graphics
 import shading { Vec2, vec2 }
 import ./advice { Status }
-import ./picture/layout { Layout }
+import ./picture/layout { Layout, Row }
 import ./picture/scene { Scene }
 import ./picture/table
 import ./shop/studio { Command, Studio }
@@ -17,6 +17,7 @@ const step_seconds = 1.0 / 60.0
 pub type Input = move(Vec2) | down(Vec2) | command(Command)
 
 pub var status: Status? = none
+pub var shelf_row: Row? = none
 pub var has_gpu: Bool? = none
 var is_gpu_new = false
 var inputs: List<Input> = []
@@ -59,6 +60,7 @@ pub fn play(canvas: HTMLCanvasElement) {
     if studio.asking is none { make_sounds(studio.shop, hand_before, news_time_before) }
     latest = Status(studio)
     if @status != latest { @status = latest }
+    if @shelf_row != layout.shelf { @shelf_row = layout.shelf }
 
     draw(edit scene, canvas, studio, layout)
   }

@@ -6,6 +6,7 @@ import ../rules/pattern { Pane }
 import ../rules/pose { Pose }
 import ../shop/panel { Glazed }
 import ../shop/shard { Shard }
+import ../shop/shelf { Offcut }
 import ../shop/workshop { Scrap, Workshop }
 import ./layout { Layout, Placement }
 
@@ -55,6 +56,12 @@ pub fn to_heap(scrap: Scrap, shop: Workshop, layout: Layout) -> Placement {
   between(start, on_heap(scrap, layout.heap), scrap.shard.middle, tossed(shop.time - scrap.since))
 }
 
+pub fn to_shelf(offcut: Offcut, slot: Int, time: F64, layout: Layout) -> Placement {
+  (piece, age) = (offcut.piece, time - offcut.since)
+  start = slid_clear(piece.shown, piece.offset, age, layout)
+  between(start, on_shelf(piece.shard, slot, layout), piece.shard.middle, tossed(age))
+}
+
 // A piece first slides clear, so that the break can be seen.
 fn slid_clear(from: Vec2, toward: Vec2, age: F64, layout: Layout) -> Placement {
   layout.bench.within(from.mix(toward, smoothstep(0, 0.4, F32(age))))
@@ -63,10 +70,11 @@ fn slid_clear(from: Vec2, toward: Vec2, age: F64, layout: Layout) -> Placement {
 // How far a piece has gone on its way to the heap or the shelf, from 0 to 1.
 pub fn tossed(age: F64) -> F32 { smoothstep(0.45, F32(seconds), F32(age)) }
 
-// An offcut is shown as large as its slot allows.
+// An offcut is shown as large as its slot allows, above the label that style.css puts there.
 pub fn on_shelf(shard: Shard, slot: Int, layout: Layout) -> Placement {
-  room = (layout.shelf.slot_size - 7) / shard.size
-  Placement(layout.shelf.middle_of(slot), max(min(room.x, room.y), 0.01)).within(shard.middle * -1)
+  room = (layout.shelf.slot_size - vec2(5, 15)) / shard.size
+  Placement(layout.shelf.middle_of(slot) - vec2(0, 5), max(min(room.x, room.y), 0.01))
+    .within(shard.middle * -1)
 }
 
 // Each scrap has its own place, and lies along the floor more than across it.

@@ -1,6 +1,6 @@
 // The heap of scraps on the floor.
 import graphics { RenderPass }
-import shading { Camera2d, Vec2 }
+import shading { Vec2 }
 import ../shop/workshop { Scrap }
 import ./flight
 import ./glasswork { Faces }
@@ -25,12 +25,5 @@ pub fn ScrapHeap.refresh(edit self, scraps: [Scrap]) {
 }
 
 pub fn ScrapHeap.draw(self, edit pass: RenderPass, placement: Placement, pixel_size: F32) {
-  screen = copy pass.camera
-  pass.camera = Camera2d {
-    top_left: placement.from_screen(screen.top_left),
-    size: screen.size / placement.scale(),
-  }
-
-  for _, layer in @layers { layer.draw(edit pass, pixel_size / placement.scale()) }
-  pass.camera = screen
+  for _, layer in @layers { layer.draw_at(edit pass, placement, pixel_size) }
 }

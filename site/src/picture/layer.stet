@@ -2,8 +2,10 @@
 // so that it's cheap to draw again.
 import gpu
 import graphics { RenderPass }
+import shading { Camera2d }
 import ./glasswork { Faces, Facet }
 import ./ink { Ink, Line }
+import ./layout { Placement }
 
 pub type Layer { facets: gpu.Buffer<Facet>, lines: gpu.Buffer<Line> }
 
@@ -15,6 +17,18 @@ pub fn Layer.new(faces: Faces, ink: Ink) -> Layer {
 pub fn Layer.draw(self, edit pass: RenderPass, pixel_size: F32) {
   @draw_faces(edit pass)
   @draw_lines(edit pass, pixel_size)
+}
+
+// Draws a layer that's in millimeters of its own. The placement can't turn it.
+pub fn Layer.draw_at(self, edit pass: RenderPass, placement: Placement, pixel_size: F32) {
+  screen = copy pass.camera
+  pass.camera = Camera2d {
+    top_left: placement.from_screen(screen.top_left),
+    size: screen.size / placement.scale(),
+  }
+
+  @draw(edit pass, pixel_size / placement.scale())
+  pass.camera = screen
 }
 
 pub fn Layer.draw_faces(self, edit pass: RenderPass) {

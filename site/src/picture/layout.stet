@@ -78,13 +78,13 @@ fn wide(size: Vec2) -> Layout {
     bench: bench_between(vec2(12, header), vec2(table_right - 16, size.y - footer)),
     window,
     heap: Placement(vec2(size.x - 130 * scale, size.y - 52 * scale), scale * 0.42),
-    shelf: row_between(table_right + 6, size.x - 6, floor_top - 50 * scale, max(56 * scale, 32)),
+    shelf: row_between(table_right + 6, size.x - 6, floor_top - 56 * scale, max(60 * scale, 40)),
   }
 }
 
 fn tall(size: Vec2) -> Layout {
   // The shelf runs along the back of the table, and takes half of its height from the room.
-  shelf_height = (size.y * 0.056).clamp(36, 60)
+  shelf_height = (size.y * 0.06).clamp(42, 64)
   table_top = size.y * 0.38 - shelf_height / 2
   scale = min(table_top / 640, size.x / 820)
   Layout {

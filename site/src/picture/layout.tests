@@ -16,6 +16,11 @@ test "the light box is on the table and the window is beyond it, on any screen" 
     (layout.window.to_screen(vec2(-180, -240)), layout.window.to_screen(vec2(180, 220)))
   expect left.y > 0 and right.x < size.x and right.y < layout.floor_top
   expect left.x > layout.table_right or right.y < layout.table_top
+
+  // The shelf hides neither of them, and its slots are large enough to touch.
+  (row, shelf_top) = (layout.shelf, layout.shelf.top_left.y)
+  expect shelf_top > right.y and (row.top_left.x > high.x or shelf_top + row.slot_size.y < low.y)
+  expect min(row.slot_size.x, row.slot_size.y) >= 32 and row.middle_of(7).x + 16 < size.x
 }
 
 test "a piece lies on its pane as it lay on the pattern" {

@@ -13,14 +13,19 @@ import ./ink { Ink, Pen }
 import ./layer { Layer }
 import ./layout { Layout }
 import ./room
+import ./shelving { Shelving }
 import ./table
 import ./tabletop
 
 // What's kept on the GPU between frames.
-pub type Scene { glazing: Glazing, heap: ScrapHeap }
+pub type Scene { glazing: Glazing, heap: ScrapHeap, shelving: Shelving }
 
 pub fn Scene.new(shop: Workshop) -> Scene {
-  Scene { glazing: Glazing(shop.panel(), shop.window, landed_by(shop)), heap: ScrapHeap() }
+  Scene {
+    glazing: Glazing(shop.panel(), shop.window, landed_by(shop)),
+    heap: ScrapHeap(),
+    shelving: Shelving(),
+  }
 }
 
 // Whatever had left the bench by this time has finished its flight.
@@ -30,10 +35,15 @@ fn landed_count(shop: Workshop) -> Int {
   shop.scraps.count(scrap => scrap.since <= landed_by(shop))
 }
 
+fn shelved_count(shop: Workshop) -> Int {
+  shop.shelf.count(offcut => offcut.since <= landed_by(shop))
+}
+
 pub fn Scene.draw(edit self, canvas: HTMLCanvasElement, studio: Studio, layout: Layout) {
   shop = studio.shop
   @glazing.refresh(shop.panel(), shop.window, landed_by(shop))
   @heap.refresh(shop.scraps[..landed_count(shop)])
+  @shelving.refresh(shop.shelf[..shelved_count(shop)])
   var frame = Frame.new(canvas)
   (day, pixel_size) = (Daylight(shop.time), layout.size.y / F32(frame.height))
   lamp = smoothstep(0, 1, shop.lamp)
@@ -50,6 +60,7 @@ pub fn Scene.draw(edit self, canvas: HTMLCanvasElement, studio: Studio, layout: 
       pixel => backdrop(layout, day, panel, glow.sample(pixel.uv).rgb(), lamp, pixel.position_2d())
     )
     @heap.draw(edit pass, layout.heap, pixel_size)
+    @shelving.draw(edit pass, shop.shelf, layout, pixel_size)
     draw_chosen_pane(edit pass, shop, layout, pixel_size)
     tabletop.draw(edit pass, studio, layout, pixel_size)
     draw_flights(edit pass, shop, layout, pixel_size)
@@ -96,6 +107,12 @@ fn draw_flights(edit pass: RenderPass, shop: Workshop, layout: Layout, pixel_siz
       mix(1, flight.heap_light, flight.tossed(shop.time - scrap.since)),
     )
     glasswork.add_edges(edit ink, scrap.shard)
+  }
+
+  for slot in shelved_count(shop)..shop.shelf.size {
+    ink.placement = flight.to_shelf(shop.shelf[slot], slot, shop.time, layout)
+    faces.add(shop.shelf[slot].piece.shard, ink.placement)
+    glasswork.add_edges(edit ink, shop.shelf[slot].piece.shard)
   }
 
   for i, glazed in shop.panel().glazed {
