@@ -32,9 +32,17 @@ pub fn Fit.new(piece: Outline, template: Outline, pose: Pose = Pose {}) -> Fit {
   claim result.is_of(piece, template, pose)
 
   var proud: F32 = 0, proudest = Vec2.zero()
-  for corner in piece.corners() {
-    distance = template.distance_to(pose.on_pattern(corner))
-    if distance > proud { (proud, proudest) = (distance, corner) }
+  for i, side in piece.edges {
+    invariant every done in piece.edges[..i] {
+      not template.distance_to(pose.on_pattern(done.from.at())) > proud
+    }
+
+    invariant proud == 0 or any done in piece.edges {
+      template.distance_to(pose.on_pattern(done.from.at())) == proud
+    }
+
+    distance = template.distance_to(pose.on_pattern(side.from.at()))
+    if distance > proud { (proud, proudest) = (distance, side.from.at()) }
   }
 
   Fit {

@@ -51,6 +51,20 @@ pub fn Sheet.new(glass: Glass, seed: u32) -> Sheet {
   Sheet { glass, seed, pieces: [Piece { outline: whole, place: :bench }] }
 }
 
+// A piece that's on the shelf or in a window.
+pub data Kept { outline: Outline, glass: Glass, place: Place }
+
+pub spec fn Sheet.kept(self, number: Int) -> Kept? {
+  if not 0 <= number < @pieces.size { return none }
+  Piece { outline, place } = @pieces[number]
+  if place is :shelf | :window { Kept { outline, glass: @glass, place } } else { none }
+}
+
+// Whether it's the same sheet, and has just the same pieces on the shelf and in windows.
+pub spec fn Sheet.keeps_as(self, before: Sheet) -> Bool {
+  @seed == before.seed and every number: Int { @kept(number) == before.kept(number) }
+}
+
 pub fn Sheet.area_in(self, place: Place) -> Int {
   @pieces.sum(piece => if piece.place == place { piece.outline.area() } else { 0 })
 }

@@ -31,6 +31,10 @@ pub data Lying { number: Int, shard: Shard, offset: Vec2, shown: Vec2, crack: Cr
 
 pub fn Lying.part(self) -> Part { Part { sheet: @shard.seed, number: @number } }
 
+pub spec fn Lying.has_own_crack(self) -> Bool {
+  if @crack is some(crack) { @shard.could_have(crack) }
+}
+
 // `place` says which of the pieces on the bench the crack is in.
 pub data Breaking { place: Int, crack: Crack }
 
@@ -58,6 +62,9 @@ pub type Bench {
   }
   claim are_counted(@swept, @sheet, :scrap)
 
+  claim every piece in @pieces { piece.crack is none }
+  claim every piece in @swept { piece.has_own_crack() }
+
   claim is_over_box(@pose)
   claim @pieces.is_empty()
     or @fit.is_of(@pieces[0].shard.outline, @template, @pieces[0].pattern_at(@pose))
@@ -76,7 +83,7 @@ pub fn over_box(place: Vec2) -> Vec2 {
 pub fn Lying.pattern_at(self, pose: Pose) -> Pose { pose.moved_by(@offset * -1) }
 
 // Each is a different piece of the sheet, which has it in this place.
-spec fn are_counted(pieces: [Lying], sheet: Sheet, place: Place) -> Bool {
+pub spec fn are_counted(pieces: [Lying], sheet: Sheet, place: Place) -> Bool {
   every i, piece in pieces {
     0 <= piece.number < sheet.pieces.size
       and sheet.pieces[piece.number] == Piece { outline: piece.shard.outline, place }
@@ -93,6 +100,7 @@ spec fn Breaking.is_among(self, pieces: [Lying]) -> Bool {
 
 pub fn Bench.new(template: Outline, glass: Glass, seed: u32) -> Bench {
   claim result.template == template and result.sheet.glass == glass and result.sheet.seed == seed
+  claim every number: Int { result.sheet.kept(number) is none }
 
   sheet = Sheet(glass, seed)
   whole = sheet.pieces[0].outline
@@ -108,6 +116,18 @@ pub fn Bench.new(template: Outline, glass: Glass, seed: u32) -> Bench {
 
 // Lays an offcut alone, where it was in its sheet.
 pub fn Bench.of_offcut(template: Outline, take sheet: Sheet, offcut: Lying) -> Bench {
+  proved require are_counted([offcut], sheet, :shelf) and offcut.has_own_crack()
+  proved require every piece in sheet.pieces { piece.place != :bench }
+  spec before = old sheet
+  claim result.template == template
+    and result.pose.degrees == 0
+    and result.pose.middle == Vec2.zero()
+  claim result.pieces.size == 1 and identical(result.pieces[0].shard, offcut.shard)
+  claim identical(result.breaking?.crack, offcut.crack) and not result.is_half_cut()
+  claim result.sheet.seed == before.seed and every number: Int {
+    result.sheet.kept(number) == if number == offcut.number { none } else { before.kept(number) }
+  }
+
   lying = Lying {
     number: offcut.number,
     shard: offcut.shard,
@@ -141,6 +161,14 @@ pub fn Bench.move_pattern(edit self, pose: Pose) {
     any kept in @pieces { identical(kept, piece) }
   }
 
+  // It stays put while a crack is open, and once the piece fits.
+  claim if old (@breaking is not none or @fit.verdict() == :fits) { identical(self, old self) }
+  claim if old @can_move_pattern() {
+    @pose.degrees == pose.degrees and every piece in @pieces {
+      piece.cover_of(@template, @pose) <= @pieces[0].cover_of(@template, @pose)
+    }
+  }
+
   if not @can_move_pattern() { return }
   laid = Pose { ..pose, middle: over_box(pose.middle) }
   @pieces.swap(0, @best_for(laid))
@@ -157,6 +185,9 @@ pub fn Bench.best_for(self, pose: Pose) -> Int {
 
   var best = 0, most = @pieces[0].cover_of(@template, pose)
   for place in 1..@pieces.size {
+    invariant 0 <= best < place and most == @pieces[best].cover_of(@template, pose)
+    invariant every piece in @pieces[..place] { piece.cover_of(@template, pose) <= most }
+
     cover = @pieces[place].cover_of(@template, pose)
     if cover > most { (best, most) = (place, cover) }
   }
@@ -265,6 +296,8 @@ pub fn Bench.is_cracking(self) -> Bool { @breaking?.crack.progress() == :running
 
 // Moves a running crack on by one step, and says how it ended if it has.
 pub fn Bench.run_crack(edit self) -> Outcome? {
+  claim @sheet.keeps_as(old @sheet)
+
   if not @is_cracking() { return none }
   if edit @breaking is some(breaking) { breaking.crack.step() }
   match try @breaking?.crack.progress() {
@@ -285,6 +318,7 @@ pub fn Bench.finish_crack(edit self) -> Outcome? {
 
 fn Bench.break_along(edit self, breaking: Breaking) -> Outcome {
   proved require @breaking is none and breaking.is_among(@pieces)
+  claim @sheet.keeps_as(old @sheet)
 
   (crack, parent) = (breaking.crack, copy @pieces[breaking.place])
   if crack.progress() == :died or not @sheet.split(parent.number, crack) { return :died }
@@ -334,10 +368,16 @@ fn away_from(path: [Edge], part: Outline) -> Vec2 {
 
 // Slides the newest piece, which pushes along any offcut that's in its way.
 fn Bench.slide_last(edit self, shift: Vec2, held: Int) {
+  proved require @pieces.size > 1
+
   var moved: List<Int> = [@pieces.size - 1], next = 0
   while next < moved.size {
+    invariant every place in moved { place > 0 }
+
     @pieces[moved[next]].offset += shift
     for place in 1..@pieces.size {
+      invariant every earlier in moved { earlier > 0 }
+
       is_free = place != held and not moved.has(place)
       if is_free and @pieces[moved[next]].overlaps(@pieces[place]) { moved.push(place) }
     }
@@ -349,6 +389,7 @@ fn Bench.slide_last(edit self, shift: Vec2, held: Int) {
 // Sweeps up each offcut that's too small to use, hangs over the box, or has no room to lie flat.
 fn Bench.tidy(edit self) {
   proved require @breaking is none
+  claim @sheet.keeps_as(old @sheet)
 
   for place in reverse 1..@pieces.size {
     piece = @pieces[place]
@@ -362,17 +403,24 @@ fn Bench.tidy(edit self) {
 
 fn Bench.sweep(edit self, place: Int) {
   proved require @breaking is none and place > 0
+  claim @sheet.keeps_as(old @sheet)
 
   piece = @pieces.remove(place)
   @sheet.move(piece.number, :scrap)
   @swept.push(piece)
 }
 
-pub fn Bench.collect_swept(edit self) -> List<Lying> { replace(edit @swept, []) }
+pub fn Bench.collect_swept(edit self) -> List<Lying> {
+  claim are_counted(result, @sheet, :scrap) and every piece in result { piece.has_own_crack() }
+
+  replace(edit @swept, [])
+}
 
 // Changes where the sheet counts a piece that has left the bench, and been collected.
 pub fn Bench.reassign(edit self, number: Int, place: Place) {
   require @swept.is_empty() and @sheet.pieces[number].place != :bench and place != :bench
+  claim @sheet.pieces
+    == (old @sheet.pieces).with_item_at(number, Piece { ..old @sheet.pieces[number], place })
 
   @sheet.move(number, place)
 }
@@ -406,6 +454,11 @@ pub fn Bench.clear(edit self) -> Lying? {
   claim if result is some(piece) {
     identical(piece, Lying { ..before[0], crack: piece.crack })
       and @sheet.pieces[piece.number].place == :window
+  }
+
+  // No other piece comes to be on the shelf or in a window, or ceases to be.
+  claim every number: Int {
+    result?.number == number or @sheet.kept(number) == old @sheet.kept(number)
   }
 
   breaking = @breaking.take()

@@ -21,6 +21,8 @@ pub data Panel { title: Text, panes: List<Pane>, glazed: List<Glazed?> }
 
 // The teacher has begun each window, with pieces that are exactly right.
 pub fn Panel.new(design: Design) -> Panel {
+  claim every piece in result.glazed { piece?.part is none }
+
   panes = design.panes()
   glazed = List.filled_by(panes.size, number => {
     (pane, is_begun) = (panes[number], number >= panes.size * 3 / 5)

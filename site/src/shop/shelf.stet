@@ -1,6 +1,6 @@
 // The offcuts that are worth keeping, and the sheets that they came from.
 import ../rules/outline { square_centimeter }
-import ../rules/sheet { Part, Piece, Place, Sheet }
+import ../rules/sheet { Kept, Part, Sheet }
 import ./bench { Bench, Lying }
 
 pub const capacity = 8
@@ -34,18 +34,50 @@ pub fn first_to_go(offcuts: [Offcut]) -> Int {
 // The sheets other than the one on the bench, by their numbers.
 pub type Sheets = Map<u32, Sheet>
 
-// Changes where a sheet counts one of its pieces, which neither was nor will be on the bench.
-pub fn reassign(edit bench: Bench, edit sheets: Sheets, part: Part, place: Place) {
+// None of them has glass on the bench, or a number beyond the `last`.
+pub spec fn are_put_away(sheets: Sheets, last: Int) -> Bool {
+  every number, sheet in sheets {
+    sheet.seed == number
+      and number <= last
+      and every piece in sheet.pieces { piece.place != :bench }
+  }
+}
+
+// What its own sheet says of a part, if that has it on the shelf or in a window.
+pub spec fn kept_in(sheets: Sheets, part: Part) -> Kept? {
+  if sheets.get(part.sheet) is some(sheet) { sheet.kept(part.number) } else { none }
+}
+
+pub spec fn kept(on_bench: Sheet, sheets: Sheets, part: Part) -> Kept? {
+  if part.sheet == on_bench.seed { on_bench.kept(part.number) } else { kept_in(sheets, part) }
+}
+
+// Has a sheet count as scrap a piece that was on the shelf or in a window.
+pub fn write_off(edit bench: Bench, edit sheets: Sheets, part: Part) {
+  proved require kept(bench.sheet, sheets, part) is not none
+  claim every other: Part {
+    kept(bench.sheet, sheets, other)
+      == if other == part { none } else { old kept(bench.sheet, sheets, other) }
+  }
+
   if part.sheet == bench.sheet.seed {
-    bench.reassign(part.number, place)
+    bench.reassign(part.number, :scrap)
   } else {
     edit sheet = sheets.get(part.sheet) else panic("a sheet is kept while any of it is")
-    sheet.move(part.number, place)
+    sheet.move(part.number, :scrap)
   }
 }
 
 // A sheet is remembered for as long as any of it is on the shelf or in a window.
 pub fn put_away(edit sheets: Sheets, take sheet: Sheet) {
+  claim every part: Part { kept_in(sheets, part) == old kept(sheet, sheets, part) }
+  claim every number, stored in sheets {
+    (old sheets).get(number) == stored
+      or (number == (old sheet).seed
+        and stored == old sheet
+        and any piece in stored.pieces { piece.place != :scrap })
+  }
+
   sheets[sheet.seed] = sheet
-  sheets.retain((_, kept) => kept.pieces.any(piece => piece.place != :scrap))
+  sheets.retain((_, stored) => stored.pieces.any(piece => piece.place != :scrap))
 }

@@ -58,6 +58,7 @@ pub type Studio {
   pub readonly asking: Question? = none,
 }
   claim @laying is none or @asking is none
+  claim @shop.shelf.size <= 8
 
 pub fn Studio.new() -> Studio uses nothing { Studio { shop: Workshop(), apprentice: Apprentice() } }
 
@@ -124,6 +125,8 @@ fn Studio.weigh(edit self, command: Command) {
 
 // The choice is tried on a copy, so that the question says what will really happen.
 fn Studio.fate_after(self, choice: Command) -> Fate {
+  proved require @asking is none and @laying is none
+
   var trial = copy self
   trial.carry_out(choice)
   shelved = @shop.bench.pieces.count(piece => trial.shop.slot_of(piece.part()) is not none)
@@ -151,6 +154,8 @@ fn Studio.is_another_choice(self, command: Command) -> Bool {
 }
 
 fn Studio.carry_out(edit self, command: Command) {
+  proved require @asking is none and @laying is none
+
   if command is :choose_glass(_) | :answer(_) | :cancel and not @is_another_choice(command) {
     return
   }

@@ -5,14 +5,15 @@ import ../rules/crack { Course }
 import ../rules/designs
 import ../rules/fit { Grade }
 import ../rules/glass { Glass }
+import ../rules/outline { square_centimeter }
 import ../rules/pose { Pose }
 import ../rules/score { Score }
-import ../rules/sheet { Part }
+import ../rules/sheet { Kept, Part, Place }
 import ./bench { Bench, Lying, Outcome }
 import ./hand { Gesture, Hand }
 import ./panel { Glazed, Panel }
 import ./shard { Shard }
-import ./shelf { Offcut, Sheets }
+import ./shelf { Offcut, Sheets, kept }
 
 // A real crack is too quick to see. This one takes this many steps in a second.
 const crack_speed: F32 = 30
@@ -77,6 +78,62 @@ pub type Workshop {
 }
   // A piece is compared with the pattern of the very pane that it would go into.
   claim @bench.pieces.is_empty() or @bench.template == @panels[@window].panes[@pane].template
+
+  // No glass is used twice. Each piece on the shelf or in a window is a different one that its own
+  // sheet counts there, edge for edge. The claims on Bench say the same of the bench.
+  claim every i, offcut in @shelf {
+    kept(@bench.sheet, @sheets, offcut.part()) == kept_as(offcut.piece.shard, :shelf)
+      and every j in 0..i { @shelf[j].part() != offcut.part() }
+  }
+  claim every window: Int, pane: Int {
+    if set_in(@panels, window, pane) is some(piece) and piece.part is some(part) {
+      kept(@bench.sheet, @sheets, part) == kept_as(piece.shard, :window)
+    }
+  }
+  claim every window: Int, pane: Int, other_window: Int, other_pane: Int {
+    if part_in(@panels, window, pane) is some(part)
+        and part_in(@panels, other_window, other_pane) == part {
+      window == other_window and pane == other_pane
+    }
+  }
+
+  // No glass is lost. Whatever a sheet counts on the shelf or in a window is really there.
+  claim every part: Part {
+    if kept(@bench.sheet, @sheets, part)?.place == :shelf {
+      any offcut in @shelf { offcut.part() == part }
+    }
+  }
+  claim every part: Part {
+    if kept(@bench.sheet, @sheets, part)?.place == :window {
+      any window: Int, pane: Int { part_in(@panels, window, pane) == part }
+    }
+  }
+
+  // No two sheets have the same number, unless the first went back on the rack.
+  claim shelf.are_put_away(@sheets, @sheets_taken) and not @sheets.has(@bench.sheet.seed)
+  claim @bench.sheet.seed <= @sheets_taken
+    or every piece in @bench.sheet.pieces { piece.place == :scrap }
+  claim @bench.pieces.is_empty() or @from_slot is not none or @bench.sheet.seed == @sheets_taken
+
+  claim every offcut in @shelf {
+    offcut.area() >= 30 * square_centimeter and offcut.piece.has_own_crack()
+  }
+
+spec fn kept_as(shard: Shard, place: Place) -> Kept {
+  Kept { outline: shard.outline, glass: shard.glass, place }
+}
+
+spec fn set_in(panels: [Panel], window: Int, pane: Int) -> Glazed? {
+  if 0 <= window < panels.size and 0 <= pane < panels[window].glazed.size {
+    panels[window].glazed[pane]
+  } else {
+    none
+  }
+}
+
+spec fn part_in(panels: [Panel], window: Int, pane: Int) -> Part? {
+  if set_in(panels, window, pane) is some(piece) { piece.part } else { none }
+}
 
 pub fn Workshop.new() -> Workshop {
   panels = designs.all().map(design => Panel(design))
@@ -160,6 +217,9 @@ fn Workshop.report(edit self, news: News) { (@news, @news_time) = (news, @time) 
 // ## The pattern
 
 pub fn Workshop.move_pattern(edit self, pose: Pose) {
+  claim identical(@bench.sheet, old @bench.sheet)
+    and identical((@shelf, @scraps, @panels), old (@shelf, @scraps, @panels))
+
   if not @bench.can_move_pattern() { return }
   @bench.move_pattern(pose)
   @report(:pattern_moved)
@@ -192,6 +252,10 @@ pub fn Workshop.next_window(edit self) {
 // The offcut leaves the shelf before any has to make room, so she gets it even if it's the
 // smallest.
 pub fn Workshop.take_offcut(edit self, part: Part) {
+  claim if old (@slot_of(part) is not none and not @is_bench_bare()) {
+    @bench.pieces.size == 1 and @bench.pieces[0].part() == part and @pane == old @pane
+  }
+
   slot = @slot_of(part) else return
   if @is_bench_bare() { return @report(:must_choose_pane) }
   @sweep_bench()
@@ -202,18 +266,34 @@ pub fn Workshop.take_offcut(edit self, part: Part) {
 }
 
 fn Workshop.lay_offcut(edit self, slot: Int) {
+  proved require @bench.pieces.is_empty()
+
+  spec (on_bench, stored) = (@bench.sheet, @sheets)
   offcut = @shelf.remove(slot)
+  prove every other in @shelf {
+    other.part() != offcut.part()
+      and kept(on_bench, stored, other.part()) == kept_as(other.piece.shard, :shelf)
+  }
+
   shelf.put_away(edit @sheets, @bench.sheet)
   sheet = @sheets.swap_remove(offcut.part().sheet) else panic("a sheet is kept while any of it is")
-  @bench = Bench.of_offcut(@panel().panes[@pane].template, sheet, offcut.piece)
+  @bench = Bench.of_offcut(@panels[@window].panes[@pane].template, sheet, offcut.piece)
   (@sheet_time, @from_slot) = (@time, slot)
+  prove every part: Part {
+    kept(@bench.sheet, @sheets, part)
+      == if part == offcut.part() { none } else { kept(on_bench, stored, part) }
+  }
 }
 
 fn Workshop.go_on_from(edit self, first: Int) {
+  proved require @bench.pieces.is_empty()
+
   if @panel().empty_pane_from(first) is some(pane) { @lay_out(pane, @panel().panes[pane].glass) }
 }
 
 fn Workshop.lay_out(edit self, pane: Int, glass: Glass) {
+  proved require @bench.pieces.is_empty()
+
   @sheets_taken += 1
   bench = Bench(@panel().panes[pane].template, glass, u32(@sheets_taken))
   shelf.put_away(edit @sheets, @bench.sheet)
@@ -248,36 +328,66 @@ fn Workshop.sweep_bench(edit self) {
     }
   }
 
-  is_untouched = @bench.is_untouched()
-  if not @is_bench_bare() and @bench.fit.verdict() == :fits { @empty_pane() }
-  if @bench.clear() is some(piece) {
-    @panels[@window].glazed[@pane] = Glazed {
-      shard: piece.shard,
-      part: piece.part(),
-      pose: piece.pattern_at(@bench.pose),
-      from: piece.shown,
-      since: @time,
-    }
-  }
-
   @fit_time = none
-  if is_untouched {
-    _ = @bench.collect_swept()
-    @sheets_taken -= 1
+  if @is_bench_bare() { return }
+  if @bench.fit.verdict() == :fits {
+    @empty_pane()
+    @glaze()
+    @collect_swept()
+  } else if @from_slot is none and @bench.is_untouched() {
+    @put_sheet_back()
+  } else {
+    _ = @bench.clear()
+    @collect_swept()
+  }
+}
+
+fn Workshop.put_sheet_back(edit self) {
+  proved require @from_slot is none and @bench.is_untouched() and @bench.fit.verdict() != :fits
+  claim @bench.pieces.is_empty()
+
+  prove @bench.sheet.kept(0) is none
+  _ = @bench.clear()
+  _ = @bench.collect_swept()
+  prove @bench.sheet.kept(0) is none
+  @sheets_taken -= 1
+}
+
+fn Workshop.glaze(edit self) {
+  proved require not @bench.pieces.is_empty() and set_in(@panels, @window, @pane) is none
+
+  spec before = @panels
+  piece = @bench.clear() else return
+  part = piece.part()
+  @panels[@window].glazed[@pane] = Glazed {
+    shard: piece.shard,
+    part,
+    pose: piece.pattern_at(@bench.pose),
+    from: piece.shown,
+    since: @time,
   }
 
-  @collect_swept()
+  prove part_in(@panels, @window, @pane) == part
+  prove every window: Int, pane: Int {
+    (window, pane) == (@window, @pane)
+      or identical(set_in(@panels, window, pane), set_in(before, window, pane))
+  }
 }
 
 // A piece that's replaced becomes its own sheet's scrap, whatever its size.
 fn Workshop.empty_pane(edit self) {
   piece = @panels[@window].glazed[@pane].take() else return
-  if piece.part is some(part) { shelf.reassign(edit @bench, edit @sheets, part, :scrap) }
+  if piece.part is some(part) { shelf.write_off(edit @bench, edit @sheets, part) }
   @toss(piece.shard, :window(@window, @pane, piece.pose))
 }
 
 fn Workshop.collect_swept(edit self) {
-  for piece in @bench.collect_swept() {
+  proved require @bench.sheet.seed <= @sheets_taken
+
+  swept = @bench.collect_swept()
+  for i, piece in swept {
+    invariant bench.are_counted(swept[i..], @bench.sheet, :scrap)
+
     if shelf.is_worth_keeping(piece) {
       @bench.reassign(piece.number, :shelf)
       @shelf.push(Offcut { piece, since: @time })
@@ -288,10 +398,12 @@ fn Workshop.collect_swept(edit self) {
 }
 
 fn Workshop.make_room(edit self) {
+  claim @shelf.size == min(old @shelf.size, 8)
+
   while @shelf.size > shelf.capacity {
     slot = shelf.first_to_go(@shelf)
     Offcut { piece, since } = @shelf.remove(slot)
-    shelf.reassign(edit @bench, edit @sheets, piece.part(), :scrap)
+    shelf.write_off(edit @bench, edit @sheets, piece.part())
     @toss(
       piece.shard,
       if since == @time { :bench(piece.shown, piece.offset) } else { :shelf(slot) },
@@ -338,6 +450,8 @@ fn Workshop.run_crack(edit self, seconds: F32) {
 }
 
 fn Workshop.finish_crack(edit self, outcome: Outcome) {
+  proved require @bench.sheet.seed <= @sheets_taken
+
   @report(:ended(outcome))
   @collect_swept()
   @make_room()
