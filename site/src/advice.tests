@@ -207,6 +207,31 @@ test "the hints cut every pane wherever she lays it wholly on the sheet" {
   }
 }
 
+test "the hints take off a sharp nub, which is too narrow to score straight across" {
+  var studio = on_sheet((2, 23), 1)
+  slide_pattern_to(edit studio, 10, 8)
+  studio.obey(:by_ruler(:nudge(:turn(103))))
+  studio.obey(:move_pattern)
+  follow_hints(edit studio)
+}
+
+test "a hint holds anywhere in its ring, though an old score on the offcut crosses its middle" {
+  var studio = Studio()
+  thumb = plan.best(studio.shop.bench)?.thumb else panic("no plan")
+  way = direction(each(F32(-0.8), 0, 1.6))
+  score_along(edit studio, Plan {
+    kind: :side,
+    places: [thumb - way * 200, thumb + way * 200],
+    thumb,
+    pressure: 1,
+  })
+
+  studio.obey(:new_sheet)
+  touch(edit studio, 1, 315)
+  follow_hint(edit studio, [18], way * each(F32(-6), 6))
+  expect studio.shop.bench.pieces[0].shard.scores.size > 0
+}
+
 // ## The shelf
 
 test "the question says where the glass will go" {

@@ -118,7 +118,7 @@ fn add_hint(edit ink: Ink, cut: Plan, time: F64) {
     ink.dot(cut.places[i], Pen { color: bead.opaque(), width })
   }
 
-  add_ring(edit ink, cut.thumb, 6, bead.opaque())
+  add_ring(edit ink, cut.thumb, plan.ring_radius, bead.opaque())
 }
 
 // A last nub is easy to miss, so it's ringed once no more than this many millimeters stand proud.

@@ -1,6 +1,6 @@
 // Works out a good next cut. A break depends on nothing but the sheet, the score and the press, so
 // each idea can be tried on a copy of the bench first.
-import shading { Vec2, noise, vec2 }
+import shading { Vec2, direction, noise, vec2 }
 import ../rules/curve
 import ../rules/edge { Point, step_length }
 import ../rules/nesting
@@ -14,6 +14,9 @@ import ./hand
 
 // A quick tap lasts up to half a second, and the page may take some frames more to see it end.
 const hardest_tap = hand.pressure_after(0.6)
+
+// A hint may be pressed anywhere within this many millimeters of its `thumb`.
+pub const ring_radius: F32 = 6
 
 // A `hollow` is a deep inward curve in one go, and a `bite` goes only part of the way into it.
 pub type Kind = side | hollow | bite | nibble
@@ -35,10 +38,32 @@ pub fn ideas(bench: Bench) -> List<Idea> {
 // The cut that a hint shows.
 pub fn best(bench: Bench) -> Plan? {
   for idea in ideas(bench) {
-    if idea.plan(bench) is some(plan) and plan.is_safe(bench) { return plan }
+    var plan = idea.plan(bench) else continue
+    plan.avoid_scores(bench)
+    if plan.is_safe(bench) { return plan }
   }
 
   none
+}
+
+// An offcut may have old scores, and a press in the ring mustn't open one. So the ring slides along
+// the line to the nearest place that's clear of them, if there is one.
+fn Plan.avoid_scores(edit self, bench: Bench) {
+  scored = bench.pieces.flat_map(piece => {
+    piece.shard.scores.flat_map(stretch => stretch.marks.map(mark => mark.at.at() + piece.offset))
+  })
+
+  if is_clear_of(scored, @thumb) { return }
+  stretch = bench.under(score.traced(@places)).min_by(part => {
+    (part.marks[part.nearest_to(@thumb)].at.at() - @thumb).length()
+  }) else return
+
+  clear = stretch.marks.map(mark => mark.at.at()).filter(place => is_clear_of(scored, place))
+  @thumb = clear.min_by(place => (place - @thumb).length()) else @thumb
+}
+
+fn is_clear_of(scored: [Vec2], thumb: Vec2) -> Bool {
+  scored.all(place => (place - thumb).length() > 2 * ring_radius + step_length)
 }
 
 // A place on the light box where one piece would cover the pattern wholly.
@@ -121,13 +146,16 @@ fn slices(side: Side) -> List<Idea> {
   found
 }
 
-// Straight cuts across whatever sticks out the most.
+// Straight cuts across whatever sticks out the most. A sharp nub is too narrow to hold a score,
+// unless that goes across it at a slant.
 fn nibbles(bench: Bench) -> List<Idea> {
   proudest = bench.pieces[0].pattern_at(bench.pose).on_pattern(bench.fit.proudest)
   nearest = bench.template.corners().min_by(corner => (corner - proudest).length()) else return []
   outward = (proudest - nearest).normalize_or_zero()
-  [F32(0.5), 2, 3.5].map(margin => {
-    (middle, along) = (nearest + outward * margin, outward.perpendicular() * 3)
+  cuts: List<(F32, F32)> = [(0.5, 0), (2, 0), (3.5, 0), (0.5, 0.7), (0.5, -0.7)]
+  cuts.map(((margin, slant)) => {
+    (middle, along) =
+      (nearest + outward * margin, outward.perpendicular().rotate(direction(slant)) * 3)
     Idea { kind: :nibble, line: curve.arc(middle - along, middle + along, 0) }
   })
 }

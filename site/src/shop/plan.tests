@@ -1,4 +1,3 @@
-import shading { direction }
 import ../rules/designs
 import ../rules/fit { Fit, Verdict }
 import ../rules/glass { Glass }
