@@ -54,12 +54,15 @@ fn Plan.avoid_scores(edit self, bench: Bench) {
   })
 
   if is_clear_of(scored, @thumb) { return }
-  stretch = bench.under(score.traced(@places)).min_by(part => {
-    (part.marks[part.nearest_to(@thumb)].at.at() - @thumb).length()
-  }) else return
-
-  clear = stretch.marks.map(mark => mark.at.at()).filter(place => is_clear_of(scored, place))
+  clear = @marks_on(bench).filter(place => is_clear_of(scored, place))
   @thumb = clear.min_by(place => (place - @thumb).length()) else @thumb
+}
+
+// The stretch of its score that's to be pressed.
+fn Plan.marks_on(self, bench: Bench) -> List<Vec2> {
+  stretches =
+    bench.under(score.traced(@places)).map(stretch => stretch.marks.map(mark => mark.at.at()))
+  stretches.min_by(places => places.map(place => (place - @thumb).length()).min() else 0) else []
 }
 
 fn is_clear_of(scored: [Vec2], thumb: Vec2) -> Bool {
@@ -88,7 +91,13 @@ fn Plan.is_safe(self, bench: Bench) -> Bool {
     if tapped.try_out(bench) != :good { return false }
   }
 
-  true
+  // It may also matter where in the ring the crack opens.
+  ringed =
+    @marks_on(bench).filter(place => (place - @thumb).length() <= ring_radius + step_length / 2)
+  [ringed.first(), ringed.last()].all(rim => {
+    (tapped.thumb, tapped.pressure) = (rim else @thumb, hardest_tap)
+    tapped.try_out(bench) == :good
+  })
 }
 
 fn is_cut(side: Side, bench: Bench) -> Bool {

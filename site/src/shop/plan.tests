@@ -1,6 +1,7 @@
 import ../rules/designs
 import ../rules/fit { Fit, Verdict }
 import ../rules/glass { Glass }
+import ../rules/pattern
 import ../rules/pose { Pose }
 import ../rules/score { angle_between }
 import ../rules/shapes { rectangle }
@@ -58,6 +59,26 @@ test "the plans follow a pattern that's slid and turned, on an offcut that has s
   bench.move_pattern(Pose { middle: vec2(84, each(-20, 0)), degrees: each(90, 262) })
   cuts = cut_out(edit bench)
   expect bench.fit.verdict() == :fits and bench.pieces[0].offset.x.round() == 8 and cuts.size <= 8
+}
+
+test "a tight hint holds wherever in its ring the crack opens, on a small pane near the sheet's edge" {
+  set_time_limit(5m)
+  number = each((2, 2), (2, 23))
+  for degrees in 0..360 by 30 {
+    var bench = bench_for(number, 1)
+    (low, _) = pattern.bounds(Pose { degrees }.places(bench.template.corners()))
+    bench.move_pattern(Pose { degrees, middle: vec2(-97, -67) - low })
+    while bench.fit.verdict() != :fits {
+      cut = best(bench) else panic("no plan")
+      ringed =
+        cut.marks_on(bench).filter(place => cut.wants_taps() and (place - cut.thumb).length() < 6)
+      for thumb in ringed {
+        expect Plan { ..cut, thumb, pressure: 5 }.try_out(bench) == :good
+      }
+
+      _ = follow(edit bench, cut)
+    }
+  }
 }
 
 // ## Deep hollows
