@@ -83,7 +83,8 @@ pub fn Studio.obey(edit self, command: Command) uses nothing {
   if edit @laying is some(laying) and command.is_by_hand() {
     guide(edit laying, command)
   } else if @laying.take() is some(laying) {
-    if command is not :cancel { @shop.move_pattern(laying.pose) }
+    if command is :cancel { return }
+    @shop.move_pattern(laying.pose)
     if command is not :move_pattern { @weigh(command) }
   } else {
     @weigh(command)
@@ -108,6 +109,13 @@ fn guide(edit laying: Laying, command: Command) {
 // Asks first if the command would lose her work, and otherwise carries it out.
 fn Studio.weigh(edit self, command: Command) {
   proved require @laying is none
+  claim if old @has_work_to_lose() and command is not :new_sheet | :answer(true) {
+    @shop.bench.sheet == old @shop.bench.sheet
+  }
+
+  claim if old @asking is not none and command is not :answer(true) {
+    identical(self, Studio { ..old self, asking: @asking })
+  }
 
   if @asking is some(question) {
     :answer(is_yes) = command else return
@@ -155,8 +163,12 @@ fn Studio.is_another_choice(self, command: Command) -> Bool {
 
 fn Studio.carry_out(edit self, command: Command) {
   proved require @asking is none and @laying is none
+  claim old @is_another_choice(command)
+    or command is :new_sheet
+    or @shop.bench.sheet == old @shop.bench.sheet
 
-  if command is :choose_glass(_) | :answer(_) | :cancel and not @is_another_choice(command) {
+  if command is :choose_glass(_) | :choose_offcut(_) | :answer(_) | :cancel
+      and not @is_another_choice(command) {
     return
   }
 

@@ -190,6 +190,8 @@ pub fn Workshop.lift_hand(edit self) {
 }
 
 pub fn Workshop.perform(edit self, gesture: Gesture) {
+  claim identical(@bench.sheet, old @bench.sheet)
+
   if not @has_work() or (gesture is :press(_, _) and @bench.is_cracking()) { return }
   @report(@act(gesture))
 }
