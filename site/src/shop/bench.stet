@@ -185,8 +185,9 @@ pub fn Bench.best_for(self, pose: Pose) -> Int {
 
   var best = 0, most = @pieces[0].cover_of(@template, pose)
   for place in 1..@pieces.size {
-    invariant 0 <= best < place and most == @pieces[best].cover_of(@template, pose)
+    // The best so far covers at least as much as each piece that has been tried.
     invariant every piece in @pieces[..place] { piece.cover_of(@template, pose) <= most }
+    invariant 0 <= best < place and most == @pieces[best].cover_of(@template, pose)
 
     cover = @pieces[place].cover_of(@template, pose)
     if cover > most { (best, most) = (place, cover) }

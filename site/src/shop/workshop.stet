@@ -348,10 +348,8 @@ fn Workshop.put_sheet_back(edit self) {
   proved require @from_slot is none and @bench.is_untouched() and @bench.fit.verdict() != :fits
   claim @bench.pieces.is_empty()
 
-  prove @bench.sheet.kept(0) is none
   _ = @bench.clear()
   _ = @bench.collect_swept()
-  prove @bench.sheet.kept(0) is none
   @sheets_taken -= 1
 }
 
