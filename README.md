@@ -1,6 +1,6 @@
 # The Glass Cutter's Score
 
-A sheet of colored glass lies on a light box, over the pattern for one pane of a window. Score it, press beside the score, and a crack runs in slow motion. Arrows at its tips show it weighing the groove against going straight and against the nearest edge. A piece that comes near enough to its pattern goes into the sunlit window as it is, with its gaps, its wobbles and its scratches. Sheets are free.
+A sheet of colored glass lies on a light box, over the pattern for one pane of a window, which can be moved to wherever there's good glass. Score it, press beside the score, and a crack runs in slow motion. Arrows at its tips show it weighing the groove against going straight and against the nearest edge. A piece that comes near enough to its pattern goes into the sunlit window as it is, with its gaps, its wobbles and its scratches. Sheets are free, and good offcuts wait on a shelf.
 
     stet run     # serves it at http://127.0.0.1:8080, for a browser that has WebGPU
     stet test    # runs the tests, some of them in Chromium
@@ -25,7 +25,7 @@ The teacher has already set two fifths of each window.
 Outlines and cracks are kept in whole hundredths of a millimeter, so areas and crossings are exact.
 
 **Pieces and scraps always add up to the sheet's area.**
-- *Proved:* the pieces of a sheet add up to exactly its area, and each has some. Each point of the sheet is in exactly one piece, and no piece reaches beyond the sheet. A break shares out one piece between two, and changes no other. The pieces on the bench are just those that the sheet counts there, edge for edge, and each that's swept off is one that it counts as scrap. The figures for the bench, the scraps and the window add up to 315 cm², and each is within 1 cm² of the truth.
+- *Proved:* the pieces of a sheet add up to exactly its area, and each has some. Each point of the sheet is in exactly one piece, and no piece reaches beyond the sheet. A break shares out one piece between two, and changes no other. The pieces on the bench are just those that the sheet counts there, edge for edge, and each that's swept off is one that it counts as scrap until it's shelved. The figures for the bench, the shelf, the scraps and the window add up to 315 cm², and each is within 1 cm² of the truth.
 - *Checked on every break:* that both parts have an outline that's closed, runs clockwise and never touches itself. If not, the glass stays whole. It's proved that the check misses no pair of edges, and that an outline which passes has a true inside. A new sheet's area is checked each time that one is made.
 - *Only tested:* that a finished crack does divide its piece, that a new sheet is a rectangle, that pieces lie apart once they've slid, that the heap gets each scrap, and that a piece is drawn whole.
 
@@ -34,10 +34,14 @@ Outlines and cracks are kept in whole hundredths of a millimeter, so areas and c
 A piece of 30 cm² or more that leaves the bench, other than for the window, goes on the shelf with its scores. Smaller ones go on the heap, and an untouched whole sheet goes back on the rack. The shelf holds eight, for all windows. A ninth sends the smallest of the nine to the heap, or the longest shelved of equals. A piece that's replaced in a window becomes its own sheet's scrap, whatever its size.
 
 Touching an offcut takes it off the shelf, then clears the bench, and lays it there alone, where it was in its sheet, for the current pane. It keeps its sheet's number, and breaks just as if it had never left, so a crack that was open in it still is. With the window full and the bench bare, she's told to choose a pane first. The account is of the whole sheet that the bench's glass came from, and counts its pieces in every window.
+- *Proved:* a sheet counts each of its pieces in just one place. Each piece on the shelf, and each of hers in a window, is a different one that its own sheet counts there, edge for edge. Whatever a sheet counts on the shelf or in a window is really there, and no sheet but the one on the bench has glass on the bench. The shelf never has more than eight, or any under 30 cm², and the one that's picked to make room is the smallest, or the longest shelved of equals. She gets the offcut that she takes, and it's laid with the scores and the crack that it had on the shelf.
+- *Only tested:* that each piece of 30 cm² or more does reach the shelf, with its scores and its crack, and that the heap gets each piece that a sheet counts as scrap. One test does things at random, and finds all of every sheet among the pieces themselves. So are that an offcut breaks as if it had never left, and how the shelf and the account are shown.
 
 **Moving the pattern changes no glass and no score, and a piece in a window is exactly the piece that was accepted.**
 
-The pattern starts in the middle, unturned, whenever glass is laid on the bench. It's never flipped or resized, and its middle stays over the light box. She can't begin to lay it out while a crack is open, or once the piece fits. Meanwhile nothing is scored or pressed, so the keys that score, press or bend the ruler do nothing. Escape cancels, and any other command ends it first. The piece that covers most of the pattern then becomes the one that she's cutting, where it lies, and it alone is judged. In the window, it lies on its pane as it lay on the pattern.
+The pattern starts in the middle, unturned, whenever glass is laid on the bench. It's never flipped or resized, and its middle stays over the light box. She can't begin to lay it out while a crack is open, or once the piece fits. Meanwhile nothing is scored or pressed, so the keys that score, press or bend the ruler do nothing. Escape cancels, and any other command ends it first. The piece that covers most of the pattern then becomes the one that she's cutting, where it lies, and it alone is judged. In the window, it lies on its pane as it lay on the pattern. It turns by whole degrees.
+- *Proved:* moving the pattern leaves the sheet and every piece as they were, with their scores, and does nothing while a crack is open or once the piece fits. Wherever it's set down, its middle isn't beyond the light box. While she lays out, no pointer, ruler key or Escape changes anything in the workshop. No piece on the bench covers more of the pattern than the one that she's given to cut. An accepted piece goes into its pane unchanged, with the place that the pattern had on it. A place that Hint finds has every corner of the pattern on one piece, and no side touching an edge, which is checked each time.
+- *Only tested:* the drag, the handle and the keys, working out where a moved pattern's corners are, and measuring how much a piece covers, which goes by rows of half a millimeter. So are the stripes, drawing the piece on its pane, and that Hint finds a place with 5 mm to spare.
 
 **A crack never crosses a gap.**
 - *Proved:* a press on one piece opens no crack in another, and a piece is divided only along a crack that ran in that very piece. The crack is unbroken, and doesn't cross itself. Each end stays inside the piece, and touches no edge until its last step. That step goes at most 3 mm across or down, and stops on the outline. The test for touching misses no point that two edges share.
@@ -53,10 +57,10 @@ A turn at a join is a bend like any other, and turns yellow once the stroke is l
 
 **Wherever the pattern lies, a deep hollow in a pane's own glass takes several bites.** No piece is accepted unless at least two breaks took glass from inside it, whatever the scores, the presses and the order of the cuts. Breaks from before the pattern was laid there count. A deep hollow turns inward by over 100 degrees, and more sharply than any glass allows. The Tulip has one in each violet pane, and Moonrise has one in the hill, around its lit doorway. Every other hollow of over 70 degrees holds as it's drawn. A kinder glass may hold a deep one in one go.
 - *Proved:* more than 20 mm from every corner of its piece's outline, a crack never follows a bend that's over one and a half times what its glass allows, however lightly it's pressed. Those corners are about 1.5 mm apart.
-- *Only tested:* the rule itself, and that bites work. One test lays the tightest curve that a crack could follow through each deep hollow, from a range of places and headings, and finds the piece spoiled. Others try single arcs, short strokes and a wagging hand, on a whole sheet and on one that's cut across the horns.
+- *Only tested:* the rule itself, and that bites work. One test lays the tightest curve that a crack could follow through each deep hollow, from a range of places and headings, and finds the piece spoiled. It has the sheet's edge as near as it can be, 4.5 mm inside the horns. Others try single arcs, short strokes and a wagging hand, on a whole sheet and on one that's cut across the horns. One tries arcs with the horns on the sheet's edge and beyond it, and then moves the pattern about on each part.
 
 **A piece is accepted if it stands no more than 4.5 mm proud of its pattern, and falls short by no more than 12 mm at any place and 2.5 mm on average. In a deep hollow and at its horns, it may fall short by only 4.5 mm.** If that's why a piece is refused, the page says so. The verdict goes by shape alone, whatever the glass, and is measured at each corner of the two outlines.
-- *Proved:* the verdict goes by those four figures, so long as each distance is a number. They're about the piece that's being kept, as it is now, and the pattern of the pane that's being cut. When the bench is cleared, that piece goes into that pane as it is if it fits. Otherwise that pane doesn't change, and no other pane ever does.
+- *Proved:* the verdict goes by those four figures, so long as each distance is a number. They're about the piece that's being kept, as it is now, and the pattern of the pane that's being cut, where that lies. When the bench is cleared, that piece goes into that pane as it is if it fits. Otherwise that pane doesn't change, and no other pane ever does.
 - *Only tested:* choosing which part of a break to keep, finding a deep hollow's corners, and working out a distance and an average. Each limit is tried on both sides, to a hundredth of a millimeter.
 
 **The same score and pressure on the same sheet always give the same break.** Where she presses is part of "the same pressure".
@@ -64,15 +68,15 @@ A turn at a join is a bend like any other, and turns yellow once the stroke is l
 - *Only tested:* that the frame rate, and the time between cuts, make no difference. Steering uses floats, and no two browsers have been compared.
 
 **Half-cut glass leaves the bench only when she says so.** That's glass that has been broken since it was laid there, and whose piece is neither spoiled nor accepted. Choosing an offcut, or another glass, pane or window, asks first, unless she's only watching. The question says where the glass will go. New sheet never asks, and the swatch of the sheet on the bench does nothing.
-- *Proved:* while she has the cutter, no button or key but New sheet, or a yes, changes such a sheet for another. While the question is open, the workshop stands still, and only a yes changes it.
-- *Only tested:* that she's asked at just those times, that a yes makes her choice, and that the sheet's own swatch does nothing. A stroke that the question interrupts is dropped.
+- *Proved:* while she has the cutter, no button or key but New sheet, or a yes, changes such glass for another. The exception is a command that ends laying out where the piece is spoiled or accepted, since it's then no longer half-cut. While the question is open, the workshop stands still, and only a yes changes it.
+- *Only tested:* that she's asked at just those times, that a yes makes her choice, that the question is true, which comes of trying her choice on a copy, and that the sheet's own swatch does nothing. A stroke that the question interrupts is dropped.
 
-Nothing else that a visitor would notice is proved, and no proof rules out a panic. Tests cut every pane of every window from its own glass, by doing just what the hints say, with taps of up to half a second anywhere in the ring. A less exact hand can still lose a tight hint, and after cuts of her own Hint may find no safe one. Other tests open the page, look in its picture for the glass, the score, the crack, the pattern, the window and the heap, and read its words. They run the sounds but can't hear them, and they draw on a software GPU, so the frame rate on a real one hasn't been measured.
+Nothing else that a visitor would notice is proved, and no proof rules out a panic. Tests cut every pane of every window from its own glass, by doing just what the hints say, with taps of up to half a second anywhere in the ring. Others follow the hints on every pane with its pattern moved. A less exact hand can still lose a tight hint, and after cuts of her own Hint may find no safe one. The ring keeps clear of old scores if it can, but where one runs beside the whole line, a press may open that instead. Other tests open the page, look in its picture for the glass, the score, the crack, the pattern, the window, the shelf and the heap, and read its words. They run the sounds but can't hear them, and they draw on a software GPU, so the frame rate on a real one hasn't been measured.
 
 ## The code
 It's all in site/src, where session.stet runs the loop and app.stet is the page.
-- rules/ has the geometry and the crack. Each rule is a claim below its type, so start with Sheet, Crack, Trail and Score. pull.stet has what a crack weighs, join.stet makes one score of several strokes, side.stet finds the deep hollows, and proofs/ring.stet shows why an outline has a true inside.
-- shop/ has the bench, the windows and the apprentice. The claims on Bench tie those rules to the glass that's in view. The apprentice plans a cut by trying it on a copy of the bench.
+- rules/ has the geometry and the crack. Each rule is a claim below its type, so start with Sheet, Crack, Trail and Score. pull.stet has what a crack weighs, join.stet makes one score of several strokes, side.stet finds the deep hollows, nesting.stet finds room for a pattern, and proofs/ring.stet shows why an outline has a true inside.
+- shop/ has the bench, the shelf, the windows and the apprentice. The claims on Bench tie those rules to the glass that's in view, and those on Workshop to the shelf and the windows. The apprentice plans a cut by trying it on a copy of the bench.
 - picture/ draws it. Start with scene.stet.
 
-The page uses Stet's look, icons, dialog, tooltips and shortcuts. It leaves out toasts, because advice has to stay in view until it's acted on, so it has a line of its own.
+The page uses Stet's look, icons, dialog, tooltips and shortcuts. It leaves out toasts, because advice has to stay in view until it's acted on, so it has a line of its own. The shelf is eight plain buttons that Tab reaches, like the swatches, so it leaves out list_keys, whose arrows are the ruler's.

@@ -454,6 +454,14 @@ test "the help opens and closes" {
   wait(100ms)
   tab.click("Help")
   expect tab.is_visible("How to cut glass") and tab.has_text(css("dialog"), "Take a new sheet")
+  for topic in [
+    "Escape to cancel",
+    "Move the pattern, or finish moving it",
+    "The shelf holds eight",
+  ] {
+    expect tab.has_text(css("dialog"), topic)
+  }
+
   tab.click("Back to the bench")
   expect not tab.is_visible("How to cut glass")
 }

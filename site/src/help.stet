@@ -78,7 +78,7 @@ pub view Help(on.close) {
       </li>
       <li>
         <b>"Lay out. "</b>
-        "Move pattern lets you drag the pattern, and turn it by its handle. Stripes show where it lacks glass. Press it again to finish, or Escape to cancel. You then cut the piece that covers most of the pattern, so a spoiled one may be saved, and Hint looks for such a place. The pattern stays put while a crack is open."
+        "Move pattern lets you drag the pattern, and turn it by its handle. Stripes show where it lacks glass. Press it again to finish, or Escape to cancel. You then cut the piece that covers most of the pattern, so a spoiled one may be saved, and Hint looks for such a place. The pattern stays put while a crack is open, and once the piece fits."
       </li>
       <li>
         <b>"Glaze. "</b>
@@ -86,7 +86,7 @@ pub view Help(on.close) {
       </li>
       <li>
         <b>"Use your offcuts. "</b>
-        "A piece of 30 cm² or more that leaves the bench goes on the shelf with its scores, and smaller ones go on the heap. The shelf holds eight, and a ninth sends the smallest to the heap. Touch one, or Tab to it, to cut the current pane from it. The account at the top is of the whole sheet that it came from."
+        "A piece of 30 cm² or more that leaves the bench goes on the shelf with its scores, and smaller ones go on the heap. The shelf holds eight, and a ninth sends the smallest to the heap. Touch one, or Tab to it, to cut the current pane from it, whatever its glass. You're asked first if the glass on the bench is half-cut. The account at the top is of the whole sheet that it came from, and a piece that's replaced in a window counts as scrap."
       </li>
     </ol>
     <p>
