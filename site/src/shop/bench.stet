@@ -320,6 +320,7 @@ pub fn Bench.finish_crack(edit self) -> Outcome? {
 fn Bench.break_along(edit self, breaking: Breaking) -> Outcome {
   proved require @breaking is none and breaking.is_among(@pieces)
   claim @sheet.keeps_as(old @sheet)
+  claim @has_been_broken == (old @has_been_broken or result is :broke(_, _))
 
   (crack, parent) = (breaking.crack, copy @pieces[breaking.place])
   if crack.progress() == :died or not @sheet.split(parent.number, crack) { return :died }

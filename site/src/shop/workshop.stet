@@ -398,7 +398,7 @@ fn Workshop.collect_swept(edit self) {
 }
 
 fn Workshop.make_room(edit self) {
-  claim @shelf.size == min(old @shelf.size, 8)
+  claim @shelf.size == min(old @shelf.size, 8) and identical(@panels, old @panels)
 
   while @shelf.size > shelf.capacity {
     slot = shelf.first_to_go(@shelf)
