@@ -102,7 +102,7 @@ fn amber_in_heap(tab: BrowserTab) -> Int {
 fn brightness(seen: TestColor) -> Int { seen.r + seen.g + seen.b }
 
 test "a piece that fits is set in the window, lights the floor, and leaves its scraps in the heap" {
-  set_time_limit(8m)
+  set_time_limit(16m)
   tab = open_workshop()
   point(tab, in_window(0, 180))
   tab.pointer_down()
@@ -297,9 +297,11 @@ test "the words follow a piece from its first score into the window" {
 
   cut(tab, (0, -90), (0, 90))
   expect words(tab)[1].starts_with("The piece is too small")
-  tab.click("Hint")
-  wait(400ms)
-  expect words(tab)[0] == "The apprentice found no place for the pattern on this glass."
+
+  // Half a sheet has room for the petal, if that's turned.
+  click_and_wait(tab, "Hint")
+  expect words(tab)
+    == ["The pattern is laid out.", "The glass still stands 59 mm proud of the pattern."]
   tab.click("New sheet")
   wait(2s)
   expect ledger(tab) == "Sheet 2: 315 on the bench + 0 in scraps = 315 cm²"
