@@ -10,6 +10,7 @@ A sheet of colored glass lies on a light box, over the pattern for one pane of a
 - **Watch.** An apprentice cuts until you touch the bench. She tries her first deep inward curve in one go, spoils the sheet, and then takes it in bites. Left alone, she finishes all three windows. She cuts to the pattern where it lies, and takes only whole sheets.
 - **Score** by dragging, from edge to edge, in one stroke or several. The score is yellow where it bends more than the glass allows. The wheel lifts rather than double back.
 - **Press** by holding beside a score and letting go. A hard press runs far. A light tap takes bends better, but the crack stalls and needs another. Offcuts can be scored and broken too.
+- **Take a break back** with Take back, or the key z, and press the same score again, to see whether lighter taps would have held it. It goes back one step only.
 - **Take bites.** An edge close on the inside of a bend helps the crack to turn, so a hollow that runs away in one go comes out as thin crescents.
 - **Choose** any pane by touching it, and any of nine kinds of glass. A pane that's cut again takes the new piece.
 - **Lay out the pattern** with Move pattern, or the key m. A drag slides it, a handle turns it, and the ruler's keys do both. Stripes show where it lacks glass.
@@ -66,6 +67,12 @@ A turn at a join is a bend like any other, and turns yellow once the stroke is l
 **The same score and pressure on the same sheet always give the same break.** Where she presses is part of "the same pressure".
 - *Checked by the compiler:* nothing in the workshop can use a clock, random numbers or anything else from outside. That covers turning a drag into a score, choosing what a press opens, running the crack and dividing the piece. It gets only the visitor's commands, and how much time has passed.
 - *Only tested:* that the frame rate, and the time between cuts, make no difference. Steering uses floats, and no two browsers have been compared.
+
+**Once a break is taken back, any presses give just the break that they'd have given the first time. Taking back never changes a window.**
+
+Take back undoes the latest crack on the bench, hers or the apprentice's, whether it's running, stalled or finished, and however many presses drove it. The bench is as it was just before the first of those presses: its pieces and where they lay, their scores, the pattern, the piece that she was cutting and its verdict. Whatever the break swept onto the shelf or the heap comes back, and an offcut that it pushed off the shelf is in its slot again. Scores drawn since are gone, and so are a hint and any stroke or press that she's in the middle of. Taking back a sheet's only break leaves it unbroken, so it isn't half-cut.
+
+The button is disabled until a crack has been opened since the glass was laid on the bench, or since she last took one back, and also once the piece fits. A crack that came from the shelf with its offcut was opened before that, so it can't be taken back. While the button is disabled, z does nothing at all: it doesn't end laying out, or take the cutter. Otherwise it does both first, and if laying out ends where the piece fits, that's accepted and nothing is taken back. The apprentice never takes one back.
 
 **Half-cut glass leaves the bench only when she says so.** That's glass that has been broken since it was laid there, and whose piece is neither spoiled nor accepted. Choosing an offcut, or another glass, pane or window, asks first, unless she's only watching. The question says where the glass will go. New sheet never asks, and the swatch of the sheet on the bench does nothing.
 - *Proved:* while she has the cutter, no button or key but New sheet, or a yes, changes such glass for another. The exception is a command that ends laying out where the piece is spoiled or accepted, since it's then no longer half-cut. While the question is open, the workshop stands still, and only a yes changes it.
