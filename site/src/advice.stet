@@ -176,6 +176,8 @@ fn news_of(shop: Workshop) -> Advice {
       say("The score ended before the edge, so the crack chose its own way.", verdict_on(shop))
     :ended(:broke(:ran_away, _)) =>
       say("The bend was too much, and the crack ran away.", verdict_on(shop))
+    :taken_back =>
+      say("The break is taken back.", "Press beside the score again. Lighter taps may hold a bend.")
     :pattern_moved => say("The pattern is laid out.", verdict_on(shop))
     :glazed(grade) =>
       say("Into the window it goes: {grade.words}.", "Here's a sheet for the next pane.")

@@ -7,6 +7,7 @@ import ../rules/fit { Grade }
 import ../rules/glass { Glass }
 import ../rules/outline { square_centimeter }
 import ../rules/pose { Pose }
+import ../rules/pull { Pressure }
 import ../rules/score { Score }
 import ../rules/sheet { Kept, Part, Place }
 import ./bench { Bench, Lying, Outcome }
@@ -41,6 +42,7 @@ pub type News =
   | must_finish_crack
   | cracking
   | ended(Outcome)
+  | taken_back
   | pattern_moved
   | glazed(Grade)
 
@@ -53,10 +55,20 @@ pub type Origin =
 // A scrap set off for the heap at the time `since`.
 pub data Scrap { shard: Shard, number: Int, origin: Origin, since: F64 }
 
+// All that a crack can change, as it was before that opened. A break may sweep glass onto the shelf
+// or the heap, and so push another sheet's offcut off the shelf.
+data Snapshot {
+  bench: Bench,
+  shelf: List<Offcut>,
+  scraps: List<Scrap>,
+  sheets: Sheets,
+  crack_phase: F32,
+}
+
 // `pane` is the one that's being cut. `crack_phase` is how far the crack is into its latest step,
 // from 0 to 1. `lamp` is how bright the light box is, which is switched off when it's bare.
 // The `shelf` is in the order that its offcuts came. If the glass on the bench is one of them, it
-// came `from_slot`. Times are in seconds.
+// came `from_slot`. Taking back returns to `before_crack`. Times are in seconds.
 pub type Workshop {
   pub readonly panels: List<Panel>,
   pub readonly window: Int = 0,
@@ -75,6 +87,7 @@ pub type Workshop {
   pub readonly time: F64 = 0,
   fit_time: F64? = none,
   sheets: Sheets = Map(),
+  before_crack: Snapshot? = none,
 }
   // A piece is compared with the pattern of the very pane that it would go into.
   claim @bench.pieces.is_empty() or @bench.template == @panels[@window].panes[@pane].template
@@ -198,7 +211,7 @@ pub fn Workshop.perform(edit self, gesture: Gesture) {
 
 fn Workshop.act(edit self, gesture: Gesture) -> News {
   match gesture {
-    :press(at, pressure) => if @has_glass_arrived() and @bench.press(at, pressure) {
+    :press(at, pressure) => if @has_glass_arrived() and @press(at, pressure) {
       :cracking
     } else {
       :missed_score
@@ -215,6 +228,39 @@ fn Workshop.act(edit self, gesture: Gesture) -> News {
 }
 
 fn Workshop.report(edit self, news: News) { (@news, @news_time) = (news, @time) }
+
+// ## Taking back
+
+// Only the press that opens a crack is remembered, so those that drive it on are taken back too.
+fn Workshop.press(edit self, at: Vec2, pressure: Pressure) -> Bool {
+  if @bench.breaking is not none { return @bench.press(at, pressure) }
+  before = @snapshot()
+  has_opened = @bench.press(at, pressure)
+  if has_opened { @before_crack = before }
+  has_opened
+}
+
+fn Workshop.snapshot(self) -> Snapshot {
+  Snapshot {
+    bench: @bench,
+    shelf: @shelf,
+    scraps: @scraps,
+    sheets: @sheets,
+    crack_phase: @crack_phase,
+  }
+}
+
+pub fn Workshop.can_take_back(self) -> Bool {
+  @before_crack is not none and @bench.fit.verdict() != :fits
+}
+
+pub fn Workshop.take_back(edit self) {
+  if not @can_take_back() { return }
+  Snapshot { bench, shelf, scraps, sheets, crack_phase } = @before_crack.take() else return
+  (@bench, @shelf, @scraps, @sheets, @crack_phase) = (bench, shelf, scraps, sheets, crack_phase)
+  @take_hand_away()
+  @report(:taken_back)
+}
 
 // ## The pattern
 
@@ -330,7 +376,7 @@ fn Workshop.sweep_bench(edit self) {
     }
   }
 
-  @fit_time = none
+  (@fit_time, @before_crack) = (none, none)
   if @is_bench_bare() { return }
   if @bench.fit.verdict() == :fits {
     @empty_pane()

@@ -1,4 +1,5 @@
 import shading { direction, vec2 }
+import ../rules/score { traced }
 import ../rules/shapes
 import ../rules/sheet { Sheet }
 
@@ -430,4 +431,128 @@ test "a piece that's replaced in the window becomes its own sheet's scrap, howev
 
   expect shop.panel().glazed[0]?.shard.seed == 2 and shop.sheets.get(1)?.tally().window == 0
   expect shop.scraps.count(scrap => scrap.origin is :window(0, 0, _) and scrap.shard.seed == 1) == 1
+}
+
+// ## Taking back
+
+// Where all the glass is, and what every sheet says of it.
+fn glass_of(shop: Workshop) -> (Bench, List<Offcut>, List<Scrap>, Sheets, List<Panel>) {
+  (shop.bench, shop.shelf, shop.scraps, shop.sheets, shop.panels)
+}
+
+test "a crack is taken back whether it's running, stalled or finished, however many taps drove it" {
+  var shop = scored(:ruby, [[vec2(-120, 63), vec2(120, 63)]])
+  before = copy shop
+  (taps, seconds, news) = each(
+    (1, F32(0.3), News.cracking),
+    (1, F32(3), News.ended(:stalled)),
+    (2, F32(3), News.ended(:stalled)),
+    (3, F32(3), News.ended(:broke(:followed, []))),
+  )
+  for _ in 0..taps {
+    press(edit shop, vec2(0, 60), 0)
+    run_for(edit shop, seconds)
+  }
+
+  expect shop.news == news
+  shop.take_back()
+  run_for(edit shop, 3)
+  expect glass_of(shop) == glass_of(before) and shop.news == :taken_back
+  expect not shop.can_take_back()
+}
+
+test "a press that opens nothing gives nothing to take back, and doesn't lose the crack before it" {
+  var shop = scored(:ruby, [upright(45, -90, 90)])
+  before = copy shop
+  press(edit shop, vec2(-80, 0))
+  expect shop.news == :missed_score and not shop.can_take_back()
+
+  _ = part(edit shop, vec2(41, 0))
+  press(edit shop, vec2(-80, 0))
+  expect shop.news == :missed_score
+  shop.take_back()
+  expect glass_of(shop) == glass_of(before)
+}
+
+// Breaks the bench's glass here and takes that back. Returns the workshop as it was in between.
+fn break_and_take_back(edit shop: Workshop, x: F32) -> Workshop {
+  drag(edit shop, upright(x, -90, 90))
+  before = copy shop
+  shop.perform(:press(vec2(x - 1, 0), 10))
+  run_for(edit shop, 4)
+  broken = copy shop
+  shop.take_back()
+  expect glass_of(shop) == glass_of(before)
+  broken
+}
+
+test "a sliver that a break swept onto the heap comes back" {
+  var shop = Workshop()
+  expect heaped(break_and_take_back(edit shop, 99)) == [(1, 9.0)] and shop.scraps.is_empty()
+}
+
+test "a piece that a break swept onto the shelf comes back, and so does the offcut that it pushed off" {
+  var shop = with_full_shelf()
+  break_down(edit shop, [81, 60, 39, -81, -60])
+  broken = break_and_take_back(edit shop, -39)
+  expect shelved(broken).last() == (5, 36.0) and heaped(broken) == [(1, 27.0), (1, 31.5)]
+  expect shelved(shop)[..2] == [(1, 256.5), (1, 31.5)] and heaped(shop) == [(1, 27.0)]
+  expect shop.bench.sheet.tally().bench == 315
+}
+
+test "nothing is taken back once other glass is laid, not even a crack that came with an offcut" {
+  var shop = scored(:ruby, [[vec2(-120, 63), vec2(120, 63)]])
+  press(edit shop, vec2(0, 60), 0)
+  expect shop.can_take_back()
+  shop.take_sheet(:ruby)
+  expect not shop.can_take_back()
+
+  shop.take_offcut(shop.shelf[0].part())
+  run_for(edit shop, 4)
+  expect shop.bench.breaking is not none and not shop.can_take_back()
+  _ = part(edit shop, vec2(0, 60))
+  expect shop.bench.pieces.size == 2 and not shop.can_take_back()
+  expect break_and_take_back(edit shop, 45).bench.sheet.pieces.size == 3
+}
+
+// A short drag would be a tap, but this never is.
+fn Cut.score(self, edit shop: Workshop) { shop.perform(:score(traced(@places()), false)) }
+
+// The next press comes this many tenths of a second later.
+data Push { pressure: Pressure, tenths: u8 }
+
+// A press that comes while the crack is still running does nothing, so its timing matters too.
+fn Push.give(self, edit shop: Workshop, thumb: Vec2) {
+  shop.perform(:press(thumb, @pressure))
+  run_for(edit shop, F32(@tenths % 40) / 10)
+}
+
+test "once a break is taken back, any presses give the break that they'd have given the first time" (
+  earlier: Cut,
+  cut: Cut,
+  later: Cut,
+  glass: Glass,
+  first: [Push; 2],
+  second: [Push; 3],
+) {
+  set_time_limit(5m)
+  var shop = scored(glass, [])
+  earlier.score(edit shop)
+  _ = part(edit shop, earlier.places()[1])
+  cut.score(edit shop)
+  var untried = copy shop
+  thumb = cut.places()[1]
+  first[0].give(edit shop, thumb)
+  if shop.news == :missed_score { return }
+  if shop.bench.breaking is not none { first[1].give(edit shop, thumb) }
+  later.score(edit shop)
+  shop.move_pattern(Pose { middle: later.places()[0], degrees: 30 })
+
+  shop.take_back()
+  expect glass_of(shop) == glass_of(untried)
+  for push in second {
+    push.give(edit shop, thumb)
+    push.give(edit untried, thumb)
+    expect shop.bench == untried.bench
+  }
 }
