@@ -339,3 +339,17 @@ test "with the window full and the bench bare, an offcut stays on the shelf unti
   studio.obey(:choose_offcut(part))
   expect studio.shop.bench.pieces.map(piece => piece.part()) == [part]
 }
+
+// ## Taking back
+
+test "a piece that fits isn't taken back, and the next sheet has nothing to take back" {
+  var studio = Studio()
+  follow_hints(edit studio)
+  piece = copy studio.shop.bench.pieces[0].shard
+  studio.obey(:take_back)
+  expect advice_for(studio).tip == "The piece fits." and not studio.shop.can_take_back()
+
+  for _ in 0..70 { studio.step(0.05) }
+  expect studio.shop.panel().glazed[0]?.shard == piece
+  expect Status(studio).sheet_number == 2 and not studio.shop.can_take_back()
+}

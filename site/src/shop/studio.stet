@@ -30,6 +30,7 @@ pub type Command =
   | next_window
   | move_pattern
   | cancel
+  | take_back
   | hint
   | trade_places
   | answer(is_yes: Bool)
@@ -80,6 +81,8 @@ pub fn Studio.obey(edit self, command: Command) uses nothing {
     identical(@shop, old @shop)
   }
 
+  // Its button is disabled then, so its key doesn't even end laying out.
+  if command is :take_back and not @shop.can_take_back() { return }
   if edit @laying is some(laying) and command.is_by_hand() {
     guide(edit laying, command)
   } else if @laying.take() is some(laying) {
@@ -199,6 +202,7 @@ fn Studio.carry_out(edit self, command: Command) {
       @shop.take_hand_away()
       @laying = Laying(@shop.bench.pose)
     }
+    :take_back => @shop.take_back()
     :hint => if @can_hint() { @give_hint() }
     :trade_places => if not is_watching {
       @shop.take_hand_away()

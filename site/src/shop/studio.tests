@@ -3,7 +3,7 @@ import ../rules/edge { Point }
 import ../rules/pose { Pose }
 import ../rules/sheet { Place }
 import ./shard { Shard }
-import ./workshop { shelved }
+import ./workshop { News, shelved }
 
 fn pass(edit studio: Studio, seconds: Int) {
   for _ in 0..seconds * 20 { studio.step(0.05) }
@@ -48,6 +48,7 @@ type Deed =
   | glass(Glass)
   | window
   | hint
+  | take_back
   | trade
   | wait
 
@@ -65,6 +66,7 @@ test "whatever the visitor and the apprentice do, the glass on the bench is what
       :glass(glass) => [:choose_glass(glass)]
       :window => [:next_window]
       :hint => [:hint]
+      :take_back => [:take_back]
       :trade => [:trade_places]
       :wait => []
     }
@@ -488,6 +490,186 @@ test "the apprentice takes a whole sheet in place of an offcut that doesn't cove
   expect studio.shop.bench.is_untouched() and studio.shop.shelf.size == 2
 }
 
+// ## Taking back
+
+// Each piece's area, in square centimeters.
+fn areas(studio: Studio) -> List<F64> {
+  studio.shop.bench.pieces.map(piece => F64(piece.shard.outline.area()) / 2e6)
+}
+
+// How far across the middle of each score is, on the piece that she's cutting.
+fn scores_across(studio: Studio) -> List<F32> {
+  studio.shop.bench.pieces[0].shard.scores.map(score => score.marks[score.marks.size / 2].at.at().x)
+}
+
+fn score_across(edit studio: Studio, y: F32) {
+  obey_all(edit studio, [:put_down(vec2(-120, y)), :move(vec2(120, y)), :lift])
+}
+
+test "a break that spoiled the sheet is taken back, and the same press gives the same pieces" {
+  expect not Studio().shop.can_take_back()
+  var studio = broken_at(45)
+  first = copy studio.shop.bench
+  expect areas(studio) == [225, 90] and first.fit.verdict() == :spoiled
+
+  studio.obey(:take_back)
+  expect areas(studio) == [315] and scores_across(studio) == [45]
+  expect studio.shop.bench.fit.verdict() == :too_big and not studio.shop.can_take_back()
+
+  studio.obey(:put_down(vec2(41, 0)))
+  pass(edit studio, 1)
+  studio.obey(:lift)
+  pass(edit studio, 4)
+  expect studio.shop.bench == first
+}
+
+fn press_key_until_parted(edit studio: Studio, pressure: Pressure) {
+  loop {
+    studio.obey(:by_ruler(:press(pressure)))
+    while studio.shop.bench.is_cracking() { studio.step(0.05) }
+    if studio.shop.bench.breaking is none { return }
+  }
+}
+
+test "a crack that ran away is taken back, and light taps hold it" {
+  var studio = Studio()
+  studio.obey(:choose_glass(:sky))
+  pass(edit studio, 2)
+  for _ in 0..18 { studio.obey(:by_ruler(:nudge(:bow(1)))) }
+  studio.obey(:by_ruler(:score))
+  press_key_until_parted(edit studio, 10)
+  expect studio.shop.news is :ended(:broke(:ran_away, _))
+  expect areas(studio).map(area => area.round()) == [156, 159]
+
+  studio.obey(:take_back)
+  press_key_until_parted(edit studio, 1)
+  expect studio.shop.news == :ended(:broke(:followed, []))
+  expect areas(studio).map(area => area.round()) == [242, 73]
+}
+
+test "it goes back one step only" {
+  var studio = broken_at(84)
+  break_at(edit studio, 45)
+  obey_all(edit studio, [:take_back, :take_back])
+  strip = studio.shop.bench.pieces[1]
+  expect areas(studio) == [283.5, 31.5] and scores_across(studio).has(45)
+  expect ((strip.shard.middle + strip.offset).x, strip.shard.size.x) == (102.5, 21)
+}
+
+test "an offcut that the break pushed along lies where it did" {
+  var studio = broken_at(84)
+  break_at(edit studio, 45)
+  break_at(edit studio, 76)
+  expect studio.shop.bench.pieces.map(piece => piece.offset.x) == [0, 16, 8, 16]
+  studio.obey(:take_back)
+  expect studio.shop.bench.pieces.map(piece => piece.offset.x) == [0, 8, 8]
+}
+
+test "once a stalled or running crack is taken back, she can score or move the pattern" {
+  var studio = Studio()
+  score_across(edit studio, 63)
+  scored = copy studio.shop.bench
+  obey_all(edit studio, [:put_down(vec2(0, 60)), :lift])
+  (seconds, news) = each((F32(3), News.ended(:stalled)), (F32(0.2), News.cracking))
+  studio.step(seconds)
+  expect studio.shop.news == news
+
+  studio.obey(:take_back)
+  pass(edit studio, 3)
+  expect studio.shop.bench == scored
+  score_across(edit studio, -63)
+  studio.obey(:move_pattern)
+  expect score_count(studio.shop) == 2 and studio.laying is not none
+}
+
+test "the pattern goes back too, and later scores and the hint are gone" {
+  var studio = broken_at(45)
+  slide_pattern_to(edit studio, -30, 0)
+  studio.obey(:move_pattern)
+  score_across(edit studio, 63)
+  studio.obey(:hint)
+  expect studio.hint is :offered(_)
+
+  studio.obey(:take_back)
+  expect areas(studio) == [315] and scores_across(studio) == [45]
+  expect studio.shop.bench.pose == Pose {} and studio.hint == :unasked
+}
+
+test "she's cutting the piece that she was cutting then, with the same verdict" {
+  var studio = broken_at(45)
+  slide_pattern_to(edit studio, 84, 0)
+  studio.obey(:move_pattern)
+  before = copy studio.shop.bench
+  break_at(edit studio, -45)
+  slide_pattern_to(edit studio, -30, 0)
+  obey_all(edit studio, [:move_pattern, :take_back])
+  expect areas(studio) == [90, 225]
+  expect (studio.shop.bench.pose, studio.shop.bench.fit) == (before.pose, before.fit)
+}
+
+test "a stroke or a press that she's in the middle of is dropped" {
+  var studio = broken_at(45)
+  studio.obey(:put_down(vec2(41, -70)))
+  if each(true, false) { studio.obey(:move(vec2(-40, 0))) }
+  obey_all(edit studio, [:take_back, :lift])
+  expect scores_across(studio) == [45] and studio.shop.news == :taken_back
+}
+
+test "taking back ends laying out first, so a piece that then fits is accepted" {
+  var studio = Studio()
+  studio.obey(:choose_pane(7))
+  pass(edit studio, 2)
+
+  // She cuts the pane's shape 20 mm to the right of its pattern.
+  for (from, to) in [
+    (vec2(-120, 41), vec2(130, 41)), (vec2(-120, -39), vec2(130, -39)),
+    (vec2(73, -90), vec2(92, 90)), (vec2(-33, -90), vec2(-52, 90)),
+  ] {
+    break_along(edit studio, from, to, from.mix(to, 0.5))
+  }
+
+  (x, is_accepted) = each((F32(20), true), (F32(-20), false))
+  slide_pattern_to(edit studio, x, 0)
+  studio.obey(:take_back)
+  expect studio.laying is none and (studio.shop.news == :taken_back) == not is_accepted
+  pass(edit studio, 2)
+  expect (studio.shop.panel().glazed[7] is not none) == is_accepted
+}
+
+test "with nothing to take back, it doesn't end laying out, take the cutter or clear a hint" {
+  var laying = Studio(), hinted = broken_at(45), accepted = Studio()
+  slide_pattern_to(edit laying, -30, 0)
+  obey_all(edit hinted, [:take_back, :hint])
+  while accepted.shop.bench.fit.verdict() != :fits { accepted.step(0.05) }
+  for before in [Studio(), laying, hinted, accepted] {
+    var after = copy before
+    after.obey(:take_back)
+    expect after == before
+  }
+}
+
+test "while she's watching, it gives her the cutter and takes back the apprentice's break" {
+  var studio = Studio()
+  while studio.shop.bench.breaking is none { studio.step(0.05) }
+  scored = copy studio.shop.bench.pieces[0].shard
+  while studio.shop.bench.breaking is not none { studio.step(0.05) }
+  expect studio.shop.bench.sheet.pieces.size == 2
+
+  studio.obey(:take_back)
+  pass(edit studio, 5)
+  expect studio.apprentice is none and areas(studio) == [315]
+  expect studio.shop.bench.pieces[0].shard == scored and scored.scores.size == 1
+}
+
+test "taking back never asks, and the glass is half-cut only if it was before that break" {
+  var once = broken_at(84), twice = broken_at(84)
+  break_at(edit twice, -84)
+  obey_all(edit once, [:take_back, :next_pane])
+  obey_all(edit twice, [:take_back, :next_pane])
+  expect once.asking is none and shelved(once.shop) == [(1, 315.0)]
+  expect twice.asking is not none and areas(twice) == [283.5, 31.5]
+}
+
 // ## Losing no glass
 
 type Errand =
@@ -498,6 +680,7 @@ type Errand =
   | pane(Bool)
   | window
   | glaze
+  | take_back
 
 fn run(edit studio: Studio, errand: Errand) {
   match errand {
@@ -525,6 +708,7 @@ fn run(edit studio: Studio, errand: Errand) {
     :new_sheet => studio.obey(:new_sheet)
     :pane(is_teachers) => studio.obey(:choose_pane(if is_teachers { 22 } else { 2 }))
     :window => studio.obey(:next_window)
+    :take_back => studio.obey(:take_back)
     :glaze => {
       studio.obey(:trade_places)
       for _ in 0..300 {
@@ -544,7 +728,14 @@ test "whatever she does, each part of every sheet is in just one place" (errands
   set_time_limit(10m)
   var studio = Studio(), heap = Map<Int, Shard>()
   for errand in errands {
+    last_scrap = studio.shop.scraps.last()?.number else 0
     run(edit studio, errand)
+
+    // Taking back lifts a break's scraps off the top of the heap.
+    for number in (studio.shop.scraps.last()?.number else 0)..last_scrap {
+      _ = heap.swap_remove(number + 1)
+    }
+
     for _ in 0..12 { studio.step(0.25) }
     shop = studio.shop
     expect shop.shelf.size <= 8 and shop.shelf.all(offcut => offcut.area() >= 60_000_000)
