@@ -65,16 +65,25 @@ dialog ol { display: grid; gap: 8px; }
 }
 
 /* The buttons have to stay on one row, or they'd push the words over the light box. */
-@media (max-width: 520px), (max-width: 760px) and (orientation: landscape), (max-height: 560px) {
+@media (max-width: 1420px) {
   .buttons { gap: 4px; }
-  .buttons button:not(.icon) svg, .spare { display: none; }
+  .buttons button:not(.icon) svg { display: none; }
   .trade { min-width: 6em; }
+}
+
+/* On a phone, Take back has room only for its arrow. */
+@media (max-width: 520px), (max-width: 760px) and (orientation: landscape), (max-height: 560px) {
+  .buttons { gap: 3px; }
+  .buttons button:not(.icon) { padding-inline: 7px; }
+  .buttons button.take-back svg { display: block; }
+  .spare { display: none; }
+  .trade { min-width: 5.6em; }
 }
 
 @media (max-height: 560px) and (orientation: landscape) {
   .masthead { display: none; }
   .tray { gap: 4px 8px; }
-  .rack, .buttons { gap: 3px; }
+  .rack { gap: 3px; }
   .swatch { width: 15px; }
 }
 

@@ -22,6 +22,7 @@ pub data Status {
   is_bench_bare: Bool,
   can_hint: Bool,
   can_move_pattern: Bool,
+  can_take_back: Bool,
   glass: Glass,
   tally: Tally,
   shelf: List<Shelved>,
@@ -43,6 +44,7 @@ pub fn Status.new(studio: Studio) -> Status {
     is_bench_bare: shop.is_bench_bare(),
     can_hint: studio.can_hint(),
     can_move_pattern: shop.bench.can_move_pattern(),
+    can_take_back: shop.can_take_back(),
     glass: shop.bench.sheet.glass,
     tally: shop.bench.sheet.tally(),
     shelf: shop.shelf.map(offcut => Shelved {

@@ -460,6 +460,8 @@ test "the help opens and closes" {
     "Escape to cancel",
     "Move the pattern, or finish moving it",
     "The shelf holds eight",
+    "undoes the latest crack",
+    "Take the last break back",
   ] {
     expect tab.has_text(css("dialog"), topic)
   }
@@ -535,7 +537,7 @@ test "the buttons are all on the screen, and clear of each other" {
   (width, height) = each((360, 640), (390, 800), (844, 390), (800, 600), (1280, 800))
   tab.resize(width, height)
   wait(400ms)
-  expect offcuts(tab).size == 8
+  expect offcuts(tab).size == 8 and tab.is_visible("Take back")
   boxes = tab.bounding_boxes(css("button"))
   for i, box in boxes {
     expect box.x >= 0 and box.x + box.width <= F64(width) and box.y + box.height <= F64(height)
@@ -716,4 +718,60 @@ test "a piece that's cut with the pattern moved and turned fills its pane" {
     ((x, y)) => is_amber(color(tab, in_window(x, y)))
   )
   expect not is_amber(color(tab, in_window(-12, -190)))
+}
+
+// ## Taking back
+
+test "Take back makes the sheet whole with its score, and she can press it again" {
+  set_time_limit(8m)
+  tab = open_workshop()
+  expect tab.is_disabled("Take back")
+  break_at(tab, 45)
+  spoiled = words(tab)
+  look(tab)
+  expect spoiled[1].starts_with("The piece is too small")
+  expect is_paper(color(tab, on_bench(49, -60))) and is_ruby(color(tab, on_bench(110, -60)))
+
+  look_away(tab)
+  click_and_wait(tab, "Take back")
+  look(tab)
+  expect words(tab)
+    == ["The break is taken back.", "Press beside the score again. Lighter taps may hold a bend."]
+  expect is_ruby(color(tab, on_bench(49, -60))) and is_paper(color(tab, on_bench(110, -60)))
+  expect shows_near(tab, 45, -60, is_frost) and tab.is_disabled("Take back")
+
+  look_away(tab)
+  press(tab, 41, 0, 1200ms)
+  wait(5s)
+  expect words(tab) == spoiled and not tab.is_disabled("Take back")
+}
+
+test "z takes the cutter from the apprentice, once there's a crack of hers to take back" {
+  set_time_limit(8m)
+  tab = open_and_watch()
+  tab.press("z")
+  wait(200ms)
+  expect tab.is_visible("Let me try") and tab.is_disabled("Take back")
+
+  expect becomes_true(20s, () => not tab.is_disabled("Take back"))
+  tab.press("z")
+  wait(400ms)
+  expect tab.is_visible("Watch") and words(tab)[0] == "The break is taken back."
+}
+
+test "on a phone, Take back brings a sliver back from the heap, and the keys still work" {
+  set_time_limit(8m)
+  tab = open_workshop()
+  break_at(tab, 99)
+  expect ledger(tab) == "Sheet 1: 306 on the bench + 9 in scraps = 315 cm²"
+  tab.resize(360, 640)
+  wait(400ms)
+  expect tab.bounding_box(css(".take-back svg")).width > 10
+  click_and_wait(tab, "Take back")
+  expect ledger(tab) == "Sheet 1: 315 on the bench + 0 in scraps = 315 cm²"
+
+  // The button that has the focus is disabled now.
+  tab.press("n")
+  wait(400ms)
+  expect ledger(tab).starts_with("Sheet 2:")
 }

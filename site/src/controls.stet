@@ -93,6 +93,14 @@ pub view Buttons(status: Status) {
     <Icon name={icons.move}/><span>"Move" <span class="spare">" pattern"</span></span>
   </button>
   <button
+    class="small take-back"
+    aria-label="Take back"
+    disabled={not status.can_take_back}
+    on.click={session.send(:command(:take_back))}
+  >
+    <Icon name={icons.undo_2}/><span class="spare">"Take back"</span>
+  </button>
+  <button
     class="small"
     class.primary={status.is_spoiled and not status.is_watching and not status.is_laying_out}
     on.click={session.send(:command(:new_sheet))}

@@ -36,6 +36,7 @@ fn listed_keys() -> List<shortcuts.Command<Command>> {
       keys: "m",
     },
     shortcuts.Command { id: Command.cancel, label: "Put it back where it was", keys: "escape" },
+    shortcuts.Command { id: Command.take_back, label: "Take the last break back", keys: "z" },
     shortcuts.Command { id: Command.new_sheet, label: "Take a new sheet", keys: "n" },
     shortcuts.Command {
       id: Command.trade_places,
@@ -71,6 +72,10 @@ pub view Help(on.close) {
       <li>
         <b>"Mind the yellow. "</b>
         "There the score bends more than this glass allows, and the crack may run away."
+      </li>
+      <li>
+        <b>"Try again. "</b>
+        "Take back, which is the curved arrow on a phone, undoes the latest crack, whether it's running, stalled or finished. The glass and the pattern are as they were before you pressed, with that score still there, so you can see whether lighter taps would hold it. Scores drawn since are gone. It goes back one step only, and not once the piece fits or other glass is on the bench."
       </li>
       <li>
         <b>"Take bites. "</b>
