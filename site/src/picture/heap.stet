@@ -24,6 +24,9 @@ pub fn ScrapHeap.refresh(edit self, scraps: [Scrap]) {
   }
 }
 
+// They go by number, since taking a break back can uncover an old scrap, which belongs underneath.
 pub fn ScrapHeap.draw(self, edit pass: RenderPass, placement: Placement, pixel_size: F32) {
-  for _, layer in @layers { layer.draw_at(edit pass, placement, pixel_size) }
+  for number in @layers.keys().sorted() {
+    if @layers.get(number) is some(layer) { layer.draw_at(edit pass, placement, pixel_size) }
+  }
 }
