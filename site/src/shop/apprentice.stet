@@ -38,6 +38,9 @@ pub type Apprentice {
 pub fn Apprentice.new() -> Apprentice { Apprentice {} }
 
 pub fn Apprentice.step(edit self, edit shop: Workshop, seconds: F32) {
+  claim Workshop.take_back never called
+  claim if old shop.is_shelf_within_limit() { shop.is_shelf_within_limit() }
+
   @chore = match replace(edit @chore, :resting(0)) {
     :resting(left) => {
       _ = reach(edit shop, resting_place, seconds / 2)

@@ -297,7 +297,7 @@ pub fn Bench.is_cracking(self) -> Bool { @breaking?.crack.progress() == :running
 
 // Moves a running crack on by one step, and says how it ended if it has.
 pub fn Bench.run_crack(edit self) -> Outcome? {
-  claim @sheet.keeps_as(old @sheet)
+  claim @sheet.keeps_as(old @sheet) and @pieces.is_empty() == old @pieces.is_empty()
 
   if not @is_cracking() { return none }
   if edit @breaking is some(breaking) { breaking.crack.step() }
@@ -319,7 +319,7 @@ pub fn Bench.finish_crack(edit self) -> Outcome? {
 
 fn Bench.break_along(edit self, breaking: Breaking) -> Outcome {
   proved require @breaking is none and breaking.is_among(@pieces)
-  claim @sheet.keeps_as(old @sheet)
+  claim @sheet.keeps_as(old @sheet) and not @pieces.is_empty()
   claim @has_been_broken == (old @has_been_broken or result is :broke(_, _))
 
   (crack, parent) = (breaking.crack, copy @pieces[breaking.place])
@@ -391,7 +391,7 @@ fn Bench.slide_last(edit self, shift: Vec2, held: Int) {
 // Sweeps up each offcut that's too small to use, hangs over the box, or has no room to lie flat.
 fn Bench.tidy(edit self) {
   proved require @breaking is none
-  claim @sheet.keeps_as(old @sheet)
+  claim @sheet.keeps_as(old @sheet) and @pieces.is_empty() == old @pieces.is_empty()
 
   for place in reverse 1..@pieces.size {
     piece = @pieces[place]

@@ -59,17 +59,24 @@ pub type Studio {
   pub readonly asking: Question? = none,
 }
   claim @laying is none or @asking is none
-  claim @shop.shelf.size <= 8
+  claim @shop.is_shelf_within_limit()
 
 pub fn Studio.new() -> Studio uses nothing { Studio { shop: Workshop(), apprentice: Apprentice() } }
 
 pub fn Studio.obey(edit self, command: Command) uses nothing {
   // Her half-cut sheet stays on the bench, whatever she touches, unless she says that it's to go or
-  // has just laid the pattern where the piece is spoiled or accepted.
-  claim if old @has_work_to_lose() and command is not :new_sheet | :answer(true) {
+  // has just laid the pattern where the piece is spoiled or accepted. Taking back mends the sheet,
+  // so it has a claim of its own.
+  claim if old @has_work_to_lose() and command is not :new_sheet | :answer(true) | :take_back {
     @shop.bench.sheet == old @shop.bench.sheet
       or (old @laying is some(laying) and not (old @shop.bench).is_half_cut_at(laying.pose))
   }
+
+  // Taking back changes no window, and leaves the same sheet on the bench.
+  claim if command is :take_back { @shop.has_same_work_as(old @shop) }
+
+  // With nothing to take back, asking to does nothing at all.
+  claim if command is :take_back and not old @shop.can_take_back() { identical(self, old self) }
 
   // While she's being asked, nothing but a yes changes anything.
   claim if old @asking is not none and command is not :answer(true) {
@@ -81,7 +88,6 @@ pub fn Studio.obey(edit self, command: Command) uses nothing {
     identical(@shop, old @shop)
   }
 
-  // Its button is disabled then, so its key doesn't even end laying out.
   if command is :take_back and not @shop.can_take_back() { return }
   if edit @laying is some(laying) and command.is_by_hand() {
     guide(edit laying, command)
@@ -112,10 +118,11 @@ fn guide(edit laying: Laying, command: Command) {
 // Asks first if the command would lose her work, and otherwise carries it out.
 fn Studio.weigh(edit self, command: Command) {
   proved require @laying is none
-  claim if old @has_work_to_lose() and command is not :new_sheet | :answer(true) {
+  claim if old @has_work_to_lose() and command is not :new_sheet | :answer(true) | :take_back {
     @shop.bench.sheet == old @shop.bench.sheet
   }
 
+  claim if command is :take_back { @shop.has_same_work_as(old @shop) }
   claim if old @asking is not none and command is not :answer(true) {
     identical(self, Studio { ..old self, asking: @asking })
   }
@@ -167,8 +174,9 @@ fn Studio.is_another_choice(self, command: Command) -> Bool {
 fn Studio.carry_out(edit self, command: Command) {
   proved require @asking is none and @laying is none
   claim old @is_another_choice(command)
-    or command is :new_sheet
+    or command is :new_sheet | :take_back
     or @shop.bench.sheet == old @shop.bench.sheet
+  claim if command is :take_back { @shop.has_same_work_as(old @shop) }
 
   if command is :choose_glass(_) | :choose_offcut(_) | :answer(_) | :cancel
       and not @is_another_choice(command) {

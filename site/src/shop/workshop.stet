@@ -9,7 +9,7 @@ import ../rules/outline { square_centimeter }
 import ../rules/pose { Pose }
 import ../rules/pull { Pressure }
 import ../rules/score { Score }
-import ../rules/sheet { Kept, Part, Place }
+import ../rules/sheet { Kept, Part, Place, Sheet }
 import ./bench { Bench, Lying, Outcome }
 import ./hand { Gesture, Hand }
 import ./panel { Glazed, Panel }
@@ -94,15 +94,8 @@ pub type Workshop {
 
   // No glass is used twice. Each piece on the shelf or in a window is a different one that its own
   // sheet counts there, edge for edge. The claims on Bench say the same of the bench.
-  claim every i, offcut in @shelf {
-    kept(@bench.sheet, @sheets, offcut.part()) == kept_as(offcut.piece.shard, :shelf)
-      and every j in 0..i { @shelf[j].part() != offcut.part() }
-  }
-  claim every window: Int, pane: Int {
-    if set_in(@panels, window, pane) is some(piece) and piece.part is some(part) {
-      kept(@bench.sheet, @sheets, part) == kept_as(piece.shard, :window)
-    }
-  }
+  claim is_shelf_counted(@bench.sheet, @sheets, @shelf)
+  claim are_windows_counted(@bench.sheet, @sheets, @panels)
   claim every window: Int, pane: Int, other_window: Int, other_pane: Int {
     if part_in(@panels, window, pane) is some(part)
         and part_in(@panels, other_window, other_pane) == part {
@@ -111,16 +104,8 @@ pub type Workshop {
   }
 
   // No glass is lost. Whatever a sheet counts on the shelf or in a window is really there.
-  claim every part: Part {
-    if kept(@bench.sheet, @sheets, part)?.place == :shelf {
-      any offcut in @shelf { offcut.part() == part }
-    }
-  }
-  claim every part: Part {
-    if kept(@bench.sheet, @sheets, part)?.place == :window {
-      any window: Int, pane: Int { part_in(@panels, window, pane) == part }
-    }
-  }
+  claim is_all_on_shelf(@bench.sheet, @sheets, @shelf)
+  claim is_all_in_windows(@bench.sheet, @sheets, @panels)
 
   // No two sheets have the same number, unless the first went back on the rack.
   claim shelf.are_put_away(@sheets, @sheets_taken) and not @sheets.has(@bench.sheet.seed)
@@ -128,9 +113,66 @@ pub type Workshop {
     or every piece in @bench.sheet.pieces { piece.place == :scrap }
   claim @bench.pieces.is_empty() or @from_slot is not none or @bench.sheet.seed == @sheets_taken
 
-  claim every offcut in @shelf {
+  claim are_worth_keeping(@shelf)
+
+  // She can only go back to the glass that's on the bench, with no crack open in it.
+  claim if @before_crack is some(before) {
+    not @bench.pieces.is_empty()
+      and not before.bench.pieces.is_empty()
+      and before.bench.breaking is none
+      and before.bench.sheet.seed == @bench.sheet.seed
+      and before.bench.template == @bench.template
+  }
+
+  // Going back would lose no glass and use none twice, with the windows as they are now.
+  claim if @before_crack is some(before) { before.agrees_with(@panels, @sheets_taken) }
+
+spec fn is_shelf_counted(on_bench: Sheet, sheets: Sheets, offcuts: [Offcut]) -> Bool {
+  every i, offcut in offcuts {
+    kept(on_bench, sheets, offcut.part()) == kept_as(offcut.piece.shard, :shelf)
+      and every j in 0..i { offcuts[j].part() != offcut.part() }
+  }
+}
+
+spec fn are_windows_counted(on_bench: Sheet, sheets: Sheets, panels: [Panel]) -> Bool {
+  every window: Int, pane: Int {
+    if set_in(panels, window, pane) is some(piece) and piece.part is some(part) {
+      kept(on_bench, sheets, part) == kept_as(piece.shard, :window)
+    }
+  }
+}
+
+spec fn is_all_on_shelf(on_bench: Sheet, sheets: Sheets, offcuts: [Offcut]) -> Bool {
+  every part: Part {
+    if kept(on_bench, sheets, part)?.place == :shelf {
+      any offcut in offcuts { offcut.part() == part }
+    }
+  }
+}
+
+spec fn is_all_in_windows(on_bench: Sheet, sheets: Sheets, panels: [Panel]) -> Bool {
+  every part: Part {
+    if kept(on_bench, sheets, part)?.place == :window {
+      any window: Int, pane: Int { part_in(panels, window, pane) == part }
+    }
+  }
+}
+
+spec fn are_worth_keeping(offcuts: [Offcut]) -> Bool {
+  every offcut in offcuts {
     offcut.area() >= 30 * square_centimeter and offcut.piece.has_own_crack()
   }
+}
+
+spec fn Snapshot.agrees_with(self, panels: [Panel], sheets_taken: Int) -> Bool {
+  is_shelf_counted(@bench.sheet, @sheets, @shelf)
+    and are_windows_counted(@bench.sheet, @sheets, panels)
+    and is_all_on_shelf(@bench.sheet, @sheets, @shelf)
+    and is_all_in_windows(@bench.sheet, @sheets, panels)
+    and shelf.are_put_away(@sheets, sheets_taken)
+    and not @sheets.has(@bench.sheet.seed)
+    and are_worth_keeping(@shelf)
+}
 
 spec fn kept_as(shard: Shard, place: Place) -> Kept {
   Kept { outline: shard.outline, glass: shard.glass, place }
@@ -205,6 +247,13 @@ pub fn Workshop.lift_hand(edit self) {
 pub fn Workshop.perform(edit self, gesture: Gesture) {
   claim identical(@bench.sheet, old @bench.sheet)
 
+  // She'd go back to just before the press that opened the latest crack, whatever came after it.
+  claim if old @bench.breaking is none and @bench.breaking is not none {
+    @before_crack is some(before) and (old self).is_as_in(before)
+  } else {
+    identical(@before_crack, old @before_crack)
+  }
+
   if not @has_work() or (gesture is :press(_, _) and @bench.is_cracking()) { return }
   @report(@act(gesture))
 }
@@ -250,11 +299,33 @@ fn Workshop.snapshot(self) -> Snapshot {
   }
 }
 
+spec fn Workshop.is_as_in(self, snapshot: Snapshot) -> Bool {
+  identical(@bench, snapshot.bench)
+    and identical((@shelf, @scraps, @sheets), (snapshot.shelf, snapshot.scraps, snapshot.sheets))
+    and identical(@crack_phase, snapshot.crack_phase)
+}
+
 pub fn Workshop.can_take_back(self) -> Bool {
   @before_crack is not none and @bench.fit.verdict() != :fits
 }
 
+// No window has changed, and she's still cutting the same pane from the same sheet.
+pub spec fn Workshop.has_same_work_as(self, before: Workshop) -> Bool {
+  identical((@panels, @window, @pane), (before.panels, before.window, before.pane))
+    and @bench.sheet.seed == before.bench.sheet.seed
+    and @bench.pieces.is_empty() == before.bench.pieces.is_empty()
+}
+
 pub fn Workshop.take_back(edit self) {
+  claim @has_same_work_as(old self)
+
+  // It goes back exactly, and only once, unless the piece fits.
+  claim if old @before_crack is some(before) and old @bench.fit.verdict() != :fits {
+    @is_as_in(before) and @before_crack is none
+  } else {
+    identical(self, old self)
+  }
+
   if not @can_take_back() { return }
   Snapshot { bench, shelf, scraps, sheets, crack_phase } = @before_crack.take() else return
   (@bench, @shelf, @scraps, @sheets, @crack_phase) = (bench, shelf, scraps, sheets, crack_phase)
@@ -267,6 +338,7 @@ pub fn Workshop.take_back(edit self) {
 pub fn Workshop.move_pattern(edit self, pose: Pose) {
   claim identical(@bench.sheet, old @bench.sheet)
     and identical((@shelf, @scraps, @panels), old (@shelf, @scraps, @panels))
+  claim identical(@before_crack, old @before_crack)
 
   if not @bench.can_move_pattern() { return }
   @bench.move_pattern(pose)
@@ -357,7 +429,7 @@ fn Workshop.clear_bench(edit self) {
 // A piece that fits goes into the window, in place of any that was there, and the rest goes on the
 // shelf or the heap. A sheet that hasn't been touched goes back on the rack instead.
 fn Workshop.sweep_bench(edit self) {
-  claim @bench.pieces.is_empty()
+  claim @bench.pieces.is_empty() and @before_crack is none
   claim if old (not @bench.pieces.is_empty() and @bench.fit.verdict() == :fits) {
     identical(@panels[@window].glazed[@pane]?.shard, some(old @bench.pieces[0].shard))
       and identical(
@@ -392,6 +464,7 @@ fn Workshop.sweep_bench(edit self) {
 
 fn Workshop.put_sheet_back(edit self) {
   proved require @from_slot is none and @bench.is_untouched() and @bench.fit.verdict() != :fits
+  proved require @before_crack is none
   claim @bench.pieces.is_empty()
 
   _ = @bench.clear()
@@ -401,6 +474,7 @@ fn Workshop.put_sheet_back(edit self) {
 
 fn Workshop.glaze(edit self) {
   proved require not @bench.pieces.is_empty() and set_in(@panels, @window, @pane) is none
+  proved require @before_crack is none
 
   spec before = @panels
   piece = @bench.clear() else return
@@ -422,6 +496,8 @@ fn Workshop.glaze(edit self) {
 
 // A piece that's replaced becomes its own sheet's scrap, whatever its size.
 fn Workshop.empty_pane(edit self) {
+  proved require @before_crack is none
+
   piece = @panels[@window].glazed[@pane].take() else return
   if piece.part is some(part) { shelf.write_off(edit @bench, edit @sheets, part) }
   @toss(piece.shard, :window(@window, @pane, piece.pose))
@@ -441,6 +517,11 @@ fn Workshop.collect_swept(edit self) {
       @toss(piece.shard, :bench(piece.shown, piece.offset))
     }
   }
+}
+
+// The shelf has at most eight, and still would if the latest crack were taken back.
+pub spec fn Workshop.is_shelf_within_limit(self) -> Bool {
+  @shelf.size <= 8 and if @before_crack is some(before) { before.shelf.size <= 8 }
 }
 
 fn Workshop.make_room(edit self) {
@@ -469,6 +550,12 @@ pub fn Workshop.slot_of(self, part: Part) -> Int? {
 // ## Time
 
 pub fn Workshop.step(edit self, seconds: F32) {
+  claim if old @is_shelf_within_limit() { @is_shelf_within_limit() }
+
+  // However a crack runs and ends, the way back is the same, until a piece is accepted.
+  claim identical(@before_crack, old @before_crack)
+    or (@before_crack is none and @news is :glazed(_))
+
   @time += seconds
   @lamp = shading.saturate(@lamp + (if @is_bench_bare() { -seconds / 3 } else { seconds * 2 }))
   @hand.wait(seconds)
@@ -484,6 +571,8 @@ pub fn Workshop.step(edit self, seconds: F32) {
 
 // The crack slows down where it's close to leaving the score, so that there's time to watch.
 fn Workshop.run_crack(edit self, seconds: F32) {
+  claim if old @shelf.size <= 8 { @shelf.size <= 8 }
+
   strain = @bench.breaking?.crack.strain() else return
   pace = 1 - 0.65 * shading.smoothstep(0.6, 1, strain)
   @crack_phase += seconds * crack_speed * pace
