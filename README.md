@@ -10,7 +10,7 @@ A sheet of colored glass lies on a light box, over the pattern for one pane of a
 - **Watch.** An apprentice cuts until you touch the bench. She tries her first deep inward curve in one go, spoils the sheet, and then takes it in bites. Left alone, she finishes all three windows. She cuts to the pattern where it lies, and takes only whole sheets.
 - **Score** by dragging, from edge to edge, in one stroke or several. The score is yellow where it bends more than the glass allows. The wheel lifts rather than double back.
 - **Press** by holding beside a score and letting go. A hard press runs far. A light tap takes bends better, but the crack stalls and needs another. Offcuts can be scored and broken too.
-- **Take a break back** with Take back, or the key z, and press the same score again, to see whether lighter taps would have held it. It goes back one step only.
+- **Take a break back** with Take back, or the key z, and press the same score again, to see whether lighter taps would have held it. It goes back one step only. On a phone, the button is a curved arrow.
 - **Take bites.** An edge close on the inside of a bend helps the crack to turn, so a hollow that runs away in one go comes out as thin crescents.
 - **Choose** any pane by touching it, and any of nine kinds of glass. A pane that's cut again takes the new piece.
 - **Lay out the pattern** with Move pattern, or the key m. A drag slides it, a handle turns it, and the ruler's keys do both. Stripes show where it lacks glass.
@@ -73,9 +73,11 @@ A turn at a join is a bend like any other, and turns yellow once the stroke is l
 Take back undoes the latest crack on the bench, hers or the apprentice's, whether it's running, stalled or finished, and however many presses drove it. The bench is as it was just before the first of those presses: its pieces and where they lay, their scores, the pattern, the piece that she was cutting and its verdict. Whatever the break swept onto the shelf or the heap comes back, and an offcut that it pushed off the shelf is in its slot again. Scores drawn since are gone, and so are a hint and any stroke or press that she's in the middle of. Taking back a sheet's only break leaves it unbroken, so it isn't half-cut.
 
 The button is disabled until a crack has been opened since the glass was laid on the bench, or since she last took one back, and also once the piece fits. A crack that came from the shelf with its offcut was opened before that, so it can't be taken back. While the button is disabled, z does nothing at all: it doesn't end laying out, or take the cutter. Otherwise it does both first, and if laying out ends where the piece fits, that's accepted and nothing is taken back. The apprentice never takes one back.
+- *Proved:* the press that opens a crack records the bench, the shelf, the heap and every sheet's account as they were just before it. Further presses, scores, moving the pattern and the crack's own run leave that record alone, and clearing the bench drops it. Taking back restores it exactly, and just once, unless the piece fits. It changes no window, keeps the same sheet on the bench for the same pane, and loses no glass and uses none twice. With nothing to take back, it changes nothing. The apprentice never does it.
+- *Only tested:* that the same presses then give the same break, which one test tries with random scores, pressures and timing. So are that the button and the key do take a break back, ending laying out, taking the cutter, dropping the hint and the stroke, and what the page shows.
 
 **Half-cut glass leaves the bench only when she says so.** That's glass that has been broken since it was laid there, and whose piece is neither spoiled nor accepted. Choosing an offcut, or another glass, pane or window, asks first, unless she's only watching. The question says where the glass will go. New sheet never asks, and the swatch of the sheet on the bench does nothing.
-- *Proved:* while she has the cutter, no button or key but New sheet, or a yes, changes such glass for another. The exception is a command that ends laying out where the piece is spoiled or accepted, since it's then no longer half-cut. While the question is open, the workshop stands still, and only a yes changes it.
+- *Proved:* while she has the cutter, no button or key but New sheet, or a yes, changes such glass for another. The exception is a command that ends laying out where the piece is spoiled or accepted, since it's then no longer half-cut. Take back mends the glass, and it's still the same sheet. While the question is open, the workshop stands still, and only a yes changes it.
 - *Only tested:* that she's asked at just those times, that a yes makes her choice, that the question is true, which comes of trying her choice on a copy, and that the sheet's own swatch does nothing. A stroke that the question interrupts is dropped.
 
 Nothing else that a visitor would notice is proved, and no proof rules out a panic. Tests cut every pane of every window from its own glass, by doing just what the hints say, with taps of up to half a second anywhere in the ring. Others follow the hints on every pane with its pattern moved. A less exact hand can still lose a tight hint, and after cuts of her own Hint may find no safe one. The ring keeps clear of old scores if it can, but where one runs beside the whole line, a press may open that instead. Other tests open the page, look in its picture for the glass, the score, the crack, the pattern, the window, the shelf and the heap, and read its words. They run the sounds but can't hear them, and they draw on a software GPU, so the frame rate on a real one hasn't been measured.
