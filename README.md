@@ -23,46 +23,54 @@ The teacher has already set two fifths of each window.
 **A limit:** nothing is saved, so a reload loses every pane that you've cut.
 
 ## The rules that it keeps
-Outlines and cracks are kept in whole hundredths of a millimeter, so areas and crossings are exact.
+Outlines and cracks are kept in whole hundredths of a millimeter, so areas and crossings are exact. Below, "she" is the visitor.
+
+Each rule says which part of it is proved. These gaps are common to all of them:
+- The proofs stop short of the page. What a click, a drag or a key asks for, and all that's drawn or said, are only tested.
+- The proofs take it on trust that a bend, a distance, an average or an overlap is measured rightly. The measuring is only tested.
+- No proof rules out a panic.
 
 **Pieces and scraps always add up to the sheet's area.**
-- *Proved:* the pieces of a sheet add up to exactly its area, and each has some. Each point of the sheet is in exactly one piece, and no piece reaches beyond the sheet. A break shares out one piece between two, and changes no other. The pieces on the bench are just those that the sheet counts there, edge for edge, and each that's swept off is one that it counts as scrap until it's shelved. The figures for the bench, the shelf, the scraps and the window add up to 315 cm², and each is within 1 cm² of the truth.
-- *Checked on every break:* that both parts have an outline that's closed, runs clockwise and never touches itself. If not, the glass stays whole. It's proved that the check misses no pair of edges, and that an outline which passes has a true inside. A new sheet's area is checked each time that one is made.
-- *Only tested:* that a finished crack does divide its piece, that a new sheet is a rectangle, that pieces lie apart once they've slid, that the heap gets each scrap, and that a piece is drawn whole.
+- *Proved:* the pieces of a sheet add up to exactly its area. Each point of the sheet is in exactly one piece, and no piece is empty or reaches beyond the sheet. A break divides one piece in two, and changes no other's shape. The pieces on the bench are just those that the sheet's account has there. The figures for the bench, the shelf, the scraps and the window add up to 315 cm², and each is within 1 cm² of the truth.
+- *Checked on every break:* that each part has a closed outline that never touches itself. If not, the glass stays whole. It's proved that this check misses no touch, and that an outline which passes has a true inside. Each new sheet's area is checked too.
+- *Only tested:* that a finished crack does divide its piece, that a new sheet is a rectangle, and that pieces lie apart once they've slid.
 
 **No glass is lost or used twice: each part of every sheet is in just one place, whether bench, shelf, heap or window.**
 
 A piece of 30 cm² or more that leaves the bench, other than for the window, goes on the shelf with its scores. Smaller ones go on the heap, and an untouched whole sheet goes back on the rack. The shelf holds eight, for all windows. A ninth sends the smallest of the nine to the heap, or the longest shelved of equals. A piece that's replaced in a window becomes its own sheet's scrap, whatever its size.
 
 Touching an offcut takes it off the shelf, then clears the bench, and lays it there alone, where it was in its sheet, for the current pane. It keeps its sheet's number, and breaks just as if it had never left, so a crack that was open in it still is. With the window full and the bench bare, she's told to choose a pane first. The account is of the whole sheet that the bench's glass came from, and counts its pieces in every window.
-- *Proved:* a sheet counts each of its pieces in just one place. Each piece on the shelf, and each of hers in a window, is a different one that its own sheet counts there, edge for edge. Whatever a sheet counts on the shelf or in a window is really there, and no sheet but the one on the bench has glass on the bench. The shelf never has more than eight, or any under 30 cm², and the one that's picked to make room is the smallest, or the longest shelved of equals. She gets the offcut that she takes, and it's laid with the scores and the crack that it had on the shelf.
-- *Only tested:* that each piece of 30 cm² or more does reach the shelf, with its scores and its crack, and that the heap gets each piece that a sheet counts as scrap. One test does things at random, and finds all of every sheet among the pieces themselves. So are that an offcut breaks as if it had never left, and how the shelf and the account are shown.
+- *Proved:* a sheet's account has each of its pieces in just one place. What it counts on the shelf or in a window is just what's really there from that sheet, each piece once and in that very shape. The bench has glass from only one sheet. The shelf never has more than eight offcuts, or any under 30 cm². She gets the offcut that she takes.
+- *Only tested:* that a piece of 30 cm² or more does reach the shelf, and that each scrap reaches the heap. So is that an offcut keeps its scores and its crack on the way to the shelf and back, and breaks as if it had never left. Picking the smallest offcut is proved, but that it's the one which then leaves is only tested.
+- *Known to fail:* an offcut that already fits the pattern is accepted even with a stalled crack in it, and the crack is lost (see REVIEWS.md).
 
 **Moving the pattern changes no glass and no score, and a piece in a window is exactly the piece that was accepted.**
 
 The pattern starts in the middle, unturned, whenever glass is laid on the bench. It's never flipped or resized, and its middle stays over the light box. She can't begin to lay it out while a crack is open, or once the piece fits. Meanwhile nothing is scored or pressed, so the keys that score, press or bend the ruler do nothing. Escape cancels, and any other command ends it first. The piece that covers most of the pattern then becomes the one that she's cutting, where it lies, and it alone is judged. In the window, it lies on its pane as it lay on the pattern. It turns by whole degrees.
-- *Proved:* moving the pattern leaves the sheet and every piece as they were, with their scores, and does nothing while a crack is open or once the piece fits. Wherever it's set down, its middle isn't beyond the light box. While she lays out, no pointer, ruler key or Escape changes anything in the workshop. No piece on the bench covers more of the pattern than the one that she's given to cut. An accepted piece goes into its pane unchanged, with the place that the pattern had on it. A place that Hint finds has every corner of the pattern on one piece, and no side touching an edge, which is checked each time.
-- *Only tested:* the drag, the handle and the keys, working out where a moved pattern's corners are, and measuring how much a piece covers, which goes by rows of half a millimeter. So are the stripes, drawing the piece on its pane, and that Hint finds a place with 5 mm to spare.
+- *Proved:* moving the pattern changes no piece and no score, and does nothing while a crack is open or once the piece fits. Its middle is never set down beyond the light box. While she lays out, a drag, a ruler key or Escape changes no glass. When she sets it down, no piece covers more of it than the one that she's given to cut. An accepted piece goes into its pane with its shape and scores unchanged, and lies there as it lay on the pattern.
+- *Checked on every hint:* that a place which Hint finds has the whole pattern on one piece, clear of its edges.
+- *Only tested:* working out where a moved pattern's corners are, and that Hint does find a place if there's one with 5 mm to spare.
 
-**A crack never crosses a gap.**
-- *Proved:* a press on one piece opens no crack in another, and a piece is divided only along a crack that ran in that very piece. The crack is unbroken, and doesn't cross itself. Each end stays inside the piece, and touches no edge until its last step. That step goes at most 3 mm across or down, and stops on the outline. The test for touching misses no point that two edges share.
-- *Only tested:* that a crack gets anywhere. One that would meet itself dies and leaves the glass whole, which none does in a test of a thousand wandering scores.
+**A crack never crosses a gap.** Once a crack has stalled, though, any press drives it on, even one on another piece.
+- *Proved:* a press on one piece opens no new crack in another, and a piece is divided only along a crack that ran in it. A crack is unbroken, and doesn't cross itself. Each end stays inside the piece until it stops on an edge, with a last step of at most 3 mm across or down.
+- *Only tested:* that a crack does reach the edge. One that would meet itself, as on a ring of strokes, dies and leaves the glass whole.
 
 **A crack leaves a score, however many strokes drew it, only where it bends more than that glass allows, or truly ends.**
 
 Where a score ends on the glass, and another on the same piece begins or passes within 2 mm of that end and runs onward within 15 degrees of its heading, they count as one. It doesn't matter which was drawn first, in which direction, or which is pressed. If several would do, the one that turns least is taken, and then the older. Scores that only cross stay separate, and nothing joins across a gap.
 
 A turn at a join is a bend like any other, and turns yellow once the stroke is lifted, if it's too sharp. A step sideways is forgiven: the crack eases over it in the 36 mm on each side, which adds under a degree a centimeter. Steps that add up to a curve are a bend, or they'd be a way around taking bites. A stroke that overshoots a join and ends astray is left at the join, if the other leads farther.
-- *Proved:* a crack is given the line through the score that's opened, on its own piece. It follows that point for point, until the line bends more than the glass on the bench allows, or ends, or an edge is in the way. Of the scores that were found to carry on from an end, the one that turns least is taken, and then the older. Strokes are followed until one ends with none of those, or they come around in a ring. Moving a score or cutting it short never changes its bends. What can be seen and pressed of it is cut short only where it leaves the piece or fades out at its edge.
-- *Only tested:* which scores carry on from an end, making one line of them, and showing its yellow. So are that the wheel follows the hand, the formula for a bend, how near an edge a score fades, that a score isn't lost when it's made or its piece breaks, and that a press opens the nearest one. A curve that's drawn in two strokes may bend 2 degrees a centimeter more at the join than it would in one.
+- *Proved:* a crack follows its line point for point, until that bends more than the glass allows, ends, or meets an edge. The line is the score that was opened, with any strokes that were found to carry on from it. Of several such, the one that turns least is taken, and then the older. Moving a score or cutting it short never changes its bends, and it's cut short only at the edge of its piece.
+- *Only tested:* finding the strokes that carry on, and making one line of them. So are that the wheel follows the hand, how near an edge a score fades out, that a score isn't lost when it's made or its piece breaks, and that a press opens the nearest one.
+- *Known to fail:* on a curve that's near its glass's limit, two strokes that meet may not be joined, and the crack then leaves the score between them (see REVIEWS.md). If they are joined, the curve may bend 2 degrees a centimeter more there than it would in one stroke.
 
 **Wherever the pattern lies, a deep hollow in a pane's own glass takes several bites.** No piece is accepted unless at least two breaks took glass from inside it, whatever the scores, the presses and the order of the cuts. Breaks from before the pattern was laid there count. A deep hollow turns inward by over 100 degrees, and more sharply than any glass allows. The Tulip has one in each violet pane, and Moonrise has one in the hill, around its lit doorway. Every other hollow of over 70 degrees holds as it's drawn. A kinder glass may hold a deep one in one go.
-- *Proved:* more than 20 mm from every corner of its piece's outline, a crack never follows a bend that's over one and a half times what its glass allows, however lightly it's pressed. Those corners are about 1.5 mm apart.
-- *Only tested:* the rule itself, and that bites work. One test lays the tightest curve that a crack could follow through each deep hollow, from a range of places and headings, and finds the piece spoiled. It has the sheet's edge as near as it can be, 4.5 mm inside the horns. Others try single arcs, short strokes and a wagging hand, on a whole sheet and on one that's cut across the horns. One tries arcs with the horns on the sheet's edge and beyond it, and then moves the pattern about on each part.
+- *Proved:* more than about 20 mm from any edge, a crack never follows a bend that's over one and a half times what its glass allows, however lightly it's pressed. A hollow's mouth may be nearer an edge than that.
+- *Only tested:* the rule itself, and that bites work. The tests try the tightest curve that a crack could follow, single arcs, short strokes and a wagging hand. They also try a hollow with its horns, the two points of its mouth, at the sheet's edge.
 
 **A piece is accepted if it stands no more than 4.5 mm proud of its pattern, and falls short by no more than 12 mm at any place and 2.5 mm on average. In a deep hollow and at its horns, it may fall short by only 4.5 mm.** If that's why a piece is refused, the page says so. The verdict goes by shape alone, whatever the glass, and is measured at each corner of the two outlines.
-- *Proved:* the verdict goes by those four figures, so long as each distance is a number. They're about the piece that's being kept, as it is now, and the pattern of the pane that's being cut, where that lies. When the bench is cleared, that piece goes into that pane as it is if it fits. Otherwise that pane doesn't change, and no other pane ever does.
-- *Only tested:* choosing which part of a break to keep, finding a deep hollow's corners, and working out a distance and an average. Each limit is tried on both sides, to a hundredth of a millimeter.
+- *Proved:* the verdict goes by those four limits. It's about the piece that she's cutting, as it is now, and her pane's pattern, where that lies. Clearing the bench puts that piece into that pane if it fits, and otherwise leaves the pane as it was. It changes no other pane.
+- *Only tested:* choosing which part of a break to keep, finding the deep hollows, and that the bench is cleared by itself once a piece fits. Each limit is tried on both sides, to a hundredth of a millimeter.
 
 **The same score and pressure on the same sheet always give the same break.** Where she presses is part of "the same pressure".
 - *Checked by the compiler:* nothing in the workshop can use a clock, random numbers or anything else from outside. That covers turning a drag into a score, choosing what a press opens, running the crack and dividing the piece. It gets only the visitor's commands, and how much time has passed.
@@ -73,14 +81,16 @@ A turn at a join is a bend like any other, and turns yellow once the stroke is l
 Take back undoes the latest crack on the bench, hers or the apprentice's, whether it's running, stalled or finished, and however many presses drove it. The bench is as it was just before the first of those presses: its pieces and where they lay, their scores, the pattern, the piece that she was cutting and its verdict. Whatever the break swept onto the shelf or the heap comes back, and an offcut that it pushed off the shelf is in its slot again. Scores drawn since are gone, and so are a hint and any stroke or press that she's in the middle of. Taking back a sheet's only break leaves it unbroken, so it isn't half-cut.
 
 The button is disabled until a crack has been opened since the glass was laid on the bench, or since she last took one back, and also once the piece fits. A crack that came from the shelf with its offcut was opened before that, so it can't be taken back. While the button is disabled, z does nothing at all: it doesn't end laying out, or take the cutter. Otherwise it does both first, and if laying out ends where the piece fits, that's accepted and nothing is taken back. The apprentice never takes one back.
-- *Proved:* the press that opens a crack records the bench, the shelf, the heap and every sheet's account as they were just before it. Further presses, scores, moving the pattern and the crack's own run leave that record alone, and clearing the bench drops it. Taking back restores it exactly, and just once, unless the piece fits. It changes no window, keeps the same sheet on the bench for the same pane, and loses no glass and uses none twice. With nothing to take back, it changes nothing. The apprentice never does it.
-- *Only tested:* that the same presses then give the same break, which one test tries with random scores, pressures and timing. So are that the button and the key do take a break back, ending laying out, taking the cutter, dropping the hint and the stroke, and what the page shows.
+- *Proved:* taking back restores the bench, the shelf, the heap and every sheet's account exactly as they were just before the press that opened the latest crack. That holds whatever she has pressed, scored or laid out since. It works just once, and not after the piece fits or the bench is cleared. It changes no window, keeps the same sheet on the bench for the same pane, and loses no glass and uses none twice. With nothing to take back, it changes nothing. The apprentice never does it.
+- *Only tested:* that the same presses then give the same break. So are that the button and the key do take a break back, and that they end laying out, take the cutter, and drop the hint and the stroke.
 
-**Half-cut glass leaves the bench only when she says so.** That's glass that has been broken since it was laid there, and whose piece is neither spoiled nor accepted. Choosing an offcut, or another glass, pane or window, asks first, unless she's only watching. The question says where the glass will go. New sheet never asks, and the swatch of the sheet on the bench does nothing.
-- *Proved:* while she has the cutter, no button or key but New sheet, or a yes, changes such glass for another. The exception is a command that ends laying out where the piece is spoiled or accepted, since it's then no longer half-cut. Take back mends the glass, and it's still the same sheet. While the question is open, the workshop stands still, and only a yes changes it.
-- *Only tested:* that she's asked at just those times, that a yes makes her choice, that the question is true, which comes of trying her choice on a copy, and that the sheet's own swatch does nothing. A stroke that the question interrupts is dropped.
+**While she has the cutter, half-cut glass leaves the bench only when she says so.** That's glass that has been broken since it was laid there, and whose piece is neither spoiled nor accepted. Choosing an offcut, or another glass, pane or window, asks first. The question says where the glass will go. New sheet never asks, and the swatch of the sheet on the bench does nothing. A stroke that the question interrupts is dropped. Once she presses Watch, nothing asks, and the apprentice may spoil her piece and take another sheet.
+- *Proved:* no button or key takes glass that counts as half-cut off the bench, except New sheet and a yes. If she has just laid the pattern where the piece is spoiled or accepted, it no longer counts. While the question is open, the workshop stands still, and only a yes changes it.
+- *Only tested:* telling whether glass is half-cut. So are that she's asked at just those times, that the question says truly where the glass will go, that a yes makes her choice, and that the sheet's own swatch does nothing.
 
-Nothing else that a visitor would notice is proved, and no proof rules out a panic. Tests cut every pane of every window from its own glass, by doing just what the hints say, with taps of up to half a second anywhere in the ring. Others follow the hints on every pane with its pattern moved. A less exact hand can still lose a tight hint, and after cuts of her own Hint may find no safe one. The ring keeps clear of old scores if it can, but where one runs beside the whole line, a press may open that instead. Other tests open the page, look in its picture for the glass, the score, the crack, the pattern, the window, the shelf and the heap, and read its words. They run the sounds but can't hear them, and they draw on a software GPU, so the frame rate on a real one hasn't been measured.
+**Nothing else that a visitor would notice is proved.** Tests cut every pane of every window from its own glass, by doing just what the hints say, with taps of up to half a second anywhere in the ring. Others follow the hints on every pane with its pattern moved. A less exact hand can still lose a tight hint, and after cuts of her own Hint may find no safe one. The ring keeps clear of old scores if it can, but where one runs beside the whole line, a press may open that instead. That's common after Take back.
+
+Other tests open the page, look in its picture for the glass, the score, the crack, the pattern, the window, the shelf and the heap, and read its words. They run the sounds but can't hear them, and they draw on a software GPU, so the frame rate on a real one hasn't been measured.
 
 ## The code
 It's all in site/src, where session.stet runs the loop and app.stet is the page.
