@@ -319,6 +319,54 @@ test "a turn at a join is too sharp like any other bend, and the crack may run a
   }
 }
 
+// A smooth line through the middle of the sheet. It heads right there, and has one bend for `reach`
+// millimeters before that and another for as far after. Beyond those, it's straight.
+data Sweep { before: F32, after: F32, reach: F32 }
+
+fn Sweep.at(self, along: F32) -> Vec2 {
+  bent = along.clamp(-@reach, @reach)
+  turn = ((if along < 0 { @before } else { @after }) / 10 * bent).to_radians()
+  chord = if turn == 0 { bent } else { bent * (turn / 2).sin() / (turn / 2) }
+  direction(turn / 2) * chord + direction(turn) * (along - bent)
+}
+
+// The hand moves about half a millimeter at a time.
+fn Sweep.stroke(self, from: F32, to: F32) -> List<Vec2> {
+  count = ((to - from) * 2).ceil().to_int_clamped()
+  List.filled_by(count + 1, k => @at(from + (to - from) * F32(k) / F32(count)))
+}
+
+// The two halves of a U that follows a circle for 60 degrees on each side, in each way that they
+// could be drawn.
+fn halves_of_u(radius: F32, gap: F32) -> List<List<List<Vec2>>> {
+  u = Sweep { before: -573 / radius, after: -573 / radius, reach: radius * F32(60).to_radians() }
+  in_every_way(u.stroke(-120, -gap / 2), u.stroke(gap / 2, 120))
+}
+
+test "a U that's safe in one stroke is safe in two, however they're drawn" {
+  var shop = scored(:sky, each(halves_of_u(40, gap: 1)))
+  expect shop.news == :scored(is_sharp: false) and shop.bench.sharp_joins().is_empty()
+  _ = part(edit shop, vec2(-38, -25))
+  expect shop.news == :ended(:broke(:followed, []))
+  areas =
+    shop.bench.pieces.map(piece => label(piece.shard).1).sorted_by(area => area.to_int_clamped())
+  expect areas.size == 2 and (areas[0] - 65).abs() <= 1 and (areas[1] - 250).abs() <= 1
+}
+
+test "the halves of a U join across 1.8 mm" {
+  var shop = scored(:sky, each(halves_of_u(45, gap: 1.8)))
+  _ = part(edit shop, vec2(-38, -25))
+  expect shop.news == :ended(:broke(:followed, []))
+}
+
+test "the halves of a U that's near its glass's limit break cleanly, or are yellow first" {
+  var shop = scored(:sky, each(halves_of_u(36, gap: 0)))
+  is_warned = shop.news == :scored(is_sharp: true) and not shop.bench.sharp_joins().is_empty()
+  _ = part(edit shop, vec2(-38, -25))
+  :ended(:broke(course, _)) = shop.news else panic("no break")
+  expect course == :followed or (course == :ran_away and is_warned)
+}
+
 // A leg of a zigzag. It's up to 15 degrees off the heading of the one before, and 2 mm aside.
 data Tack { length: u8, turn: Hundredths, aside: Hundredths }
 
