@@ -367,6 +367,51 @@ test "the halves of a U that's near its glass's limit break cleanly, or are yell
   expect course == :followed or (course == :ran_away and is_warned)
 }
 
+// Where one stroke gives way to the next: up to 40 mm from the middle of a line, with a gap of up
+// to 1.9 mm or an overlap of up to 6.
+data Lift { along: Hundredths, gap: Hundredths, is_backward: Bool }
+
+// A lift that would leave a stroke shorter than 15 mm is left out.
+fn Sweep.strokes(self, lifts: [Lift], is_backward: Bool) -> List<List<Vec2>> {
+  var strokes = List<List<Vec2>>(), from: F32 = -150
+  for lift in lifts.sorted_by(lift => lift.along) {
+    to = F32(lift.along) * 0.4
+    if to - from < 15 { continue }
+    strokes.push(if lift.is_backward { @stroke(from, to).reversed() } else { @stroke(from, to) })
+    from = to + F32(lift.gap) * (if lift.gap > 0 { 0.019 } else { 0.06 })
+  }
+
+  strokes + [if is_backward { @stroke(from, 150).reversed() } else { @stroke(from, 150) }]
+}
+
+// It curves either way, by up to one and a half times what the glass allows.
+test "a smooth curve is one score however it's drawn, and is yellow only near its glass's limit" (
+  bends: [Hundredths; 2],
+  lifts: [Lift; 2],
+  is_backward: Bool,
+  is_last_first: Bool,
+  glass: Glass,
+  pressed: Hundredths,
+) {
+  set_time_limit(5m)
+  sharpest = each(F32(glass.allows - 2), F32(glass.allows) * 1.5)
+  (before, after) = (F32(bends[0]), F32(bends[1]))
+  scale = sharpest / max(max(before.abs(), after.abs()), 1)
+  line = Sweep { before: before * scale, after: after * scale, reach: 30 }
+  strokes = line.strokes(lifts, is_backward)
+  var shop = scored(glass, if is_last_first { strokes.reversed() } else { strokes })
+  shard = copy shop.bench.pieces[0].shard
+  marks = shard.scores.flat_map(stretch => stretch.marks)
+  yellow = shard.sharp_joins.map(step => step.to)
+    + marks.filter(mark => mark.bend.abs() > glass.allows).map(mark => mark.at)
+  expect yellow.is_empty() or sharpest > F32(glass.allows - 2)
+
+  _ = part(edit shop, line.at(F32(pressed) * 0.6))
+  :ended(:broke(course, lost_at)) = shop.news else panic("no break")
+  expect course != :outran_score
+  expect lost_at.all(place => yellow.any(point => (point.at() - place).length() < 0.1))
+}
+
 // A leg of a zigzag. It's up to 15 degrees off the heading of the one before, and 2 mm aside.
 data Tack { length: u8, turn: Hundredths, aside: Hundredths }
 
