@@ -57,12 +57,12 @@ The pattern starts in the middle, unturned, whenever glass is laid on the bench.
 
 **A crack leaves a score, however many strokes drew it, only where it bends more than that glass allows, or truly ends.**
 
-Where a score ends on the glass, and another on the same piece begins or passes within 2 mm of that end and runs onward within 15 degrees of its heading, they count as one. It doesn't matter which was drawn first, in which direction, or which is pressed. If several would do, the one that turns least is taken, and then the older. Scores that only cross stay separate, and nothing joins across a gap.
+Where a score ends on the glass, and another on the same piece begins or passes within 2 mm of that end and runs onward within 15 degrees of its heading, they count as one. What the strokes' own curves account for isn't counted in those 15 degrees. It doesn't matter which was drawn first, in which direction, or which is pressed. If several would do, the one that turns least is taken, and then the older. Scores that only cross stay separate, and nothing joins across a gap.
 
-A turn at a join is a bend like any other, and turns yellow once the stroke is lifted, if it's too sharp. A step sideways is forgiven: the crack eases over it in the 36 mm on each side, which adds under a degree a centimeter. Steps that add up to a curve are a bend, or they'd be a way around taking bites. A stroke that overshoots a join and ends astray is left at the join, if the other leads farther.
+A turn at a join is a bend like any other, and turns yellow once the stroke is lifted, if it's too sharp. On a curve, the join is rounded off as the wheel would have rounded it in one stroke. A smooth curve may still turn yellow at a join if it's within 2 degrees a centimeter of its glass's limit. A step sideways is forgiven: the crack eases over it in the 36 mm on each side, which adds under a degree a centimeter. Steps that add up to a curve are a bend, or they'd be a way around taking bites. A stroke that overshoots a join and ends astray is left at the join, if the other leads farther.
 - *Proved:* a crack follows its line point for point, until that bends more than the glass allows, ends, or meets an edge. The line is the score that was opened, with any strokes that were found to carry on from it. Of several such, the one that turns least is taken, and then the older. Moving a score or cutting it short never changes its bends, and it's cut short only at the edge of its piece.
 - *Only tested:* finding the strokes that carry on, and making one line of them. So are that the wheel follows the hand, how near an edge a score fades out, that a score isn't lost when it's made or its piece breaks, and that a press opens the nearest one.
-- *Known to fail:* on a curve that's near its glass's limit, two strokes that meet may not be joined, and the crack then leaves the score between them (see REVIEWS.md). If they are joined, the curve may bend 2 degrees a centimeter more there than it would in one stroke.
+- *Known limit:* a curve that's drawn as a row of strokes of under 15 mm each may turn yellow within 3 degrees a centimeter of the limit.
 
 **Wherever the pattern lies, a deep hollow in a pane's own glass takes several bites.** No piece is accepted unless at least two breaks took glass from inside it, whatever the scores, the presses and the order of the cuts. Breaks from before the pattern was laid there count. A deep hollow turns inward by over 100 degrees, and more sharply than any glass allows. The Tulip has one in each violet pane, and Moonrise has one in the hill, around its lit doorway. Every other hollow of over 70 degrees holds as it's drawn. A kinder glass may hold a deep one in one go.
 - *Proved:* more than about 20 mm from any edge, a crack never follows a bend that's over one and a half times what its glass allows, however lightly it's pressed. A hollow's mouth may be nearer an edge than that.

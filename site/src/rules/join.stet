@@ -1,6 +1,6 @@
 // Strokes that carry on from one another count as one score. This finds where they join, and makes
 // the one line that a crack then follows.
-import shading { Vec2 }
+import shading { Vec2, smoothstep }
 import ./edge { Edge, Point, step_length }
 import ./outline { Outline }
 import ./score { Score, angle_between, smoothed }
@@ -9,12 +9,23 @@ import ./score { Score, angle_between, smoothed }
 const reach: F32 = 2
 const widest_turn = 15
 
+// The wheel cuts across the ends of a curve. There it heads as the hand did up to this many
+// millimeters away, which wears off over twice that distance.
+const wheel_lag: F32 = 7
+
 // A step sideways is eased out over this many places on each side, so that even the widest bends
 // the line by less than a degree a centimeter.
 const easing_span = 24
 
 // This evens out the spacing of the places at a join, and leaves a turn there a sharp one.
 const smoothing_passes = 2
+
+// A join on a curve is smoothed this many times more, over this many places on each side. That's in
+// full if the curve's radius is no more than this many millimeters, and not at all if it's
+// straight.
+const blending_passes = 24
+const blending_span = 36
+const blending_radius: F32 = 40
 
 // Part of the score with this `number`, from one place on its track to another. `way` is 1 if
 // that's the way that it was drawn, and otherwise -1.
@@ -100,8 +111,14 @@ fn join_onto(ending: Leg, number: Int, scores: [Score], outline: Outline) -> Joi
 
   along = next.place(step + 1) - next.place(step)
   way = if along.dot(heading) > 0 { 1 } else { -1 }
-  turn = (angle_between(heading, along * F32(way)).to_degrees().abs() * 10).round()
-    .to_int_clamped(0, 1800)
+
+  // Only what the strokes' own curves don't account for is a turn.
+  half_gap = max((nearest - tip).dot(heading), 0) / 2
+  curve = hidden_turn(ended, ending.way, ending.to, 0, half_gap)
+    + hidden_turn(next, way, step, (step - next.end_toward(-way)).abs(), half_gap)
+  swerve = angle_between(heading, along * F32(way))
+  kink = swerve - swerve.clamp(min(curve, 0), max(curve, 0))
+  turn = (kink.to_degrees().abs() * 10).round().to_int_clamped(0, 1800)
   if turn > widest_turn * 10 { return none }
 
   // A piece may have a gap of its own.
@@ -115,6 +132,13 @@ fn join_onto(ending: Leg, number: Int, scores: [Score], outline: Outline) -> Joi
   }
 
   Join { ending, turn, onward }
+}
+
+// How far the hand may have turned that the wheel doesn't show, in radians. It's at place `i`,
+// which is `inset` steps from an end of the score, and over a `gap` beyond that end.
+fn hidden_turn(score: Score, way: Int, i: Int, inset: Int, gap: F32) -> F32 {
+  share = max(1 - F32(inset) * step_length / (2 * wheel_lag), 0)
+  score.curvature_near(i) * F32(way) * (wheel_lag * share * share + gap)
 }
 
 // This goes by whole hundredths, so that the last digits of a float decide nothing.
@@ -189,33 +213,63 @@ fn Network.way_on(self, leg: Leg) -> (Int, Leg)? {
 // Makes one line of several legs, which keeps within reach of them. Its bends are then measured
 // like any other line's, so steps that add up to a curve are a bend too.
 fn Network.spliced(self, legs: [Leg]) -> List<Vec2> {
-  var places = List<Vec2>(), sidesteps = List<(Int, Vec2)>(), heading = Vec2.zero()
+  var places = List<Vec2>(), seams = List<Seam>(), heading = Vec2.zero(), curvature: F32 = 0
   for leg in legs {
-    track = @scores[leg.number].with_curved_ends()
+    score = @scores[leg.number]
+    track = score.with_curved_ends()
     if places.last() is some(last) {
       across = (heading + leg.heading_at(track, leg.from)).normalize_or_zero().perpendicular()
-      sidesteps.push((places.size, across * (track[leg.from] - last).dot(across)))
+      seams.push(Seam {
+        after: places.size,
+        sidestep: across * (track[leg.from] - last).dot(across),
+        curvature: max(curvature.abs(), score.curvature_near(leg.from).abs()),
+      })
     }
 
     for k in 0..=leg.steps() { places.push(track[leg.from + k * leg.way]) }
-    heading = leg.heading_at(track, leg.to)
+    (heading, curvature) = (leg.heading_at(track, leg.to), score.curvature_near(leg.to))
   }
 
-  var line = eased(places, sidesteps)
+  var line = blended(eased(places, seams), seams)
   for _ in 0..smoothing_passes { line = smoothed(line) }
   line
 }
 
-// Each step sideways comes just before the place with its number. The line is drawn halfway over
-// from both sides.
-fn eased(places: [Vec2], sidesteps: [(Int, Vec2)]) -> List<Vec2> {
+// Two legs meet just before place number `after`. `curvature` is that of the more curved.
+data Seam { after: Int, sidestep: Vec2, curvature: F32 }
+
+// This falls from 1 at the seam to 0 at `span` places from it.
+fn Seam.nearness(self, i: Int, span: Int) -> F32 { 1 - (F32(i - @after) + 0.5).abs() / F32(span) }
+
+// At each step sideways, the line is drawn halfway over from both sides.
+fn eased(places: [Vec2], seams: [Seam]) -> List<Vec2> {
   var shifts = List.filled(places.size, Vec2.zero())
-  for (after, sidestep) in sidesteps {
-    for i in max(after - easing_span, 0)..min(after + easing_span, places.size) {
-      share = 1 - (F32(i - after) + 0.5).abs() / F32(easing_span)
-      shifts[i] += sidestep * share * share * (if i < after { 0.5 } else { -0.5 })
+  for seam in seams {
+    for i in max(seam.after - easing_span, 0)..min(seam.after + easing_span, places.size) {
+      share = seam.nearness(i, easing_span)
+      shifts[i] += seam.sidestep * share * share * (if i < seam.after { 0.5 } else { -0.5 })
     }
   }
 
   List.filled_by(places.size, i => places[i] + shifts[i] * (reach / max(shifts[i].length(), reach)))
+}
+
+// A stroke's curved ends are only a guess, which is poor if it's short or its curve is changing.
+// This evens out the ripple that they leave, as the wheel would have in one stroke.
+fn blended(places: [Vec2], seams: [Seam]) -> List<Vec2> {
+  var shares = List.filled(places.size, F32(0))
+  for seam in seams {
+    strength = min(seam.curvature * blending_radius, 1)
+    for i in max(seam.after - blending_span, 0)..min(seam.after + blending_span, places.size) {
+      shares[i] = max(shares[i], smoothstep(0, 1, seam.nearness(i, blending_span)) * strength)
+    }
+  }
+
+  var line: List<Vec2> = places
+  for _ in 0..blending_passes {
+    smooth = smoothed(line)
+    line = List.filled_by(line.size, i => line[i] + (smooth[i] - line[i]) * shares[i])
+  }
+
+  line
 }

@@ -98,6 +98,17 @@ test "a curve that's drawn in two strokes bends hardly more than it does in one"
     <= sharpest(traced(arc(center, radius, 150, 30))) + 2
 }
 
+// The second stroke curves as the first does, but is turned about the place where they meet.
+test "on a curve, a turn at a join is still a bend, and a wide one is still no join" {
+  center = vec2(0, -57)
+  bends = [F32(0), 12, 20].map(degrees => {
+    second = arc(center, 57, 90, 30).map(place => place.rotate(direction(-degrees.to_radians())))
+    network([traced(arc(center, 57, 150, 90)), traced(second)]).line_through(0, 0).map(sharpest)
+  })
+
+  expect bends[0] is some(10 | 11) and (bends[1] else 0) > 17 and bends[2] is none
+}
+
 test "a ring of strokes is followed all the way around, and no farther" {
   thirds = [F32(0), 120, 240].map(start => traced(arc(vec2(0, 0), 60, start, start + 130)))
   line = network(thirds).line_at(0, vec2(30, 52))

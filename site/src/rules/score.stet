@@ -212,11 +212,10 @@ pub fn Score.end_toward(self, way: Int) -> Int {
 pub fn Score.with_curved_ends(self) -> List<Vec2> {
   var places = @track.map(place => place + @shift)
   last = @track.size - 1
-  if last < straight_span { return places }
   for (end, way) in [(0, 1), (last, -1)] {
-    curvature = (F32(bend_at(@track, end + way * min(straight_span, last / 2))) / 10).to_radians()
+    curvature = @curvature_near(end)
     right = (@track[end + way] - @track[end]).normalize_or_zero().perpendicular() * F32(way)
-    for k in 0..straight_span {
+    for k in 0..min(straight_span, last) {
       left = F32(straight_span - k) * step_length
       places[end + way * k] += right
         * (curvature * left * left * left / (6 * F32(straight_span) * step_length))
@@ -224,6 +223,13 @@ pub fn Score.with_curved_ends(self) -> List<Vec2> {
   }
 
   places
+}
+
+// How the hand was curving near one place on the track, in radians a millimeter.
+pub fn Score.curvature_near(self, i: Int) -> F32 {
+  last = @track.size - 1
+  margin = min(straight_span, last / 2)
+  (F32(bend_at(@track, i.clamp(margin, last - margin))) / 10).to_radians()
 }
 
 // The nearest point between its marks, after the number of the place where that step begins.

@@ -367,6 +367,18 @@ test "the halves of a U that's near its glass's limit break cleanly, or are yell
   expect course == :followed or (course == :ran_away and is_warned)
 }
 
+test "a short stroke in the middle of a tight curve joins the strokes on both sides" {
+  line = Sweep { before: 14.8, after: -22.5, reach: 30 }
+  var shop = scored(:cobalt, [
+    line.stroke(-150, 4.8).reversed(),
+    line.stroke(4.8, 20.8),
+    line.stroke(20.8, 150),
+  ])
+  expect shop.news == :scored(is_sharp: true)
+  _ = part(edit shop, vec2(0, 0))
+  expect shop.news is :ended(:broke(:ran_away, _))
+}
+
 // Where one stroke gives way to the next: up to 40 mm from the middle of a line, with a gap of up
 // to 1.9 mm or an overlap of up to 6.
 data Lift { along: Hundredths, gap: Hundredths, is_backward: Bool }
