@@ -1,15 +1,17 @@
 import random
 import shading { Vec2, direction, vec2 }
-import ./picture/layout { Placement }
+import ./picture/layout { Layout, Placement }
 import ./shop/plan { Plan, hollow_panes }
 import ./shop/studio { break_along, break_at, slide_pattern_to, touch }
 import ./shop/workshop { shelved }
 
-fn score_along(edit studio: Studio, cut: Plan) {
-  studio.obey(:put_down(cut.places[0]))
-  for place in cut.places { studio.obey(:move(place)) }
+fn trace_through(edit studio: Studio, places: [Vec2]) {
+  studio.obey(:put_down(places[0]))
+  for place in places { studio.obey(:move(place)) }
   studio.obey(:lift)
 }
+
+fn score_along(edit studio: Studio, cut: Plan) { trace_through(edit studio, cut.places) }
 
 // She goes by the words on the page, and unless they send her to the ring, she presses near the end
 // where her hand already is.
@@ -107,6 +109,66 @@ test "the hints cut every pane with taps of any length up to half a second, anyw
       follow_hint(edit studio, taps, direction(F32(dice.float() * 7.0)) * F32(dice.float() * 6.0))
     }
   }
+}
+
+// ## Yellow under a hint
+
+const yellow_warning = "Where it's yellow, the score bends more than this glass allows."
+
+fn ask_for_hint(edit studio: Studio) -> Plan {
+  studio.obey(:hint)
+  :offered(cut) = copy studio.hint else panic("no hint")
+  studio.step(0.05)
+  cut
+}
+
+fn is_told_to_tap(studio: Studio) -> Bool {
+  tip = advice_for(studio).tip
+  tip.contains("quick taps") and tip.contains("in the ring") and not tip.contains("firm")
+}
+
+test "under a gentle hint, a right angle gets a warning, and the beads get a firm press" {
+  var studio = Studio()
+  cut = ask_for_hint(edit studio)
+  var exact = copy studio
+  trace_through(edit studio, [vec2(-40, -90), vec2(-40, 0), vec2(-120, 0)])
+  expect advice_for(studio).headline == yellow_warning and is_told_to_tap(studio)
+  expect studio.hint == :offered(cut)
+
+  score_along(edit exact, cut)
+  expect advice_for(exact)
+    == say("Now break it.", "It's a gentle line, so press it firmly, in the ring.")
+}
+
+// Each step of a score that the picture shows in yellow.
+fn yellow_count(studio: Studio) -> Int {
+  bench = studio.shop.bench
+  marks = bench.pieces.flat_map(piece => piece.shard.scores.flat_map(stretch => stretch.marks))
+  marks.count(mark => mark.bend.abs() > bench.sheet.glass.allows) + bench.sharp_joins().size
+}
+
+test "moonrise's first hint, traced to the nearest pixel on a phone, warns her if it's yellow" {
+  set_time_limit(5m)
+  var hinted = on_sheet((2, 0), 1), yellow = 0
+  cut = ask_for_hint(edit hinted)
+  (first, last) = (cut.places[0], cut.places[cut.places.size - 1])
+  beads = if first.y > last.y { cut.places } else { cut.places.reversed() }
+  pixel = 1 / Layout(vec2(390, 844)).bench.scale()
+  for k in 0..100 {
+    var studio = copy hinted
+    grid = vec2(F32(k % 10), F32(k / 10)) / 10
+    trace_through(
+      edit studio,
+      beads.map(at => ((at / pixel + grid).map(shading.round) - grid) * pixel),
+    )
+    if yellow_count(studio) == 0 { continue }
+    yellow += 1
+    expect advice_for(studio).headline == yellow_warning and is_told_to_tap(studio)
+    tap_until_parted(edit studio, [6], cut.thumb + direction(F32(k)) * F32(k % 7))
+    expect (k, is_spoiled(studio.shop)) == (k, false)
+  }
+
+  expect yellow >= 50
 }
 
 // ## Deep hollows
