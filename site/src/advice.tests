@@ -1,6 +1,7 @@
 import random
 import shading { Vec2, direction, vec2 }
 import ./picture/layout { Layout, Placement }
+import ./rules/shapes { arc }
 import ./shop/plan { Plan, hollow_panes }
 import ./shop/studio { break_along, break_at, slide_pattern_to, touch }
 import ./shop/workshop { shelved }
@@ -169,6 +170,56 @@ test "moonrise's first hint, traced to the nearest pixel on a phone, warns her i
   }
 
   expect yellow >= 50
+}
+
+// A `corner` is two straight strokes that join with a turn, and a loop makes the wheel lift.
+type Doodle = bent([[i8; 2]; 3]) | corner(x: i8, turn: i8) | loop_at(i8) | off_glass | far_press
+
+fn Doodle.draw(self, edit studio: Studio) {
+  match self {
+    :bent(places) => trace_through(edit studio, places.map(at => vec2(F32(at[0]), F32(at[1]))))
+    :corner(x, turn) => {
+      trace_through(edit studio, [vec2(F32(x), -90), vec2(F32(x), 0)])
+      trace_through(edit studio, [vec2(F32(x), 0), vec2(F32(x) + F32(turn % 24), 90)])
+    }
+    :loop_at(x) => trace_through(edit studio, arc(vec2(F32(x), 0), 20, 0, 360))
+    :off_glass => trace_through(edit studio, [vec2(-120, -90), vec2(120, -90)])
+    :far_press => trace_through(edit studio, [vec2(130, 100)])
+  }
+}
+
+test "a gentle hint warns her just when what she has drawn since is yellow, whatever she did last" (
+  earlier: Doodle,
+  doodles: [Doodle; 3],
+  is_hurried: Bool,
+) {
+  set_time_limit(5m)
+  var studio = Studio()
+  earlier.draw(edit studio)
+  studio.obey(:hint)
+  :offered(cut) = copy studio.hint else return
+  if studio.shop.bench.breaking is not none or cut.wants_taps() { return }
+  before = yellow_count(studio)
+  for doodle in doodles {
+    if not is_hurried { studio.step(0.05) }
+    doodle.draw(edit studio)
+
+    // A short stroke is a press.
+    if studio.shop.bench.breaking is not none { return }
+    is_yellow = yellow_count(studio) > before
+    expect (advice_for(studio).headline == yellow_warning) == is_yellow
+    expect is_told_to_tap(studio) == is_yellow and studio.hint == :offered(cut)
+  }
+}
+
+test "a tight hint's words are the same, however yellow her score" {
+  var studio = on_sheet((0, 1), 2)
+  while not ask_for_hint(edit studio).wants_taps() { follow_hint(edit studio, [6]) }
+  cut = ask_for_hint(edit studio)
+  score_along(edit studio, cut)
+  expect yellow_count(studio) > 0
+  expect advice_for(studio)
+    == say("Now break it.", "It's a tight curve, so give it only quick taps, in the ring.")
 }
 
 // ## Deep hollows
