@@ -15,7 +15,7 @@ A sheet of colored glass lies on a light box, over the pattern for one pane of a
 - **Choose** any pane by touching it, and any of nine kinds of glass. A pane that's cut again takes the new piece.
 - **Lay out the pattern** with Move pattern, or the key m. A drag slides it, a handle turns it, and the ruler's keys do both. Stripes show where it lacks glass.
 - **Cut from offcuts,** by touching one on the shelf.
-- **Hint** shows a cut that has been tried and held, and rings the place to press it. If it asks for quick taps, it holds for any of up to half a second. On a spoiled piece, it moves the pattern to a place where one piece on the bench covers it wholly, or says that it found none. It may miss a place with under 5 mm to spare.
+- **Hint** shows a cut that has been tried and held, and rings the place to press it. If it asks for quick taps, it holds for any of up to half a second. If it's a gentle line, but a score that she has drawn since is yellow anywhere, the page warns her and asks for the lightest taps instead, and the ring stays. On a spoiled piece, it moves the pattern to a place where one piece on the bench covers it wholly, or says that it found none. It may miss a place with under 5 mm to spare.
 - **Use only a keyboard,** if you like. Keys slide, turn and bend a ruler, score along it, and press at its middle. The help lists them.
 
 The teacher has already set two fifths of each window.

@@ -7,6 +7,8 @@ import ./shop/apprentice { Apprentice }
 import ./shop/studio { Fate, Studio }
 import ./shop/workshop { Workshop }
 
+const yellow_warning = "Where it's yellow, the score bends more than this glass allows."
+
 pub data Advice { headline: Text, tip: Text = "" }
 
 // An offcut on the shelf. Its area is to the nearest square centimeter.
@@ -96,6 +98,8 @@ fn advice_for(studio: Studio) -> Advice {
   }
 
   match studio.hint {
+    :offered(cut) if not cut.wants_taps() and studio.has_yellow_since_hint() =>
+      say(yellow_warning, "Give it only quick taps, as light as you can, in the ring.")
     :offered(cut) => {
       is_traced = studio.shop.news is :scored(_) and studio.shop.news_time > studio.hint_time
       say(
@@ -159,7 +163,7 @@ fn news_of(shop: Workshop) -> Advice {
     :offcut_laid => say("Here's your offcut.", verdict_on(shop))
     :scored(false) => say("Now press beside the score.", "Hold longer to press harder.")
     :scored(true) => say(
-      "Where it's yellow, the score bends more than this glass allows.",
+      yellow_warning,
       "Light taps may coax the crack around, and so may a near edge on the inside.",
     )
     :wheel_lifted => say("The wheel can't double back, so it lifted.", "Take one side at a time.")

@@ -114,8 +114,6 @@ test "the hints cut every pane with taps of any length up to half a second, anyw
 
 // ## Yellow under a hint
 
-const yellow_warning = "Where it's yellow, the score bends more than this glass allows."
-
 fn ask_for_hint(edit studio: Studio) -> Plan {
   studio.obey(:hint)
   :offered(cut) = copy studio.hint else panic("no hint")
@@ -133,8 +131,9 @@ test "under a gentle hint, a right angle gets a warning, and the beads get a fir
   cut = ask_for_hint(edit studio)
   var exact = copy studio
   trace_through(edit studio, [vec2(-40, -90), vec2(-40, 0), vec2(-120, 0)])
-  expect advice_for(studio).headline == yellow_warning and is_told_to_tap(studio)
-  expect studio.hint == :offered(cut)
+  expect advice_for(studio).headline
+    == "Where it's yellow, the score bends more than this glass allows."
+  expect is_told_to_tap(studio) and studio.hint == :offered(cut)
 
   score_along(edit exact, cut)
   expect advice_for(exact)

@@ -238,6 +238,24 @@ pub fn Bench.under(self, score: Score) -> List<Score> {
 
 pub fn Bench.sharp_joins(self) -> List<Edge> { @pieces.flat_map(piece => piece.shard.sharp_joins) }
 
+// How many scores each piece had at some time, and where their joins were yellow.
+pub type Scoring { counts: List<Int>, sharp_joins: List<Edge> }
+
+pub fn Bench.scoring(self) -> Scoring {
+  Scoring { counts: @pieces.map(piece => piece.shard.scores.size), sharp_joins: @sharp_joins() }
+}
+
+// Whether a score that has been drawn since then is yellow, in itself or where it joins another.
+// No glass may have been broken or laid in between.
+pub fn Bench.has_yellow_since(self, earlier: Scoring) -> Bool {
+  for place, piece in @pieces {
+    fresh = piece.shard.scores[earlier.counts[place]..]
+    if fresh.any(stretch => stretch.is_too_sharp_for(@sheet.glass)) { return true }
+  }
+
+  @sharp_joins().any(step => not earlier.sharp_joins.has(step))
+}
+
 pub fn Bench.has_glass_at(self, at: Vec2) -> Bool { @pieces.any(piece => piece.covers(at)) }
 
 fn Lying.covers(self, at: Vec2) -> Bool { @shard.outline.contains(Point.near(at - @offset)) }

@@ -10,6 +10,7 @@ import ../rules/pull { Pressure }
 import ../rules/score { Score }
 import ../rules/sheet { Part }
 import ./apprentice { Apprentice }
+import ./bench { Scoring }
 import ./laying { Laying }
 import ./plan { Plan }
 import ./ruler { Nudge, Ruler }
@@ -57,6 +58,7 @@ pub type Studio {
   pub readonly shows_ruler: Bool = false,
   pub readonly laying: Laying? = none,
   pub readonly asking: Question? = none,
+  before_hint: Scoring? = none,
 }
   claim @laying is none or @asking is none
   claim @shop.is_shelf_within_limit()
@@ -221,7 +223,7 @@ fn Studio.carry_out(edit self, command: Command) {
 }
 
 fn Studio.give_hint(edit self) {
-  @hint_time = @shop.time
+  (@hint_time, @before_hint) = (@shop.time, @shop.bench.scoring())
   if @shop.bench.fit.verdict() == :too_big {
     @hint = plan.best(@shop.bench).map(cut => Hint.offered(cut)) else :no_way
   } else if plan.room_for_pattern(@shop.bench) is some(pose) {
@@ -243,6 +245,11 @@ fn Studio.use_ruler(edit self, move: Move) {
 // Whether a drag has hold of the cutter or the pattern.
 pub fn Studio.is_dragging(self) -> Bool {
   @shop.hand.grip is not :hovering | :away or @laying?.is_held() == true
+}
+
+// Whether a cut is on offer, and a score that she has drawn since it appeared is yellow anywhere.
+pub fn Studio.has_yellow_since_hint(self) -> Bool {
+  @hint is :offered(_) and @before_hint is some(earlier) and @shop.bench.has_yellow_since(earlier)
 }
 
 pub fn Studio.can_hint(self) -> Bool { @shop.bench.can_move_pattern() }

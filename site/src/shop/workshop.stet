@@ -267,11 +267,9 @@ fn Workshop.act(edit self, gesture: Gesture) -> News {
     }
     :score(_, _) if @bench.breaking is not none => :must_finish_crack
     :score(line, has_lifted) => {
-      joins_before = @bench.sharp_joins()
+      earlier = @bench.scoring()
       if not @can_score() or not @bench.score(line) { return :missed_glass }
-      if has_lifted { return :wheel_lifted }
-      is_sharp = @bench.under(line).any(stretch => stretch.is_too_sharp_for(@bench.sheet.glass))
-      :scored(is_sharp or @bench.sharp_joins().any(step => not joins_before.has(step)))
+      if has_lifted { :wheel_lifted } else { :scored(@bench.has_yellow_since(earlier)) }
     }
   }
 }
