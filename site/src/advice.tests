@@ -221,6 +221,32 @@ test "a tight hint's words are the same, however yellow her score" {
     == say("Now break it.", "It's a tight curve, so give it only quick taps, in the ring.")
 }
 
+// ## Old scores
+
+// She presses until the glass parts, for as long as the page asks. Each press is one of the five
+// pressures that would do.
+fn press_at(edit studio: Studio, thumb: Vec2, choices: [u8]) {
+  taps = if is_told_to_tap(studio) { [0, 8, 16, 24, 33] } else { [42, 50, 58, 66, 90] }
+  tap_until_parted(edit studio, choices.map(choice => taps[choice % 5]), thumb)
+}
+
+test "after Take back, a hint holds anywhere in its ring, though her old score is beside the beads" {
+  set_time_limit(5m)
+  var hinted = on_sheet((0, 7), 1)
+  break_along(edit hinted, vec2(-120, 32), vec2(120, 32), vec2(0, 29))
+  expect is_spoiled(hinted.shop)
+  hinted.obey(:take_back)
+  cut = ask_for_hint(edit hinted)
+  score_along(edit hinted, cut)
+  expect hinted.shop.bench.pieces[0].shard.scores.size == 2
+  for k in 0..24 {
+    var studio = copy hinted
+    press_at(edit studio, cut.thumb + direction(F32(k * 15).to_radians()) * 6, [u8(k)])
+    expect (k, is_spoiled(studio.shop)) == (k, false)
+    expect advice_for(studio).headline == "A clean break."
+  }
+}
+
 // ## Deep hollows
 
 test "she's told when it's only a deep hollow's limit that spoils her piece" {
