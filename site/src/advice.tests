@@ -247,6 +247,59 @@ test "after Take back, a hint holds anywhere in its ring, though her old score i
   }
 }
 
+test "the hints cut a pane of the moonrise when they're traced from their other ends" {
+  var studio = on_sheet((2, 11), 2)
+  while studio.shop.bench.fit.verdict() != :fits {
+    cut = ask_for_hint(edit studio)
+    trace_through(edit studio, cut.places.reversed())
+    press_at(edit studio, cut.thumb, [4])
+    expect advice_for(studio).headline == "A clean break." and not is_spoiled(studio.shop)
+  }
+}
+
+// An earlier try at the same line. It lay up to 8 mm to one side, wobbled by up to 4 mm, and may
+// have covered only part of it.
+data Miss { aside: [i8; 2], wobble: u8, phase: u8, part: (u8, u8)? }
+
+fn Miss.places(self, line: [Vec2]) -> List<Vec2> {
+  (one, other) = @part else (0, 255)
+  (from, to) = (Int(min(one, other)) * line.size / 256, Int(max(one, other)) * line.size / 256)
+  aside = vec2(F32(@aside[0]), F32(@aside[1])) / 16
+  List.filled_by(to - from + 1, k => {
+    line[from + k] + aside + direction(F32(k) / 9 + F32(@phase)) * (F32(@wobble) / 64)
+  })
+}
+
+test "a hint that's traced from either end and pressed as told never spoils the piece, old scores and all" (
+  window: u8,
+  pane: u8,
+  cuts_made: u8,
+  misses: [Miss; 2],
+  is_backward: Bool,
+  angles: [u8; 3],
+  choices: [u8; 3],
+) {
+  set_time_limit(10m)
+  pane_count = Studio().shop.panels[window % 3].panes.size
+  var hinted = on_sheet((window % 3, Int(pane) % pane_count), 1)
+  for _ in 0..cuts_made % 3 { follow_hint(edit hinted, [6]) }
+  if hinted.shop.bench.fit.verdict() == :fits { return }
+  line = ask_for_hint(edit hinted).places
+  for places in misses.map(miss => miss.places(line)) {
+    // A shorter stroke would be a press.
+    if places.any(at => (at - places[0]).length() > 6) { trace_through(edit hinted, places) }
+  }
+
+  hinted.obey(:hint)
+  :offered(cut) = copy hinted.hint else return
+  trace_through(edit hinted, if is_backward { cut.places.reversed() } else { cut.places })
+  for i, angle in angles {
+    var studio = copy hinted
+    press_at(edit studio, cut.thumb + direction(F32(angle)) * (if i == 0 { 3 } else { 6 }), choices)
+    expect not is_spoiled(studio.shop)
+  }
+}
+
 // ## Deep hollows
 
 test "she's told when it's only a deep hollow's limit that spoils her piece" {
