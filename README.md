@@ -15,7 +15,7 @@ A sheet of colored glass lies on a light box, over the pattern for one pane of a
 - **Choose** any pane by touching it, and any of nine kinds of glass. A pane that's cut again takes the new piece.
 - **Lay out the pattern** with Move pattern, or the key m. A drag slides it, a handle turns it, and the ruler's keys do both. Stripes show where it lacks glass.
 - **Cut from offcuts,** by touching one on the shelf.
-- **Hint** shows a cut that has been tried and held, and rings the place to press it. If it asks for quick taps, it holds for any of up to half a second. If it's a gentle line, but a score that she has drawn since is yellow anywhere, the page warns her and asks for the lightest taps instead, and the ring stays. On a spoiled piece, it moves the pattern to a place where one piece on the bench covers it wholly, or says that it found none. It may miss a place with under 5 mm to spare.
+- **Hint** shows a cut that has been tried and held, and rings the place to press it, which may be beside the line if that keeps clear of old scores. If they're why it finds no cut, it says so. If it asks for quick taps, it holds for any of up to half a second. If it's a gentle line, but a score that she has drawn since is yellow anywhere, the page warns her and asks for the lightest taps instead, and the ring stays. On a spoiled piece, it moves the pattern to a place where one piece on the bench covers it wholly, or says that it found none. It may miss a place with under 5 mm to spare.
 - **Use only a keyboard,** if you like. Keys slide, turn and bend a ruler, score along it, and press at its middle. The help lists them.
 
 The teacher has already set two fifths of each window.
@@ -72,6 +72,13 @@ A turn at a join is a bend like any other, and turns yellow once the stroke is l
 - *Proved:* the verdict goes by those four limits. It's about the piece that she's cutting, as it is now, and her pane's pattern, where that lies. Clearing the bench puts that piece into that pane if it fits, and otherwise leaves the pane as it was. It changes no other pane.
 - *Only tested:* choosing which part of a break to keep, finding the deep hollows, and that the bench is cleared by itself once a piece fits. Each limit is tried on both sides, to a hundredth of a millimeter.
 
+**Tracing a hint exactly, and pressing as the page says, never spoils the piece.**
+
+That's from either end of the beads, anywhere in the ring, and with any old scores on the glass. A press still opens the nearest score, and Hint rubs none out. It offers a cut that breaks cleanly however it's pressed, or failing that, one that does no harm.
+- *Checked on every hint:* the line is traced both ways on a copy of the bench, and cracked from each place that a press in the ring could open, at the pressures that the page asks for.
+- *Only tested:* finding those places, that a mix of pressures does no worse than one, and that Hint does find a cut. Tests cut every pane of every window from its own glass, by doing just what the hints say, with taps of up to half a second anywhere in the ring. Others follow the hints on every pane with its pattern moved, and among old scores.
+- *Known limit:* a less exact hand can still lose a hint. Where that makes a gentle line yellow, only the lightest taps are likely to hold it: on Moonrise's first hint at a phone's scale, taps of 0.1 s spoiled none of 100 tracings, but taps of 0.3 s spoiled 43.
+
 **The same score and pressure on the same sheet always give the same break.** Where she presses is part of "the same pressure".
 - *Checked by the compiler:* nothing in the workshop can use a clock, random numbers or anything else from outside. That covers turning a drag into a score, choosing what a press opens, running the crack and dividing the piece. It gets only the visitor's commands, and how much time has passed.
 - *Only tested:* that the frame rate, and the time between cuts, make no difference. Steering uses floats, and no two browsers have been compared.
@@ -88,14 +95,12 @@ The button is disabled until a crack has been opened since the glass was laid on
 - *Proved:* no button or key takes glass that counts as half-cut off the bench, except New sheet and a yes. If she has just laid the pattern where the piece is spoiled or accepted, it no longer counts. While the question is open, the workshop stands still, and only a yes changes it.
 - *Only tested:* telling whether glass is half-cut. So are that she's asked at just those times, that the question says truly where the glass will go, that a yes makes her choice, and that the sheet's own swatch does nothing.
 
-**Nothing else that a visitor would notice is proved.** Tests cut every pane of every window from its own glass, by doing just what the hints say, with taps of up to half a second anywhere in the ring. Others follow the hints on every pane with its pattern moved. A less exact hand can still lose a tight hint, and after cuts of her own Hint may find no safe one. The ring keeps clear of old scores if it can, but where one runs beside the whole line, a press may open that instead. That's common after Take back.
-
-Other tests open the page, look in its picture for the glass, the score, the crack, the pattern, the window, the shelf and the heap, and read its words. They run the sounds but can't hear them, and they draw on a software GPU, so the frame rate on a real one hasn't been measured.
+**Nothing else that a visitor would notice is proved.** Tests open the page, look in its picture for the glass, the score, the crack, the pattern, the window, the shelf and the heap, and read its words. They run the sounds but can't hear them, and they draw on a software GPU, so the frame rate on a real one hasn't been measured.
 
 ## The code
 It's all in site/src, where session.stet runs the loop and app.stet is the page.
 - rules/ has the geometry and the crack. Each rule is a claim below its type, so start with Sheet, Crack, Trail and Score. pull.stet has what a crack weighs, join.stet makes one score of several strokes, side.stet finds the deep hollows, nesting.stet finds room for a pattern, and proofs/ring.stet shows why an outline has a true inside.
-- shop/ has the bench, the shelf, the windows and the apprentice. The claims on Bench tie those rules to the glass that's in view, and those on Workshop to the shelf and the windows. The apprentice plans a cut by trying it on a copy of the bench.
+- shop/ has the bench, the shelf, the windows and the apprentice. The claims on Bench tie those rules to the glass that's in view, and those on Workshop to the shelf and the windows. The apprentice plans a cut by trying it on a copy of the bench, and aim.stet places a hint's ring.
 - picture/ draws it. Start with scene.stet.
 
 The page uses Stet's look, icons, dialog, tooltips and shortcuts. It leaves out toasts, because advice has to stay in view until it's acted on, so it has a line of its own. The shelf is eight plain buttons that Tab reaches, like the swatches, so it leaves out list_keys, whose arrows are the ruler's.

@@ -111,6 +111,7 @@ fn advice_for(studio: Studio) -> Advice {
         },
       )
     }
+    :old_score => say("An old score is in the way.", "Move the pattern, or take a new sheet.")
     :no_way => say("The apprentice sees no safe cut here.", "Try a new sheet, or a kinder glass.")
     :no_room => say(
       "The apprentice found no place for the pattern on this glass.",

@@ -247,6 +247,53 @@ test "after Take back, a hint holds anywhere in its ring, though her old score i
   }
 }
 
+test "the hint that she followed too hard is offered again once that's taken back" {
+  var studio = on_sheet((0, 1), 2)
+  while not ask_for_hint(edit studio).wants_taps() { follow_hint(edit studio, [6]) }
+  cut = ask_for_hint(edit studio)
+  score_along(edit studio, cut)
+  tap_until_parted(edit studio, [90], cut.thumb)
+  studio.obey(:take_back)
+  expect ask_for_hint(edit studio).places == cut.places
+  follow_hint(edit studio, [30])
+}
+
+// Every score runs right across the pattern.
+fn score_star(edit studio: Studio, count: Int) {
+  for k in 0..count {
+    way = direction(F32(k * 180).to_radians() / F32(count)) * 140
+    trace_through(edit studio, [way * -1, way])
+  }
+}
+
+test "Hint says that an old score is in the way, and rubs none out" {
+  set_time_limit(5m)
+  var studio = Studio()
+  score_star(edit studio, 40)
+  before = copy studio.shop.bench
+  studio.obey(:hint)
+  expect advice_for(studio)
+    == say("An old score is in the way.", "Move the pattern, or take a new sheet.")
+  expect studio.shop.bench == before
+}
+
+test "Hint doesn't blame an old score where the glass itself allows no cut" {
+  set_time_limit(5m)
+  var studio = on_sheet((0, 15), 1)
+  studio.obey(:choose_glass(:opal))
+  studio.step(2)
+  loop {
+    studio.obey(:hint)
+    :offered(cut) = copy studio.hint else break
+    score_along(edit studio, cut)
+    press_at(edit studio, cut.thumb, [0])
+  }
+
+  score_star(edit studio, 4)
+  studio.obey(:hint)
+  expect advice_for(studio).headline == "The apprentice sees no safe cut here."
+}
+
 test "the hints cut a pane of the moonrise when they're traced from their other ends" {
   var studio = on_sheet((2, 11), 2)
   while studio.shop.bench.fit.verdict() != :fits {

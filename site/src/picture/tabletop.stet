@@ -5,6 +5,7 @@ import ../rules/fit
 import ../rules/pose { Pose }
 import ../rules/pull { hardest }
 import ../rules/rows
+import ../shop/aim
 import ../shop/bench { Bench }
 import ../shop/laying { Laying }
 import ../shop/plan { Plan }
@@ -118,7 +119,7 @@ fn add_hint(edit ink: Ink, cut: Plan, time: F64) {
     ink.dot(cut.places[i], Pen { color: bead.opaque(), width })
   }
 
-  add_ring(edit ink, cut.thumb, plan.ring_radius, bead.opaque())
+  add_ring(edit ink, cut.thumb, aim.ring_radius, bead.opaque())
 }
 
 // A last nub is easy to miss, so it's ringed once no more than this many millimeters stand proud.

@@ -117,7 +117,14 @@ pub fn Crack.open(outline: Outline, glass: Glass, seed: u32, stretch: Score, pre
 // A harder press carries the crack farther before it stalls.
 pub fn Crack.press(edit self, pressure: Pressure) uses nothing {
   @pressure = pressure
-  @steps_left = 14 + 16 * pressure
+  @steps_left = steps_for(pressure)
+}
+
+fn steps_for(pressure: Pressure) -> Int { 14 + 16 * pressure }
+
+// Whether even the lightest tap would have carried it this far.
+pub fn Crack.is_short(self) -> Bool {
+  max(@ahead.trail.steps.size, @behind.trail.steps.size) < steps_for(1)
 }
 
 pub fn Crack.progress(self) -> Progress {
@@ -152,6 +159,11 @@ pub fn Crack.path(self) -> List<Edge> {
 }
 
 pub fn Crack.course(self) -> Course { Course.all[max(Int(@ahead.course()), Int(@behind.course()))] }
+
+// Whether either end has taken a step across bare glass, even one that's forgiven.
+pub fn Crack.has_strayed(self) -> Bool {
+  @ahead.trail.steps.size > @ahead.trail.ridden or @behind.trail.steps.size > @behind.trail.ridden
+}
 
 // How near either end is to leaving the score, where 1 is the brink.
 pub fn Crack.strain(self) -> F32 { max(@ahead.pulls.strain(), @behind.pulls.strain()) }

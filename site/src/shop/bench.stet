@@ -294,6 +294,16 @@ fn Bench.crack_near(self, at: Vec2) -> Breaking? {
   Breaking { place, crack: try @pieces[place].shard.crack_at(number, mark) }
 }
 
+// The same glass as it would be with no scores on it, for trying things out.
+pub fn Bench.unscored(self) -> Bench {
+  pieces = @pieces.map(piece => Lying {
+    ..piece,
+    shard: Shard(piece.shard.outline, piece.shard.glass, piece.shard.seed, []),
+  })
+
+  Bench { ..self, pieces, breaking: none }
+}
+
 pub fn Bench.is_untouched(self) -> Bool {
   @sheet.pieces.size == 1 and @pieces.any(piece => piece.shard.scores.is_empty())
 }

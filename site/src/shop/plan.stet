@@ -2,21 +2,19 @@
 // each idea can be tried on a copy of the bench first.
 import shading { Vec2, direction, noise, vec2 }
 import ../rules/curve
-import ../rules/edge { Point, step_length }
+import ../rules/edge { Edge, Point, step_length }
 import ../rules/nesting
 import ../rules/outline { Outline, square_centimeter }
 import ../rules/pose { Pose }
-import ../rules/pull { Pressure }
-import ../rules/score
+import ../rules/pull { Pressure, hardest }
+import ../rules/score { Score }
 import ../rules/side { Side, sides_of }
+import ./aim
 import ./bench { Bench, Outcome }
 import ./hand
 
 // A quick tap lasts up to half a second, and the page may take some frames more to see it end.
 const hardest_tap = hand.pressure_after(0.6)
-
-// A hint may be pressed anywhere within this many millimeters of its `thumb`.
-pub const ring_radius: F32 = 6
 
 // A `hollow` is a deep inward curve in one go, and a `bite` goes only part of the way into it.
 pub type Kind = side | hollow | bite | nibble
@@ -35,38 +33,24 @@ pub fn ideas(bench: Bench) -> List<Idea> {
   sides.flat_map(side => if side.turn < -20 { bites(side) } else { slices(side) }) + nibbles(bench)
 }
 
-// The cut that a hint shows.
+// The cut that a hint shows. It breaks cleanly however she follows it, or failing that, does no
+// harm. She may trace it from either end, and the wheel leaves a slightly different score each way.
 pub fn best(bench: Bench) -> Plan? {
+  // Dividing glass is slow if it has many scores, so breaks are judged without them.
+  bare = bench.unscored()
+  var harmless: Plan? = none
   for idea in ideas(bench) {
     var plan = idea.plan(bench) else continue
-    plan.avoid_scores(bench)
-    if plan.is_safe(bench) { return plan }
+    if plan.try_out(bare) != :good { continue }
+    plan.thumb = aim.clear_place(bench, plan.places, plan.thumb) else plan.thumb
+    forward = plan.risk(bench, bare)
+    if forward == :harm { continue }
+    backward = Plan { ..plan, places: plan.places.reversed() }.risk(bench, bare)
+    if forward == :clean and backward == :clean { return plan }
+    if backward != :harm and harmless is none { harmless = plan }
   }
 
-  none
-}
-
-// An offcut may have old scores, and a press in the ring mustn't open one. So the ring slides along
-// the line to the nearest place that's clear of them, if there is one.
-fn Plan.avoid_scores(edit self, bench: Bench) {
-  scored = bench.pieces.flat_map(piece => {
-    piece.shard.scores.flat_map(stretch => stretch.marks.map(mark => mark.at.at() + piece.offset))
-  })
-
-  if is_clear_of(scored, @thumb) { return }
-  clear = @marks_on(bench).filter(place => is_clear_of(scored, place))
-  @thumb = clear.min_by(place => (place - @thumb).length()) else @thumb
-}
-
-// The stretch of its score that's to be pressed.
-fn Plan.marks_on(self, bench: Bench) -> List<Vec2> {
-  stretches =
-    bench.under(score.traced(@places)).map(stretch => stretch.marks.map(mark => mark.at.at()))
-  stretches.min_by(places => places.map(place => (place - @thumb).length()).min() else 0) else []
-}
-
-fn is_clear_of(scored: [Vec2], thumb: Vec2) -> Bool {
-  scored.all(place => (place - thumb).length() > 2 * ring_radius + step_length)
+  harmless
 }
 
 // A place on the light box where one piece would cover the pattern wholly.
@@ -82,22 +66,49 @@ pub fn room_for_pattern(bench: Bench) -> Pose? {
 
 pub fn Plan.wants_taps(self) -> Bool { @pressure <= hardest_tap }
 
-// No visitor can time a tap, so a cut that wants them is tried with each that she might give.
-fn Plan.is_safe(self, bench: Bench) -> Bool {
-  if not @wants_taps() { return @try_out(bench) == :good }
-  var tapped = copy self
-  for pressure in reverse 1..=hardest_tap {
-    tapped.pressure = pressure
-    if tapped.try_out(bench) != :good { return false }
+// The worst that a press in the ring could do. A `fumble` runs away or takes off too little.
+type Risk = clean | fumble | harm
+
+// No visitor can place her thumb or time a press exactly. So the piece is cracked from each mark
+// that a press in the ring might open, on an old score or the new, and as hard as she might press.
+fn Plan.risk(self, bench: Bench, bare: Bench) -> Risk {
+  var scored = copy bench, risk = Risk.clean
+  _ = scored.score(score.traced(@places))
+  piece = scored.pieces[0]
+  var paths = Set<List<Edge>>(), gentle_lines = List<(Int, Score)>()
+  for opening in aim.openings(piece, @thumb) {
+    opened = piece.shard.crack_at(opening.number, opening.mark) else continue
+    if gentle_lines.has((opening.number, opened.score)) { continue }
+    for pressure in reverse 1..=(if @wants_taps() { hardest_tap } else { hardest }) {
+      var crack = copy opened
+      crack.run_out(pressure)
+
+      // There's no trying every mix of presses that could steer a long runaway.
+      if crack.course() != :followed {
+        if not crack.is_short() { return :harm }
+        risk = :fumble
+      }
+
+      // Most of them take the same path, which is judged only once.
+      if paths.add(crack.path()) {
+        line = opened.score.moved_by(piece.offset)
+        prospect = prospect_of(bare, line, line.place(opened.mark), pressure)
+        if prospect == :harmful { return :harm }
+        if prospect != :good { risk = :fumble }
+      }
+
+      // A groove that has held all the way would hold a lighter press too. With no yellow in it, it
+      // would hold from any other mark.
+      if crack.has_strayed() { continue }
+      if not opened.score.is_too_sharp_for(bench.sheet.glass) {
+        gentle_lines.push((opening.number, opened.score))
+      }
+
+      break
+    }
   }
 
-  // It may also matter where in the ring the crack opens.
-  ringed =
-    @marks_on(bench).filter(place => (place - @thumb).length() <= ring_radius + step_length / 2)
-  [ringed.first(), ringed.last()].all(rim => {
-    (tapped.thumb, tapped.pressure) = (rim else @thumb, hardest_tap)
-    tapped.try_out(bench) == :good
-  })
+  risk
 }
 
 fn is_cut(side: Side, bench: Bench) -> Bool {
@@ -212,9 +223,13 @@ fn tremor(place: Vec2, seed: u32) -> Vec2 {
 pub type Prospect = good | strays | useless | harmful
 
 pub fn Plan.try_out(self, bench: Bench) -> Prospect {
+  prospect_of(bench, score.traced(@places), @thumb, @pressure)
+}
+
+fn prospect_of(bench: Bench, line: Score, thumb: Vec2, pressure: Pressure) -> Prospect {
   var trial = copy bench, outcome: Outcome? = :stalled
-  _ = trial.score(score.traced(@places))
-  while outcome == :stalled and trial.press(@thumb, @pressure) { outcome = trial.finish_crack() }
+  _ = trial.score(line)
+  while outcome == :stalled and trial.press(thumb, pressure) { outcome = trial.finish_crack() }
 
   (before, after) = (bench.fit, trial.fit)
   if after.verdict() == :spoiled or after.short() > max(before.short() + 0.5, 5) { return :harmful }

@@ -70,8 +70,10 @@ test "a tight hint holds wherever in its ring the crack opens, on a small pane n
     bench.move_pattern(Pose { degrees, middle: vec2(-97, -67) - low })
     while bench.fit.verdict() != :fits {
       cut = best(bench) else panic("no plan")
-      ringed =
-        cut.marks_on(bench).filter(place => cut.wants_taps() and (place - cut.thumb).length() < 6)
+      marks = bench.under(score.traced(cut.places)).flat_map(stretch => stretch.marks)
+      ringed = marks
+        .map(mark => mark.at.at())
+        .filter(place => cut.wants_taps() and (place - cut.thumb).length() < 6)
       for thumb in ringed {
         expect Plan { ..cut, thumb, pressure: 5 }.try_out(bench) == :good
       }

@@ -10,7 +10,7 @@ import ../rules/pull { Pressure }
 import ../rules/score { Score }
 import ../rules/sheet { Part }
 import ./apprentice { Apprentice }
-import ./bench { Scoring }
+import ./bench { Bench, Scoring }
 import ./laying { Laying }
 import ./plan { Plan }
 import ./ruler { Nudge, Ruler }
@@ -39,7 +39,7 @@ pub type Command =
 // What the keys do in place of a pointer. A press is at the ruler's middle.
 pub type Move = nudge(Nudge) | score | press(Pressure)
 
-pub type Hint = unasked | offered(Plan) | no_way | no_room
+pub type Hint = unasked | offered(Plan) | old_score | no_way | no_room
 
 // How many of the pieces on the bench would go on the shelf and on the heap, and how many offcuts
 // would be pushed off the shelf.
@@ -225,12 +225,17 @@ fn Studio.carry_out(edit self, command: Command) {
 fn Studio.give_hint(edit self) {
   (@hint_time, @before_hint) = (@shop.time, @shop.bench.scoring())
   if @shop.bench.fit.verdict() == :too_big {
-    @hint = plan.best(@shop.bench).map(cut => Hint.offered(cut)) else :no_way
+    @hint = hint_for(@shop.bench)
   } else if plan.room_for_pattern(@shop.bench) is some(pose) {
     @shop.move_pattern(pose)
   } else {
     @hint = :no_room
   }
+}
+
+fn hint_for(bench: Bench) -> Hint {
+  if plan.best(bench) is some(cut) { return :offered(cut) }
+  if plan.best(bench.unscored()) is none { :no_way } else { :old_score }
 }
 
 fn Studio.use_ruler(edit self, move: Move) {
