@@ -398,6 +398,35 @@ test "another pane or window asks first, by pointer or by key, but New sheet doe
   expect not is_asking(tab) and ledger(tab).starts_with("Sheet 2:")
 }
 
+// She has broken the first sheet at x = 84, on a touch screen of this size.
+fn half_cut_on_phone(width: Int, height: Int) -> BrowserTab {
+  tab = open_blank_tab()
+  tab.add_gpu()
+  tab.add_touch_screen()
+  tab.resize(width, height)
+  tab.set_frame_rate(20)
+  tab.visit("/")
+  tab.set_gpu_drawing(false)
+  wait(300ms)
+  for key in List.filled(42, "right") + ["s", "0"] { tab.press(key) }
+  expect becomes_true(6s, () => words(tab)[0] == "A clean break.")
+  tab
+}
+
+test "on a small phone on its side, the tap that raises the question doesn't answer it" {
+  set_time_limit(8m)
+  tab = half_cut_on_phone(667, 375)
+  tab.finger_down(css("canvas"), 505, 228)
+  wait(each(100ms, 1s))
+  tab.finger_up()
+  wait(400ms)
+  expect is_asking(tab) and offcuts(tab) == []
+
+  tab.tap("Put it away")
+  wait(400ms)
+  expect not is_asking(tab) and offcuts(tab) == ["284", "32"]
+}
+
 test "a hint rings the place to press" {
   set_time_limit(8m)
   thumb = plan.best(Workshop().bench)?.thumb else panic("no plan")
