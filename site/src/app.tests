@@ -427,6 +427,47 @@ test "on a small phone on its side, the tap that raises the question doesn't ans
   expect not is_asking(tab) and offcuts(tab) == ["284", "32"]
 }
 
+// Where her finger isn't on a pane, a key raises the question under it.
+test "no touch that began before the question answers it, at any size and on either button" {
+  set_time_limit(16m)
+  (width, height) = each((568, 320), (740, 360), (390, 844), (1024, 768))
+  tab = half_cut_on_phone(width, height)
+  tab.press("p")
+  wait(400ms)
+  answers = ["Keep cutting", "Put it away"].map(label => tab.bounding_box(label))
+  for box in answers {
+    for hold in [100ms, 600ms] {
+      tab.tap("Keep cutting")
+      wait(200ms)
+      expect not is_asking(tab)
+
+      tab.finger_down(css("canvas"), box.x + box.width / 2, box.y + box.height / 2)
+      tab.press("p")
+      wait(hold)
+      tab.finger_up()
+      wait(200ms)
+      expect is_asking(tab) and tab.is_focused("Keep cutting") and offcuts(tab) == []
+    }
+  }
+}
+
+test "nor does the key that raised the question, however long it's held" {
+  set_time_limit(8m)
+  tab = half_cut_on_phone(667, 375)
+  tab.focus("Next window")
+  tab.key_down("enter")
+  for _ in 0..3 {
+    wait(200ms)
+    expect is_asking(tab)
+    tab.key_repeat("enter")
+  }
+
+  tab.key_up("enter")
+  tab.press("enter")
+  wait(200ms)
+  expect not is_asking(tab) and offcuts(tab) == []
+}
+
 test "a hint rings the place to press" {
   set_time_limit(8m)
   thumb = plan.best(Workshop().bench)?.thumb else panic("no plan")
