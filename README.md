@@ -91,9 +91,9 @@ The button is disabled until a crack has been opened since the glass was laid on
 - *Proved:* taking back restores the bench, the shelf, the heap and every sheet's account exactly as they were just before the press that opened the latest crack. That holds whatever she has pressed, scored or laid out since. It works just once, and not after the piece fits or the bench is cleared. It changes no window, keeps the same sheet on the bench for the same pane, and loses no glass and uses none twice. With nothing to take back, it changes nothing. The apprentice never does it.
 - *Only tested:* that the same presses then give the same break. So are that the button and the key do take a break back, and that they end laying out, take the cutter, and drop the hint and the stroke.
 
-**While she has the cutter, half-cut glass leaves the bench only when she says so.** That's glass that has been broken since it was laid there, and whose piece is neither spoiled nor accepted. Choosing an offcut, or another glass, pane or window, asks first. The question says where the glass will go. New sheet never asks, and the swatch of the sheet on the bench does nothing. A stroke that the question interrupts is dropped. Once she presses Watch, nothing asks, and the apprentice may spoil her piece and take another sheet.
+**While she has the cutter, half-cut glass leaves the bench only when she says so.** That's glass that has been broken since it was laid there, and whose piece is neither spoiled nor accepted. Choosing an offcut, or another glass, pane or window, asks first. The question says where the glass will go. New sheet never asks, and the swatch of the sheet on the bench does nothing. A stroke that the question interrupts is dropped, and only a fresh touch or key answers it. Once she presses Watch, nothing asks, and the apprentice may spoil her piece and take another sheet.
 - *Proved:* no button or key takes glass that counts as half-cut off the bench, except New sheet and a yes. If she has just laid the pattern where the piece is spoiled or accepted, it no longer counts. While the question is open, the workshop stands still, and only a yes changes it.
-- *Only tested:* telling whether glass is half-cut. So are that she's asked at just those times, that the question says truly where the glass will go, that a yes makes her choice, and that the sheet's own swatch does nothing.
+- *Only tested:* telling whether glass is half-cut. So are that she's asked at just those times, that the question says truly where the glass will go, that a yes makes her choice, that a touch from before the question doesn't answer it, and that the sheet's own swatch does nothing.
 
 **Nothing else that a visitor would notice is proved.** Tests open the page, look in its picture for the glass, the score, the crack, the pattern, the window, the shelf and the heap, and read its words. They run the sounds but can't hear them, and they draw on a software GPU, so the frame rate on a real one hasn't been measured.
 

@@ -74,6 +74,8 @@ view Canvas() {
       @holder = none
       session.send(:command(:lift))
     }
+    // A lifted finger would click whatever has opened under it since, such as the question.
+    on.touchend={event.prevent_default()}
     on.pointercancel={
       if @holder != event.id { return }
       @holder = none
