@@ -531,20 +531,62 @@ fn press_key_until_parted(edit studio: Studio, pressure: Pressure) {
   }
 }
 
-test "a crack that ran away is taken back, and light taps hold it" {
+fn rounded_areas(studio: Studio) -> List<F64> { areas(studio).map(area => area.round()) }
+
+fn after_runaway() -> Studio {
   var studio = Studio()
   studio.obey(:choose_glass(:sky))
   pass(edit studio, 2)
   for _ in 0..18 { studio.obey(:by_ruler(:nudge(:bow(1)))) }
   studio.obey(:by_ruler(:score))
   press_key_until_parted(edit studio, 10)
-  expect studio.shop.news is :ended(:broke(:ran_away, _))
-  expect areas(studio).map(area => area.round()) == [156, 159]
+  expect studio.shop.news is :ended(:broke(:ran_away, _)) and rounded_areas(studio) == [156, 159]
+  studio
+}
+
+test "a crack that ran away is taken back with any presses too many, and light taps hold it" {
+  var studio = after_runaway()
+  extra = each(0, 1, 4)
+  for _ in 0..extra { press_key_until_parted(edit studio, 10) }
+  expect (studio.shop.bench.sheet.pieces.size > 2) == (extra > 0)
 
   studio.obey(:take_back)
+  expect areas(studio) == [315] and score_count(studio.shop) == 1
+  expect studio.shop.scraps.is_empty() and not studio.shop.can_take_back()
   press_key_until_parted(edit studio, 1)
   expect studio.shop.news == :ended(:broke(:followed, []))
-  expect areas(studio).map(area => area.round()) == [242, 73]
+  expect rounded_areas(studio) == [242, 73]
+}
+
+test "a score after a runaway begins another break" {
+  var studio = after_runaway()
+  break_along(edit studio, vec2(-130, 63), vec2(130, 63), vec2(-90, 60))
+  expect studio.shop.bench.sheet.pieces.size == 3
+  studio.obey(:take_back)
+  expect rounded_areas(studio) == [156, 159]
+}
+
+test "moving the pattern after a runaway begins another break, but just picking it up doesn't" {
+  var studio = after_runaway()
+  (x, piece_count) = each((F32(2), 2), (F32(0), 1))
+  slide_pattern_to(edit studio, x, 0)
+  studio.obey(:move_pattern)
+  press_key_until_parted(edit studio, 10)
+  expect studio.shop.bench.sheet.pieces.size == 3
+  studio.obey(:take_back)
+  expect areas(studio).size == piece_count
+}
+
+test "two clean breaks are two steps, though both were scored first" {
+  var studio = Studio()
+  for x in [F32(84), -84] {
+    obey_all(edit studio, [:put_down(vec2(x, -90)), :move(vec2(x, 90)), :lift])
+  }
+
+  for x in [F32(80), -80] { press_until_parted(edit studio, vec2(x, 0)) }
+  expect areas(studio).size == 3
+  studio.obey(:take_back)
+  expect areas(studio) == [283.5, 31.5]
 }
 
 test "it goes back one step only" {
