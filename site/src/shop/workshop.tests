@@ -661,3 +661,57 @@ test "once a break is taken back, any presses give the break that they'd have gi
     expect shop.bench == untried.bench
   }
 }
+
+// A press is on one of the marks that are on the bench, so that most presses open something.
+type Act =
+  | score(Cut)
+  | press(mark: u8, Pressure)
+  | press_hard(mark: u8)
+  | move_pattern(is_aside: Bool)
+  | take_back
+
+fn press_on_mark(edit shop: Workshop, number: u8, pressure: Pressure) {
+  marks = shop.bench.pieces.flat_map(piece => {
+    piece.shard.scores.flat_map(stretch => stretch.marks.map(mark => mark.at.at() + piece.offset))
+  })
+
+  shop.perform(:press(marks.get(Int(number) * marks.size / 256) else Vec2.zero(), pressure))
+}
+
+fn scores_on(shop: Workshop) -> Int { shop.bench.pieces.sum(piece => piece.shard.scores.size) }
+
+// The model keeps a whole copy of the workshop, from just before the press that began the break.
+test "Take back goes back one crack, or to before a runaway that only presses have followed" (
+  first: [Cut; 2],
+  acts: [Act; 7],
+) {
+  set_time_limit(10m)
+  var shop = Workshop(), way_back: Workshop? = none, is_same_break = false
+  for act in first.map(cut => Act.score(cut)) + acts + [Act.take_back] {
+    before = copy shop
+    match act {
+      :score(cut) => cut.score(edit shop)
+      :press(mark, pressure) => press_on_mark(edit shop, mark, pressure)
+      :press_hard(mark) => press_on_mark(edit shop, mark, 10)
+      :move_pattern(is_aside) =>
+        shop.move_pattern(Pose { middle: vec2(if is_aside { 9 } else { 0 }, 0) })
+      :take_back => {
+        expect shop.can_take_back() == (way_back is not none)
+        shop.take_back()
+        expect glass_of(shop) == glass_of(way_back.take() else before)
+        is_same_break = false
+      }
+    }
+
+    if scores_on(shop) > scores_on(before) or shop.bench.pose != before.bench.pose {
+      is_same_break = false
+    }
+
+    has_opened = before.bench.breaking is none and shop.bench.breaking is not none
+    if has_opened and not is_same_break { way_back = before }
+    if not shop.bench.is_cracking() { continue }
+    while shop.bench.is_cracking() { shop.step(0.25) }
+    if shop.news is :ended(:broke(:ran_away, _)) { is_same_break = true }
+    if shop.bench.fit.verdict() == :fits { return }
+  }
+}
