@@ -10,7 +10,7 @@ A sheet of colored glass lies on a light box, over the pattern for one pane of a
 - **Watch.** An apprentice cuts until you touch the bench. She tries her first deep inward curve in one go, spoils the sheet, and then takes it in bites. Left alone, she finishes all three windows. She cuts to the pattern where it lies, and takes only whole sheets.
 - **Score** by dragging, from edge to edge, in one stroke or several. The score is yellow where it bends more than the glass allows. The wheel lifts rather than double back.
 - **Press** by holding beside a score and letting go. A hard press runs far. A light tap takes bends better, but the crack stalls and needs another. Offcuts can be scored and broken too.
-- **Take a break back** with Take back, or the key z, and press the same score again, to see whether lighter taps would have held it. It goes back one step only. On a phone, the button is a curved arrow.
+- **Take a break back** with Take back, or the key z, and press the same score again, to see whether lighter taps would have held it. It goes back one step only, but a runaway and any presses too many after it are one step. On a phone, the button is a curved arrow.
 - **Take bites.** An edge close on the inside of a bend helps the crack to turn, so a hollow that runs away in one go comes out as thin crescents.
 - **Choose** any pane by touching it, and any of nine kinds of glass. A pane that's cut again takes the new piece.
 - **Lay out the pattern** with Move pattern, or the key m. A drag slides it, a handle turns it, and the ruler's keys do both. Stripes show where it lacks glass.
@@ -85,11 +85,11 @@ That's from either end of the beads, anywhere in the ring, and with any old scor
 
 **Once a break is taken back, any presses give just the break that they'd have given the first time. Taking back never changes a window.**
 
-Take back undoes the latest crack on the bench, hers or the apprentice's, whether it's running, stalled or finished, and however many presses drove it. The bench is as it was just before the first of those presses: its pieces and where they lay, their scores, the pattern, the piece that she was cutting and its verdict. Whatever the break swept onto the shelf or the heap comes back, and an offcut that it pushed off the shelf is in its slot again. Scores drawn since are gone, and so are a hint and any stroke or press that she's in the middle of. Taking back a sheet's only break leaves it unbroken, so it isn't half-cut.
+Take back undoes the latest crack on the bench, hers or the apprentice's, whether it's running, stalled or finished, and however many presses drove it. Once a crack has run away and parted the glass, any further cracks count as part of that break, until she makes a score, moves the pattern or takes it back, and they're all undone together. Setting the pattern down where it was doesn't move it. The bench is as it was just before the break's first press: its pieces and where they lay, their scores, the pattern, the piece that she was cutting and its verdict. Whatever the break swept onto the shelf or the heap comes back, and an offcut that it pushed off the shelf is in its slot again. Scores drawn since are gone, and so are a hint and any stroke or press that she's in the middle of. Taking back a sheet's only break leaves it unbroken, so it isn't half-cut.
 
-The button is disabled until a crack has been opened since the glass was laid on the bench, or since she last took one back, and also once the piece fits. A crack that came from the shelf with its offcut was opened before that, so it can't be taken back. While the button is disabled, z does nothing at all: it doesn't end laying out, or take the cutter. Otherwise it does both first, and if laying out ends where the piece fits, that's accepted and nothing is taken back. The apprentice never takes one back.
-- *Proved:* taking back restores the bench, the shelf, the heap and every sheet's account exactly as they were just before the press that opened the latest crack. That holds whatever she has pressed, scored or laid out since. It works just once, and not after the piece fits or the bench is cleared. It changes no window, keeps the same sheet on the bench for the same pane, and loses no glass and uses none twice. With nothing to take back, it changes nothing. The apprentice never does it.
-- *Only tested:* that the same presses then give the same break. So are that the button and the key do take a break back, and that they end laying out, take the cutter, and drop the hint and the stroke.
+The button is disabled until a crack has been opened since the glass was laid on the bench, or since she last took one back, and also once the piece fits. A crack that came from the shelf with its offcut was opened before that, so it can't be taken back, though any further cracks after it can. While the button is disabled, z does nothing at all: it doesn't end laying out, or take the cutter. Otherwise it does both first, and if laying out ends where the piece fits, that's accepted and nothing is taken back. The apprentice never takes one back.
+- *Proved:* taking back restores the bench, the shelf, the heap and every sheet's account exactly as they were just before the press that began the latest break. That holds whatever she has pressed, scored or laid out since. Once a runaway has been noticed, no number of presses and no wait begins another break, and at other times each new crack does. It works just once, and not after the piece fits or the bench is cleared. It changes no window, keeps the same sheet on the bench for the same pane, and loses no glass and uses none twice. With nothing to take back, it changes nothing. The apprentice never does it.
+- *Only tested:* that the same presses then give the same break. So are noticing a runaway, that a score or a move of the pattern ends it, that the button and the key do take a break back, and that they end laying out, take the cutter, and drop the hint and the stroke.
 
 **While she has the cutter, half-cut glass leaves the bench only when she says so.** That's glass that has been broken since it was laid there, and whose piece is neither spoiled nor accepted. Choosing an offcut, or another glass, pane or window, asks first. The question says where the glass will go. New sheet never asks, and the swatch of the sheet on the bench does nothing. A stroke that the question interrupts is dropped, and only a fresh touch or key answers it. Once she presses Watch, nothing asks, and the apprentice may spoil her piece and take another sheet.
 - *Proved:* no button or key takes glass that counts as half-cut off the bench, except New sheet and a yes. If she has just laid the pattern where the piece is spoiled or accepted, it no longer counts. While the question is open, the workshop stands still, and only a yes changes it.

@@ -531,6 +531,7 @@ test "the help opens and closes" {
     "Move the pattern, or finish moving it",
     "The shelf holds eight",
     "undoes the latest crack",
+    "any that you opened after it are undone along with it",
     "Take the last break back",
   ] {
     expect tab.has_text(css("dialog"), topic)

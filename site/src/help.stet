@@ -75,7 +75,7 @@ pub view Help(on.close) {
       </li>
       <li>
         <b>"Try again. "</b>
-        "Take back, which is the curved arrow on a phone, undoes the latest crack, whether it's running, stalled or finished. The glass and the pattern are as they were before you pressed, with that score still there, so you can see whether lighter taps would hold it. Scores drawn since are gone. It goes back one step only, and not once the piece fits or other glass is on the bench."
+        "Take back, which is the curved arrow on a phone, undoes the latest crack, whether it's running, stalled or finished. If a crack ran away, any that you opened after it are undone along with it, unless you scored or moved the pattern in between. The glass and the pattern are as they were before you pressed, with that score still there, so you can see whether lighter taps would hold it. Scores drawn since are gone. It goes back one step only, and not once the piece fits or other glass is on the bench."
       </li>
       <li>
         <b>"Take bites. "</b>

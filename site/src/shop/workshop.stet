@@ -68,7 +68,8 @@ data Snapshot {
 // `pane` is the one that's being cut. `crack_phase` is how far the crack is into its latest step,
 // from 0 to 1. `lamp` is how bright the light box is, which is switched off when it's bare.
 // The `shelf` is in the order that its offcuts came. If the glass on the bench is one of them, it
-// came `from_slot`. Taking back returns to `before_crack`. Times are in seconds.
+// came `from_slot`. Taking back returns to `before_crack`. After a crack has run away and parted
+// the glass, she `is_in_runaway` until she scores or moves the pattern. Times are in seconds.
 pub type Workshop {
   pub readonly panels: List<Panel>,
   pub readonly window: Int = 0,
@@ -88,6 +89,7 @@ pub type Workshop {
   fit_time: F64? = none,
   sheets: Sheets = Map(),
   before_crack: Snapshot? = none,
+  is_in_runaway: Bool = false,
 }
   // A piece is compared with the pattern of the very pane that it would go into.
   claim @bench.pieces.is_empty() or @bench.template == @panels[@window].panes[@pane].template
@@ -248,11 +250,16 @@ pub fn Workshop.perform(edit self, gesture: Gesture) {
   claim identical(@bench.sheet, old @bench.sheet)
 
   // She'd go back to just before the press that opened the latest crack, whatever came after it.
-  claim if old @bench.breaking is none and @bench.breaking is not none {
+  // But no number of presses puts a runaway out of reach.
+  spec is_same_break = old @is_in_runaway and old @before_crack is not none
+  claim if old @bench.breaking is none and @bench.breaking is not none and not is_same_break {
     @before_crack is some(before) and (old self).is_as_in(before)
   } else {
     identical(@before_crack, old @before_crack)
   }
+
+  claim if gesture is :press(_, _) { @is_in_runaway == old @is_in_runaway }
+  claim old @is_in_runaway or not @is_in_runaway
 
   if not @has_work() or (gesture is :press(_, _) and @bench.is_cracking()) { return }
   @report(@act(gesture))
@@ -269,6 +276,7 @@ fn Workshop.act(edit self, gesture: Gesture) -> News {
     :score(line, has_lifted) => {
       earlier = @bench.scoring()
       if not @can_score() or not @bench.score(line) { return :missed_glass }
+      @is_in_runaway = false
       if has_lifted { :wheel_lifted } else { :scored(@bench.has_yellow_since(earlier)) }
     }
   }
@@ -278,9 +286,11 @@ fn Workshop.report(edit self, news: News) { (@news, @news_time) = (news, @time) 
 
 // ## Taking back
 
-// Only the press that opens a crack is remembered, so those that drive it on are taken back too.
+// Only the press that begins a break is remembered. So those that drive its crack on are taken back
+// too, and so are any that she goes on giving after a runaway.
 fn Workshop.press(edit self, at: Vec2, pressure: Pressure) -> Bool {
-  if @bench.breaking is not none { return @bench.press(at, pressure) }
+  is_same_break = @bench.breaking is not none or (@is_in_runaway and @before_crack is not none)
+  if is_same_break { return @bench.press(at, pressure) }
   before = @snapshot()
   has_opened = @bench.press(at, pressure)
   if has_opened { @before_crack = before }
@@ -319,7 +329,7 @@ pub fn Workshop.take_back(edit self) {
 
   // It goes back exactly, and only once, unless the piece fits.
   claim if old @before_crack is some(before) and old @bench.fit.verdict() != :fits {
-    @is_as_in(before) and @before_crack is none
+    @is_as_in(before) and @before_crack is none and not @is_in_runaway
   } else {
     identical(self, old self)
   }
@@ -327,6 +337,7 @@ pub fn Workshop.take_back(edit self) {
   if not @can_take_back() { return }
   Snapshot { bench, shelf, scraps, sheets, crack_phase } = @before_crack.take() else return
   (@bench, @shelf, @scraps, @sheets, @crack_phase) = (bench, shelf, scraps, sheets, crack_phase)
+  @is_in_runaway = false
   @take_hand_away()
   @report(:taken_back)
 }
@@ -339,6 +350,7 @@ pub fn Workshop.move_pattern(edit self, pose: Pose) {
   claim identical(@before_crack, old @before_crack)
 
   if not @bench.can_move_pattern() { return }
+  if pose != @bench.pose { @is_in_runaway = false }
   @bench.move_pattern(pose)
   @report(:pattern_moved)
   @admire_if_it_fits()
@@ -427,7 +439,7 @@ fn Workshop.clear_bench(edit self) {
 // A piece that fits goes into the window, in place of any that was there, and the rest goes on the
 // shelf or the heap. A sheet that hasn't been touched goes back on the rack instead.
 fn Workshop.sweep_bench(edit self) {
-  claim @bench.pieces.is_empty() and @before_crack is none
+  claim @bench.pieces.is_empty() and @before_crack is none and not @is_in_runaway
   claim if old (not @bench.pieces.is_empty() and @bench.fit.verdict() == :fits) {
     identical(@panels[@window].glazed[@pane]?.shard, some(old @bench.pieces[0].shard))
       and identical(
@@ -446,7 +458,7 @@ fn Workshop.sweep_bench(edit self) {
     }
   }
 
-  (@fit_time, @before_crack) = (none, none)
+  (@fit_time, @before_crack, @is_in_runaway) = (none, none, false)
   if @is_bench_bare() { return }
   if @bench.fit.verdict() == :fits {
     @empty_pane()
@@ -517,7 +529,7 @@ fn Workshop.collect_swept(edit self) {
   }
 }
 
-// The shelf has at most eight, and still would if the latest crack were taken back.
+// The shelf has at most eight, and still would if the latest break were taken back.
 pub spec fn Workshop.is_shelf_within_limit(self) -> Bool {
   @shelf.size <= 8 and if @before_crack is some(before) { before.shelf.size <= 8 }
 }
@@ -553,6 +565,7 @@ pub fn Workshop.step(edit self, seconds: F32) {
   // However a crack runs and ends, the way back is the same, until a piece is accepted.
   claim identical(@before_crack, old @before_crack)
     or (@before_crack is none and @news is :glazed(_))
+  claim if old @is_in_runaway { @is_in_runaway or @news is :glazed(_) }
 
   @time += seconds
   @lamp = shading.saturate(@lamp + (if @is_bench_bare() { -seconds / 3 } else { seconds * 2 }))
@@ -570,6 +583,7 @@ pub fn Workshop.step(edit self, seconds: F32) {
 // The crack slows down where it's close to leaving the score, so that there's time to watch.
 fn Workshop.run_crack(edit self, seconds: F32) {
   claim if old @shelf.size <= 8 { @shelf.size <= 8 }
+  claim if old @is_in_runaway { @is_in_runaway }
 
   strain = @bench.breaking?.crack.strain() else return
   pace = 1 - 0.65 * shading.smoothstep(0.6, 1, strain)
@@ -585,6 +599,7 @@ fn Workshop.run_crack(edit self, seconds: F32) {
 fn Workshop.finish_crack(edit self, outcome: Outcome) {
   proved require @bench.sheet.seed <= @sheets_taken
 
+  if outcome is :broke(:ran_away, _) { @is_in_runaway = true }
   @report(:ended(outcome))
   @collect_swept()
   @make_room()

@@ -620,6 +620,25 @@ test "nothing is taken back once other glass is laid, not even a crack that came
   expect break_and_take_back(edit shop, 45).bench.sheet.pieces.size == 3
 }
 
+test "after a runaway that came with an offcut, she goes back as far as the end of that" {
+  var shop = scored(:ruby, [
+    [vec2(-120, 0), vec2(0, 0), vec2(30, 90)],
+    upright(-80, -90, 90),
+    upright(80, -90, 90),
+  ])
+  press(edit shop, vec2(-50, 3), 0)
+  shop.take_sheet(:ruby)
+  shop.take_offcut(shop.shelf[0].part())
+  run_for(edit shop, 4)
+  _ = part(edit shop, vec2(-50, 3))
+  expect shop.news is :ended(:broke(:ran_away, _)) and not shop.can_take_back()
+
+  for x in [F32(-80), 80] { _ = part(edit shop, vec2(x, -40)) }
+  expect shop.bench.sheet.pieces.size == 4
+  shop.take_back()
+  expect shop.bench.sheet.pieces.size == 2
+}
+
 // A short drag would be a tap, but this never is.
 fn Cut.score(self, edit shop: Workshop) { shop.perform(:score(traced(@places()), false)) }
 
@@ -643,9 +662,13 @@ test "once a break is taken back, any presses give the break that they'd have gi
   set_time_limit(5m)
   var shop = scored(glass, [])
   earlier.score(edit shop)
+  unbroken = copy shop
   _ = part(edit shop, earlier.places()[1])
+  has_run_away = shop.news is :ended(:broke(:ran_away, _))
   cut.score(edit shop)
-  var untried = copy shop
+
+  // With no new score, the next crack is part of the earlier runaway.
+  var untried = if has_run_away and shop.news == :missed_glass { copy unbroken } else { copy shop }
   thumb = cut.places()[1]
   first[0].give(edit shop, thumb)
   if shop.news == :missed_score { return }
