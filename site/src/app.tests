@@ -846,3 +846,30 @@ test "on a phone, Take back brings a sliver back from the heap, and the keys sti
   wait(400ms)
   expect ledger(tab).starts_with("Sheet 2:")
 }
+
+// ## Hints among other scores
+
+test "under a gentle hint, a yellow score gets a warning, and the ring stays" {
+  set_time_limit(8m)
+  thumb = plan.best(Workshop().bench)?.thumb else panic("no plan")
+  tab = open_workshop()
+  click_and_wait(tab, "Hint")
+  score(tab, [(-40, -90), (-40, 0), (-120, 0)])
+  look(tab)
+  expect words(tab) == [
+    "Where it's yellow, the score bends more than this glass allows.",
+    "Give it only quick taps, as light as you can, in the ring.",
+  ]
+  expect shows_near(tab, F64(thumb.x) + 6, F64(thumb.y), seen => seen.g > 230)
+}
+
+test "on a sheet that's scored all over, Hint says that an old score is in the way" {
+  set_time_limit(8m)
+  tab = open_workshop()
+  for _ in 0..45 {
+    for key in ["s", "e", "e"] { tab.press(key) }
+  }
+
+  click_and_wait(tab, "Hint")
+  expect words(tab) == ["An old score is in the way.", "Move the pattern, or take a new sheet."]
+}
