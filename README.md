@@ -20,7 +20,21 @@ A sheet of colored glass lies on a light box, over the pattern for one pane of a
 
 The teacher has already set two fifths of each window.
 
-**A limit:** nothing is saved, so a reload loses every pane that you've cut.
+## Known limits
+REVIEWS.md has the inputs for most of these.
+- Nothing is saved, so a reload loses every window and the shelf.
+- With three strokes, one of which overshoots a join, it can matter which is pressed, and the crack may leave the score at the join.
+- A curve that's safe in one stroke may turn yellow and run away in two, if it's within 2 degrees a centimeter of its glass's limit. For a row of strokes of under 15 mm each, that's 3 degrees.
+- A thumb that slips by 8 pixels on a phone scratches the glass, and the next press opens the scratch.
+- Any press drives a stalled crack on, even one across a gap or on the wall.
+- An offcut that already fits the pattern is accepted even with a stalled crack in it, while the page asks her to finish that crack.
+- Pressing z while she lays out, with the pattern where the piece fits, puts that piece in the window and takes nothing back.
+- Watch can cost her a half-cut piece, with no question, since the apprentice may spoil it and take another sheet.
+- Watch can scrap a pane that she has finished, if that's the one that's chosen.
+- Hint may tell her to try a new sheet when one step of the pattern would get the piece accepted.
+- A hand that isn't exact can still lose a hint. If it has made a gentle line yellow, only the lightest taps are likely to hold that. On Moonrise's first hint at a phone's scale, taps of 0.1 s spoiled none of 100 tracings, and taps of 0.3 s spoiled 43.
+- On a phone that's 320 pixels wide, Help is off the screen, and the last swatch and some advice are cut off.
+- On a phone on its side, advice is printed over the light box, and some can't be read.
 
 ## The rules that it keeps
 Outlines and cracks are kept in whole hundredths of a millimeter, so areas and crossings are exact. Below, "she" is the visitor.
@@ -42,7 +56,6 @@ A piece of 30 cm² or more that leaves the bench, other than for the window, goe
 Touching an offcut takes it off the shelf, then clears the bench, and lays it there alone, where it was in its sheet, for the current pane. It keeps its sheet's number, and breaks just as if it had never left, so a crack that was open in it still is. With the window full and the bench bare, she's told to choose a pane first. The account is of the whole sheet that the bench's glass came from, and counts its pieces in every window.
 - *Proved:* a sheet's account has each of its pieces in just one place. What it counts on the shelf or in a window is just what's really there from that sheet, each piece once and in that very shape. The bench has glass from only one sheet. The shelf never has more than eight offcuts, or any under 30 cm². She gets the offcut that she takes.
 - *Only tested:* that a piece of 30 cm² or more does reach the shelf, and that each scrap reaches the heap. So is that an offcut keeps its scores and its crack on the way to the shelf and back, and breaks as if it had never left. Picking the smallest offcut is proved, but that it's the one which then leaves is only tested.
-- *Known to fail:* an offcut that already fits the pattern is accepted even with a stalled crack in it, and the crack is lost (see REVIEWS.md).
 
 **Moving the pattern changes no glass and no score, and a piece in a window is exactly the piece that was accepted.**
 
@@ -57,12 +70,11 @@ The pattern starts in the middle, unturned, whenever glass is laid on the bench.
 
 **A crack leaves a score, however many strokes drew it, only where it bends more than that glass allows, or truly ends.**
 
-Where a score ends on the glass, and another on the same piece begins or passes within 2 mm of that end and runs onward within 15 degrees of its heading, they count as one. What the strokes' own curves account for isn't counted in those 15 degrees. It doesn't matter which was drawn first, in which direction, or which is pressed. If several would do, the one that turns least is taken, and then the older. Scores that only cross stay separate, and nothing joins across a gap.
+Where a score ends on the glass, and another on the same piece begins or passes within 2 mm of that end and runs onward within 15 degrees of its heading, they count as one. What the strokes' own curves account for isn't counted in those 15 degrees. It doesn't matter which was drawn first, in which direction, or which is pressed, apart from the known limit for three strokes. If several would do, the one that turns least is taken, and then the older. Scores that only cross stay separate, and nothing joins across a gap.
 
 A turn at a join is a bend like any other, and turns yellow once the stroke is lifted, if it's too sharp. On a curve, the join is rounded off as the wheel would have rounded it in one stroke. A smooth curve may still turn yellow at a join if it's within 2 degrees a centimeter of its glass's limit. A step sideways is forgiven: the crack eases over it in the 36 mm on each side, which adds under a degree a centimeter. Steps that add up to a curve are a bend, or they'd be a way around taking bites. A stroke that overshoots a join and ends astray is left at the join, if the other leads farther.
 - *Proved:* a crack follows its line point for point, until that bends more than the glass allows, ends, or meets an edge. The line is the score that was opened, with any strokes that were found to carry on from it. Of several such, the one that turns least is taken, and then the older. Moving a score or cutting it short never changes its bends, and it's cut short only at the edge of its piece.
 - *Only tested:* finding the strokes that carry on, and making one line of them. So are that the wheel follows the hand, how near an edge a score fades out, that a score isn't lost when it's made or its piece breaks, and that a press opens the nearest one.
-- *Known limit:* a curve that's drawn as a row of strokes of under 15 mm each may turn yellow within 3 degrees a centimeter of the limit.
 
 **Wherever the pattern lies, a deep hollow in a pane's own glass takes several bites.** No piece is accepted unless at least two breaks took glass from inside it, whatever the scores, the presses and the order of the cuts. Breaks from before the pattern was laid there count. A deep hollow turns inward by over 100 degrees, and more sharply than any glass allows. The Tulip has one in each violet pane, and Moonrise has one in the hill, around its lit doorway. Every other hollow of over 70 degrees holds as it's drawn. A kinder glass may hold a deep one in one go.
 - *Proved:* more than about 20 mm from any edge, a crack never follows a bend that's over one and a half times what its glass allows, however lightly it's pressed. A hollow's mouth may be nearer an edge than that.
@@ -77,7 +89,6 @@ A turn at a join is a bend like any other, and turns yellow once the stroke is l
 That's from either end of the beads, anywhere in the ring, and with any old scores on the glass. A press still opens the nearest score, and Hint rubs none out. It offers a cut that breaks cleanly however it's pressed, or failing that, one that does no harm.
 - *Checked on every hint:* the line is traced both ways on a copy of the bench, and cracked from each place that a press in the ring could open, at the pressures that the page asks for.
 - *Only tested:* finding those places, that a mix of pressures does no worse than one, and that Hint does find a cut. Tests cut every pane of every window from its own glass, by doing just what the hints say, with taps of up to half a second anywhere in the ring. Others follow the hints on every pane with its pattern moved, and among old scores.
-- *Known limit:* a less exact hand can still lose a hint. Where that makes a gentle line yellow, only the lightest taps are likely to hold it: on Moonrise's first hint at a phone's scale, taps of 0.1 s spoiled none of 100 tracings, but taps of 0.3 s spoiled 43.
 
 **The same score and pressure on the same sheet always give the same break.** Where she presses is part of "the same pressure".
 - *Checked by the compiler:* nothing in the workshop can use a clock, random numbers or anything else from outside. That covers turning a drag into a score, choosing what a press opens, running the crack and dividing the piece. It gets only the visitor's commands, and how much time has passed.
