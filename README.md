@@ -87,7 +87,7 @@ A turn at a join is a bend like any other, and turns yellow once the stroke is l
 **Tracing a hint exactly, and pressing as the page says, never spoils the piece.**
 
 That's from either end of the beads, anywhere in the ring, and with any old scores on the glass. A press still opens the nearest score, and Hint rubs none out. It offers a cut that breaks cleanly however it's pressed, or failing that, one that does no harm.
-- *Checked on every hint:* the line is traced both ways on a copy of the bench, and cracked from each place that a press in the ring could open, at the pressures that the page asks for.
+- *Checked on every hint:* the line is traced both ways on a copy of the bench, and her piece is cracked from each place that a press in the ring could open, at the pressures that the page asks for.
 - *Only tested:* finding those places, that a mix of pressures does no worse than one, and that Hint does find a cut. Tests cut every pane of every window from its own glass, by doing just what the hints say, with taps of up to half a second anywhere in the ring. Others follow the hints on every pane with its pattern moved, and among old scores.
 
 **The same score and pressure on the same sheet always give the same break.** Where she presses is part of "the same pressure".
