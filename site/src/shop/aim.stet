@@ -14,6 +14,10 @@ const reach = ring_radius + 1
 // for a press to open the line.
 const asides: List<F32> = [0, 5, -5, 10, -10]
 
+// The ring is tried at one in this many of the line's marks. It's odd, since they're taken from
+// each side of the thumb in turn.
+const spacing = 5
+
 // One mark of the score with this `number`, and where that is on the light box.
 pub data Opening { number: Int, mark: Int, at: Vec2 }
 
@@ -26,7 +30,9 @@ pub fn openings(piece: Lying, middle: Vec2) -> List<Opening> {
     }
   }
 
-  near.filter(opening => not near.any(other => is_always_nearer(other.at, opening.at, middle)))
+  // The nearest marks rule out the most, so they're tried first.
+  rivals = near.map(opening => opening.at).sorted_by(at => (at - middle).length())
+  near.filter(opening => not rivals.any(rival => is_always_nearer(rival, opening.at, middle)))
 }
 
 // Whether one place is nearer than another to every part of the ring. That's so if the ring lies
@@ -44,7 +50,8 @@ pub fn clear_place(bench: Bench, line: [Vec2], thumb: Vec2) -> Vec2? {
     List.filled_by(marks.size - 1, i => (marks[i], (marks[i + 1] - marks[i]).normalize_or_zero()))
   steps.sort_by(((at, _)) => (at - thumb).length())
   for aside in asides {
-    for (at, along) in steps {
+    for i in 0..steps.size by spacing {
+      (at, along) = steps[i]
       middle = at + along.perpendicular() * aside
       is_clear = tracings.all(tracing => tracing.is_clear_at(middle))
       if is_clear and not bench.pieces[1..].any(piece => is_under_ring(piece, middle)) {
