@@ -1,4 +1,6 @@
+import shading { vec2 }
 import test_tabs { BrowserTab, TestColor, becomes_true, css, open_blank_tab, open_tab, wait }
+import ./rules/shapes { arc }
 import ./shop/plan
 import ./shop/workshop { Workshop }
 
@@ -309,6 +311,75 @@ test "the words follow a piece from its first score into the window" {
   tab.press("w")
   expect becomes_true(1m, () => words(tab)[0] == "Into the window it goes: a fair fit.")
   expect tab.texts(css(".caption p")) == ["Tulip 11 of 23 panes"]
+}
+
+test "a drag that misses the glass and a press that misses a score each say so" {
+  set_time_limit(8m)
+  tab = open_workshop()
+  score(tab, [(-120, -90), (120, -90)])
+  expect words(tab) == ["That left no score.", "Drag right across the glass."]
+
+  press(tab, 0, 0, 0s)
+  wait(200ms)
+  expect words(tab) == [
+    "There's no score near there to press.",
+    "Press on the same piece as a score, or drag to make one.",
+  ]
+  expect tab.is_disabled("Take back")
+}
+
+// She goes clockwise around a circle of radius 60, from one angle to another in degrees.
+fn score_around(tab: BrowserTab, from: F32, to: F32) {
+  places = arc(vec2(0, 0), 60, from, to).chunks(8).map(few => few[0])
+  score(tab, places.map(place => (F64(place.x), F64(place.y))))
+}
+
+test "the wheel lifts before it has gone around a circle" {
+  set_time_limit(8m)
+  tab = open_workshop()
+  score_around(tab, 0, 360)
+  expect words(tab) == ["The wheel can't double back, so it lifted.", "Take one side at a time."]
+}
+
+test "a crack on a ring of strokes finds no way out, and can be taken back" {
+  set_time_limit(8m)
+  tab = open_workshop()
+  for start in [F32(0), 120, 240] { score_around(tab, start, start + 130) }
+  press(tab, 30, 50, 1200ms)
+  wait(20s)
+  expect words(tab) == ["The crack found no way out, and the glass held.", "Try another line."]
+  expect not tab.is_disabled("Take back")
+}
+
+test "a crack that outruns its score chooses its own way" {
+  set_time_limit(8m)
+  tab = open_workshop()
+  score(tab, [(80, -90), (80, 0)])
+  press(tab, 76, -50, 1200ms)
+  wait(5s)
+  expect words(tab) == [
+    "The score ended before the edge, so the crack chose its own way.",
+    "The glass still stands 81 mm proud of the pattern.",
+  ]
+}
+
+test "the page tells how the apprentice spoils a deep hollow, and then takes it in bites" {
+  set_time_limit(8m)
+  tab = open_and_watch()
+  var headlines = Set<Text>()
+  for _ in 0..120 {
+    wait(1s)
+    _ = headlines.add(words(tab)[0])
+  }
+
+  story: List<Text> = [
+    "She's trying a deep inward curve in one go.",
+    "The bend was too much, and the crack ran away.",
+    "That sheet is spoiled, so she'll take another.",
+    "She takes only a shallow bite out of the hollow.",
+    "Just a thin crescent is left, and its near edge will help the crack to turn.",
+  ]
+  expect headlines.keys().filter(headline => story.has(headline)) == story
 }
 
 test "she can choose another glass and another window, and be shown where to score" {
@@ -770,6 +841,36 @@ test "an offcut can be chosen by keyboard, and asks first if the glass is half-c
   expect ledger(tab).starts_with("Sheet 3:")
 }
 
+test "an offcut with an open crack waits for her press, which can't be taken back" {
+  set_time_limit(8m)
+  tab = open_workshop()
+  score(tab, [(-120, 63), (120, 63)])
+  press(tab, 0, 60, 0s)
+  wait(2s)
+  click_and_wait(tab, "New sheet")
+  click_and_wait(tab, "Ruby flashed offcut of 315 cm², from sheet 1")
+  wait(2s)
+  expect words(tab) == ["There's a crack open in this offcut.", "Press again to finish it first."]
+  expect ["Hint", "Move pattern", "Take back"].all(label => tab.is_disabled(label))
+
+  press(tab, 0, 60, 1200ms)
+  wait(5s)
+  expect words(tab)[0] == "A clean break." and tab.is_disabled("Take back")
+}
+
+test "the question counts the pieces for the shelf and for the heap, and they go there" {
+  set_time_limit(8m)
+  tab = open_workshop()
+  for x in [99.0, 81.0] { break_at(tab, x) }
+  click_and_wait(tab, "Sky cathedral")
+  expect tab.texts(css("dialog p")) == [
+    "You've begun to cut a piece from it. If you go on, 1 piece goes on the shelf, and 1 on the heap.",
+  ]
+
+  click_and_wait(tab, "Put it away")
+  expect offcuts(tab) == ["279"]
+}
+
 test "a piece that's cut with the pattern moved and turned fills its pane" {
   set_time_limit(8m)
   tab = open_workshop()
@@ -845,6 +946,25 @@ test "on a phone, Take back brings a sliver back from the heap, and the keys sti
   tab.press("n")
   wait(400ms)
   expect ledger(tab).starts_with("Sheet 2:")
+}
+
+test "a hint that moves the pattern ends a runaway, so only the chip after it is taken back" {
+  set_time_limit(8m)
+  tab = open_workshop()
+  click_and_wait(tab, "Sky cathedral")
+  wait(2s)
+  for key in List.filled(18, "a") + ["s", "0"] { tab.press(key) }
+  wait(10s)
+  expect words(tab)[0] == "The bend was too much, and the crack ran away."
+
+  for key in ["h", "0", "z"] {
+    tab.press(key)
+    wait(5s)
+  }
+
+  expect ledger(tab) == "Sheet 1: 315 on the bench + 0 in scraps = 315 cm²"
+  click_and_wait(tab, "New sheet")
+  expect offcuts(tab).sorted() == ["156", "159"]
 }
 
 // ## Hints among other scores

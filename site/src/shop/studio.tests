@@ -577,6 +577,18 @@ test "moving the pattern after a runaway begins another break, but just picking 
   expect areas(studio).size == piece_count
 }
 
+test "once Hint has moved the pattern after a runaway, a chip is taken back and the pattern stays" {
+  var studio = after_runaway()
+  studio.obey(:hint)
+  pose = copy studio.shop.bench.pose
+  press_key_until_parted(edit studio, 10)
+  expect pose != Pose {} and studio.shop.bench.sheet.pieces.size == 3
+
+  studio.obey(:take_back)
+  expect rounded_areas(studio).sorted_by(area => area.to_int_clamped()) == [156, 159]
+  expect studio.shop.bench.sheet.pieces.size == 2 and studio.shop.bench.pose == pose
+}
+
 test "two clean breaks are two steps, though both were scored first" {
   var studio = Studio()
   for x in [F32(84), -84] {
