@@ -3,16 +3,10 @@ import shading { Vec2, direction, vec2 }
 import ./picture/layout { Layout, Placement }
 import ./rules/shapes { arc }
 import ./shop/plan { Plan, hollow_panes }
-import ./shop/studio { break_along, break_at, slide_pattern_to, touch }
-import ./shop/workshop { shelved }
-
-fn trace_through(edit studio: Studio, places: [Vec2]) {
-  studio.obey(:put_down(places[0]))
-  for place in places { studio.obey(:move(place)) }
-  studio.obey(:lift)
+import ./shop/visitor {
+  break_along, break_at, on_sheet, press_until_parted, slide_pattern_to, touch, trace_through,
 }
-
-fn score_along(edit studio: Studio, cut: Plan) { trace_through(edit studio, cut.places) }
+import ./shop/workshop { shelved }
 
 // She goes by the words on the page, and unless they send her to the ring, she presses near the end
 // where her hand already is.
@@ -20,13 +14,7 @@ fn press_as_told(edit studio: Studio, cut: Plan) {
   tip = advice_for(studio).tip
   end = studio.shop.bench.pieces[0].shard.scores.last()?.marks.last() else panic("no score")
   thumb = if tip.contains("in the ring") { cut.thumb } else { end.at.at() }
-  loop {
-    studio.obey(:put_down(thumb))
-    if tip.contains("firmly") { studio.step(1) }
-    studio.obey(:lift)
-    while studio.shop.bench.is_cracking() { studio.step(0.05) }
-    if studio.shop.bench.breaking is none { return }
-  }
+  press_until_parted(edit studio, :thumb(thumb, [if tip.contains("firmly") { 60 } else { 0 }]))
 }
 
 test "doing what each hint says gives only clean breaks, until the piece fits" {
@@ -40,7 +28,7 @@ test "doing what each hint says gives only clean breaks, until the piece fits" {
       studio.obey(:hint)
       :offered(cut) = copy studio.hint else panic("no hint")
       studio.step(0.05)
-      score_along(edit studio, cut)
+      trace_through(edit studio, cut.places)
       press_as_told(edit studio, cut)
       expect advice_for(studio).headline == "A clean break."
     }
@@ -49,41 +37,13 @@ test "doing what each hint says gives only clean breaks, until the piece fits" {
 
 // ## Slow taps
 
-fn on_sheet(place: (Int, Int), sheet: Int) -> Studio {
-  var studio = Studio()
-  for _ in 1..sheet {
-    studio.obey(:by_ruler(:score))
-    studio.obey(:new_sheet)
-    studio.step(2)
-  }
-
-  for _ in 0..place.0 { studio.obey(:next_window) }
-  studio.obey(:choose_pane(place.1))
-  studio.step(2)
-  expect (studio.shop.window, studio.shop.pane) == place and studio.shop.sheets_taken == sheet
-  studio
-}
-
-// She holds her thumb down for each of these times in turn. They're counted in the page's steps,
-// which are a sixtieth of a second.
-fn tap_until_parted(edit studio: Studio, taps: [Int], thumb: Vec2) {
-  var count = 0
-  while count == 0 or studio.shop.bench.breaking is not none {
-    studio.obey(:put_down(thumb))
-    for _ in 0..taps[count % taps.size] { studio.step(1.0 / 60) }
-    studio.obey(:lift)
-    while studio.shop.bench.is_cracking() { studio.step(0.05) }
-    count += 1
-  }
-}
-
 // If it asks for quick taps, she gives these. She presses this far from the middle of the ring.
 fn follow_hint(edit studio: Studio, taps: [Int], aside: Vec2 = Vec2.zero()) {
   studio.obey(:hint)
   :offered(cut) = copy studio.hint else panic("no hint")
   is_quick = advice_for(studio).tip.contains("quick taps")
-  score_along(edit studio, cut)
-  tap_until_parted(edit studio, if is_quick { taps } else { [60] }, cut.thumb + aside)
+  trace_through(edit studio, cut.places)
+  press_until_parted(edit studio, :thumb(cut.thumb + aside, if is_quick { taps } else { [60] }))
   expect advice_for(studio).headline == "A clean break." and not is_spoiled(studio.shop)
 }
 
@@ -135,7 +95,7 @@ test "under a gentle hint, a right angle gets a warning, and the beads get a fir
     == "Where it's yellow, the score bends more than this glass allows."
   expect is_told_to_tap(studio) and studio.hint == :offered(cut)
 
-  score_along(edit exact, cut)
+  trace_through(edit exact, cut.places)
   expect advice_for(exact)
     == say("Now break it.", "It's a gentle line, so press it firmly, in the ring.")
 }
@@ -164,7 +124,7 @@ test "moonrise's first hint, traced to the nearest pixel on a phone, warns her i
     if yellow_count(studio) == 0 { continue }
     yellow += 1
     expect advice_for(studio).headline == yellow_warning and is_told_to_tap(studio)
-    tap_until_parted(edit studio, [6], cut.thumb + direction(F32(k)) * F32(k % 7))
+    press_until_parted(edit studio, :thumb(cut.thumb + direction(F32(k)) * F32(k % 7), [6]))
     expect (k, is_spoiled(studio.shop)) == (k, false)
   }
 
@@ -215,7 +175,7 @@ test "a tight hint's words are the same, however yellow her score" {
   var studio = on_sheet((0, 1), 2)
   while not ask_for_hint(edit studio).wants_taps() { follow_hint(edit studio, [6]) }
   cut = ask_for_hint(edit studio)
-  score_along(edit studio, cut)
+  trace_through(edit studio, cut.places)
   expect yellow_count(studio) > 0
   expect advice_for(studio)
     == say("Now break it.", "It's a tight curve, so give it only quick taps, in the ring.")
@@ -227,7 +187,7 @@ test "a tight hint's words are the same, however yellow her score" {
 // pressures that would do.
 fn press_at(edit studio: Studio, thumb: Vec2, choices: [u8]) {
   taps = if is_told_to_tap(studio) { [0, 8, 16, 24, 33] } else { [42, 50, 58, 66, 90] }
-  tap_until_parted(edit studio, choices.map(choice => taps[choice % 5]), thumb)
+  press_until_parted(edit studio, :thumb(thumb, choices.map(choice => taps[choice % 5])))
 }
 
 test "after Take back, a hint holds anywhere in its ring, though her old score is beside the beads" {
@@ -237,7 +197,7 @@ test "after Take back, a hint holds anywhere in its ring, though her old score i
   expect is_spoiled(hinted.shop)
   hinted.obey(:take_back)
   cut = ask_for_hint(edit hinted)
-  score_along(edit hinted, cut)
+  trace_through(edit hinted, cut.places)
   expect hinted.shop.bench.pieces[0].shard.scores.size == 2
   for k in 0..24 {
     var studio = copy hinted
@@ -251,8 +211,8 @@ test "the hint that she followed too hard is offered again once that's taken bac
   var studio = on_sheet((0, 1), 2)
   while not ask_for_hint(edit studio).wants_taps() { follow_hint(edit studio, [6]) }
   cut = ask_for_hint(edit studio)
-  score_along(edit studio, cut)
-  tap_until_parted(edit studio, [90], cut.thumb)
+  trace_through(edit studio, cut.places)
+  press_until_parted(edit studio, :thumb(cut.thumb, [90]))
   studio.obey(:take_back)
   expect ask_for_hint(edit studio).places == cut.places
   follow_hint(edit studio, [30])
@@ -285,7 +245,7 @@ test "Hint doesn't blame an old score where the glass itself allows no cut" {
   loop {
     studio.obey(:hint)
     :offered(cut) = copy studio.hint else break
-    score_along(edit studio, cut)
+    trace_through(edit studio, cut.places)
     press_at(edit studio, cut.thumb, [0])
   }
 
@@ -357,8 +317,8 @@ test "she's told when it's only a deep hollow's limit that spoils her piece" {
     pane = copy studio.shop.panel().panes[4]
     places =
       [F32(-190), 130].map(x => (vec2(x, 130 - loss) - pane.center).rotate(direction(-pane.turn)))
-    score_along(edit studio, Plan { kind: :side, places, thumb: Vec2.zero(), pressure: 10 })
-    tap_until_parted(edit studio, [60], places[0].mix(places[1], 0.5))
+    trace_through(edit studio, places)
+    press_until_parted(edit studio, :thumb(places[0].mix(places[1], 0.5), [60]))
     expect is_spoiled(studio.shop)
     advice_for(studio).tip
   })
@@ -398,7 +358,7 @@ test "on a sheet in quarters, Hint says that it found no place, and leaves the p
   var studio = Studio()
   break_at(edit studio, 0)
   break_along(edit studio, vec2(-130, 0), vec2(130, 0), vec2(-50, 4))
-  tap_until_parted(edit studio, [60], vec2(50, 4))
+  press_until_parted(edit studio, :thumb(vec2(50, 4), [60]))
   before = copy studio.shop.bench
   studio.obey(:hint)
   expect before.sheet.pieces.size == 4 and studio.shop.bench == before
@@ -457,13 +417,7 @@ test "a hint holds anywhere in its ring, though an old score on the offcut cross
   var studio = Studio()
   thumb = plan.best(studio.shop.bench)?.thumb else panic("no plan")
   way = direction(each(F32(-0.8), 0, 1.6))
-  score_along(edit studio, Plan {
-    kind: :side,
-    places: [thumb - way * 200, thumb + way * 200],
-    thumb,
-    pressure: 1,
-  })
-
+  trace_through(edit studio, [thumb - way * 200, thumb + way * 200])
   studio.obey(:new_sheet)
   touch(edit studio, 1, 315)
   follow_hint(edit studio, [18], way * each(F32(-6), 6))

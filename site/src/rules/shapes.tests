@@ -23,3 +23,10 @@ pub fn arc(center: Vec2, radius: F32, from: F32, to: F32) -> List<Vec2> {
     k => center + direction((from + (to - from) * F32(k) / 200).to_radians()) * radius,
   )
 }
+
+// A stroke with one corner, anywhere over the light box.
+pub data Cut { from: [i8; 2], via: [i8; 2], to: [i8; 2] }
+
+pub fn Cut.places(self) -> List<Vec2> {
+  [@from, @via, @to].map(place => vec2(F32(place[0]), F32(place[1]) * 0.7))
+}

@@ -345,6 +345,16 @@ pub fn Bench.finish_crack(edit self) -> Outcome? {
   none
 }
 
+// Presses again each time that the crack stalls. It's none if there's nothing there to press.
+pub fn Bench.press_until_parted(edit self, at: Vec2, pressure: Pressure) -> Outcome? {
+  while @press(at, pressure) {
+    outcome = @finish_crack()
+    if outcome != :stalled { return outcome }
+  }
+
+  none
+}
+
 fn Bench.break_along(edit self, breaking: Breaking) -> Outcome {
   proved require @breaking is none and breaking.is_among(@pieces)
   claim @sheet.keeps_as(old @sheet) and not @pieces.is_empty()

@@ -1,6 +1,6 @@
 import ../rules/fit { Verdict }
 import ../rules/score { traced }
-import ../rules/shapes { arc, rectangle }
+import ../rules/shapes { Cut, arc, rectangle }
 import ./shard { is_drawn_whole }
 
 // The pattern is a band across the sheet, from x = -30 to x = 30.
@@ -128,16 +128,14 @@ fn same_outlines(pieces: [Lying], sheet: Sheet, place: Place) -> Bool {
   pieces.sorted_by(piece => piece.number).map(piece => piece.shard.outline) == counted
 }
 
-data Slash { from: [i8; 2], via: [i8; 2], to: [i8; 2], pressure: Pressure }
-
 test "however it's slashed, the pieces lie apart and are those that the sheet counts" (
-  slashes: [Slash; 5],
+  slashes: [(Cut, Pressure); 5],
 ) {
   var bench = fresh()
-  for slash in slashes {
-    hand = [slash.from, slash.via, slash.to].map(place => vec2(F32(place[0]), F32(place[1]) * 0.7))
+  for (cut, pressure) in slashes {
+    hand = cut.places()
     _ = bench.score(traced(hand))
-    while bench.press(hand[1], slash.pressure) and bench.finish_crack() == :stalled {}
+    _ = bench.press_until_parted(hand[1], pressure)
     expect bench.pieces.sum(piece => piece.shard.outline.area()) == bench.sheet.area_in(:bench)
     expect same_outlines(bench.pieces, bench.sheet, :bench)
     for place, piece in bench.pieces {
@@ -158,7 +156,7 @@ test "a crack that follows a ring of strokes meets itself, and the glass holds" 
     expect bench.score(traced(arc(vec2(0, 0), 60, start, start + 130)))
   }
 
-  while bench.press(vec2(30, 50), 10) and bench.finish_crack() == :stalled {}
+  _ = bench.press_until_parted(vec2(30, 50), 10)
   expect bench.sheet.pieces.size == 1 and bench.breaking is none
 }
 
@@ -185,9 +183,7 @@ test "however sketchy the strokes, a press on one opens it, and it runs away onl
   opened = bench.opens_at(thumb) else panic("nothing opens")
   expect (opened - thumb).length() < 5
 
-  var outcome: Outcome? = :stalled
-  while outcome == :stalled and bench.press(thumb, pressure) { outcome = bench.finish_crack() }
-  some(:broke(_, lost_at)) = outcome else panic("no break")
+  some(:broke(_, lost_at)) = bench.press_until_parted(thumb, pressure) else panic("no break")
   expect lost_at.all(place => yellow.any(step => step.distance_to(place) < 2))
 }
 

@@ -10,7 +10,7 @@ import ../rules/pull { Pressure, hardest }
 import ../rules/score { Score }
 import ../rules/side { Side, sides_of }
 import ./aim
-import ./bench { Bench, Outcome }
+import ./bench { Bench }
 import ./hand
 
 // A quick tap lasts up to half a second, and the page may take some frames more to see it end.
@@ -227,9 +227,9 @@ pub fn Plan.try_out(self, bench: Bench) -> Prospect {
 }
 
 fn prospect_of(bench: Bench, line: Score, thumb: Vec2, pressure: Pressure) -> Prospect {
-  var trial = copy bench, outcome: Outcome? = :stalled
+  var trial = copy bench
   _ = trial.score(line)
-  while outcome == :stalled and trial.press(thumb, pressure) { outcome = trial.finish_crack() }
+  outcome = trial.press_until_parted(thumb, pressure)
 
   (before, after) = (bench.fit, trial.fit)
   if after.verdict() == :spoiled or after.short() > max(before.short() + 0.5, 5) { return :harmful }

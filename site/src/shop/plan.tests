@@ -6,16 +6,12 @@ import ../rules/pose { Pose }
 import ../rules/score { angle_between }
 import ../rules/shapes { rectangle }
 import ../rules/side { deep_corners }
+import ./bench { Outcome }
 import ./panel { Panel }
 
 fn follow(edit bench: Bench, plan: Plan) -> Outcome? {
   _ = bench.score(score.traced(plan.places))
-  var outcome: Outcome? = :stalled
-  while outcome == :stalled and bench.press(plan.thumb, plan.pressure) {
-    outcome = bench.finish_crack()
-  }
-
-  outcome
+  bench.press_until_parted(plan.thumb, plan.pressure)
 }
 
 // Follows the plans until there are no more, and returns the kind of each cut.
@@ -365,7 +361,7 @@ test "short strokes don't take a deep hollow in one go, whether they turn or ste
   for thumb in [hollow.line[5], hollow.line[hollow.line.size / 3], hollow.bottom] {
     for pressure in 1..=10 {
       var bench = copy sheet
-      while bench.press(thumb, pressure) and bench.finish_crack() == :stalled {}
+      _ = bench.press_until_parted(thumb, pressure)
       expect bench.sheet.pieces.size > sheet.sheet.pieces.size and not hollow.is_taken_from(bench)
     }
   }

@@ -3,11 +3,10 @@ import ../rules/edge { Point }
 import ../rules/pose { Pose }
 import ../rules/sheet { Place }
 import ./shard { Shard }
-import ./workshop { News, shelved }
-
-fn pass(edit studio: Studio, seconds: Int) {
-  for _ in 0..seconds * 20 { studio.step(0.05) }
+import ./visitor {
+  break_along, break_at, obey_all, pass, press_until_parted, slide_pattern_to, touch,
 }
+import ./workshop { News, score_count, shelved }
 
 test "moving the pointer leaves the apprentice alone, but a touch drops the score that she's making" {
   var studio = Studio()
@@ -90,8 +89,6 @@ test "touching the pane that's being cut doesn't throw away the work on it" {
   expect studio.shop.bench.sheet.pieces.size == 2 and studio.shop.sheets_taken == 1
 }
 
-fn score_count(shop: Workshop) -> Int { shop.bench.pieces.sum(piece => piece.shard.scores.size) }
-
 // In this time the apprentice runs cracks, stalls them, admires a piece and takes new sheets.
 test "whenever the visitor takes over, the score that she sees and hears is the one that's left" {
   var studio = Studio()
@@ -143,18 +140,6 @@ test "a hint stays while the ruler is moved, and a touch puts the ruler away" {
 }
 
 // ## Keeping a half-cut sheet
-
-// She scores a straight line, and presses hard.
-pub fn break_along(edit studio: Studio, from: Vec2, to: Vec2, thumb: Vec2) {
-  obey_all(edit studio, [:put_down(from), :move(to), :lift, :put_down(thumb)])
-  pass(edit studio, 1)
-  studio.obey(:lift)
-  pass(edit studio, 4)
-}
-
-pub fn break_at(edit studio: Studio, x: F32) {
-  break_along(edit studio, vec2(x, -90), vec2(x, 90), vec2(x - 4, 0))
-}
 
 // The visitor has broken the first sheet from top to bottom, this far across.
 fn broken_at(x: F32) -> Studio {
@@ -232,17 +217,6 @@ test "a stroke that a question interrupts leaves no score" {
 
 // ## Laying out
 
-pub fn obey_all(edit studio: Studio, commands: [Command]) {
-  for command in commands { studio.obey(command) }
-}
-
-// She drags the pattern by its middle, and is still laying it out.
-pub fn slide_pattern_to(edit studio: Studio, x: F32, y: F32) {
-  if studio.laying is none { studio.obey(:move_pattern) }
-  middle = studio.laying?.pose.middle else panic("she can't lay out")
-  obey_all(edit studio, [:put_down(middle), :move(vec2(x, y)), :lift])
-}
-
 test "Escape puts the pattern back, and finishing can save a spoiled piece" {
   var studio = broken_at(45)
   before = copy studio.shop.bench
@@ -317,19 +291,21 @@ test "she can't begin while a crack is open or once the piece fits, and Escape a
   expect stalled.laying is not none
 }
 
+// She cuts the shape of pane 7, the Tulip's amber one, this far to the right of the sheet's middle.
+fn cut_amber_shape(edit studio: Studio, x: F32) {
+  for (from, to) in [
+    (vec2(-120, 41), vec2(130, 41)), (vec2(-120, -39), vec2(130, -39)),
+    (vec2(x + 53, -90), vec2(x + 72, 90)), (vec2(x - 53, -90), vec2(x - 72, 90)),
+  ] {
+    break_along(edit studio, from, to, from.mix(to, 0.5))
+  }
+}
+
 test "a piece that already fits is accepted when the pattern is laid on it" {
   var studio = Studio()
   studio.obey(:choose_pane(7))
   pass(edit studio, 2)
-
-  // She cuts the pane's shape 20 mm to the right of its pattern.
-  for (from, to) in [
-    (vec2(-120, 41), vec2(130, 41)), (vec2(-120, -39), vec2(130, -39)),
-    (vec2(73, -90), vec2(92, 90)), (vec2(-33, -90), vec2(-52, 90)),
-  ] {
-    break_along(edit studio, from, to, from.mix(to, 0.5))
-  }
-
+  cut_amber_shape(edit studio, 20)
   expect studio.shop.bench.fit.verdict() == :spoiled
   slide_pattern_to(edit studio, 20, 0)
   studio.obey(:move_pattern)
@@ -348,24 +324,9 @@ test "the apprentice cuts to the pattern where it lies" {
 
 // ## Offcuts
 
-// She touches the offcut that has this sheet's number and this area.
-pub fn touch(edit studio: Studio, sheet: u32, area: F64) {
-  slot = shelved(studio.shop).find((sheet, area)) else panic("no such offcut")
-  studio.obey(:choose_offcut(studio.shop.shelf[slot].part()))
-  pass(edit studio, 2)
-}
-
 fn new_sheet(edit studio: Studio) {
   studio.obey(:new_sheet)
   pass(edit studio, 2)
-}
-
-fn press_until_parted(edit studio: Studio, thumb: Vec2) {
-  loop {
-    obey_all(edit studio, [:put_down(thumb), :lift])
-    while studio.shop.bench.is_cracking() { studio.step(0.05) }
-    if studio.shop.bench.breaking is none { return }
-  }
 }
 
 test "an offcut lies alone where it was in its sheet, and breaks as if it had never left" {
@@ -379,9 +340,9 @@ test "an offcut lies alone where it was in its sheet, and breaks as if it had ne
   expect (strip.shard.middle, strip.shard.size) == (vec2(75, 0), vec2(60, 150))
 
   obey_all(edit returned, [:put_down(vec2(75, -90)), :move(vec2(75, 0)), :lift])
-  press_until_parted(edit returned, vec2(71, -40))
+  press_until_parted(edit returned, :thumb(vec2(71, -40), [0]))
   obey_all(edit stayed, [:put_down(vec2(83, -90)), :move(vec2(83, 0)), :lift])
-  press_until_parted(edit stayed, vec2(79, -40))
+  press_until_parted(edit stayed, :thumb(vec2(79, -40), [0]))
   parts = [stayed, returned].map(studio => studio.shop.bench.sheet.pieces.map(part => part.outline))
   expect parts[0].size == 3 and parts[0] == parts[1]
 
@@ -403,8 +364,8 @@ test "an offcut keeps its scores, and a crack that was open in it" {
 
   pass(edit stayed, 5)
   pass(edit returned, 5)
-  press_until_parted(edit stayed, vec2(-4, -10))
-  press_until_parted(edit returned, vec2(-4, -10))
+  press_until_parted(edit stayed, :thumb(vec2(-4, -10), [0]))
+  press_until_parted(edit returned, :thumb(vec2(-4, -10), [0]))
   expect returned.shop.bench.pieces[0].shard == stayed.shop.bench.pieces[0].shard
   expect returned.shop.bench.sheet.pieces.size == 3
 }
@@ -463,13 +424,7 @@ test "an offcut that fits as it's laid is accepted" {
   var studio = Studio()
 
   // She cuts the shape of another pane, which spoils this one.
-  for (from, to) in [
-    (vec2(-120, 41), vec2(130, 41)), (vec2(-120, -39), vec2(130, -39)),
-    (vec2(53, -90), vec2(72, 90)), (vec2(-53, -90), vec2(-72, 90)),
-  ] {
-    break_along(edit studio, from, to, from.mix(to, 0.5))
-  }
-
+  cut_amber_shape(edit studio, 0)
   studio.obey(:choose_pane(7))
   piece = studio.shop.shelf.first_where(offcut => offcut.piece.shard.outline.contains(Point {
     x: 0,
@@ -523,14 +478,6 @@ test "a break that spoiled the sheet is taken back, and the same press gives the
   expect studio.shop.bench == first
 }
 
-fn press_key_until_parted(edit studio: Studio, pressure: Pressure) {
-  loop {
-    studio.obey(:by_ruler(:press(pressure)))
-    while studio.shop.bench.is_cracking() { studio.step(0.05) }
-    if studio.shop.bench.breaking is none { return }
-  }
-}
-
 fn rounded_areas(studio: Studio) -> List<F64> { areas(studio).map(area => area.round()) }
 
 fn after_runaway() -> Studio {
@@ -539,7 +486,7 @@ fn after_runaway() -> Studio {
   pass(edit studio, 2)
   for _ in 0..18 { studio.obey(:by_ruler(:nudge(:bow(1)))) }
   studio.obey(:by_ruler(:score))
-  press_key_until_parted(edit studio, 10)
+  press_until_parted(edit studio, :key(10))
   expect studio.shop.news is :ended(:broke(:ran_away, _)) and rounded_areas(studio) == [156, 159]
   studio
 }
@@ -547,13 +494,13 @@ fn after_runaway() -> Studio {
 test "a crack that ran away is taken back with any presses too many, and light taps hold it" {
   var studio = after_runaway()
   extra = each(0, 1, 4)
-  for _ in 0..extra { press_key_until_parted(edit studio, 10) }
+  for _ in 0..extra { press_until_parted(edit studio, :key(10)) }
   expect (studio.shop.bench.sheet.pieces.size > 2) == (extra > 0)
 
   studio.obey(:take_back)
   expect areas(studio) == [315] and score_count(studio.shop) == 1
   expect studio.shop.scraps.is_empty() and not studio.shop.can_take_back()
-  press_key_until_parted(edit studio, 1)
+  press_until_parted(edit studio, :key(1))
   expect studio.shop.news == :ended(:broke(:followed, []))
   expect rounded_areas(studio) == [242, 73]
 }
@@ -571,7 +518,7 @@ test "moving the pattern after a runaway begins another break, but just picking 
   (x, piece_count) = each((F32(2), 2), (F32(0), 1))
   slide_pattern_to(edit studio, x, 0)
   studio.obey(:move_pattern)
-  press_key_until_parted(edit studio, 10)
+  press_until_parted(edit studio, :key(10))
   expect studio.shop.bench.sheet.pieces.size == 3
   studio.obey(:take_back)
   expect areas(studio).size == piece_count
@@ -581,7 +528,7 @@ test "once Hint has moved the pattern after a runaway, a chip is taken back and 
   var studio = after_runaway()
   studio.obey(:hint)
   pose = copy studio.shop.bench.pose
-  press_key_until_parted(edit studio, 10)
+  press_until_parted(edit studio, :key(10))
   expect pose != Pose {} and studio.shop.bench.sheet.pieces.size == 3
 
   studio.obey(:take_back)
@@ -595,7 +542,7 @@ test "two clean breaks are two steps, though both were scored first" {
     obey_all(edit studio, [:put_down(vec2(x, -90)), :move(vec2(x, 90)), :lift])
   }
 
-  for x in [F32(80), -80] { press_until_parted(edit studio, vec2(x, 0)) }
+  for x in [F32(80), -80] { press_until_parted(edit studio, :thumb(vec2(x, 0), [0])) }
   expect areas(studio).size == 3
   studio.obey(:take_back)
   expect areas(studio) == [283.5, 31.5]
@@ -673,15 +620,7 @@ test "taking back ends laying out first, so a piece that then fits is accepted" 
   var studio = Studio()
   studio.obey(:choose_pane(7))
   pass(edit studio, 2)
-
-  // She cuts the pane's shape 20 mm to the right of its pattern.
-  for (from, to) in [
-    (vec2(-120, 41), vec2(130, 41)), (vec2(-120, -39), vec2(130, -39)),
-    (vec2(73, -90), vec2(92, 90)), (vec2(-33, -90), vec2(-52, 90)),
-  ] {
-    break_along(edit studio, from, to, from.mix(to, 0.5))
-  }
-
+  cut_amber_shape(edit studio, 20)
   (x, is_accepted) = each((F32(20), true), (F32(-20), false))
   slide_pattern_to(edit studio, x, 0)
   studio.obey(:take_back)

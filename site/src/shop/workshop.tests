@@ -1,6 +1,6 @@
 import shading { direction, vec2 }
 import ../rules/score { traced }
-import ../rules/shapes
+import ../rules/shapes { Cut }
 import ../rules/sheet { Sheet }
 
 pub fn run_for(edit shop: Workshop, seconds: F32, rate: F32 = 20) {
@@ -19,6 +19,19 @@ pub fn press(edit shop: Workshop, at: Vec2, seconds: F32 = 0.7) {
   shop.put_hand_down()
   run_for(edit shop, seconds)
   shop.lift_hand()
+}
+
+// Each press is held for this many seconds, and its crack is run at this many frames a second.
+fn press_until_parted(edit shop: Workshop, thumb: Vec2, seconds: F32 = 1.5, rate: F32 = 20) {
+  loop {
+    press(edit shop, thumb, seconds)
+    while shop.bench.is_cracking() { shop.step(1 / rate) }
+    if shop.bench.breaking is none { return }
+  }
+}
+
+pub fn score_count(shop: Workshop) -> Int {
+  shop.bench.pieces.sum(piece => piece.shard.scores.size)
 }
 
 // Cuts along a tangent to the pattern wherever the glass is proudest, which suits a convex pane.
@@ -137,12 +150,6 @@ test "a sheet that's still out of sight can't be scored" {
   expect shop.bench.is_untouched() and shop.news == :missed_glass
 }
 
-data Cut { from: [i8; 2], via: [i8; 2], to: [i8; 2] }
-
-fn Cut.places(self) -> List<Vec2> {
-  [@from, @via, @to].map(place => vec2(F32(place[0]), F32(place[1]) * 0.7))
-}
-
 test "she's warned just when the score that's left on the glass is too sharp for it" (
   cut: Cut,
   glass: Glass,
@@ -163,12 +170,7 @@ fn sheet_after(cuts: [Cut], rate: F32, pause: F32) -> Sheet {
   for cut in cuts {
     hand = cut.places()
     drag(edit shop, hand)
-    loop {
-      press(edit shop, hand[1], 0)
-      while shop.bench.is_cracking() { shop.step(1 / rate) }
-      if shop.bench.breaking is none { break }
-    }
-
+    press_until_parted(edit shop, hand[1], 0, rate)
     if shop.bench.fit.verdict() == :fits { break }
     run_for(edit shop, pause, rate)
   }
@@ -194,15 +196,9 @@ fn scored(glass: Glass, strokes: [List<Vec2>]) -> Workshop {
   shop
 }
 
-// Presses until the whole sheet parts, and returns the places that the crack went through.
-fn part(edit shop: Workshop, thumb: Vec2, seconds: F32 = 1.5) -> List<Vec2> {
-  whole = copy shop.bench.pieces[0].shard.outline
-  loop {
-    press(edit shop, thumb, seconds)
-    while shop.bench.is_cracking() { shop.step(0.05) }
-    if shop.bench.breaking is none { break }
-  }
-
+// The places that a crack went through, if it's the only one that has parted the sheet.
+fn crack_in(shop: Workshop) -> List<Vec2> {
+  whole = Sheet(shop.bench.sheet.glass, 1).pieces[0].outline
   sides = shop.bench.pieces[0].shard.outline.edges.filter(side => not whole.edges.has(side))
   sides.map(side => side.from.at())
 }
@@ -222,24 +218,24 @@ fn upright(x: F32, from: F32, to: F32) -> List<Vec2> { [vec2(x, from), vec2(x, t
 // A crack ends at a corner of the sheet's outline, and the nearest to x = 80 is at 79.5.
 test "two strokes along one line are one score, however they're drawn and whichever is pressed" {
   var shop = scored(:ruby, each(in_every_way(upright(80, -90, -10), upright(80, -20, 90))))
-  crack = part(edit shop, vec2(76, each(-50, 50)), each(0, 1.5))
+  press_until_parted(edit shop, vec2(76, each(-50, 50)), each(0, 1.5))
   expect shop.news == :ended(:broke(:followed, []))
-  expect crack.all(place => (place.x - 80).abs() <= 0.5)
+  expect crack_in(shop).all(place => (place.x - 80).abs() <= 0.5)
 }
 
 test "a small step sideways between two strokes is forgiven, even in opal" {
   var shop = scored(:opal, each(in_every_way(upright(80, -90, -10), upright(81.5, -20, 90))))
   expect shop.news == :scored(is_sharp: false)
-  crack = part(edit shop, vec2(76, each(-50, 50)))
+  press_until_parted(edit shop, vec2(76, each(-50, 50)))
   expect shop.news == :ended(:broke(:followed, []))
-  expect crack.all(place => 79.5 <= place.x <= 82)
+  expect crack_in(shop).all(place => 79.5 <= place.x <= 82)
 }
 
 test "strokes that stop 2 mm apart join whichever way they're drawn, and those that stop farther don't" {
   for (gap, course) in [(F32(1.95), Course.followed), (2.05, :outran_score)] {
     for strokes in in_every_way(upright(80, -90, 1.4), upright(80, 1.4 + gap, 90)) {
       var shop = scored(:ruby, strokes)
-      _ = part(edit shop, vec2(76, -50))
+      press_until_parted(edit shop, vec2(76, -50))
       expect shop.news == :ended(:broke(course, []))
     }
   }
@@ -247,15 +243,15 @@ test "strokes that stop 2 mm apart join whichever way they're drawn, and those t
 
 test "strokes that are 5 mm apart don't join" {
   var shop = scored(:opal, each(in_every_way(upright(80, -90, -10), upright(85, -20, 90))))
-  _ = part(edit shop, vec2(76, -50))
+  press_until_parted(edit shop, vec2(76, -50))
   expect shop.news == :ended(:broke(:outran_score, []))
 }
 
 test "a crack keeps to its own score through a crossing" {
   var shop = scored(:ruby, [upright(80, -90, 90), [vec2(-120, 60), vec2(120, 60)]])
-  crack = part(edit shop, vec2(76, -50))
+  press_until_parted(edit shop, vec2(76, -50))
   expect shop.news == :ended(:broke(:followed, []))
-  expect crack.all(place => (place.x - 80).abs() <= 0.5)
+  expect crack_in(shop).all(place => (place.x - 80).abs() <= 0.5)
 }
 
 type Hundredths = Int where -100 <= it <= 100
@@ -299,11 +295,11 @@ test "a gentle line breaks cleanly along its length, in any glass and however ma
 ) {
   set_time_limit(5m)
   var shop = scored(glass, line.strokes(dashes))
-  crack = part(edit shop, line.at(F32(pressed) * 0.6, 3))
+  press_until_parted(edit shop, line.at(F32(pressed) * 0.6, 3))
   expect shop.news == :ended(:broke(:followed, []))
 
   places = List.filled_by(601, k => line.at(F32(k - 300) / 2, 0))
-  expect crack.all(place => places.any(drawn => (drawn - place).length() < 2))
+  expect crack_in(shop).all(place => places.any(drawn => (drawn - place).length() < 2))
 }
 
 test "a turn at a join is too sharp like any other bend, and the crack may run away there" {
@@ -312,7 +308,7 @@ test "a turn at a join is too sharp like any other bend, and the crack may run a
     for strokes in ways {
       var shop = scored(:ruby, strokes)
       expect shop.news == :scored(is_sharp) and is_sharp == not shop.bench.sharp_joins().is_empty()
-      _ = part(edit shop, vec2(56, -50))
+      press_until_parted(edit shop, vec2(56, -50))
       :ended(:broke(course, _)) = shop.news else panic("no break")
       expect course == if is_sharp { :ran_away } else { :followed }
     }
@@ -346,7 +342,7 @@ fn halves_of_u(radius: F32, gap: F32) -> List<List<List<Vec2>>> {
 test "a U that's safe in one stroke is safe in two, however they're drawn" {
   var shop = scored(:sky, each(halves_of_u(40, gap: 1)))
   expect shop.news == :scored(is_sharp: false) and shop.bench.sharp_joins().is_empty()
-  _ = part(edit shop, vec2(-38, -25))
+  press_until_parted(edit shop, vec2(-38, -25))
   expect shop.news == :ended(:broke(:followed, []))
   areas =
     shop.bench.pieces.map(piece => label(piece.shard).1).sorted_by(area => area.to_int_clamped())
@@ -355,14 +351,14 @@ test "a U that's safe in one stroke is safe in two, however they're drawn" {
 
 test "the halves of a U join across 1.8 mm" {
   var shop = scored(:sky, each(halves_of_u(45, gap: 1.8)))
-  _ = part(edit shop, vec2(-38, -25))
+  press_until_parted(edit shop, vec2(-38, -25))
   expect shop.news == :ended(:broke(:followed, []))
 }
 
 test "the halves of a U that's near its glass's limit break cleanly, or are yellow first" {
   var shop = scored(:sky, each(halves_of_u(36, gap: 0)))
   is_warned = shop.news == :scored(is_sharp: true) and not shop.bench.sharp_joins().is_empty()
-  _ = part(edit shop, vec2(-38, -25))
+  press_until_parted(edit shop, vec2(-38, -25))
   :ended(:broke(course, _)) = shop.news else panic("no break")
   expect course == :followed or (course == :ran_away and is_warned)
 }
@@ -375,7 +371,7 @@ test "a short stroke in the middle of a tight curve joins the strokes on both si
     line.stroke(20.8, 150),
   ])
   expect shop.news == :scored(is_sharp: true)
-  _ = part(edit shop, vec2(0, 0))
+  press_until_parted(edit shop, vec2(0, 0))
   expect shop.news is :ended(:broke(:ran_away, _))
 }
 
@@ -418,7 +414,7 @@ test "a smooth curve is one score however it's drawn, and is yellow only near it
     + marks.filter(mark => mark.bend.abs() > glass.allows).map(mark => mark.at)
   expect yellow.is_empty() or sharpest > F32(glass.allows - 2)
 
-  _ = part(edit shop, line.at(F32(pressed) * 0.6))
+  press_until_parted(edit shop, line.at(F32(pressed) * 0.6))
   :ended(:broke(course, lost_at)) = shop.news else panic("no break")
   expect course != :outran_score
   expect lost_at.all(place => yellow.any(point => (point.at() - place).length() < 0.1))
@@ -443,7 +439,7 @@ test "a crack runs away from a chain of strokes only where she was shown yellow"
 
   var shop = scored(glass, strokes)
   yellow = shop.bench.sharp_joins()
-  _ = part(edit shop, vec2(-80, 3), F32(tenths % 13) / 10)
+  press_until_parted(edit shop, vec2(-80, 3), F32(tenths % 13) / 10)
   :ended(:broke(_, lost_at)) = shop.news else panic("no break")
   expect lost_at.all(place => yellow.any(step => step.distance_to(place) < 0.1))
 }
@@ -572,7 +568,7 @@ test "a press that opens nothing gives nothing to take back, and doesn't lose th
   press(edit shop, vec2(-80, 0))
   expect shop.news == :missed_score and not shop.can_take_back()
 
-  _ = part(edit shop, vec2(41, 0))
+  press_until_parted(edit shop, vec2(41, 0))
   press(edit shop, vec2(-80, 0))
   expect shop.news == :missed_score
   shop.take_back()
@@ -615,7 +611,7 @@ test "nothing is taken back once other glass is laid, not even a crack that came
   shop.take_offcut(shop.shelf[0].part())
   run_for(edit shop, 4)
   expect shop.bench.breaking is not none and not shop.can_take_back()
-  _ = part(edit shop, vec2(0, 60))
+  press_until_parted(edit shop, vec2(0, 60))
   expect shop.bench.pieces.size == 2 and not shop.can_take_back()
   expect break_and_take_back(edit shop, 45).bench.sheet.pieces.size == 3
 }
@@ -630,10 +626,10 @@ test "after a runaway that came with an offcut, she goes back as far as the end 
   shop.take_sheet(:ruby)
   shop.take_offcut(shop.shelf[0].part())
   run_for(edit shop, 4)
-  _ = part(edit shop, vec2(-50, 3))
+  press_until_parted(edit shop, vec2(-50, 3))
   expect shop.news is :ended(:broke(:ran_away, _)) and not shop.can_take_back()
 
-  for x in [F32(-80), 80] { _ = part(edit shop, vec2(x, -40)) }
+  for x in [F32(-80), 80] { press_until_parted(edit shop, vec2(x, -40)) }
   expect shop.bench.sheet.pieces.size == 4
   shop.take_back()
   expect shop.bench.sheet.pieces.size == 2
@@ -663,7 +659,7 @@ test "once a break is taken back, any presses give the break that they'd have gi
   var shop = scored(glass, [])
   earlier.score(edit shop)
   unbroken = copy shop
-  _ = part(edit shop, earlier.places()[1])
+  press_until_parted(edit shop, earlier.places()[1])
   has_run_away = shop.news is :ended(:broke(:ran_away, _))
   cut.score(edit shop)
 
@@ -701,8 +697,6 @@ fn press_on_mark(edit shop: Workshop, number: u8, pressure: Pressure) {
   shop.perform(:press(marks.get(Int(number) * marks.size / 256) else Vec2.zero(), pressure))
 }
 
-fn scores_on(shop: Workshop) -> Int { shop.bench.pieces.sum(piece => piece.shard.scores.size) }
-
 // The model keeps a whole copy of the workshop, from just before the press that began the break.
 test "Take back goes back one crack, or to before a runaway that only presses have followed" (
   first: [Cut; 2],
@@ -726,7 +720,7 @@ test "Take back goes back one crack, or to before a runaway that only presses ha
       }
     }
 
-    if scores_on(shop) > scores_on(before) or shop.bench.pose != before.bench.pose {
+    if score_count(shop) > score_count(before) or shop.bench.pose != before.bench.pose {
       is_same_break = false
     }
 
