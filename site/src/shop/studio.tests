@@ -4,7 +4,7 @@ import ../rules/pose { Pose }
 import ../rules/sheet { Place }
 import ./shard { Shard }
 import ./visitor {
-  break_along, break_at, obey_all, pass, press_until_parted, slide_pattern_to, touch,
+  break_along, break_at, obey_all, pass, press_until_parted, slide_pattern_to, touch, trace_through,
 }
 import ./workshop { News, score_count, shelved }
 
@@ -39,48 +39,6 @@ test "a hint stays while it's traced, and goes when the crack opens" {
   pass(edit studio, 1)
   expect studio.hint is :unasked and studio.shop.bench.breaking is not none
 }
-
-type Deed =
-  | slash(from: [i8; 2], to: [i8; 2])
-  | tap([i8; 2])
-  | pane(u8)
-  | glass(Glass)
-  | window
-  | hint
-  | take_back
-  | trade
-  | wait
-
-test "whatever the visitor and the apprentice do, the glass on the bench is what the sheet counts" (
-  deeds: [Deed; 12],
-  is_willing: Bool,
-) {
-  set_time_limit(2m)
-  var studio = Studio()
-  for deed in deeds {
-    commands: List<Command> = match deed {
-      :slash(from, to) => [:put_down(place_of(from)), :move(place_of(to)), :lift]
-      :tap(at) => [:put_down(place_of(at)), :lift]
-      :pane(number) => [:choose_pane(Int(number) % studio.shop.panel().panes.size)]
-      :glass(glass) => [:choose_glass(glass)]
-      :window => [:next_window]
-      :hint => [:hint]
-      :take_back => [:take_back]
-      :trade => [:trade_places]
-      :wait => []
-    }
-
-    for command in commands { studio.obey(command) }
-
-    // An open question would hold up all the deeds that follow.
-    if studio.asking is not none { studio.obey(:answer(is_willing)) }
-    pass(edit studio, 3)
-    bench = studio.shop.bench
-    expect bench.pieces.sum(piece => piece.shard.outline.area()) == bench.sheet.area_in(:bench)
-  }
-}
-
-fn place_of(at: [i8; 2]) -> Vec2 { vec2(F32(at[0]), F32(at[1])) }
 
 test "touching the pane that's being cut doesn't throw away the work on it" {
   var studio = Studio()
@@ -665,26 +623,36 @@ test "taking back never asks, and the glass is half-cut only if it was before th
 
 // ## Losing no glass
 
-type Errand =
+// A `slash` is a score right across the bench, and a press on it. `pane_again` is one of just two
+// panes, so that pieces get replaced. To `glaze`, she lets the apprentice finish the piece.
+type Deed =
+  | drag(from: [i8; 2], to: [i8; 2])
+  | tap([i8; 2])
   | slash(from: [i8; 2], to: [i8; 2], is_hard: Bool)
   | lay_out([i8; 2], degrees: u8)
   | offcut(u8)
   | new_sheet
-  | pane(Bool)
+  | glass(Glass)
+  | pane(u8)
+  | pane_again(is_teachers: Bool)
   | window
-  | glaze
+  | hint
   | take_back
+  | trade
+  | glaze
+  | wait
 
-fn run(edit studio: Studio, errand: Errand) {
-  match errand {
+fn place_of(at: [i8; 2]) -> Vec2 { vec2(F32(at[0]), F32(at[1])) }
+
+// She answers any question at once, since it would hold up all the deeds that follow.
+fn Deed.act_out(self, edit studio: Studio, is_willing: Bool) {
+  match self {
+    :drag(from, to) => trace_through(edit studio, [place_of(from), place_of(to)])
+    :tap(at) => obey_all(edit studio, [:put_down(place_of(at)), :lift])
     :slash(from, to, is_hard) => {
       (middle, way) = (place_of(from) / 2, (place_of(to) + 0.5).normalize_or_zero() * 250)
-      obey_all(edit studio, [
-        :put_down(middle - way),
-        :move(middle + way),
-        :lift,
-        :put_down(middle),
-      ])
+      trace_through(edit studio, [middle - way, middle + way])
+      studio.obey(:put_down(middle))
       if is_hard { studio.step(1.5) }
       studio.obey(:lift)
     }
@@ -699,11 +667,15 @@ fn run(edit studio: Studio, errand: Errand) {
       studio.obey(:choose_offcut(offcut.part()))
     }
     :new_sheet => studio.obey(:new_sheet)
-    :pane(is_teachers) => studio.obey(:choose_pane(if is_teachers { 22 } else { 2 }))
+    :glass(glass) => studio.obey(:choose_glass(glass))
+    :pane(number) => studio.obey(:choose_pane(Int(number) % studio.shop.panel().panes.size))
+    :pane_again(is_teachers) => studio.obey(:choose_pane(if is_teachers { 22 } else { 2 }))
     :window => studio.obey(:next_window)
+    :hint => studio.obey(:hint)
     :take_back => studio.obey(:take_back)
+    :trade => studio.obey(:trade_places)
     :glaze => {
-      studio.obey(:trade_places)
+      if studio.apprentice is none { studio.obey(:trade_places) }
       for _ in 0..300 {
         if studio.shop.bench.fit.verdict() == :fits { break }
         studio.step(0.2)
@@ -711,18 +683,33 @@ fn run(edit studio: Studio, errand: Errand) {
 
       studio.obey(:trade_places)
     }
+    :wait => {}
   }
 
-  studio.obey(:answer(true))
+  studio.obey(:answer(is_willing))
+}
+
+test "whatever the visitor and the apprentice do, the glass on the bench is what the sheet counts" (
+  deeds: [Deed; 20],
+  is_willing: Bool,
+) {
+  set_time_limit(10m)
+  var studio = Studio()
+  for deed in deeds {
+    deed.act_out(edit studio, is_willing)
+    pass(edit studio, 3)
+    bench = studio.shop.bench
+    expect bench.pieces.sum(piece => piece.shard.outline.area()) == bench.sheet.area_in(:bench)
+  }
 }
 
 // This goes by the pieces themselves, and not by any sheet's account of them.
-test "whatever she does, each part of every sheet is in just one place" (errands: [Errand; 16]) {
+test "whatever she does, each part of every sheet is in just one place" (deeds: [Deed; 30]) {
   set_time_limit(10m)
   var studio = Studio(), heap = Map<Int, Shard>()
-  for errand in errands {
+  for deed in deeds {
     last_scrap = studio.shop.scraps.last()?.number else 0
-    run(edit studio, errand)
+    deed.act_out(edit studio, true)
 
     // Taking back lifts a break's scraps off the top of the heap.
     for number in (studio.shop.scraps.last()?.number else 0)..last_scrap {
