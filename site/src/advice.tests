@@ -1,12 +1,9 @@
 import random
 import shading { Vec2, direction, vec2 }
-import ./picture/layout { Layout, Placement }
+import ./picture/layout { Layout }
 import ./rules/shapes { arc }
 import ./shop/plan { Plan, hollow_panes }
-import ./shop/visitor {
-  break_along, break_at, on_sheet, press_until_parted, slide_pattern_to, touch, trace_through,
-}
-import ./shop/workshop { shelved }
+import ./shop/visitor { break_along, break_at, on_sheet, press_until_parted, touch, trace_through }
 
 // She goes by the words on the page, and unless they send her to the ring, she presses near the end
 // where her hand already is.
@@ -45,6 +42,11 @@ fn follow_hint(edit studio: Studio, taps: [Int], aside: Vec2 = Vec2.zero()) {
   trace_through(edit studio, cut.places)
   press_until_parted(edit studio, :thumb(cut.thumb + aside, if is_quick { taps } else { [60] }))
   expect advice_for(studio).headline == "A clean break." and not is_spoiled(studio.shop)
+}
+
+// She follows one hint after another, until the piece fits.
+pub fn follow_hints(edit studio: Studio) {
+  while studio.shop.bench.fit.verdict() != :fits { follow_hint(edit studio, [18]) }
 }
 
 test "the first hint on the tulip's violet pane, as sheet 2, holds for a tap of 0.3 s" {
@@ -218,6 +220,17 @@ test "the hint that she followed too hard is offered again once that's taken bac
   follow_hint(edit studio, [30])
 }
 
+test "a hint holds anywhere in its ring, though an old score on the offcut crosses its middle" {
+  var studio = Studio()
+  thumb = plan.best(studio.shop.bench)?.thumb else panic("no plan")
+  way = direction(each(F32(-0.8), 0, 1.6))
+  trace_through(edit studio, [thumb - way * 200, thumb + way * 200])
+  studio.obey(:new_sheet)
+  touch(edit studio, 1, 315)
+  follow_hint(edit studio, [18], way * each(F32(-6), 6))
+  expect studio.shop.bench.pieces[0].shard.scores.size > 0
+}
+
 // Every score runs right across the pattern.
 fn score_star(edit studio: Studio, count: Int) {
   for k in 0..count {
@@ -329,102 +342,7 @@ test "she's told when it's only a deep hollow's limit that spoils her piece" {
   ]
 }
 
-// ## Laying out
-
-fn follow_hints(edit studio: Studio) {
-  while studio.shop.bench.fit.verdict() != :fits { follow_hint(edit studio, [18]) }
-}
-
-test "on a spoiled piece, Hint moves the pattern onto good glass, and further hints finish it" {
-  var studio = Studio()
-  break_at(edit studio, 45)
-  studio.obey(:hint)
-  bench = copy studio.shop.bench
-  expect advice_for(studio).headline == "The pattern is laid out."
-  expect bench.pose.places(bench.template.corners()).all(at => -105 < at.x < 45 and at.y.abs() < 75)
-  follow_hints(edit studio)
-}
-
-test "Hint finds room on an offcut that has slid" {
-  var studio = on_sheet((0, 2), 1)
-  break_at(edit studio, 45)
-  for x in [F32(-65), -28, 9] { break_at(edit studio, x) }
-  studio.obey(:hint)
-  expect studio.shop.bench.pieces[0].shard.middle.x == 75 and studio.shop.bench.pose.middle.x > 75
-  follow_hints(edit studio)
-}
-
-test "on a sheet in quarters, Hint says that it found no place, and leaves the pattern alone" {
-  var studio = Studio()
-  break_at(edit studio, 0)
-  break_along(edit studio, vec2(-130, 0), vec2(130, 0), vec2(-50, 4))
-  press_until_parted(edit studio, :thumb(vec2(50, 4), [60]))
-  before = copy studio.shop.bench
-  studio.obey(:hint)
-  expect before.sheet.pieces.size == 4 and studio.shop.bench == before
-  studio.step(1)
-  expect advice_for(studio).headline
-    == "The apprentice found no place for the pattern on this glass."
-}
-
-test "the hints cut every pane wherever Hint lays it, on a sheet that has lost a corner" {
-  set_time_limit(10m)
-  window = each(0, 1, 2)
-  var dice = random.new(window), count = 0
-  for pane in 0..Studio().shop.panels[window].panes.size {
-    var studio = on_sheet((window, pane), 1)
-    (from, to) = (vec2(F32(dice.below(70)), -90), vec2(F32(dice.below(70) + 50), 90))
-    break_along(edit studio, from, to, from.mix(to, 0.5))
-    slide_pattern_to(edit studio, -130, 100)
-    studio.obey(:hint)
-    if studio.hint == :no_room { continue }
-    follow_hints(edit studio)
-    count += 1
-  }
-
-  expect count >= 20
-}
-
-test "the hints cut every pane wherever she lays it wholly on the sheet" {
-  set_time_limit(10m)
-  window = each(0, 1, 2)
-  var dice = random.new(window)
-  for pane in 0..Studio().shop.panels[window].panes.size {
-    var studio = on_sheet((window, pane), 1)
-    studio.obey(:move_pattern)
-    corners = studio.shop.bench.template.corners()
-    loop {
-      studio.obey(:by_ruler(:nudge(:turn(dice.below(360)))))
-      slide_pattern_to(edit studio, F32(dice.below(141) - 70), F32(dice.below(101) - 50))
-      places = studio.laying?.pose.places(corners) else panic("not laying out")
-      if places.all(at => at.x.abs() < 105 and at.y.abs() < 75) { break }
-    }
-
-    studio.obey(:move_pattern)
-    follow_hints(edit studio)
-  }
-}
-
-test "the hints take off a sharp nub, which is too narrow to score straight across" {
-  var studio = on_sheet((2, 23), 1)
-  slide_pattern_to(edit studio, 10, 8)
-  studio.obey(:by_ruler(:nudge(:turn(103))))
-  studio.obey(:move_pattern)
-  follow_hints(edit studio)
-}
-
-test "a hint holds anywhere in its ring, though an old score on the offcut crosses its middle" {
-  var studio = Studio()
-  thumb = plan.best(studio.shop.bench)?.thumb else panic("no plan")
-  way = direction(each(F32(-0.8), 0, 1.6))
-  trace_through(edit studio, [thumb - way * 200, thumb + way * 200])
-  studio.obey(:new_sheet)
-  touch(edit studio, 1, 315)
-  follow_hint(edit studio, [18], way * each(F32(-6), 6))
-  expect studio.shop.bench.pieces[0].shard.scores.size > 0
-}
-
-// ## The shelf
+// ## The question
 
 test "the question says where the glass will go" {
   var studio = Studio(), warnings = List<Text>()
@@ -446,90 +364,6 @@ test "the question says where the glass will go" {
       + "all that's on the bench goes on the shelf. To make room, 2 offcuts go from the shelf to the heap."
   expect warning_of(Fate { shelved: 0, scrapped: 2, pushed_off: 0 })
     == start + "all that's on the bench goes on the heap."
-}
-
-// She follows the hints, and waits until the piece is in the window.
-fn finish_pane(edit studio: Studio) {
-  follow_hints(edit studio)
-  for _ in 0..70 { studio.step(0.05) }
-}
-
-fn account(studio: Studio) -> List<Int> {
-  tally = Status(studio).tally
-  [tally.bench, tally.shelf, tally.scrap, tally.window]
-}
-
-// Whether the piece, as it's set in the window, is within the limits of its pane there.
-fn fills_its_pane(studio: Studio, number: Int) -> Bool {
-  pane = studio.shop.panel().panes[number]
-  piece = studio.shop.panel().glazed[number] else return false
-  set = Placement(pane.center, 1, pane.turn).of_sheet(piece.pose)
-  piece.shard.rim.all(corner => -5 < pane.outline.distance_to(set.to_screen(corner)) < 4.6)
-}
-
-test "a spoiled piece is saved by sliding the pattern, and its strip goes on the shelf" {
-  var studio = Studio()
-  break_at(edit studio, 45)
-  slide_pattern_to(edit studio, -30, 0)
-  studio.obey(:move_pattern)
-  expect not is_spoiled(studio.shop) and account(studio) == [315, 0, 0, 0]
-  finish_pane(edit studio)
-  expect fills_its_pane(studio, 0) and shelved(studio.shop).has((1, 90.0))
-}
-
-fn touch_any_of(edit studio: Studio, sheet: u32) {
-  (_, area) = shelved(studio.shop).first_where(offcut => offcut.0 == sheet) else panic("no offcut")
-  touch(edit studio, sheet, area)
-}
-
-fn area_in_pane(studio: Studio, number: Int) -> F64 {
-  F64(studio.shop.panel().glazed[number]?.shard.outline.area() else 0) / 2e6
-}
-
-test "two panes are cut from one sheet, and its account follows them until one is replaced" {
-  var studio = on_sheet((0, 2), 1)
-  break_at(edit studio, 45)
-  slide_pattern_to(edit studio, 48, 0)
-  studio.obey(:move_pattern)
-  expect is_spoiled(studio.shop)
-
-  slide_pattern_to(edit studio, 84, 0)
-  for _ in 0..45 { studio.obey(:by_ruler(:nudge(:turn(2)))) }
-  studio.obey(:move_pattern)
-  expect studio.shop.bench.pieces[0].shard.size == vec2(60, 150) and not is_spoiled(studio.shop)
-  finish_pane(edit studio)
-  expect fills_its_pane(studio, 2) and studio.shop.panel().glazed[2]?.pose.degrees == 90
-
-  studio.obey(:choose_pane(9))
-  touch(edit studio, 1, 225)
-  slide_pattern_to(edit studio, -30, 0)
-  studio.obey(:move_pattern)
-  finish_pane(edit studio)
-  touch_any_of(edit studio, 1)
-  (small, large, before) = (area_in_pane(studio, 2), area_in_pane(studio, 9), account(studio))
-  expect fills_its_pane(studio, 9) and Status(studio).sheet_number == 1
-  expect (F64(before[3]) - small - large).abs() < 1 and before.sum() == 315
-
-  studio.obey(:choose_pane(2))
-  studio.step(2)
-  finish_pane(edit studio)
-  touch_any_of(edit studio, 1)
-  after = account(studio)
-  expect studio.shop.panel().glazed[2]?.shard.seed == 2 and after.sum() == 315
-  expect (F64(after[3]) - large).abs() < 1 and F64(after[2] - before[2]) > small - 2
-}
-
-test "with the window full and the bench bare, an offcut stays on the shelf until she chooses a pane" {
-  set_time_limit(2m)
-  var studio = Studio()
-  while not studio.shop.is_bench_bare() { studio.step(0.05) }
-  (shelf, part) = (copy studio.shop.shelf, studio.shop.shelf[0].part())
-  studio.obey(:choose_offcut(part))
-  expect advice_for(studio).headline == "Choose a pane first." and studio.shop.shelf == shelf
-
-  studio.obey(:choose_pane(3))
-  studio.obey(:choose_offcut(part))
-  expect studio.shop.bench.pieces.map(piece => piece.part()) == [part]
 }
 
 // ## Taking back
