@@ -5,11 +5,11 @@ import ../rules/crack { Course }
 import ../rules/designs
 import ../rules/fit { Grade }
 import ../rules/glass { Glass }
-import ../rules/outline { square_centimeter }
 import ../rules/pose { Pose }
 import ../rules/pull { Pressure }
 import ../rules/score { Score }
-import ../rules/sheet { Kept, Part, Place, Sheet }
+import ../rules/sheet { Part }
+import ./account { kept_as, part_in, set_in }
 import ./bench { Bench, Lying, Outcome }
 import ./hand { Gesture, Hand }
 import ./panel { Glazed, Panel }
@@ -94,28 +94,14 @@ pub type Workshop {
   // A piece is compared with the pattern of the very pane that it would go into.
   claim @bench.pieces.is_empty() or @bench.template == @panels[@window].panes[@pane].template
 
-  // No glass is used twice. Each piece on the shelf or in a window is a different one that its own
-  // sheet counts there, edge for edge. The claims on Bench say the same of the bench.
-  claim is_shelf_counted(@bench.sheet, @sheets, @shelf)
-  claim are_windows_counted(@bench.sheet, @sheets, @panels)
-  claim every window: Int, pane: Int, other_window: Int, other_pane: Int {
-    if part_in(@panels, window, pane) is some(part)
-        and part_in(@panels, other_window, other_pane) == part {
-      window == other_window and pane == other_pane
-    }
-  }
-
-  // No glass is lost. Whatever a sheet counts on the shelf or in a window is really there.
-  claim is_all_on_shelf(@bench.sheet, @sheets, @shelf)
-  claim is_all_in_windows(@bench.sheet, @sheets, @panels)
-
-  // No two sheets have the same number, unless the first went back on the rack.
-  claim shelf.are_put_away(@sheets, @sheets_taken) and not @sheets.has(@bench.sheet.seed)
-  claim @bench.sheet.seed <= @sheets_taken
-    or every piece in @bench.sheet.pieces { piece.place == :scrap }
+  // A fresh sheet is the last one that was taken, so it can go back on the rack.
   claim @bench.pieces.is_empty() or @from_slot is not none or @bench.sheet.seed == @sheets_taken
 
-  claim are_worth_keeping(@shelf)
+  // No glass is lost or used twice, and none would be if she went back.
+  claim account.is_true(@bench.sheet, @sheets, @shelf, @panels, @sheets_taken)
+  claim if @before_crack is some(before) {
+    account.is_true(before.bench.sheet, before.sheets, before.shelf, @panels, @sheets_taken)
+  }
 
   // She can only go back to the glass that's on the bench, with no crack open in it.
   claim if @before_crack is some(before) {
@@ -125,72 +111,6 @@ pub type Workshop {
       and before.bench.sheet.seed == @bench.sheet.seed
       and before.bench.template == @bench.template
   }
-
-  // Going back would lose no glass and use none twice, with the windows as they are now.
-  claim if @before_crack is some(before) { before.agrees_with(@panels, @sheets_taken) }
-
-spec fn is_shelf_counted(on_bench: Sheet, sheets: Sheets, offcuts: [Offcut]) -> Bool {
-  every i, offcut in offcuts {
-    kept(on_bench, sheets, offcut.part()) == kept_as(offcut.piece.shard, :shelf)
-      and every j in 0..i { offcuts[j].part() != offcut.part() }
-  }
-}
-
-spec fn are_windows_counted(on_bench: Sheet, sheets: Sheets, panels: [Panel]) -> Bool {
-  every window: Int, pane: Int {
-    if set_in(panels, window, pane) is some(piece) and piece.part is some(part) {
-      kept(on_bench, sheets, part) == kept_as(piece.shard, :window)
-    }
-  }
-}
-
-spec fn is_all_on_shelf(on_bench: Sheet, sheets: Sheets, offcuts: [Offcut]) -> Bool {
-  every part: Part {
-    if kept(on_bench, sheets, part)?.place == :shelf {
-      any offcut in offcuts { offcut.part() == part }
-    }
-  }
-}
-
-spec fn is_all_in_windows(on_bench: Sheet, sheets: Sheets, panels: [Panel]) -> Bool {
-  every part: Part {
-    if kept(on_bench, sheets, part)?.place == :window {
-      any window: Int, pane: Int { part_in(panels, window, pane) == part }
-    }
-  }
-}
-
-spec fn are_worth_keeping(offcuts: [Offcut]) -> Bool {
-  every offcut in offcuts {
-    offcut.area() >= 30 * square_centimeter and offcut.piece.has_own_crack()
-  }
-}
-
-spec fn Snapshot.agrees_with(self, panels: [Panel], sheets_taken: Int) -> Bool {
-  is_shelf_counted(@bench.sheet, @sheets, @shelf)
-    and are_windows_counted(@bench.sheet, @sheets, panels)
-    and is_all_on_shelf(@bench.sheet, @sheets, @shelf)
-    and is_all_in_windows(@bench.sheet, @sheets, panels)
-    and shelf.are_put_away(@sheets, sheets_taken)
-    and not @sheets.has(@bench.sheet.seed)
-    and are_worth_keeping(@shelf)
-}
-
-spec fn kept_as(shard: Shard, place: Place) -> Kept {
-  Kept { outline: shard.outline, glass: shard.glass, place }
-}
-
-spec fn set_in(panels: [Panel], window: Int, pane: Int) -> Glazed? {
-  if 0 <= window < panels.size and 0 <= pane < panels[window].glazed.size {
-    panels[window].glazed[pane]
-  } else {
-    none
-  }
-}
-
-spec fn part_in(panels: [Panel], window: Int, pane: Int) -> Part? {
-  if set_in(panels, window, pane) is some(piece) { piece.part } else { none }
-}
 
 pub fn Workshop.new() -> Workshop {
   panels = designs.all().map(design => Panel(design))
