@@ -55,21 +55,10 @@ pub type Origin =
 // A scrap set off for the heap at the time `since`.
 pub data Scrap { shard: Shard, number: Int, origin: Origin, since: F64 }
 
-// All that a crack can change, as it was before that opened. A break may sweep glass onto the shelf
-// or the heap, and so push another sheet's offcut off the shelf.
-data Snapshot {
-  bench: Bench,
-  shelf: List<Offcut>,
-  scraps: List<Scrap>,
-  sheets: Sheets,
-  crack_phase: F32,
-}
-
 // `pane` is the one that's being cut. `crack_phase` is how far the crack is into its latest step,
 // from 0 to 1. `lamp` is how bright the light box is, which is switched off when it's bare.
 // The `shelf` is in the order that its offcuts came. If the glass on the bench is one of them, it
-// came `from_slot`. Taking back returns to `before_crack`. After a crack has run away and parted
-// the glass, she `is_in_runaway` until she scores or moves the pattern. Times are in seconds.
+// came `from_slot`. Times are in seconds.
 pub type Workshop {
   pub readonly panels: List<Panel>,
   pub readonly window: Int = 0,
@@ -88,8 +77,7 @@ pub type Workshop {
   pub readonly time: F64 = 0,
   fit_time: F64? = none,
   sheets: Sheets = Map(),
-  before_crack: Snapshot? = none,
-  is_in_runaway: Bool = false,
+  way_back: WayBack = :nowhere,
 }
   // A piece is compared with the pattern of the very pane that it would go into.
   claim @bench.pieces.is_empty() or @bench.template == @panels[@window].panes[@pane].template
@@ -99,12 +87,12 @@ pub type Workshop {
 
   // No glass is lost or used twice, and none would be if she went back.
   claim account.is_true(@bench.sheet, @sheets, @shelf, @panels, @sheets_taken)
-  claim if @before_crack is some(before) {
+  claim if @way_back.before_break() is some(before) {
     account.is_true(before.bench.sheet, before.sheets, before.shelf, @panels, @sheets_taken)
   }
 
   // She can only go back to the glass that's on the bench, with no crack open in it.
-  claim if @before_crack is some(before) {
+  claim if @way_back.before_break() is some(before) {
     not @bench.pieces.is_empty()
       and not before.bench.pieces.is_empty()
       and before.bench.breaking is none
@@ -171,15 +159,15 @@ pub fn Workshop.perform(edit self, gesture: Gesture) {
 
   // She'd go back to just before the press that opened the latest crack, whatever came after it.
   // But no number of presses puts a runaway out of reach.
-  spec is_same_break = old @is_in_runaway and old @before_crack is not none
+  spec is_same_break = old @way_back is :runaway(some(_))
   claim if old @bench.breaking is none and @bench.breaking is not none and not is_same_break {
-    @before_crack is some(before) and (old self).is_as_in(before)
+    @way_back.before_break() is some(before) and (old self).is_as_in(before)
   } else {
-    identical(@before_crack, old @before_crack)
+    identical(@way_back.before_break(), old @way_back.before_break())
   }
 
-  claim if gesture is :press(_, _) { @is_in_runaway == old @is_in_runaway }
-  claim old @is_in_runaway or not @is_in_runaway
+  claim if gesture is :press(_, _) { (@way_back is :runaway(_)) == (old @way_back is :runaway(_)) }
+  claim old @way_back is :runaway(_) or @way_back is not :runaway(_)
 
   if not @has_work() or (gesture is :press(_, _) and @bench.is_cracking()) { return }
   @report(@act(gesture))
@@ -196,7 +184,7 @@ fn Workshop.act(edit self, gesture: Gesture) -> News {
     :score(line, has_lifted) => {
       earlier = @bench.scoring()
       if not @can_score() or not @bench.score(line) { return :missed_glass }
-      @is_in_runaway = false
+      @way_back.end_runaway()
       if has_lifted { :wheel_lifted } else { :scored(@bench.has_yellow_since(earlier)) }
     }
   }
@@ -206,14 +194,61 @@ fn Workshop.report(edit self, news: News) { (@news, @news_time) = (news, @time) 
 
 // ## Taking back
 
+// All that a break can change, as it was just before its first press. It may sweep glass onto the
+// shelf or the heap, and so push another sheet's offcut off the shelf.
+data Snapshot {
+  bench: Bench,
+  shelf: List<Offcut>,
+  scraps: List<Scrap>,
+  sheets: Sheets,
+  crack_phase: F32,
+}
+
+// A break is usually `one_crack`. But once that has run away and parted the glass, any further
+// cracks are part of the same `runaway`, until she scores or moves the pattern. A runaway that came
+// from the shelf with its offcut has no snapshot, until a further crack opens.
+type WayBack = nowhere | one_crack(Snapshot) | runaway(Snapshot?)
+
+fn WayBack.before_break(self) -> read Snapshot? {
+  match self {
+    :one_crack(before) | :runaway(some(before)) => before
+    :nowhere | :runaway(none) => none
+  }
+}
+
+// Whether a crack that opened now would be taken back together with the one before it.
+fn WayBack.takes_in_next_crack(self) -> Bool { self is :runaway(some(_)) }
+
+fn WayBack.begin_break(edit self, take before: Snapshot) {
+  self = if self is :runaway(_) { :runaway(before) } else { :one_crack(before) }
+}
+
+fn WayBack.begin_runaway(edit self) { self = :runaway(@leave()) }
+
+fn WayBack.end_runaway(edit self) {
+  self = match @leave() {
+    some(before) => :one_crack(before)
+    none => :nowhere
+  }
+}
+
+// Gives up the snapshot, and leads nowhere from then on.
+fn WayBack.leave(edit self) -> Snapshot? {
+  match replace(edit self, :nowhere) {
+    :one_crack(before) => before
+    :runaway(before) => before
+    :nowhere => none
+  }
+}
+
 // Only the press that begins a break is remembered. So those that drive its crack on are taken back
 // too, and so are any that she goes on giving after a runaway.
 fn Workshop.press(edit self, at: Vec2, pressure: Pressure) -> Bool {
-  is_same_break = @bench.breaking is not none or (@is_in_runaway and @before_crack is not none)
+  is_same_break = @bench.breaking is not none or @way_back.takes_in_next_crack()
   if is_same_break { return @bench.press(at, pressure) }
   before = @snapshot()
   has_opened = @bench.press(at, pressure)
-  if has_opened { @before_crack = before }
+  if has_opened { @way_back.begin_break(before) }
   has_opened
 }
 
@@ -234,7 +269,7 @@ spec fn Workshop.is_as_in(self, snapshot: Snapshot) -> Bool {
 }
 
 pub fn Workshop.can_take_back(self) -> Bool {
-  @before_crack is not none and @bench.fit.verdict() != :fits
+  @way_back.before_break() is not none and @bench.fit.verdict() != :fits
 }
 
 // No window has changed, and she's still cutting the same pane from the same sheet.
@@ -248,16 +283,15 @@ pub fn Workshop.take_back(edit self) {
   claim @has_same_work_as(old self)
 
   // It goes back exactly, and only once, unless the piece fits.
-  claim if old @before_crack is some(before) and old @bench.fit.verdict() != :fits {
-    @is_as_in(before) and @before_crack is none and not @is_in_runaway
+  claim if old @way_back.before_break() is some(before) and old @bench.fit.verdict() != :fits {
+    @is_as_in(before) and @way_back is :nowhere
   } else {
     identical(self, old self)
   }
 
   if not @can_take_back() { return }
-  Snapshot { bench, shelf, scraps, sheets, crack_phase } = @before_crack.take() else return
+  Snapshot { bench, shelf, scraps, sheets, crack_phase } = @way_back.leave() else return
   (@bench, @shelf, @scraps, @sheets, @crack_phase) = (bench, shelf, scraps, sheets, crack_phase)
-  @is_in_runaway = false
   @take_hand_away()
   @report(:taken_back)
 }
@@ -267,10 +301,10 @@ pub fn Workshop.take_back(edit self) {
 pub fn Workshop.move_pattern(edit self, pose: Pose) {
   claim identical(@bench.sheet, old @bench.sheet)
     and identical((@shelf, @scraps, @panels), old (@shelf, @scraps, @panels))
-  claim identical(@before_crack, old @before_crack)
+  claim identical(@way_back.before_break(), old @way_back.before_break())
 
   if not @bench.can_move_pattern() { return }
-  if pose != @bench.pose { @is_in_runaway = false }
+  if pose != @bench.pose { @way_back.end_runaway() }
   @bench.move_pattern(pose)
   @report(:pattern_moved)
   @admire_if_it_fits()
@@ -359,7 +393,7 @@ fn Workshop.clear_bench(edit self) {
 // A piece that fits goes into the window, in place of any that was there, and the rest goes on the
 // shelf or the heap. A sheet that hasn't been touched goes back on the rack instead.
 fn Workshop.sweep_bench(edit self) {
-  claim @bench.pieces.is_empty() and @before_crack is none and not @is_in_runaway
+  claim @bench.pieces.is_empty() and @way_back is :nowhere
   claim if old (not @bench.pieces.is_empty() and @bench.fit.verdict() == :fits) {
     identical(@panels[@window].glazed[@pane]?.shard, some(old @bench.pieces[0].shard))
       and identical(
@@ -378,7 +412,7 @@ fn Workshop.sweep_bench(edit self) {
     }
   }
 
-  (@fit_time, @before_crack, @is_in_runaway) = (none, none, false)
+  (@fit_time, @way_back) = (none, :nowhere)
   if @is_bench_bare() { return }
   if @bench.fit.verdict() == :fits {
     @empty_pane()
@@ -394,7 +428,7 @@ fn Workshop.sweep_bench(edit self) {
 
 fn Workshop.put_sheet_back(edit self) {
   proved require @from_slot is none and @bench.is_untouched() and @bench.fit.verdict() != :fits
-  proved require @before_crack is none
+  proved require @way_back is :nowhere
   claim @bench.pieces.is_empty()
 
   _ = @bench.clear()
@@ -404,7 +438,7 @@ fn Workshop.put_sheet_back(edit self) {
 
 fn Workshop.glaze(edit self) {
   proved require not @bench.pieces.is_empty() and set_in(@panels, @window, @pane) is none
-  proved require @before_crack is none
+  proved require @way_back is :nowhere
 
   spec before = @panels
   piece = @bench.clear() else return
@@ -426,7 +460,7 @@ fn Workshop.glaze(edit self) {
 
 // A piece that's replaced becomes its own sheet's scrap, whatever its size.
 fn Workshop.empty_pane(edit self) {
-  proved require @before_crack is none
+  proved require @way_back is :nowhere
 
   piece = @panels[@window].glazed[@pane].take() else return
   if piece.part is some(part) { shelf.write_off(edit @bench, edit @sheets, part) }
@@ -451,7 +485,7 @@ fn Workshop.collect_swept(edit self) {
 
 // The shelf has at most eight, and still would if the latest break were taken back.
 pub spec fn Workshop.is_shelf_within_limit(self) -> Bool {
-  @shelf.size <= 8 and if @before_crack is some(before) { before.shelf.size <= 8 }
+  @shelf.size <= 8 and if @way_back.before_break() is some(before) { before.shelf.size <= 8 }
 }
 
 fn Workshop.make_room(edit self) {
@@ -483,9 +517,9 @@ pub fn Workshop.step(edit self, seconds: F32) {
   claim if old @is_shelf_within_limit() { @is_shelf_within_limit() }
 
   // However a crack runs and ends, the way back is the same, until a piece is accepted.
-  claim identical(@before_crack, old @before_crack)
-    or (@before_crack is none and @news is :glazed(_))
-  claim if old @is_in_runaway { @is_in_runaway or @news is :glazed(_) }
+  claim identical(@way_back.before_break(), old @way_back.before_break())
+    or (@way_back.before_break() is none and @news is :glazed(_))
+  claim if old @way_back is :runaway(_) { @way_back is :runaway(_) or @news is :glazed(_) }
 
   @time += seconds
   @lamp = shading.saturate(@lamp + (if @is_bench_bare() { -seconds / 3 } else { seconds * 2 }))
@@ -503,7 +537,7 @@ pub fn Workshop.step(edit self, seconds: F32) {
 // The crack slows down where it's close to leaving the score, so that there's time to watch.
 fn Workshop.run_crack(edit self, seconds: F32) {
   claim if old @shelf.size <= 8 { @shelf.size <= 8 }
-  claim if old @is_in_runaway { @is_in_runaway }
+  claim if old @way_back is :runaway(_) { @way_back is :runaway(_) }
 
   strain = @bench.breaking?.crack.strain() else return
   pace = 1 - 0.65 * shading.smoothstep(0.6, 1, strain)
@@ -519,7 +553,7 @@ fn Workshop.run_crack(edit self, seconds: F32) {
 fn Workshop.finish_crack(edit self, outcome: Outcome) {
   proved require @bench.sheet.seed <= @sheets_taken
 
-  if outcome is :broke(:ran_away, _) { @is_in_runaway = true }
+  if outcome is :broke(:ran_away, _) { @way_back.begin_runaway() }
   @report(:ended(outcome))
   @collect_swept()
   @make_room()
