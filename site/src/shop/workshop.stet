@@ -318,12 +318,12 @@ fn Workshop.admire_if_it_fits(edit self) {
 
 pub fn Workshop.take_sheet(edit self, glass: Glass) {
   @clear_bench()
-  @lay_out(@pane, glass)
+  @lay_new_sheet(@pane, glass)
 }
 
 pub fn Workshop.choose_pane(edit self, pane: Int) {
   @clear_bench()
-  @lay_out(pane, @panel().panes[pane].glass)
+  @lay_new_sheet(pane, @panel().panes[pane].glass)
 }
 
 pub fn Workshop.next_window(edit self) {
@@ -372,10 +372,12 @@ fn Workshop.lay_offcut(edit self, slot: Int) {
 fn Workshop.go_on_from(edit self, first: Int) {
   proved require @bench.pieces.is_empty()
 
-  if @panel().empty_pane_from(first) is some(pane) { @lay_out(pane, @panel().panes[pane].glass) }
+  if @panel().empty_pane_from(first) is some(pane) {
+    @lay_new_sheet(pane, @panel().panes[pane].glass)
+  }
 }
 
-fn Workshop.lay_out(edit self, pane: Int, glass: Glass) {
+fn Workshop.lay_new_sheet(edit self, pane: Int, glass: Glass) {
   proved require @bench.pieces.is_empty()
 
   @sheets_taken += 1
@@ -544,13 +546,14 @@ fn Workshop.run_crack(edit self, seconds: F32) {
   @crack_phase += seconds * crack_speed * pace
   while @crack_phase >= 1 and @bench.is_cracking() {
     @crack_phase -= 1
-    if @bench.run_crack() is some(outcome) { @finish_crack(outcome) }
+    if @bench.run_crack() is some(outcome) { @follow_up(outcome) }
   }
 
   @crack_phase = min(@crack_phase, 1)
 }
 
-fn Workshop.finish_crack(edit self, outcome: Outcome) {
+// Does all that has to follow when a crack stalls, dies or parts the glass.
+fn Workshop.follow_up(edit self, outcome: Outcome) {
   proved require @bench.sheet.seed <= @sheets_taken
 
   if outcome is :broke(:ran_away, _) { @way_back.begin_runaway() }
