@@ -2,7 +2,9 @@ import random
 import shading { Vec2, direction, vec2 }
 import ./picture/layout { Layout }
 import ./rules/shapes { arc }
-import ./shop/plan { Plan, hollow_panes }
+import ./shop/hint
+import ./shop/idea { hollow_panes }
+import ./shop/plan { Plan }
 import ./shop/visitor { break_along, break_at, on_sheet, press_until_parted, touch, trace_through }
 
 // She goes by the words on the page, and unless they send her to the ring, she presses near the end
@@ -222,7 +224,7 @@ test "the hint that she followed too hard is offered again once that's taken bac
 
 test "a hint holds anywhere in its ring, though an old score on the offcut crosses its middle" {
   var studio = Studio()
-  thumb = plan.best(studio.shop.bench)?.thumb else panic("no plan")
+  thumb = hint.cut_to_offer(studio.shop.bench)?.thumb else panic("no plan")
   way = direction(each(F32(-0.8), 0, 1.6))
   trace_through(edit studio, [thumb - way * 200, thumb + way * 200])
   studio.obey(:new_sheet)

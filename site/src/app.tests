@@ -1,7 +1,7 @@
 import shading { vec2 }
 import test_tabs { BrowserTab, TestColor, becomes_true, css, open_blank_tab, open_tab, wait }
 import ./rules/shapes { arc }
-import ./shop/plan
+import ./shop/hint
 import ./shop/workshop { Workshop }
 
 with test_tabs
@@ -541,7 +541,7 @@ test "nor does the key that raised the question, however long it's held" {
 
 test "a hint rings the place to press" {
   set_time_limit(8m)
-  thumb = plan.best(Workshop().bench)?.thumb else panic("no plan")
+  thumb = hint.cut_to_offer(Workshop().bench)?.thumb else panic("no plan")
   tab = open_workshop()
   tab.click("Hint")
   look(tab)
@@ -971,7 +971,7 @@ test "a hint that moves the pattern ends a runaway, so only the chip after it is
 
 test "under a gentle hint, a yellow score gets a warning, and the ring stays" {
   set_time_limit(8m)
-  thumb = plan.best(Workshop().bench)?.thumb else panic("no plan")
+  thumb = hint.cut_to_offer(Workshop().bench)?.thumb else panic("no plan")
   tab = open_workshop()
   click_and_wait(tab, "Hint")
   score(tab, [(-40, -90), (-40, 0), (-120, 0)])

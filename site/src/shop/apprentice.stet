@@ -3,7 +3,8 @@
 import shading { Vec2, vec2 }
 import ../rules/edge { step_length }
 import ../rules/pull { Pressure }
-import ./plan { Idea, Kind, Plan }
+import ./idea { Idea }
+import ./plan { Kind, Plan }
 import ./workshop { Workshop }
 
 // These are in millimeters a second.
@@ -86,7 +87,7 @@ fn Apprentice.look_over(edit self, edit shop: Workshop) -> Chore {
     )
   }
 
-  :thinking(if shop.bench.fit.verdict() == :spoiled { [] } else { plan.ideas(shop.bench) })
+  :thinking(if shop.bench.fit.verdict() == :spoiled { [] } else { idea.ideas(shop.bench) })
 }
 
 fn Apprentice.think(edit self, edit shop: Workshop, ideas: [Idea]) -> Chore {

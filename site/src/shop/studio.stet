@@ -11,6 +11,7 @@ import ../rules/score { Score }
 import ../rules/sheet { Part }
 import ./apprentice { Apprentice }
 import ./bench { Bench, Scoring }
+import ./hint
 import ./laying { Laying }
 import ./plan { Plan }
 import ./ruler { Nudge, Ruler }
@@ -226,7 +227,7 @@ fn Studio.give_hint(edit self) {
   (@hint_time, @before_hint) = (@shop.time, @shop.bench.scoring())
   if @shop.bench.fit.verdict() == :too_big {
     @hint = hint_for(@shop.bench)
-  } else if plan.room_for_pattern(@shop.bench) is some(pose) {
+  } else if hint.room_for_pattern(@shop.bench) is some(pose) {
     @shop.move_pattern(pose)
   } else {
     @hint = :no_room
@@ -234,8 +235,8 @@ fn Studio.give_hint(edit self) {
 }
 
 fn hint_for(bench: Bench) -> Hint {
-  if plan.best(bench) is some(cut) { return :offered(cut) }
-  if plan.best(bench.unscored()) is none { :no_way } else { :old_score }
+  if hint.cut_to_offer(bench) is some(cut) { return :offered(cut) }
+  if hint.cut_to_offer(bench.unscored()) is none { :no_way } else { :old_score }
 }
 
 fn Studio.use_ruler(edit self, move: Move) {

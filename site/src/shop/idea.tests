@@ -3,10 +3,12 @@ import ../rules/fit { Fit, Verdict }
 import ../rules/glass { Glass }
 import ../rules/pattern
 import ../rules/pose { Pose }
+import ../rules/pull { Pressure }
 import ../rules/score { angle_between }
 import ../rules/shapes { rectangle }
 import ../rules/side { deep_corners }
 import ./bench { Outcome }
+import ./hint { cut_to_offer }
 import ./panel { Panel }
 
 fn follow(edit bench: Bench, plan: Plan) -> Outcome? {
@@ -18,7 +20,7 @@ fn follow(edit bench: Bench, plan: Plan) -> Outcome? {
 fn cut_out(edit bench: Bench) -> List<Kind> {
   var kinds = List<Kind>()
   while bench.fit.verdict() == :too_big {
-    plan = best(bench) else break
+    plan = cut_to_offer(bench) else break
     _ = follow(edit bench, plan)
     kinds.push(plan.kind)
   }
@@ -65,7 +67,7 @@ test "a tight hint holds wherever in its ring the crack opens, on a small pane n
     (low, _) = pattern.bounds(Pose { degrees }.places(bench.template.corners()))
     bench.move_pattern(Pose { degrees, middle: vec2(-97, -67) - low })
     while bench.fit.verdict() != :fits {
-      cut = best(bench) else panic("no plan")
+      cut = cut_to_offer(bench) else panic("no plan")
       marks = bench.under(score.traced(cut.places)).flat_map(stretch => stretch.marks)
       ringed = marks
         .map(mark => mark.at.at())
@@ -397,7 +399,10 @@ test "a wagging hand doesn't take a deep hollow in one go" {
 test "a crack keeps to a straight score that skims the bottom of a hollow" {
   var bench = bench_for((0, 1), 1)
   hollow = hollow_on(bench)
-  for _ in 0..3 { _ = follow(edit bench, best(bench) else panic("no plan")) }
+  for _ in 0..3 {
+    _ = follow(edit bench, cut_to_offer(bench) else panic("no plan"))
+  }
+
   edge = bench.pieces[0].shard.outline.corners().min_by(corner => (corner - hollow.bottom).length())
     else panic("no corners")
   (bottom, along) = (edge - hollow.out * 0.15, hollow.across)
