@@ -1,17 +1,17 @@
 // What Hint offers her. Her hand is less exact than the apprentice's, so a plan is vetted for every
 // way that she might follow it.
+import ../rules/crack { Crack }
 import ../rules/edge { Edge }
 import ../rules/nesting
 import ../rules/pose { Pose }
-import ../rules/pull { hardest }
+import ../rules/pull { Pressure }
 import ../rules/score { Score }
-import ./aim
-import ./bench { Bench }
+import ./aim { Opening }
+import ./bench { Bench, Lying }
 import ./idea { ideas }
-import ./plan { Plan, hardest_tap, prospect_of }
+import ./plan { Plan, Prospect, prospect_of }
 
-// The cut breaks cleanly however she follows it, or failing that, does no
-// harm. She may trace it from either end, and the wheel leaves a slightly different score each way.
+// The cut breaks cleanly however she follows it, or failing that, does no harm.
 pub fn cut_to_offer(bench: Bench) -> Plan? {
   // Dividing glass is slow if it has many scores, so breaks are judged without them.
   bare = bench.unscored()
@@ -20,11 +20,9 @@ pub fn cut_to_offer(bench: Bench) -> Plan? {
     var plan = idea.plan(bench) else continue
     if plan.try_out(bare) != :good { continue }
     plan.thumb = aim.clear_place(bench, plan.places, plan.thumb) else plan.thumb
-    forward = risk_of(plan, bench, bare)
-    if forward == :harm { continue }
-    backward = risk_of(Plan { ..plan, places: plan.places.reversed() }, bench, bare)
-    if forward == :clean and backward == :clean { return plan }
-    if backward != :harm and harmless is none { harmless = plan }
+    worst = worst_either_way(plan, bench, bare)
+    if worst == :good { return plan }
+    if worst != :harmful and harmless is none { harmless = plan }
   }
 
   harmless
@@ -41,47 +39,78 @@ pub fn room_for_pattern(bench: Bench) -> Pose? {
   none
 }
 
-// The worst that a press in the ring could do. A `fumble` runs away or takes off too little.
-type Risk = clean | fumble | harm
+// ## Vetting a plan
 
-// No visitor can place her thumb or time a press exactly. So the piece is cracked from each mark
-// that a press in the ring might open, on an old score or the new, and as hard as she might press.
-fn risk_of(plan: Plan, bench: Bench, bare: Bench) -> Risk {
-  var scored = copy bench, risk = Risk.clean
+// She may trace it from either end, and the wheel leaves a slightly different score each way.
+fn worst_either_way(plan: Plan, bench: Bench, bare: Bench) -> Prospect {
+  forward = worst_in_ring(plan, bench, bare)
+  if forward == :harmful { return :harmful }
+  forward.or_worse(worst_in_ring(Plan { ..plan, places: plan.places.reversed() }, bench, bare))
+}
+
+// No visitor can place her thumb or time a press exactly. So this covers each mark that a press in
+// the ring might open, on an old score or the new, at each pressure that she might give.
+fn worst_in_ring(plan: Plan, bench: Bench, bare: Bench) -> Prospect {
+  var scored = copy bench, worst = Prospect.good
   _ = scored.score(score.traced(plan.places))
-  piece = scored.pieces[0]
-  var paths = Set<List<Edge>>(), gentle_lines = List<(Int, Score)>()
-  for opening in aim.openings(piece, plan.thumb) {
-    opened = piece.shard.crack_at(opening.number, opening.mark) else continue
-    if gentle_lines.has((opening.number, opened.score)) { continue }
-    for pressure in reverse 1..=(if plan.wants_taps() { hardest_tap } else { hardest }) {
-      var crack = copy opened
-      crack.run_out(pressure)
-
-      // There's no trying every mix of presses that could steer a long runaway.
-      if crack.course() != :followed {
-        if not crack.is_short() { return :harm }
-        risk = :fumble
-      }
-
-      // Most of them take the same path, which is judged only once.
-      if paths.add(crack.path()) {
-        line = opened.score.moved_by(piece.offset)
-        prospect = prospect_of(bare, line, line.place(opened.mark), pressure)
-        if prospect == :harmful { return :harm }
-        if prospect != :good { risk = :fumble }
-      }
-
-      // A groove that has held all the way would hold a lighter press too. With no yellow in it, it
-      // would hold from any other mark.
-      if crack.has_strayed() { continue }
-      if not opened.score.is_too_sharp_for(bench.sheet.glass) {
-        gentle_lines.push((opening.number, opened.score))
-      }
-
-      break
-    }
+  var vetting = Vetting { piece: scored.pieces[0], bare, hardest: plan.hardest_press() }
+  for opening in aim.openings(scored.pieces[0], plan.thumb) {
+    worst = worst.or_worse(vetting.worst_from(opening))
+    if worst == :harmful { break }
   }
 
-  risk
+  worst
+}
+
+// Trying every press would be slow, so each of its three methods skips those whose answer is known.
+// `gentle_lines` has a score's number and the line through it, and `judged` has cracks' paths.
+type Vetting {
+  piece: read Lying,
+  bare: read Bench,
+  hardest: Pressure,
+  gentle_lines: List<(Int, Score)> = [],
+  judged: Map<List<Edge>, Prospect> = Map(),
+}
+
+// A groove with no yellow in it, which has held from one mark, would do no worse from any other.
+fn Vetting.worst_from(edit self, opening: Opening) -> Prospect {
+  opened = @piece.shard.crack_at(opening.number, opening.mark) else return :good
+  if @gentle_lines.has((opening.number, opened.score)) { return :good }
+  (worst, has_held) = @worst_at_any_pressure(opened)
+  if has_held and not opened.score.is_too_sharp_for(@piece.shard.glass) {
+    @gentle_lines.push((opening.number, opened.score))
+  }
+
+  worst
+}
+
+// A groove that has held all the way would hold a lighter press too. This also says if it has.
+fn Vetting.worst_at_any_pressure(edit self, opened: Crack) -> (Prospect, Bool) {
+  var worst = Prospect.good
+  for pressure in reverse 1..=@hardest {
+    var crack = copy opened
+    crack.run_out(pressure)
+    worst = worst.or_worse(risk_of_straying(crack))
+    if worst != :harmful { worst = worst.or_worse(@judge(crack, pressure)) }
+    if worst == :harmful { break }
+    if not crack.has_strayed() { return (worst, true) }
+  }
+
+  (worst, false)
+}
+
+// Cracks that take the same path leave the same piece.
+fn Vetting.judge(edit self, crack: Crack, pressure: Pressure) -> Prospect {
+  path = crack.path()
+  if @judged.get(path) is some(prospect) { return prospect }
+  line = crack.score.moved_by(@piece.offset)
+  prospect = prospect_of(@bare, line, line.place(crack.mark), pressure)
+  @judged[path] = prospect
+  prospect
+}
+
+// There's no trying every mix of presses that could steer a long runaway, so that counts as
+// harmful.
+fn risk_of_straying(crack: Crack) -> Prospect {
+  if crack.course() == :followed { :good } else if crack.is_short() { :strays } else { :harmful }
 }

@@ -2,13 +2,13 @@
 // the press, so a plan can be tried out on a copy of the bench first.
 import shading { Vec2 }
 import ../rules/outline { square_centimeter }
-import ../rules/pull { Pressure }
+import ../rules/pull { Pressure, hardest }
 import ../rules/score { Score }
 import ./bench { Bench }
 import ./hand
 
 // A quick tap lasts up to half a second, and the page may take some frames more to see it end.
-pub const hardest_tap = hand.pressure_after(0.6)
+const hardest_tap = hand.pressure_after(0.6)
 
 // A `hollow` is a deep inward curve in one go, and a `bite` goes only part of the way into it.
 pub type Kind = side | hollow | bite | nibble
@@ -18,8 +18,18 @@ pub data Plan { kind: Kind, places: List<Vec2>, thumb: Vec2, pressure: Pressure 
 
 pub fn Plan.wants_taps(self) -> Bool { @pressure <= hardest_tap }
 
-// A cut that `strays` runs away from its score, but only into the waste.
+// The hardest that she might press, if she does as the page says.
+pub fn Plan.hardest_press(self) -> Pressure {
+  if @wants_taps() { hardest_tap } else { hardest }
+}
+
+// These go from best to worst. A cut that `strays` leaves its score, but only into the waste, and a
+// `useless` one takes off too little.
 pub type Prospect = good | strays | useless | harmful
+
+pub fn Prospect.or_worse(self, other: Prospect) -> Prospect {
+  if Int(other) > Int(self) { other } else { self }
+}
 
 pub fn Plan.try_out(self, bench: Bench) -> Prospect {
   prospect_of(bench, score.traced(@places), @thumb, @pressure)
