@@ -46,8 +46,20 @@ pub type Hint = unasked | offered(Plan) | old_score | no_way | no_room
 // would be pushed off the shelf.
 pub data Fate { shelved: Int, scrapped: Int, pushed_off: Int }
 
+// Each of these clears the bench, to lay other glass on it.
+pub type Choice = pane(Int) | glass(Glass) | offcut(Part) | next_window
+
+fn Choice.make(self, edit shop: Workshop) {
+  match self {
+    :pane(pane) => shop.choose_pane(pane)
+    :glass(glass) => shop.take_sheet(glass)
+    :offcut(part) => shop.take_offcut(part)
+    :next_window => shop.next_window()
+  }
+}
+
 // A choice that would take her half-cut glass off the bench.
-pub data Question { choice: Command, fate: Fate }
+pub data Question { choice: Choice, fate: Fate }
 
 // While it's `asking`, everything waits until she answers.
 pub type Studio {
@@ -91,21 +103,176 @@ pub fn Studio.obey(edit self, command: Command) uses nothing {
     identical(@shop, old @shop)
   }
 
-  if command is :take_back and not @shop.can_take_back() { return }
-  if edit @laying is some(laying) and command.is_by_hand() {
-    guide(edit laying, command)
-  } else if @laying.take() is some(laying) {
-    if command is :cancel { return }
-    @shop.move_pattern(laying.pose)
-    if command is not :move_pattern { @weigh(command) }
+  if @asking is not none {
+    @obey_while_asking(command)
+  } else if @laying is not none {
+    @obey_while_laying(command)
   } else {
-    @weigh(command)
+    @carry_out(command)
   }
+}
+
+pub fn Studio.step(edit self, seconds: F32) uses nothing {
+  claim if old @asking is not none { identical(self, old self) }
+
+  if @asking is not none { return }
+  if not @can_hint() { @hint = :unasked }
+  if edit @apprentice is some(her) { her.step(edit @shop, seconds) }
+  @shop.step(seconds)
 }
 
 // Whether it comes from the pointer, or from the keys that stand in for one.
 fn Command.is_by_hand(self) -> Bool {
   self is :move(_) | :put_down(_) | :lift | :leave | :by_ruler(_)
+}
+
+// Each arm is all that its command does, when she's neither being asked nor laying out.
+fn Studio.carry_out(edit self, command: Command) {
+  proved require @asking is none and @laying is none
+  claim if old @has_work_to_lose() and command is not :new_sheet | :take_back {
+    @shop.bench.sheet == old @shop.bench.sheet
+  }
+
+  claim if command is :take_back { @shop.has_same_work_as(old @shop) }
+
+  match command {
+    :move(at) => if @apprentice is none { @shop.move_hand(at) }
+    :lift => if @apprentice is none { @shop.lift_hand() }
+    :leave => if @apprentice is none { @shop.take_hand_away() }
+    :put_down(at) => @put_hand_down(at)
+    :by_ruler(move) => @use_ruler(move)
+    :choose_pane(pane) => if @is_cutting_pane(pane) { @step_in() } else { @propose(:pane(pane)) }
+    :next_pane => @propose(:pane((@shop.pane + 1) % @shop.panel().panes.size))
+    :choose_glass(glass) => if not @is_cutting_glass(glass) { @propose(:glass(glass)) }
+    :choose_offcut(part) => if @shop.slot_of(part) is not none { @propose(:offcut(part)) }
+    :next_window => @propose(:next_window)
+    :new_sheet => @choose(:glass(@shop.bench.sheet.glass))
+    :move_pattern => if @shop.bench.can_move_pattern() { @pick_pattern_up() }
+    :take_back => if @shop.can_take_back() { @take_back() }
+    :hint => @give_hint()
+    :trade_places => @trade_places()
+    :answer(_) | :cancel => {}
+  }
+}
+
+// ## The cutter
+
+fn Studio.take_cutter(edit self) {
+  if @apprentice is not none { @shop.take_hand_away() }
+  @apprentice = none
+}
+
+// Scoring and pressing leave a hint showing, but anything else that she does puts it away.
+fn Studio.step_in(edit self) {
+  @take_cutter()
+  @hint = :unasked
+}
+
+fn Studio.trade_places(edit self) {
+  @shop.take_hand_away()
+  @apprentice = if @apprentice is none { Apprentice() } else { none }
+  (@hint, @shows_ruler) = (:unasked, false)
+}
+
+fn Studio.put_hand_down(edit self, at: Vec2) {
+  @take_cutter()
+  @shows_ruler = false
+  @shop.move_hand(at)
+  @shop.put_hand_down()
+}
+
+fn Studio.use_ruler(edit self, move: Move) {
+  @take_cutter()
+  @shows_ruler = true
+  match move {
+    :nudge(nudge) => @ruler.nudge(nudge)
+    :score => @shop.perform(:score(Score.along(@ruler.places()), false))
+    :press(pressure) => @shop.perform(:press(@ruler.middle, pressure))
+  }
+}
+
+fn Studio.take_back(edit self) {
+  @step_in()
+  @shop.take_back()
+}
+
+// Whether a drag has hold of the cutter or the pattern.
+pub fn Studio.is_dragging(self) -> Bool {
+  @shop.hand.grip is not :hovering | :away or @laying?.is_held() == true
+}
+
+// ## Choosing other glass
+
+fn Studio.is_cutting_pane(self, pane: Int) -> Bool {
+  not @shop.is_bench_bare() and pane == @shop.pane
+}
+
+fn Studio.is_cutting_glass(self, glass: Glass) -> Bool {
+  not @shop.is_bench_bare() and glass == @shop.bench.sheet.glass
+}
+
+fn Studio.has_work_to_lose(self) -> Bool { @apprentice is none and @shop.bench.is_half_cut() }
+
+// Asks first if the choice would lose her work.
+fn Studio.propose(edit self, choice: Choice) {
+  proved require @laying is none
+
+  if @has_work_to_lose() {
+    // She can't lift her hand while she's being asked.
+    @shop.take_hand_away()
+    @asking = Question { choice, fate: fate_after(choice, @shop) }
+  } else {
+    @choose(choice)
+  }
+}
+
+// The choice is tried on a copy, so that the question says what will really happen.
+fn fate_after(choice: Choice, shop: Workshop) -> Fate {
+  var trial = copy shop
+  choice.make(edit trial)
+  shelved = shop.bench.pieces.count(piece => trial.slot_of(piece.part()) is not none)
+  Fate {
+    shelved,
+    scrapped: shop.bench.pieces.size - shelved,
+    pushed_off: shop.shelf.count(offcut => {
+      choice != :offcut(offcut.part()) and trial.slot_of(offcut.part()) is none
+    }),
+  }
+}
+
+fn Studio.obey_while_asking(edit self, command: Command) {
+  :answer(is_yes) = command else return
+  if @asking.take() is some(question) and is_yes { @choose(question.choice) }
+}
+
+fn Studio.choose(edit self, choice: Choice) {
+  @step_in()
+  choice.make(edit @shop)
+}
+
+// ## Laying out
+
+fn Studio.pick_pattern_up(edit self) {
+  proved require @asking is none
+
+  @step_in()
+  @shop.take_hand_away()
+  (@laying, @shows_ruler) = (Laying(@shop.bench.pose), false)
+}
+
+fn Studio.obey_while_laying(edit self, command: Command) {
+  proved require @asking is none
+
+  match command {
+    _ if command.is_by_hand() => if edit @laying is some(laying) { guide(edit laying, command) }
+    :take_back if not @shop.can_take_back() => {}
+    :cancel => @laying = none
+    :move_pattern => @set_pattern_down()
+    else => {
+      @set_pattern_down()
+      @carry_out(command)
+    }
+  }
 }
 
 fn guide(edit laying: Laying, command: Command) {
@@ -118,112 +285,15 @@ fn guide(edit laying: Laying, command: Command) {
   }
 }
 
-// Asks first if the command would lose her work, and otherwise carries it out.
-fn Studio.weigh(edit self, command: Command) {
-  proved require @laying is none
-  claim if old @has_work_to_lose() and command is not :new_sheet | :answer(true) | :take_back {
-    @shop.bench.sheet == old @shop.bench.sheet
-  }
-
-  claim if command is :take_back { @shop.has_same_work_as(old @shop) }
-  claim if old @asking is not none and command is not :answer(true) {
-    identical(self, Studio { ..old self, asking: @asking })
-  }
-
-  if @asking is some(question) {
-    :answer(is_yes) = command else return
-    chosen = copy question.choice
-    @asking = none
-    if is_yes { @carry_out(chosen) }
-  } else if @has_work_to_lose() and @is_another_choice(command) {
-    // She can't lift her hand while she's being asked.
-    @shop.take_hand_away()
-    @asking = Question { choice: command, fate: @fate_after(command) }
-  } else {
-    @carry_out(command)
-  }
+fn Studio.set_pattern_down(edit self) {
+  if @laying.take() is some(laying) { @shop.move_pattern(laying.pose) }
 }
 
-// The choice is tried on a copy, so that the question says what will really happen.
-fn Studio.fate_after(self, choice: Command) -> Fate {
-  proved require @asking is none and @laying is none
-
-  var trial = copy self
-  trial.carry_out(choice)
-  shelved = @shop.bench.pieces.count(piece => trial.shop.slot_of(piece.part()) is not none)
-  Fate {
-    shelved,
-    scrapped: @shop.bench.pieces.size - shelved,
-    pushed_off: @shop.shelf.count(offcut => {
-      choice != :choose_offcut(offcut.part()) and trial.shop.slot_of(offcut.part()) is none
-    }),
-  }
-}
-
-fn Studio.has_work_to_lose(self) -> Bool { @apprentice is none and @shop.bench.is_half_cut() }
-
-// Whether it chooses an offcut, or a glass, a pane or a window other than the one that's on the
-// bench.
-fn Studio.is_another_choice(self, command: Command) -> Bool {
-  match command {
-    :choose_glass(glass) => @shop.is_bench_bare() or glass != @shop.bench.sheet.glass
-    :choose_pane(pane) => @shop.is_bench_bare() or pane != @shop.pane
-    :choose_offcut(part) => @shop.slot_of(part) is not none
-    :next_pane | :next_window => true
-    else => false
-  }
-}
-
-fn Studio.carry_out(edit self, command: Command) {
-  proved require @asking is none and @laying is none
-  claim old @is_another_choice(command)
-    or command is :new_sheet | :take_back
-    or @shop.bench.sheet == old @shop.bench.sheet
-  claim if command is :take_back { @shop.has_same_work_as(old @shop) }
-
-  if command is :choose_glass(_) | :choose_offcut(_) | :answer(_) | :cancel
-      and not @is_another_choice(command) {
-    return
-  }
-
-  if command is :move_pattern and not @shop.bench.can_move_pattern() { return }
-  is_watching = @apprentice is not none
-  if is_watching and command is :move(_) | :lift | :leave { return }
-  if is_watching { @shop.take_hand_away() }
-  @apprentice = none
-  if not command.is_by_hand() { @hint = :unasked }
-  if command is :put_down(_) | :move_pattern | :trade_places { @shows_ruler = false }
-
-  match command {
-    :move(at) => @shop.move_hand(at)
-    :put_down(at) => {
-      @shop.move_hand(at)
-      @shop.put_hand_down()
-    }
-    :lift => @shop.lift_hand()
-    :leave => @shop.take_hand_away()
-    :by_ruler(move) => @use_ruler(move)
-    :choose_pane(pane) => if @is_another_choice(command) { @shop.choose_pane(pane) }
-    :next_pane => @shop.choose_pane((@shop.pane + 1) % @shop.panel().panes.size)
-    :choose_glass(glass) => @shop.take_sheet(glass)
-    :choose_offcut(part) => @shop.take_offcut(part)
-    :new_sheet => @shop.take_sheet(@shop.bench.sheet.glass)
-    :next_window => @shop.next_window()
-    :move_pattern => {
-      @shop.take_hand_away()
-      @laying = Laying(@shop.bench.pose)
-    }
-    :take_back => @shop.take_back()
-    :hint => if @can_hint() { @give_hint() }
-    :trade_places => if not is_watching {
-      @shop.take_hand_away()
-      @apprentice = Apprentice()
-    }
-    :answer(_) | :cancel => {}
-  }
-}
+// ## Hints
 
 fn Studio.give_hint(edit self) {
+  @step_in()
+  if not @can_hint() { return }
   (@hint_time, @before_hint) = (@shop.time, @shop.bench.scoring())
   if @shop.bench.fit.verdict() == :too_big {
     @hint = hint_for(@shop.bench)
@@ -239,32 +309,9 @@ fn hint_for(bench: Bench) -> Hint {
   if hint.cut_to_offer(bench.unscored()) is none { :no_way } else { :old_score }
 }
 
-fn Studio.use_ruler(edit self, move: Move) {
-  @shows_ruler = true
-  match move {
-    :nudge(nudge) => @ruler.nudge(nudge)
-    :score => @shop.perform(:score(Score.along(@ruler.places()), false))
-    :press(pressure) => @shop.perform(:press(@ruler.middle, pressure))
-  }
-}
-
-// Whether a drag has hold of the cutter or the pattern.
-pub fn Studio.is_dragging(self) -> Bool {
-  @shop.hand.grip is not :hovering | :away or @laying?.is_held() == true
-}
-
 // Whether a cut is on offer, and a score that she has drawn since it appeared is yellow anywhere.
 pub fn Studio.has_yellow_since_hint(self) -> Bool {
   @hint is :offered(_) and @before_hint is some(earlier) and @shop.bench.has_yellow_since(earlier)
 }
 
 pub fn Studio.can_hint(self) -> Bool { @shop.bench.can_move_pattern() }
-
-pub fn Studio.step(edit self, seconds: F32) uses nothing {
-  claim if old @asking is not none { identical(self, old self) }
-
-  if @asking is not none { return }
-  if not @can_hint() { @hint = :unasked }
-  if edit @apprentice is some(her) { her.step(edit @shop, seconds) }
-  @shop.step(seconds)
-}
