@@ -104,6 +104,21 @@ test "under a gentle hint, a right angle gets a warning, and the beads get a fir
     == say("Now break it.", "It's a gentle line, so press it firmly, in the ring.")
 }
 
+test "a hint says to break it only while her last deed is a score from a later step than the hint" {
+  var studio = Studio()
+  studio.obey(:by_ruler(:score))
+  studio.obey(:hint)
+  studio.obey(:by_ruler(:score))
+  expect advice_for(studio).headline == "Score along the beads, from edge to edge."
+
+  studio.step(0.05)
+  studio.obey(:by_ruler(:score))
+  expect advice_for(studio).headline == "Now break it."
+
+  Doodle.far_press.draw(edit studio)
+  expect advice_for(studio).headline == "Score along the beads, from edge to edge."
+}
+
 // Each step of a score that the picture shows in yellow.
 fn yellow_count(studio: Studio) -> Int {
   bench = studio.shop.bench
