@@ -4,6 +4,7 @@ import ./rules/glass { Glass }
 import ./rules/outline { square_centimeter }
 import ./rules/sheet { Part, Tally }
 import ./shop/apprentice { Apprentice }
+import ./shop/hint { Offer }
 import ./shop/studio { Fate, Studio }
 import ./shop/workshop { Workshop }
 
@@ -98,19 +99,7 @@ fn advice_for(studio: Studio) -> Advice {
   }
 
   match studio.hint {
-    :offered(cut) if not cut.wants_taps() and studio.has_yellow_since_hint() =>
-      say(yellow_warning, "Give it only quick taps, as light as you can, in the ring.")
-    :offered(cut) => {
-      is_traced = studio.shop.news is :scored(_) and studio.shop.news_time > studio.hint_time
-      say(
-        if is_traced { "Now break it." } else { "Score along the beads, from edge to edge." },
-        if cut.wants_taps() {
-          "It's a tight curve, so give it only quick taps, in the ring."
-        } else {
-          "It's a gentle line, so press it firmly, in the ring."
-        },
-      )
-    }
+    :offered(offer) => advice_on(offer, studio.shop)
     :old_score => say("An old score is in the way.", "Move the pattern, or take a new sheet.")
     :no_way => say("The apprentice sees no safe cut here.", "Try a new sheet, or a kinder glass.")
     :no_room => say(
@@ -118,6 +107,21 @@ fn advice_for(studio: Studio) -> Advice {
       "Take a new sheet, or choose a smaller pane.",
     )
     :unasked => news_of(studio.shop)
+  }
+}
+
+fn advice_on(offer: Offer, shop: Workshop) -> Advice {
+  how_to_press = if offer.cut.wants_taps() {
+    "It's a tight curve, so give it only quick taps, in the ring."
+  } else {
+    "It's a gentle line, so press it firmly, in the ring."
+  }
+
+  match offer.progress(shop) {
+    :untraced => say("Score along the beads, from edge to edge.", how_to_press)
+    :traced => say("Now break it.", how_to_press)
+    :made_yellow =>
+      say(yellow_warning, "Give it only quick taps, as light as you can, in the ring.")
   }
 }
 

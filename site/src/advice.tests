@@ -25,7 +25,7 @@ test "doing what each hint says gives only clean breaks, until the piece fits" {
     while studio.shop.is_busy() { studio.step(0.05) }
     while studio.shop.bench.fit.verdict() != :fits {
       studio.obey(:hint)
-      :offered(cut) = copy studio.hint else panic("no hint")
+      cut = copy studio.hint.cut() else panic("no hint")
       studio.step(0.05)
       trace_through(edit studio, cut.places)
       press_as_told(edit studio, cut)
@@ -39,7 +39,7 @@ test "doing what each hint says gives only clean breaks, until the piece fits" {
 // If it asks for quick taps, she gives these. She presses this far from the middle of the ring.
 fn follow_hint(edit studio: Studio, taps: [Int], aside: Vec2 = Vec2.zero()) {
   studio.obey(:hint)
-  :offered(cut) = copy studio.hint else panic("no hint")
+  cut = copy studio.hint.cut() else panic("no hint")
   is_quick = advice_for(studio).tip.contains("quick taps")
   trace_through(edit studio, cut.places)
   press_until_parted(edit studio, :thumb(cut.thumb + aside, if is_quick { taps } else { [60] }))
@@ -80,7 +80,7 @@ test "the hints cut every pane with taps of any length up to half a second, anyw
 
 fn ask_for_hint(edit studio: Studio) -> Plan {
   studio.obey(:hint)
-  :offered(cut) = copy studio.hint else panic("no hint")
+  cut = copy studio.hint.cut() else panic("no hint")
   studio.step(0.05)
   cut
 }
@@ -97,7 +97,7 @@ test "under a gentle hint, a right angle gets a warning, and the beads get a fir
   trace_through(edit studio, [vec2(-40, -90), vec2(-40, 0), vec2(-120, 0)])
   expect advice_for(studio).headline
     == "Where it's yellow, the score bends more than this glass allows."
-  expect is_told_to_tap(studio) and studio.hint == :offered(cut)
+  expect is_told_to_tap(studio) and studio.hint.cut() == cut
 
   trace_through(edit exact, cut.places)
   expect advice_for(exact)
@@ -175,7 +175,7 @@ test "a gentle hint warns her just when what she has drawn since is yellow, what
   var studio = Studio()
   earlier.draw(edit studio)
   studio.obey(:hint)
-  :offered(cut) = copy studio.hint else return
+  cut = copy studio.hint.cut() else return
   if studio.shop.bench.breaking is not none or cut.wants_taps() { return }
   before = yellow_count(studio)
   for doodle in doodles {
@@ -186,7 +186,7 @@ test "a gentle hint warns her just when what she has drawn since is yellow, what
     if studio.shop.bench.breaking is not none { return }
     is_yellow = yellow_count(studio) > before
     expect (advice_for(studio).headline == yellow_warning) == is_yellow
-    expect is_told_to_tap(studio) == is_yellow and studio.hint == :offered(cut)
+    expect is_told_to_tap(studio) == is_yellow and studio.hint.cut() == cut
   }
 }
 
@@ -274,7 +274,7 @@ test "Hint doesn't blame an old score where the glass itself allows no cut" {
   studio.step(2)
   loop {
     studio.obey(:hint)
-    :offered(cut) = copy studio.hint else break
+    cut = copy studio.hint.cut() else break
     trace_through(edit studio, cut.places)
     press_at(edit studio, cut.thumb, [0])
   }
@@ -328,7 +328,7 @@ test "a hint that's traced from either end and pressed as told never spoils the 
   }
 
   hinted.obey(:hint)
-  :offered(cut) = copy hinted.hint else return
+  cut = copy hinted.hint.cut() else return
   trace_through(edit hinted, if is_backward { cut.places.reversed() } else { cut.places })
   for i, angle in angles {
     var studio = copy hinted

@@ -49,7 +49,7 @@ pub fn draw(edit pass: RenderPass, studio: Studio, layout: Layout, pixel_size: F
 
   ink.placement = layout.bench
   if studio.laying is none { add_notes(edit ink, shop) }
-  if studio.hint is :offered(cut) { add_hint(edit ink, cut, shop.time) }
+  if studio.hint.cut() is some(cut) { add_hint(edit ink, cut, shop.time) }
   if studio.shows_ruler and not shop.is_bench_bare() { tools.add_ruler(edit ink, studio.ruler) }
   add_scores_and_crack(edit ink, shop, box)
 

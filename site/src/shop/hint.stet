@@ -7,9 +7,37 @@ import ../rules/pose { Pose }
 import ../rules/pull { Pressure }
 import ../rules/score { Score }
 import ./aim { Opening }
-import ./bench { Bench, Lying }
+import ./bench { Bench, Lying, Scoring }
 import ./idea { ideas }
 import ./plan { Plan, Prospect, prospect_of }
+import ./workshop { Workshop }
+
+pub type Hint = unasked | offered(Offer) | old_score | no_way | no_room
+
+// A cut that was offered at the workshop's `time`, when the glass had the `earlier` scores.
+pub type Offer { pub readonly cut: Plan, time: F64, earlier: Scoring }
+
+pub fn Hint.cut(self) -> read Plan? {
+  if self is :offered(offer) { offer.cut } else { none }
+}
+
+// It's `traced` while the last thing that she did is a score, from a later step than the offer. A
+// gentle line is `made_yellow` while any score since the offer is yellow, whatever she did last.
+pub type Progress = untraced | traced | made_yellow
+
+pub fn Offer.progress(self, shop: Workshop) -> Progress {
+  if not @cut.wants_taps() and shop.bench.has_yellow_since(@earlier) { return :made_yellow }
+  if shop.news is :scored(_) and shop.news_time > @time { :traced } else { :untraced }
+}
+
+// Offers a cut, or says why there's none.
+pub fn for_next_cut(shop: Workshop) -> Hint {
+  if cut_to_offer(shop.bench) is some(cut) {
+    return :offered(Offer { cut, time: shop.time, earlier: shop.bench.scoring() })
+  }
+
+  if cut_to_offer(shop.bench.unscored()) is none { :no_way } else { :old_score }
+}
 
 // The cut breaks cleanly however she follows it, or failing that, does no harm.
 pub fn cut_to_offer(bench: Bench) -> Plan? {

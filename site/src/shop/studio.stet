@@ -10,10 +10,8 @@ import ../rules/pull { Pressure }
 import ../rules/score { Score }
 import ../rules/sheet { Part }
 import ./apprentice { Apprentice }
-import ./bench { Bench, Scoring }
-import ./hint
+import ./hint { Hint }
 import ./laying { Laying }
-import ./plan { Plan }
 import ./ruler { Nudge, Ruler }
 import ./workshop { Workshop }
 
@@ -40,8 +38,6 @@ pub type Command =
 // What the keys do in place of a pointer. A press is at the ruler's middle.
 pub type Move = nudge(Nudge) | score | press(Pressure)
 
-pub type Hint = unasked | offered(Plan) | old_score | no_way | no_room
-
 // How many of the pieces on the bench would go on the shelf and on the heap, and how many offcuts
 // would be pushed off the shelf.
 pub data Fate { shelved: Int, scrapped: Int, pushed_off: Int }
@@ -66,12 +62,10 @@ pub type Studio {
   pub readonly shop: Workshop,
   pub readonly apprentice: Apprentice?,
   pub readonly hint: Hint = :unasked,
-  pub readonly hint_time: F64 = 0,
   pub readonly ruler: Ruler = Ruler {},
   pub readonly shows_ruler: Bool = false,
   pub readonly laying: Laying? = none,
   pub readonly asking: Question? = none,
-  before_hint: Scoring? = none,
 }
   claim @laying is none or @asking is none
   claim @shop.is_shelf_within_limit()
@@ -294,24 +288,13 @@ fn Studio.set_pattern_down(edit self) {
 fn Studio.give_hint(edit self) {
   @step_in()
   if not @can_hint() { return }
-  (@hint_time, @before_hint) = (@shop.time, @shop.bench.scoring())
   if @shop.bench.fit.verdict() == :too_big {
-    @hint = hint_for(@shop.bench)
+    @hint = hint.for_next_cut(@shop)
   } else if hint.room_for_pattern(@shop.bench) is some(pose) {
     @shop.move_pattern(pose)
   } else {
     @hint = :no_room
   }
-}
-
-fn hint_for(bench: Bench) -> Hint {
-  if hint.cut_to_offer(bench) is some(cut) { return :offered(cut) }
-  if hint.cut_to_offer(bench.unscored()) is none { :no_way } else { :old_score }
-}
-
-// Whether a cut is on offer, and a score that she has drawn since it appeared is yellow anywhere.
-pub fn Studio.has_yellow_since_hint(self) -> Bool {
-  @hint is :offered(_) and @before_hint is some(earlier) and @shop.bench.has_yellow_since(earlier)
 }
 
 pub fn Studio.can_hint(self) -> Bool { @shop.bench.can_move_pattern() }

@@ -27,7 +27,7 @@ test "moving the pointer leaves the apprentice alone, but a touch drops the scor
 test "a hint stays while it's traced, and goes when the crack opens" {
   var studio = Studio()
   studio.obey(:hint)
-  :offered(cut) = copy studio.hint else panic("no hint")
+  cut = copy studio.hint.cut() else panic("no hint")
   studio.obey(:put_down(cut.places[0]))
   for place in cut.places { studio.obey(:move(place)) }
   studio.obey(:lift)
