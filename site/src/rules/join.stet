@@ -3,15 +3,13 @@
 import shading { Vec2, smoothstep }
 import ./edge { Edge, Point, step_length }
 import ./outline { Outline }
-import ./score { Score, angle_between, smoothed }
+import ./score { Score, angle_between, bend_at, smoothed }
+
+part straight_ends
 
 // A score joins one that's within this many millimeters of its end, and degrees of its heading.
 const reach: F32 = 2
 const widest_turn = 15
-
-// The wheel cuts across the ends of a curve. There it heads as the hand did up to this many
-// millimeters away, which wears off over twice that distance.
-const wheel_lag: F32 = 7
 
 // A step sideways is eased out over this many places on each side, so that even the widest bends
 // the line by less than a degree a centimeter.
@@ -19,13 +17,6 @@ const easing_span = 24
 
 // This evens out the spacing of the places at a join, and leaves a turn there a sharp one.
 const smoothing_passes = 2
-
-// A join on a curve is smoothed this many times more, over this many places on each side. That's in
-// full if the curve's radius is no more than this many millimeters, and not at all if it's
-// straight.
-const blending_passes = 24
-const blending_span = 36
-const blending_radius: F32 = 40
 
 // Part of the score with this `number`, from one place on its track to another. `way` is 1 if
 // that's the way that it was drawn, and otherwise -1.
@@ -134,13 +125,6 @@ fn join_onto(ending: Leg, number: Int, scores: [Score], outline: Outline) -> Joi
   Join { ending, turn, onward }
 }
 
-// How far the hand may have turned that the wheel doesn't show, in radians. It's at place `i`,
-// which is `inset` steps from an end of the score, and over a `gap` beyond that end.
-fn hidden_turn(score: Score, way: Int, i: Int, inset: Int, gap: F32) -> F32 {
-  share = max(1 - F32(inset) * step_length / (2 * wheel_lag), 0)
-  score.curvature_near(i) * F32(way) * (wheel_lag * share * share + gap)
-}
-
 // This goes by whole hundredths, so that the last digits of a float decide nothing.
 fn is_within_reach(one: Vec2, other: Vec2) -> Bool {
   ((one - other).length() * 100).round() <= reach * 100
@@ -216,18 +200,18 @@ fn Network.spliced(self, legs: [Leg]) -> List<Vec2> {
   var places = List<Vec2>(), seams = List<Seam>(), heading = Vec2.zero(), curvature: F32 = 0
   for leg in legs {
     score = @scores[leg.number]
-    track = score.with_curved_ends()
+    track = with_curved_ends(score)
     if places.last() is some(last) {
       across = (heading + leg.heading_at(track, leg.from)).normalize_or_zero().perpendicular()
       seams.push(Seam {
         after: places.size,
         sidestep: across * (track[leg.from] - last).dot(across),
-        curvature: max(curvature.abs(), score.curvature_near(leg.from).abs()),
+        curvature: max(curvature.abs(), curvature_near(score, leg.from).abs()),
       })
     }
 
     for k in 0..=leg.steps() { places.push(track[leg.from + k * leg.way]) }
-    (heading, curvature) = (leg.heading_at(track, leg.to), score.curvature_near(leg.to))
+    (heading, curvature) = (leg.heading_at(track, leg.to), curvature_near(score, leg.to))
   }
 
   var line = blended(eased(places, seams), seams)
@@ -252,24 +236,4 @@ fn eased(places: [Vec2], seams: [Seam]) -> List<Vec2> {
   }
 
   List.filled_by(places.size, i => places[i] + shifts[i] * (reach / max(shifts[i].length(), reach)))
-}
-
-// A stroke's curved ends are only a guess, which is poor if it's short or its curve is changing.
-// This evens out the ripple that they leave, as the wheel would have in one stroke.
-fn blended(places: [Vec2], seams: [Seam]) -> List<Vec2> {
-  var shares = List.filled(places.size, F32(0))
-  for seam in seams {
-    strength = min(seam.curvature * blending_radius, 1)
-    for i in max(seam.after - blending_span, 0)..min(seam.after + blending_span, places.size) {
-      shares[i] = max(shares[i], smoothstep(0, 1, seam.nearness(i, blending_span)) * strength)
-    }
-  }
-
-  var line: List<Vec2> = places
-  for _ in 0..blending_passes {
-    smooth = smoothed(line)
-    line = List.filled_by(line.size, i => line[i] + (smooth[i] - line[i]) * shares[i])
-  }
-
-  line
 }

@@ -13,9 +13,6 @@ const widest_swing: F32 = 0.495 * tau
 
 const smoothing_passes = 10
 
-// A score takes about this many steps from each end to curve as the hand did.
-const straight_span = 7
-
 // A bend is measured over this many steps on each side.
 const bend_span = 4
 
@@ -205,31 +202,6 @@ pub fn Score.has_place(self, i: Int) -> Bool { @first <= i < @first + @marks.siz
 // The number of the track's last place if `way` is positive, and otherwise of its first.
 pub fn Score.end_toward(self, way: Int) -> Int {
   if way > 0 { @track.size - 1 } else { 0 }
-}
-
-// The wheel runs straight for a little where it's put down and lifted, so two strokes along one
-// curve would meet at a kink. This is its track with the curve carried on to both ends.
-pub fn Score.with_curved_ends(self) -> List<Vec2> {
-  var places = @track.map(place => place + @shift)
-  last = @track.size - 1
-  for (end, way) in [(0, 1), (last, -1)] {
-    curvature = @curvature_near(end)
-    right = (@track[end + way] - @track[end]).normalize_or_zero().perpendicular() * F32(way)
-    for k in 0..min(straight_span, last) {
-      left = F32(straight_span - k) * step_length
-      places[end + way * k] += right
-        * (curvature * left * left * left / (6 * F32(straight_span) * step_length))
-    }
-  }
-
-  places
-}
-
-// How the hand was curving near one place on the track, in radians a millimeter.
-pub fn Score.curvature_near(self, i: Int) -> F32 {
-  last = @track.size - 1
-  margin = min(straight_span, last / 2)
-  (F32(bend_at(@track, i.clamp(margin, last - margin))) / 10).to_radians()
 }
 
 // The nearest point between its marks, after the number of the place where that step begins.
