@@ -96,33 +96,53 @@ fn join_onto(ending: Leg, number: Int, scores: [Score], outline: Outline) -> Joi
 
   (ended, next) = (scores[ending.number], scores[number])
   if number == ending.number or not ended.has_place(ending.to) { return none }
-  (tip, heading) = (ended.place(ending.to), ending.heading_at(ended.track, ending.to))
+  meeting = try Meeting.of(ending, ended, next)
+  turn = meeting.turn(ending, ended, next)
+  if turn > widest_turn * 10 or meeting.crosses_gap_in(outline) { return none }
+  Join { ending, turn, onward: try meeting.onward_leg(number, next) }
+}
+
+// One score ends at `tip`, with this `heading`. The `nearest` point of the next is on its `step`,
+// and that score goes onward if it's followed this `way`.
+data Meeting { tip: Vec2, heading: Vec2, nearest: Vec2, step: Int, way: Int }
+
+// It's none if the next score is out of reach.
+fn Meeting.of(ending: Leg, ended: Score, next: Score) -> Meeting? {
+  tip = ended.place(ending.to)
   (step, nearest) = next.nearest_step(tip)
   if not is_within_reach(nearest, tip) { return none }
+  heading = ending.heading_at(ended.track, ending.to)
+  way = if step_of(next, step).dot(heading) > 0 { 1 } else { -1 }
+  Meeting { tip, heading, nearest, step, way }
+}
 
-  along = next.place(step + 1) - next.place(step)
-  way = if along.dot(heading) > 0 { 1 } else { -1 }
+fn step_of(score: Score, step: Int) -> Vec2 { score.place(step + 1) - score.place(step) }
 
-  // Only what the strokes' own curves don't account for is a turn.
-  half_gap = max((nearest - tip).dot(heading), 0) / 2
+// It's in tenths of a degree. Only what the strokes' own curves don't account for is a turn.
+fn Meeting.turn(self, ending: Leg, ended: Score, next: Score) -> Int {
+  half_gap = max((@nearest - @tip).dot(@heading), 0) / 2
   curve = hidden_turn(ended, ending.way, ending.to, 0, half_gap)
-    + hidden_turn(next, way, step, (step - next.end_toward(-way)).abs(), half_gap)
-  swerve = angle_between(heading, along * F32(way))
+    + hidden_turn(next, @way, @step, (@step - next.end_toward(-@way)).abs(), half_gap)
+  swerve = angle_between(@heading, step_of(next, @step) * F32(@way))
   kink = swerve - swerve.clamp(min(curve, 0), max(curve, 0))
-  turn = (kink.to_degrees().abs() * 10).round().to_int_clamped(0, 1800)
-  if turn > widest_turn * 10 { return none }
+  (kink.to_degrees().abs() * 10).round().to_int_clamped(0, 1800)
+}
 
-  // A piece may have a gap of its own.
-  hop = Edge { from: Point.near(tip), to: Point.near(nearest) }
-  if outline.edges.any(side => hop.touches(side)) { return none }
+// A piece may have a gap of its own.
+fn Meeting.crosses_gap_in(self, outline: Outline) -> Bool {
+  hop = Edge { from: Point.near(@tip), to: Point.near(@nearest) }
+  outline.edges.any(side => hop.touches(side))
+}
 
-  var onward = Leg { number, way, from: step + max(-way, 0), to: next.end_toward(way) }
-  while (next.place(onward.from) - tip).dot(heading) < step_length / 2 {
+// The part of the next score that's at least half a step beyond the tip, if there is any.
+fn Meeting.onward_leg(self, number: Int, next: Score) -> Leg? {
+  var onward = Leg { number, way: @way, from: @step + max(-@way, 0), to: next.end_toward(@way) }
+  while (next.place(onward.from) - @tip).dot(@heading) < step_length / 2 {
     if onward.steps() == 0 { return none }
-    onward.from += way
+    onward.from += @way
   }
 
-  Join { ending, turn, onward }
+  onward
 }
 
 // This goes by whole hundredths, so that the last digits of a float decide nothing.
