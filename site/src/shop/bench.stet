@@ -210,12 +210,17 @@ pub fn Bench.score(edit self, score: Score) -> Bool {
   if @breaking is not none { return false }
   var has_marked = false
   for edit piece in @pieces {
-    stretches = score.moved_by(piece.offset * -1).on(piece.shard.outline)
+    stretches = piece.stretches_of(score)
     has_marked = has_marked or not stretches.is_empty()
     piece.shard.add_scores(stretches)
   }
 
   has_marked
+}
+
+// The stretches of a score on the bench that lie on this piece, at their places in its sheet.
+fn Lying.stretches_of(self, score: Score) -> List<Score> {
+  score.moved_by(@offset * -1).on(@shard.outline)
 }
 
 // A piece keeps the scores that it had, and gains only stretches of the new one.
@@ -230,10 +235,9 @@ spec fn Lying.is_scored_from(self, before: Lying, score: Score) -> Bool {
 
 // The stretches of a score that have glass under them, left where they are on the bench.
 pub fn Bench.under(self, score: Score) -> List<Score> {
-  @pieces.flat_map(piece => {
-    stretches = score.moved_by(piece.offset * -1).on(piece.shard.outline)
-    stretches.map(stretch => stretch.moved_by(piece.offset))
-  })
+  @pieces.flat_map(
+    piece => piece.stretches_of(score).map(stretch => stretch.moved_by(piece.offset))
+  )
 }
 
 pub fn Bench.sharp_joins(self) -> List<Edge> { @pieces.flat_map(piece => piece.shard.sharp_joins) }
@@ -445,9 +449,13 @@ fn Bench.sweep(edit self, place: Int) {
   proved require @breaking is none and place > 0
   claim @sheet.keeps_as(old @sheet)
 
-  piece = @pieces.remove(place)
-  @sheet.move(piece.number, :scrap)
-  @swept.push(piece)
+  sweep_up(@pieces.remove(place), edit @sheet, edit @swept)
+}
+
+// This takes fields and not the bench, whose claims don't hold while it's being cleared.
+fn sweep_up(take piece: Lying, edit sheet: Sheet, edit swept: List<Lying>) {
+  sheet.move(piece.number, :scrap)
+  swept.push(piece)
 }
 
 pub fn Bench.collect_swept(edit self) -> List<Lying> {
@@ -510,11 +518,6 @@ pub fn Bench.clear(edit self) -> Lying? {
     kept = piece
   }
 
-  while not @pieces.is_empty() {
-    piece = @pieces.remove(0)
-    @sheet.move(piece.number, :scrap)
-    @swept.push(piece)
-  }
-
+  while not @pieces.is_empty() { sweep_up(@pieces.remove(0), edit @sheet, edit @swept) }
   kept
 }

@@ -16,7 +16,7 @@ pub data Ruler { middle: Vec2 = Vec2.zero(), heading: Int = 90, bend: Bend = 0 }
 
 pub fn Ruler.nudge(edit self, nudge: Nudge) {
   match nudge {
-    :slide(way) => @middle = (@middle + way).max(bench.half_size * -1).min(bench.half_size)
+    :slide(way) => @middle = bench.over_box(@middle + way)
     :turn(degrees) => @heading = (@heading + degrees).floor_mod(360)
     :bow(more) => @bend = (@bend + more).clamp(-sharpest, sharpest)
   }
