@@ -196,9 +196,29 @@ pub fn Bench.best_for(self, pose: Pose) -> Int {
   best
 }
 
+// How much of the pattern a piece covers is measured in two ways, and they can't be one without
+// changing which piece she's given. This one is for laying out, where she chooses a piece by hand.
+// It's in square millimeters, and goes by where the piece lies now.
 fn Lying.cover_of(self, template: Outline, pose: Pose) -> Int {
   pattern = @pattern_at(pose).places(template.corners())
   rows.overlap(rows.spans_inside(pattern), rows.spans_inside(@shard.rim))
+}
+
+// This one picks which part of a break stays put. It counts the points of a 6 mm grid, so parts
+// that cover nearly as much often tie, and then the larger stays. Its `pose` is on the sheet, so a
+// part of an offcut is measured as if that had never slid.
+fn rough_cover(template: Outline, pose: Pose, outline: Outline) -> Int {
+  var count = 0
+  for x in -15..=15 {
+    for y in -10..=10 {
+      place = vec2(F32(x), F32(y)) * 6
+      if template.contains(Point.near(place)) and outline.contains(Point.near(pose.place(place))) {
+        count += 1
+      }
+    }
+  }
+
+  count
 }
 
 // Leaves a score on every piece that it passes over. Returns false if it misses them all, or
@@ -379,7 +399,7 @@ fn Bench.break_along(edit self, breaking: Breaking) -> Outcome {
 
   pose = @pieces[0].pattern_at(@pose)
   parts.sort_by(
-    part => (-coverage(@template, pose, part.shard.outline), -part.shard.outline.area())
+    part => (-rough_cover(@template, pose, part.shard.outline), -part.shard.outline.area())
   )
   @pieces[breaking.place] = parts[0]
   @pieces.push(parts[1])
@@ -387,21 +407,6 @@ fn Bench.break_along(edit self, breaking: Breaking) -> Outcome {
   @slide_last(away_from(crack.path(), parts[1].shard.outline) * parting, breaking.place)
   @tidy()
   :broke(crack.course(), crack.departures().map(place => place + parent.offset))
-}
-
-// How many points of a grid are both in the pattern and in the glass.
-fn coverage(template: Outline, pose: Pose, outline: Outline) -> Int {
-  var count = 0
-  for x in -15..=15 {
-    for y in -10..=10 {
-      place = vec2(F32(x), F32(y)) * 6
-      if template.contains(Point.near(place)) and outline.contains(Point.near(pose.place(place))) {
-        count += 1
-      }
-    }
-  }
-
-  count
 }
 
 // An outline runs clockwise, so its glass is on the right of each of its edges.

@@ -59,6 +59,15 @@ test "the part over the pattern stays, even if it's the smaller, and the other s
   expect bench.pieces[0].shard.size.x.round() <= 62 and bench.fit.verdict() == :fits
 }
 
+// Five columns of the grid are on each side of the break, though one has 3 mm more of the pattern.
+test "of two parts that cover nearly as much of the pattern, the larger stays" {
+  var bench = Bench(rectangle(-33, -73, 27, 73), :sky, 1)
+  bench.cut_down(-1.5)
+  unslid = bench.pieces.map(piece => Lying { ..piece, offset: Vec2.zero() })
+  expect unslid.map(piece => piece.shard.size.x) == [106.5, 103.5]
+  expect unslid.map(piece => piece.cover_of(bench.template, Pose {})) == [4161, 4599]
+}
+
 test "a score across a gap breaks only the piece that's pressed, and waits on the other" {
   var bench = fresh()
   bench.cut_down(30)
