@@ -30,14 +30,14 @@ pub spec fn is_true(
     and are_worth_keeping(offcuts)
 }
 
-spec fn is_shelf_counted(on_bench: Sheet, sheets: Sheets, offcuts: [Offcut]) -> Bool {
+pub spec fn is_shelf_counted(on_bench: Sheet, sheets: Sheets, offcuts: [Offcut]) -> Bool {
   every i, offcut in offcuts {
     kept(on_bench, sheets, offcut.part()) == kept_as(offcut.piece.shard, :shelf)
       and every j in 0..i { offcuts[j].part() != offcut.part() }
   }
 }
 
-spec fn are_windows_counted(on_bench: Sheet, sheets: Sheets, panels: [Panel]) -> Bool {
+pub spec fn are_windows_counted(on_bench: Sheet, sheets: Sheets, panels: [Panel]) -> Bool {
   every window: Int, pane: Int {
     if set_in(panels, window, pane) is some(piece) and piece.part is some(part) {
       kept(on_bench, sheets, part) == kept_as(piece.shard, :window)
@@ -45,7 +45,7 @@ spec fn are_windows_counted(on_bench: Sheet, sheets: Sheets, panels: [Panel]) ->
   }
 }
 
-spec fn are_all_different(panels: [Panel]) -> Bool {
+pub spec fn are_all_different(panels: [Panel]) -> Bool {
   every window: Int, pane: Int, other_window: Int, other_pane: Int {
     if part_in(panels, window, pane) is some(part)
         and part_in(panels, other_window, other_pane) == part {
@@ -54,7 +54,7 @@ spec fn are_all_different(panels: [Panel]) -> Bool {
   }
 }
 
-spec fn is_all_on_shelf(on_bench: Sheet, sheets: Sheets, offcuts: [Offcut]) -> Bool {
+pub spec fn is_all_on_shelf(on_bench: Sheet, sheets: Sheets, offcuts: [Offcut]) -> Bool {
   every part: Part {
     if kept(on_bench, sheets, part)?.place == :shelf {
       any offcut in offcuts { offcut.part() == part }
@@ -62,7 +62,7 @@ spec fn is_all_on_shelf(on_bench: Sheet, sheets: Sheets, offcuts: [Offcut]) -> B
   }
 }
 
-spec fn is_all_in_windows(on_bench: Sheet, sheets: Sheets, panels: [Panel]) -> Bool {
+pub spec fn is_all_in_windows(on_bench: Sheet, sheets: Sheets, panels: [Panel]) -> Bool {
   every part: Part {
     if kept(on_bench, sheets, part)?.place == :window {
       any window: Int, pane: Int { part_in(panels, window, pane) == part }
@@ -70,7 +70,7 @@ spec fn is_all_in_windows(on_bench: Sheet, sheets: Sheets, panels: [Panel]) -> B
   }
 }
 
-spec fn are_worth_keeping(offcuts: [Offcut]) -> Bool {
+pub spec fn are_worth_keeping(offcuts: [Offcut]) -> Bool {
   every offcut in offcuts {
     offcut.area() >= 30 * square_centimeter and offcut.piece.has_own_crack()
   }

@@ -99,10 +99,20 @@ pub fn Studio.obey(edit self, command: Command) uses nothing {
 
   if @asking is not none {
     @obey_while_asking(command)
-  } else if @laying is not none {
-    @obey_while_laying(command)
-  } else {
+  } else if @laying is none {
     @carry_out(command)
+  } else {
+    // She's laying out, and any command that isn't about that ends it first.
+    match command {
+      _ if command.is_by_hand() => if edit @laying is some(laying) { guide(edit laying, command) }
+      :take_back if not @shop.can_take_back() => {}
+      :cancel => @laying = none
+      :move_pattern => @set_pattern_down()
+      else => {
+        @set_pattern_down()
+        @carry_out(command)
+      }
+    }
   }
 }
 
@@ -235,6 +245,8 @@ fn fate_after(choice: Choice, shop: Workshop) -> Fate {
 }
 
 fn Studio.obey_while_asking(edit self, command: Command) {
+  claim if command is not :answer(true) { identical(self, Studio { ..old self, asking: @asking }) }
+
   :answer(is_yes) = command else return
   if @asking.take() is some(question) and is_yes { @choose(question.choice) }
 }
@@ -254,21 +266,6 @@ fn Studio.pick_pattern_up(edit self) {
   (@laying, @shows_ruler) = (Laying(@shop.bench.pose), false)
 }
 
-fn Studio.obey_while_laying(edit self, command: Command) {
-  proved require @asking is none
-
-  match command {
-    _ if command.is_by_hand() => if edit @laying is some(laying) { guide(edit laying, command) }
-    :take_back if not @shop.can_take_back() => {}
-    :cancel => @laying = none
-    :move_pattern => @set_pattern_down()
-    else => {
-      @set_pattern_down()
-      @carry_out(command)
-    }
-  }
-}
-
 fn guide(edit laying: Laying, command: Command) {
   match command {
     :put_down(at) => laying.grab(at)
@@ -280,6 +277,11 @@ fn guide(edit laying: Laying, command: Command) {
 }
 
 fn Studio.set_pattern_down(edit self) {
+  claim identical(@shop.bench.sheet, old @shop.bench.sheet) and @shop.has_same_work_as(old @shop)
+  claim if old @laying is some(laying) {
+    @shop.bench.is_half_cut() == (old @shop.bench).is_half_cut_at(laying.pose)
+  }
+
   if @laying.take() is some(laying) { @shop.move_pattern(laying.pose) }
 }
 

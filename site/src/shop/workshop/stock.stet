@@ -48,6 +48,7 @@ pub fn Workshop.take_offcut(edit self, part: Part) {
 
 fn Workshop.lay_offcut(edit self, slot: Int) {
   proved require @bench.pieces.is_empty()
+  claim @bench.pieces.size == 1 and @bench.pieces[0].part() == old @shelf[slot].part()
 
   spec (on_bench, stored) = (@bench.sheet, @sheets)
   offcut = @shelf.remove(slot)
@@ -64,6 +65,8 @@ fn Workshop.lay_offcut(edit self, slot: Int) {
     kept(@bench.sheet, @sheets, part)
       == if part == offcut.part() { none } else { kept(on_bench, stored, part) }
   }
+
+  prove shelf.are_put_away(@sheets, @sheets_taken)
 }
 
 fn Workshop.go_on_from(edit self, first: Int) {
@@ -85,6 +88,8 @@ fn Workshop.lay_new_sheet(edit self, pane: Int, glass: Glass) {
 }
 
 fn Workshop.clear_bench(edit self) {
+  claim @bench.pieces.is_empty()
+
   @sweep_bench()
   @make_room()
 }
@@ -155,6 +160,9 @@ fn Workshop.glaze(edit self) {
     (window, pane) == (@window, @pane)
       or identical(set_in(@panels, window, pane), set_in(before, window, pane))
   }
+
+  prove every window: Int, pane: Int { part_in(before, window, pane) != part }
+  prove account.are_all_different(@panels)
 }
 
 // A piece that's replaced becomes its own sheet's scrap, whatever its size.
@@ -163,6 +171,10 @@ fn Workshop.empty_pane(edit self) {
 
   piece = @panels[@window].glazed[@pane].take() else return
   if piece.part is some(part) { shelf.write_off(edit @bench, edit @sheets, part) }
+  prove account.are_all_different(@panels)
+  prove account.are_windows_counted(@bench.sheet, @sheets, @panels)
+  prove account.is_all_in_windows(@bench.sheet, @sheets, @panels)
+  prove shelf.are_put_away(@sheets, @sheets_taken)
   @toss(piece.shard, :window(@window, @pane, piece.pose))
 }
 
@@ -172,6 +184,11 @@ fn Workshop.collect_swept(edit self) {
   swept = @bench.collect_swept()
   for i, piece in swept {
     invariant bench.are_counted(swept[i..], @bench.sheet, :scrap)
+    invariant account.are_worth_keeping(@shelf)
+    invariant account.is_shelf_counted(@bench.sheet, @sheets, @shelf)
+    invariant account.is_all_on_shelf(@bench.sheet, @sheets, @shelf)
+    invariant account.are_windows_counted(@bench.sheet, @sheets, @panels)
+    invariant account.is_all_in_windows(@bench.sheet, @sheets, @panels)
 
     if shelf.is_worth_keeping(piece) {
       @bench.reassign(piece.number, :shelf)

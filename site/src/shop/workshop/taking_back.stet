@@ -30,9 +30,15 @@ fn WayBack.begin_break(edit self, take before: Snapshot) {
   self = if self is :runaway(_) { :runaway(before) } else { :one_crack(before) }
 }
 
-fn WayBack.begin_runaway(edit self) { self = :runaway(@leave()) }
+fn WayBack.begin_runaway(edit self) {
+  claim identical(@before_break(), old @before_break()) and self is :runaway(_)
+
+  self = :runaway(@leave())
+}
 
 fn WayBack.end_runaway(edit self) {
+  claim identical(@before_break(), old @before_break()) and self is not :runaway(_)
+
   self = match @leave() {
     some(before) => :one_crack(before)
     none => :nowhere
@@ -41,6 +47,8 @@ fn WayBack.end_runaway(edit self) {
 
 // Gives up the snapshot, and leads nowhere from then on.
 fn WayBack.leave(edit self) -> Snapshot? {
+  claim identical(result, old @before_break()) and self is :nowhere
+
   match replace(edit self, :nowhere) {
     :one_crack(before) => before
     :runaway(before) => before

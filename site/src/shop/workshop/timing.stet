@@ -54,6 +54,7 @@ pub fn Workshop.step(edit self, seconds: F32) {
 fn Workshop.run_crack(edit self, seconds: F32) {
   claim if old @shelf.size <= 8 { @shelf.size <= 8 }
   claim if old @way_back is :runaway(_) { @way_back is :runaway(_) }
+  claim identical(@way_back.before_break(), old @way_back.before_break())
 
   strain = @bench.breaking?.crack.strain() else return
   pace = 1 - 0.65 * shading.smoothstep(0.6, 1, strain)
@@ -69,8 +70,13 @@ fn Workshop.run_crack(edit self, seconds: F32) {
 // Does all that has to follow when a crack stalls, dies or parts the glass.
 fn Workshop.follow_up(edit self, outcome: Outcome) {
   proved require @bench.sheet.seed <= @sheets_taken
+  claim @shelf.size <= 8
+  claim if old @way_back is :runaway(_) { @way_back is :runaway(_) }
+  claim identical(@way_back.before_break(), old @way_back.before_break())
 
+  spec before = @way_back.before_break()
   if outcome is :broke(:ran_away, _) { @way_back.begin_runaway() }
+  prove identical(@way_back.before_break(), before)
   @report(:ended(outcome))
   @collect_swept()
   @make_room()
