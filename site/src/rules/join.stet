@@ -43,6 +43,7 @@ pub fn Network.new(scores: [Score], outline: Outline) -> Network {
 
   var joins = List<Join>()
   for number in 0..scores.size {
+    // Each score so far has had both of its ends tried.
     invariant every done in 0..number { has_joins_of(joins, scores, outline, done) }
 
     whole = whole_of(scores, number)
