@@ -137,6 +137,9 @@ fn Studio.carry_out(edit self, command: Command) {
     @shop.bench.sheet == old @shop.bench.sheet
   }
 
+  claim old @is_another_choice(command)
+    or command is :new_sheet | :take_back
+    or @shop.bench.sheet == old @shop.bench.sheet
   claim if command is :take_back { @shop.has_same_work_as(old @shop) }
 
   match command {
@@ -206,6 +209,18 @@ pub fn Studio.is_dragging(self) -> Bool {
 }
 
 // ## Choosing other glass
+
+// Whether it chooses an offcut, or a glass, a pane or a window other than the one that's on the
+// bench.
+spec fn Studio.is_another_choice(self, command: Command) -> Bool {
+  match command {
+    :choose_glass(glass) => @shop.is_bench_bare() or glass != @shop.bench.sheet.glass
+    :choose_pane(pane) => @shop.is_bench_bare() or pane != @shop.pane
+    :choose_offcut(part) => @shop.slot_of(part) is not none
+    :next_pane | :next_window => true
+    else => false
+  }
+}
 
 fn Studio.is_cutting_pane(self, pane: Int) -> Bool {
   not @shop.is_bench_bare() and pane == @shop.pane
