@@ -592,6 +592,37 @@ test "a sheet can be scored and broken, and another pane chosen, with only a key
   expect tab.attribute("Violet wispy", "aria-pressed") == "true"
 }
 
+test "the first piece is cut by the keys that README.md gives" {
+  set_time_limit(8m)
+  tab = open_and_watch()
+  for _ in 0..7 { tab.press("p") }
+  wait(2s)
+  expect tab.attribute("Amber hammered", "aria-pressed") == "true"
+
+  moves: List<List<(Str, Int)>> = [
+    [("right", 31), ("q", 3)],
+    [("left", 62), ("e", 6)],
+    [("right", 31), ("e", 42), ("down", 20)],
+    [("up", 40)],
+  ]
+  said = moves.map(keys => {
+    for (key, count) in keys + [("s", 1), ("0", 1)] {
+      for _ in 0..count { tab.press(key) }
+    }
+
+    wait(4s)
+    words(tab).join(" ")
+  })
+
+  expect said == [
+    "A clean break. The glass still stands 58 mm proud of the pattern.",
+    "A clean break. The glass still stands 37 mm proud of the pattern.",
+    "A clean break. The glass still stands 37 mm proud of the pattern.",
+    "Into the window it goes: a fair fit. Here's a sheet for the next pane.",
+  ]
+  expect tab.texts(css(".caption p")) == ["Tulip 11 of 23 panes"]
+}
+
 test "the help opens and closes" {
   tab = open_tab("/")
   wait(100ms)
